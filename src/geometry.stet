@@ -6,6 +6,40 @@ pub data Point { x: Int, y: Int }
 pub data Line { from: Point, to: Point }
 pub data Hole { center: Point, diameter: Int }
 
+// An upright rectangle, including its border.
+pub data Bounds { low: Point, high: Point }
+
+pub fn Point.bounds(self) -> Bounds { Bounds { low: self, high: self } }
+pub fn Line.bounds(self) -> Bounds { @from.bounds().including(@to.bounds()) }
+
+pub fn Bounds.width(self) -> Int { @high.x - @low.x }
+pub fn Bounds.height(self) -> Int { @high.y - @low.y }
+
+pub fn Bounds.center(self) -> Point {
+  Point { x: @low.x + @width() / 2, y: @low.y + @height() / 2 }
+}
+
+pub fn Bounds.including(self, other: Bounds) -> Bounds {
+  Bounds {
+    low: Point { x: min(@low.x, other.low.x), y: min(@low.y, other.low.y) },
+    high: Point { x: max(@high.x, other.high.x), y: max(@high.y, other.high.y) },
+  }
+}
+
+pub fn Bounds.widened(self, margin: Int) -> Bounds {
+  Bounds {
+    low: Point { x: @low.x - margin, y: @low.y - margin },
+    high: Point { x: @high.x + margin, y: @high.y + margin },
+  }
+}
+
+pub fn Bounds.overlaps(self, other: Bounds) -> Bool {
+  @low.x <= other.high.x
+    and other.low.x <= @high.x
+    and @low.y <= other.high.y
+    and other.low.y <= @high.y
+}
+
 // Writes a length in millimeters, to the nearest 0.001 mm.
 pub fn mm(length: Int) -> Text {
   microns = (length.abs() + 500) / 1000
