@@ -2,9 +2,34 @@
 
 pub const nanometers_per_mm = 1_000_000
 
+// Points this close count as one. An export that's rounded to 0.001 mm stays within it wherever the
+// part is drawn, and a change of 0.01 mm doesn't.
+pub const tolerance = 5_000
+
 pub data Point { x: Int, y: Int }
 pub data Line { from: Point, to: Point }
 pub data Hole { center: Point, diameter: Int }
+
+Point is Ordered
+Line is Ordered
+
+pub fn Point.squared_distance(self, other: Point) -> i128 {
+  (across, up) = (i128(other.x - @x), i128(other.y - @y))
+  across * across + up * up
+}
+
+pub fn Point.is_near(self, other: Point) -> Bool {
+  @squared_distance(other) <= tolerance * tolerance
+}
+
+pub fn Line.reversed(self) -> Line { Line { from: @to, to: @from } }
+
+// Gives one form to a line, whichever end it was drawn from.
+pub fn Line.undirected(self) -> Line {
+  if @to < @from { @reversed() } else { self }
+}
+
+pub fn Line.length(self) -> F64 { F64(@to.x - @from.x).hypot(F64(@to.y - @from.y)) }
 
 // An upright rectangle, including its border.
 pub data Bounds { low: Point, high: Point }

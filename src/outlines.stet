@@ -1,0 +1,112 @@
+// Joins loose lines into closed outlines, or says why they don't close.
+//
+// The ends of the lines are numbered: line n starts at end 2n and stops at end 2n + 1.
+import ./box_tree { BoxTree }
+import ./geometry { Line, Point, tolerance }
+
+// Each line starts where the one before it stops, and the first where the last stops.
+pub type Outline { pub readonly lines: List<Line> }
+
+pub type Flaw = no_lines | loose_end(Point) | fork(Point) | flat(Point)
+
+pub Flaw is Shown {
+  fn text(self) -> Text {
+    match self {
+      :no_lines => "it has no outline"
+      :loose_end(point) => "the outline doesn't close at {point}"
+      :fork(point) => "more than two lines meet at {point}"
+      :flat(point) => "the outline through {point} encloses nothing"
+    }
+  }
+}
+
+// Returns the lines in a form that doesn't depend on how they were drawn. Exporters sometimes
+// repeat a line or write one of no length, and neither cuts anything more.
+pub fn tidy(drawn: [Line]) -> List<Line> {
+  var lines = drawn.filter(line => line.from != line.to).map(line => line.undirected())
+  lines.sort()
+  lines.dedup()
+  lines
+}
+
+// Returns the outlines that tidy lines make, with the largest first. Every line is in one of them.
+pub fn join(lines: [Line]) -> List<Outline> {
+  if lines.is_empty() { fail Flaw.no_lines }
+
+  partners = pair_ends(lines)
+  var outlines = List<Outline>(), is_used = List.filled(lines.size, false)
+  for first in 0..lines.size {
+    if is_used[first] { continue }
+
+    var path = List<Line>(), end = 2 * first
+    while not is_used[end / 2] {
+      is_used[end / 2] = true
+      path.push(Line { from: end_point(lines, end), to: end_point(lines, opposite(end)) })
+      end = partners[opposite(end)]
+    }
+
+    outline = Outline { lines: path }
+    if outline.is_flat() { fail Flaw.flat(lines[first].from) }
+    outlines.push(outline)
+  }
+
+  outlines.sort_by(outline => -outline.area())
+  outlines
+}
+
+fn end_point(lines: [Line], end: Int) -> Point {
+  if end % 2 == 0 { lines[end / 2].from } else { lines[end / 2].to }
+}
+
+fn opposite(end: Int) -> Int {
+  if end % 2 == 0 { end + 1 } else { end - 1 }
+}
+
+// Returns, for each end, the end of another line that it joins. Ends that meet exactly are paired
+// first, so that a line that's shorter than the tolerance can't confuse its neighbors.
+fn pair_ends(lines: [Line]) -> List<Int> {
+  var ends_at = Map<Point, List<Int>>()
+  for end in 0..2 * lines.size { ends_at.get_or_insert(end_point(lines, end), []).push(end) }
+
+  var partners = List<Int?>.filled(2 * lines.size, none), loose = List<Int>()
+  for point, ends in ends_at {
+    match ends {
+      [end] => loose.push(end)
+      [first, second] => (partners[first], partners[second]) = (second, first)
+      else => fail Flaw.fork(point)
+    }
+  }
+
+  tree = BoxTree.new(loose.map(end => end_point(lines, end).bounds()))
+  for end in loose {
+    if partners[end] is not none { continue }
+
+    point = end_point(lines, end)
+    candidates = tree.overlapping(point.bounds().widened(tolerance))
+      .map(position => loose[position])
+      .filter(other => other / 2 != end / 2 and partners[other] is none)
+    nearest = candidates.min_by(other => point.squared_distance(end_point(lines, other)))
+    if nearest is some(other) and point.is_near(end_point(lines, other)) {
+      (partners[end], partners[other]) = (other, end)
+    }
+  }
+
+  List.filled_by(partners.size, end => {
+    partners[end] else fail Flaw.loose_end(end_point(lines, end))
+  })
+}
+
+fn Outline.area(self) -> F64 {
+  origin = @lines[0].from
+  doubled = @lines.sum(line => {
+    F64(line.from.x - origin.x) * F64(line.to.y - origin.y)
+      - F64(line.to.x - origin.x) * F64(line.from.y - origin.y)
+  })
+
+  doubled.abs() / 2.0
+}
+
+// A path that goes out and comes back along itself has no loose end, but it isn't an outline.
+fn Outline.is_flat(self) -> Bool {
+  @area() <= @lines.sum(line => line.length()) / 2.0 * F64(tolerance)
+}
