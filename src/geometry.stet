@@ -13,6 +13,9 @@ pub data Hole { center: Point, diameter: Int }
 Point is Ordered
 Line is Ordered
 
+pub fn Point.plus(self, other: Point) -> Point { Point { x: @x + other.x, y: @y + other.y } }
+pub fn Point.minus(self, other: Point) -> Point { Point { x: @x - other.x, y: @y - other.y } }
+
 pub fn Point.squared_distance(self, other: Point) -> i128 {
   (across, up) = (i128(other.x - @x), i128(other.y - @y))
   across * across + up * up
@@ -20,6 +23,10 @@ pub fn Point.squared_distance(self, other: Point) -> i128 {
 
 pub fn Point.is_near(self, other: Point) -> Bool {
   @squared_distance(other) <= tolerance * tolerance
+}
+
+pub fn Hole.is_near(self, other: Hole) -> Bool {
+  @center.is_near(other.center) and (@diameter - other.diameter).abs() <= tolerance
 }
 
 pub fn Line.reversed(self) -> Line { Line { from: @to, to: @from } }
@@ -39,6 +46,10 @@ pub fn Line.bounds(self) -> Bounds { @from.bounds().including(@to.bounds()) }
 
 pub fn Bounds.width(self) -> Int { @high.x - @low.x }
 pub fn Bounds.height(self) -> Int { @high.y - @low.y }
+
+pub fn Bounds.is_size_of(self, other: Bounds) -> Bool {
+  (@width() - other.width()).abs() <= tolerance and (@height() - other.height()).abs() <= tolerance
+}
 
 pub fn Bounds.center(self) -> Point {
   Point { x: @low.x + @width() / 2, y: @low.y + @height() / 2 }

@@ -1,0 +1,31 @@
+// A part's shape, and the rule for when two shapes are the same.
+import ./cuts { Cuts }
+import ./drawing { Drawing }
+import ./outlines { Outline }
+import ./placement { Turn }
+
+// Only a drawing whose outlines close can become a Shape.
+pub type Shape {
+  pub readonly cuts: Cuts,
+  pub readonly outlines: List<Outline>,  // The outer one is first, and the rest are cutouts.
+  pub readonly is_marked: Bool,
+}
+
+pub fn Shape.new(drawn: Drawing) -> Shape {
+  lines = outlines.tidy(drawn.lines)
+  joined = outlines.join(lines)
+  Shape { cuts: Cuts.new(lines, drawn.holes), outlines: joined, is_marked: drawn.is_marked }
+}
+
+pub data BadExport { reason: Text }
+
+pub fn Shape.read(export: Str) -> Shape {
+  Shape.new(drawing.parse(export)) catch e { fail BadExport { reason: "{e}" } }
+}
+
+// Returns true if a blank that's cut to one shape can be used as the other. A blank with no marked
+// face can be turned over, so its mirror image will do.
+pub fn Shape.is_same_as(self, other: Shape) -> Bool {
+  @is_marked == other.is_marked
+    and Turn.all.any(turn => not (@is_marked and turn.is_mirror) and @cuts.fits(other.cuts, turn))
+}

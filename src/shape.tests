@@ -1,0 +1,136 @@
+import random
+import ./geometry { Hole, Line, Point }
+import ./samples { bracket, mirrored_bracket, plate, polygon }
+
+fn is_same(first: Str, second: Str) -> Bool {
+  (one, other) = (Shape.read(first), Shape.read(second))
+  expect one.is_same_as(other) == other.is_same_as(one)
+  one.is_same_as(other)
+}
+
+test "a mirror image only differs if the face is marked" {
+  expect is_same(bracket, mirrored_bracket)
+  expect not is_same("marked\n{bracket}", "marked\n{mirrored_bracket}")
+}
+
+test "a marked mirror image is the same if the shapes coincide" {
+  expect is_same("marked\n{plate}hole 20 25 6", "marked\n{plate}hole 80 25 6")
+  expect not is_same("marked\n{plate}hole 20 10 6", "marked\n{plate}hole 80 10 6")
+}
+
+test "gaining or losing the mark is a change" { expect not is_same(plate, "marked\n{plate}") }
+
+test "a change of 0.01 mm counts, and rounding doesn't" {
+  holed = "{plate}hole 20 10 6"
+  expect is_same(holed, "{plate}hole 20.001 9.999 6.001")
+  expect not is_same(holed, each("{plate}hole 20.01 10 6", "{plate}hole 20 10 6.01", plate))
+  expect not is_same(plate, polygon("0 0, 100.01 0, 100.01 50, 0 50"))
+  expect not is_same(plate, polygon("0 0, 50 0.01, 100 0, 100 50, 0 50"))
+}
+
+test "the same corners, joined another way, are another shape" {
+  expect not is_same(polygon("0 0, 4 2, 9 0, 9 5, 0 5"), polygon("0 0, 9 0, 9 5, 4 2, 0 5"))
+}
+
+test "a slit that's thinner than the tolerance is still a change" {
+  slit = polygon("0 0, 50 0, 50 20, 50.001 20, 50.001 0, 100 0, 100 50, 0 50")
+  expect not is_same(plate, slit)
+}
+
+// A small part on a grid of 10 mm, with a ragged top edge. Such parts are often symmetric, or
+// mirror images of each other.
+fn random_drawing(edit rng: random.Rng, is_marked: Bool) -> Drawing {
+  width = 1 + rng.below(2)
+  var corners: List<Point> = [grid(width, 0), grid(0, 0)]
+  for x in 0..=width { corners.push(grid(x, 1 + rng.below(2))) }
+  Drawing {
+    lines: List.filled_by(corners.size, i => {
+      Line { from: corners[i], to: corners[(i + 1) % corners.size] }
+    }),
+    holes: List.filled_by(rng.below(2), _ => {
+      Hole {
+        center: grid(rng.below(width), 0).plus(Point { x: 5_000_000, y: 5_000_000 }),
+        diameter: 3_000_000,
+      }
+    }),
+    is_marked,
+  }
+}
+
+fn grid(x: Int, y: Int) -> Point { Point { x: x * 10_000_000, y: y * 10_000_000 } }
+
+fn Drawing.moved(self, move: fn(Point) -> Point) -> Drawing {
+  Drawing {
+    lines: @lines.map(line => Line { from: move(line.from), to: move(line.to) }),
+    holes: @holes.map(hole => Hole { ..hole, center: move(hole.center) }),
+    is_marked: @is_marked,
+  }
+}
+
+fn Drawing.turned(self) -> Drawing { @moved(point => Point { x: -point.y, y: point.x }) }
+fn Drawing.mirrored(self) -> Drawing { @moved(point => Point { x: -point.x, y: point.y }) }
+
+// Exports the part again: split, reordered, turned, shifted and rounded to 0.001 mm.
+fn Drawing.exported_again(self, edit rng: random.Rng) -> Drawing {
+  var again = copy self
+  for _ in 0..rng.below(12) {
+    line = again.lines.swap_remove(rng.below(again.lines.size))
+    (span, share) = (line.to.minus(line.from), 1 + rng.below(6))
+    middle = line.from.plus(Point { x: span.x * share / 7, y: span.y * share / 7 })
+    again.lines.extend([Line { from: middle, to: line.from }, Line { from: middle, to: line.to }])
+  }
+
+  rng.shuffle(edit again.lines)
+  for _ in 0..rng.below(4) { again = again.turned() }
+  shift = Point { x: rng.below(1 << 40) - (1 << 39), y: rng.below(1 << 40) - (1 << 39) }
+  again.moved(point => {
+    Point { x, y } = point.plus(shift)
+    Point { x: (x + 500).floor_div(1000) * 1000, y: (y + 500).floor_div(1000) * 1000 }
+  })
+}
+
+// The plain version plots a grid part as dots, a millimeter or two apart, and moves it to the
+// origin.
+fn Drawing.dots(self) -> Set<(Int, Int, Int)> {
+  left = @lines.map(line => line.from.x).min() else panic("it has lines")
+  bottom = @lines.map(line => line.from.y).min() else panic("it has lines")
+  var dots =
+    Set.of(@holes.map(hole => (hole.center.x - left, hole.center.y - bottom, hole.diameter)))
+  for line in @lines {
+    (run, rise) = (line.to.x - line.from.x, line.to.y - line.from.y)
+    steps = max(run.abs(), rise.abs()) / 1_000_000
+    for step in 0..=steps {
+      dots.add(
+        (line.from.x + run * step / steps - left, line.from.y + rise * step / steps - bottom, 0)
+      )
+    }
+  }
+
+  dots
+}
+
+fn plainly_same(first: Drawing, second: Drawing) -> Bool {
+  var turned = copy first
+  for _ in 0..4 {
+    if turned.dots() == second.dots() { return true }
+    if not first.is_marked and turned.mirrored().dots() == second.dots() { return true }
+    turned = turned.turned()
+  }
+
+  false
+}
+
+test "exporting a part again never changes it" (seed: u32, is_marked: Bool) {
+  var rng = random.new(seed)
+  drawn = random_drawing(edit rng, is_marked)
+  (first, second) = (drawn.exported_again(edit rng), drawn.exported_again(edit rng))
+  expect Shape.new(first).is_same_as(Shape.new(second))
+}
+
+test "agrees with laying one plot on the other" (seed: u32, is_marked: Bool, mirrors: Bool) {
+  var rng = random.new(seed)
+  first = random_drawing(edit rng, is_marked)
+  second = if mirrors { first.mirrored() } else { random_drawing(edit rng, is_marked) }
+  (one, other) = (first.exported_again(edit rng), second.exported_again(edit rng))
+  expect Shape.new(one).is_same_as(Shape.new(other)) == plainly_same(first, second)
+}
