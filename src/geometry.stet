@@ -25,8 +25,12 @@ pub fn Point.is_near(self, other: Point) -> Bool {
   @squared_distance(other) <= tolerance * tolerance
 }
 
+pub fn Hole.is_size_of(self, other: Hole) -> Bool {
+  (@diameter - other.diameter).abs() <= tolerance
+}
+
 pub fn Hole.is_near(self, other: Hole) -> Bool {
-  @center.is_near(other.center) and (@diameter - other.diameter).abs() <= tolerance
+  @center.is_near(other.center) and @is_size_of(other)
 }
 
 pub fn Line.reversed(self) -> Line { Line { from: @to, to: @from } }

@@ -2,6 +2,7 @@
 import cli
 import io
 import system
+import ./differences
 import ./shape { Shape }
 
 // Compares re-exported sheet metal parts by their geometry.
@@ -29,6 +30,7 @@ fn compare(before_file: cli.File, after_file: cli.File) -> u8 {
   }
 
   Console.print("changed")
+  for sentence in differences.describe(before, after) { Console.print("- {sentence}") }
   1
 }
 

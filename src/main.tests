@@ -14,7 +14,7 @@ test "compare exits with 0 for the same part and 1 for a changed one" with scena
   on_machine(() => {
     expect compared(bracket, mirrored_bracket) == CommandResult { stdout: "same\n" }
     expect compared(plate, "{plate}hole 20 10 6")
-      == CommandResult { exit_code: 1, stdout: "changed\n" }
+      == CommandResult { exit_code: 1, stdout: "changed\n- a 6 mm hole was added at (20, 10)\n" }
   })
 }
 
