@@ -3,7 +3,8 @@
 import ./alignment
 import ./box_tree { BoxTree }
 import ./cuts { Cuts }
-import ./geometry { Hole, mm, tolerance }
+import ./geometry { Bounds, Hole, Line, mm, tolerance }
+import ./outlines { Outline }
 import ./placement { Placement }
 import ./shape { Shape }
 
@@ -34,13 +35,63 @@ fn describe_at(before: Shape, after: Shape, there: Placement) -> List<Text> {
 
   (was, now) = (there.turn.bounds(before.cuts.bounds), after.cuts.bounds)
   if not was.is_size_of(now) {
-    sentences.push(
-      "the size changed from {mm(was.width())} x {mm(was.height())} "
-        + "to {mm(now.width())} x {mm(now.height())} mm"
-    )
+    sentences.push("the size changed from {size(was)} to {size(now)} mm")
   }
 
-  sentences + describe_holes(before.cuts, after.cuts, there)
+  sentences
+    + describe_edges(before, after, there)
+    + describe_cutouts(before, after, there)
+    + describe_holes(before.cuts, after.cuts, there)
+}
+
+fn describe_edges(before: Shape, after: Shape, there: Placement) -> List<Text> {
+  gone = missing_edges(before.outlines[0], after.cuts, there).map(edge => there.line(edge))
+  added = missing_edges(after.outlines[0], before.cuts, there.inverse())
+  shortened(gone.map(edge => "the edge {edge.undirected()} is gone"), "old edge")
+    + shortened(added.map(edge => "there's a new edge {edge.undirected()}"), "new edge")
+}
+
+// Returns the straight edges of the outline that aren't wholly cut in `onto`.
+fn missing_edges(outline: Outline, onto: Cuts, there: Placement) -> List<Line> {
+  outline.edges()
+    .filter(pieces => not pieces.all(piece => onto.has_line(there.line(piece))))
+    .map(pieces => Line { from: pieces[0].from, to: pieces[pieces.size - 1].to })
+}
+
+fn describe_cutouts(before: Shape, after: Shape, there: Placement) -> List<Text> {
+  gone = missing_cutouts(before, after.cuts, there)
+    .map(lines => Cuts.new(lines.map(line => there.line(line)), []))
+  var added = missing_cutouts(after, before.cuts, there.inverse()).map(lines => Cuts.new(lines, []))
+  var sentences = List<Text>()
+
+  for cutout in gone.first_items(max_listed) {
+    center = cutout.bounds.center()
+    name = "the {size(cutout.bounds)} mm cutout at {center}"
+    nearest = added.find_min_by(other => {
+      (not cutout.fits(other, :upright), center.squared_distance(other.bounds.center()))
+    })
+
+    if nearest is some(i) and cutout.fits(added[i], :upright) {
+      sentences.push("{name} moved to {added.remove(i).bounds.center()}")
+    } else if nearest is some(i) and cutout.bounds.overlaps(added[i].bounds) {
+      now = added.remove(i).bounds
+      sentences.push("{name} changed shape, and is now {size(now)} mm at {now.center()}")
+    } else {
+      sentences.push("{name} was removed")
+    }
+  }
+
+  additions = added.map(cutout => {
+    "a {size(cutout.bounds)} mm cutout was added at {cutout.bounds.center()}"
+  })
+
+  sentences + describe_rest(gone.size, additions, "cutout")
+}
+
+fn missing_cutouts(shape: Shape, onto: Cuts, there: Placement) -> List<List<Line>> {
+  shape.outlines[1..]
+    .filter(outline => not outline.lines.all(line => onto.has_line(there.line(line))))
+    .map(outline => outline.lines)
 }
 
 fn describe_holes(before: Cuts, after: Cuts, there: Placement) -> List<Text> {
@@ -62,19 +113,8 @@ fn describe_holes(before: Cuts, after: Cuts, there: Placement) -> List<Text> {
     }
   }
 
-  if gone.size > max_listed {
-    // The rest weren't paired up, so it isn't known which have moved.
-    rest = (gone.size - max_listed).with_noun("more hole", "more holes")
-    sentences.push(
-      "{rest} moved or went, and {added.size.with_noun("more is", "more are")} in new places"
-    )
-    return sentences
-  }
-
-  sentences + shortened(
-    added.map(hole => "a {mm(hole.diameter)} mm hole was added at {hole.center}"),
-    "new hole",
-  )
+  additions = added.map(hole => "a {mm(hole.diameter)} mm hole was added at {hole.center}")
+  sentences + describe_rest(gone.size, additions, "hole")
 }
 
 // Describes the holes that only changed their diameter, and takes them out of both lists.
@@ -96,6 +136,17 @@ fn take_resized(edit gone: List<Hole>, edit added: List<Hole>) -> List<Text> {
   added.retain(hole => not resized.has(hole))
   shortened(sentences, "resized hole")
 }
+
+// Only the listed holes or cutouts are paired with new ones. If others have gone too, what seems to
+// have been added may be one of those.
+fn describe_rest(gone_count: Int, take additions: List<Text>, noun: Str) -> List<Text> {
+  if gone_count <= max_listed { return shortened(additions, "new {noun}") }
+
+  gone = (gone_count - max_listed).with_noun("more {noun}", "more {noun}s")
+  ["{gone} moved or went, and {additions.size.with_noun("more is", "more are")} in new places"]
+}
+
+fn size(bounds: Bounds) -> Text { "{mm(bounds.width())} x {mm(bounds.height())}" }
 
 fn shortened(take sentences: List<Text>, noun: Str) -> List<Text> {
   rest = sentences.size - max_listed

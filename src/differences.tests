@@ -1,3 +1,4 @@
+import random
 import ./samples { bracket, mirrored_bracket, plate, polygon }
 
 fn differences(before: Str, after: Str) -> List<Text> {
@@ -46,4 +47,49 @@ test "a long list of differences ends with a count" {
     "the 1 mm hole at (79, 9) moved to (79, 10)",
     "3 more holes moved or went, and 3 more are in new places",
   ]
+}
+
+test "a longer leg is described by its edges, however they're split, and its holes stay put" {
+  longer = polygon("200 0, 245 0, 290 0, 290 20, 220 20, 220 50, 200 50")
+  expect differences(bracket, "{longer}hole 270 10 6\nhole 210 40 6") == [
+    "the size changed from 80 x 50 to 90 x 50 mm",
+    "the edge from (280, 0) to (280, 20) is gone",
+    "there's a new edge from (220, 20) to (290, 20)",
+    "there's a new edge from (290, 0) to (290, 20)",
+    "there's a new edge from (200, 0) to (290, 0)",
+  ]
+}
+
+test "cutouts are moved, reshaped, removed and added" {
+  before = plate
+    + polygon("10 10, 20 10, 20 16, 10 16")
+    + polygon("40 10, 48 10, 48 16, 40 16")
+    + polygon("70 10, 74 10, 70 14")
+  after = plate
+    + polygon("12 10, 22 10, 22 16, 12 16")
+    + polygon("40 10, 48 10, 40 18")
+    + polygon("70 30, 72 30, 70 32")
+  expect differences(before, after) == [
+    "the 10 x 6 mm cutout at (15, 13) moved to (17, 13)",
+    "the 8 x 6 mm cutout at (44, 13) changed shape, and is now 8 x 8 mm at (44, 14)",
+    "the 4 x 4 mm cutout at (72, 12) was removed",
+    "a 2 x 2 mm cutout was added at (71, 31)",
+  ]
+}
+
+// Moves each corner and the hole by up to 0.008 mm, so that a pair is often a borderline case.
+fn nudged(edit rng: random.Rng, is_marked: Bool) -> Shape {
+  points = [(0, 0), (9, 0), (9, 5), (0, 5), (3, 2)].map(((x, y)) => {
+    "{x}.00{rng.below(9)} {y}.00{rng.below(9)}"
+  })
+
+  Shape.read(
+    "{polygon(points[..4].join(","))}hole {points[4]} 1\n{if is_marked { "marked" } else { "" }}"
+  )
+}
+
+test "even the smallest change has a description" (seed: u32, is_marked: Bool) {
+  var rng = random.new(seed)
+  (before, after) = (nudged(edit rng, is_marked), nudged(edit rng, is_marked))
+  expect describe(before, after).is_empty() == before.is_same_as(after)
 }

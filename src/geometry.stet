@@ -95,3 +95,7 @@ expect mm(-10_000) == "-0.01" and mm(-499) == "0" and mm(1_999_500) == "2"
 pub Point is Shown {
   fn text(self) -> Text { "({mm(@x)}, {mm(@y)})" }
 }
+
+pub Line is Shown {
+  fn text(self) -> Text { "from {@from} to {@to}" }
+}

@@ -2,6 +2,7 @@
 //
 // The ends of the lines are numbered: line n starts at end 2n and stops at end 2n + 1.
 import ./box_tree { BoxTree }
+import ./coverage
 import ./geometry { Line, Point, tolerance }
 
 // Each line starts where the one before it stops, and the first where the last stops.
@@ -94,6 +95,24 @@ fn pair_ends(lines: [Line]) -> List<Int> {
   List.filled_by(partners.size, end => {
     partners[end] else fail Flaw.loose_end(end_point(lines, end))
   })
+}
+
+// Groups the lines into straight edges, each of which is a list of its pieces.
+pub fn Outline.edges(self) -> List<List<Line>> {
+  var edges = List<List<Line>>()
+  for line in @lines {
+    if edges.last() is some(pieces) and goes_straight_on(pieces[0].from, line) {
+      edges[edges.size - 1].push(line)
+    } else {
+      edges.push([line])
+    }
+  }
+
+  edges
+}
+
+fn goes_straight_on(start: Point, next: Line) -> Bool {
+  start != next.to and coverage.is_covered(next, [Line { from: start, to: next.to }])
 }
 
 fn Outline.area(self) -> F64 {
