@@ -23,6 +23,8 @@ pub fn describe(before: Shape, after: Shape) -> List<Text> {
   describe_at(before, after, Placement.centering(best.turn, before.cuts.bounds, after.cuts.bounds))
 }
 
+pub fn bullets(sentences: [Text]) -> Text { sentences.map(sentence => "- {sentence}\n").join("") }
+
 fn describe_at(before: Shape, after: Shape, there: Placement) -> List<Text> {
   var sentences = List<Text>()
   if before.is_marked != after.is_marked {
