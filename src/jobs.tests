@@ -1,0 +1,26 @@
+test "a job names its parts on cut lines, among lines of its own" {
+  job =
+    "\u{feff}cut 4 left bracket\r\ncutter 2\n# cut 1 lid\n  CUT\t1  plate #2 # urgent\ncut 2 a.part"
+  expect parse(job) == :cuts(["left bracket", "plate #2", "a"])
+}
+
+test "a name that isn't UTF-8 matches the file of that name" {
+  expect parse(concat(["cut 1 t", [0xfc], "r"]))
+    == :cuts([system.decode_file_name([0x74, 0xfc, 0x72])])
+}
+
+test "a job whose parts can't be told is unclear" {
+  expect parse("cut 1 a\n" + each("cut b", "cut left b", "cut 3", "cut"))
+    == :unclear("line 2 isn't 'cut COUNT PART'")
+  expect parse(each("", "a 4")) == :unclear("it has no 'cut COUNT PART' line")
+}
+
+test "no bytes make the reader panic" (bytes: List<u8>) { _ = parse(bytes) }
+
+test "a job is held with each of its own changed parts, once" {
+  reasons = Map<Text, Text>.of_pairs([("a", "A\n"), ("b", "B\n"), ("c", "C\n")])
+  expect Job.cuts(["c", "d", "a", "c"]).reason_to_hold(reasons) == "C\nA\n"
+  expect Job.cuts(["d", "aa"]).reason_to_hold(reasons) is none
+  expect Job.unclear("so").reason_to_hold(reasons)
+    == "This job may use a changed part. We can't tell, because so.\nA\nB\nC\n"
+}
