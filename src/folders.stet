@@ -1,0 +1,40 @@
+// The shop's folders, and how to read a file that another program may be writing.
+import io
+
+pub type Folders { pub readonly top: Path }
+
+pub fn Folders.new(top: Path) -> Folders { Folders { top } }
+
+pub fn Folders.exports(self) -> Path { "{@top}/exports" }
+pub fn Folders.queue(self) -> Path { "{@top}/queue" }
+pub fn Folders.hold(self) -> Path { "{@top}/hold" }
+
+// Returns the name without its extension, if it has that one. A name that starts with a dot is some
+// program's temporary file.
+pub fn stem(file_name: Str, extension: Str) -> Str? {
+  if file_name.starts_with(".") { none } else { file_name.strip_suffix(extension) }
+}
+
+pub type Reading = complete(List<u8>) | unfinished | missing | unreadable(Text)
+
+// Fails if the trouble may pass, as a failing disk's may, and not if it's the file's own.
+pub fn read_finished(path: Path) -> Reading {
+  read_unless_written(path) catch e {
+    match e.reason {
+      :missing => :missing
+      :changed => :unfinished
+      :denied | :invalid => :unreadable("{e.reason}")
+      else => fail e
+    }
+  }
+}
+
+fn read_unless_written(path: Path) -> Reading {
+  before = io.stat(path) else return :missing
+  if before.kind is not :file { return :unreadable("not a regular file") }  // A pipe would block.
+  if io.is_open_for_writing(path) == true { return :unfinished }
+
+  bytes = io.read(path)
+  if io.is_open_for_writing(path) == true or io.stat(path) != before { return :unfinished }
+  :complete(bytes)
+}

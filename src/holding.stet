@@ -1,0 +1,85 @@
+// Moves the jobs that use changed parts from the queue to the hold folder.
+import io
+import time
+import ./folders { Folders }
+import ./jobs { Job }
+import ./report
+
+// Holds each queued job that uses a part in `reasons`. Returns what kept it from being sure of
+// every job, in which case it has to be called again. One job's trouble doesn't delay the others.
+pub fn hold_jobs(shop: Folders, reasons: Map<Text, Text>) -> List<Text> {
+  var obstacles = List<Text>()
+  queued = list_jobs(shop.queue())
+  for entry in queued {
+    hold_if_affected(shop, entry.name, reasons) catch e {
+      obstacles.push(match e {
+        Unfinished(_) => "{entry.name} is still being written"
+        io.Error(cause) => "{entry.name} can't be checked or moved: {cause.unquoted()}"
+      })
+    }
+  }
+
+  // A job that was renamed or rewritten meanwhile may have been missed.
+  seen = Map.of(queued, entry => (entry.name, entry.stat))
+  if obstacles.is_empty()
+      and list_jobs(shop.queue()).any(entry => seen.get(entry.name) != entry.stat) {
+    obstacles.push("the queue changed while it was being checked")
+  }
+
+  obstacles
+}
+
+fn list_jobs(folder: Path) -> List<io.Entry> {
+  io.list(folder).filter(entry => folders.stem(entry.name, ".job") is not none)
+}
+
+data Unfinished {}
+
+fn read_job(path: Path) -> Job? {
+  match folders.read_finished(path) {
+    :complete(bytes) => jobs.parse(bytes)
+    :unreadable(why) => Job.unclear("it can't be read ({why})")
+    :missing => none
+    :unfinished => fail Unfinished {}
+  }
+}
+
+fn hold_if_affected(shop: Folders, file_name: Str, reasons: Map<Text, Text>) {
+  job = read_job("{shop.queue()}/{file_name}") else return
+  reason = job.reason_to_hold(reasons) else return
+  hold(shop, file_name, reason)
+}
+
+// The description is saved first, so that a held job has one even after a crash.
+fn hold(shop: Folders, file_name: Str, reason: Str) {
+  io.make_folders(shop.hold())
+  stem = free_stem(shop, file_name.trim_suffix(".job"))
+  note: Path = "{shop.hold()}/{stem}.txt"
+  io.save(note, "{file_name} was held at {timestamp()}.\n\n{reason}")
+  io.rename_new("{shop.queue()}/{file_name}", "{shop.hold()}/{stem}.job") catch e {
+    if e.reason is :missing {
+      report.warn("{file_name} uses a changed part, but left the queue before it could be held")
+      io.remove(note)
+    }
+
+    fail e
+  }
+
+  report.say("held {file_name}: see hold/{stem}.txt")
+}
+
+// Leaves room for a number and an extension within Linux's 255 bytes.
+const max_numbered_stem = 230
+
+// An earlier job of the same name may still be held.
+fn free_stem(shop: Folders, wanted: Str) -> Text {
+  var stem = copy wanted, number = 1
+  while io.stat_no_follow("{shop.hold()}/{stem}.job") is not none {
+    number += 1
+    stem = "{wanted.first_bytes(max_numbered_stem)}.{number}"
+  }
+
+  stem
+}
+
+fn timestamp() -> Text { time.format(Moment.from_seconds(Clock.now().seconds())) }
