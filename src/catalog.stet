@@ -13,46 +13,45 @@ pub type Export = good(Version) | unusable
 
 pub type Event = added(name: Text) | same(name: Text) | changed(name: Text, sentences: List<Text>)
 
-pub type Catalog { versions: Map<Text, Version> = Map() }
+pub type Catalog {
+  versions: Map<Text, Version> = Map(),
+  // The changes whose jobs may still be in the queue: a description for each part's name.
+  pub readonly pending: Map<Text, Text> = Map(),
+}
 
 pub fn Catalog.new() -> Catalog { Catalog {} }
 
-pub data Review {
-  catalog: Catalog,  // to be kept once the jobs have been held
-  events: List<Event>,
-  reasons: Map<Text, Text>,  // why a job is to be held, for each part name that it may use
-}
-
-pub fn Review.needs_saving(self) -> Bool { @events.any(event => event is not :same(_)) }
-
-pub fn Catalog.review(self, exports: Map<Text, Export>) -> Review {
-  var review = Review { catalog: self, events: [], reasons: Map() }
+// Compares the exports with the known versions, and adds each change to those that are pending.
+pub fn Catalog.review(edit self, exports: Map<Text, Export>) -> List<Event> {
+  var events = List<Event>()
   for name, export in exports {
-    if export is :good(version) { review.take_in(name, version) }
+    if export is :good(version) and @take_in(name, version) is some(event) { events.push(event) }
   }
 
-  review
+  events
 }
 
 // A version that's the same as the known one doesn't replace it. If it did, a series of changes
 // that are each within the tolerance could add up unseen.
-fn Review.take_in(edit self, name: Str, version: Version) {
-  if @catalog.versions.get(name) is some(known) {
-    if known.text == version.text { return }
-    if known.shape.is_same_as(version.shape) { return @events.push(:same(name)) }
-
-    sentences = differences.describe(known.shape, version.shape)
-    @reasons[name] = "{name} changed:\n{differences.bullets(sentences)}"
-    @events.push(:changed(name, sentences))
-  } else {
-    @events.push(:added(name))
+fn Catalog.take_in(edit self, name: Str, version: Version) -> Event? {
+  known = @versions.get(name) else {
+    @versions[name] = version
+    return :added(name)
   }
 
-  @catalog.versions[name] = version
+  if known.text == version.text { return none }
+  if known.shape.is_same_as(version.shape) { return :same(name) }
+
+  sentences = differences.describe(known.shape, version.shape)
+  @pending.get_or_insert(name, "").add("{name} changed:\n{differences.bullets(sentences)}")
+  @versions[name] = version
+  :changed(name, sentences)
 }
 
+pub fn Catalog.clear_pending(edit self) { @pending.clear() }
+
 data SavedPart { export: Text }
-data SavedCatalog { parts: Map<Text, SavedPart> }
+data SavedCatalog { parts: Map<Text, SavedPart>, pending: Map<Text, Text> = Map() }
 SavedCatalog is Json { is_saved = true }
 
 pub data Damaged { reason: Text }
@@ -60,12 +59,12 @@ pub data Damaged { reason: Text }
 pub fn Catalog.encode(self) -> Text {
   var parts = Map<Text, SavedPart>()
   for name, version in @versions { parts[name] = SavedPart { export: version.text } }
-  json.encode(SavedCatalog { parts })
+  json.encode(SavedCatalog { parts, pending: @pending })
 }
 
 pub fn Catalog.decode(bytes: [u8]) -> Catalog {
   saved = json.decode_saved<SavedCatalog>(bytes) catch e { fail Damaged { reason: "{e}" } }
-  var catalog = Catalog {}
+  var catalog = Catalog { pending: saved.pending }
   for name, part in saved.parts {
     catalog.versions[name] = Version.read(part.export) catch e {
       fail Damaged { reason: "{name}: {e.reason}" }

@@ -1,14 +1,18 @@
 import ./samples { bracket, mirrored_bracket, plate }
 
-// Reviews a folder that has just these exports, and keeps the result by way of the saved form.
+data Review { events: List<Event>, reasons: Map<Text, Text> }
+
+// Reviews a folder that has just these exports, and goes on as if after a restart.
 fn Catalog.see(edit self, files: [(Str, Str)]) -> Review {
   var exports = Map<Text, Export>()
   for (name, text) in files {
     exports[name] = Export.good(Version.read(text)) catch _ { Export.unusable }
   }
 
-  review = @review(exports)
-  if review.needs_saving() { self = Catalog.decode(review.catalog.encode()) }
+  events = @review(exports)
+  self = Catalog.decode(@encode())
+  review = Review { events, reasons: @pending }
+  @clear_pending()
   review
 }
 
@@ -45,4 +49,14 @@ test "a damaged catalog isn't taken for an empty one" {
   expect Catalog.decode(
     each("", "\{}", `{"parts":{"a":{"export":"line 0 0 1 1"}}}`)
   ) fails Damaged { .. }
+}
+
+test "changes pile up while their jobs can't be held, even if the part changes back" {
+  var catalog = Catalog.new()
+  for text in [plate, "marked\n{plate}", plate] {
+    _ = catalog.review(Map.of_pairs([("a", Export.good(Version.read(text)))]))
+  }
+
+  expect catalog.pending["a"]
+    == "a changed:\n- it now has a marked face\na changed:\n- it no longer has a marked face\n"
 }
