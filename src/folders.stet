@@ -8,6 +8,7 @@ pub fn Folders.new(top: Path) -> Folders { Folders { top } }
 pub fn Folders.exports(self) -> Path { "{@top}/exports" }
 pub fn Folders.queue(self) -> Path { "{@top}/queue" }
 pub fn Folders.hold(self) -> Path { "{@top}/hold" }
+pub fn Folders.catalog(self) -> Path { "{@top}/catalog.json" }
 
 // Returns the name without its extension, if it has that one. A name that starts with a dot is some
 // program's temporary file.

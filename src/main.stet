@@ -1,15 +1,38 @@
-// partwatch compare OLD NEW
+// partwatch check SHOP
+// partwatch compare BEFORE AFTER
 import cli
 import io
-import system
 import ./differences
+import ./report
 import ./shape { Shape }
+import ./shop { Shop }
 
-// Compares re-exported sheet metal parts by their geometry.
+// Holds the cutting jobs whose re-exported parts really differ.
 type Command =
+  | check(shop: cli.File)                       // hold the jobs whose parts have changed, and exit
   | compare(before: cli.File, after: cli.File)  // say whether two exports are the same part
 
 Command is cli.Cli
+
+fn open_shop(top: cli.File) -> Shop? {
+  Shop.open(top.path()) catch e {
+    report.warn(match e {
+      shop.CannotOpen(cause) => cause.reason
+      io.Error(cause) => cause.unquoted()
+    })
+
+    none
+  }
+}
+
+fn check(top: cli.File) -> u8 {
+  var opened = open_shop(top) else return 2
+  match opened.check() {
+    :clean => 0
+    :faulty_exports => 1
+    :unfinished => 2
+  }
+}
 
 data CannotCompare { message: Text }
 
@@ -21,7 +44,8 @@ fn read_shape(file: cli.File) -> Shape {
 // Exits as diff does: with 0 if they're the same, 1 if they differ and 2 for trouble.
 fn compare(before_file: cli.File, after_file: cli.File) -> u8 {
   (before, after) = (read_shape(before_file), read_shape(after_file)) catch e {
-    return io.report(2, "partwatch: {system.unquoted_line(e.message)}")
+    report.warn(e.message)
+    return 2
   }
 
   if before.is_same_as(after) {
@@ -37,6 +61,7 @@ fn compare(before_file: cli.File, after_file: cli.File) -> u8 {
 fn main() -> u8 {
   command = cli.read<Command>("partwatch") catch e { return cli.report(e) }
   match command {
+    :check(top) => check(top)
     :compare(before, after) => compare(before, after)
   }
 }

@@ -1,5 +1,8 @@
 // These tests run the real main on a simulated machine.
-import server/scenarios { CommandResult, run_command, write_file }
+import io
+import server/scenarios {
+  CommandResult, main_host, read_file, remove_file, run_command, write_file,
+}
 import ./samples { bracket, mirrored_bracket, plate }
 
 fn on_machine(scene: fn()) { scenarios.run(main, autostart: false, scene) }
@@ -27,5 +30,81 @@ test "compare exits with 2 for a file that it can't use" with scenarios {
 
     expect run_command("compare before absent")
       == CommandResult { exit_code: 2, stderr: "partwatch: absent: no such file or folder\n" }
+  })
+}
+
+const drilled = "{plate}hole 20 10 6\n"
+
+fn export(name: Str, text: Str) { write_file("shop/exports/{name}.part", text) }
+fn enqueue(name: Str, part: Str) { write_file("shop/queue/{name}.job", "cut 1 {part}\n") }
+
+fn files_in(folder: Str) -> Text {
+  main_host().run_function(() => io.list_names("shop/{folder}").join(" "))
+}
+
+// A shop that knows a lid and a bracket, with two jobs for the lid and one for the bracket.
+fn in_shop(scene: fn()) {
+  on_machine(() => {
+    export("lid", plate)
+    export("bracket", bracket)
+    for (job, part) in [("a", "lid"), ("b", "bracket"), ("c", "lid")] { enqueue(job, part) }
+    expect run_command("check shop") == CommandResult { stdout: "bracket is new\nlid is new\n" }
+    scene()
+  })
+}
+
+test "of a whole assembly that's exported again, only the changed part's jobs are held"
+    with scenarios {
+  in_shop(() => {
+    export("lid", drilled)
+    export("bracket", mirrored_bracket)
+    expect run_command("check shop") == CommandResult {
+      stdout: """
+        bracket is the same
+        lid changed:
+        - a 6 mm hole was added at (20, 10)
+        held a.job: see hold/a.txt
+        held c.job: see hold/c.txt
+
+        """,
+    }
+
+    expect files_in("queue") == "b.job" and files_in("hold") == "a.job a.txt c.job c.txt"
+    expect read_file("shop/hold/a.txt") is some(note)
+      and note.ends_with("\n\nlid changed:\n- a 6 mm hole was added at (20, 10)\n")
+  })
+}
+
+test "a job that's released or queued after the change stays in the queue" with scenarios {
+  in_shop(() => {
+    export("lid", drilled)
+    _ = run_command("check shop")
+    remove_file("shop/hold/a.job")
+    for job in ["a", "d"] { enqueue(job, "lid") }
+    expect run_command("check shop") == CommandResult {}
+    expect files_in("queue") == "a.job b.job d.job"
+  })
+}
+
+test "an open outline is refused, and the good one stays" with scenarios {
+  in_shop(() => {
+    saved = read_file("shop/catalog.json")
+    export("lid", "line 0 0 100 0")
+    expect run_command("check shop") == CommandResult {
+      exit_code: 1,
+      stderr: "partwatch: refused lid.part: the outline doesn't close at (0, 0)\n",
+    }
+
+    expect read_file("shop/catalog.json") == saved and files_in("hold") == ""
+  })
+}
+
+test "a damaged catalog or a missing shop stops the program" with scenarios {
+  in_shop(() => {
+    write_file("shop/catalog.json", "\{")
+    result = run_command("check shop")
+    expect result.exit_code == 2 and result.stderr.contains("catalog.json is damaged")
+    expect read_file("shop/catalog.json") == "\{"
+    expect run_command("check shpo").exit_code == 2
   })
 }

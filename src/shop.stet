@@ -1,0 +1,138 @@
+// One pass over the shop: read the exports, hold the jobs of changed parts, and save the catalog.
+import file_changes
+import io
+import ./catalog { Catalog, Event, Export, Version }
+import ./folders { Folders }
+import ./holding
+import ./report
+
+pub type Shop {
+  pub readonly folders: Folders,
+  lock: io.Lock,
+  catalog: Catalog,
+  is_saved: Bool = true,
+  last_read: Map<Text, ExportFile> = Map(),  // so that a file is only parsed when it has changed
+  warnings: Set<Text> = Set(),               // those of the last pass, which aren't printed again
+}
+
+data ExportFile { text: Text, content: Content }
+type Content = accepted(Version) | refused(reason: Text)
+
+// After `unfinished`, another pass should follow soon. A faulty export has to wait for its
+// designer.
+pub type Outcome = clean | faulty_exports | unfinished
+
+data Troubles { faults: List<Text> = [], obstacles: List<Text> = [] }
+
+pub data CannotOpen { reason: Text }
+
+// The top folder has to exist, so that a mistyped name doesn't end in watching an empty shop.
+pub fn Shop.open(top: Path) -> Shop {
+  lock = io.lock("{top}/", 0s) catch io.Error { reason: :busy, .. } {
+    fail CannotOpen { reason: "another partwatch is using {top.display()}" }
+  }
+
+  places = Folders.new(top)
+  for folder in [places.exports(), places.queue(), places.hold()] { io.make_folders(folder) }
+  _ = file_changes.remove_temps(top)
+  _ = file_changes.remove_temps(places.hold())
+  Shop { folders: places, lock, catalog: load_catalog(places.catalog()) }
+}
+
+fn load_catalog(path: Path) -> Catalog {
+  bytes = io.read(path) catch io.Error { reason: :missing, .. } { return Catalog.new() }
+  Catalog.decode(bytes) catch e {
+    fail CannotOpen { reason: "{path.display()} is damaged: {e.reason}" }
+  }
+}
+
+// The catalog is saved last. After a crash, the next pass finds the same changes again.
+pub fn Shop.check(edit self) -> Outcome {
+  var troubles = Troubles {}
+  @review_exports(edit troubles) catch e { troubles.obstacles.push(e.unquoted()) }
+  @hold_pending(edit troubles) catch e { troubles.obstacles.push(e.unquoted()) }
+  @save() catch e { troubles.obstacles.push(e.unquoted()) }
+
+  warnings = Set.of(troubles.faults + troubles.obstacles)
+  for warning in warnings.difference(@warnings) { report.warn(warning) }
+  @warnings = warnings
+
+  if not troubles.obstacles.is_empty() { return :unfinished }
+  if troubles.faults.is_empty() { :clean } else { :faulty_exports }
+}
+
+fn Shop.review_exports(edit self, edit troubles: Troubles) {
+  var exports = Map<Text, Export>(), rewritten = Set<Text>()
+  for file_name in io.list_names(@folders.exports()) {
+    name = folders.stem(file_name, ".part") else continue
+    exports[name] = :unusable
+    text = @read_export(file_name, edit troubles) else continue
+    if @last_read.get(name)?.text != text {
+      @last_read[name] = ExportFile { text, content: parse_export(text) }
+      rewritten.add(name)
+    }
+
+    match @last_read[name].content {
+      :accepted(version) => exports[name] = :good(version)
+      :refused(reason) => troubles.faults.push("refused {file_name}: {reason}")
+    }
+  }
+
+  @last_read.retain((name, _) => exports.has(name))
+  for event in @catalog.review(exports) {
+    if event is :same(name) {
+      if rewritten.has(name) { announce(event) }
+    } else {
+      announce(event)
+      @is_saved = false
+    }
+  }
+}
+
+fn Shop.read_export(self, file_name: Str, edit troubles: Troubles) -> Text? {
+  reading = folders.read_finished("{@folders.exports()}/{file_name}") catch e {
+    troubles.obstacles.push(e.unquoted())
+    return none
+  }
+
+  match reading {
+    :complete(bytes) => return bytes.utf8_lossy()
+    :unfinished => troubles.obstacles.push("{file_name} is still being written")
+    :missing => troubles.faults.push("refused {file_name}: no such file")
+    :unreadable(why) => troubles.faults.push("refused {file_name}: {why}")
+  }
+
+  none
+}
+
+fn parse_export(text: Str) -> Content {
+  Content.accepted(Version.read(text)) catch e { Content.refused(e.reason) }
+}
+
+fn announce(event: Event) {
+  match event {
+    :added(name) => report.say("{name} is new")
+    :same(name) => report.say("{name} is the same")
+    :changed(name, sentences) => {
+      report.say("{name} changed:")
+      for sentence in sentences { report.say("- {sentence}") }
+    }
+  }
+}
+
+fn Shop.hold_pending(edit self, edit troubles: Troubles) {
+  if @catalog.pending.is_empty() { return }
+
+  obstacles = holding.hold_jobs(@folders, @catalog.pending)
+  if not obstacles.is_empty() { return troubles.obstacles.append(obstacles) }
+
+  @catalog.clear_pending()
+  @is_saved = false
+}
+
+fn Shop.save(edit self) {
+  if @is_saved { return }
+
+  io.save(@folders.catalog(), @catalog.encode())
+  @is_saved = true
+}
