@@ -26,6 +26,10 @@ pub fn hold_jobs(shop: Folders, reasons: Map<Text, Text>) -> List<Text> {
     obstacles.push("the queue changed while it was being checked")
   }
 
+  // An earlier try may have been cut off between a move and its sync. A power failure could then
+  // put that job back in the queue, after the change had been forgotten.
+  if io.exists(shop.hold()) { io.sync(shop.hold()) }
+  io.sync(shop.queue())
   obstacles
 }
 

@@ -1,7 +1,9 @@
 // These tests run the real main on a simulated machine.
 import io
+import sim
+import tasks
 import server/scenarios {
-  CommandResult, main_host, read_file, remove_file, run_command, write_file,
+  CommandResult, main_host, power_loss, read_file, remove_file, run_command, write_file,
 }
 import ./samples { bracket, mirrored_bracket, plate }
 
@@ -106,5 +108,61 @@ test "a damaged catalog or a missing shop stops the program" with scenarios {
     expect result.exit_code == 2 and result.stderr.contains("catalog.json is damaged")
     expect read_file("shop/catalog.json") == "\{"
     expect run_command("check shpo").exit_code == 2
+  })
+}
+
+fn expect_lids_held() {
+  expect files_in("queue") == "b.job"
+  for job in ["a", "c"] {
+    expect read_file("shop/hold/{job}.job") == "cut 1 lid\n"
+    expect read_file("shop/hold/{job}.txt") is some(note) and note.contains("6 mm hole was added")
+  }
+}
+
+test "whatever fails, the next run holds the rest of the jobs for good" with scenarios {
+  in_shop(() => {
+    export("lid", drilled)
+    simulate(() => { _ = run_command("check shop") })
+    expect run_command("check shop").exit_code == 0
+    power_loss()
+    expect run_command("check shop").exit_code == 0
+    expect_lids_held()
+  })
+}
+
+test "of two runs at once, one does the work and the other refuses or finds it done"
+    with scenarios {
+  in_shop(() => {
+    export("lid", drilled)
+    (first, second) = tasks.all(() => run_command("check shop"), () => run_command("check shop"))
+    expect (first.stdout + second.stdout).count("held ") == 2
+    for result in [first, second] {
+      expect result.exit_code == 0 or result.stderr.contains("another partwatch is using")
+    }
+
+    expect files_in("hold") == "a.job a.txt c.job c.txt"
+  })
+}
+
+test "a job that's renamed at any moment of a run is still held" with scenarios {
+  in_shop(() => {
+    export("lid", drilled)
+    operation = each(1..=150)
+    (_, renamed) = sim.pause_at_file_operation(
+      operation,
+      1m,
+      () => run_command("check shop"),
+      _ => {
+        if read_file("shop/queue/c.job") is not none {
+          remove_file("shop/queue/c.job")
+          enqueue("0-urgent", "lid")
+        }
+      },
+    )
+
+    if operation == 150 { expect renamed is none }  // So no moment was left out.
+    expect run_command("check shop").exit_code == 0
+    expect files_in("queue") == "b.job"
+    expect files_in("hold") is "a.job a.txt c.job c.txt" | "0-urgent.job 0-urgent.txt a.job a.txt"
   })
 }

@@ -36,6 +36,7 @@ pub fn Shop.open(top: Path) -> Shop {
   for folder in [places.exports(), places.queue(), places.hold()] { io.make_folders(folder) }
   _ = file_changes.remove_temps(top)
   _ = file_changes.remove_temps(places.hold())
+  io.sync(top)  // The last run may have been killed before its catalog was safe.
   Shop { folders: places, lock, catalog: load_catalog(places.catalog()) }
 }
 
