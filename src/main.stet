@@ -1,3 +1,4 @@
+// partwatch watch SHOP
 // partwatch check SHOP
 // partwatch compare BEFORE AFTER
 import cli
@@ -6,10 +7,12 @@ import ./differences
 import ./report
 import ./shape { Shape }
 import ./shop { Shop }
+import ./watcher
 
 // Holds the cutting jobs whose re-exported parts really differ.
 type Command =
-  | check(shop: cli.File)                       // hold the jobs whose parts have changed, and exit
+  | watch(shop: cli.File)                       // keep holding the jobs whose parts change
+  | check(shop: cli.File)                       // do that once, and exit
   | compare(before: cli.File, after: cli.File)  // say whether two exports are the same part
 
 Command is cli.Cli
@@ -23,6 +26,16 @@ fn open_shop(top: cli.File) -> Shop? {
 
     none
   }
+}
+
+fn watch(top: cli.File) -> u8 {
+  var opened = open_shop(top) else return 2
+  watcher.watch(edit opened) catch e {
+    report.warn("can't go on watching: {e.unquoted()}")
+    return 2
+  }
+
+  0
 }
 
 fn check(top: cli.File) -> u8 {
@@ -61,6 +74,7 @@ fn compare(before_file: cli.File, after_file: cli.File) -> u8 {
 fn main() -> u8 {
   command = cli.read<Command>("partwatch") catch e { return cli.report(e) }
   match command {
+    :watch(top) => watch(top)
     :check(top) => check(top)
     :compare(before, after) => compare(before, after)
   }

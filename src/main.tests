@@ -3,7 +3,8 @@ import io
 import sim
 import tasks
 import server/scenarios {
-  CommandResult, main_host, power_loss, read_file, remove_file, run_command, write_file,
+  CommandResult, main_host, power_loss, HostProcess, start_command, wait, read_file, remove_file,
+  run_command, write_file,
 }
 import ./samples { bracket, mirrored_bracket, plate }
 
@@ -164,5 +165,55 @@ test "a job that's renamed at any moment of a run is still held" with scenarios 
     expect run_command("check shop").exit_code == 0
     expect files_in("queue") == "b.job"
     expect files_in("hold") is "a.job a.txt c.job c.txt" | "0-urgent.job 0-urgent.txt a.job a.txt"
+  })
+}
+
+fn start_watching() -> HostProcess {
+  process = start_command("watch shop")
+  wait(1s)
+  expect process.stdout().ends_with("watching shop\n")
+  process
+}
+
+test "the watcher holds jobs within seconds, and says everything once" with scenarios {
+  in_shop(() => {
+    process = start_watching()
+    export("lid", drilled)
+    export("bracket", mirrored_bracket)
+    export("draft", "line 0 0 1 1")
+    wait(2s)
+    expect_lids_held()
+
+    wait(5m)
+    expect process.stdout().count("\n") == 6
+    expect process.stderr()
+      == "partwatch: refused draft.part: the outline doesn't close at (0, 0)\n"
+    expect run_command("check shop").stderr == "partwatch: another partwatch is using shop\n"
+  })
+}
+
+test "a stream of exports doesn't put off a hold for ever" with scenarios {
+  in_shop(() => {
+    _process = start_watching()
+    export("lid", drilled)
+    for round in 0..24 {
+      export("bracket", "{bracket}# {round}")
+      wait(500ms)
+    }
+
+    expect_lids_held()
+  })
+}
+
+test "the watcher tries again until the disk has room" with scenarios {
+  in_shop(() => {
+    process = start_watching()
+    export("lid", drilled)
+    scenarios.set_disk_fault(:full)
+    wait(10s)
+    expect process.stderr().count("a.job can't be checked or moved") == 1
+    scenarios.set_disk_fault(:ok)
+    wait(3s)
+    expect_lids_held()
   })
 }
