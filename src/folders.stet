@@ -1,5 +1,6 @@
 // The shop's folders, and how to read a file that another program may be writing.
 import io
+import ./writers { Writers }
 
 pub type Folders { pub readonly top: Path }
 
@@ -18,9 +19,10 @@ pub fn stem(file_name: Str, extension: Str) -> Str? {
 
 pub type Reading = complete(List<u8>) | unfinished | missing | unreadable(Text)
 
-// Fails if the trouble may pass, as a failing disk's may, and not if it's the file's own.
-pub fn read_finished(path: Path) -> Reading {
-  read_unless_written(path) catch e {
+// Reads a file in one of the shop's folders. It fails if the trouble may pass, as a failing disk's
+// may, and not if it's the file's own.
+pub fn Folders.read_finished(self, folder: Str, file_name: Str, writers: Writers) -> Reading {
+  read_unless_written("{@top}/{folder}/{file_name}", "{folder}/{file_name}", writers) catch e {
     match e.reason {
       :missing => :missing
       :changed => :unfinished
@@ -30,12 +32,14 @@ pub fn read_finished(path: Path) -> Reading {
   }
 }
 
-fn read_unless_written(path: Path) -> Reading {
+fn read_unless_written(path: Path, path_in_shop: Str, writers: Writers) -> Reading {
   before = io.stat(path) else return :missing
   if before.kind is not :file { return :unreadable("not a regular file") }  // A pipe would block.
-  if io.is_open_for_writing(path) == true { return :unfinished }
 
   bytes = io.read(path)
-  if io.is_open_for_writing(path) == true or io.stat(path) != before { return :unfinished }
+  is_open = io.is_open_for_writing(path)
+  age = Clock.now() - before.modified.moment()
+  if writers.is_writing(path_in_shop, is_open, age, Clock.monotonic()) { return :unfinished }
+  if io.stat(path) != before { return :unfinished }
   :complete(bytes)
 }

@@ -4,14 +4,15 @@ import time
 import ./folders { Folders }
 import ./jobs { Job }
 import ./report
+import ./writers { Writers }
 
 // Holds each queued job that uses a part in `reasons`. Returns what kept it from being sure of
 // every job, in which case it has to be called again. One job's trouble doesn't delay the others.
-pub fn hold_jobs(shop: Folders, reasons: Map<Text, Text>) -> List<Text> {
+pub fn hold_jobs(shop: Folders, reasons: Map<Text, Text>, writers: Writers) -> List<Text> {
   var obstacles = List<Text>()
   queued = list_jobs(shop.queue())
   for entry in queued {
-    hold_if_affected(shop, entry.name, reasons) catch e {
+    hold_if_affected(shop, entry.name, reasons, writers) catch e {
       obstacles.push(match e {
         Unfinished(_) => "{entry.name} is still being written"
         io.Error(cause) => "{entry.name} can't be checked or moved: {cause.unquoted()}"
@@ -39,8 +40,8 @@ fn list_jobs(folder: Path) -> List<io.Entry> {
 
 data Unfinished {}
 
-fn read_job(path: Path) -> Job? {
-  match folders.read_finished(path) {
+fn read_job(shop: Folders, folder: Str, file_name: Str, writers: Writers) -> Job? {
+  match shop.read_finished(folder, file_name, writers) {
     :complete(bytes) => jobs.parse(bytes)
     :unreadable(why) => Job.unclear("it can't be read ({why})")
     :missing => none
@@ -48,8 +49,8 @@ fn read_job(path: Path) -> Job? {
   }
 }
 
-fn hold_if_affected(shop: Folders, file_name: Str, reasons: Map<Text, Text>) {
-  job = read_job("{shop.queue()}/{file_name}") else return
+fn hold_if_affected(shop: Folders, file_name: Str, reasons: Map<Text, Text>, writers: Writers) {
+  job = read_job(shop, "queue", file_name, writers) else return
   reason = job.reason_to_hold(reasons) else return
   hold(shop, file_name, reason)
 }

@@ -11,7 +11,7 @@ fn disk_with_jobs() -> FakeDisk {
 with Fs, Disk, FileInfo, FileControl = disk_with_jobs()
 
 fn hold_lids() -> List<Text> {
-  hold_jobs(Folders.new("shop"), Map.of_pairs([("lid", "lid changed\n")]))
+  hold_jobs(Folders.new("shop"), Map.of_pairs([("lid", "lid changed\n")]), Writers.new())
 }
 
 fn files_in(folder: Str) -> Text { io.list_names("shop/{folder}").join(" ") }

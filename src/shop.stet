@@ -5,9 +5,11 @@ import ./catalog { Catalog, Event, Export, Version }
 import ./folders { Folders }
 import ./holding
 import ./report
+import ./writers { Writers }
 
 pub type Shop {
   pub readonly folders: Folders,
+  pub writers: Writers = Writers.new(),
   lock: io.Lock,
   catalog: Catalog,
   is_saved: Bool = true,
@@ -91,7 +93,7 @@ fn Shop.review_exports(edit self, edit troubles: Troubles) {
 }
 
 fn Shop.read_export(self, file_name: Str, edit troubles: Troubles) -> Text? {
-  reading = folders.read_finished("{@folders.exports()}/{file_name}") catch e {
+  reading = @folders.read_finished("exports", file_name, @writers) catch e {
     troubles.obstacles.push(e.unquoted())
     return none
   }
@@ -124,7 +126,7 @@ fn announce(event: Event) {
 fn Shop.hold_pending(edit self, edit troubles: Troubles) {
   if @catalog.pending.is_empty() { return }
 
-  obstacles = holding.hold_jobs(@folders, @catalog.pending)
+  obstacles = holding.hold_jobs(@folders, @catalog.pending, @writers)
   if not obstacles.is_empty() { return troubles.obstacles.append(obstacles) }
 
   @catalog.clear_pending()

@@ -1,6 +1,7 @@
 // The event loop, which checks the shop whenever its exports have changed and gone quiet.
 import file_watch
 import io
+import system
 import tasks
 import ./report
 import ./shop { Shop }
@@ -27,18 +28,24 @@ pub fn watch(edit opened: Shop) {
     }
 
     for change in (tasks.limit_waits(time_left, () => tree.next_skipping(is_unwatched)) else []) {
-      if change.kind is :watch_ended { fail io.error(opened.folders.top, :missing) }
-      if change.kind is :events_lost or change.name.starts_with("exports") {
-        schedule.note_change()
+      path = system.decode_file_name(change.name)
+      if path.starts_with("exports") { schedule.note_change() }
+      match change.kind {
+        :written => opened.writers.note_write(path, Clock.monotonic())
+        :closed_after_write | :removed | :moved_away | :moved_here => opened.writers.note_end(path)
+        :events_lost => schedule.note_change()
+        :watch_ended => fail io.error(opened.folders.top, :missing)
+        :created | :metadata_changed | :unreadable => {}
       }
     }
   }
 }
 
-// The top folder is watched, and not exports/ itself, since an exporter may replace that.
+// The top folder is watched, and not exports/ itself, since an exporter may replace that. The
+// queue is watched only to learn which jobs are being written.
 fn is_unwatched(path: [u8], is_folder: Bool) -> Bool {
   (folder, below) = path.cut('/')
-  folder != "exports" or (is_folder and below is not none)
+  (folder != "exports" and folder != "queue") or (is_folder and below is not none)
 }
 
 type Schedule { due: MonotonicTime, first_change: MonotonicTime? = none }
