@@ -1,6 +1,7 @@
 // The last good version of every part, which each new export is compared with.
 import json { Json }
 import ./differences
+import ./names { Names }
 import ./shape { Shape }
 
 // An export whose outlines close. The text is what's saved, and the shape is made from it.
@@ -11,10 +12,17 @@ pub fn Version.read(text: Str) -> Version { Version { text, shape: Frozen.of(Sha
 // What's in the exports folder under a part's name. An unusable file is faulty or unfinished.
 pub type Export = good(Version) | unusable
 
-pub type Event = added(name: Text) | same(name: Text) | changed(name: Text, sentences: List<Text>)
+pub type Event =
+  | added(name: Text)
+  | same(name: Text)
+  | changed(name: Text, sentences: List<Text>)
+  | renamed(from: Text, to: Text)
+  | gone(name: Text)
+  | back(name: Text)
 
 pub type Catalog {
-  versions: Map<Text, Version> = Map(),
+  versions: Map<Text, Version> = Map(),  // A part stays here after its export has gone.
+  names: Names = Names {},
   // The changes whose jobs may still be in the queue: a description for each part's name.
   pub readonly pending: Map<Text, Text> = Map(),
 }
@@ -23,12 +31,42 @@ pub fn Catalog.new() -> Catalog { Catalog {} }
 
 // Compares the exports with the known versions, and adds each change to those that are pending.
 pub fn Catalog.review(edit self, exports: Map<Text, Export>) -> List<Event> {
+  // Renames are settled against the versions from before this pass, so that a part that changes
+  // now takes its former names with it.
   var events = List<Event>()
+  departed = @names.note_departures(name => exports.has(name))
+  for name in departed { events.append(@find_renames(name, @names.later_than(name))) }
+
+  arrived = @names.note_arrivals(exports.filter_map((name, export) => {
+    if export is :good(_) or @versions.has(name) { copy name } else { none }
+  }))
+
+  for name in arrived {
+    if @versions.has(name) { events.push(:back(name)) }
+  }
+
   for name, export in exports {
     if export is :good(version) and @take_in(name, version) is some(event) { events.push(event) }
   }
 
+  if not arrived.is_empty() {
+    for name in Set.of(departed + @names.unaccounted_for()) {
+      events.append(@find_renames(name, arrived))
+    }
+  }
+
+  for name in departed {
+    if @names.entries[name].presence is :gone { events.push(:gone(name)) }
+  }
+
   events
+}
+
+fn Catalog.find_renames(edit self, name: Str, candidates: [Text]) -> List<Event> {
+  shape = @versions[name].shape
+  successors = candidates.filter(other => shape.is_same_as(@versions[other].shape))
+  for successor in successors { @names.rename(name, successor) }
+  successors.map(successor => Event.renamed(name, successor))
 }
 
 // A version that's the same as the known one doesn't replace it. If it did, a series of changes
@@ -43,14 +81,18 @@ fn Catalog.take_in(edit self, name: Str, version: Version) -> Event? {
   if known.shape.is_same_as(version.shape) { return :same(name) }
 
   sentences = differences.describe(known.shape, version.shape)
-  @pending.get_or_insert(name, "").add("{name} changed:\n{differences.bullets(sentences)}")
+  for used in @names.all_for(name) {
+    heading = if used == name { "{name} changed" } else { "{used}, now called {name}, changed" }
+    @pending.get_or_insert(used, "").add("{heading}:\n{differences.bullets(sentences)}")
+  }
+
   @versions[name] = version
   :changed(name, sentences)
 }
 
 pub fn Catalog.clear_pending(edit self) { @pending.clear() }
 
-data SavedPart { export: Text }
+data SavedPart { export: Text, name: names.Name = names.Name { arrival: 0 } }
 data SavedCatalog { parts: Map<Text, SavedPart>, pending: Map<Text, Text> = Map() }
 SavedCatalog is Json { is_saved = true }
 
@@ -58,7 +100,10 @@ pub data Damaged { reason: Text }
 
 pub fn Catalog.encode(self) -> Text {
   var parts = Map<Text, SavedPart>()
-  for name, version in @versions { parts[name] = SavedPart { export: version.text } }
+  for name, version in @versions {
+    parts[name] = SavedPart { export: version.text, name: @names.entries[name] }
+  }
+
   json.encode(SavedCatalog { parts, pending: @pending })
 }
 
@@ -66,6 +111,7 @@ pub fn Catalog.decode(bytes: [u8]) -> Catalog {
   saved = json.decode_saved<SavedCatalog>(bytes) catch e { fail Damaged { reason: "{e}" } }
   var catalog = Catalog { pending: saved.pending }
   for name, part in saved.parts {
+    catalog.names.entries[name] = part.name
     catalog.versions[name] = Version.read(part.export) catch e {
       fail Damaged { reason: "{name}: {e.reason}" }
     }

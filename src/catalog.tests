@@ -60,3 +60,65 @@ test "changes pile up while their jobs can't be held, even if the part changes b
   expect catalog.pending["a"]
     == "a changed:\n- it now has a marked face\na changed:\n- it no longer has a marked face\n"
 }
+
+const new_bracket = "{bracket}hole 40 10 3"
+
+fn knowing(files: [(Str, Str)]) -> Catalog {
+  var catalog = Catalog.new()
+  _ = catalog.see(files)
+  catalog
+}
+
+test "a renamed part holds nothing, until it changes" {
+  var catalog = knowing([("a", bracket)])
+  expect catalog.see([("b", mirrored_bracket)])
+    == Review { events: [:added("b"), :renamed("a", "b")], reasons: Map() }
+  expect catalog.see([("c", bracket)]).events == [:added("c"), :renamed("b", "c")]
+
+  reasons = catalog.see([("c", new_bracket)]).reasons
+  expect reasons.keys().sorted() == ["a", "b", "c"]
+  expect reasons["a"] == "a, now called c, changed:\n- a 3 mm hole was added at (40, 10)\n"
+}
+
+test "the old name may go before the new one comes, or after" {
+  var catalog = knowing([("a", bracket)])
+  if each(false, true) {
+    expect catalog.see([]).events == [:gone("a")]
+    expect catalog.see([("b", bracket)]).events == [:added("b"), :renamed("a", "b")]
+  } else {
+    expect catalog.see([("a", bracket), ("b", bracket)]).events == [:added("b")]
+  }
+
+  expect catalog.see([("b", new_bracket)]).reasons.keys().sorted() == ["a", "b"]
+}
+
+test "parts that have always had the same shape are separate parts" {
+  var catalog = knowing([("a", bracket), ("b", bracket)])
+  expect catalog.see([("b", bracket)]).events == [:gone("a")]
+  expect catalog.see([("b", new_bracket)]).reasons.keys() == ["b"]
+}
+
+test "a name that comes back is its own part again" {
+  var catalog = knowing([("a", bracket)])
+  _ = catalog.see([("b", bracket)])
+  expect catalog.see([("a", bracket), ("b", new_bracket)]).reasons.keys() == ["b"]
+}
+
+test "a part may be renamed back" {
+  var catalog = knowing([("a", bracket)])
+  _ = catalog.see([("b", bracket)])
+  expect catalog.see([("a", bracket)]).events == [:back("a"), :renamed("b", "a")]
+  expect catalog.see([("a", new_bracket)]).reasons.keys().sorted() == ["a", "b"]
+}
+
+test "a part that comes back changed is compared with its last good version" {
+  var catalog = knowing([("a", bracket)])
+  _ = catalog.see([])
+  expect catalog.see([("a", new_bracket)]).reasons.keys() == ["a"]
+}
+
+test "if two parts could be the renamed one, a change to either holds its jobs" {
+  var catalog = knowing([("a", bracket)])
+  _ = catalog.see([("b", bracket), ("c", bracket)])
+  expect catalog.see([("b", bracket), ("c", new_bracket)]).reasons.keys().sorted() == ["a", "c"]
+}

@@ -116,6 +116,9 @@ fn announce(event: Event) {
   match event {
     :added(name) => report.say("{name} is new")
     :same(name) => report.say("{name} is the same")
+    :renamed(from, to) => report.say("{from} was renamed to {to}")
+    :gone(name) => report.say("{name} is gone from the exports, and its jobs stay in the queue")
+    :back(name) => report.say("{name} is back")
     :changed(name, sentences) => {
       report.say("{name} changed:")
       for sentence in sentences { report.say("- {sentence}") }

@@ -1,0 +1,66 @@
+// Follows parts through renames, since a queued job still uses the name that it was made with.
+//
+// A part has been renamed when its export is gone, and a part that arrived after it has its shape.
+// Either may happen first. If several parts fit, each of them inherits the name.
+import json { Json }
+
+pub type Presence = present | gone | renamed
+
+pub data Name {
+  arrival: Int,  // Parts that appeared in the same pass have the same number.
+  presence: Presence = :present,
+  former_names: List<Text> = [],
+}
+
+pub Name is Json
+
+pub data Names { entries: Map<Text, Name> = Map() }
+
+// Returns the names that a job may use for this part.
+pub fn Names.all_for(self, name: Str) -> List<Text> {
+  var all: List<Text> = [name]
+  if @entries.get(name) is some(entry) { all.extend(entry.former_names) }
+  all
+}
+
+// Records which exports have gone since the last pass, and returns their names.
+pub fn Names.note_departures(edit self, has_export: fn(Str) -> Bool) -> List<Text> {
+  departed = @entries.filter_map((name, entry) => {
+    if entry.presence is :present and not has_export(name) { copy name } else { none }
+  })
+
+  for name in departed { @entries[name].presence = :gone }
+  departed
+}
+
+// Records which of these names are new or have come back, and returns those. A name that's in use
+// again no longer stands for any other part.
+pub fn Names.note_arrivals(edit self, names: [Text]) -> List<Text> {
+  arrived = names.filter(name => @entries.get(name)?.presence != :present)
+  arrival = (@entries.map((_, entry) => entry.arrival).max() else 0) + 1
+  for name in arrived {
+    edit entry = @entries.get_or_insert(name, Name { arrival })
+    (entry.arrival, entry.presence) = (arrival, :present)
+  }
+
+  for _, edit entry in @entries { entry.former_names.retain(name => not arrived.has(name)) }
+  arrived
+}
+
+// Returns the parts that are present and arrived after this one.
+pub fn Names.later_than(self, name: Str) -> List<Text> {
+  arrival = @entries[name].arrival
+  @entries.filter_map((other, entry) => {
+    if entry.presence is :present and entry.arrival > arrival { copy other } else { none }
+  })
+}
+
+// Returns the parts that are gone, with no other to stand for them.
+pub fn Names.unaccounted_for(self) -> List<Text> {
+  @entries.filter_map((name, entry) => if entry.presence is :gone { copy name } else { none })
+}
+
+pub fn Names.rename(edit self, from: Str, to: Str) {
+  @entries[from].presence = :renamed
+  for name in @all_for(from) { @entries[to].former_names.push_unique(name) }
+}
