@@ -2,6 +2,7 @@
 import json { Json }
 import ./differences
 import ./names { Names }
+import ./placement { Turn }
 import ./shape { Shape }
 
 // An export whose outlines close. The text is what's saved, and the shape is made from it.
@@ -41,6 +42,7 @@ pub fn Catalog.review(edit self, exports: Map<Text, Export>) -> List<Event> {
     if export is :good(_) or @versions.has(name) { copy name } else { none }
   }))
 
+  added = arrived.filter(name => not @versions.has(name))
   for name in arrived {
     if @versions.has(name) { events.push(:back(name)) }
   }
@@ -55,11 +57,56 @@ pub fn Catalog.review(edit self, exports: Map<Text, Export>) -> List<Event> {
     }
   }
 
+  newcomers = added.filter(name => @names.entries[name].former_names.is_empty())
+  if not departed.is_empty() and not newcomers.is_empty() {
+    unmatched = departed.filter(name => not @names.is_surely_renamed(name, departed))
+    events.append(@find_replacements(unmatched, newcomers))
+  }
+
   for name in departed {
     if @names.entries[name].presence is :gone { events.push(:gone(name)) }
   }
 
   events
+}
+
+// A part that goes just as a new one with its outer outline arrives is taken to have been renamed
+// and changed at once. That's weaker evidence than a whole shape, so it only counts within one
+// pass.
+fn Catalog.find_replacements(edit self, departed: [Text], newcomers: [Text]) -> List<Event> {
+  var events = List<Event>()
+  blanks = newcomers.map(name => (copy name, @versions[name].shape.blank()))
+  for name in departed {
+    shape = @versions[name].shape
+    blank = shape.blank()
+    successors = blanks.filter_map(((other, other_blank)) => {
+      if Turn.all.any(turn => blank.fits(other_blank, turn)) { copy other } else { none }
+    })
+
+    first = successors.first() else continue
+    var sentences = differences.describe(shape, @versions[first].shape)
+    if successors.size > 1 {
+      sentences.push("it may instead have become {successors[1..].join(" or ")}, which differs too")
+    }
+
+    if @names.entries[name].presence is :renamed {
+      sentences.push("it may instead have become another part, which has kept the old shape")
+    }
+
+    @add_pending(name, first, sentences)
+    for successor in successors { @names.rename(name, successor) }
+    events.extend([:renamed(name, first), :changed(first, sentences)])
+  }
+
+  events
+}
+
+// `current_name` is what the part is called from now on.
+fn Catalog.add_pending(edit self, name: Str, current_name: Str, sentences: [Text]) {
+  for used in @names.all_for(name) {
+    subject = if used == current_name { copy used } else { "{used}, now called {current_name}," }
+    @pending.get_or_insert(used, "").add("{subject} changed:\n{differences.bullets(sentences)}")
+  }
 }
 
 fn Catalog.find_renames(edit self, name: Str, candidates: [Text]) -> List<Event> {
@@ -81,11 +128,7 @@ fn Catalog.take_in(edit self, name: Str, version: Version) -> Event? {
   if known.shape.is_same_as(version.shape) { return :same(name) }
 
   sentences = differences.describe(known.shape, version.shape)
-  for used in @names.all_for(name) {
-    heading = if used == name { "{name} changed" } else { "{used}, now called {name}, changed" }
-    @pending.get_or_insert(used, "").add("{heading}:\n{differences.bullets(sentences)}")
-  }
-
+  @add_pending(name, name, sentences)
   @versions[name] = version
   :changed(name, sentences)
 }

@@ -122,3 +122,39 @@ test "if two parts could be the renamed one, a change to either holds its jobs" 
   _ = catalog.see([("b", bracket), ("c", bracket)])
   expect catalog.see([("b", bracket), ("c", new_bracket)]).reasons.keys().sorted() == ["a", "c"]
 }
+
+test "a part that's renamed and changed at once has its old name's jobs held" {
+  var catalog = knowing([("a", bracket), ("lid", plate)])
+  review = catalog.see([("b", new_bracket)])
+  expect review.events == [
+    :added("b"),
+    :renamed("a", "b"),
+    :changed("b", ["a 3 mm hole was added at (40, 10)"]),
+    :gone("lid"),
+  ]
+  expect review.reasons.keys() == ["a"]
+  expect catalog.see([("b", bracket)]).reasons.keys().sorted() == ["a", "b"]
+}
+
+test "a marked part that's renamed and mirrored has changed" {
+  var catalog = knowing([("left", "marked\n{bracket}")])
+  reasons = catalog.see([("right", "marked\n{mirrored_bracket}")]).reasons
+  expect reasons["left"].starts_with("left, now called right, changed:\n- it's a mirror image")
+}
+
+test "an exact match is preferred to a part that only shares the outline" {
+  var catalog = knowing([("a", bracket)])
+  expect catalog.see([("b", new_bracket), ("c", bracket)]).reasons.is_empty()
+}
+
+test "if two changed parts could have replaced one, both are named" {
+  var catalog = knowing([("a", plate)])
+  reasons = catalog.see([("b", "{plate}hole 9 9 3"), ("c", "{plate}hole 9 9 4")]).reasons
+  expect reasons["a"].ends_with("- it may instead have become c, which differs too\n")
+}
+
+test "if twins are renamed and only one keeps its shape, the jobs of both are held" {
+  var catalog = knowing([("left", bracket), ("right", mirrored_bracket)])
+  expect catalog.see([("left 2", bracket), ("right 2", new_bracket)]).reasons.keys()
+    == ["left", "right"]
+}

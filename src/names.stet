@@ -9,7 +9,7 @@ pub type Presence = present | gone | renamed
 pub data Name {
   arrival: Int,  // Parts that appeared in the same pass have the same number.
   presence: Presence = :present,
-  former_names: List<Text> = [],
+  former_names: Set<Text> = Set(),
 }
 
 pub Name is Json
@@ -19,7 +19,7 @@ pub data Names { entries: Map<Text, Name> = Map() }
 // Returns the names that a job may use for this part.
 pub fn Names.all_for(self, name: Str) -> List<Text> {
   var all: List<Text> = [name]
-  if @entries.get(name) is some(entry) { all.extend(entry.former_names) }
+  if @entries.get(name) is some(entry) { all.append(entry.former_names.keys()) }
   all
 }
 
@@ -36,7 +36,7 @@ pub fn Names.note_departures(edit self, has_export: fn(Str) -> Bool) -> List<Tex
 // Records which of these names are new or have come back, and returns those. A name that's in use
 // again no longer stands for any other part.
 pub fn Names.note_arrivals(edit self, names: [Text]) -> List<Text> {
-  arrived = names.filter(name => @entries.get(name)?.presence != :present)
+  arrived = Set.of(names).filter(name => @entries.get(name)?.presence != :present)
   arrival = (@entries.map((_, entry) => entry.arrival).max() else 0) + 1
   for name in arrived {
     edit entry = @entries.get_or_insert(name, Name { arrival })
@@ -44,7 +44,7 @@ pub fn Names.note_arrivals(edit self, names: [Text]) -> List<Text> {
   }
 
   for _, edit entry in @entries { entry.former_names.retain(name => not arrived.has(name)) }
-  arrived
+  arrived.into_list()
 }
 
 // Returns the parts that are present and arrived after this one.
@@ -60,7 +60,18 @@ pub fn Names.unaccounted_for(self) -> List<Text> {
   @entries.filter_map((name, entry) => if entry.presence is :gone { copy name } else { none })
 }
 
+// Returns true if this part has a successor to itself. When two parts of one shape have gone and
+// only one such part has come, either of them may have become something else.
+pub fn Names.is_surely_renamed(self, name: Str, departed: [Text]) -> Bool {
+  heirs = @entries.filter_map((other, entry) => {
+    if entry.former_names.has(name) { copy other } else { none }
+  })
+
+  heir = heirs.first() else return false
+  departed.count(other => @entries[heir].former_names.has(other)) <= heirs.size
+}
+
 pub fn Names.rename(edit self, from: Str, to: Str) {
   @entries[from].presence = :renamed
-  for name in @all_for(from) { @entries[to].former_names.push_unique(name) }
+  for name in @all_for(from) { @entries[to].former_names.add(name) }
 }

@@ -29,3 +29,6 @@ pub fn Shape.is_same_as(self, other: Shape) -> Bool {
   @is_marked == other.is_marked
     and Turn.all.any(turn => not (@is_marked and turn.is_mirror) and @cuts.fits(other.cuts, turn))
 }
+
+// Returns the outer outline alone, with no holes or cutouts.
+pub fn Shape.blank(self) -> Cuts { Cuts.new(@outlines[0].lines, []) }
