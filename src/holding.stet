@@ -34,6 +34,36 @@ pub fn hold_jobs(shop: Folders, reasons: Map<Text, Text>, writers: Writers) -> L
   obstacles
 }
 
+// Adds the changes to the descriptions of jobs that are already held, or someone could release a
+// job knowing only of the first change. Returns what kept it from doing so.
+pub fn update_held(shop: Folders, reasons: Map<Text, Text>, writers: Writers) -> List<Text> {
+  if not io.exists(shop.hold()) { return [] }
+
+  var obstacles = List<Text>()
+  for entry in list_jobs(shop.hold()) {
+    update_note(shop, entry.name, reasons, writers) catch e {
+      obstacles.push("the description of {entry.name} can't be updated: {e.unquoted()}")
+    }
+  }
+
+  obstacles
+}
+
+fn update_note(shop: Folders, file_name: Str, reasons: Map<Text, Text>, writers: Writers) {
+  // Someone may well be editing a held job, and its description mustn't wait for them.
+  job = read_job(shop, "hold", file_name, writers) catch Unfinished(_) {
+    Job.unclear("it's being edited")
+  }
+
+  reason = job?.reason_to_hold(reasons) else return
+  note: Path = "{shop.hold()}/{file_name.trim_suffix(".job")}.txt"
+  so_far = io.read(note) catch io.Error { reason: :missing, .. } { [] }
+  if so_far.ends_with(reason) { return }  // An earlier try has written it.
+
+  io.save(note, concat([so_far, "\nAt {timestamp()}, while it was held:\n\n{reason}"]))
+  report.say("{file_name} is already held, and its description was updated")
+}
+
 fn list_jobs(folder: Path) -> List<io.Entry> {
   io.list(folder).filter(entry => folders.stem(entry.name, ".job") is not none)
 }

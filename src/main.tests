@@ -217,3 +217,30 @@ test "the watcher tries again until the disk has room" with scenarios {
     expect_lids_held()
   })
 }
+
+test "a held job's description gains each later change, once" with scenarios {
+  in_shop(() => {
+    export("lid", drilled)
+    _ = run_command("check shop")
+    export("lid", "{drilled}marked")
+    simulate(() => { _ = run_command("check shop") })
+    expect run_command("check shop").exit_code == 0
+
+    note = read_file("shop/hold/a.txt") else panic("a.job is held")
+    expect note.count("a 6 mm hole was added") == 1 and note.count("lid changed") == 2
+    expect note.ends_with("while it was held:\n\nlid changed:\n- it now has a marked face\n")
+  })
+}
+
+test "a job that uses a part's old name is held when the renamed part changes" with scenarios {
+  in_shop(() => {
+    remove_file("shop/exports/lid.part")
+    export("cover", plate)
+    expect run_command("check shop").stdout == "cover is new\nlid was renamed to cover\n"
+    expect files_in("hold") == ""
+
+    export("cover", drilled)
+    expect run_command("check shop").exit_code == 0
+    expect_lids_held()
+  })
+}

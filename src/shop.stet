@@ -129,7 +129,9 @@ fn announce(event: Event) {
 fn Shop.hold_pending(edit self, edit troubles: Troubles) {
   if @catalog.pending.is_empty() { return }
 
+  // The queue comes first, since its jobs could be cut at any moment.
   obstacles = holding.hold_jobs(@folders, @catalog.pending, @writers)
+    + holding.update_held(@folders, @catalog.pending, @writers)
   if not obstacles.is_empty() { return troubles.obstacles.append(obstacles) }
 
   @catalog.clear_pending()
