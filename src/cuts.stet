@@ -1,7 +1,11 @@
 // The lines and holes that are cut for a part, indexed so that another part can be laid on them.
 import ./box_tree { BoxTree }
+import ./congruence {
+  are_bounds_of, are_near_holes, are_same_holes, are_same_lines, bounds_land_on, lands_on,
+  line_lands_on,
+}
 import ./coverage
-import ./geometry { Bounds, Hole, Line, tolerance }
+import ./geometry { Bounds, Hole, Line, Point, tolerance }
 import ./placement { Placement, Turn }
 
 pub type Cuts {
@@ -11,12 +15,18 @@ pub type Cuts {
   line_tree: BoxTree,
   hole_tree: BoxTree,
 }
+  claim are_bounds_of(@bounds, @lines)
+  claim every line in @lines { line.undirected() == line }
 
 pub fn Cuts.new(drawn_lines: [Line], drawn_holes: [Hole]) -> Cuts {
   require not drawn_lines.is_empty()
 
   var lines = Set<Line>(), bounds = drawn_lines[0].bounds()
+  lines.add(drawn_lines[0].undirected())
   for line in drawn_lines {
+    invariant are_bounds_of(bounds, lines)
+    invariant every kept in lines { kept.undirected() == kept }
+
     lines.add(line.undirected())
     bounds = bounds.including(line.bounds())
   }
@@ -29,6 +39,8 @@ pub fn Cuts.new(drawn_lines: [Line], drawn_holes: [Hole]) -> Cuts {
 
 // Returns true if all of `line` is cut here, to within the tolerance.
 pub fn Cuts.has_line(self, line: Line) -> Bool {
+  claim if @lines.has(line.undirected()) { result }
+
   if @lines.has(line.undirected()) { return true }
 
   nearby = @line_tree.overlapping(line.bounds().widened(tolerance))
@@ -37,20 +49,75 @@ pub fn Cuts.has_line(self, line: Line) -> Bool {
 
 // Returns true if `hole` is cut here, to within the tolerance.
 pub fn Cuts.has_hole(self, hole: Hole) -> Bool {
+  claim if @holes.has(hole) { result }
+  claim if result {
+    any cut in @holes {
+      -5000 <= cut.center.x - hole.center.x <= 5000
+        and -5000 <= cut.center.y - hole.center.y <= 5000
+        and -5000 <= cut.diameter - hole.diameter <= 5000
+    }
+  }
+
   if @holes.has(hole) { return true }
 
   nearby = @hole_tree.overlapping(hole.center.bounds().widened(tolerance))
   nearby.any(position => @holes.key_at(position).is_near(hole))
 }
 
+// The placement lays every line and hole of these cuts exactly on one of the others, with none
+// left.
+pub spec fn Cuts.is_copied_by(self, other: Cuts, there: Placement) -> Bool {
+  are_same_lines(there, @lines, other.lines) and are_same_holes(there, @holes, other.holes)
+}
+
 // Returns true if these cuts, turned and centered on the others, coincide with them.
 pub fn Cuts.fits(self, other: Cuts, turn: Turn) -> Bool {
+  claim every copying: Placement {
+    if copying.turn == turn and @is_copied_by(other, copying) { result }
+  }
+
+  claim if result {
+    any there: Placement {
+      there.turn == turn and are_near_holes(there, @holes, other.holes)
+    }
+  }
+
+  prove every copying: Placement {
+    if @is_copied_by(other, copying) { bounds_land_on(copying, @bounds, other.bounds) }
+  } by {
+    congruence.bounds_follow_lines(copying, @lines, @bounds, other.lines, other.bounds)
+  }
+
   if not turn.bounds(@bounds).is_size_of(other.bounds) { return false }
 
   there = Placement.centering(turn, @bounds, other.bounds)
+  prove every copying: Placement {
+    if copying.turn == turn and bounds_land_on(copying, @bounds, other.bounds) { copying == there }
+  }
+
+  @holes_coincide(other, there) and @lines_coincide(other, there)
+}
+
+fn Cuts.holes_coincide(self, other: Cuts, there: Placement) -> Bool {
+  claim if are_same_holes(there, @holes, other.holes) { result }
+  claim if result { are_near_holes(there, @holes, other.holes) }
+
   back = there.inverse()
   @holes.all(hole => other.has_hole(there.hole(hole)))
     and other.holes.all(hole => @has_hole(back.hole(hole)))
-    and @lines.all(line => other.has_line(there.line(line)))
-    and other.lines.all(line => @has_line(back.line(line)))
+}
+
+fn Cuts.lines_coincide(self, other: Cuts, there: Placement) -> Bool {
+  claim if are_same_lines(there, @lines, other.lines) { result }
+
+  back = there.inverse()
+  prove every from: Point, onto: Point { lands_on(there, from, onto) == lands_on(back, onto, from) }
+  @lines.all(line => other.has_placed_line(there, line))
+    and other.lines.all(line => @has_placed_line(back, line))
+}
+
+fn Cuts.has_placed_line(self, there: Placement, line: Line) -> Bool {
+  claim if any onto in @lines { line_lands_on(there, line, onto) } { result }
+
+  @has_line(there.line(line))
 }

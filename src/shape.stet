@@ -1,8 +1,9 @@
 // A part's shape, and the rule for when two shapes are the same.
+import ./congruence { are_near_holes }
 import ./cuts { Cuts }
 import ./drawing { Drawing }
 import ./outlines { Outline }
-import ./placement { Turn }
+import ./placement { Placement, Turn }
 
 // Only a drawing whose outlines close can become a Shape.
 pub type Shape {
@@ -26,6 +27,21 @@ pub fn Shape.read(export: Str) -> Shape {
 // Returns true if a blank that's cut to one shape can be used as the other. A blank with no marked
 // face can be turned over, so its mirror image will do.
 pub fn Shape.is_same_as(self, other: Shape) -> Bool {
+  // A copy that's shifted and turned is the same. So is a mirror image, if there's no mark.
+  claim every there: Placement {
+    if @cuts.is_copied_by(other.cuts, there) and @is_marked == other.is_marked {
+      result or (@is_marked and there.turn.is_mirror)
+    }
+  }
+
+  // Nobody gets a part with a hole out of place, or with its marked face on the wrong side.
+  claim if result {
+    @is_marked == other.is_marked and any there: Placement {
+      are_near_holes(there, @cuts.holes, other.cuts.holes)
+        and not (@is_marked and there.turn.is_mirror)
+    }
+  }
+
   @is_marked == other.is_marked
     and Turn.all.any(turn => not (@is_marked and turn.is_mirror) and @cuts.fits(other.cuts, turn))
 }

@@ -1,0 +1,102 @@
+// What it means for one part to be a copy of another, in exact arithmetic. Only claims use this.
+import ./geometry { Bounds, Hole, Line, Point }
+import ./placement { Placement }
+
+pub spec fn placed_x(there: Placement, point: Point) -> Int {
+  there.shift.x + match there.turn {
+    :upright | :top_to_bottom => point.x
+    :half | :left_to_right => -point.x
+    :three_quarters | :rising_diagonal => point.y
+    :quarter | :falling_diagonal => -point.y
+  }
+}
+
+pub spec fn placed_y(there: Placement, point: Point) -> Int {
+  there.shift.y + match there.turn {
+    :upright | :left_to_right => point.y
+    :half | :top_to_bottom => -point.y
+    :quarter | :rising_diagonal => point.x
+    :three_quarters | :falling_diagonal => -point.x
+  }
+}
+
+pub spec fn lands_on(there: Placement, from: Point, onto: Point) -> Bool {
+  placed_x(there, from) == onto.x and placed_y(there, from) == onto.y
+}
+
+pub spec fn line_lands_on(there: Placement, line: Line, onto: Line) -> Bool {
+  (lands_on(there, line.from, onto.from) and lands_on(there, line.to, onto.to))
+    or (lands_on(there, line.from, onto.to) and lands_on(there, line.to, onto.from))
+}
+
+pub spec fn hole_lands_on(there: Placement, hole: Hole, onto: Hole) -> Bool {
+  lands_on(there, hole.center, onto.center) and hole.diameter == onto.diameter
+}
+
+// Within 0.005 mm along each axis, and in diameter.
+pub spec fn hole_lands_near(there: Placement, hole: Hole, onto: Hole) -> Bool {
+  -5000 <= placed_x(there, hole.center) - onto.center.x <= 5000
+    and -5000 <= placed_y(there, hole.center) - onto.center.y <= 5000
+    and -5000 <= hole.diameter - onto.diameter <= 5000
+}
+
+pub spec fn encloses(bounds: Bounds, point: Point) -> Bool {
+  bounds.low.x <= point.x <= bounds.high.x and bounds.low.y <= point.y <= bounds.high.y
+}
+
+// The bounds are the smallest that enclose the lines.
+pub spec fn are_bounds_of(bounds: Bounds, lines: Set<Line>) -> Bool {
+  (every line in lines { encloses(bounds, line.from) and encloses(bounds, line.to) })
+    and (any line in lines { min(line.from.x, line.to.x) == bounds.low.x })
+    and (any line in lines { min(line.from.y, line.to.y) == bounds.low.y })
+    and (any line in lines { max(line.from.x, line.to.x) == bounds.high.x })
+    and (any line in lines { max(line.from.y, line.to.y) == bounds.high.y })
+}
+
+pub spec fn are_same_lines(there: Placement, first: Set<Line>, second: Set<Line>) -> Bool {
+  (every line in first {
+    any onto in second { line_lands_on(there, line, onto) }
+  })
+    and (every onto in second {
+      any line in first { line_lands_on(there, line, onto) }
+    })
+}
+
+pub spec fn are_same_holes(there: Placement, first: Set<Hole>, second: Set<Hole>) -> Bool {
+  (every hole in first {
+    any onto in second { hole_lands_on(there, hole, onto) }
+  })
+    and (every onto in second {
+      any hole in first { hole_lands_on(there, hole, onto) }
+    })
+}
+
+pub spec fn are_near_holes(there: Placement, first: Set<Hole>, second: Set<Hole>) -> Bool {
+  (every hole in first {
+    any onto in second { hole_lands_near(there, hole, onto) }
+  })
+    and (every onto in second {
+      any hole in first { hole_lands_near(there, hole, onto) }
+    })
+}
+
+pub spec fn bounds_land_on(there: Placement, bounds: Bounds, onto: Bounds) -> Bool {
+  onto.low.x == min(placed_x(there, bounds.low), placed_x(there, bounds.high))
+    and onto.low.y == min(placed_y(there, bounds.low), placed_y(there, bounds.high))
+    and onto.high.x == max(placed_x(there, bounds.low), placed_x(there, bounds.high))
+    and onto.high.y == max(placed_y(there, bounds.low), placed_y(there, bounds.high))
+}
+
+// This is why the bounds alone can say where a copy has been shifted to.
+pub proof fn bounds_follow_lines(
+  there: Placement,
+  lines: Set<Line>,
+  bounds: Bounds,
+  copies: Set<Line>,
+  onto: Bounds,
+) {
+  require are_bounds_of(bounds, lines), are_bounds_of(onto, copies)
+  claim if are_same_lines(there, lines, copies) { bounds_land_on(there, bounds, onto) } by {
+    cases there.turn
+  }
+}
