@@ -20,6 +20,11 @@ pub type Cuts {
 
 pub fn Cuts.new(drawn_lines: [Line], drawn_holes: [Hole]) -> Cuts {
   require not drawn_lines.is_empty()
+  claim every hole: Hole { result.holes.has(hole) == drawn_holes.has(hole) }
+  claim every line in drawn_lines { result.lines.has(line.undirected()) }
+  claim every kept in result.lines {
+    any line in drawn_lines { line.undirected() == kept }
+  }
 
   var lines = Set<Line>(), bounds = drawn_lines[0].bounds()
   lines.add(drawn_lines[0].undirected())

@@ -22,6 +22,10 @@ pub fn Point.squared_distance(self, other: Point) -> i128 {
 }
 
 pub fn Point.is_near(self, other: Point) -> Bool {
+  claim if result {
+    (@x - other.x).abs() <= tolerance and (@y - other.y).abs() <= tolerance
+  }
+
   @squared_distance(other) <= tolerance * tolerance
 }
 

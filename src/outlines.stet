@@ -24,14 +24,56 @@ pub Flaw is Shown {
 // Returns the lines in a form that doesn't depend on how they were drawn. Exporters sometimes
 // repeat a line or write one of no length, and neither cuts anything more.
 pub fn tidy(drawn: [Line]) -> List<Line> {
+  claim every line in drawn { line.from == line.to or result.has(line.undirected()) }
+  claim every kept in result {
+    any line in drawn { line.from != line.to and line.undirected() == kept }
+  }
+
   var lines = drawn.filter(line => line.from != line.to).map(line => line.undirected())
   lines.sort()
   lines.dedup()
   lines
 }
 
+// Within 0.005 mm along each axis.
+spec fn touch(a: Point, b: Point) -> Bool {
+  -5000 <= a.x - b.x <= 5000 and -5000 <= a.y - b.y <= 5000
+}
+
+spec fn end_of(lines: [Line], end: Int) -> Point {
+  require 0 <= end < 2 * lines.size
+
+  if end % 2 == 0 { lines[end / 2].from } else { lines[end / 2].to }
+}
+
+spec fn can_join(lines: [Line], end: Int, other: Int) -> Bool {
+  0 <= end < 2 * lines.size
+    and 0 <= other < 2 * lines.size
+    and end != other
+    and touch(end_of(lines, end), end_of(lines, other))
+}
+
+spec fn pair_off(lines: [Line], partners: [Int]) -> Bool {
+  partners.size == 2 * lines.size and every end in 0..partners.size {
+    can_join(lines, end, partners[end]) and partners[partners[end]] == end
+  }
+}
+
+spec fn pair_off_so_far(lines: [Line], partners: [Int?]) -> Bool {
+  partners.size == 2 * lines.size and every end in 0..partners.size {
+    if partners[end] is some(other) { can_join(lines, end, other) and partners[other] == end }
+  }
+}
+
+// The ends of the lines touch in pairs, with none left over, so every path comes back to its start.
+pub spec fn close_up(lines: [Line]) -> Bool {
+  lines.size > 0 and any partners: List<Int> { pair_off(lines, partners) }
+}
+
 // Returns the outlines that tidy lines make, with the largest first. Every line is in one of them.
 pub fn join(lines: [Line]) -> List<Outline> {
+  claim if succeeds { close_up(lines) }
+
   if lines.is_empty() { fail Flaw.no_lines }
 
   partners = pair_ends(lines)
@@ -66,20 +108,26 @@ fn opposite(end: Int) -> Int {
 // Returns, for each end, the end of another line that it joins. Ends that meet exactly are paired
 // first, so that a line that's shorter than the tolerance can't confuse its neighbors.
 fn pair_ends(lines: [Line]) -> List<Int> {
+  claim if succeeds { pair_off(lines, result) }
+
   var ends_at = Map<Point, List<Int>>()
   for end in 0..2 * lines.size { ends_at.get_or_insert(end_point(lines, end), []).push(end) }
 
   var partners = List<Int?>.filled(2 * lines.size, none), loose = List<Int>()
   for point, ends in ends_at {
+    invariant pair_off_so_far(lines, partners)
+
     match ends {
       [end] => loose.push(end)
-      [first, second] => (partners[first], partners[second]) = (second, first)
+      [first, second] => pair(lines, edit partners, first, second)
       else => fail Flaw.fork(point)
     }
   }
 
   tree = BoxTree.new(loose.map(end => end_point(lines, end).bounds()))
   for end in loose {
+    invariant pair_off_so_far(lines, partners)
+
     if partners[end] is not none { continue }
 
     point = end_point(lines, end)
@@ -87,14 +135,21 @@ fn pair_ends(lines: [Line]) -> List<Int> {
       .map(position => loose[position])
       .filter(other => other / 2 != end / 2 and partners[other] is none)
     nearest = candidates.min_by(other => point.squared_distance(end_point(lines, other)))
-    if nearest is some(other) and point.is_near(end_point(lines, other)) {
-      (partners[end], partners[other]) = (other, end)
-    }
+    if nearest is some(other) { pair(lines, edit partners, end, other) }
   }
 
-  List.filled_by(partners.size, end => {
-    partners[end] else fail Flaw.loose_end(end_point(lines, end))
-  })
+  if partners.find(none) is some(end) { fail Flaw.loose_end(end_point(lines, end)) }
+  partners.map(partner => partner else panic("every end has a partner"))
+}
+
+// Joins two ends, if they're both free and near enough.
+fn pair(lines: [Line], edit partners: [Int?], end: Int, other: Int) {
+  claim if pair_off_so_far(lines, old partners) { pair_off_so_far(lines, partners) }
+
+  are_free = end != other and partners[end] is none and partners[other] is none
+  if are_free and end_point(lines, end).is_near(end_point(lines, other)) {
+    (partners[end], partners[other]) = (other, end)
+  }
 }
 
 // Groups the lines into straight edges, each of which is a list of its pieces.

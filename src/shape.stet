@@ -2,6 +2,7 @@
 import ./congruence { are_near_holes }
 import ./cuts { Cuts }
 import ./drawing { Drawing }
+import ./geometry { Hole }
 import ./outlines { Outline }
 import ./placement { Placement, Turn }
 
@@ -13,6 +14,20 @@ pub type Shape {
 }
 
 pub fn Shape.new(drawn: Drawing) -> Shape {
+  claim if succeeds { outlines.close_up(outlines.tidy(drawn.lines)) }
+
+  // The shape has just what was drawn, in no particular order.
+  claim if succeeds {
+    result.is_marked == drawn.is_marked
+      and (every hole: Hole { result.cuts.holes.has(hole) == drawn.holes.has(hole) })
+      and (every line in drawn.lines {
+        line.from == line.to or result.cuts.lines.has(line.undirected())
+      })
+      and (every kept in result.cuts.lines {
+        any line in drawn.lines { line.from != line.to and line.undirected() == kept }
+      })
+  }
+
   lines = outlines.tidy(drawn.lines)
   joined = outlines.join(lines)
   Shape { cuts: Cuts.new(lines, drawn.holes), outlines: joined, is_marked: drawn.is_marked }
