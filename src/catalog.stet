@@ -30,9 +30,26 @@ pub type Catalog {
 
 pub fn Catalog.new() -> Catalog { Catalog {} }
 
+spec fn differs(known: Version, version: Version) -> Bool {
+  known.text != version.text and not known.shape.is_same_as(version.shape)
+}
+
+// A known version is replaced just when there's a good export that differs from it, and then the
+// part's jobs are due to be held.
+spec fn Catalog.has_judged(self, name: Text, known: Version, exports: Map<Text, Export>) -> Bool {
+  if exports.get(name) is some(:good(version)) and differs(known, version) {
+    identical(@versions.get(name), some(version)) and @pending.has(name)
+  } else {
+    identical(@versions.get(name), some(known))
+  }
+}
+
 // Compares the exports with the known versions, and adds each change to those that are pending.
 pub fn Catalog.review(edit self, exports: Map<Text, Export>) -> List<Event> {
-  // Renames are settled against the versions from before this pass, so that a part that changes
+  claim every name, known in old @versions { @has_judged(name, known, exports) }
+  claim every name, _ in old @pending { @pending.has(name) }
+
+  // Departures are settled against the versions from before this pass, so that a part that changes
   // now takes its former names with it.
   var events = List<Event>()
   departed = @names.note_departures(name => exports.has(name))
@@ -43,14 +60,43 @@ pub fn Catalog.review(edit self, exports: Map<Text, Export>) -> List<Event> {
   }))
 
   added = arrived.filter(name => not @versions.has(name))
-  for name in arrived {
-    if @versions.has(name) { events.push(:back(name)) }
-  }
+  events.append(arrived.filter(name => @versions.has(name)).map(name => Event.back(name)))
+  events.append(@take_in_all(exports))
+  events + @match_arrivals(departed, arrived, added)
+}
 
+fn Catalog.take_in_all(edit self, exports: Map<Text, Export>) -> List<Event> {
+  claim every name, known in old @versions { @has_judged(name, known, exports) }
+  claim every name, _ in old @pending { @pending.has(name) }
+
+  var events = List<Event>()
   for name, export in exports {
+    invariant every other, known in old @versions {
+      if _rest.has(other) {
+        identical(@versions.get(other), some(known))
+      } else {
+        @has_judged(other, known, exports)
+      }
+    }
+
     if export is :good(version) and @take_in(name, version) is some(event) { events.push(event) }
   }
 
+  events
+}
+
+// Looks for the parts that have gone among those that have arrived. `added` are the arrivals that
+// have never been seen before.
+fn Catalog.match_arrivals(
+  edit self,
+  departed: [Text],
+  arrived: [Text],
+  added: [Text],
+) -> List<Event> {
+  claim identical(@versions, old @versions)
+  claim every name, _ in old @pending { @pending.has(name) }
+
+  var events = List<Event>()
   if not arrived.is_empty() {
     for name in Set.of(departed + @names.unaccounted_for()) {
       events.append(@find_renames(name, arrived))
@@ -74,6 +120,8 @@ pub fn Catalog.review(edit self, exports: Map<Text, Export>) -> List<Event> {
 // and changed at once. That's weaker evidence than a whole shape, so it only counts within one
 // pass.
 fn Catalog.find_replacements(edit self, departed: [Text], newcomers: [Text]) -> List<Event> {
+  claim every used, _ in old @pending { @pending.has(used) }
+
   var events = List<Event>()
   blanks = newcomers.map(name => (copy name, @versions[name].shape.blank()))
   for name in departed {
@@ -103,6 +151,9 @@ fn Catalog.find_replacements(edit self, departed: [Text], newcomers: [Text]) -> 
 
 // `current_name` is what the part is called from now on.
 fn Catalog.add_pending(edit self, name: Str, current_name: Str, sentences: [Text]) {
+  claim @pending.has(name)
+  claim every used, _ in old @pending { @pending.has(used) }
+
   for used in @names.all_for(name) {
     subject = if used == current_name { copy used } else { "{used}, now called {current_name}," }
     @pending.get_or_insert(used, "").add("{subject} changed:\n{differences.bullets(sentences)}")
@@ -119,6 +170,19 @@ fn Catalog.find_renames(edit self, name: Str, candidates: [Text]) -> List<Event>
 // A version that's the same as the known one doesn't replace it. If it did, a series of changes
 // that are each within the tolerance could add up unseen.
 fn Catalog.take_in(edit self, name: Str, version: Version) -> Event? {
+  claim every other: Text {
+    other == name or identical(@versions.get(other), (old @versions).get(other))
+  }
+
+  claim every used, _ in old @pending { @pending.has(used) }
+  claim if (old @versions).get(name) is some(before) {
+    if differs(before, version) {
+      identical(@versions.get(name), some(version)) and @pending.has(name)
+    } else {
+      identical(self, old self)
+    }
+  }
+
   known = @versions.get(name) else {
     @versions[name] = version
     return :added(name)

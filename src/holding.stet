@@ -80,6 +80,10 @@ fn read_job(shop: Folders, folder: Str, file_name: Str, writers: Writers) -> Job
 }
 
 fn hold_if_affected(shop: Folders, file_name: Str, reasons: Map<Text, Text>, writers: Writers) {
+  claim before hold(_, held, description) {
+    held == file_name and last Job.reason_to_hold returned some(given) and given == description
+  }
+
   job = read_job(shop, "queue", file_name, writers) else return
   reason = job.reason_to_hold(reasons) else return
   hold(shop, file_name, reason)
@@ -87,6 +91,9 @@ fn hold_if_affected(shop: Folders, file_name: Str, reasons: Map<Text, Text>, wri
 
 // The description is saved first, so that a held job has one even after a crash.
 fn hold(shop: Folders, file_name: Str, reason: Str) {
+  claim before io.rename_new(_, _, _) { io.save returned _ }
+  claim if succeeds { io.rename_new returned _ }
+
   io.make_folders(shop.hold())
   stem = free_stem(shop, file_name.trim_suffix(".job"))
   note: Path = "{shop.hold()}/{stem}.txt"

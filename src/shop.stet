@@ -127,6 +127,8 @@ fn announce(event: Event) {
 }
 
 fn Shop.hold_pending(edit self, edit troubles: Troubles) {
+  claim before Catalog.clear_pending(_) { last holding.hold_jobs returned left and left.is_empty() }
+
   if @catalog.pending.is_empty() { return }
 
   // The queue comes first, since its jobs could be cut at any moment.
