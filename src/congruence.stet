@@ -96,7 +96,5 @@ pub proof fn bounds_follow_lines(
   onto: Bounds,
 ) {
   require are_bounds_of(bounds, lines), are_bounds_of(onto, copies)
-  claim if are_same_lines(there, lines, copies) { bounds_land_on(there, bounds, onto) } by {
-    cases there.turn
-  }
+  claim if are_same_lines(there, lines, copies) { bounds_land_on(there, bounds, onto) }
 }
