@@ -89,15 +89,16 @@ fn hold_if_affected(shop: Folders, file_name: Str, reasons: Map<Text, Text>, wri
   hold(shop, file_name, reason)
 }
 
-// The description is saved first, so that a held job has one even after a crash.
+// The description is saved first, so that a held job has one even after a crash. If it can't be,
+// as on a full disk, the job still mustn't be cut, and `update_held` writes the description later.
 fn hold(shop: Folders, file_name: Str, reason: Str) {
-  claim before io.rename_new(_, _, _) { io.save returned _ }
+  claim before io.rename_new(_, _, _) { io.save called }
   claim if succeeds { io.rename_new returned _ }
 
   io.make_folders(shop.hold())
   stem = free_stem(shop, file_name.trim_suffix(".job"))
   note: Path = "{shop.hold()}/{stem}.txt"
-  io.save(note, "{file_name} was held at {timestamp()}.\n\n{reason}")
+  io.save(note, "{file_name} was held at {timestamp()}.\n\n{reason}") catch _ {}
   io.rename_new("{shop.queue()}/{file_name}", "{shop.hold()}/{stem}.job") catch e {
     if e.reason is :missing {
       report.warn("{file_name} uses a changed part, but left the queue before it could be held")

@@ -10,9 +10,9 @@ fn disk_with_jobs() -> FakeDisk {
 
 with Fs, Disk, FileInfo, FileControl = disk_with_jobs()
 
-fn hold_lids() -> List<Text> {
-  hold_jobs(Folders.new("shop"), Map.of_pairs([("lid", "lid changed\n")]), Writers.new())
-}
+const lid_changed: Map<Text, Text> = Map.of_pairs([("lid", "lid changed\n")])
+
+fn hold_lids() -> List<Text> { hold_jobs(Folders.new("shop"), lid_changed, Writers.new()) }
 
 fn files_in(folder: Str) -> Text { io.list_names("shop/{folder}").join(" ") }
 
@@ -51,7 +51,19 @@ test "a job that can't be read is held, since it may use the part" {
 }
 
 test "a job that can't be moved stays in the queue, and is reported" {
-  Fs.free_bytes = 0
-  expect hold_lids().size == 2
+  Fs.denied = ["shop/hold"]
+  expect hold_lids() fails io.Error { reason: :denied, .. }
   expect files_in("queue") == "a.job b.job c.job"
+}
+
+test "a full disk delays the description, but not the hold" {
+  io.make_folders("shop/hold")
+  Fs.free_bytes = 0
+  expect hold_lids() == []
+  expect files_in("hold") == "a.job c.job"
+  expect update_held(Folders.new("shop"), lid_changed, Writers.new()).size == 2
+
+  Fs.free_bytes = 1_000_000
+  expect update_held(Folders.new("shop"), lid_changed, Writers.new()) == []
+  expect io.read_text("shop/hold/a.txt").ends_with("\n\nlid changed\n")
 }

@@ -211,7 +211,8 @@ test "the watcher tries again until the disk has room" with scenarios {
     export("lid", drilled)
     scenarios.set_disk_fault(:full)
     wait(10s)
-    expect process.stderr().count("a.job can't be checked or moved") == 1
+    expect files_in("hold") == "a.job c.job"
+    expect process.stderr().count("the description of a.job can't be updated") == 1
     scenarios.set_disk_fault(:ok)
     wait(3s)
     expect_lids_held()
