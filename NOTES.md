@@ -5,6 +5,16 @@
   text of our own, with straight lines and round holes only.
 - **How close is the same?** Exporters round their numbers, so we allow 0.005 mm. That suits
   exports with three or more decimals, and a change of 0.01 mm still counts.
+- **Which version was a job made for?** Jobs don't say. We hold those that are in the queue when a
+  change is found, and take any that come later to be meant for the new version.
+- **Should a job be held when its part's export is refused or deleted?** We leave it in the queue
+  and print a line, since the last good version still stands.
+- **Should a job that we can't read be held?** We hold it when any part changes, although rule 6
+  might be broken by that, since a scrapped sheet costs more than a needless hold.
+- **How much evidence makes a rename?** The old export has to be gone, so if it's left in the folder
+  the new name is a separate part. A part that's renamed and changed at once is only recognized if
+  it keeps its outer outline, and both names change in one pass. Otherwise it's reported as one part
+  gone and one new, and the old name's jobs aren't held.
 
 ## Rules that must always hold
 1. Shifting a part, turning it by quarter turns, reordering its lines or splitting a straight edge
@@ -15,3 +25,31 @@
 5. Every queued job that uses a changed part ends up in the hold folder with a description of the
    difference, even if the part has been renamed, the watcher is killed or the power fails.
 6. A job whose parts haven't changed stays in the queue, and no job is ever lost or overwritten.
+
+## Other rules
+- The first good export of a part is its starting version, and holds nothing.
+- Each export is compared with the last version that counted as a change, so small drifts add up.
+- Gaining or losing `marked` is a change.
+- An export is refused if it has an item that we don't know, a number beyond 1,000,000,000 mm, no
+  lines, a gap of over 0.005 mm, a point where more than two lines end, or an outline that encloses
+  nothing. Repeated lines and lines of no length are ignored. Crossing outlines aren't looked for.
+- The largest outline is the outer one, and the rest are described as cutouts.
+- A description uses the new export's coordinates, and lists 20 differences of a kind before it
+  counts the rest.
+- Only files directly in exports/ and queue/ count, with names that end in `.part` or `.job` and
+  don't start with a dot. Case matters. A link can't lead out of the shop's folder.
+- In a job, a part's name may have spaces or end in `.part`, and ` # ` starts a comment.
+- A part is renamed when its export is gone and a part that arrived after it has its shape. Jobs
+  that use the old name are held when the new one changes, until the old name is exported again. If
+  several parts fit, a change to any of them holds those jobs.
+- A held job's description gains any later changes, and stays behind when the job is released.
+- If the name is taken in hold/, the job becomes JOB.2.job, and so on.
+- While a job is still being written or can't be moved, or a description can't be saved, the change
+  stays pending and is tried again every 2 seconds. Until then, a job that's released or newly
+  queued for that part is held too.
+- The watcher makes a pass when the exports have been quiet for a second, at most 10 seconds after a
+  change, and every minute in any case. It doesn't lock the queue, so a job can be cut meanwhile.
+- A file that's open for writing isn't judged. Where Linux can't tell, as for another user's file,
+  it's left for a second after its last change, or for up to a minute if we saw a write and no close.
+- The shop's folder has to exist, and only one partwatch may use it at a time. A damaged
+  catalog.json stops the program, and is never overwritten.
