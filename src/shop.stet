@@ -51,6 +51,8 @@ fn load_catalog(path: Path) -> Catalog {
 
 // The catalog is saved last. After a crash, the next pass finds the same changes again.
 pub fn Shop.check(edit self) -> Outcome {
+  claim never uses Catalog.clear_pending except [Shop.hold_pending]
+
   var troubles = Troubles {}
   @review_exports(edit troubles) catch e { troubles.obstacles.push(e.unquoted()) }
   @hold_pending(edit troubles) catch e { troubles.obstacles.push(e.unquoted()) }
