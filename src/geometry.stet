@@ -41,6 +41,9 @@ pub fn Line.reversed(self) -> Line { Line { from: @to, to: @from } }
 
 // Gives one form to a line, whichever end it was drawn from.
 pub fn Line.undirected(self) -> Line {
+  claim result == self or (result.from == @to and result.to == @from)
+  claim result.from <= result.to
+
   if @to < @from { @reversed() } else { self }
 }
 
