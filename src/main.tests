@@ -1,12 +1,13 @@
 // These tests run the real main on a simulated machine.
 import io
+import json
 import sim
 import tasks
 import server/scenarios {
   CommandResult, main_host, power_loss, HostProcess, start_command, wait, read_file, remove_file,
   run_command, write_file,
 }
-import ./samples { bracket, mirrored_bracket, plate }
+import ./samples { bracket, mirrored_bracket, plate, polygon }
 
 fn on_machine(scene: fn()) { scenarios.run(main, autostart: false, scene) }
 
@@ -243,5 +244,101 @@ test "a job that uses a part's old name is held when the renamed part changes" w
     export("cover", drilled)
     expect run_command("check shop").exit_code == 0
     expect_lids_held()
+  })
+}
+
+const base = polygon("0 0, 70 0, 70 70, 0 70")
+const wide_lid = polygon("0 0, 110 0, 110 50, 0 50") + "hole 20 10 6\n"
+
+fn lid_with_hole_at(x: Int) -> Text { "{plate}hole {x} 10 6\n" }
+
+fn expect_check_to_print(lines: [Str]) {
+  expect run_command("check shop") == CommandResult { stdout: lines.join("\n") + "\n" }
+}
+
+// A shop whose lid-A, with its hole at (20, 10), has become lid-B, for which a job is queued. The
+// catalog is spelled out, since those that are already in shops have to keep working.
+fn after_revision(lid_b: Str, presence: Str, scene: fn()) {
+  on_machine(() => {
+    write_file(
+      "shop/catalog.json",
+      [
+        `{"parts":{"base":{"export":`,
+        json.encode(base),
+        `,"name":{"arrival":1,"presence":"present","former_names":[]}},`,
+        `"lid-A":{"export":`,
+        json.encode(lid_with_hole_at(20)),
+        `,"name":{"arrival":1,"presence":"renamed","former_names":[]}},`,
+        `"lid-B":{"export":`,
+        json.encode(lid_b),
+        `,"name":{"arrival":2,"presence":"`,
+        presence,
+        `","former_names":["lid-A"]}}},"pending":{}}`,
+      ].join(""),
+    )
+    export("base", base)
+    enqueue("monday", "lid-B")
+    scene()
+  })
+}
+
+test "a revision that's rolled back holds the jobs of its newer name" with scenarios {
+  after_revision(lid_with_hole_at(25), "present", () => {
+    enqueue("tuesday", "base")
+    export("lid-A", lid_with_hole_at(20))
+    expect_check_to_print([
+      "lid-A is back",
+      "lid-B was renamed to lid-A",
+      "lid-A changed:",
+      "- the 6 mm hole at (25, 10) moved to (20, 10)",
+      "held monday.job: see hold/monday.txt",
+    ])
+
+    expect files_in("queue") == "tuesday.job"
+    expect read_file("shop/hold/monday.txt") is some(note)
+      and note.ends_with(
+        "\n\nlid-B, now called lid-A, changed:\n- the 6 mm hole at (25, 10) moved to (20, 10)\n"
+      )
+  })
+}
+
+test "a part that's only renamed back holds nothing, until it changes" with scenarios {
+  after_revision(lid_with_hole_at(25), "present", () => {
+    enqueue("tuesday", "lid-A")
+    export("lid-A", lid_with_hole_at(25))
+    expect_check_to_print(["lid-A is back", "lid-B was renamed to lid-A"])
+
+    export("lid-A", lid_with_hole_at(30))
+    expect_check_to_print([
+      "lid-A changed:",
+      "- the 6 mm hole at (25, 10) moved to (30, 10)",
+      "held monday.job: see hold/monday.txt",
+      "held tuesday.job: see hold/tuesday.txt",
+    ])
+  })
+}
+
+test "a part that went in an earlier pass is renamed back, whatever its outline" with scenarios {
+  after_revision(wide_lid, "gone", () => {
+    export("lid-A", lid_with_hole_at(20))
+    expect_check_to_print([
+      "lid-A is back",
+      "lid-B was renamed to lid-A",
+      "lid-A changed:",
+      "- the size changed from 110 x 50 to 100 x 50 mm",
+      "- the edge from (0, 50) to (110, 50) is gone",
+      "- the edge from (110, 0) to (110, 50) is gone",
+      "- the edge from (0, 0) to (110, 0) is gone",
+      "- there's a new edge from (100, 0) to (100, 50)",
+      "held monday.job: see hold/monday.txt",
+    ])
+  })
+}
+
+test "an old name that comes back beside the newer one is its own part" with scenarios {
+  after_revision(lid_with_hole_at(25), "present", () => {
+    export("lid-A", lid_with_hole_at(20))
+    export("lid-B", lid_with_hole_at(25))
+    expect_check_to_print(["lid-A is back"])
   })
 }
