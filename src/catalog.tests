@@ -158,3 +158,76 @@ test "if twins are renamed and only one keeps its shape, the jobs of both are he
   expect catalog.see([("left 2", bracket), ("right 2", new_bracket)]).reasons.keys()
     == ["left", "right"]
 }
+
+// What a designer may do to one part between two passes.
+type Label = a | b | c
+data Design { is_wide: Bool, is_drilled: Bool }
+
+type Action =
+  | leave
+  | remove
+  | spoil(Label)                           // replace its export with one that's refused
+  | export(Label, Design, is_moved: Bool)  // replace its export with a good one
+
+// A part as its designer knows it, who can tell it from the others whatever it's called.
+data RealPart {
+  height: Int,  // No two parts have the same, so they can't be taken for each other.
+  design: Design = Design { is_wide: false, is_drilled: false },
+  names: Set<Text> = Set(),  // all that it has had a good export under
+  name: Text = "",           // the latest of those
+  file: (Text, Text)? = none,
+}
+
+fn RealPart.drawing(self, x: Int) -> Text {
+  right = x + if @design.is_wide { 110 } else { 100 }
+  outline = samples.polygon("{x} 0, {right} 0, {right} {@height}, {x} {@height}")
+  if @design.is_drilled { "{outline}hole {x + 20} 10 6\n" } else { outline }
+}
+
+// Returns the description that the jobs of the part's earlier names have to be held with, if any.
+fn RealPart.act(edit self, action: Action) -> Text? {
+  before = Shape.read(@drawing(0))
+  match action {
+    :leave => {}
+    :remove => @file = none
+    :spoil(label) => @file = ("{@height}{label}", "line 0 0 5 5")
+    :export(label, design, is_moved) => {
+      name = "{@height}{label}"
+
+      // Under a name that it's never had, a part can only be known by its shape, or by its outline
+      // if its last name goes in the same pass.
+      if @names.has(name) or (@file?.0 == @name and design.is_wide == @design.is_wide) {
+        @design = design
+      }
+
+      text = @drawing(if is_moved { 7 } else { 0 })
+      (@name, @file) = (name, (name, text))
+      @names.add(name)
+      sentences = differences.describe(before, Shape.read(text))
+      if not sentences.is_empty() { return differences.bullets(sentences) }
+    }
+  }
+
+  none
+}
+
+test "just a real change holds a part's jobs, under all the names that it has had" (
+  passes: List<(Action, Action)>,
+) {
+  var catalog = Catalog.new()
+  var parts: List<RealPart> = [RealPart { height: 50 }, RealPart { height: 60 }]
+  start = Action.export(:a, parts[0].design, false)
+  for (first, second) in [(start, start)] + passes {
+    var expected = Map<Text, Text>()
+    for i, action in [first, second] {
+      names = parts[i].names.keys()
+      description = parts[i].act(action) else continue
+      for name in names { expected[name] = description }
+    }
+
+    files = parts.filter_map(part => part.file)
+    reasons = catalog.see(files.map(file => (file.0[..], file.1[..]))).reasons
+    expect reasons.keys().sorted() == expected.keys().sorted()
+    for name, description in expected { expect reasons[name].cut('\n').1 == description }
+  }
+}
