@@ -12,9 +12,13 @@
 - **Should a job that we can't read be held?** We hold it when any part changes, although rule 6
   might be broken by that, since a scrapped sheet costs more than a needless hold.
 - **How much evidence makes a rename?** The old export has to be gone, so if it's left in the folder
-  the new name is a separate part. A part that's renamed and changed at once is only recognized if
-  it keeps its outer outline, and both names change in one pass. Otherwise it's reported as one part
-  gone and one new, and the old name's jobs aren't held.
+  the new name is a separate part. A part that's changed and given a name that it's never had is
+  only recognized if it keeps its outer outline, and both names change in one pass. Otherwise it's
+  reported as one part gone and one new, and the old name's jobs aren't held.
+- **Does a refused export bring an old name back?** While the part is missing, we wait for a good
+  one. While its newer name is still exported, any file makes the old name its own part.
+- **What if two old names come back at once, and only one has the part's shape?** We take both to
+  fit, so the jobs of all its names are held. From then on the two are separate parts.
 
 ## Rules that must always hold
 1. Shifting a part, turning it by quarter turns, reordering its lines or splitting a straight edge
@@ -23,8 +27,10 @@
 3. A mirrored part with a marked face counts as different, unless the shapes coincide.
 4. An outline that doesn't close never replaces a good one.
 5. Every queued job that uses a changed part ends up in the hold folder with a description of the
-   difference, even if the part has been renamed, the watcher is killed or the power fails.
+   difference, under whichever of the part's names it was queued, and even if the watcher is killed
+   or the power fails.
 6. A job whose parts haven't changed stays in the queue, and no job is ever lost or overwritten.
+7. A rename alone, forward or back, never holds a job.
 
 ## Other rules
 - The first good export of a part is its starting version, and holds nothing.
@@ -42,6 +48,13 @@
 - A part is renamed when its export is gone and a part that arrived after it has its shape. Jobs
   that use the old name are held when the new one changes, until the old name is exported again. If
   several parts fit, a change to any of them holds those jobs.
+- A part is renamed back when its export is gone, in this pass or an earlier one, and a name that it
+  had before gets a good export, whatever its outline. That's compared with the part's last version,
+  under whichever name. A difference, then or later, holds the jobs of all its names. If several
+  names or parts fit, a difference from any of them does.
+- An old name is its own part if it comes back while the newer name is still exported, or when the
+  part has been found unchanged under yet another name. A name that brings back some other missing
+  part doesn't count as finding it.
 - A held job's description gains any later changes, and stays behind when the job is released.
 - If the name is taken in hold/, the job becomes JOB.2.job, and so on.
 - While a job is still being written or can't be moved, or a description can't be saved, the change

@@ -44,25 +44,207 @@ spec fn Catalog.has_judged(self, name: Text, known: Version, exports: Map<Text, 
   }
 }
 
+// The name has a good export, and is a former name of a part that has no export.
+spec fn may_return(names: Names, part: Text, name: Text, exports: Map<Text, Export>) -> Bool {
+  names.has_had(part, name) and not exports.has(part) and exports.get(name) is some(:good(_))
+}
+
 // Compares the exports with the known versions, and adds each change to those that are pending.
 pub fn Catalog.review(edit self, exports: Map<Text, Export>) -> List<Event> {
-  claim every name, known in old @versions { @has_judged(name, known, exports) }
+  claim every name, known in old @versions {
+    @has_judged(name, known, exports) or any part, last in old @versions {
+      may_return(old @names, part, name, exports) and @has_judged(name, last, exports)
+    }
+  }
+
   claim every name, _ in old @pending { @pending.has(name) }
 
-  // Departures are settled against the versions from before this pass, so that a part that changes
-  // now takes its former names with it.
-  var events = List<Event>()
-  departed = @names.note_departures(name => exports.has(name))
-  for name in departed { events.append(@find_renames(name, @names.later_than(name))) }
+  (departed, renames) = @settle_departures(exports)
 
+  // This comes before the arrivals, which take their names away from the parts that had them.
+  revived = @find_revived(exports)
+  renames_back = @rename_all_back(revived, exports)
+  returned = Set.of(renames_back.filter_map(event => {
+    if event is :renamed(part, _) { copy part } else { none }
+  }))
+
+  // A name that would bring a part back has to wait for a good export.
   arrived = @names.note_arrivals(exports.filter_map((name, export) => {
-    if export is :good(_) or @versions.has(name) { copy name } else { none }
+    if export is :good(_) or (@versions.has(name) and not revived.has(name)) {
+      copy name
+    } else {
+      none
+    }
   }))
 
   added = arrived.filter(name => not @versions.has(name))
-  events.append(arrived.filter(name => @versions.has(name)).map(name => Event.back(name)))
-  events.append(@take_in_all(exports))
-  events + @match_arrivals(departed, arrived, added)
+  back = arrived.filter(name => @versions.has(name)).map(name => Event.back(name))
+  judged = @take_in_all(exports).filter(event => not (event is :same(name) and revived.has(name)))
+  renames + back + judged + renames_back + @match_arrivals(departed, returned, arrived, added)
+}
+
+// Departures are settled against the versions from before this pass, so that a part that changes
+// now takes its former names with it. Returns the parts that have gone, and the renames among them.
+fn Catalog.settle_departures(edit self, exports: Map<Text, Export>) -> (List<Text>, List<Event>) {
+  claim identical(@versions, old @versions) and identical(@pending, old @pending)
+  claim every part: Text, name: Text {
+    if @names.has_had(part, name) { (old @names).has_had(part, name) or exports.has(part) }
+  }
+
+  var events = List<Event>()
+  departed = @names.note_departures(name => exports.has(name))
+  for name in departed {
+    invariant every other: Text {
+      if @names.is_present(other) { exports.has(other) }
+    }
+
+    invariant every part: Text, former: Text {
+      if @names.has_had(part, former) { (old @names).has_had(part, former) or exports.has(part) }
+    }
+
+    events.append(@find_renames(name, @names.later_than(name)))
+  }
+
+  (departed, events)
+}
+
+// Returns each name in the exports that was once a missing part's, with the parts that had it. A
+// part is left out if its shape is arriving under another name. That can't be a missing part's
+// former name, or twins that are both renamed back would be taken for each other.
+fn Catalog.find_revived(self, exports: Map<Text, Export>) -> Map<Text, List<Text>> {
+  claim every name, parts in result {
+    not parts.is_empty()
+      and every part in parts { @names.has_had(part, name) and not exports.has(part) }
+  }
+
+  missing = @names.unaccounted_for().filter(part => not exports.has(part))
+  former_names = Set.of(missing.flat_map(part => @names.entries[part].former_names.keys()))
+  other_shapes = exports.filter_map((name, export) => {
+    if @names.is_present(name) or former_names.has(name) { return none }
+    if export is :good(version) { version.shape } else { none }
+  })
+
+  var revived = Map<Text, List<Text>>()
+  for part in missing {
+    exported =
+      @names.entries[part].former_names.filter(name => exports.has(name) and @versions.has(name))
+    if exported.is_empty() or other_shapes.any(other => @versions[part].shape.is_same_as(other)) {
+      continue
+    }
+
+    for name in exported { revived.get_or_insert(name, []).push(part) }
+  }
+
+  revived
+}
+
+fn Catalog.rename_all_back(
+  edit self,
+  revived: Map<Text, List<Text>>,
+  exports: Map<Text, Export>,
+) -> List<Event> {
+  proved require every _, parts in revived {
+    not parts.is_empty() and every part in parts { not exports.has(part) }
+  }
+
+  claim every name, known in old @versions {
+    if revived.has(name) and exports.get(name) is some(:good(_)) {
+      any part, last in old @versions {
+        revived[name].has(part) and @has_judged(name, last, exports)
+      }
+    } else {
+      identical(@versions.get(name), some(known))
+    }
+  }
+
+  claim every name, _ in old @pending { @pending.has(name) }
+
+  var events = List<Event>()
+  for name, parts in revived {
+    invariant every other: Text {
+      exports.has(other) or identical(@versions.get(other), (old @versions).get(other))
+    }
+
+    invariant every other, _ in old @pending { @pending.has(other) }
+    invariant every other, known in old @versions {
+      if revived.has(other) and not _rest.has(other) and exports.get(other) is some(:good(_)) {
+        any part, last in old @versions {
+          revived[other].has(part) and @has_judged(other, last, exports)
+        }
+      } else {
+        identical(@versions.get(other), some(known))
+      }
+    }
+
+    if exports.get(name) is some(:good(version)) {
+      events.append(@rename_back(parts, name, version))
+    }
+  }
+
+  events
+}
+
+// The export is compared with the last version of each part, in place of the one that the name was
+// left with. A difference from any of them holds the jobs of all their names.
+fn Catalog.rename_back(edit self, parts: [Text], name: Str, version: Version) -> List<Event> {
+  proved require not parts.is_empty()
+  claim every other: Text {
+    other == name or identical(@versions.get(other), (old @versions).get(other))
+  }
+
+  claim every used, _ in old @pending { @pending.has(used) }
+  claim every part in parts { (old @versions).has(part) }
+  claim if any part in parts { differs((old @versions)[part], version) } {
+    identical(@versions.get(name), some(version)) and @pending.has(name)
+  } else {
+    identical(@versions.get(name), (old @versions).get(parts[0]))
+  }
+
+  claim if any part in parts { differs((old @versions)[part], version) } {
+    every part in parts {
+      @pending.has(part) and every former: Text {
+        if (old @names).has_had(part, former) { @pending.has(former) }
+      }
+    }
+  }
+
+  for i, part in parts {
+    invariant every other: Text, former: Text {
+      if (old @names).has_had(other, former) { @names.has_had(other, former) }
+    }
+
+    invariant every earlier in parts[..i], former: Text {
+      if former == earlier or (old @names).has_had(earlier, former) {
+        former == name or @names.has_had(name, former)
+      }
+    }
+
+    @names.rename(part, name)
+  }
+
+  var changes = List<List<Text>>()  // Twins have the same difference, which is only given once.
+  for i, part in parts {
+    invariant changes.is_empty() == every earlier in parts[..i] {
+      @versions.has(earlier) and not differs(@versions[earlier], version)
+    }
+
+    last = @versions[part]
+    if last.text != version.text and not last.shape.is_same_as(version.shape) {
+      changes.push_unique(differences.describe(last.shape, version.shape))
+    }
+  }
+
+  for i, sentences in changes {
+    invariant i == 0 or every used: Text {
+      if used == name or @names.has_had(name, used) { @pending.has(used) }
+    }
+
+    @add_pending(name, name, sentences)
+  }
+
+  @versions[name] = if changes.is_empty() { @versions[parts[0]] } else { version }
+  parts.map(part => Event.renamed(part, name))
+    + changes.map(sentences => Event.changed(name, sentences))
 }
 
 fn Catalog.take_in_all(edit self, exports: Map<Text, Export>) -> List<Event> {
@@ -85,11 +267,12 @@ fn Catalog.take_in_all(edit self, exports: Map<Text, Export>) -> List<Event> {
   events
 }
 
-// Looks for the parts that have gone among those that have arrived. `added` are the arrivals that
-// have never been seen before.
+// Looks for the parts that have gone among those that have arrived. `returned` are the parts that
+// have just been renamed back, and `added` are the arrivals that have never been seen before.
 fn Catalog.match_arrivals(
   edit self,
   departed: [Text],
+  returned: Set<Text>,
   arrived: [Text],
   added: [Text],
 ) -> List<Event> {
@@ -98,14 +281,16 @@ fn Catalog.match_arrivals(
 
   var events = List<Event>()
   if not arrived.is_empty() {
-    for name in Set.of(departed + @names.unaccounted_for()) {
+    for name in Set.of(departed + @names.unaccounted_for()).difference(returned) {
       events.append(@find_renames(name, arrived))
     }
   }
 
   newcomers = added.filter(name => @names.entries[name].former_names.is_empty())
   if not departed.is_empty() and not newcomers.is_empty() {
-    unmatched = departed.filter(name => not @names.is_surely_renamed(name, departed))
+    unmatched = departed.filter(
+      name => not returned.has(name) and not @names.is_surely_renamed(name, departed)
+    )
     events.append(@find_replacements(unmatched, newcomers))
   }
 
@@ -152,6 +337,10 @@ fn Catalog.find_replacements(edit self, departed: [Text], newcomers: [Text]) -> 
 // `current_name` is what the part is called from now on.
 fn Catalog.add_pending(edit self, name: Str, current_name: Str, sentences: [Text]) {
   claim @pending.has(name)
+  claim every former: Text {
+    if @names.has_had(name, former) { @pending.has(former) }
+  }
+
   claim every used, _ in old @pending { @pending.has(used) }
 
   for used in @names.all_for(name) {
@@ -161,6 +350,14 @@ fn Catalog.add_pending(edit self, name: Str, current_name: Str, sentences: [Text
 }
 
 fn Catalog.find_renames(edit self, name: Str, candidates: [Text]) -> List<Event> {
+  claim every other: Text {
+    if @names.is_present(other) { (old @names).is_present(other) }
+  }
+
+  claim every part: Text, former: Text {
+    if @names.has_had(part, former) { (old @names).has_had(part, former) or candidates.has(part) }
+  }
+
   shape = @versions[name].shape
   successors = candidates.filter(other => shape.is_same_as(@versions[other].shape))
   for successor in successors { @names.rename(name, successor) }

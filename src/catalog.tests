@@ -111,6 +111,113 @@ test "a part may be renamed back" {
   expect catalog.see([("a", new_bracket)]).reasons.keys().sorted() == ["a", "b"]
 }
 
+// A catalog that has seen these passes.
+fn after(passes: [List<(Str, Str)>]) -> Catalog {
+  var catalog = Catalog.new()
+  for files in passes { _ = catalog.see(files) }
+  catalog
+}
+
+const hole_added: List<Text> = ["a 3 mm hole was added at (40, 10)"]
+const hole_removed: List<Text> = ["the 3 mm hole at (40, 10) was removed"]
+
+test "a part that's renamed back and drawn differently is only renamed" {
+  var catalog = after([[("a", new_bracket)], [("b", bracket)]])
+  expect catalog.see([("a", mirrored_bracket)])
+    == Review { events: [:back("a"), :renamed("b", "a")], reasons: Map() }
+}
+
+test "changes within the tolerance can't add up across a rename back" {
+  var catalog = after([[("a", plate)], [("b", "{plate}hole 9 9 3")]])
+  expect catalog.see([("a", "{plate}hole 9.004 9 3")]).reasons.is_empty()
+  expect catalog.see([("a", "{plate}hole 9.008 9 3")]).reasons.keys() == ["a", "b"]
+}
+
+test "a rename back waits for a good export" {
+  var catalog = after([[("a", bracket)], [("b", new_bracket)]])
+  expect catalog.see([("a", "line 0 0 5 5")]) == Review { events: [:gone("b")], reasons: Map() }
+  expect catalog.see([("a", bracket)]).events
+    == [:back("a"), :renamed("b", "a"), :changed("a", hole_removed)]
+}
+
+test "an old name is its own part if the part is found unchanged under yet another" {
+  var catalog = after([[("a", bracket)], [("b", new_bracket)]])
+  _ = catalog.see(
+    each<List<(Str, Str)>>(
+      [],
+      [("b", new_bracket)],
+      [("c", new_bracket)],
+      [("b", new_bracket), ("c", new_bracket)],
+    )
+  )
+
+  expect catalog.see([("a", bracket), ("c", new_bracket)]).reasons.is_empty()
+  expect catalog.see([("a", plate), ("c", new_bracket)]).reasons.keys() == ["a"]
+  expect catalog.see([("a", plate), ("c", bracket)]).reasons.keys() == ["c", "b"]
+}
+
+test "a rename back is preferred to a new part that only shares the outline" {
+  var catalog = after([[("a", bracket)], [("b", bracket), ("c", bracket)]])
+  expect catalog.see([("a", bracket), ("d", new_bracket)]).reasons.is_empty()
+}
+
+test "a twin that goes during a rename back may still have been replaced" {
+  var catalog = after([[("a", bracket), ("twin", bracket)], [("b", bracket), ("twin", bracket)]])
+  expect catalog.see([("a", bracket), ("d", new_bracket)]).reasons.keys() == ["twin"]
+}
+
+test "twins that are both renamed back aren't taken for each other" {
+  var catalog = after([
+    [("a", bracket), ("x", bracket)],
+    [("b", new_bracket), ("x", bracket)],
+    [("b", new_bracket), ("y", new_bracket)],
+  ])
+
+  if each(false, true) {
+    expect catalog.see([("a", new_bracket), ("x", new_bracket)]).reasons.is_empty()
+  } else {
+    expect catalog.see([("a", bracket), ("x", new_bracket)]).reasons.keys() == ["a", "b"]
+  }
+}
+
+test "if two parts had the name, a difference from either holds the jobs of both" {
+  var catalog = after([
+    [("a", bracket)],
+    [("b", bracket), ("c", bracket)],
+    [("b", bracket), ("c", new_bracket)],
+  ])
+
+  (text, difference) = each((bracket, hole_removed), (new_bracket, hole_added))
+  review = catalog.see([("a", text)])
+  expect review.events.filter(event => event is :changed(_, _)) == [:changed("a", difference)]
+  expect review.reasons.keys().sorted() == ["a", "b", "c"]
+  expect catalog.see([("a", text)]).reasons.is_empty()
+  expect catalog.see([("a", plate)]).reasons.keys().sorted() == ["a", "b", "c"]
+}
+
+test "a difference from two twins is given once" {
+  var catalog = after([[("a", bracket)], [("b", bracket), ("c", mirrored_bracket)]])
+  expect catalog.see([("a", new_bracket)]).events
+    == [:back("a"), :renamed("b", "a"), :renamed("c", "a"), :changed("a", hole_added)]
+}
+
+test "a former name that was edited out of the catalog is new" {
+  var catalog = after([[("a", bracket)], [("b", bracket)]])
+  _ = catalog.versions.swap_remove("a")
+  _ = catalog.see([])
+  expect catalog.see([("a", plate)]).events == [:added("a")]
+}
+
+test "if two of a part's names come back, a difference in either holds the jobs of all" {
+  var catalog = after([[("a", bracket)], [("b", bracket)], [("c", bracket)]])
+  (same, changed) = each(("a", "b"), ("b", "a"))
+  expect catalog.see([(same, bracket), (changed, new_bracket)]).reasons.keys().sorted()
+    == ["a", "b", "c"]
+
+  // From then on they're separate parts, and either may be c.
+  expect catalog.see([(same, plate), (changed, new_bracket)]).reasons.keys() == [same, "c"]
+}
+
 test "a part that comes back changed is compared with its last good version" {
   var catalog = knowing([("a", bracket)])
   _ = catalog.see([])

@@ -302,6 +302,17 @@ test "a revision that's rolled back holds the jobs of its newer name" with scena
   })
 }
 
+test "whatever fails during a rollback, the next run holds the job" with scenarios {
+  after_revision(lid_with_hole_at(25), "present", () => {
+    export("lid-A", lid_with_hole_at(20))
+    simulate(() => { _ = run_command("check shop") })
+    expect run_command("check shop").exit_code == 0
+    expect files_in("queue") == ""
+    expect read_file("shop/hold/monday.txt") is some(note)
+      and note.contains("(25, 10) moved to (20, 10)")
+  })
+}
+
 test "a part that's only renamed back holds nothing, until it changes" with scenarios {
   after_revision(lid_with_hole_at(25), "present", () => {
     enqueue("tuesday", "lid-A")

@@ -1,7 +1,8 @@
 // Follows parts through renames, since a queued job still uses the name that it was made with.
 //
 // A part has been renamed when its export is gone, and a part that arrived after it has its shape.
-// Either may happen first. If several parts fit, each of them inherits the name.
+// Either may happen first. If several parts fit, each of them inherits the name. A part that's
+// gone is also renamed when one of its former names gets a good export, whatever its shape.
 import json { Json }
 
 pub type Presence = present | gone | renamed
@@ -18,25 +19,47 @@ pub data Names { entries: Map<Text, Name> = Map() }
 
 // Returns the names that a job may use for this part.
 pub fn Names.all_for(self, name: Str) -> List<Text> {
+  claim every other: Text {
+    result.has(other) == (other == name or @has_had(name, other))
+  }
+
   var all: List<Text> = [name]
   if @entries.get(name) is some(entry) { all.append(entry.former_names.keys()) }
   all
 }
 
+pub fn Names.is_present(self, name: Str) -> Bool { @entries.get(name)?.presence == :present }
+
+pub spec fn Names.has_had(self, part: Text, name: Text) -> Bool {
+  @entries.get(part) is some(entry) and entry.former_names.has(name)
+}
+
 // Records which exports have gone since the last pass, and returns their names.
 pub fn Names.note_departures(edit self, has_export: fn(Str) -> Bool) -> List<Text> {
+  claim every part: Text, name: Text { @has_had(part, name) == (old self).has_had(part, name) }
+  claim every name, entry in @entries {
+    if entry.presence is :present { has_export(name) }
+  }
+
   departed = @entries.filter_map((name, entry) => {
     if entry.presence is :present and not has_export(name) { copy name } else { none }
   })
 
-  for name in departed { @entries[name].presence = :gone }
+  for i, name in departed {
+    invariant every other, entry in @entries {
+      if entry.presence is :present { has_export(other) or departed[i..].has(other) }
+    }
+
+    @entries[name].presence = :gone
+  }
+
   departed
 }
 
 // Records which of these names are new or have come back, and returns those. A name that's in use
 // again no longer stands for any other part.
 pub fn Names.note_arrivals(edit self, names: [Text]) -> List<Text> {
-  arrived = Set.of(names).filter(name => @entries.get(name)?.presence != :present)
+  arrived = Set.of(names).filter(name => not @is_present(name))
   arrival = (@entries.map((_, entry) => entry.arrival).max() else 0) + 1
   for name in arrived {
     edit entry = @entries.get_or_insert(name, Name { arrival })
@@ -49,6 +72,8 @@ pub fn Names.note_arrivals(edit self, names: [Text]) -> List<Text> {
 
 // Returns the parts that are present and arrived after this one.
 pub fn Names.later_than(self, name: Str) -> List<Text> {
+  claim every other in result { @is_present(other) }
+
   arrival = @entries[name].arrival
   @entries.filter_map((other, entry) => {
     if entry.presence is :present and entry.arrival > arrival { copy other } else { none }
@@ -72,6 +97,16 @@ pub fn Names.is_surely_renamed(self, name: Str, departed: [Text]) -> Bool {
 }
 
 pub fn Names.rename(edit self, from: Str, to: Str) {
+  claim every name: Text {
+    if @is_present(name) { (old self).is_present(name) }
+  }
+
+  claim every part: Text, name: Text {
+    @has_had(part, name)
+      == ((old self).has_had(part, name)
+        or (part == to and name != to and (name == from or (old self).has_had(from, name))))
+  }
+
   @entries[from].presence = :renamed
-  for name in @all_for(from) { @entries[to].former_names.add(name) }
+  @entries[to].former_names.extend(@all_for(from).filter(name => name != to))
 }

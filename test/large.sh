@@ -61,3 +61,11 @@ test "$(grep -c '^old\(.*\) was renamed to new\1$' out)" = 5000
 assembly new 1
 test "$(ls shop/hold | grep -c '^\(.*0\)*0\.job$')" = 50
 test "$(ls shop/queue | wc -l)" = 4950
+
+# The revision is rolled back, with every job in the queue under its part's newer name.
+rm shop/hold/*
+for i in $(seq 0 4999); do echo "cut 1 new$i" > "shop/queue/$i.job"; done
+assembly old 0
+test "$(grep -c '^new\(.*\) was renamed to old\1$' out)" = 5000
+test "$(ls shop/hold | grep -c '^\(.*0\)*0\.job$')" = 50
+test "$(ls shop/queue | wc -l)" = 4950
