@@ -353,3 +353,45 @@ test "an old name that comes back beside the newer one is its own part" with sce
     expect_check_to_print(["lid-A is back"])
   })
 }
+
+fn enqueue_lines(jobs: [(Str, Str)]) {
+  for (job, line) in jobs { write_file("shop/queue/{job}.job", "{line}\n") }
+}
+
+test "a comment may follow a part's name, and a name may have a # in it" with scenarios {
+  on_machine(() => {
+    export("lid", lid_with_hole_at(20))
+    export("lid #2", base)
+    _ = run_command("check shop")
+    enqueue_lines([
+      ("a", "cut 4 lid #rush"),
+      ("b", "cut 4 lid# rush"),
+      ("c", "cut 4 lid #"),
+      ("d", "cut 4 lid\t# rush"),
+      ("e", "cut 4 lid.part #3"),
+      ("f", "cut 1 lid #2 # rush"),
+      ("g", "cut 1 lid #2#rush"),
+      ("h", "cut 1 lid #2"),
+    ])
+
+    export("lid", lid_with_hole_at(25))
+    expect_check_to_print([
+      "lid changed:",
+      "- the 6 mm hole at (20, 10) moved to (25, 10)",
+      "held a.job: see hold/a.txt",
+      "held b.job: see hold/b.txt",
+      "held c.job: see hold/c.txt",
+      "held d.job: see hold/d.txt",
+      "held e.job: see hold/e.txt",
+    ])
+
+    export("lid #2", "{base}hole 35 35 6\n")
+    expect_check_to_print([
+      "lid #2 changed:",
+      "- a 6 mm hole was added at (35, 35)",
+      "held f.job: see hold/f.txt",
+      "held g.job: see hold/g.txt",
+      "held h.job: see hold/h.txt",
+    ])
+  })
+}
