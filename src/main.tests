@@ -395,3 +395,54 @@ test "a comment may follow a part's name, and a name may have a # in it" with sc
     ])
   })
 }
+
+// Names and cut lines are made of the same few pieces, so that they often overlap.
+table Piece | text: Str {
+  word      | "x"
+  hash      | "#"
+  spaced    | " # "
+  numbered  | " #2"
+  space     | " "
+  tab       | "\t"
+  extension | ".part"
+}
+
+type Pieces = List<Piece> where it.size <= 3
+type Several = List<Pieces> where it.size <= 4
+
+fn spelled(pieces: Pieces) -> Text { pieces.map(piece => piece.text).join("") }
+
+// The part that's meant is the longest that's followed by no more than ".part" and a comment.
+fn part_meant(written: Str, parts: [Text]) -> Text? {
+  parts
+    .filter(part => ["{part}", "{part}.part"].any(spelling => {
+      written.strip_prefix(spelling) is some(rest) and rest.cut('#').0.is_blank()
+    }))
+    .max_by(part => part.size)
+    .map(part => copy part)
+}
+
+test "a job is held just when the part that's meant changes, whatever follows its name" (
+  name_endings: Several,
+  line_endings: Several,
+) with scenarios {
+  var parts: List<Text> = ["lid"]
+
+  // A job's blanks at the end of a name are dropped, so no part here has any.
+  for ending in name_endings { parts.push_unique("lid{spelled(ending).trim_end()}") }
+
+  written = parts.flat_map(part => ([[]] + line_endings).map(ending => "{part}{spelled(ending)}"))
+  on_machine(() => {
+    for part in parts { export(part, plate) }
+    _ = run_command("check shop")
+    for changed in parts {
+      for job, name in written { enqueue("{job}", name) }
+      export(changed, drilled)
+      expect run_command("check shop").exit_code == 0
+      for job, name in written {
+        is_held = read_file("shop/queue/{job}.job") is none
+        expect (name, is_held) == (name, part_meant(name, parts) == changed)
+      }
+    }
+  })
+}
