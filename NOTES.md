@@ -27,8 +27,8 @@
 3. A mirrored part with a marked face counts as different, unless the shapes coincide.
 4. An outline that doesn't close never replaces a good one.
 5. Every queued job that uses a changed part ends up in the hold folder with a description of the
-   difference, under whichever of the part's names it was queued, and even if the watcher is killed
-   or the power fails.
+   difference, under whichever of the part's names it was queued, whatever comment follows the name,
+   and even if the watcher is killed or the power fails.
 6. A job whose parts haven't changed stays in the queue, and no job is ever lost or overwritten.
 7. A rename alone, forward or back, never holds a job.
 
@@ -44,7 +44,8 @@
   counts the rest.
 - Only files directly in exports/ and queue/ count, with names that end in `.part` or `.job` and
   don't start with a dot. Case matters. A link can't lead out of the shop's folder.
-- In a job, a part's name may have spaces or end in `.part`, and ` # ` starts a comment.
+- In a job, a part's name may have spaces. A name with a `#` counts from its first good export, and
+  still does after it's gone or renamed.
 - A part is renamed when its export is gone and a part that arrived after it has its shape. Jobs
   that use the old name are held when the new one changes, until the old name is exported again. If
   several parts fit, a change to any of them holds those jobs.

@@ -394,6 +394,9 @@ fn Catalog.take_in(edit self, name: Str, version: Version) -> Event? {
   :changed(name, sentences)
 }
 
+// Returns every name that has had a good export, even if it's gone or been renamed since.
+pub fn Catalog.all_names(self) -> List<Text> { @versions.keys() }
+
 pub fn Catalog.clear_pending(edit self) { @pending.clear() }
 
 data SavedPart { export: Text, name: names.Name = names.Name { arrival: 0 } }

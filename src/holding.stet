@@ -2,17 +2,22 @@
 import io
 import time
 import ./folders { Folders }
-import ./jobs { Job }
+import ./jobs { Job, KnownNames }
 import ./report
 import ./writers { Writers }
 
 // Holds each queued job that uses a part in `reasons`. Returns what kept it from being sure of
 // every job, in which case it has to be called again. One job's trouble doesn't delay the others.
-pub fn hold_jobs(shop: Folders, reasons: Map<Text, Text>, writers: Writers) -> List<Text> {
+pub fn hold_jobs(
+  shop: Folders,
+  reasons: Map<Text, Text>,
+  known: KnownNames,
+  writers: Writers,
+) -> List<Text> {
   var obstacles = List<Text>()
   queued = list_jobs(shop.queue())
   for entry in queued {
-    hold_if_affected(shop, entry.name, reasons, writers) catch e {
+    hold_if_affected(shop, entry.name, reasons, known, writers) catch e {
       obstacles.push(match e {
         Unfinished(_) => "{entry.name} is still being written"
         io.Error(cause) => "{entry.name} can't be checked or moved: {cause.unquoted()}"
@@ -36,12 +41,17 @@ pub fn hold_jobs(shop: Folders, reasons: Map<Text, Text>, writers: Writers) -> L
 
 // Adds the changes to the descriptions of jobs that are already held, or someone could release a
 // job knowing only of the first change. Returns what kept it from doing so.
-pub fn update_held(shop: Folders, reasons: Map<Text, Text>, writers: Writers) -> List<Text> {
+pub fn update_held(
+  shop: Folders,
+  reasons: Map<Text, Text>,
+  known: KnownNames,
+  writers: Writers,
+) -> List<Text> {
   if not io.exists(shop.hold()) { return [] }
 
   var obstacles = List<Text>()
   for entry in list_jobs(shop.hold()) {
-    update_note(shop, entry.name, reasons, writers) catch e {
+    update_note(shop, entry.name, reasons, known, writers) catch e {
       obstacles.push("the description of {entry.name} can't be updated: {e.unquoted()}")
     }
   }
@@ -49,9 +59,15 @@ pub fn update_held(shop: Folders, reasons: Map<Text, Text>, writers: Writers) ->
   obstacles
 }
 
-fn update_note(shop: Folders, file_name: Str, reasons: Map<Text, Text>, writers: Writers) {
+fn update_note(
+  shop: Folders,
+  file_name: Str,
+  reasons: Map<Text, Text>,
+  known: KnownNames,
+  writers: Writers,
+) {
   // Someone may well be editing a held job, and its description mustn't wait for them.
-  job = read_job(shop, "hold", file_name, writers) catch Unfinished(_) {
+  job = read_job(shop, "hold", file_name, known, writers) catch Unfinished(_) {
     Job.unclear("it's being edited")
   }
 
@@ -70,21 +86,33 @@ fn list_jobs(folder: Path) -> List<io.Entry> {
 
 data Unfinished {}
 
-fn read_job(shop: Folders, folder: Str, file_name: Str, writers: Writers) -> Job? {
+fn read_job(
+  shop: Folders,
+  folder: Str,
+  file_name: Str,
+  known: KnownNames,
+  writers: Writers,
+) -> Job? {
   match shop.read_finished(folder, file_name, writers) {
-    :complete(bytes) => jobs.parse(bytes)
+    :complete(bytes) => jobs.parse(bytes, known)
     :unreadable(why) => Job.unclear("it can't be read ({why})")
     :missing => none
     :unfinished => fail Unfinished {}
   }
 }
 
-fn hold_if_affected(shop: Folders, file_name: Str, reasons: Map<Text, Text>, writers: Writers) {
+fn hold_if_affected(
+  shop: Folders,
+  file_name: Str,
+  reasons: Map<Text, Text>,
+  known: KnownNames,
+  writers: Writers,
+) {
   claim before hold(_, held, description) {
     held == file_name and last Job.reason_to_hold returned some(given) and given == description
   }
 
-  job = read_job(shop, "queue", file_name, writers) else return
+  job = read_job(shop, "queue", file_name, known, writers) else return
   reason = job.reason_to_hold(reasons) else return
   hold(shop, file_name, reason)
 }

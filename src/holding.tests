@@ -11,8 +11,11 @@ fn disk_with_jobs() -> FakeDisk {
 with Fs, Disk, FileInfo, FileControl = disk_with_jobs()
 
 const lid_changed: Map<Text, Text> = Map.of_pairs([("lid", "lid changed\n")])
+const known = KnownNames.new(["lid", "base"])
 
-fn hold_lids() -> List<Text> { hold_jobs(Folders.new("shop"), lid_changed, Writers.new()) }
+fn hold_lids() -> List<Text> {
+  hold_jobs(Folders.new("shop"), lid_changed, known, Writers.new())
+}
 
 fn files_in(folder: Str) -> Text { io.list_names("shop/{folder}").join(" ") }
 
@@ -61,9 +64,9 @@ test "a full disk delays the description, but not the hold" {
   Fs.free_bytes = 0
   expect hold_lids() == []
   expect files_in("hold") == "a.job c.job"
-  expect update_held(Folders.new("shop"), lid_changed, Writers.new()).size == 2
+  expect update_held(Folders.new("shop"), lid_changed, known, Writers.new()).size == 2
 
   Fs.free_bytes = 1_000_000
-  expect update_held(Folders.new("shop"), lid_changed, Writers.new()) == []
+  expect update_held(Folders.new("shop"), lid_changed, known, Writers.new()) == []
   expect io.read_text("shop/hold/a.txt").ends_with("\n\nlid changed\n")
 }

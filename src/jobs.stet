@@ -8,7 +8,29 @@ import system
 // A job is unclear if we can't tell which parts it uses. That case says why.
 pub type Job = cuts(names: List<Text>) | unclear(Text)
 
-pub fn parse(bytes: [u8]) -> Job {
+// The names that have had a good export. On a cut line, a # outside them starts a comment.
+pub type KnownNames { names: Set<Text>, max_size: Int }
+
+pub fn KnownNames.new(names: [Text]) -> KnownNames {
+  KnownNames { names: Set.of(names), max_size: names.map(name => name.size).max() else 0 }
+}
+
+// Returns the longest name that `text` starts with, and follows with at most ".part" and a comment.
+fn KnownNames.longest_in(self, text: Str) -> Text? {
+  for end in reverse 0..=text.size {
+    if end < text.size and text[end] != '#' { continue }
+
+    written = text[..end].trim()
+    for name in [written, written.trim_suffix(".part")] {
+      // Without the test of size, a long row of #s would take quadratic time to look up.
+      if name.size <= @max_size and @names.has(name) { return name }
+    }
+  }
+
+  none
+}
+
+pub fn parse(bytes: [u8], known: KnownNames) -> Job {
   // Parts are named by their files, so bytes that aren't UTF-8 have to be read as in a file name.
   text = system.decode_file_name(bytes.strip_prefix("\u{feff}") else bytes)
   var names = List<Text>()
@@ -16,15 +38,22 @@ pub fn parse(bytes: [u8]) -> Job {
     (keyword, rest) = first_word(line)
     if not keyword.equals_no_case_ascii("cut") { continue }
 
-    (count, name) = first_word(rest.cut_text(" # ").0)
-    if count.parse_digits(10) is none or name.is_empty() {
+    (count, after_count) = first_word(rest)
+    if count.parse_digits(10) is not none and part_name(after_count, known) is some(name) {
+      names.push(name)
+    } else {
       return :unclear("line {index + 1} isn't 'cut COUNT PART'")
     }
-
-    names.push(name.trim_suffix(".part"))
   }
 
   if names.is_empty() { :unclear("it has no 'cut COUNT PART' line") } else { :cuts(names) }
+}
+
+fn part_name(text: Str, known: KnownNames) -> Text? {
+  if known.longest_in(text) is some(name) { return name }
+
+  written = text.cut('#').0.trim()
+  if written.is_empty() { none } else { written.trim_suffix(".part") }
 }
 
 const blank = ascii_set(" \t")

@@ -1,21 +1,40 @@
+const known = KnownNames.new(["plate", "plate #2", "rib # 3", "#4", "b.part"])
+
 test "a job names its parts on cut lines, among lines of its own" {
   job =
     "\u{feff}cut 4 left bracket\r\ncutter 2\n# cut 1 lid\n  CUT\t1  plate #2 # urgent\ncut 2 a.part"
-  expect parse(job) == :cuts(["left bracket", "plate #2", "a"])
+  expect parse(job, known) == :cuts(["left bracket", "plate #2", "a"])
+}
+
+test "a # starts a comment, unless it's in a known name" {
+  (written, name) = each(
+    ("plate #2.part# rush", "plate #2"),
+    ("plate #22", "plate"),
+    ("plate #2 is next", "plate"),
+    ("plate#für", "plate"),
+    ("rib # 3 # rush", "rib # 3"),
+    ("#4", "#4"),
+    ("b.part #", "b.part"),
+    ("unknown.part #2", "unknown"),
+  )
+
+  expect parse("cut 1 {written}", known) == :cuts([name])
 }
 
 test "a name that isn't UTF-8 matches the file of that name" {
-  expect parse(concat(["cut 1 t", [0xfc], "r"]))
+  expect parse(concat(["cut 1 t", [0xfc], "r"]), known)
     == :cuts([system.decode_file_name([0x74, 0xfc, 0x72])])
 }
 
 test "a job whose parts can't be told is unclear" {
-  expect parse("cut 1 a\n" + each("cut b", "cut left b", "cut 3", "cut"))
-    == :unclear("line 2 isn't 'cut COUNT PART'")
-  expect parse(each("", "a 4")) == :unclear("it has no 'cut COUNT PART' line")
+  expect parse(
+    "cut 1 a\n" + each("cut b", "cut left b", "cut 3", "cut", "cut 3 #rush", "cut 3# a"),
+    known,
+  ) == :unclear("line 2 isn't 'cut COUNT PART'")
+  expect parse(each("", "a 4"), known) == :unclear("it has no 'cut COUNT PART' line")
 }
 
-test "no bytes make the reader panic" (bytes: List<u8>) { _ = parse(bytes) }
+test "no bytes make the reader panic" (bytes: List<u8>) { _ = parse(bytes, known) }
 
 test "a job is held with each of its own changed parts, once" {
   reasons = Map<Text, Text>.of_pairs([("a", "A\n"), ("b", "B\n"), ("c", "C\n")])

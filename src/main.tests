@@ -396,6 +396,24 @@ test "a comment may follow a part's name, and a name may have a # in it" with sc
   })
 }
 
+test "a name with a # counts from its first good export, and even after a rename" with scenarios {
+  in_shop(() => {
+    enqueue("d", "lid #2")
+    export("lid #2", "line 0 0 5 5")
+    export("lid", drilled)
+    expect run_command("check shop").stdout.contains("held d.job")
+
+    enqueue("e", "lid #2")
+    export("lid #2", base)
+    export("lid", plate)
+    expect run_command("check shop").exit_code == 0 and files_in("queue") == "b.job e.job"
+
+    remove_file("shop/exports/lid #2.part")
+    export("cover", "{base}hole 35 35 6\n")
+    expect run_command("check shop").exit_code == 0 and files_in("queue") == "b.job"
+  })
+}
+
 // Names and cut lines are made of the same few pieces, so that they often overlap.
 table Piece | text: Str {
   word      | "x"

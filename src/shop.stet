@@ -4,6 +4,7 @@ import io
 import ./catalog { Catalog, Event, Export, Version }
 import ./folders { Folders }
 import ./holding
+import ./jobs { KnownNames }
 import ./report
 import ./writers { Writers }
 
@@ -133,9 +134,11 @@ fn Shop.hold_pending(edit self, edit troubles: Troubles) {
 
   if @catalog.pending.is_empty() { return }
 
+  known = KnownNames.new(@catalog.all_names())
+
   // The queue comes first, since its jobs could be cut at any moment.
-  obstacles = holding.hold_jobs(@folders, @catalog.pending, @writers)
-    + holding.update_held(@folders, @catalog.pending, @writers)
+  obstacles = holding.hold_jobs(@folders, @catalog.pending, known, @writers)
+    + holding.update_held(@folders, @catalog.pending, known, @writers)
   if not obstacles.is_empty() { return troubles.obstacles.append(obstacles) }
 
   @catalog.clear_pending()

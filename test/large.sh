@@ -63,8 +63,10 @@ test "$(ls shop/hold | grep -c '^\(.*0\)*0\.job$')" = 50
 test "$(ls shop/queue | wc -l)" = 4950
 
 # The revision is rolled back, with every job in the queue under its part's newer name.
+# Each has a comment, and one of those is 4,000,000 #s.
 rm shop/hold/*
-for i in $(seq 0 4999); do echo "cut 1 new$i" > "shop/queue/$i.job"; done
+for i in $(seq 0 4999); do echo "cut 1 new$i#rush" > "shop/queue/$i.job"; done
+head -c 4000000 /dev/zero | tr '\0' '#' | sed 's/^/cut 1 new0/' > shop/queue/0.job
 assembly old 0
 test "$(grep -c '^new\(.*\) was renamed to old\1$' out)" = 5000
 test "$(ls shop/hold | grep -c '^\(.*0\)*0\.job$')" = 50
