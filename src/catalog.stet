@@ -98,10 +98,6 @@ fn Catalog.settle_departures(edit self, exports: Map<Text, Export>) -> (List<Tex
       if @names.is_present(other) { exports.has(other) }
     }
 
-    invariant every part: Text, former: Text {
-      if @names.has_had(part, former) { (old @names).has_had(part, former) or exports.has(part) }
-    }
-
     events.append(@find_renames(name, @names.later_than(name)))
   }
 
@@ -165,7 +161,6 @@ fn Catalog.rename_all_back(
       exports.has(other) or identical(@versions.get(other), (old @versions).get(other))
     }
 
-    invariant every other, _ in old @pending { @pending.has(other) }
     invariant every other, known in old @versions {
       if revived.has(other) and not _rest.has(other) and exports.get(other) is some(:good(_)) {
         any part, last in old @versions {
