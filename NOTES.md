@@ -19,6 +19,8 @@
   one. While its newer name is still exported, any file makes the old name its own part.
 - **What if two old names come back at once, and only one has the part's shape?** We take both to
   fit, so the jobs of all its names are held. From then on the two are separate parts.
+- **What if two parts inherited the old name, and only one is gone?** That one is renamed back, and
+  the one that's still exported stays a separate part.
 
 ## Rules that must always hold
 1. Shifting a part, turning it by quarter turns, reordering its lines or splitting a straight edge

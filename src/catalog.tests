@@ -195,6 +195,11 @@ test "if two parts had the name, a difference from either holds the jobs of both
   expect catalog.see([("a", plate)]).reasons.keys().sorted() == ["a", "b", "c"]
 }
 
+test "if two parts had the name and one is still exported, just the other is renamed back" {
+  var catalog = after([[("a", bracket)], [("b", bracket), ("c", bracket)]])
+  expect catalog.see([("a", new_bracket), ("c", bracket)]).reasons.keys() == ["a", "b"]
+}
+
 test "a difference from two twins is given once" {
   var catalog = after([[("a", bracket)], [("b", bracket), ("c", mirrored_bracket)]])
   expect catalog.see([("a", new_bracket)]).events
