@@ -1,4 +1,5 @@
 import random
+import ./drawing
 import ./geometry { Hole, Line, Point }
 import ./samples { bracket, mirrored_bracket, plate, polygon }
 
@@ -70,8 +71,8 @@ fn Drawing.moved(self, move: fn(Point) -> Point) -> Drawing {
 fn Drawing.turned(self) -> Drawing { @moved(point => Point { x: -point.y, y: point.x }) }
 fn Drawing.mirrored(self) -> Drawing { @moved(point => Point { x: -point.x, y: point.y }) }
 
-// Exports the part again: split, reordered, turned, shifted and rounded to 0.001 mm.
-fn Drawing.exported_again(self, edit rng: random.Rng) -> Drawing {
+// Draws the part again: split, reordered, turned, and shifted by up to 500 m or 500 km.
+fn Drawing.redrawn(self, edit rng: random.Rng) -> Drawing {
   var again = copy self
   for _ in 0..rng.below(12) {
     line = again.lines.swap_remove(rng.below(again.lines.size))
@@ -81,11 +82,17 @@ fn Drawing.exported_again(self, edit rng: random.Rng) -> Drawing {
   }
 
   rng.shuffle(edit again.lines)
+  rng.shuffle(edit again.holes)
   for _ in 0..rng.below(4) { again = again.turned() }
-  shift = Point { x: rng.below(1 << 40) - (1 << 39), y: rng.below(1 << 40) - (1 << 39) }
-  again.moved(point => {
-    Point { x, y } = point.plus(shift)
-    Point { x: (x + 500).floor_div(1000) * 1000, y: (y + 500).floor_div(1000) * 1000 }
+  reach = if rng.below(2) == 0 { 1 << 39 } else { 1 << 49 }
+  shift = Point { x: rng.below(2 * reach) - reach, y: rng.below(2 * reach) - reach }
+  again.moved(point => point.plus(shift))
+}
+
+// Exports the part again: redrawn, and rounded to 0.001 mm.
+fn Drawing.exported_again(self, edit rng: random.Rng) -> Drawing {
+  @redrawn(edit rng).moved(point => {
+    Point { x: (point.x + 500).floor_div(1000) * 1000, y: (point.y + 500).floor_div(1000) * 1000 }
   })
 }
 
@@ -133,4 +140,102 @@ test "agrees with laying one plot on the other" (seed: u32, is_marked: Bool, mir
   second = if mirrors { first.mirrored() } else { random_drawing(edit rng, is_marked) }
   (one, other) = (first.exported_again(edit rng), second.exported_again(edit rng))
   expect Shape.new(one).is_same_as(Shape.new(other)) == plainly_same(first, second)
+}
+
+// What a panel has in one 10 mm square of its grid. Some of these have a left and a right hand.
+type Feature = bare | hole | wide_hole | two_holes | window | wedge | flipped_wedge
+
+fn feature_drawing(feature: Feature) -> Text {
+  match feature {
+    :bare => ""
+    :hole => "hole 5 5 2"
+    :wide_hole => "hole 5 5 3"
+    :two_holes => "hole 3 3 2\nhole 7 7 2"
+    :window => polygon("3 3, 7 3, 7 7, 3 7")
+    :wedge => polygon("3 3, 7 3, 3 7")
+    :flipped_wedge => polygon("3 3, 7 3, 7 7")
+  }
+}
+
+// A square of 2 x 2 features, so that every turn and mirror lays its outline on itself.
+fn panel(features: [Feature; 4], is_marked: Bool) -> Drawing {
+  var drawn = Drawing { ..drawing.parse(polygon("0 0, 20 0, 20 20, 0 20")), is_marked }
+  for i, feature in features {
+    cell = drawing.parse(feature_drawing(feature)).moved(point => point.plus(grid(i % 2, i / 2)))
+    drawn.lines.append(cell.lines)
+    drawn.holes.append(cell.holes)
+  }
+
+  drawn
+}
+
+type Cell = Int where 0 <= it < 4
+type Revision = unchanged | mirror | exchange(Cell, Cell) | put(Cell, Feature)
+
+test "agrees with the plots of panels that have cutouts and several holes" (
+  features: [Feature; 4],
+  is_marked: Bool,
+  revision: Revision,
+  seed: u32,
+) {
+  var rng = random.new(seed), revised = copy features
+  match revision {
+    :exchange(one, other) => revised.swap(one, other)
+    :put(cell, feature) => revised[cell] = feature
+    :unchanged | :mirror => {}
+  }
+
+  first = panel(features, is_marked)
+  second = if revision is :mirror { first.mirrored() } else { panel(revised, is_marked) }
+  one = Shape.new(first.exported_again(edit rng))
+  other = Shape.new(second.exported_again(edit rng))
+  expect one.is_same_as(other) == plainly_same(first, second)
+  expect other.is_same_as(one) == plainly_same(first, second)
+}
+
+type Nudge = slide_hole | slant_hole | widen_hole | slide_cutout | pull_corner | dent | stretch
+
+// Changes one thing by `distance`, in a panel whose lower row has a hole and then a window.
+fn Drawing.nudged(self, nudge: Nudge, distance: Int) -> Drawing {
+  across = Point { x: distance, y: 0 }
+  slanted = Point { x: distance * 3 / 5, y: distance * 4 / 5 }
+  var nudged = @moved(point => match nudge {
+    :slide_cutout if 10_000_000 < point.x < 20_000_000 and point.y < 10_000_000 => {
+      point.plus(across)
+    }
+    :pull_corner if point == Point { x: 17_000_000, y: 7_000_000 } => point.plus(slanted)
+    :stretch if point.x == 20_000_000 => point.plus(across)
+    else => point
+  })
+
+  match nudge {
+    :slide_hole => nudged.holes[0].center = @holes[0].center.plus(across)
+    :slant_hole => nudged.holes[0].center = @holes[0].center.plus(slanted)
+    :widen_hole => nudged.holes[0].diameter += distance
+    :dent => {
+      middle = Point { x: 6_000_000, y: distance }
+      nudged.lines[0].to = middle
+      nudged.lines.push(Line { from: middle, to: @lines[0].to })
+    }
+    :slide_cutout | :pull_corner | :stretch => {}
+  }
+
+  nudged
+}
+
+test "0.00501 mm is a change, and 0.00499 mm isn't, however the part is redrawn" (
+  upper_row: [Feature; 2],
+  is_marked: Bool,
+  seed: u32,
+) {
+  var rng = random.new(seed)
+  drawn = panel([:hole, :window, upper_row[0], upper_row[1]], is_marked)
+  before = Shape.new(drawn.redrawn(edit rng))
+  for nudge in Nudge.all {
+    for (distance, is_same) in [(4_990, true), (5_010, false)] {
+      after = Shape.new(drawn.nudged(nudge, distance).redrawn(edit rng))
+      expect (nudge, before.is_same_as(after)) == (nudge, is_same)
+      expect (nudge, after.is_same_as(before)) == (nudge, is_same)
+    }
+  }
 }
