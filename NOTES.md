@@ -15,6 +15,13 @@
   the new name is a separate part. A part that's changed and given a name that it's never had is
   only recognized if it keeps its outer outline, and both names change in one pass. Otherwise it's
   reported as one part gone and one new, and the old name's jobs aren't held.
+- **Which twin is which?** A left and a right hand have one outline, and often one shape, so the
+  files can't always say. Where a change may be behind it, we hold the jobs of both. But a part is
+  still taken for its twin, and its jobs aren't held, in two cases. One is when it's renamed and
+  changed to just the shape that the twin has left behind. The other is when it's missing or is
+  renamed back while a twin arrives, or has first been exported later. And once both hands have been
+  renamed and changed in one pass, each has the other's old names, so renaming them back holds their
+  jobs if their shapes differ, despite rule 7.
 - **Does a refused export bring an old name back?** While the part is missing, we wait for a good
   one. While its newer name is still exported, any file makes the old name its own part.
 - **What if two old names come back at once, and only one has the part's shape?** We take both to
@@ -51,6 +58,12 @@
 - A part is renamed when its export is gone and a part that arrived after it has its shape. Jobs
   that use the old name are held when the new one changes, until the old name is exported again. If
   several parts fit, a change to any of them holds those jobs.
+- A part that goes as a new part with its outer outline arrives has been renamed and changed, unless
+  another new part has kept its shape. A twin that was here already, or that's needed to stand for
+  another part, only settles that if the new part is a copy of one that's still exported. The new
+  part can't be one that's needed to stand for another.
+- While parts have too few successors to have one each, a part that arrives with the shape of any of
+  them inherits its names too. In the pass in which such a part goes, it can also be renamed back.
 - A part is renamed back when its export is gone, in this pass or an earlier one, and a name that it
   had before gets a good export, whatever its outline. That's compared with the part's last version,
   under whichever name. A difference, then or later, holds the jobs of all its names. If several

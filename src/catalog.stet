@@ -62,7 +62,7 @@ pub fn Catalog.review(edit self, exports: Map<Text, Export>) -> List<Event> {
   (departed, renames) = @settle_departures(exports)
 
   // This comes before the arrivals, which take their names away from the parts that had them.
-  revived = @find_revived(exports)
+  revived = @find_revived(departed, exports)
   renames_back = @rename_all_back(revived, exports)
   returned = Set.of(renames_back.filter_map(event => {
     if event is :renamed(part, _) { copy part } else { none }
@@ -107,13 +107,20 @@ fn Catalog.settle_departures(edit self, exports: Map<Text, Export>) -> (List<Tex
 // Returns each name in the exports that was once a missing part's, with the parts that had it. A
 // part is left out if its shape is arriving under another name. That can't be a missing part's
 // former name, or twins that are both renamed back would be taken for each other.
-fn Catalog.find_revived(self, exports: Map<Text, Export>) -> Map<Text, List<Text>> {
+fn Catalog.find_revived(
+  self,
+  departed: [Text],
+  exports: Map<Text, Export>,
+) -> Map<Text, List<Text>> {
   claim every name, parts in result {
     not parts.is_empty()
       and every part in parts { @names.has_had(part, name) and not exports.has(part) }
   }
 
-  missing = @names.unaccounted_for().filter(part => not exports.has(part))
+  in_doubt = if departed.is_empty() { Set() } else { @names.in_doubt() }
+  missing = (@names.unaccounted_for() + departed.filter(part => in_doubt.has(part))).filter(
+    part => not exports.has(part)
+  )
   former_names = Set.of(missing.flat_map(part => @names.entries[part].former_names.keys()))
   other_shapes = exports.filter_map((name, export) => {
     if @names.is_present(name) or former_names.has(name) { return none }
@@ -276,17 +283,20 @@ fn Catalog.match_arrivals(
 
   var events = List<Event>()
   if not arrived.is_empty() {
+    in_doubt = @names.in_doubt().difference(returned)
     for name in Set.of(departed + @names.unaccounted_for()).difference(returned) {
       events.append(@find_renames(name, arrived))
     }
-  }
 
-  newcomers = added.filter(name => @names.entries[name].former_names.is_empty())
-  if not departed.is_empty() and not newcomers.is_empty() {
-    unmatched = departed.filter(
-      name => not returned.has(name) and not @names.is_surely_renamed(name, departed)
-    )
-    events.append(@find_replacements(unmatched, newcomers))
+    if not departed.is_empty() and not added.is_empty() {
+      events.append(@match_outlines(departed, returned, added))
+    }
+
+    // These come last, since a match with a part that may not be missing mustn't hide a change.
+    for name in in_doubt {
+      unrelated = arrived.filter(other => not @names.entries[other].former_names.has(name))
+      events.append(@find_renames(name, unrelated))
+    }
   }
 
   for name in departed {
@@ -294,6 +304,49 @@ fn Catalog.match_arrivals(
   }
 
   events
+}
+
+// Looks among the new parts for a changed version of each part whose shape may not have been kept.
+fn Catalog.match_outlines(
+  edit self,
+  departed: [Text],
+  returned: Set<Text>,
+  added: [Text],
+) -> List<Event> {
+  claim every used, _ in old @pending { @pending.has(used) }
+
+  spare_heirs = @names.spare_heirs()
+  newcomers = added.filter(name => @names.predecessors(name).all(part => spare_heirs[part] > 0))
+  if newcomers.is_empty() { return [] }
+
+  // A part's heir may only be its twin, if it was here already or stands for another part too.
+  in_doubt = @names.in_doubt()
+  inherited = Set.of(added.flat_map(name => @names.entries[name].former_names.keys()))
+  var unmatched = List<Text>(), twinned = List<Text>()
+  for name in departed.filter(name => not returned.has(name)) {
+    if not @names.is_surely_renamed(name, departed) {
+      unmatched.push(name)
+    } else if in_doubt.has(name) or not inherited.has(name) {
+      twinned.push(name)
+    }
+  }
+
+  // That's only worth a hold for a shape that's new, since a copy may be half of another rename.
+  originals = if twinned.is_empty() { [] } else { @without_copies(newcomers, Set.of(added)) }
+  @find_replacements(unmatched, newcomers) + @find_replacements(twinned, originals)
+}
+
+// Leaves out the new parts that have the shape of one that was here already, and hasn't changed.
+fn Catalog.without_copies(self, newcomers: [Text], added: Set<Text>) -> List<Text> {
+  settled = @versions.filter_map((name, version) => {
+    is_settled = @names.is_present(name) and not added.has(name) and not @pending.has(name)
+    if is_settled { version.shape } else { none }
+  })
+
+  newcomers.filter(name => {
+    shape = @versions[name].shape
+    not settled.any(other => other.is_same_as(shape))
+  })
 }
 
 // A part that goes just as a new one with its outer outline arrives is taken to have been renamed
@@ -308,7 +361,8 @@ fn Catalog.find_replacements(edit self, departed: [Text], newcomers: [Text]) -> 
     shape = @versions[name].shape
     blank = shape.blank()
     successors = blanks.filter_map(((other, other_blank)) => {
-      if Turn.all.any(turn => blank.fits(other_blank, turn)) { copy other } else { none }
+      if not Turn.all.any(turn => blank.fits(other_blank, turn)) { return none }
+      if shape.is_same_as(@versions[other].shape) { none } else { copy other }
     })
 
     first = successors.first() else continue

@@ -271,6 +271,56 @@ test "if twins are renamed and only one keeps its shape, the jobs of both are he
     == ["left", "right"]
 }
 
+const twins: List<(Str, Str)> = [("left", bracket), ("right", mirrored_bracket)]
+const right_renamed: List<(Str, Str)> = [("left", bracket), ("right 2", mirrored_bracket)]
+
+test "a part that's renamed and changed isn't taken for a twin that arrived after it" {
+  var catalog = after([each<List<(Str, Str)>>([("left", bracket)], twins), right_renamed])
+  expect catalog.see([("left 2", new_bracket), ("right 2", mirrored_bracket)]).reasons.keys()
+    == ["left"]
+}
+
+test "a part that's renamed and changed isn't taken for a twin that's back in the same pass" {
+  var catalog = after([twins, [("left", bracket)]])
+  right = each("right", "right 2")
+  expect catalog.see([("left 2", new_bracket), (right, mirrored_bracket)]).reasons.has("left")
+}
+
+test "a part that's changed to match its twin is held when both are renamed" {
+  var catalog = knowing([("left", bracket), ("right", new_bracket)])
+  expect catalog.see([("left 2", new_bracket), ("right 2", new_bracket)]).reasons.keys() == ["left"]
+}
+
+test "a part that was taken for its renamed twin is still followed to its own new name" {
+  var catalog = after([
+    twins,
+    right_renamed,
+    [("right 2", mirrored_bracket)],
+    [("left 2", bracket), ("right 2", mirrored_bracket)],
+  ])
+  expect catalog.see([("left 2", new_bracket), ("right 2", mirrored_bracket)]).reasons.has("left")
+}
+
+test "a rollback is found beside a twin that was revised later" {
+  var catalog = after([
+    twins,
+    [("left 2", new_bracket), ("right", mirrored_bracket)],
+    [("left 2", new_bracket), ("right 2", new_bracket)],
+  ])
+
+  expect catalog.see([("left", bracket), ("right 2", new_bracket)]).reasons.keys()
+    == ["left", "left 2"]
+}
+
+test "hands that are each copied to a new name before the old one goes hold nothing" {
+  (left, right) = ("marked\n{bracket}", "marked\n{mirrored_bracket}")
+  var catalog = after([
+    [("left", left), ("right", right)],
+    [("left", left), ("left 2", left), ("right", right)],
+  ])
+  expect catalog.see([("left 2", left), ("right", right), ("right 2", right)]).reasons.is_empty()
+}
+
 // What a designer may do to one part between two passes.
 type Label = a | b | c
 data Design { is_wide: Bool, is_drilled: Bool }
@@ -341,5 +391,78 @@ test "just a real change holds a part's jobs, under all the names that it has ha
     reasons = catalog.see(files.map(file => (file.0[..], file.1[..]))).reasons
     expect reasons.keys().sorted() == expected.keys().sorted()
     for name, description in expected { expect reasons[name].cut('\n').1 == description }
+  }
+}
+
+// A left and a right hand have one outline. Without a marked face, they can have one shape too.
+data Hand {
+  side: Text,
+  hole_at: Int = 20,       // how far it is from this hand's end of the plate
+  names: List<Text> = [],  // all that it has had, with the latest last
+  files: List<Text> = [],  // the names that it's exported under
+}
+
+type HolePlace = Int where 20 <= it <= 22
+
+type HandAction =
+  | leave
+  | revise(HolePlace)  // export it under the same name
+  | rename(HolePlace)  // export it under a new name, in place of the last
+  | duplicate          // export it under a new name, beside the last
+
+type HandHistory = List<(HandAction, HandAction)> where it.size <= 8
+
+fn Hand.act(edit self, action: HandAction) {
+  new_name = "{@side} {@names.size}"
+  match (action, @files.size) {
+    (:revise(place), _) => (@hole_at, @files) = (place, [@names[@names.size - 1]])
+    (:rename(place), 0 | 1) => (@hole_at, @files) = (place, [new_name])
+    (:duplicate, 1) => @files.push(new_name)
+    else => {}
+  }
+
+  if @files.has(new_name) { @names.push(new_name) }
+}
+
+fn Hand.exports(self, is_marked: Bool) -> List<(Text, Text)> {
+  x = if @side == "left" { @hole_at } else { 100 - @hole_at }
+  @files.map(name => (copy name, "{plate}hole {x} 10 6\n{if is_marked { "marked" } else { "" }}"))
+}
+
+// Returns true if a hand's new name has just the shape that the other left behind with its own last
+// name, so that nobody could tell which is which. Each hand is given before and after the pass.
+fn passes_for_other(hand: (Hand, Hand), other: (Hand, Hand)) -> Bool {
+  ((was, now), (other_was, other_now)) = (hand, other)
+  is_left_behind = other_now.names != other_was.names and other_now.hole_at != other_was.hole_at
+  is_only_renamed = now.hole_at == was.hole_at and now.files.size == was.files.size
+  is_left_behind
+    and now.names != was.names
+    and now.hole_at == other_was.hole_at
+    and not is_only_renamed
+}
+
+test "a change to a left or a right hand holds its jobs, and renaming them holds none" (
+  is_marked: Bool,
+  passes: HandHistory,
+) {
+  var catalog = Catalog.new()
+  var hands: List<Hand> = [Hand { side: "left" }, Hand { side: "right" }]
+  for (left, right) in [(HandAction.rename(20), HandAction.rename(20))] + passes {
+    before = hands
+    for i, action in [left, right] { hands[i].act(action) }
+
+    var affected = List<Text>()
+    for i, hand in hands {
+      if not is_marked and passes_for_other((before[i], hand), (before[1 - i], hands[1 - i])) {
+        return
+      }
+
+      if hand.hole_at != before[i].hole_at { affected.append(before[i].names) }
+    }
+
+    files = hands.flat_map(hand => hand.exports(is_marked))
+    reasons = catalog.see(files.map(file => (file.0[..], file.1[..]))).reasons
+    expect affected.filter(name => not reasons.has(name)) == []
+    if affected.is_empty() { expect reasons.keys() == [] }
   }
 }

@@ -96,6 +96,44 @@ pub fn Names.is_surely_renamed(self, name: Str, departed: [Text]) -> Bool {
   departed.count(other => @entries[heir].former_names.has(other)) <= heirs.size
 }
 
+// Returns the parts that this one may have been, each by the last name that it had.
+pub fn Names.predecessors(self, heir: Str) -> List<Text> {
+  var earlier = Set<Text>()
+  for name in @entries[heir].former_names {
+    // A name comes with all those that its part had before, so a long history is only read once.
+    if not earlier.has(name) and @entries.get(name) is some(entry) {
+      earlier.add_all(entry.former_names)
+    }
+  }
+
+  @entries[heir].former_names.keys().filter(name => not earlier.has(name))
+}
+
+// Returns, for each part that has heirs, by how many they outnumber the parts that share them. A
+// part that has an heir to itself doesn't need a share of any other.
+pub fn Names.spare_heirs(self) -> Map<Text, Int> {
+  groups = @entries.map((heir, _) => @predecessors(heir))
+  provided_for = Set.of(groups.filter_map(group => if group is [only] { copy only } else { none }))
+  var heirs = Map<Text, Int>(), sharers = Map<Text, Int>()
+  for group in groups {
+    needy = max(1, group.count(part => not provided_for.has(part)))
+    for part in group {
+      heirs.increment(part)
+      sharers[part] = min(sharers.get(part) else needy, needy)
+    }
+  }
+
+  Map.of_pairs(heirs.map((part, count) => (copy part, count - sharers[part])))
+}
+
+// Returns the renamed parts that don't have an heir each, as when one has been taken for its twin.
+// Any of them may really still be missing.
+pub fn Names.in_doubt(self) -> Set<Text> {
+  Set.of(@spare_heirs().filter_map((part, spare) => {
+    if spare < 0 and @entries.get(part)?.presence == :renamed { copy part } else { none }
+  }))
+}
+
 pub fn Names.rename(edit self, from: Str, to: Str) {
   claim every name: Text {
     if @is_present(name) { (old self).is_present(name) }
