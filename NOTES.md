@@ -70,7 +70,8 @@
   names or parts fit, a difference from any of them does.
 - An old name is its own part if it comes back while the newer name is still exported, or when the
   part has been found unchanged under yet another name. A name that brings back some other missing
-  part doesn't count as finding it.
+  part doesn't count as finding it. It's compared with the version that it was left with, and its
+  changes also hold the jobs of the names that came before it.
 - A held job's description gains any later changes, and stays behind when the job is released.
 - If the name is taken in hold/, the job becomes JOB.2.job, and so on.
 - While a job is still being written or can't be moved, or a description can't be saved, the change

@@ -394,6 +394,38 @@ test "just a real change holds a part's jobs, under all the names that it has ha
   }
 }
 
+type History = List<Action> where it.size <= 6
+type Revisions = List<(Design, Design)> where it.size <= 4
+
+test "an old name that's exported beside the newer one only answers for its own changes" (
+  history: History,
+  last_label: Label,
+  revisions: Revisions,
+) {
+  var catalog = Catalog.new(), part = RealPart { height: 50 }
+  var left_with = Map<Text, Design>()  // the design that each name last had
+  start = [Action.export(:a, part.design, false), :export(:b, part.design, false)]
+  for action in start + history + [Action.export(last_label, part.design, false)] {
+    _ = part.act(action)
+    left_with[part.name] = part.design
+    _ = catalog.see([part.file].filter_map(file => file).map(file => (file.0[..], file.1[..])))
+  }
+
+  old_name = part.names.keys().first_where(name => name != part.name) else panic("it had two")
+  other_names = part.names.keys().filter(name => name != old_name)
+  var own = RealPart { height: 50, design: left_with[old_name] }
+  for (design, own_design) in revisions {
+    (is_changed, is_own_changed) = (design != part.design, own_design != own.design)
+    (part.design, own.design) = (design, own_design)
+    reasons = catalog.see([(part.name, part.drawing(0)), (old_name, own.drawing(7))]).reasons
+    expect reasons.has(old_name) == is_own_changed and reasons.has(part.name) == is_changed
+
+    // A third name may have been the old one's too, so a change to either can hold its jobs.
+    if is_changed { expect other_names.all(name => reasons.has(name)) }
+    if not is_changed and not is_own_changed { expect reasons.is_empty() }
+  }
+}
+
 // A left and a right hand have one outline. Without a marked face, they can have one shape too.
 data Hand {
   side: Text,
