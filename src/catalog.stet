@@ -1,8 +1,9 @@
 // The last good version of every part, which each new export is compared with.
+part verdicts
+
 import json { Json }
 import ./differences
 import ./names { Names }
-import ./placement { Turn }
 import ./shape { Shape }
 
 // An export whose outlines close. The text is what's saved, and the shape is made from it.
@@ -30,40 +31,195 @@ pub type Catalog {
 
 pub fn Catalog.new() -> Catalog { Catalog {} }
 
-spec fn differs(known: Version, version: Version) -> Bool {
-  known.text != version.text and not known.shape.is_same_as(version.shape)
-}
-
-// A known version is replaced just when there's a good export that differs from it, and then the
-// part's jobs are due to be held.
-spec fn Catalog.has_judged(self, name: Text, known: Version, exports: Map<Text, Export>) -> Bool {
-  if exports.get(name) is some(:good(version)) and differs(known, version) {
-    identical(@versions.get(name), some(version)) and @pending.has(name)
-  } else {
-    identical(@versions.get(name), some(known))
-  }
-}
-
-// The name has a good export, and is a former name of a part that has no export.
-spec fn may_return(names: Names, part: Text, name: Text, exports: Map<Text, Export>) -> Bool {
-  names.has_had(part, name) and not exports.has(part) and exports.get(name) is some(:good(_))
-}
-
 // Compares the exports with the known versions, and adds each change to those that are pending.
 pub fn Catalog.review(edit self, exports: Map<Text, Export>) -> List<Event> {
+  // A name that's been renamed back is never judged by the stale version that it was left with.
   claim every name, known in old @versions {
-    @has_judged(name, known, exports) or any part, last in old @versions {
-      may_return(old @names, part, name, exports) and @has_judged(name, last, exports)
+    (@has_judged(name, known, exports) and not (old self).is_renamed_back(name, exports))
+      or any part, last in old @versions {
+        (old self).may_return(part, name, exports) and @has_judged(name, last, exports)
+      }
+  }
+
+  // A difference after a rename back flags all of the part's names.
+  claim every part: Text, name: Text, used: Text {
+    if (old self).has_returned(part, name, exports)
+        and (old self).is_unlike(part, name, exports)
+        and (old @names).goes_by(part, used) {
+      @pending.has(used)
+    }
+  }
+
+  // So does any other, but for old names that are exported as parts of their own.
+  claim every name: Text, used: Text {
+    if (old self).is_unlike(name, name, exports)
+        and (old @names).has_had(name, used)
+        and not exports.has(used) {
+      @pending.has(used) or any part: Text { (old self).may_return(part, name, exports) }
+    }
+  }
+
+  // No job is held unless an export that it may be for really differs.
+  claim every used, _ in @pending {
+    (old @pending).has(used) or (old self).is_affected(used, exports) or any part: Text {
+      (old self).may_be_replaced(part, exports) and (old @names).goes_by(part, used)
     }
   }
 
   claim every name, _ in old @pending { @pending.has(name) }
 
-  (departed, renames) = @settle_departures(exports)
-
   // This comes before the arrivals, which take their names away from the parts that had them.
-  revived = @find_revived(departed, exports)
+  missing = @follow_missing(exports)
+  missing.renames + @judge_exports(exports, missing)
+}
+
+// What has become of the parts that have no export.
+data Missing {
+  departed: List<Text>,            // those that have gone in this pass
+  renames: List<Event>,            // of those, to parts that were here already
+  revived: Map<Text, List<Text>>,  // each old name that's exported again, and the parts that had it
+  renames_back: List<Event>,
+}
+
+spec fn Catalog.has_revived(
+  self,
+  revived: Map<Text, List<Text>>,
+  exports: Map<Text, Export>,
+) -> Bool {
+  (every part: Text, name: Text {
+    if @has_returned(part, name, exports) { revived.has(name) and revived[name].has(part) }
+  })
+    and every name, parts in revived {
+      if exports.get(name) is some(:good(_)) {
+        every part in parts { @may_return(part, name, exports) }
+      }
+    }
+}
+
+fn Catalog.follow_missing(edit self, exports: Map<Text, Export>) -> Missing {
+  claim every part in result.departed { not exports.has(part) }
+  claim every name: Text { @versions.has(name) == (old @versions).has(name) }
+  claim every name: Text {
+    identical(@versions.get(name), (old @versions).get(name))
+      or any part: Text { (old self).may_return(part, name, exports) }
+  }
+
+  claim every name, known in old @versions {
+    (identical(@versions.get(name), some(known)) and not (old self).is_renamed_back(name, exports))
+      or any part, last in old @versions {
+        (old self).may_return(part, name, exports) and @has_judged(name, last, exports)
+      }
+  }
+
+  claim every name: Text {
+    if @is_unlike(name, name, exports) { (old self).has_changed(name, exports) }
+  }
+
+  claim every name: Text, used: Text {
+    if @names.goes_by(name, used) { (old self).may_mean(used, name, exports) }
+  }
+
+  claim every part: Text, name: Text {
+    if (old @names).has_had(part, name) {
+      @names.has_had(part, name)
+    } else {
+      exports.has(part) or not @names.has_had(part, name)
+    }
+  }
+
+  claim every name, _ in old @pending { @pending.has(name) }
+  claim every used, _ in @pending {
+    (old @pending).has(used) or (old self).is_affected(used, exports)
+  }
+
+  claim every part: Text, name: Text, used: Text {
+    if (old self).has_returned(part, name, exports)
+        and (old self).is_unlike(part, name, exports)
+        and (old @names).goes_by(part, used) {
+      @pending.has(used)
+    }
+  }
+
+  spec before = self
+  (departed, renames) = @settle_departures(exports)
+  revived = @find_revived(@find_returning(departed, exports), exports)
+  prove before.has_revived(revived, exports) by {
+    prove every part: Text, name: Text {
+      if before.has_returned(part, name, exports) {
+        @may_return(part, name, exports)
+          and @names.presence_of(part) == :gone
+          and not @is_arriving(part, exports)
+      }
+    }
+  }
+
+  prove every name, parts in revived {
+    if exports.get(name) is some(:good(_)) {
+      not parts.is_empty() and before.may_return(parts[0], name, exports)
+    }
+  }
+
   renames_back = @rename_all_back(revived, exports)
+  prove every name: Text {
+    if @is_unlike(name, name, exports) {
+      not revived.has(name) and before.is_unlike(name, name, exports)
+    }
+  }
+
+  prove every used, _ in @pending {
+    before.pending.has(used) or before.is_affected(used, exports)
+  } by {
+    prove every name: Text {
+      if before.is_back_changed(revived, name, exports) { before.has_changed(name, exports) }
+    }
+
+    prove every name: Text {
+      if @names.goes_by(name, used) { before.may_mean(used, name, exports) }
+    }
+
+    prove before.pending.has(used) or any name: Text {
+      before.is_back_changed(revived, name, exports) and @names.goes_by(name, used)
+    }
+  }
+
+  prove every part: Text, name: Text, used: Text {
+    if before.has_returned(part, name, exports)
+        and before.is_unlike(part, name, exports)
+        and before.names.goes_by(part, used) {
+      @pending.has(used)
+    }
+  } by {
+    prove revived.has(name) and revived[name].has(part)
+    prove before.is_back_changed(revived, name, exports)
+    prove @names.goes_by(name, used)
+  }
+
+  Missing { departed, renames, revived, renames_back }
+}
+
+fn Catalog.judge_exports(edit self, exports: Map<Text, Export>, missing: Missing) -> List<Event> {
+  proved require every part in missing.departed { not exports.has(part) }
+  claim every name, known in old @versions { @has_judged(name, known, exports) }
+  claim every name, _ in old @pending { @pending.has(name) }
+  claim every name: Text, used: Text {
+    if (old @names).has_had(name, used)
+        and not exports.has(used)
+        and (old self).is_unlike(name, name, exports) {
+      @pending.has(used)
+    }
+  }
+
+  claim every used, _ in @pending {
+    (old @pending).has(used)
+      or (any name: Text {
+        (old @names).goes_by(name, used) and (old self).is_unlike(name, name, exports)
+      })
+      or any part: Text {
+        (old @names).goes_by(part, used) and (old self).may_be_replaced(part, exports)
+      }
+  }
+
+  Missing { departed, revived, renames_back, .. } = missing
   returned = Set.of(renames_back.filter_map(event => {
     if event is :renamed(part, _) { copy part } else { none }
   }))
@@ -79,66 +235,200 @@ pub fn Catalog.review(edit self, exports: Map<Text, Export>) -> List<Event> {
 
   added = arrived.filter(name => not @versions.has(name))
   back = arrived.filter(name => @versions.has(name)).map(name => Event.back(name))
+  prove every name in added {
+    not @versions.has(name) and exports.get(name) is some(:good(_))
+  }
+
   judged = @take_in_all(exports).filter(event => not (event is :same(name) and revived.has(name)))
-  renames + back + judged + renames_back + @match_arrivals(departed, returned, arrived, added)
+  prove every part in departed { identical(@versions.get(part), (old @versions).get(part)) }
+  prove every name in added {
+    exports.get(name) is some(:good(version)) and identical(@versions.get(name), some(version))
+  }
+
+  back + judged + renames_back + @match_arrivals(departed, returned, arrived, added)
+}
+
+// Each part that's gone has passed its names on only to exported parts of its shape.
+spec fn has_settled(before: Catalog, names: Names, exports: Map<Text, Export>) -> Bool {
+  (every heir: Text, name: Text {
+    if before.names.has_had(heir, name) { names.has_had(heir, name) }
+  })
+    and (every heir: Text, name: Text {
+      if names.has_had(heir, name) {
+        before.names.has_had(heir, name)
+          or (exports.has(heir) and before.may_mean(name, heir, exports))
+      }
+    })
+    and (every part: Text {
+      if before.names.is_present(part) and not exports.has(part) {
+        names.presence_of(part) == :gone
+          or (names.presence_of(part) == :renamed and before.has_later_twin(part, exports))
+      } else {
+        names.presence_of(part) == before.names.presence_of(part)
+      }
+    })
 }
 
 // Departures are settled against the versions from before this pass, so that a part that changes
 // now takes its former names with it. Returns the parts that have gone, and the renames among them.
 fn Catalog.settle_departures(edit self, exports: Map<Text, Export>) -> (List<Text>, List<Event>) {
   claim identical(@versions, old @versions) and identical(@pending, old @pending)
-  claim every part: Text, name: Text {
-    if @names.has_had(part, name) { (old @names).has_had(part, name) or exports.has(part) }
-  }
+  claim has_settled(old self, @names, exports)
+  claim every name in result.0 { (old @names).is_present(name) and not exports.has(name) }
 
   var events = List<Event>()
   departed = @names.note_departures(name => exports.has(name))
   for name in departed {
-    invariant every other: Text {
-      if @names.is_present(other) { exports.has(other) }
+    invariant has_settled(old self, @names, exports)
+    invariant every other: Text, than: Text {
+      @names.is_later(other, than) == (old @names).is_later(other, than)
     }
 
-    events.append(@find_renames(name, @names.later_than(name)))
+    later = @names.later_than(name)
+    prove every heir in later {
+      exports.has(heir) and (old @names).is_present(heir) and (old @names).is_later(heir, name)
+    }
+
+    prove every heir in later {
+      if @are_alike(name, heir) { (old self).has_later_twin(name, exports) }
+    }
+
+    prove every heir: Text, used: Text {
+      if @are_alike(name, heir) and @names.goes_by(name, used) {
+        (old self).may_mean(used, heir, exports)
+      }
+    }
+
+    events.append(@find_renames(name, later))
   }
 
   (departed, events)
 }
 
-// Returns each name in the exports that was once a missing part's, with the parts that had it. A
-// part is left out if its shape is arriving under another name. That can't be a missing part's
-// former name, or twins that are both renamed back would be taken for each other.
-fn Catalog.find_revived(
-  self,
-  departed: [Text],
-  exports: Map<Text, Export>,
-) -> Map<Text, List<Text>> {
-  claim every name, parts in result {
-    not parts.is_empty()
-      and every part in parts { @names.has_had(part, name) and not exports.has(part) }
+// Returns the missing parts whose old names are exported. A part is left out if its shape is
+// arriving under another name. That can't be a missing part's former name, or twins that are both
+// renamed back would be taken for each other.
+fn Catalog.find_returning(self, departed: [Text], exports: Map<Text, Export>) -> List<Text> {
+  claim every part in result {
+    not exports.has(part) and (@names.presence_of(part) == :gone or departed.has(part))
+  }
+
+  claim every part: Text, name: Text {
+    if @may_return(part, name, exports)
+        and @names.presence_of(part) == :gone
+        and not @is_arriving(part, exports) {
+      result.has(part)
+    }
   }
 
   in_doubt = if departed.is_empty() { Set() } else { @names.in_doubt() }
-  missing = (@names.unaccounted_for() + departed.filter(part => in_doubt.has(part))).filter(
-    part => not exports.has(part)
-  )
-  former_names = Set.of(missing.flat_map(part => @names.entries[part].former_names.keys()))
+  unaccounted = @names.unaccounted_for() + departed.filter(part => in_doubt.has(part))
+  missing = unaccounted.filter(part => not exports.has(part))
+  former_names = @names.formerly(missing)
   other_shapes = exports.filter_map((name, export) => {
     if @names.is_present(name) or former_names.has(name) { return none }
     if export is :good(version) { version.shape } else { none }
   })
 
-  var revived = Map<Text, List<Text>>()
-  for part in missing {
-    exported =
-      @names.entries[part].former_names.filter(name => exports.has(name) and @versions.has(name))
-    if exported.is_empty() or other_shapes.any(other => @versions[part].shape.is_same_as(other)) {
-      continue
+  prove every part in missing, other in other_shapes {
+    if @versions.has(part) and @versions[part].shape.is_same_as(other) {
+      @is_arriving(part, exports)
     }
-
-    for name in exported { revived.get_or_insert(name, []).push(part) }
   }
 
+  missing.filter(part => {
+    @has_old_name_in(part, exports)
+      and not other_shapes.any(other => @versions[part].shape.is_same_as(other))
+  })
+}
+
+fn Catalog.has_old_name_in(self, part: Str, exports: Map<Text, Export>) -> Bool {
+  claim every name: Text {
+    if @may_return(part, name, exports) { result }
+  }
+
+  @names.entries[part].former_names.any(name => exports.has(name) and @versions.has(name))
+}
+
+// Returns each name in the exports that one of these parts once had, with the parts that had it.
+fn Catalog.find_revived(
+  self,
+  returning: [Text],
+  exports: Map<Text, Export>,
+) -> Map<Text, List<Text>> {
+  claim every name, parts in result {
+    not parts.is_empty()
+      and @versions.has(name)
+      and every part in parts { returning.has(part) and @names.has_had(part, name) }
+  }
+
+  claim every part in returning, name: Text {
+    if @may_return(part, name, exports) { result.has(name) and result[name].has(part) }
+  }
+
+  var revived = Map<Text, List<Text>>()
+  for i, part in returning {
+    invariant every _, parts in revived { not parts.is_empty() }
+    invariant every other: Text, name: Text {
+      (revived.get(name) is some(parts) and parts.has(other))
+        == (returning[..i].has(other)
+          and @names.has_had(other, name)
+          and exports.has(name)
+          and @versions.has(name))
+    }
+
+    exported = @names.entries[part].former_names.keys()
+      .filter(name => exports.has(name) and @versions.has(name))
+    add_to_each(edit revived, exported, part)
+  }
+
+  prove every name, parts in revived { not parts.is_empty() and revived[name].has(parts[0]) }
+
   revived
+}
+
+fn add_to_each(edit groups: Map<Text, List<Text>>, keys: [Text], item: Str) {
+  claim if every _, group in old groups { not group.is_empty() } {
+    every _, group in groups { not group.is_empty() }
+  }
+
+  claim every key: Text, other: Text {
+    (groups.get(key) is some(group) and group.has(other))
+      == (((old groups).get(key) is some(group) and group.has(other))
+        or (other == item and keys.has(key)))
+  }
+
+  for i, key in keys {
+    invariant every each: Text, other: Text {
+      (groups.get(each) is some(group) and group.has(other))
+        == (((old groups).get(each) is some(group) and group.has(other))
+          or (other == item and keys[..i].has(each)))
+    }
+
+    groups.get_or_insert(key, []).push(item)
+  }
+}
+
+// The name's good export brings back a part that has gone by the other name.
+spec fn Catalog.brings_back(
+  self,
+  revived: Map<Text, List<Text>>,
+  name: Text,
+  other: Text,
+  exports: Map<Text, Export>,
+) -> Bool {
+  exports.get(name) is some(:good(_))
+    and revived.get(name) is some(parts)
+    and any part in parts { @names.goes_by(part, other) }
+}
+
+spec fn Catalog.is_back_changed(
+  self,
+  revived: Map<Text, List<Text>>,
+  name: Text,
+  exports: Map<Text, Export>,
+) -> Bool {
+  revived.get(name) is some(parts) and any part in parts { @is_unlike(part, name, exports) }
 }
 
 fn Catalog.rename_all_back(
@@ -146,8 +436,8 @@ fn Catalog.rename_all_back(
   revived: Map<Text, List<Text>>,
   exports: Map<Text, Export>,
 ) -> List<Event> {
-  proved require every _, parts in revived {
-    not parts.is_empty() and every part in parts { not exports.has(part) }
+  proved require every name, parts in revived {
+    not parts.is_empty() and @versions.has(name) and every part in parts { not exports.has(part) }
   }
 
   claim every name, known in old @versions {
@@ -161,11 +451,50 @@ fn Catalog.rename_all_back(
   }
 
   claim every name, _ in old @pending { @pending.has(name) }
+  claim every name: Text {
+    if revived.has(name) and exports.get(name) is some(:good(_)) {
+      @versions.has(name)
+    } else {
+      identical(@versions.get(name), (old @versions).get(name))
+    }
+  }
+
+  claim every part: Text, name: Text {
+    @names.has_had(part, name)
+      == ((old @names).has_had(part, name)
+        or (name != part and (old self).brings_back(revived, part, name, exports)))
+  }
+
+  claim every used: Text {
+    @pending.has(used)
+      == ((old @pending).has(used) or any name: Text {
+        (old self).is_back_changed(revived, name, exports) and @names.goes_by(name, used)
+      })
+  }
 
   var events = List<Event>()
   for name, parts in revived {
+    invariant every other: Text { @versions.has(other) == (old @versions).has(other) }
+    invariant every part: Text, former: Text {
+      @names.has_had(part, former)
+        == ((old @names).has_had(part, former)
+          or (former != part
+            and not _rest.has(part)
+            and (old self).brings_back(revived, part, former, exports)))
+    }
+
+    invariant every used: Text {
+      @pending.has(used)
+        == ((old @pending).has(used) or any other: Text {
+          not _rest.has(other)
+            and (old self).is_back_changed(revived, other, exports)
+            and @names.goes_by(other, used)
+        })
+    }
+
     invariant every other: Text {
-      exports.has(other) or identical(@versions.get(other), (old @versions).get(other))
+      (revived.has(other) and exports.get(other) is some(:good(_)))
+        or identical(@versions.get(other), (old @versions).get(other))
     }
 
     invariant every other, known in old @versions {
@@ -189,7 +518,7 @@ fn Catalog.rename_all_back(
 // The export is compared with the last version of each part, in place of the one that the name was
 // left with. A difference from any of them holds the jobs of all their names.
 fn Catalog.rename_back(edit self, parts: [Text], name: Str, version: Version) -> List<Event> {
-  proved require not parts.is_empty()
+  proved require not parts.is_empty() and not parts.has(name)
   claim every other: Text {
     other == name or identical(@versions.get(other), (old @versions).get(other))
   }
@@ -202,23 +531,28 @@ fn Catalog.rename_back(edit self, parts: [Text], name: Str, version: Version) ->
     identical(@versions.get(name), (old @versions).get(parts[0]))
   }
 
-  claim if any part in parts { differs((old @versions)[part], version) } {
-    every part in parts {
-      @pending.has(part) and every former: Text {
-        if (old @names).has_had(part, former) { @pending.has(former) }
-      }
-    }
+  claim every heir: Text, former: Text {
+    @names.has_had(heir, former)
+      == ((old @names).has_had(heir, former)
+        or (heir == name
+          and former != name
+          and any part in parts { (old @names).goes_by(part, former) }))
+  }
+
+  claim every used: Text {
+    @pending.has(used)
+      == ((old @pending).has(used)
+        or (@names.goes_by(name, used)
+          and any part in parts { differs((old @versions)[part], version) }))
   }
 
   for i, part in parts {
-    invariant every other: Text, former: Text {
-      if (old @names).has_had(other, former) { @names.has_had(other, former) }
-    }
-
-    invariant every earlier in parts[..i], former: Text {
-      if former == earlier or (old @names).has_had(earlier, former) {
-        former == name or @names.has_had(name, former)
-      }
+    invariant every heir: Text, former: Text {
+      @names.has_had(heir, former)
+        == ((old @names).has_had(heir, former)
+          or (heir == name
+            and former != name
+            and any earlier in parts[..i] { (old @names).goes_by(earlier, former) }))
     }
 
     @names.rename(part, name)
@@ -237,8 +571,8 @@ fn Catalog.rename_back(edit self, parts: [Text], name: Str, version: Version) ->
   }
 
   for i, sentences in changes {
-    invariant i == 0 or every used: Text {
-      if used == name or @names.has_had(name, used) { @pending.has(used) }
+    invariant every used: Text {
+      @pending.has(used) == ((old @pending).has(used) or (i > 0 and @names.goes_by(name, used)))
     }
 
     @add_pending(name, name, sentences)
@@ -250,6 +584,22 @@ fn Catalog.rename_back(edit self, parts: [Text], name: Str, version: Version) ->
 }
 
 fn Catalog.take_in_all(edit self, exports: Map<Text, Export>) -> List<Event> {
+  claim every name: Text {
+    if exports.get(name) is some(:good(version)) {
+      (old @versions).has(name) or identical(@versions.get(name), some(version))
+    } else {
+      identical(@versions.get(name), (old @versions).get(name))
+    }
+  }
+
+  claim identical(@names, old @names)
+  claim every used: Text {
+    @pending.has(used)
+      == ((old @pending).has(used) or any name: Text {
+        @names.goes_by(name, used) and (old self).is_unlike(name, name, exports)
+      })
+  }
+
   claim every name, known in old @versions { @has_judged(name, known, exports) }
   claim every name, _ in old @pending { @pending.has(name) }
 
@@ -263,10 +613,53 @@ fn Catalog.take_in_all(edit self, exports: Map<Text, Export>) -> List<Event> {
       }
     }
 
+    invariant every other: Text {
+      if not _rest.has(other) and exports.get(other) is some(:good(version)) {
+        (old @versions).has(other) or identical(@versions.get(other), some(version))
+      } else {
+        identical(@versions.get(other), (old @versions).get(other))
+      }
+    }
+
+    invariant every used: Text {
+      @pending.has(used)
+        == ((old @pending).has(used) or any other: Text {
+          not _rest.has(other)
+            and @names.goes_by(other, used)
+            and (old self).is_unlike(other, other, exports)
+        })
+    }
+
     if export is :good(version) and @take_in(name, version) is some(event) { events.push(event) }
   }
 
   events
+}
+
+// Only the arrivals have gained names, and only a departed part that one of them may have replaced
+// has been flagged.
+spec fn Catalog.has_matched(
+  self,
+  before: Catalog,
+  departed: [Text],
+  arrived: [Text],
+  added: [Text],
+) -> Bool {
+  (every part: Text, name: Text {
+    if before.names.has_had(part, name) {
+      @names.has_had(part, name)
+    } else {
+      arrived.has(part) or not @names.has_had(part, name)
+    }
+  })
+    and every used, _ in @pending {
+      before.pending.has(used) or any part in departed, name in added {
+        before.names.goes_by(part, used)
+          and before.versions.get(part) is some(last)
+          and before.versions.get(name) is some(version)
+          and is_revision(last, version)
+      }
+    }
 }
 
 // Looks for the parts that have gone among those that have arrived. `returned` are the parts that
@@ -278,13 +671,18 @@ fn Catalog.match_arrivals(
   arrived: [Text],
   added: [Text],
 ) -> List<Event> {
+  proved require every name in departed { not arrived.has(name) }
+  proved require every name in added { arrived.has(name) }
   claim identical(@versions, old @versions)
   claim every name, _ in old @pending { @pending.has(name) }
+  claim @has_matched(old self, departed, arrived, added)
 
   var events = List<Event>()
   if not arrived.is_empty() {
     in_doubt = @names.in_doubt().difference(returned)
     for name in Set.of(departed + @names.unaccounted_for()).difference(returned) {
+      invariant @has_matched(old self, departed, arrived, added)
+
       events.append(@find_renames(name, arrived))
     }
 
@@ -294,6 +692,8 @@ fn Catalog.match_arrivals(
 
     // These come last, since a match with a part that may not be missing mustn't hide a change.
     for name in in_doubt {
+      invariant @has_matched(old self, departed, arrived, added)
+
       unrelated = arrived.filter(other => not @names.entries[other].former_names.has(name))
       events.append(@find_renames(name, unrelated))
     }
@@ -313,6 +713,8 @@ fn Catalog.match_outlines(
   returned: Set<Text>,
   added: [Text],
 ) -> List<Event> {
+  proved require every name in departed { not added.has(name) }
+  claim @has_matched(old self, departed, added, added)
   claim every used, _ in old @pending { @pending.has(used) }
 
   spare_heirs = @names.spare_heirs()
@@ -321,9 +723,12 @@ fn Catalog.match_outlines(
 
   // A part's heir may only be its twin, if it was here already or stands for another part too.
   in_doubt = @names.in_doubt()
-  inherited = Set.of(added.flat_map(name => @names.entries[name].former_names.keys()))
+  inherited = @names.formerly(added)
   var unmatched = List<Text>(), twinned = List<Text>()
   for name in departed.filter(name => not returned.has(name)) {
+    invariant every part in unmatched { departed.has(part) }
+    invariant every part in twinned { departed.has(part) }
+
     if not @names.is_surely_renamed(name, departed) {
       unmatched.push(name)
     } else if in_doubt.has(name) or not inherited.has(name) {
@@ -333,11 +738,21 @@ fn Catalog.match_outlines(
 
   // That's only worth a hold for a shape that's new, since a copy may be half of another rename.
   originals = if twinned.is_empty() { [] } else { @without_copies(newcomers, Set.of(added)) }
-  @find_replacements(unmatched, newcomers) + @find_replacements(twinned, originals)
+  events = @find_replacements(unmatched, newcomers)
+  prove @has_matched(old self, departed, added, added)
+  prove identical(@versions, old @versions)
+  prove every part in twinned, name: Text {
+    @names.goes_by(part, name) == (old @names).goes_by(part, name)
+  }
+
+  prove every name in originals { added.has(name) }
+  events + @find_replacements(twinned, originals)
 }
 
 // Leaves out the new parts that have the shape of one that was here already, and hasn't changed.
 fn Catalog.without_copies(self, newcomers: [Text], added: Set<Text>) -> List<Text> {
+  claim every name in result { newcomers.has(name) }
+
   settled = @versions.filter_map((name, version) => {
     is_settled = @names.is_present(name) and not added.has(name) and not @pending.has(name)
     if is_settled { version.shape } else { none }
@@ -353,19 +768,36 @@ fn Catalog.without_copies(self, newcomers: [Text], added: Set<Text>) -> List<Tex
 // and changed at once. That's weaker evidence than a whole shape, so it only counts within one
 // pass.
 fn Catalog.find_replacements(edit self, departed: [Text], newcomers: [Text]) -> List<Event> {
+  proved require every name in departed { not newcomers.has(name) }
+  claim @has_matched(old self, departed, newcomers, newcomers)
   claim every used, _ in old @pending { @pending.has(used) }
 
   var events = List<Event>()
   blanks = newcomers.map(name => (copy name, @versions[name].shape.blank()))
   for name in departed {
+    invariant @has_matched(old self, departed, newcomers, newcomers)
+
     shape = @versions[name].shape
     blank = shape.blank()
     successors = blanks.filter_map(((other, other_blank)) => {
-      if not Turn.all.any(turn => blank.fits(other_blank, turn)) { return none }
+      if not blank.fits_some_way(other_blank) { return none }
       if shape.is_same_as(@versions[other].shape) { none } else { copy other }
     })
 
     first = successors.first() else continue
+    prove every other in successors {
+      newcomers.has(other)
+        and @versions.has(other)
+        and is_revision(@versions[name], @versions[other])
+    }
+
+    prove newcomers.has(first)
+      and (old @versions).has(first)
+      and is_revision((old @versions)[name], (old @versions)[first])
+    prove every used: Text {
+      @names.goes_by(name, used) == (old @names).goes_by(name, used)
+    }
+
     var sentences = differences.describe(shape, @versions[first].shape)
     if successors.size > 1 {
       sentences.push("it may instead have become {successors[1..].join(" or ")}, which differs too")
@@ -376,7 +808,12 @@ fn Catalog.find_replacements(edit self, departed: [Text], newcomers: [Text]) -> 
     }
 
     @add_pending(name, first, sentences)
-    for successor in successors { @names.rename(name, successor) }
+    for successor in successors {
+      invariant @has_matched(old self, departed, newcomers, newcomers)
+
+      @names.rename(name, successor)
+    }
+
     events.extend([:renamed(name, first), :changed(first, sentences)])
   }
 
@@ -385,6 +822,7 @@ fn Catalog.find_replacements(edit self, departed: [Text], newcomers: [Text]) -> 
 
 // `current_name` is what the part is called from now on.
 fn Catalog.add_pending(edit self, name: Str, current_name: Str, sentences: [Text]) {
+  claim every used, _ in @pending { (old @pending).has(used) or @names.goes_by(name, used) }
   claim @pending.has(name)
   claim every former: Text {
     if @names.has_had(name, former) { @pending.has(former) }
@@ -400,22 +838,61 @@ fn Catalog.add_pending(edit self, name: Str, current_name: Str, sentences: [Text
 
 fn Catalog.find_renames(edit self, name: Str, candidates: [Text]) -> List<Event> {
   claim every other: Text {
-    if @names.is_present(other) { (old @names).is_present(other) }
+    @names.presence_of(other) == (old @names).presence_of(other)
+      or (other == name
+        and @names.presence_of(name) == :renamed
+        and any heir in candidates { @are_alike(name, heir) })
   }
 
-  claim every part: Text, former: Text {
-    if @names.has_had(part, former) { (old @names).has_had(part, former) or candidates.has(part) }
+  claim every other: Text, than: Text {
+    @names.is_later(other, than) == (old @names).is_later(other, than)
+  }
+
+  claim every heir: Text, former: Text {
+    @names.has_had(heir, former)
+      == ((old @names).has_had(heir, former)
+        or (candidates.has(heir)
+          and @are_alike(name, heir)
+          and former != heir
+          and (old @names).goes_by(name, former)))
   }
 
   shape = @versions[name].shape
   successors = candidates.filter(other => shape.is_same_as(@versions[other].shape))
-  for successor in successors { @names.rename(name, successor) }
+  for i, successor in successors {
+    invariant every other: Text {
+      @names.presence_of(other)
+        == if other == name and i > 0 { :renamed } else { (old @names).presence_of(other) }
+    }
+
+    invariant every other: Text, than: Text {
+      @names.is_later(other, than) == (old @names).is_later(other, than)
+    }
+
+    invariant every heir: Text, former: Text {
+      @names.has_had(heir, former)
+        == ((old @names).has_had(heir, former)
+          or (successors[..i].has(heir) and former != heir and (old @names).goes_by(name, former)))
+    }
+
+    @names.rename(name, successor)
+  }
+
   successors.map(successor => Event.renamed(name, successor))
 }
 
 // A version that's the same as the known one doesn't replace it. If it did, a series of changes
 // that are each within the tolerance could add up unseen.
 fn Catalog.take_in(edit self, name: Str, version: Version) -> Event? {
+  claim identical(@names, old @names)
+  claim every used: Text {
+    @pending.has(used)
+      == ((old @pending).has(used)
+        or (@names.goes_by(name, used)
+          and (old @versions).get(name) is some(before)
+          and differs(before, version)))
+  }
+
   claim every other: Text {
     other == name or identical(@versions.get(other), (old @versions).get(other))
   }
@@ -427,6 +904,8 @@ fn Catalog.take_in(edit self, name: Str, version: Version) -> Event? {
     } else {
       identical(self, old self)
     }
+  } else {
+    identical(@versions.get(name), some(version))
   }
 
   known = @versions.get(name) else {

@@ -103,6 +103,9 @@ pub fn Cuts.fits(self, other: Cuts, turn: Turn) -> Bool {
   @holes_coincide(other, there) and @lines_coincide(other, there)
 }
 
+// Returns true if these cuts fit the others at any turn, with either face up.
+pub fn Cuts.fits_some_way(self, other: Cuts) -> Bool { Turn.all.any(turn => @fits(other, turn)) }
+
 fn Cuts.holes_coincide(self, other: Cuts, there: Placement) -> Bool {
   claim if are_same_holes(there, @holes, other.holes) { result }
   claim if result { are_near_holes(there, @holes, other.holes) }

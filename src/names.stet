@@ -28,10 +28,34 @@ pub fn Names.all_for(self, name: Str) -> List<Text> {
   all
 }
 
+// Returns the names that any of these parts has had before.
+pub fn Names.formerly(self, parts: [Text]) -> Set<Text> {
+  claim every part in parts, name: Text {
+    if @has_had(part, name) { result.has(name) }
+  }
+
+  var names = Set<Text>()
+  for part in parts { names.add_all(@entries[part].former_names) }
+  names
+}
+
 pub fn Names.is_present(self, name: Str) -> Bool { @entries.get(name)?.presence == :present }
 
 pub spec fn Names.has_had(self, part: Text, name: Text) -> Bool {
   @entries.get(part) is some(entry) and entry.former_names.has(name)
+}
+
+// A job may use this name for the part.
+pub spec fn Names.goes_by(self, part: Text, name: Text) -> Bool {
+  name == part or @has_had(part, name)
+}
+
+pub spec fn Names.presence_of(self, name: Text) -> Presence? { @entries.get(name)?.presence }
+
+pub spec fn Names.is_later(self, name: Text, than: Text) -> Bool {
+  @entries.get(name) is some(one)
+    and @entries.get(than) is some(other)
+    and one.arrival > other.arrival
 }
 
 // Records which exports have gone since the last pass, and returns their names.
@@ -41,6 +65,13 @@ pub fn Names.note_departures(edit self, has_export: fn(Str) -> Bool) -> List<Tex
     if entry.presence is :present { has_export(name) }
   }
 
+  claim every name in result { (old self).is_present(name) and not has_export(name) }
+  claim every name: Text {
+    @presence_of(name) == if result.has(name) { :gone } else { (old self).presence_of(name) }
+  }
+
+  claim every name: Text, than: Text { @is_later(name, than) == (old self).is_later(name, than) }
+
   departed = @entries.filter_map((name, entry) => {
     if entry.presence is :present and not has_export(name) { copy name } else { none }
   })
@@ -48,6 +79,15 @@ pub fn Names.note_departures(edit self, has_export: fn(Str) -> Bool) -> List<Tex
   for i, name in departed {
     invariant every other, entry in @entries {
       if entry.presence is :present { has_export(other) or departed[i..].has(other) }
+    }
+
+    invariant every other: Text {
+      @presence_of(other)
+        == if departed[..i].has(other) { :gone } else { (old self).presence_of(other) }
+    }
+
+    invariant every other: Text {
+      @entries.get(other)?.arrival == (old @entries).get(other)?.arrival
     }
 
     @entries[name].presence = :gone
@@ -59,20 +99,37 @@ pub fn Names.note_departures(edit self, has_export: fn(Str) -> Bool) -> List<Tex
 // Records which of these names are new or have come back, and returns those. A name that's in use
 // again no longer stands for any other part.
 pub fn Names.note_arrivals(edit self, names: [Text]) -> List<Text> {
+  claim every name in result { names.has(name) }
+  claim every part: Text, name: Text {
+    @has_had(part, name) == ((old self).has_had(part, name) and not result.has(name))
+  }
+
   arrived = Set.of(names).filter(name => not @is_present(name))
   arrival = (@entries.map((_, entry) => entry.arrival).max() else 0) + 1
   for name in arrived {
+    invariant every part: Text, former: Text {
+      @has_had(part, former) == (old self).has_had(part, former)
+    }
+
     edit entry = @entries.get_or_insert(name, Name { arrival })
     (entry.arrival, entry.presence) = (arrival, :present)
   }
 
-  for _, edit entry in @entries { entry.former_names.retain(name => not arrived.has(name)) }
+  for _, edit entry in @entries { entry.forget(arrived) }
   arrived.into_list()
+}
+
+fn Name.forget(edit self, names: Set<Text>) {
+  claim every name: Text {
+    @former_names.has(name) == ((old @former_names).has(name) and not names.has(name))
+  }
+
+  @former_names.retain(name => not names.has(name))
 }
 
 // Returns the parts that are present and arrived after this one.
 pub fn Names.later_than(self, name: Str) -> List<Text> {
-  claim every other in result { @is_present(other) }
+  claim every other in result { @is_present(other) and @is_later(other, name) }
 
   arrival = @entries[name].arrival
   @entries.filter_map((other, entry) => {
@@ -82,6 +139,8 @@ pub fn Names.later_than(self, name: Str) -> List<Text> {
 
 // Returns the parts that are gone, with no other to stand for them.
 pub fn Names.unaccounted_for(self) -> List<Text> {
+  claim every name: Text { result.has(name) == (@presence_of(name) == :gone) }
+
   @entries.filter_map((name, entry) => if entry.presence is :gone { copy name } else { none })
 }
 
@@ -136,8 +195,10 @@ pub fn Names.in_doubt(self) -> Set<Text> {
 
 pub fn Names.rename(edit self, from: Str, to: Str) {
   claim every name: Text {
-    if @is_present(name) { (old self).is_present(name) }
+    @presence_of(name) == if name == from { :renamed } else { (old self).presence_of(name) }
   }
+
+  claim every name: Text, than: Text { @is_later(name, than) == (old self).is_later(name, than) }
 
   claim every part: Text, name: Text {
     @has_had(part, name)

@@ -1,0 +1,117 @@
+// What a review should find, in terms of the catalog before it and the exports. Only claims use
+// this.
+part of catalog
+
+spec fn differs(known: Version, version: Version) -> Bool {
+  known.text != version.text and not known.shape.is_same_as(version.shape)
+}
+
+// A known version is replaced just when there's a good export that differs from it, and then the
+// part's jobs are due to be held.
+spec fn Catalog.has_judged(self, name: Text, known: Version, exports: Map<Text, Export>) -> Bool {
+  if exports.get(name) is some(:good(version)) and differs(known, version) {
+    identical(@versions.get(name), some(version)) and @pending.has(name)
+  } else {
+    identical(@versions.get(name), some(known))
+  }
+}
+
+// The name has a good export, which differs from the part's version.
+spec fn Catalog.is_unlike(self, part: Text, name: Text, exports: Map<Text, Export>) -> Bool {
+  @versions.get(part) is some(last)
+    and exports.get(name) is some(:good(version))
+    and differs(last, version)
+}
+
+spec fn Catalog.are_alike(self, part: Text, other: Text) -> Bool {
+  opaque
+
+  @versions.get(part) is some(first)
+    and @versions.get(other) is some(second)
+    and first.shape.is_same_as(second.shape)
+}
+
+// The part is missing, and a name that it had before has a good export.
+spec fn Catalog.may_return(self, part: Text, name: Text, exports: Map<Text, Export>) -> Bool {
+  not exports.has(part)
+    and @names.presence_of(part) != :renamed
+    and @names.has_had(part, name)
+    and @versions.has(name)
+    and exports.get(name) is some(:good(_))
+}
+
+// The part has just gone, and one that came after it has its shape.
+spec fn Catalog.has_later_twin(self, part: Text, exports: Map<Text, Export>) -> Bool {
+  opaque
+
+  @names.is_present(part) and any twin: Text {
+    exports.has(twin)
+      and @names.is_present(twin)
+      and @names.is_later(twin, part)
+      and @are_alike(part, twin)
+  }
+}
+
+// The part's shape is arriving under a name that it hasn't had.
+spec fn Catalog.is_arriving(self, part: Text, exports: Map<Text, Export>) -> Bool {
+  opaque
+
+  any name: Text {
+    not @names.is_present(name)
+      and not @names.has_had(part, name)
+      and exports.get(name) is some(:good(version))
+      and @versions.get(part) is some(last)
+      and last.shape.is_same_as(version.shape)
+  }
+}
+
+// The part has been renamed back, since its shape is nowhere to be found under yet another name.
+spec fn Catalog.has_returned(self, part: Text, name: Text, exports: Map<Text, Export>) -> Bool {
+  @may_return(part, name, exports)
+    and not @has_later_twin(part, exports)
+    and not @is_arriving(part, exports)
+}
+
+spec fn Catalog.is_renamed_back(self, name: Text, exports: Map<Text, Export>) -> Bool {
+  any part: Text { @has_returned(part, name, exports) }
+}
+
+// The export under a known name differs from the last version of a part that it may be.
+spec fn Catalog.has_changed(self, name: Text, exports: Map<Text, Export>) -> Bool {
+  (@is_unlike(name, name, exports) and not @is_renamed_back(name, exports)) or any part: Text {
+    @may_return(part, name, exports) and @is_unlike(part, name, exports)
+  }
+}
+
+// A job that uses this name may be for the export: it's one of the export's own names, or one of a
+// missing part's that had the export's name or shape.
+spec fn Catalog.may_mean(self, used: Text, name: Text, exports: Map<Text, Export>) -> Bool {
+  @names.goes_by(name, used) or any part: Text {
+    not exports.has(part)
+      and @names.goes_by(part, used)
+      and (@names.has_had(part, name) or @are_alike(part, name))
+  }
+}
+
+// A job that uses this name may be for an export that has changed.
+spec fn Catalog.is_affected(self, used: Text, exports: Map<Text, Export>) -> Bool {
+  any name: Text {
+    @has_changed(name, exports) and @may_mean(used, name, exports)
+  }
+}
+
+spec fn is_revision(last: Version, version: Version) -> Bool {
+  opaque
+
+  not last.shape.is_same_as(version.shape)
+    and last.shape.blank().fits_some_way(version.shape.blank())
+}
+
+// The part is missing, and a new name has its outer outline but not its shape.
+spec fn Catalog.may_be_replaced(self, part: Text, exports: Map<Text, Export>) -> Bool {
+  not exports.has(part) and @versions.get(part) is some(last) and any name: Text {
+    not @versions.has(name)
+      and exports.get(name) is some(:good(version))
+      and is_revision(last, version)
+  }
+}
