@@ -11,6 +11,10 @@ pub fn Folders.queue(self) -> Path { "{@top}/queue" }
 pub fn Folders.hold(self) -> Path { "{@top}/hold" }
 pub fn Folders.catalog(self) -> Path { "{@top}/catalog.json" }
 
+pub fn Folders.queued_job(self, file_name: Str) -> Path { "{@queue()}/{file_name}" }
+pub fn Folders.held_job(self, name: Str) -> Path { "{@hold()}/{name}.job" }
+pub fn Folders.description(self, name: Str) -> Path { "{@hold()}/{name}.txt" }
+
 // Returns the name without its extension, if it has that one. A name that starts with a dot is some
 // program's temporary file.
 pub fn stem(file_name: Str, extension: Str) -> Str? {

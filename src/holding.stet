@@ -6,6 +6,16 @@ import ./jobs { Job, KnownNames }
 import ./report
 import ./writers { Writers }
 
+// The job was read in the queue, and then moved if it was affected. It may have gone before the
+// read.
+spec fn is_dealt_with(file_name: Text, reasons: Map<Text, Text>) -> Bool {
+  any read_job(_, folder, name, _, _) returned found {
+    folder == "queue"
+      and name == file_name
+      and if found is some(job) and job.is_affected(reasons) { hold(_, file_name, _) returned _ }
+  }
+}
+
 // Holds each queued job that uses a part in `reasons`. Returns what kept it from being sure of
 // every job, in which case it has to be called again. One job's trouble doesn't delay the others.
 pub fn hold_jobs(
@@ -14,9 +24,29 @@ pub fn hold_jobs(
   known: KnownNames,
   writers: Writers,
 ) -> List<Text> {
+  // With no obstacles, each job in the last listing of the queue has been checked.
+  claim if succeeds and result.is_empty() {
+    last list_jobs(folder) returned listed
+      and folder == shop.queue()
+      and every entry in listed { is_dealt_with(entry.name, reasons) }
+  }
+
+  claim if succeeds and result.is_empty() {
+    after read_job returned _ { list_jobs called }
+  }
+
+  // No other job is moved.
+  claim before hold(_, held, _) {
+    last read_job(_, "queue", held, _, _) returned some(job) and job.is_affected(reasons)
+  }
+
   var obstacles = List<Text>()
   queued = list_jobs(shop.queue())
-  for entry in queued {
+  for i, entry in queued {
+    invariant if obstacles.is_empty() {
+      every earlier in queued[..i] { is_dealt_with(earlier.name, reasons) }
+    }
+
     hold_if_affected(shop, entry.name, reasons, known, writers) catch e {
       obstacles.push(match e {
         Unfinished(_) => "{entry.name} is still being written"
@@ -66,13 +96,16 @@ fn update_note(
   known: KnownNames,
   writers: Writers,
 ) {
+  claim never uses files except [files.read, io.save]
+  claim before io.save(path, _, _) { path == shop.description(file_name.trim_suffix(".job")) }
+
   // Someone may well be editing a held job, and its description mustn't wait for them.
   job = read_job(shop, "hold", file_name, known, writers) catch Unfinished(_) {
     Job.unclear("it's being edited")
   }
 
   reason = job?.reason_to_hold(reasons) else return
-  note: Path = "{shop.hold()}/{file_name.trim_suffix(".job")}.txt"
+  note = shop.description(file_name.trim_suffix(".job"))
   so_far = io.read(note) catch io.Error { reason: :missing, .. } { [] }
   if so_far.ends_with(reason) { return }  // An earlier try has written it.
 
@@ -81,6 +114,14 @@ fn update_note(
 }
 
 fn list_jobs(folder: Path) -> List<io.Entry> {
+  claim if succeeds {
+    any io.list(listed) returned entries {
+      listed == folder and every entry in entries {
+        result.has(entry) == (entry.name.ends_with(".job") and not entry.name.starts_with("."))
+      }
+    }
+  }
+
   io.list(folder).filter(entry => folders.stem(entry.name, ".job") is not none)
 }
 
@@ -93,6 +134,15 @@ fn read_job(
   known: KnownNames,
   writers: Writers,
 ) -> Job? {
+  claim if succeeds {
+    last Folders.read_finished(_, folder, file_name, _) returned reading and match reading {
+      :complete(bytes) => result == jobs.parse(bytes, known)
+      :unreadable(_) => result is some(:unclear(_))
+      :missing => result is none
+      :unfinished => false
+    }
+  }
+
   match shop.read_finished(folder, file_name, writers) {
     :complete(bytes) => jobs.parse(bytes, known)
     :unreadable(why) => Job.unclear("it can't be read ({why})")
@@ -108,6 +158,7 @@ fn hold_if_affected(
   known: KnownNames,
   writers: Writers,
 ) {
+  claim if succeeds { is_dealt_with(file_name, reasons) }
   claim before hold(_, held, description) {
     held == file_name and last Job.reason_to_hold returned some(given) and given == description
   }
@@ -122,12 +173,27 @@ fn hold_if_affected(
 fn hold(shop: Folders, file_name: Str, reason: Str) {
   claim before io.rename_new(_, _, _) { io.save called }
   claim if succeeds { io.rename_new returned _ }
+  claim never uses files except [files.read, io.make_folders, io.save, io.rename_new, io.remove]
+  claim before io.save(path, _, _) {
+    last free_stem returned stem and path == shop.description(stem)
+  }
+
+  claim before io.remove(path, _) {
+    last free_stem returned stem and path == shop.description(stem)
+  }
+
+  claim before io.rename_new(from, to, is_durable) {
+    is_durable
+      and from == shop.queued_job(file_name)
+      and last free_stem returned stem
+      and to == shop.held_job(stem)
+  }
 
   io.make_folders(shop.hold())
   stem = free_stem(shop, file_name.trim_suffix(".job"))
-  note: Path = "{shop.hold()}/{stem}.txt"
+  note = shop.description(stem)
   io.save(note, "{file_name} was held at {timestamp()}.\n\n{reason}") catch _ {}
-  io.rename_new("{shop.queue()}/{file_name}", "{shop.hold()}/{stem}.job") catch e {
+  io.rename_new(shop.queued_job(file_name), shop.held_job(stem)) catch e {
     if e.reason is :missing {
       report.warn("{file_name} uses a changed part, but left the queue before it could be held")
       io.remove(note)
@@ -145,7 +211,7 @@ const max_numbered_stem = 230
 // An earlier job of the same name may still be held.
 fn free_stem(shop: Folders, wanted: Str) -> Text {
   var stem = copy wanted, number = 1
-  while io.stat_no_follow("{shop.hold()}/{stem}.job") is not none {
+  while io.stat_no_follow(shop.held_job(stem)) is not none {
     number += 1
     stem = "{wanted.first_bytes(max_numbered_stem)}.{number}"
   }

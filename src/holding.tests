@@ -1,3 +1,4 @@
+import sim
 import system { FakeDisk }
 
 fn disk_with_jobs() -> FakeDisk {
@@ -69,4 +70,30 @@ test "a full disk delays the description, but not the hold" {
   Fs.free_bytes = 1_000_000
   expect update_held(Folders.new("shop"), lid_changed, known, Writers.new()) == []
   expect io.read_text("shop/hold/a.txt").ends_with("\n\nlid changed\n")
+}
+
+test "a held job that's being edited still gains the description of a change" {
+  _ = hold_lids()
+  file = io.open_to_write("shop/hold/c.job")
+  base_changed = Map<Text, Text>.of_pairs([("base", "base changed\n")])
+  expect update_held(Folders.new("shop"), base_changed, known, Writers.new()) == []
+  expect io.read_text("shop/hold/c.txt").ends_with("because it's being edited.\nbase changed\n")
+  file.close()
+}
+
+test "whatever the disk does, no job is lost, and no obstacles means that all have moved" {
+  var is_done = false
+  simulate(() => {
+    is_done = hold_lids().is_empty() catch _ { false }
+  })
+
+  Disk.restart(Sim.below(9))
+
+  for job in ["a", "c"] {
+    is_held = io.exists("shop/hold/{job}.job")
+    is_queued = io.exists("shop/queue/{job}.job")
+    expect if is_done { is_held and not is_queued } else { is_held or is_queued }
+  }
+
+  expect io.exists("shop/queue/b.job")
 }

@@ -64,14 +64,18 @@ fn first_word(line: Str) -> (Str, Str) {
   (text[..end], text[end..].trim())
 }
 
+pub spec fn Job.is_affected(self, reasons: Map<Text, Text>) -> Bool {
+  match self {
+    :cuts(names) => any name in names { reasons.has(name) }
+    :unclear(_) => not reasons.is_empty()
+  }
+}
+
 // Returns the description to hold this job with, or none if it stays in the queue. `reasons` has an
 // entry for each changed part. An unclear job is held for any of them, since that's cheaper than a
 // scrapped sheet.
 pub fn Job.reason_to_hold(self, reasons: Map<Text, Text>) -> Text? {
-  claim (result is not none) == match self {
-    :cuts(names) => any name in names { reasons.has(name) }
-    :unclear(_) => not reasons.is_empty()
-  }
+  claim (result is not none) == @is_affected(reasons)
 
   match self {
     :cuts(names) => {

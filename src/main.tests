@@ -103,6 +103,32 @@ test "an open outline is refused, and the good one stays" with scenarios {
   })
 }
 
+test "an export that can't be read yet isn't taken for a part that has gone" with scenarios {
+  in_shop(() => {
+    export("cover", drilled)
+    if each(false, true) {
+      file = main_host().run_function(() => io.open_to_write("shop/exports/lid.part"))
+      expect run_command("check shop") == CommandResult {
+        exit_code: 2,
+        stdout: "cover is new\n",
+        stderr: "partwatch: lid.part is still being written\n",
+      }
+
+      file.close()
+    } else {
+      remove_file("shop/exports/lid.part")
+      write_file("shop/exports/lid.part/stray", "")
+      expect run_command("check shop") == CommandResult {
+        exit_code: 1,
+        stdout: "cover is new\n",
+        stderr: "partwatch: refused lid.part: not a regular file\n",
+      }
+    }
+
+    expect files_in("hold") == ""
+  })
+}
+
 test "a damaged catalog or a missing shop stops the program" with scenarios {
   in_shop(() => {
     write_file("shop/catalog.json", "\{")

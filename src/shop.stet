@@ -53,6 +53,10 @@ fn load_catalog(path: Path) -> Catalog {
 // The catalog is saved last. After a crash, the next pass finds the same changes again.
 pub fn Shop.check(edit self) -> Outcome {
   claim never uses Catalog.clear_pending except [Shop.hold_pending]
+  claim result is :unfinished or @catalog.pending.is_empty()
+
+  // Nothing else writes, so no job is lost or overwritten.
+  claim never uses files except [files.read, io.sync, holding.hold, holding.update_note, Shop.save]
 
   var troubles = Troubles {}
   @review_exports(edit troubles) catch e { troubles.obstacles.push(e.unquoted()) }
@@ -130,7 +134,12 @@ fn announce(event: Event) {
 }
 
 fn Shop.hold_pending(edit self, edit troubles: Troubles) {
-  claim before Catalog.clear_pending(_) { last holding.hold_jobs returned left and left.is_empty() }
+  claim before Catalog.clear_pending(_) {
+    (last holding.hold_jobs returned left and left.is_empty())
+      and (last holding.update_held returned undescribed and undescribed.is_empty())
+  }
+
+  claim before holding.hold_jobs(_, reasons, _, _) { identical(reasons, (old @catalog).pending) }
 
   if @catalog.pending.is_empty() { return }
 
@@ -146,6 +155,9 @@ fn Shop.hold_pending(edit self, edit troubles: Troubles) {
 }
 
 fn Shop.save(edit self) {
+  claim never uses files except [io.save]
+  claim before io.save(path, _, _) { path == (old @folders).catalog() }
+
   if @is_saved { return }
 
   io.save(@folders.catalog(), @catalog.encode())
