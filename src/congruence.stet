@@ -1,6 +1,7 @@
 // What it means for one part to be a copy of another, in exact arithmetic. Only claims use this.
 import ./geometry { Bounds, Hole, Line, Point }
 import ./placement { Placement }
+import ./stretches { comes_near, steps }
 
 pub spec fn placed_x(there: Placement, point: Point) -> Int {
   there.shift.x + match there.turn {
@@ -77,6 +78,26 @@ pub spec fn are_near_holes(there: Placement, first: Set<Hole>, second: Set<Hole>
   })
     and (every onto in second {
       any hole in first { hole_lands_near(there, hole, onto) }
+    })
+}
+
+// The line is one of the others, or never strays more than 0.0051 mm from them along either axis.
+pub spec fn stays_near(line: Line, others: Set<Line>) -> Bool {
+  others.has(line.undirected()) or every step in 0..=steps {
+    any other in others { comes_near(line, step, other) }
+  }
+}
+
+pub spec fn are_near_lines(there: Placement, first: Set<Line>, second: Set<Line>) -> Bool {
+  (every line in first {
+    any placed: Line {
+      line_lands_on(there, line, placed) and stays_near(placed, second)
+    }
+  })
+    and (every onto in second {
+      any source: Line {
+        line_lands_on(there, source, onto) and stays_near(source, first)
+      }
     })
 }
 

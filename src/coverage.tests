@@ -68,3 +68,27 @@ test "agrees with stepping along the line" (seed: u32) {
   stray = furthest_stray(line, others)
   if is_covered(line, others) { expect stray <= 5000.001 } else { expect stray > 5000.0 - 14.0 }
 }
+
+type Magnitude = Int where 20 <= it <= 49
+
+test "the exact check passes what the floats find, on lines of any length and slope" (
+  seed: u32,
+  magnitude: Magnitude,
+) {
+  var rng = random.new(seed)
+  reach = 1 << magnitude
+  from = Point { x: rng.below(1 << 49) - (1 << 48), y: rng.below(1 << 49) - (1 << 48) }
+  span = Point { x: reach / 2 + rng.below(reach / 2), y: rng.below(2 * reach) - reach }
+  line = Line { from, to: from.plus(span) }
+  share = 0.25 + rng.float() / 2.0
+
+  for (aside, is_near) in [(4_990.0, true), (-4_990.0, true), (5_010.0, false), (-5_010.0, false)] {
+    x = F64(span.x) * share - F64(span.y) * aside / line.length()
+    y = F64(span.y) * share + F64(span.x) * aside / line.length()
+    bend =
+      from.plus(Point { x: x.to_int() else panic("it fits"), y: y.to_int() else panic("it fits") })
+    pieces = [Line { from, to: bend }, Line { from: line.to, to: bend }]
+    for piece in pieces { expect is_covered(piece, [line]) == is_near }
+    if is_near { expect is_covered(line, pieces) }
+  }
+}

@@ -1,8 +1,8 @@
 // The lines and holes that are cut for a part, indexed so that another part can be laid on them.
 import ./box_tree { BoxTree }
 import ./congruence {
-  are_bounds_of, are_near_holes, are_same_holes, are_same_lines, bounds_land_on, lands_on,
-  line_lands_on,
+  are_bounds_of, are_near_holes, are_near_lines, stays_near, are_same_holes, are_same_lines,
+  bounds_land_on, lands_on, line_lands_on,
 }
 import ./coverage
 import ./geometry { Bounds, Hole, Line, Point, tolerance }
@@ -45,6 +45,7 @@ pub fn Cuts.new(drawn_lines: [Line], drawn_holes: [Hole]) -> Cuts {
 // Returns true if all of `line` is cut here, to within the tolerance.
 pub fn Cuts.has_line(self, line: Line) -> Bool {
   claim if @lines.has(line.undirected()) { result }
+  claim if result { stays_near(line, @lines) }
 
   if @lines.has(line.undirected()) { return true }
 
@@ -83,7 +84,9 @@ pub fn Cuts.fits(self, other: Cuts, turn: Turn) -> Bool {
 
   claim if result {
     any there: Placement {
-      there.turn == turn and are_near_holes(there, @holes, other.holes)
+      there.turn == turn
+        and are_near_holes(there, @holes, other.holes)
+        and are_near_lines(there, @lines, other.lines)
     }
   }
 
@@ -117,6 +120,7 @@ fn Cuts.holes_coincide(self, other: Cuts, there: Placement) -> Bool {
 
 fn Cuts.lines_coincide(self, other: Cuts, there: Placement) -> Bool {
   claim if are_same_lines(there, @lines, other.lines) { result }
+  claim if result { are_near_lines(there, @lines, other.lines) }
 
   back = there.inverse()
   prove every from: Point, onto: Point { lands_on(there, from, onto) == lands_on(back, onto, from) }
@@ -126,6 +130,11 @@ fn Cuts.lines_coincide(self, other: Cuts, there: Placement) -> Bool {
 
 fn Cuts.has_placed_line(self, there: Placement, line: Line) -> Bool {
   claim if any onto in @lines { line_lands_on(there, line, onto) } { result }
+  claim if result {
+    any placed: Line {
+      line_lands_on(there, line, placed) and stays_near(placed, @lines)
+    }
+  }
 
   @has_line(there.line(line))
 }

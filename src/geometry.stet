@@ -47,7 +47,11 @@ pub fn Line.undirected(self) -> Line {
   if @to < @from { @reversed() } else { self }
 }
 
-pub fn Line.length(self) -> F64 { F64(@to.x - @from.x).hypot(F64(@to.y - @from.y)) }
+// These squares can't overflow, so `hypot` would only be slower.
+pub fn Line.length(self) -> F64 {
+  (run, rise) = (F64(@to.x - @from.x), F64(@to.y - @from.y))
+  (run * run + rise * rise).sqrt()
+}
 
 // An upright rectangle, including its border.
 pub data Bounds { low: Point, high: Point }

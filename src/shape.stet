@@ -1,5 +1,5 @@
 // A part's shape, and the rule for when two shapes are the same.
-import ./congruence { are_near_holes }
+import ./congruence { are_near_holes, are_near_lines }
 import ./cuts { Cuts }
 import ./drawing { Drawing }
 import ./geometry { Hole }
@@ -49,10 +49,12 @@ pub fn Shape.is_same_as(self, other: Shape) -> Bool {
     }
   }
 
-  // Nobody gets a part with a hole out of place, or with its marked face on the wrong side.
+  // Nobody gets a part with an edge or a hole out of place, or with its marked face on the wrong
+  // side.
   claim if result {
     @is_marked == other.is_marked and any there: Placement {
-      are_near_holes(there, @cuts.holes, other.cuts.holes)
+      are_near_lines(there, @cuts.lines, other.cuts.lines)
+        and are_near_holes(there, @cuts.holes, other.cuts.holes)
         and not (@is_marked and there.turn.is_mirror)
     }
   }
