@@ -10,19 +10,47 @@ type Entry { position: Size, bounds: Bounds }
 // A node has either entries or children, and its bounds cover all that's below it.
 type Node { bounds: Bounds, entries: List<Entry> = [], children: List<Node> = [] }
 
+spec fn encloses(outer: Bounds, inner: Bounds) -> Bool {
+  outer.low.x <= inner.low.x
+    and outer.low.y <= inner.low.y
+    and inner.high.x <= outer.high.x
+    and inner.high.y <= outer.high.y
+}
+
+// The entry is in this node or below it, and inside the bounds of every node on the way.
+spec fn Node.leads_to(self, entry: Entry) -> Bool {
+  encloses(@bounds, entry.bounds)
+    and (@entries.has(entry) or any child in @children { child.leads_to(entry) })
+}
+
+pub spec fn BoxTree.has(self, position: Size, bounds: Bounds) -> Bool {
+  @root is some(root) and root.leads_to(Entry { position, bounds })
+}
+
 pub fn BoxTree.new(boxes: [Bounds]) -> BoxTree {
+  claim every position, bounds in boxes { result.has(position, bounds) }
+
   if boxes.is_empty() { return BoxTree { root: none } }
 
   var entries = List<Entry>()
-  for position, bounds in boxes { entries.push(Entry { position, bounds }) }
+  for position, bounds in boxes {
+    invariant entries.size == position
+      and every i in 0..position { entries[i] == Entry { position: i, bounds: boxes[i] } }
+
+    entries.push(Entry { position, bounds })
+  }
+
   BoxTree { root: Node.new(edit entries) }
 }
 
 fn Node.new(edit entries: [Entry]) -> Node {
   require not entries.is_empty()
+  claim every entry in old entries { result.leads_to(entry) }
 
   var bounds = entries[0].bounds, centers = bounds.center().bounds()
-  for entry in entries {
+  for i, entry in entries {
+    invariant every earlier in entries[..i] { encloses(bounds, earlier.bounds) }
+
     bounds = bounds.including(entry.bounds)
     centers = centers.including(entry.bounds.center().bounds())
   }
@@ -36,22 +64,52 @@ fn Node.new(edit entries: [Entry]) -> Node {
   }
 
   half = entries.size / 2
-  Node { bounds, children: [Node.new(edit entries[..half]), Node.new(edit entries[half..])] }
+  spec sorted = entries
+  prove every entry in old entries { sorted.has(entry) }
+  low = Node.new(edit entries[..half])
+  prove entries[half..] == sorted[half..]
+  high = Node.new(edit entries[half..])
+  prove every entry in sorted { low.leads_to(entry) or high.leads_to(entry) }
+  Node { bounds, children: [low, high] }
 }
 
 // Returns the positions, in the list that the tree was made from, of the boxes that overlap `area`.
 pub fn BoxTree.overlapping(self, area: Bounds) -> List<Size> {
+  claim every position: Size, bounds: Bounds {
+    if @has(position, bounds) and bounds.overlaps(area) { result.has(position) }
+  }
+
   var found = List<Size>()
   if @root is some(root) { root.collect(area, edit found) }
   found
 }
 
 fn Node.collect(self, area: Bounds, edit found: List<Size>) {
+  claim every position in old found { found.has(position) }
+  claim every entry: Entry {
+    if @leads_to(entry) and entry.bounds.overlaps(area) { found.has(entry.position) }
+  }
+
   if not @bounds.overlaps(area) { return }
 
-  for entry in @entries {
+  for i, entry in @entries {
+    invariant every earlier in @entries[..i] {
+      if earlier.bounds.overlaps(area) { found.has(earlier.position) }
+    }
+
     if entry.bounds.overlaps(area) { found.push(entry.position) }
   }
 
-  for child in @children { child.collect(area, edit found) }
+  for i, child in @children {
+    invariant every position in old found { found.has(position) }
+    invariant every entry in @entries {
+      if entry.bounds.overlaps(area) { found.has(entry.position) }
+    }
+
+    invariant every earlier in @children[..i], entry: Entry {
+      if earlier.leads_to(entry) and entry.bounds.overlaps(area) { found.has(entry.position) }
+    }
+
+    child.collect(area, edit found)
+  }
 }

@@ -17,6 +17,9 @@ pub type Cuts {
 }
   claim are_bounds_of(@bounds, @lines)
   claim every line in @lines { line.undirected() == line }
+  claim every position in 0..@lines.size {
+    @line_tree.has(position, @lines.key_at(position).bounds())
+  }
 
 pub fn Cuts.new(drawn_lines: [Line], drawn_holes: [Hole]) -> Cuts {
   require not drawn_lines.is_empty()
@@ -49,8 +52,17 @@ pub fn Cuts.has_line(self, line: Line) -> Bool {
 
   if @lines.has(line.undirected()) { return true }
 
-  nearby = @line_tree.overlapping(line.bounds().widened(tolerance))
-  coverage.is_covered(line, nearby.map(position => @lines.key_at(position)))
+  coverage.is_covered(line, @lines_around(line))
+}
+
+fn Cuts.lines_around(self, line: Line) -> List<Line> {
+  claim every other in result { @lines.has(other) }
+  claim every other in @lines {
+    if other.bounds().overlaps(line.bounds()) { result.has(other) }
+  }
+
+  positions = @line_tree.overlapping(line.bounds().widened(tolerance))
+  positions.map(position => @lines.key_at(position))
 }
 
 // Returns true if `hole` is cut here, to within the tolerance.
