@@ -2,6 +2,7 @@
 import ./geometry { Bounds, Hole, Line, Point }
 import ./placement { Placement }
 import ./stretches { comes_near, steps }
+import ./tracing { carries, is_in_line, is_on }
 
 pub spec fn placed_x(there: Placement, point: Point) -> Int {
   there.shift.x + match there.turn {
@@ -54,12 +55,33 @@ pub spec fn are_bounds_of(bounds: Bounds, lines: Set<Line>) -> Bool {
     and (any line in lines { max(line.from.y, line.to.y) == bounds.high.y })
 }
 
+// Every point of the line is cut by one of the others that lies right along it.
+pub spec fn is_traced(line: Line, others: Set<Line>) -> Bool {
+  line.from < line.to and every point: Point {
+    if is_on(line, point) {
+      any piece in others { carries(piece, line, point) }
+    }
+  }
+}
+
+// The line is cut exactly, whether whole, in pieces or as part of a longer one.
+pub spec fn is_cut_by(line: Line, others: Set<Line>) -> Bool {
+  opaque
+
+  others.has(line.undirected()) or is_traced(line.undirected(), others)
+}
+
+// The placement makes the two cut just the same, however their edges are split into lines.
 pub spec fn are_same_lines(there: Placement, first: Set<Line>, second: Set<Line>) -> Bool {
   (every line in first {
-    any onto in second { line_lands_on(there, line, onto) }
+    any placed: Line {
+      line_lands_on(there, line, placed) and is_cut_by(placed, second)
+    }
   })
     and (every onto in second {
-      any line in first { line_lands_on(there, line, onto) }
+      any source: Line {
+        line_lands_on(there, source, onto) and is_cut_by(source, first)
+      }
     })
 }
 
@@ -81,9 +103,9 @@ pub spec fn are_near_holes(there: Placement, first: Set<Hole>, second: Set<Hole>
     })
 }
 
-// The line is one of the others, or never strays more than 0.0051 mm from them along either axis.
+// The line is cut exactly, or never strays more than 0.0051 mm from them along either axis.
 pub spec fn stays_near(line: Line, others: Set<Line>) -> Bool {
-  others.has(line.undirected()) or every step in 0..=steps {
+  is_cut_by(line, others) or every step in 0..=steps {
     any other in others { comes_near(line, step, other) }
   }
 }
@@ -118,4 +140,114 @@ pub proof fn bounds_follow_lines(
 ) {
   require are_bounds_of(bounds, lines), are_bounds_of(onto, copies)
   claim if are_same_lines(there, lines, copies) { bounds_land_on(there, bounds, onto) }
+
+  prove every line: Line {
+    if is_cut_by(line, lines) { encloses(bounds, line.from) and encloses(bounds, line.to) }
+  } by {
+    cut_is_enclosed(line, lines, bounds)
+  }
+
+  prove every line: Line {
+    if is_cut_by(line, copies) { encloses(onto, line.from) and encloses(onto, line.to) }
+  } by {
+    cut_is_enclosed(line, copies, onto)
+  }
+}
+
+proof fn cut_is_enclosed(line: Line, others: Set<Line>, bounds: Bounds) {
+  require are_bounds_of(bounds, others)
+  claim if is_cut_by(line, others) { encloses(bounds, line.from) and encloses(bounds, line.to) }
+
+  whole = line.undirected()
+  if is_traced(whole, others) {
+    prove is_on(whole, whole.from) and is_on(whole, whole.to)
+    prove every piece in others {
+      if carries(piece, whole, whole.from) { encloses(bounds, whole.from) }
+    } by {
+      tracing.lies_between(whole, piece.from, whole.from, piece.to)
+    }
+
+    prove every piece in others {
+      if carries(piece, whole, whole.to) { encloses(bounds, whole.to) }
+    } by {
+      tracing.lies_between(whole, piece.from, whole.to, piece.to)
+    }
+  }
+}
+
+// So only the lines around a line can help to cut it.
+pub proof fn pieces_overlap(line: Line) {
+  require line.from < line.to
+  claim every piece: Line, point: Point {
+    if is_on(line, point) and carries(piece, line, point) { piece.bounds().overlaps(line.bounds()) }
+  } by {
+    tracing.lies_between(line, line.from, point, line.to)
+    tracing.lies_between(line, piece.from, point, piece.to)
+  }
+}
+
+// These two show that `are_same_lines` takes in what a designer would call a copy.
+pub proof fn moving_keeps_lines(there: Placement, first: Set<Line>, second: Set<Line>) {
+  require every line in first { line.undirected() == line }
+  require every onto in second { onto.undirected() == onto }
+  require every line in first {
+    any onto in second { line_lands_on(there, line, onto) }
+  }
+
+  require every onto in second {
+    any line in first { line_lands_on(there, line, onto) }
+  }
+
+  claim are_same_lines(there, first, second)
+
+  prove every line in first { is_cut_by(line, first) }
+  prove every onto in second { is_cut_by(onto, second) }
+}
+
+pub proof fn splitting_keeps_lines(whole: Set<Line>, split: Set<Line>, edge: Line, middle: Point) {
+  require whole.has(edge), is_on(edge, middle), middle != edge.from, middle != edge.to
+  require every line in whole { line.undirected() == line }
+  require every line: Line {
+    split.has(line)
+      == ((whole.has(line) and line != edge)
+        or line == Line { ..edge, to: middle }
+        or line == Line { ..edge, from: middle })
+  }
+
+  claim are_same_lines(unmoved, whole, split) and are_same_lines(unmoved, split, whole)
+
+  split_is_cut(edge, middle, whole, split)
+  prove every line in whole {
+    is_cut_by(line, split) and line_lands_on(unmoved, line, line)
+  }
+
+  prove every line in split {
+    is_cut_by(line, whole) and line_lands_on(unmoved, line, line)
+  }
+}
+
+const unmoved = Placement { turn: :upright, shift: Point { x: 0, y: 0 } }
+
+proof fn split_is_cut(edge: Line, middle: Point, whole: Set<Line>, split: Set<Line>) {
+  require is_on(edge, middle), middle != edge.from, middle != edge.to
+  require whole.has(edge),
+    split.has(Line { ..edge, to: middle }),
+    split.has(Line { ..edge, from: middle })
+  claim is_cut_by(edge, split)
+  claim is_cut_by(Line { ..edge, to: middle }, whole)
+    and is_cut_by(Line { ..edge, from: middle }, whole)
+
+  (first, second) = (Line { ..edge, to: middle }, Line { ..edge, from: middle })
+  prove is_in_line(first, edge.to) and is_in_line(second, edge.from)
+  prove every point: Point {
+    if is_on(edge, point) { carries(first, edge, point) or carries(second, edge, point) }
+  }
+
+  prove every point: Point {
+    if is_on(first, point) { carries(edge, first, point) }
+  }
+
+  prove every point: Point {
+    if is_on(second, point) { carries(edge, second, point) }
+  }
 }

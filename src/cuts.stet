@@ -1,12 +1,13 @@
 // The lines and holes that are cut for a part, indexed so that another part can be laid on them.
 import ./box_tree { BoxTree }
 import ./congruence {
-  are_bounds_of, are_near_holes, are_near_lines, stays_near, are_same_holes, are_same_lines,
-  bounds_land_on, lands_on, line_lands_on,
+  are_bounds_of, are_near_holes, are_near_lines, stays_near, is_cut_by, are_same_holes,
+  are_same_lines, bounds_land_on, lands_on, line_lands_on,
 }
 import ./coverage
 import ./geometry { Bounds, Hole, Line, Point, tolerance }
 import ./placement { Placement, Turn }
+import ./tracing
 
 pub type Cuts {
   pub readonly lines: Set<Line>,
@@ -47,12 +48,15 @@ pub fn Cuts.new(drawn_lines: [Line], drawn_holes: [Hole]) -> Cuts {
 
 // Returns true if all of `line` is cut here, to within the tolerance.
 pub fn Cuts.has_line(self, line: Line) -> Bool {
-  claim if @lines.has(line.undirected()) { result }
+  require line.from != line.to
+  claim if is_cut_by(line, @lines) { result }
   claim if result { stays_near(line, @lines) }
 
   if @lines.has(line.undirected()) { return true }
 
-  coverage.is_covered(line, @lines_around(line))
+  nearby = @lines_around(line)
+  proof congruence.pieces_overlap(line.undirected())
+  tracing.traces(nearby, line.undirected()) or coverage.is_covered(line, nearby)
 }
 
 fn Cuts.lines_around(self, line: Line) -> List<Line> {
@@ -82,8 +86,7 @@ pub fn Cuts.has_hole(self, hole: Hole) -> Bool {
   nearby.any(position => @holes.key_at(position).is_near(hole))
 }
 
-// The placement lays every line and hole of these cuts exactly on one of the others, with none
-// left.
+// The placement lays these cuts exactly on the others, although the edges may be split differently.
 pub spec fn Cuts.is_copied_by(self, other: Cuts, there: Placement) -> Bool {
   are_same_lines(there, @lines, other.lines) and are_same_holes(there, @holes, other.holes)
 }
@@ -141,7 +144,12 @@ fn Cuts.lines_coincide(self, other: Cuts, there: Placement) -> Bool {
 }
 
 fn Cuts.has_placed_line(self, there: Placement, line: Line) -> Bool {
-  claim if any onto in @lines { line_lands_on(there, line, onto) } { result }
+  claim if any placed: Line {
+    line_lands_on(there, line, placed) and is_cut_by(placed, @lines)
+  } {
+    result
+  }
+
   claim if result {
     any placed: Line {
       line_lands_on(there, line, placed) and stays_near(placed, @lines)

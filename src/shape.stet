@@ -42,7 +42,7 @@ pub fn Shape.read(export: Str) -> Shape {
 // Returns true if a blank that's cut to one shape can be used as the other. A blank with no marked
 // face can be turned over, so its mirror image will do.
 pub fn Shape.is_same_as(self, other: Shape) -> Bool {
-  // A copy that's shifted and turned is the same. So is a mirror image, if there's no mark.
+  // A copy that's shifted, turned or split is the same. So is a mirror image, if there's no mark.
   claim every there: Placement {
     if @cuts.is_copied_by(other.cuts, there) and @is_marked == other.is_marked {
       result or (@is_marked and there.turn.is_mirror)
