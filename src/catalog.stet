@@ -321,7 +321,8 @@ fn Catalog.find_returning(self, departed: [Text], exports: Map<Text, Export>) ->
     }
   }
 
-  in_doubt = if departed.is_empty() { Set() } else { @names.in_doubt() }
+  is_any_back = departed.any(part => @has_old_name_in(part, exports))
+  in_doubt = if is_any_back { @names.in_doubt() } else { Set() }
   unaccounted = @names.unaccounted_for() + departed.filter(part => in_doubt.has(part))
   missing = unaccounted.filter(part => not exports.has(part))
   former_names = @names.formerly(missing)
