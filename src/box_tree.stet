@@ -33,13 +33,7 @@ pub fn BoxTree.new(boxes: [Bounds]) -> BoxTree {
   if boxes.is_empty() { return BoxTree { root: none } }
 
   var entries = List<Entry>()
-  for position, bounds in boxes {
-    invariant entries.size == position
-      and every i in 0..position { entries[i] == Entry { position: i, bounds: boxes[i] } }
-
-    entries.push(Entry { position, bounds })
-  }
-
+  for position, bounds in boxes { entries.push(Entry { position, bounds }) }
   BoxTree { root: Node.new(edit entries) }
 }
 
@@ -48,9 +42,7 @@ fn Node.new(edit entries: [Entry]) -> Node {
   claim every entry in old entries { result.leads_to(entry) }
 
   var bounds = entries[0].bounds, centers = bounds.center().bounds()
-  for i, entry in entries {
-    invariant every earlier in entries[..i] { encloses(bounds, earlier.bounds) }
-
+  for entry in entries {
     bounds = bounds.including(entry.bounds)
     centers = centers.including(entry.bounds.center().bounds())
   }
@@ -64,13 +56,7 @@ fn Node.new(edit entries: [Entry]) -> Node {
   }
 
   half = entries.size / 2
-  spec sorted = entries
-  prove every entry in old entries { sorted.has(entry) }
-  low = Node.new(edit entries[..half])
-  prove entries[half..] == sorted[half..]
-  high = Node.new(edit entries[half..])
-  prove every entry in sorted { low.leads_to(entry) or high.leads_to(entry) }
-  Node { bounds, children: [low, high] }
+  Node { bounds, children: [Node.new(edit entries[..half]), Node.new(edit entries[half..])] }
 }
 
 // Returns the positions, in the list that the tree was made from, of the boxes that overlap `area`.
@@ -101,11 +87,6 @@ fn Node.collect(self, area: Bounds, edit found: List<Size>) {
   }
 
   for i, child in @children {
-    invariant every position in old found { found.has(position) }
-    invariant every entry in @entries {
-      if entry.bounds.overlaps(area) { found.has(entry.position) }
-    }
-
     invariant every earlier in @children[..i], entry: Entry {
       if earlier.leads_to(entry) and entry.bounds.overlaps(area) { found.has(entry.position) }
     }

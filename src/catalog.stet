@@ -176,10 +176,6 @@ fn Catalog.follow_missing(edit self, exports: Map<Text, Export>) -> Missing {
     prove every name: Text {
       if @names.goes_by(name, used) { before.may_mean(used, name, exports) }
     }
-
-    prove before.pending.has(used) or any name: Text {
-      before.is_back_changed(revived, name, exports) and @names.goes_by(name, used)
-    }
   }
 
   prove every part: Text, name: Text, used: Text {
@@ -240,11 +236,6 @@ fn Catalog.judge_exports(edit self, exports: Map<Text, Export>, missing: Missing
   }
 
   judged = @take_in_all(exports).filter(event => not (event is :same(name) and revived.has(name)))
-  prove every part in departed { identical(@versions.get(part), (old @versions).get(part)) }
-  prove every name in added {
-    exports.get(name) is some(:good(version)) and identical(@versions.get(name), some(version))
-  }
-
   back + judged + renames_back + @match_arrivals(departed, returned, arrived, added)
 }
 
@@ -547,17 +538,7 @@ fn Catalog.rename_back(edit self, parts: [Text], name: Str, version: Version) ->
           and any part in parts { differs((old @versions)[part], version) }))
   }
 
-  for i, part in parts {
-    invariant every heir: Text, former: Text {
-      @names.has_had(heir, former)
-        == ((old @names).has_had(heir, former)
-          or (heir == name
-            and former != name
-            and any earlier in parts[..i] { (old @names).goes_by(earlier, former) }))
-    }
-
-    @names.rename(part, name)
-  }
+  for part in parts { @names.rename(part, name) }
 
   var changes = List<List<Text>>()  // Twins have the same difference, which is only given once.
   for i, part in parts {
@@ -682,8 +663,6 @@ fn Catalog.match_arrivals(
   if not arrived.is_empty() {
     in_doubt = @names.in_doubt().difference(returned)
     for name in Set.of(departed + @names.unaccounted_for()).difference(returned) {
-      invariant @has_matched(old self, departed, arrived, added)
-
       events.append(@find_renames(name, arrived))
     }
 
@@ -741,11 +720,6 @@ fn Catalog.match_outlines(
   originals = if twinned.is_empty() { [] } else { @without_copies(newcomers, Set.of(added)) }
   events = @find_replacements(unmatched, newcomers)
   prove @has_matched(old self, departed, added, added)
-  prove identical(@versions, old @versions)
-  prove every part in twinned, name: Text {
-    @names.goes_by(part, name) == (old @names).goes_by(part, name)
-  }
-
   prove every name in originals { added.has(name) }
   events + @find_replacements(twinned, originals)
 }

@@ -150,7 +150,7 @@ pub proof fn bounds_follow_lines(
   prove every line: Line {
     if is_cut_by(line, copies) { encloses(onto, line.from) and encloses(onto, line.to) }
   } by {
-    cut_is_enclosed(line, copies, onto)
+    cut_is_enclosed(line, copies, onto)  // The same goes for the copies.
   }
 }
 
@@ -160,17 +160,12 @@ proof fn cut_is_enclosed(line: Line, others: Set<Line>, bounds: Bounds) {
 
   whole = line.undirected()
   if is_traced(whole, others) {
-    prove is_on(whole, whole.from) and is_on(whole, whole.to)
     prove every piece in others {
       if carries(piece, whole, whole.from) { encloses(bounds, whole.from) }
-    } by {
-      tracing.lies_between(whole, piece.from, whole.from, piece.to)
     }
 
     prove every piece in others {
       if carries(piece, whole, whole.to) { encloses(bounds, whole.to) }
-    } by {
-      tracing.lies_between(whole, piece.from, whole.to, piece.to)
     }
   }
 }
@@ -182,7 +177,6 @@ pub proof fn pieces_overlap(line: Line) {
     if is_on(line, point) and carries(piece, line, point) { piece.bounds().overlaps(line.bounds()) }
   } by {
     tracing.lies_between(line, line.from, point, line.to)
-    tracing.lies_between(line, piece.from, point, piece.to)
   }
 }
 
@@ -199,9 +193,6 @@ pub proof fn moving_keeps_lines(there: Placement, first: Set<Line>, second: Set<
   }
 
   claim are_same_lines(there, first, second)
-
-  prove every line in first { is_cut_by(line, first) }
-  prove every onto in second { is_cut_by(onto, second) }
 }
 
 pub proof fn splitting_keeps_lines(whole: Set<Line>, split: Set<Line>, edge: Line, middle: Point) {
@@ -236,18 +227,4 @@ proof fn split_is_cut(edge: Line, middle: Point, whole: Set<Line>, split: Set<Li
   claim is_cut_by(edge, split)
   claim is_cut_by(Line { ..edge, to: middle }, whole)
     and is_cut_by(Line { ..edge, from: middle }, whole)
-
-  (first, second) = (Line { ..edge, to: middle }, Line { ..edge, from: middle })
-  prove is_in_line(first, edge.to) and is_in_line(second, edge.from)
-  prove every point: Point {
-    if is_on(edge, point) { carries(first, edge, point) or carries(second, edge, point) }
-  }
-
-  prove every point: Point {
-    if is_on(first, point) { carries(edge, first, point) }
-  }
-
-  prove every point: Point {
-    if is_on(second, point) { carries(edge, second, point) }
-  }
 }

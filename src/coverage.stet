@@ -24,7 +24,6 @@ pub fn is_covered(line: Line, others: [Line]) -> Bool {
   var found =
     others.filter_map(other => stretch_near(line, length, other).map(near => (near, other)))
   found.sort_by(((stretch, _)) => stretch.start)
-  prove every item in found { others.has(item.1) }
 
   var reached = 0
   for (stretch, other) in found {

@@ -94,11 +94,14 @@ proof fn near_in_between(
   claim comes_near(line, step, other)
 
   if start == end {
+    // The stretch is a single point, whose place was given.
     prove are_near(line, step, other, Place { numerator: first, denominator: 1 })
   } else {
     gap_in_between(line.from.x, line.to.x, start, end, other.from.x, other.to.x, first, last, step)
     gap_in_between(line.from.y, line.to.y, start, end, other.from.y, other.to.y, first, last, step)
     weighted(first, last, end - step, step - start, 0, steps)
+
+    // This place divides the other line's stretch as the step divides this one.
     prove are_near(line, step, other, Place {
       numerator: first * (end - step) + last * (step - start),
       denominator: end - start,

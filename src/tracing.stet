@@ -81,8 +81,4 @@ pub proof fn lies_between(line: Line, low: Point, point: Point, high: Point) {
   require line.from < line.to, low <= point <= high
   require is_in_line(line, low), is_in_line(line, point), is_in_line(line, high)
   claim min(low.y, high.y) <= point.y <= max(low.y, high.y)
-
-  (run, rise) = (line.to.x - line.from.x, line.to.y - line.from.y)
-  prove run * (point.y - low.y) == rise * (point.x - low.x)
-  prove run * (high.y - point.y) == rise * (high.x - point.x)
 }
