@@ -44,6 +44,8 @@
 ## Other rules
 - The first good export of a part is its starting version, and holds nothing.
 - Each export is compared with the last version that counted as a change, so small drifts add up.
+- Two shapes are laid center on center, and the tolerance is a distance from there. So a hole and an
+  edge that each move 0.004 mm, in opposite directions, can count as a change.
 - Gaining or losing `marked` is a change.
 - An export is refused if it has an item that we don't know, a number beyond 1,000,000,000 mm, no
   lines, a gap of over 0.005 mm, a point where more than two lines end, or an outline that encloses

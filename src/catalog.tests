@@ -321,6 +321,15 @@ test "hands that are each copied to a new name before the old one goes hold noth
   expect catalog.see([("left 2", left), ("right", right), ("right 2", right)]).reasons.is_empty()
 }
 
+test "hands that were revised together share their old names, so renaming them back holds both" {
+  (left, right) = ("marked\n{plate}hole 20 10 6", "marked\n{plate}hole 80 10 6")
+  (new_left, new_right) = ("{left}\nhole 30 10 3", "{right}\nhole 70 10 3")
+  var catalog =
+    after([[("left", left), ("right", right)], [("left 2", new_left), ("right 2", new_right)]])
+  expect catalog.see([("left", new_left), ("right", new_right)]).reasons.keys().sorted()
+    == ["left", "left 2", "right", "right 2"]
+}
+
 // What a designer may do to one part between two passes.
 type Label = a | b | c
 data Design { is_wide: Bool, is_drilled: Bool }

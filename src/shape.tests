@@ -29,6 +29,12 @@ test "a change of 0.01 mm counts, and rounding doesn't" {
   expect not is_same(plate, polygon("0 0, 50 0.01, 100 0, 100 50, 0 50"))
 }
 
+test "the tolerance is measured with the shapes laid center on center" {
+  wider = polygon("0 0, 100.004 0, 100.004 50, 0 50")
+  expect is_same("{plate}hole 20 10 6", "{wider}hole 20.004 10 6")
+  expect not is_same("{plate}hole 20 10 6", "{wider}hole 19.996 10 6")
+}
+
 test "the same corners, joined another way, are another shape" {
   expect not is_same(polygon("0 0, 4 2, 9 0, 9 5, 0 5"), polygon("0 0, 9 0, 9 5, 4 2, 0 5"))
 }
