@@ -316,21 +316,31 @@ fn Catalog.find_returning(self, departed: [Text], exports: Map<Text, Export>) ->
   in_doubt = if is_any_back { @names.in_doubt() } else { Set() }
   unaccounted = @names.unaccounted_for() + departed.filter(part => in_doubt.has(part))
   missing = unaccounted.filter(part => not exports.has(part))
-  former_names = @names.formerly(missing)
-  other_shapes = exports.filter_map((name, export) => {
-    if @names.is_present(name) or former_names.has(name) { return none }
-    if export is :good(version) { version.shape } else { none }
-  })
-
-  prove every part in missing, other in other_shapes {
-    if @versions.has(part) and @versions[part].shape.is_same_as(other) {
-      @is_arriving(part, exports)
-    }
-  }
-
+  other_shapes = @arriving_shapes(exports, @names.formerly(missing))
   missing.filter(part => {
     @has_old_name_in(part, exports)
       and not other_shapes.any(other => @versions[part].shape.is_same_as(other))
+  })
+}
+
+// Returns the shapes that are exported under names that weren't there, other than those to skip.
+fn Catalog.arriving_shapes(
+  self,
+  exports: Map<Text, Export>,
+  skipped: Set<Text>,
+) -> List<Frozen<Shape>> {
+  claim every shape in result {
+    any name, export in exports {
+      not @names.is_present(name)
+        and not skipped.has(name)
+        and export is :good(version)
+        and identical(version.shape, shape)
+    }
+  }
+
+  exports.filter_map((name, export) => {
+    if @names.is_present(name) or skipped.has(name) { return none }
+    if export is :good(version) { version.shape } else { none }
   })
 }
 
