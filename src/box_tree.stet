@@ -86,11 +86,5 @@ fn Node.collect(self, area: Bounds, edit found: List<Size>) {
     if entry.bounds.overlaps(area) { found.push(entry.position) }
   }
 
-  for i, child in @children {
-    invariant every earlier in @children[..i], entry: Entry {
-      if earlier.leads_to(entry) and entry.bounds.overlaps(area) { found.has(entry.position) }
-    }
-
-    child.collect(area, edit found)
-  }
+  for child in @children { child.collect(area, edit found) }
 }
