@@ -83,5 +83,7 @@
   change, and every minute in any case. It doesn't lock the queue, so a job can be cut meanwhile.
 - A file that's open for writing isn't judged. Where Linux can't tell, as for another user's file,
   it's left for a second after its last change, or for up to a minute if we saw a write and no close.
+- Holding comes before printing. In `watch` and `check`, lines are dropped if their reader has gone,
+  or has kept us waiting for 5 seconds. `check` may then exit with 101 or 141.
 - The shop's folder has to exist, and only one partwatch may use it at a time. A damaged
   catalog.json stops the program, and is never overwritten.

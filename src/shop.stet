@@ -1,6 +1,7 @@
 // One pass over the shop: read the exports, hold the jobs of changed parts, and save the catalog.
 import file_changes
 import io
+import serving
 import ./catalog { Catalog, Event, Export, Version }
 import ./folders { Folders }
 import ./holding
@@ -12,6 +13,7 @@ pub type Shop {
   pub readonly folders: Folders,
   pub writers: Writers = Writers.new(),
   lock: io.Lock,
+  priority: serving.Serving,  // With this, output that nobody reads can't stop a job's hold.
   catalog: Catalog,
   is_saved: Bool = true,
   last_read: Map<Text, ExportFile> = Map(),  // so that a file is only parsed when it has changed
@@ -40,7 +42,8 @@ pub fn Shop.open(top: Path) -> Shop {
   _ = file_changes.remove_temps(top)
   _ = file_changes.remove_temps(places.hold())
   io.sync(top)  // The last run may have been killed before its catalog was safe.
-  Shop { folders: places, lock, catalog: load_catalog(places.catalog()) }
+  catalog = load_catalog(places.catalog())
+  Shop { folders: places, lock, priority: serving.begin(), catalog }
 }
 
 fn load_catalog(path: Path) -> Catalog {
