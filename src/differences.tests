@@ -93,3 +93,9 @@ test "even the smallest change has a description" (seed: u32, is_marked: Bool) {
   (before, after) = (nudged(edit rng, is_marked), nudged(edit rng, is_marked))
   expect describe(before, after).is_empty() == before.is_same_as(after)
 }
+
+test "a change right at the tolerance doesn't go without a description" {
+  before = polygon("0.001 0.001, 9.004 0.005, 9.001 5.002, 0.005 5.006") + "hole 3.006 2 1"
+  after = polygon("0 0.002, 9.002 0.001, 9.003 5.007, 0.004 5.008") + "hole 3.007 2.001 1"
+  expect differences(before, after).is_empty() == Shape.read(before).is_same_as(Shape.read(after))
+}
