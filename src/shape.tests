@@ -245,3 +245,17 @@ test "0.00501 mm is a change, and 0.00499 mm isn't, however the part is redrawn"
     }
   }
 }
+
+test "a cutout of any slant that moves by just 0.005 mm is no change" (seed: u32) {
+  var rng = random.new(seed)
+  (width, height) = (5 + rng.below(500), 5 + rng.below(500))
+  top = "{width + rng.below(50)} {height}, {-rng.below(50)} {height + rng.below(50)}"
+  cutout = drawing.parse(polygon("0 0, {width} 0, {top}"))
+  sheet = drawing.parse(polygon("-900 -900, 900 -900, 900 900, -900 900"))
+  before = Shape.new(Drawing { lines: sheet.lines + cutout.lines })
+  for (x, y) in [(5000, 0), (0, -5000), (3000, 4000), (-4000, 3000)] {
+    moved = cutout.moved(point => point.plus(Point { x, y }))
+    after = Shape.new(Drawing { lines: sheet.lines + moved.lines })
+    expect before.is_same_as(after) and after.is_same_as(before)
+  }
+}
