@@ -106,7 +106,7 @@ pub spec fn are_near_holes(there: Placement, first: Set<Hole>, second: Set<Hole>
 // The line is cut exactly, or never strays more than 0.0051 mm from them along either axis.
 pub spec fn stays_near(line: Line, others: Set<Line>) -> Bool {
   is_cut_by(line, others) or every step in 0..=steps {
-    any other in others { comes_near(line, step, other) }
+    any other in others { comes_near(line.undirected(), step, other) }
   }
 }
 

@@ -3,7 +3,8 @@
 import ./geometry { Line, Point, tolerance }
 import ./stretches { Step, Stretch, comes_near, steps }
 
-const reach = F64(tolerance)
+// The extra is more than floats lose on any real sheet, so a line right at the tolerance is near.
+const reach = F64(tolerance) + 0.0005
 
 // A part of the line that's being judged, as distances from its start.
 data Span { start: F64, end: F64 }

@@ -52,11 +52,13 @@ pub fn Cuts.has_line(self, line: Line) -> Bool {
   claim if is_cut_by(line, @lines) { result }
   claim if result { stays_near(line, @lines) }
 
-  if @lines.has(line.undirected()) { return true }
+  // Floats round differently from each end, and a description has to agree with the verdict.
+  whole = line.undirected()
+  if @lines.has(whole) { return true }
 
   nearby = @lines_around(line)
-  proof congruence.pieces_overlap(line.undirected())
-  tracing.traces(nearby, line.undirected()) or coverage.is_covered(line, nearby)
+  proof congruence.pieces_overlap(whole)
+  tracing.traces(nearby, whole) or coverage.is_covered(whole, nearby)
 }
 
 fn Cuts.lines_around(self, line: Line) -> List<Line> {
