@@ -440,6 +440,17 @@ test "a name with a # counts from its first good export, and even after a rename
   })
 }
 
+test "a job is held when its part's file has a blank at either end of its name" with scenarios {
+  name = each("cover ", " cover")
+  in_shop(() => {
+    export(name, base)
+    enqueue("d", name)
+    _ = run_command("check shop")
+    export(name, "{base}hole 35 35 6\n")
+    expect run_command("check shop").exit_code == 0 and files_in("hold") == "d.job d.txt"
+  })
+}
+
 // Names and cut lines are made of the same few pieces, so that they often overlap.
 table Piece | text: Str {
   word      | "x"
