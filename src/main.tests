@@ -467,24 +467,25 @@ type Several = List<Pieces> where it.size <= 4
 
 fn spelled(pieces: Pieces) -> Text { pieces.map(piece => piece.text).join("") }
 
-// The part that's meant is the longest that's followed by no more than ".part" and a comment.
-fn part_meant(written: Str, parts: [Text]) -> Text? {
-  parts
-    .filter(part => ["{part}", "{part}.part"].any(spelling => {
-      written.strip_prefix(spelling) is some(rest) and rest.cut('#').0.is_blank()
-    }))
-    .max_by(part => part.size)
-    .map(part => copy part)
+// The part that's meant is the longest that's followed by no more than ".part" and a comment. A job
+// can't show the blanks around a name, so parts that differ only in those are all meant.
+fn parts_meant(written: Str, parts: [Text]) -> List<Text> {
+  fitting = parts.filter(part => {
+    written.trim().strip_prefix(part.trim()) is some(rest)
+      and rest.cut('#').0.trim() is "" | ".part"
+  })
+
+  longest = fitting.map(part => part.trim().size).max()
+  fitting.filter(part => part.trim().size == longest)
 }
 
 test "a job is held just when the part that's meant changes, whatever follows its name" (
   name_endings: Several,
   line_endings: Several,
+  is_indented: Bool,
 ) with scenarios {
-  var parts: List<Text> = ["lid"]
-
-  // A job's blanks at the end of a name are dropped, so no part here has any.
-  for ending in name_endings { parts.push_unique("lid{spelled(ending).trim_end()}") }
+  var parts: List<Text> = [if is_indented { " lid" } else { "lid" }]
+  for ending in name_endings { parts.push_unique("lid{spelled(ending)}") }
 
   written = parts.flat_map(part => ([[]] + line_endings).map(ending => "{part}{spelled(ending)}"))
   on_machine(() => {
@@ -496,7 +497,7 @@ test "a job is held just when the part that's meant changes, whatever follows it
       expect run_command("check shop").exit_code == 0
       for job, name in written {
         is_held = read_file("shop/queue/{job}.job") is none
-        expect (name, is_held) == (name, part_meant(name, parts) == changed)
+        expect (name, is_held) == (name, parts_meant(name, parts).has(changed))
       }
     }
   })
