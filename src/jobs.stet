@@ -8,22 +8,29 @@ import system
 // A job is unclear if we can't tell which parts it uses. That case says why.
 pub type Job = cuts(names: List<Text>) | unclear(Text)
 
-// The names that have had a good export. On a cut line, a # outside them starts a comment.
-pub type KnownNames { names: Set<Text>, max_size: Int }
+// The names that have had a good export. On a cut line, a # outside them starts a comment. A job
+// can't show the blanks around a name, so they're listed without those.
+pub type KnownNames { by_spelling: Map<Text, List<Text>>, max_size: Int }
 
 pub fn KnownNames.new(names: [Text]) -> KnownNames {
-  KnownNames { names: Set.of(names), max_size: names.map(name => name.size).max() else 0 }
+  KnownNames {
+    by_spelling: names.group_by(name => copy name.trim()),
+    max_size: names.map(name => name.size).max() else 0,
+  }
 }
 
-// Returns the longest name that `text` starts with, and follows with at most ".part" and a comment.
-fn KnownNames.longest_in(self, text: Str) -> Text? {
+// Returns the longest names that `text` starts with, and follows with at most ".part" and a
+// comment.
+fn KnownNames.longest_in(self, text: Str) -> List<Text>? {
   for end in reverse 0..=text.size {
     if end < text.size and text[end] != '#' { continue }
 
     written = text[..end].trim()
-    for name in [written, written.trim_suffix(".part")] {
+    if written.is_empty() { break }
+
+    for spelling in [written, written.trim_suffix(".part").trim()] {
       // Without the test of size, a long row of #s would take quadratic time to look up.
-      if name.size <= @max_size and @names.has(name) { return name }
+      if spelling.size <= @max_size and @by_spelling.get(spelling) is some(names) { return names }
     }
   }
 
@@ -39,8 +46,8 @@ pub fn parse(bytes: [u8], known: KnownNames) -> Job {
     if not keyword.equals_no_case_ascii("cut") { continue }
 
     (count, after_count) = first_word(rest)
-    if count.parse_digits(10) is not none and part_name(after_count, known) is some(name) {
-      names.push(name)
+    if count.parse_digits(10) is not none and part_names(after_count, known) is some(meant) {
+      names.extend(meant)
     } else {
       return :unclear("line {index + 1} isn't 'cut COUNT PART'")
     }
@@ -49,11 +56,11 @@ pub fn parse(bytes: [u8], known: KnownNames) -> Job {
   if names.is_empty() { :unclear("it has no 'cut COUNT PART' line") } else { :cuts(names) }
 }
 
-fn part_name(text: Str, known: KnownNames) -> Text? {
-  if known.longest_in(text) is some(name) { return name }
+fn part_names(text: Str, known: KnownNames) -> List<Text>? {
+  if known.longest_in(text) is some(names) { return names }
 
   written = text.cut('#').0.trim()
-  if written.is_empty() { none } else { written.trim_suffix(".part") }
+  if written.is_empty() { none } else { [written.trim_suffix(".part")] }
 }
 
 const blank = ascii_set(" \t")
