@@ -26,6 +26,17 @@ test "a name that isn't UTF-8 matches the file of that name" {
     == :cuts([system.decode_file_name([0x74, 0xfc, 0x72])])
 }
 
+test "what can't be seen doesn't hide a cut line" {
+  job = each(
+    "cut 1 a\n\u{feff}cut 1 plate",  // two jobs from Windows, joined into one file
+    "cut 1 a\rcut 1 plate\r",
+    "cut 1 a\ncut\u{a0}1 plate",
+    "cut 1 a\ncut 1 plate\u{a0}",
+  )
+
+  expect parse(job, known) == :cuts(["a", "plate"])
+}
+
 test "a job whose parts can't be told is unclear" {
   expect parse(
     "cut 1 a\n" + each("cut b", "cut left b", "cut 3", "cut", "cut 3 #rush", "cut 3# a"),
