@@ -37,6 +37,39 @@ test "what can't be seen doesn't hide a cut line" {
   expect parse(job, known) == :cuts(["a", "plate"])
 }
 
+table Blank   | text: Str {
+  space       | " "
+  tab         | "\t"
+  upright_tab | "\u{b}"
+  no_break    | "\u{a0}"
+  narrow      | "\u{202f}"
+  wide        | "\u{3000}"
+  order_mark  | "\u{feff}"
+  no_width    | "\u{200b}"
+}
+
+table LineEnd | text: Str {
+  unix        | "\n"
+  windows     | "\r\n"
+  old_mac     | "\r"
+}
+
+// The blanks before "cut", the count and the name, and after the name.
+data Spacing { blanks: [List<Blank>; 4], is_known: Bool, end: LineEnd }
+
+test "a job means what it looks like, however it's spaced" (lines: List<Spacing>) {
+  var job = "cut 1 a\n", names: List<Text> = ["a"]
+  for line in lines {
+    [first, second, third, last] =
+      line.blanks.map(run => run.map(blank => blank.text).join("")) else panic("there are four")
+    name = if line.is_known { "plate #2" } else { "left rib" }
+    job.add("{first}cut{second} 4 {third}{name}{last}{line.end.text}")
+    names.push(name)
+  }
+
+  expect parse(job, known) == :cuts(names)
+}
+
 test "a job whose parts can't be told is unclear" {
   expect parse(
     "cut 1 a\n" + each("cut b", "cut left b", "cut 3", "cut", "cut 3 #rush", "cut 3# a"),
