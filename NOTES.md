@@ -58,6 +58,7 @@
 - In a job, a part's name may have spaces. Those at its ends don't count, so `cut 1 lid` is for
   both "lid.part" and "lid .part". A name with a `#` counts from its first good export, and still
   does after it's gone or renamed.
+- In a job, any character that can't be seen counts as a space, and a lone CR ends a line.
 - A part is renamed when its export is gone and a part that arrived after it has its shape. Jobs
   that use the old name are held when the new one changes, until the old name is exported again. If
   several parts fit, a change to any of them holds those jobs.

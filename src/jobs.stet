@@ -4,6 +4,7 @@
 //     material 2 mm steel
 //     cut 4 left bracket   # a count, and a part's name
 import system
+import unicode
 
 // A job is unclear if we can't tell which parts it uses. That case says why.
 pub type Job = cuts(names: List<Text>) | unclear(Text)
@@ -14,7 +15,7 @@ pub type KnownNames { by_spelling: Map<Text, List<Text>>, max_size: Int }
 
 pub fn KnownNames.new(names: [Text]) -> KnownNames {
   KnownNames {
-    by_spelling: names.group_by(name => copy name.trim()),
+    by_spelling: names.group_by(name => copy trimmed(name)),
     max_size: names.map(name => name.size).max() else 0,
   }
 }
@@ -25,10 +26,10 @@ fn KnownNames.longest_in(self, text: Str) -> List<Text>? {
   for end in reverse 0..=text.size {
     if end < text.size and text[end] != '#' { continue }
 
-    written = text[..end].trim()
+    written = trimmed(text[..end])
     if written.is_empty() { break }
 
-    for spelling in [written, written.trim_suffix(".part").trim()] {
+    for spelling in [written, trimmed(written.trim_suffix(".part"))] {
       // Without the test of size, a long row of #s would take quadratic time to look up.
       if spelling.size <= @max_size and @by_spelling.get(spelling) is some(names) { return names }
     }
@@ -37,11 +38,13 @@ fn KnownNames.longest_in(self, text: Str) -> List<Text>? {
   none
 }
 
+const line_ends = ascii_set("\r\n")
+
 pub fn parse(bytes: [u8], known: KnownNames) -> Job {
   // Parts are named by their files, so bytes that aren't UTF-8 have to be read as in a file name.
-  text = system.decode_file_name(bytes.strip_prefix("\u{feff}") else bytes)
+  text = system.decode_file_name(bytes)
   var names = List<Text>()
-  for index, line in text.lines() {
+  for index, line in text.replace("\r\n", "\n").split_in(line_ends) {
     (keyword, rest) = first_word(line)
     if not keyword.equals_no_case_ascii("cut") { continue }
 
@@ -59,16 +62,18 @@ pub fn parse(bytes: [u8], known: KnownNames) -> Job {
 fn part_names(text: Str, known: KnownNames) -> List<Text>? {
   if known.longest_in(text) is some(names) { return names }
 
-  written = text.cut('#').0.trim()
+  written = trimmed(text.cut('#').0)
   if written.is_empty() { none } else { [written.trim_suffix(".part")] }
 }
 
-const blank = ascii_set(" \t")
+// Whatever can't be seen, such as a no-break space or a byte order mark.
+fn is_blank(c: Char) -> Bool { c.is_space() or unicode.is_default_ignorable(c) }
+
+fn trimmed(text: Str) -> Str { unicode.trim_where(text, is_blank) }
 
 fn first_word(line: Str) -> (Str, Str) {
-  text = line.trim()
-  end = text.find_in(blank) else text.size
-  (text[..end], text[end..].trim())
+  (word, rest) = unicode.split_prefix_where(trimmed(line), c => not is_blank(c))
+  (word, trimmed(rest))
 }
 
 pub spec fn Job.is_affected(self, reasons: Map<Text, Text>) -> Bool {
