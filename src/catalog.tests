@@ -140,6 +140,17 @@ test "a rename back waits for a good export" {
     == [:back("a"), :renamed("b", "a"), :changed("a", hole_removed)]
 }
 
+test "a refused export under an old name doesn't part it from the newer one" {
+  var catalog = after([[("a", bracket)], [("b", bracket)], [("a", "line 0 0 5 5"), ("b", bracket)]])
+  files = each<List<(Str, Str)>>(
+    [("b", new_bracket)],
+    [("a", "line 0 0 5 5"), ("b", new_bracket)],
+    [("a", new_bracket)],
+  )
+
+  expect catalog.see(files).reasons.keys().sorted() == ["a", "b"]
+}
+
 test "an old name is its own part if the part is found unchanged under yet another" {
   var catalog = after([[("a", bracket)], [("b", new_bracket)]])
   _ = catalog.see(
