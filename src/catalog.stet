@@ -50,11 +50,11 @@ pub fn Catalog.review(edit self, exports: Map<Text, Export>) -> List<Event> {
     }
   }
 
-  // So does any other, but for old names that are exported as parts of their own.
+  // So does any other, but for old names that have good exports of their own.
   claim every name: Text, used: Text {
     if (old self).is_unlike(name, name, exports)
         and (old @names).has_had(name, used)
-        and not exports.has(used) {
+        and exports.get(used) is not some(:good(_)) {
       @pending.has(used) or any part: Text { (old self).may_return(part, name, exports) }
     }
   }
@@ -199,7 +199,7 @@ fn Catalog.judge_exports(edit self, exports: Map<Text, Export>, missing: Missing
   claim every name, _ in old @pending { @pending.has(name) }
   claim every name: Text, used: Text {
     if (old @names).has_had(name, used)
-        and not exports.has(used)
+        and exports.get(used) is not some(:good(_))
         and (old self).is_unlike(name, name, exports) {
       @pending.has(used)
     }

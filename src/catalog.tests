@@ -518,3 +518,40 @@ test "a change to a left or a right hand holds its jobs, and renaming them holds
     if affected.is_empty() { expect reasons.keys() == [] }
   }
 }
+
+// Any folder of a few names, whose parts all have one outline. Each file is given by its hole.
+type File = absent | refused | good(HolePlace)
+type Folder = [File; 4]
+type Folders = List<Folder> where it.size <= 5
+
+fn Catalog.see_folder(edit self, folder: Folder) -> Review {
+  var files = List<(Text, Text)>()
+  for i, file in folder {
+    match file {
+      :absent => {}
+      :refused => files.push(("{i}", "line 0 0 5 5"))
+      :good(place) => files.push(("{i}", "{plate}hole {place} 10 6"))
+    }
+  }
+
+  @see(files.map(file => (file.0[..], file.1[..])))
+}
+
+test "refused exports under new or former names change nothing in the catalog" (history: Folders) {
+  var catalog = Catalog.new()
+  for folder in history {
+    _ = catalog.see_folder(folder)
+    saved = catalog.encode()
+    var littered = copy folder
+    for i, file in folder {
+      if file is :absent and not catalog.names.unaccounted_for().has("{i}") {
+        littered[i] = :refused
+      }
+    }
+
+    for files in [littered, folder] {
+      expect catalog.see_folder(files) == Review { events: [], reasons: Map() }
+      expect catalog.encode() == saved
+    }
+  }
+}
