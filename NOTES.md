@@ -22,8 +22,6 @@
   renamed back while a twin arrives, or has first been exported later. And once both hands have been
   renamed and changed in one pass, each has the other's old names, so renaming them back holds their
   jobs if their shapes differ, despite rule 7.
-- **Does a refused export bring an old name back?** While the part is missing, we wait for a good
-  one. While its newer name is still exported, any file makes the old name its own part.
 - **What if two old names come back at once, and only one has the part's shape?** We take both to
   fit, so the jobs of all its names are held. From then on the two are separate parts.
 - **What if two parts inherited the old name, and only one is gone?** That one is renamed back, and
@@ -72,6 +70,7 @@
   had before gets a good export, whatever its outline. That's compared with the part's last version,
   under whichever name. A difference, then or later, holds the jobs of all its names. If several
   names or parts fit, a difference from any of them does.
+- A renamed part's old name only comes back with a good export.
 - An old name is its own part if it comes back while the newer name is still exported, or when the
   part has been found unchanged under yet another name. A name that brings back some other missing
   part doesn't count as finding it. It's compared with the version that it was left with, and its

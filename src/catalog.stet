@@ -220,9 +220,9 @@ fn Catalog.judge_exports(edit self, exports: Map<Text, Export>, missing: Missing
     if event is :renamed(part, _) { copy part } else { none }
   }))
 
-  // A name that would bring a part back has to wait for a good export.
+  // A name that stands for another part has to wait for a good export.
   arrived = @names.note_arrivals(exports.filter_map((name, export) => {
-    if export is :good(_) or (@versions.has(name) and not revived.has(name)) {
+    if export is :good(_) or (@versions.has(name) and not @names.is_former(name)) {
       copy name
     } else {
       none

@@ -41,6 +41,14 @@ pub fn Names.formerly(self, parts: [Text]) -> Set<Text> {
 
 pub fn Names.is_present(self, name: Str) -> Bool { @entries.get(name)?.presence == :present }
 
+pub fn Names.is_former(self, name: Str) -> Bool {
+  claim every part: Text {
+    if @has_had(part, name) { result }
+  }
+
+  @entries.any((_, entry) => entry.former_names.has(name))
+}
+
 pub spec fn Names.has_had(self, part: Text, name: Text) -> Bool {
   @entries.get(part) is some(entry) and entry.former_names.has(name)
 }
