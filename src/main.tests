@@ -273,6 +273,25 @@ test "a job that uses a part's old name is held when the renamed part changes" w
   })
 }
 
+test "a part that's renamed and changed is held even if its new export is late" with scenarios {
+  in_shop(() => {
+    remove_file("shop/exports/lid.part")
+    if each(false, true) {
+      export("cover", drilled)
+      file = main_host().run_function(() => io.open_to_write("shop/exports/cover.part"))
+      expect run_command("check shop").exit_code == 2
+      file.close()
+    } else {
+      export("cover", "line 0 0 100 0")
+      expect run_command("check shop").exit_code == 1
+      export("cover", drilled)
+    }
+
+    expect run_command("check shop").exit_code == 0
+    expect_lids_held()
+  })
+}
+
 const base = polygon("0 0, 70 0, 70 70, 0 70")
 const wide_lid = polygon("0 0, 110 0, 110 50, 0 50") + "hole 20 10 6\n"
 
