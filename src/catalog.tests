@@ -555,3 +555,27 @@ test "refused exports under new or former names change nothing in the catalog" (
     }
   }
 }
+
+type Delay = Int where 0 <= it <= 2
+
+test "new exports that are refused at first hold all the jobs that they would have at once" (
+  history: Folders,
+  folder: Folder,
+  delays: [Delay; 4],
+) {
+  var catalog = Catalog.new()
+  for earlier in history { _ = catalog.see_folder(earlier) }
+
+  var prompt = copy catalog, flagged = Set<Text>()
+  known = catalog.all_names()
+  for pass in 0..=2 {
+    var so_far = copy folder
+    for i, file in folder {
+      if file is :good(_) and not known.has("{i}") and pass < delays[i] { so_far[i] = :refused }
+    }
+
+    flagged.extend(catalog.see_folder(so_far).reasons.keys())
+  }
+
+  expect prompt.see_folder(folder).reasons.keys().filter(name => not flagged.has(name)) == []
+}
