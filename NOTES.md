@@ -64,6 +64,8 @@
   another new part has kept its shape. A twin that was here already, or that's needed to stand for
   another part, only settles that if the new part is a copy of one that's still exported. The new
   part can't be one that's needed to stand for another.
+- A part that goes while a new name's export is refused or half written counts as going again when
+  that export is good, unless it has been found by then.
 - While parts have too few successors to have one each, a part that arrives with the shape of any of
   them inherits its names too. In the pass in which such a part goes, it can also be renamed back.
 - A part is renamed back when its export is gone, in this pass or an earlier one, and a name that it

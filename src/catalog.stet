@@ -5,6 +5,7 @@ import json { Json }
 import ./differences
 import ./names { Names }
 import ./shape { Shape }
+import ./waits { Wait }
 
 // An export whose outlines close. The text is what's saved, and the shape is made from it.
 pub type Version { pub readonly text: Text, pub readonly shape: Frozen<Shape> }
@@ -25,6 +26,7 @@ pub type Event =
 pub type Catalog {
   versions: Map<Text, Version> = Map(),  // A part stays here after its export has gone.
   names: Names = Names {},
+  waiting: List<Wait> = [],
   // The changes whose jobs may still be in the queue: a description for each part's name.
   pub readonly pending: Map<Text, Text> = Map(),
 }
@@ -236,7 +238,33 @@ fn Catalog.judge_exports(edit self, exports: Map<Text, Export>, missing: Missing
   }
 
   judged = @take_in_all(exports).filter(event => not (event is :same(name) and revived.has(name)))
-  back + judged + renames_back + @match_arrivals(departed, returned, arrived, added)
+
+  // A part that was waiting for a new name goes again as that arrives.
+  awaiting = waits.parts_awaiting(@waiting, added)
+    .filter(part => @versions.has(part) and not exports.has(part))
+  matched = @match_arrivals(Set.of(departed + awaiting).keys(), returned, arrived, added)
+  @update_waits(departed, returned.union(Set.of(arrived)), added, exports)
+  gone = departed.filter(name => @names.entries[name].presence is :gone)
+  back + judged + renames_back + matched + gone.map(name => Event.gone(name))
+}
+
+// A part stops waiting once it's in `found`, or a new part is known to stand for it.
+fn Catalog.update_waits(
+  edit self,
+  departed: [Text],
+  found: Set<Text>,
+  added: [Text],
+  exports: Map<Text, Export>,
+) {
+  new_names = Set.of(exports.keys().filter(name => not @versions.has(name)))
+  if not departed.is_empty() and not new_names.is_empty() {
+    @waiting.push(Wait { parts: Set.of(departed), new_names })
+  }
+
+  if @waiting.is_empty() { return }
+
+  inherited = @names.formerly(added).difference(@names.in_doubt())
+  waits.settle(edit @waiting, found.union(inherited), Set.of(added))
 }
 
 // Each part that's gone has passed its names on only to exported parts of its shape.
@@ -689,10 +717,6 @@ fn Catalog.match_arrivals(
     }
   }
 
-  for name in departed {
-    if @names.entries[name].presence is :gone { events.push(:gone(name)) }
-  }
-
   events
 }
 
@@ -788,7 +812,7 @@ fn Catalog.find_replacements(edit self, departed: [Text], newcomers: [Text]) -> 
       sentences.push("it may instead have become {successors[1..].join(" or ")}, which differs too")
     }
 
-    if @names.entries[name].presence is :renamed {
+    if @names.heirs(name).any(heir => shape.is_same_as(@versions[heir].shape)) {
       sentences.push("it may instead have become another part, which has kept the old shape")
     }
 
@@ -913,7 +937,13 @@ pub fn Catalog.all_names(self) -> List<Text> { @versions.keys() }
 pub fn Catalog.clear_pending(edit self) { @pending.clear() }
 
 data SavedPart { export: Text, name: names.Name = names.Name { arrival: 0 } }
-data SavedCatalog { parts: Map<Text, SavedPart>, pending: Map<Text, Text> = Map() }
+
+data SavedCatalog {
+  parts: Map<Text, SavedPart>,
+  pending: Map<Text, Text> = Map(),
+  waiting: List<Wait> = [],
+}
+
 SavedCatalog is Json { is_saved = true }
 
 pub data Damaged { reason: Text }
@@ -924,12 +954,12 @@ pub fn Catalog.encode(self) -> Text {
     parts[name] = SavedPart { export: version.text, name: @names.entries[name] }
   }
 
-  json.encode(SavedCatalog { parts, pending: @pending })
+  json.encode(SavedCatalog { parts, pending: @pending, waiting: @waiting })
 }
 
 pub fn Catalog.decode(bytes: [u8]) -> Catalog {
   saved = json.decode_saved<SavedCatalog>(bytes) catch e { fail Damaged { reason: "{e}" } }
-  var catalog = Catalog { pending: saved.pending }
+  var catalog = Catalog { pending: saved.pending, waiting: saved.waiting }
   for name, part in saved.parts {
     catalog.names.entries[name] = part.name
     catalog.versions[name] = Version.read(part.export) catch e {

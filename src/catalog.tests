@@ -259,6 +259,36 @@ test "a part that's renamed and changed at once has its old name's jobs held" {
   expect catalog.see([("b", bracket)]).reasons.keys().sorted() == ["a", "b"]
 }
 
+const broken = "line 0 0 5 5"
+
+test "a part that goes beside a refused new export only waits for that one" {
+  var catalog = after([[("a", bracket)], [("b", broken)]])
+  expect catalog.see([("b", broken), ("c", new_bracket)]).events == [:added("c")]
+}
+
+test "a part stops waiting for a refused export once it's found" {
+  found = each("a", "a 2")
+  var catalog = after([[("a", bracket)], [("b", broken)], [("b", broken), (found, bracket)]])
+  expect catalog.waiting.is_empty()
+  expect catalog.see([("b", new_bracket), (found, bracket)]).events == [:added("b")]
+}
+
+test "a hand that's revised late isn't said to have a twin with the old shape" {
+  var catalog = after([twins, [("left 2", new_bracket), ("right 2", broken)]])
+  reasons = catalog.see([("left 2", new_bracket), ("right 2", "{bracket}hole 40 10 4")]).reasons
+  expect reasons["left"]
+    == "left, now called right 2, changed:\n- a 4 mm hole was added at (40, 10)\n"
+}
+
+test "a part goes on waiting when a twin comes back, since it may not be that" {
+  var catalog = after([
+    [("a", bracket), ("twin", bracket)],
+    [("a", bracket)],
+    [("b", broken), ("twin", bracket)],
+  ])
+  expect catalog.see([("b", new_bracket), ("twin", bracket)]).reasons.keys() == ["a"]
+}
+
 test "a marked part that's renamed and mirrored has changed" {
   var catalog = knowing([("left", "marked\n{bracket}")])
   reasons = catalog.see([("right", "marked\n{mirrored_bracket}")]).reasons
@@ -558,6 +588,8 @@ test "refused exports under new or former names change nothing in the catalog" (
 
 type Delay = Int where 0 <= it <= 2
 
+fn Catalog.knows(self, number: Int) -> Bool { @versions.has("{number}") }
+
 test "new exports that are refused at first hold all the jobs that they would have at once" (
   history: Folders,
   folder: Folder,
@@ -566,16 +598,34 @@ test "new exports that are refused at first hold all the jobs that they would ha
   var catalog = Catalog.new()
   for earlier in history { _ = catalog.see_folder(earlier) }
 
+  // A part that went earlier goes again with just the name that it awaits, so delays do matter to
+  // it.
+  catalog.waiting.clear()
+
+  before = copy catalog
   var prompt = copy catalog, flagged = Set<Text>()
-  known = catalog.all_names()
   for pass in 0..=2 {
     var so_far = copy folder
     for i, file in folder {
-      if file is :good(_) and not known.has("{i}") and pass < delays[i] { so_far[i] = :refused }
+      if file is :good(_) and not before.knows(i) and pass < delays[i] { so_far[i] = :refused }
     }
 
     flagged.extend(catalog.see_folder(so_far).reasons.keys())
   }
 
-  expect prompt.see_folder(folder).reasons.keys().filter(name => not flagged.has(name)) == []
+  // Two of NOTES.md's rules depend on the pass. An old name that's back is judged at once. And a
+  // twin that was here already stands for a part, if the late export is by then a copy of a known
+  // one.
+  var exempt = List<Text>()
+  for i, file in folder {
+    if file is not :good(_) or not before.knows(i) { continue }
+    if before.names.is_former("{i}") { exempt.push("{i}") }
+    if [0, 1, 2, 3].any(other => not before.knows(other) and folder[other] == file) {
+      exempt.append(catalog.names.formerly(before.all_names()).keys())
+    }
+  }
+
+  excused = exempt.flat_map(name => before.names.all_for(name))
+  missed = prompt.see_folder(folder).reasons.keys().filter(name => not flagged.has(name))
+  expect missed.filter(name => not excused.has(name)) == []
 }

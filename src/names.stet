@@ -152,13 +152,17 @@ pub fn Names.unaccounted_for(self) -> List<Text> {
   @entries.filter_map((name, entry) => if entry.presence is :gone { copy name } else { none })
 }
 
+// Returns the parts that have inherited this name.
+pub fn Names.heirs(self, name: Str) -> List<Text> {
+  @entries.filter_map((other, entry) => {
+    if entry.former_names.has(name) { copy other } else { none }
+  })
+}
+
 // Returns true if this part has a successor to itself. When two parts of one shape have gone and
 // only one such part has come, either of them may have become something else.
 pub fn Names.is_surely_renamed(self, name: Str, departed: [Text]) -> Bool {
-  heirs = @entries.filter_map((other, entry) => {
-    if entry.former_names.has(name) { copy other } else { none }
-  })
-
+  heirs = @heirs(name)
   heir = heirs.first() else return false
   departed.count(other => @entries[heir].former_names.has(other)) <= heirs.size
 }
