@@ -92,6 +92,14 @@ test "the old name may go before the new one comes, or after" {
   expect catalog.see([("b", new_bracket)]).reasons.keys().sorted() == ["a", "b"]
 }
 
+test "a draft that's moved over its part's export is followed there" {
+  var catalog = knowing([("a", bracket), ("draft", new_bracket)])
+  review = catalog.see([("a", new_bracket)])
+  expect review.events == [:changed("a", hole_added), :renamed("draft", "a")]
+  expect review.reasons.keys() == ["a"]
+  expect catalog.see([("a", bracket)]).reasons.keys() == ["a", "draft"]
+}
+
 test "parts that have always had the same shape are separate parts" {
   var catalog = knowing([("a", bracket), ("b", bracket)])
   expect catalog.see([("b", bracket)]).events == [:gone("a")]
