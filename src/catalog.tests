@@ -637,3 +637,28 @@ test "new exports that are refused at first hold all the jobs that they would ha
   missed = prompt.see_folder(folder).reasons.keys().filter(name => not flagged.has(name))
   expect missed.filter(name => not excused.has(name)) == []
 }
+
+type Other = Int where 1 <= it <= 3
+
+test "an export that's moved to any other name takes its jobs along" (
+  history: Folders,
+  folder: Folder,
+  place: HolePlace,
+  other: Other,
+) {
+  var catalog = Catalog.new(), files = copy folder
+  files[0] = :good(place)
+  for earlier in history + [files] { _ = catalog.see_folder(earlier) }
+
+  // Removing a part beside its twin looks just the same, so no other part has this shape.
+  for i in 1..4 {
+    if catalog.versions.get("{i}")?.text == catalog.versions["0"].text { return }
+  }
+
+  names = catalog.names.all_for("0")
+  (files[0], files[other]) = (File.absent, File.good(place))
+  _ = catalog.see_folder(files)
+  files[other] = :good(if place == 20 { 21 } else { 20 })
+  reasons = catalog.see_folder(files).reasons
+  expect names.filter(name => not reasons.has(name)) == []
+}
