@@ -60,6 +60,8 @@
 - A part is renamed when its export is gone and a part that arrived after it has its shape. Jobs
   that use the old name are held when the new one changes, until the old name is exported again. If
   several parts fit, a change to any of them holds those jobs.
+- A part that isn't found otherwise is also renamed if, in the pass in which it goes, another part
+  changes to its shape, as when its export is moved over that one's.
 - A part that goes as a new part with its outer outline arrives has been renamed and changed, unless
   another new part has kept its shape. A twin that was here already, or that's needed to stand for
   another part, only settles that if the new part is a copy of one that's still exported. The new

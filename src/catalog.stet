@@ -244,8 +244,22 @@ fn Catalog.judge_exports(edit self, exports: Map<Text, Export>, missing: Missing
     .filter(part => @versions.has(part) and not exports.has(part))
   matched = @match_arrivals(Set.of(departed + awaiting).keys(), returned, arrived, added)
   @update_waits(departed, returned.union(Set.of(arrived)), added, exports)
-  gone = departed.filter(name => @names.entries[name].presence is :gone)
-  back + judged + renames_back + matched + gone.map(name => Event.gone(name))
+  changed = judged.filter_map(event => if event is :changed(name, _) { copy name } else { none })
+  back + judged + renames_back + matched + @find_overwrites(departed, changed)
+}
+
+// A part that's still missing may have been moved over another's export, which has then changed to
+// its shape. Otherwise it's gone.
+fn Catalog.find_overwrites(edit self, departed: [Text], changed: [Text]) -> List<Event> {
+  var events = List<Event>()
+  for name in departed {
+    if @names.entries[name].presence is not :gone { continue }
+
+    renames = @find_renames(name, changed)
+    events.append(if renames.is_empty() { [Event.gone(name)] } else { renames })
+  }
+
+  events
 }
 
 // A part stops waiting once it's in `found`, or a new part is known to stand for it.

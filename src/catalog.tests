@@ -596,8 +596,6 @@ test "refused exports under new or former names change nothing in the catalog" (
 
 type Delay = Int where 0 <= it <= 2
 
-fn Catalog.knows(self, number: Int) -> Bool { @versions.has("{number}") }
-
 test "new exports that are refused at first hold all the jobs that they would have at once" (
   history: Folders,
   folder: Folder,
@@ -615,7 +613,9 @@ test "new exports that are refused at first hold all the jobs that they would ha
   for pass in 0..=2 {
     var so_far = copy folder
     for i, file in folder {
-      if file is :good(_) and not before.knows(i) and pass < delays[i] { so_far[i] = :refused }
+      if file is :good(_) and not before.versions.has("{i}") and pass < delays[i] {
+        so_far[i] = :refused
+      }
     }
 
     flagged.extend(catalog.see_folder(so_far).reasons.keys())
@@ -624,14 +624,15 @@ test "new exports that are refused at first hold all the jobs that they would ha
   // Two of NOTES.md's rules depend on the pass. An old name that's back is judged at once. And a
   // twin that was here already stands for a part, if the late export is by then a copy of a known
   // one.
-  var exempt = List<Text>()
-  for i, file in folder {
-    if file is not :good(_) or not before.knows(i) { continue }
-    if before.names.is_former("{i}") { exempt.push("{i}") }
-    if [0, 1, 2, 3].any(other => not before.knows(other) and folder[other] == file) {
-      exempt.append(catalog.names.formerly(before.all_names()).keys())
-    }
-  }
+  known = before.all_names()
+  var exempt = known.filter(name => before.names.is_former(name) and catalog.names.is_present(name))
+  is_any_copy = catalog.all_names().any(new => {
+    not known.has(new) and known.any(name => {
+      catalog.names.is_present(name) and catalog.versions[name].text == catalog.versions[new].text
+    })
+  })
+
+  if is_any_copy { exempt.append(catalog.names.formerly(known).keys()) }
 
   excused = exempt.flat_map(name => before.names.all_for(name))
   missed = prompt.see_folder(folder).reasons.keys().filter(name => not flagged.has(name))
