@@ -260,6 +260,18 @@ test "a held job's description gains each later change, once" with scenarios {
   })
 }
 
+test "a held job's description says so when its part is mirrored back" with scenarios {
+  on_machine(() => {
+    enqueue("a", "lid")
+    for drawn in [bracket, mirrored_bracket, bracket] {
+      export("lid", "marked\n{drawn}")
+      expect run_command("check shop").exit_code == 0
+    }
+
+    expect read_file("shop/hold/a.txt") is some(note) and note.count("it's a mirror image") == 2
+  })
+}
+
 test "a job that uses a part's old name is held when the renamed part changes" with scenarios {
   in_shop(() => {
     remove_file("shop/exports/lid.part")
