@@ -272,6 +272,33 @@ test "a held job's description says so when its part is mirrored back" with scen
   })
 }
 
+// While another job is being written, the change stays pending and each pass sees it again.
+data Revision { is_mirrored: Bool, is_drilled: Bool, is_blocked: Bool }
+type Revisions = List<Revision> where it.size <= 6
+
+test "a held job's description has just the changes that were announced" (revisions: Revisions)
+    with scenarios {
+  in_shop(() => {
+    var announced = List<Text>()
+    for revision in revisions {
+      outline = if revision.is_mirrored { mirrored_bracket } else { bracket }
+      export("lid", "marked\n{outline}{if revision.is_drilled { "hole 0 0 3" } else { "" }}")
+      _writer = if revision.is_blocked {
+        some(main_host().run_function(() => io.open_to_write("shop/queue/b.job")))
+      } else {
+        none
+      }
+
+      announced.append(bullets_in(run_command("check shop").stdout))
+      expect bullets_in(read_file("shop/hold/a.txt") else "") == announced
+    }
+  })
+}
+
+fn bullets_in(text: Str) -> List<Text> {
+  text.lines().filter(line => line.starts_with("- ")).map(line => copy line)
+}
+
 test "a job that uses a part's old name is held when the renamed part changes" with scenarios {
   in_shop(() => {
     remove_file("shop/exports/lid.part")
