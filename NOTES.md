@@ -79,7 +79,9 @@
   part has been found unchanged under yet another name. A name that brings back some other missing
   part doesn't count as finding it. It's compared with the version that it was left with, and its
   changes also hold the jobs of the names that came before it.
-- A held job's description gains any later changes, and stays behind when the job is released.
+- A held job's description gains any later changes, and stays behind when the job is released. Each
+  entry has the number of its notice, which counts the shop's rounds of holds. Two entries with one
+  number may tell of the same change.
 - If the name is taken in hold/, the job becomes JOB.2.job, and so on.
 - While a job is still being written or can't be moved, or a description can't be saved, the change
   stays pending and is tried again every 2 seconds. Until then, a job that's released or newly

@@ -29,6 +29,7 @@ pub type Catalog {
   waiting: List<Wait> = [],
   // The changes whose jobs may still be in the queue: a description for each part's name.
   pub readonly pending: Map<Text, Text> = Map(),
+  pub readonly notice: u32 = 1,  // the number that those have in the jobs' descriptions
 }
 
 pub fn Catalog.new() -> Catalog { Catalog {} }
@@ -948,13 +949,17 @@ fn Catalog.take_in(edit self, name: Str, version: Version) -> Event? {
 // Returns every name that has had a good export, even if it's gone or been renamed since.
 pub fn Catalog.all_names(self) -> List<Text> { @versions.keys() }
 
-pub fn Catalog.clear_pending(edit self) { @pending.clear() }
+pub fn Catalog.clear_pending(edit self) {
+  if not @pending.is_empty() { @notice = @notice +% 1 }  // It only has to differ from the last.
+  @pending.clear()
+}
 
 data SavedPart { export: Text, name: names.Name = names.Name { arrival: 0 } }
 
 data SavedCatalog {
   parts: Map<Text, SavedPart>,
   pending: Map<Text, Text> = Map(),
+  notice: u32 = 1,
   waiting: List<Wait> = [],
 }
 
@@ -968,12 +973,12 @@ pub fn Catalog.encode(self) -> Text {
     parts[name] = SavedPart { export: version.text, name: @names.entries[name] }
   }
 
-  json.encode(SavedCatalog { parts, pending: @pending, waiting: @waiting })
+  json.encode(SavedCatalog { parts, pending: @pending, notice: @notice, waiting: @waiting })
 }
 
 pub fn Catalog.decode(bytes: [u8]) -> Catalog {
   saved = json.decode_saved<SavedCatalog>(bytes) catch e { fail Damaged { reason: "{e}" } }
-  var catalog = Catalog { pending: saved.pending, waiting: saved.waiting }
+  var catalog = Catalog { pending: saved.pending, notice: saved.notice, waiting: saved.waiting }
   for name, part in saved.parts {
     catalog.names.entries[name] = part.name
     catalog.versions[name] = Version.read(part.export) catch e {

@@ -12,7 +12,7 @@ spec fn is_dealt_with(file_name: Text, reasons: Map<Text, Text>) -> Bool {
   any read_job(_, folder, name, _, _) returned found {
     folder == "queue"
       and name == file_name
-      and if found is some(job) and job.is_affected(reasons) { hold(_, file_name, _) returned _ }
+      and if found is some(job) and job.is_affected(reasons) { hold(_, file_name, _, _) returned _ }
   }
 }
 
@@ -23,6 +23,7 @@ pub fn hold_jobs(
   reasons: Map<Text, Text>,
   known: KnownNames,
   writers: Writers,
+  notice: Int,
 ) -> List<Text> {
   // With no obstacles, each job in the last listing of the queue has been checked.
   claim if succeeds and result.is_empty() {
@@ -36,7 +37,7 @@ pub fn hold_jobs(
   }
 
   // No other job is moved.
-  claim before hold(_, held, _) {
+  claim before hold(_, held, _, _) {
     last read_job(_, "queue", held, _, _) returned some(job) and job.is_affected(reasons)
   }
 
@@ -47,7 +48,7 @@ pub fn hold_jobs(
       every earlier in queued[..i] { is_dealt_with(earlier.name, reasons) }
     }
 
-    hold_if_affected(shop, entry.name, reasons, known, writers) catch e {
+    hold_if_affected(shop, entry.name, reasons, known, writers, notice) catch e {
       obstacles.push(match e {
         Unfinished(_) => "{entry.name} is still being written"
         io.Error(cause) => "{entry.name} can't be checked or moved: {cause.unquoted()}"
@@ -76,12 +77,13 @@ pub fn update_held(
   reasons: Map<Text, Text>,
   known: KnownNames,
   writers: Writers,
+  notice: Int,
 ) -> List<Text> {
   if not io.exists(shop.hold()) { return [] }
 
   var obstacles = List<Text>()
   for entry in list_jobs(shop.hold()) {
-    update_note(shop, entry.name, reasons, known, writers) catch e {
+    update_note(shop, entry.name, reasons, known, writers, notice) catch e {
       obstacles.push("the description of {entry.name} can't be updated: {e.unquoted()}")
     }
   }
@@ -95,6 +97,7 @@ fn update_note(
   reasons: Map<Text, Text>,
   known: KnownNames,
   writers: Writers,
+  notice: Int,
 ) {
   claim never uses files except [files.read, io.save]
   claim before io.save(path, _, _) { path == shop.description(file_name.trim_suffix(".job")) }
@@ -107,9 +110,18 @@ fn update_note(
   reason = job?.reason_to_hold(reasons) else return
   note = shop.description(file_name.trim_suffix(".job"))
   so_far = io.read(note) catch io.Error { reason: :missing, .. } { [] }
-  if so_far.ends_with(reason) { return }  // An earlier try has written it.
 
-  io.save(note, concat([so_far, "\nAt {timestamp()}, while it was held:\n\n{reason}"]))
+  // An earlier try may have written this notice, or as much as there was of it then.
+  (_, written) = so_far.cut_last_bytes(label(notice))
+  addition = if written is some(start) and reason.bytes.strip_prefix(start) is some(rest) {
+    copy rest
+  } else {
+    concat(["\nWhile it was held, at {timestamp()} {label(notice)}{reason}"])
+  }
+
+  if addition.is_empty() { return }
+
+  io.save(note, concat([so_far, addition]))
   report.say("{file_name} is already held, and its description was updated")
 }
 
@@ -157,20 +169,21 @@ fn hold_if_affected(
   reasons: Map<Text, Text>,
   known: KnownNames,
   writers: Writers,
+  notice: Int,
 ) {
   claim if succeeds { is_dealt_with(file_name, reasons) }
-  claim before hold(_, held, description) {
+  claim before hold(_, held, description, _) {
     held == file_name and last Job.reason_to_hold returned some(given) and given == description
   }
 
   job = read_job(shop, "queue", file_name, known, writers) else return
   reason = job.reason_to_hold(reasons) else return
-  hold(shop, file_name, reason)
+  hold(shop, file_name, reason, notice)
 }
 
 // The description is saved first, so that a held job has one even after a crash. If it can't be,
 // as on a full disk, the job still mustn't be cut, and `update_held` writes the description later.
-fn hold(shop: Folders, file_name: Str, reason: Str) {
+fn hold(shop: Folders, file_name: Str, reason: Str, notice: Int) {
   claim before io.rename_new(_, _, _) { io.save called }
   claim if succeeds { io.rename_new returned _ }
   claim never uses files except [files.read, io.make_folders, io.save, io.rename_new, io.remove]
@@ -192,7 +205,7 @@ fn hold(shop: Folders, file_name: Str, reason: Str) {
   io.make_folders(shop.hold())
   stem = free_stem(shop, file_name.trim_suffix(".job"))
   note = shop.description(stem)
-  io.save(note, "{file_name} was held at {timestamp()}.\n\n{reason}") catch _ {}
+  io.save(note, "{file_name} was held at {timestamp()} {label(notice)}{reason}") catch _ {}
   io.rename_new(shop.queued_job(file_name), shop.held_job(stem)) catch e {
     if e.reason is :missing {
       report.warn("{file_name} uses a changed part, but left the queue before it could be held")
@@ -218,5 +231,9 @@ fn free_stem(shop: Folders, wanted: Str) -> Text {
 
   stem
 }
+
+// Two changes can read alike, as when a part is mirrored and then mirrored back. The number tells
+// them apart.
+fn label(notice: Int) -> Text { "(notice {notice}):\n\n" }
 
 fn timestamp() -> Text { time.format(Moment.from_seconds(Clock.now().seconds())) }

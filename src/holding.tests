@@ -15,7 +15,7 @@ const lid_changed: Map<Text, Text> = Map.of_pairs([("lid", "lid changed\n")])
 const known = KnownNames.new(["lid", "base"])
 
 fn hold_lids() -> List<Text> {
-  hold_jobs(Folders.new("shop"), lid_changed, known, Writers.new())
+  hold_jobs(Folders.new("shop"), lid_changed, known, Writers.new(), 1)
 }
 
 fn files_in(folder: Str) -> Text { io.list_names("shop/{folder}").join(" ") }
@@ -27,7 +27,8 @@ test "only the jobs that use the part are moved, each with its description" {
   expect files_in("queue") == ".draft.job README b.job"
   expect files_in("hold") == "a.job a.txt c.job c.txt"
   expect io.read_text("shop/hold/a.job") == "cut 1 lid\ncut 2 base\n"
-  expect io.read_text("shop/hold/a.txt") == "a.job was held at {timestamp()}.\n\nlid changed\n"
+  expect io.read_text("shop/hold/a.txt")
+    == "a.job was held at {timestamp()} (notice 1):\n\nlid changed\n"
 }
 
 test "an earlier held job of the same name isn't overwritten" {
@@ -65,10 +66,10 @@ test "a full disk delays the description, but not the hold" {
   Fs.free_bytes = 0
   expect hold_lids() == []
   expect files_in("hold") == "a.job c.job"
-  expect update_held(Folders.new("shop"), lid_changed, known, Writers.new()).size == 2
+  expect update_held(Folders.new("shop"), lid_changed, known, Writers.new(), 1).size == 2
 
   Fs.free_bytes = 1_000_000
-  expect update_held(Folders.new("shop"), lid_changed, known, Writers.new()) == []
+  expect update_held(Folders.new("shop"), lid_changed, known, Writers.new(), 1) == []
   expect io.read_text("shop/hold/a.txt").ends_with("\n\nlid changed\n")
 }
 
@@ -76,7 +77,7 @@ test "a held job that's being edited still gains the description of a change" {
   _ = hold_lids()
   file = io.open_to_write("shop/hold/c.job")
   base_changed = Map<Text, Text>.of_pairs([("base", "base changed\n")])
-  expect update_held(Folders.new("shop"), base_changed, known, Writers.new()) == []
+  expect update_held(Folders.new("shop"), base_changed, known, Writers.new(), 2) == []
   expect io.read_text("shop/hold/c.txt").ends_with("because it's being edited.\nbase changed\n")
   file.close()
 }

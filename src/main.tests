@@ -256,7 +256,8 @@ test "a held job's description gains each later change, once" with scenarios {
 
     note = read_file("shop/hold/a.txt") else panic("a.job is held")
     expect note.count("a 6 mm hole was added") == 1 and note.count("lid changed") == 2
-    expect note.ends_with("while it was held:\n\nlid changed:\n- it now has a marked face\n")
+    expect note.contains("While it was held")
+    expect note.ends_with("(notice 2):\n\nlid changed:\n- it now has a marked face\n")
   })
 }
 

@@ -142,15 +142,15 @@ fn Shop.hold_pending(edit self, edit troubles: Troubles) {
       and (last holding.update_held returned undescribed and undescribed.is_empty())
   }
 
-  claim before holding.hold_jobs(_, reasons, _, _) { identical(reasons, (old @catalog).pending) }
+  claim before holding.hold_jobs(_, reasons, _, _, _) { identical(reasons, (old @catalog).pending) }
 
   if @catalog.pending.is_empty() { return }
 
   known = KnownNames.new(@catalog.all_names())
 
   // The queue comes first, since its jobs could be cut at any moment.
-  obstacles = holding.hold_jobs(@folders, @catalog.pending, known, @writers)
-    + holding.update_held(@folders, @catalog.pending, known, @writers)
+  obstacles = holding.hold_jobs(@folders, @catalog.pending, known, @writers, @catalog.notice)
+    + holding.update_held(@folders, @catalog.pending, known, @writers, @catalog.notice)
   if not obstacles.is_empty() { return troubles.obstacles.append(obstacles) }
 
   @catalog.clear_pending()
