@@ -51,6 +51,11 @@ test "a damaged catalog isn't taken for an empty one" {
   ) fails Damaged { .. }
 }
 
+test "a catalog whose count of arrivals can't go on is damaged" {
+  saved = knowing([("a", plate)]).encode().replace(`"arrival":1`, `"arrival":9223372036854775807`)
+  expect Catalog.decode(saved) fails Damaged { .. }
+}
+
 test "changes pile up while their jobs can't be held, even if the part changes back" {
   var catalog = Catalog.new()
   for text in [plate, "marked\n{plate}", plate] {
