@@ -980,6 +980,8 @@ pub fn Catalog.decode(bytes: [u8]) -> Catalog {
   saved = json.decode_saved<SavedCatalog>(bytes) catch e { fail Damaged { reason: "{e}" } }
   var catalog = Catalog { pending: saved.pending, notice: saved.notice, waiting: saved.waiting }
   for name, part in saved.parts {
+    if Size.of(part.name.arrival) is none { fail Damaged { reason: "{name}: no such arrival" } }
+
     catalog.names.entries[name] = part.name
     catalog.versions[name] = Version.read(part.export) catch e {
       fail Damaged { reason: "{name}: {e.reason}" }
