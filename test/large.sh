@@ -71,3 +71,24 @@ assembly old 0
 test "$(grep -c '^new\(.*\) was renamed to old\1$' out)" = 5000
 test "$(ls shop/hold | grep -c '^\(.*0\)*0\.job$')" = 50
 test "$(ls shop/queue | wc -l)" = 4950
+
+# 300 panels of one outline are all renamed and changed, so each may be any of the old ones. Rolling
+# that back mustn't describe every pair of them to every job.
+panels() {
+  rm -rf shop/exports
+  mkdir shop/exports
+  for i in $(seq 300); do
+    printf 'line 0 0 900 0\nline 900 0 900 50\nline 900 50 0 50\nline 0 50 0 0\nhole %d %d 2\n' \
+      "$i" "$2" > "shop/exports/$1$i.part"
+  done
+  "$PROGRAM" check shop > out
+}
+
+rm -r shop
+mkdir -p shop/queue
+panels old 10
+panels new 15
+echo 'cut 1 new7' > shop/queue/panel.job
+panels old 10
+test -e shop/hold/panel.job
+test "$(wc -c < shop/hold/panel.txt)" -lt 100000
