@@ -668,3 +668,21 @@ test "an export that's moved to any other name takes its jobs along" (
   reasons = catalog.see_folder(files).reasons
   expect names.filter(name => not reasons.has(name)) == []
 }
+
+// Each panel has the same outline, and a hole of its own in the given row.
+type PanelCount = Int where 1 <= it <= 8
+type Row = Int where 10 <= it <= 12
+type Reissues = List<(Label, Row)> where it.size <= 4
+
+test "a description grows no faster than the assembly, however that's renamed and changed" (
+  count: PanelCount,
+  reissues: Reissues,
+) {
+  var catalog = Catalog.new()
+  for (label, row) in reissues {
+    files = List.filled_by(count, i => ("{label}{i}", "{plate}hole {10 + i} {row} 2"))
+    for _, reason in catalog.see(files.map(file => (file.0[..], file.1[..]))).reasons {
+      expect reason.count("changed:") <= 2 * count
+    }
+  }
+}
