@@ -560,6 +560,10 @@ fn Catalog.rename_all_back(
   events
 }
 
+// A name may fit hundreds of parts, and each difference goes to the jobs of them all. This is
+// enough for a left and a right hand.
+const max_described = 2
+
 // The export is compared with the last version of each part, in place of the one that the name was
 // left with. A difference from any of them holds the jobs of all their names.
 fn Catalog.rename_back(edit self, parts: [Text], name: Str, version: Version) -> List<Event> {
@@ -598,6 +602,8 @@ fn Catalog.rename_back(edit self, parts: [Text], name: Str, version: Version) ->
     invariant changes.is_empty() == every earlier in parts[..i] {
       @versions.has(earlier) and not differs(@versions[earlier], version)
     }
+
+    if changes.size == max_described { break }
 
     last = @versions[part]
     if last.text != version.text and not last.shape.is_same_as(version.shape) {
