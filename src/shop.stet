@@ -56,6 +56,7 @@ fn load_catalog(path: Path) -> Catalog {
 // The catalog is saved last. After a crash, the next pass finds the same changes again.
 pub fn Shop.check(edit self) -> Outcome {
   claim never uses Catalog.clear_pending except [Shop.hold_pending]
+  claim never uses holding.hold except [Shop.hold_pending]
   claim result is :unfinished or @catalog.pending.is_empty()
 
   // Nothing else writes, so no job is lost or overwritten.
@@ -142,6 +143,7 @@ fn Shop.hold_pending(edit self, edit troubles: Troubles) {
       and (last holding.update_held returned undescribed and undescribed.is_empty())
   }
 
+  claim never uses holding.hold except [holding.hold_jobs]
   claim before holding.hold_jobs(_, reasons, _, _, _) { identical(reasons, (old @catalog).pending) }
 
   if @catalog.pending.is_empty() { return }
