@@ -239,14 +239,25 @@ fn Catalog.judge_exports(edit self, exports: Map<Text, Export>, missing: Missing
   }
 
   judged = @take_in_all(exports).filter(event => not (event is :same(name) and revived.has(name)))
-
-  // A part that was waiting for a new name goes again as that arrives.
-  awaiting = waits.parts_awaiting(@waiting, added)
-    .filter(part => @versions.has(part) and not exports.has(part))
-  matched = @match_arrivals(Set.of(departed + awaiting).keys(), returned, arrived, added)
+  going = @with_awaiting(departed, added, exports)
+  matched = @match_arrivals(going, returned, arrived, added)
   @update_waits(departed, returned.union(Set.of(arrived)), added, exports)
   changed = judged.filter_map(event => if event is :changed(name, _) { copy name } else { none })
   back + judged + renames_back + matched + @find_overwrites(departed, changed)
+}
+
+// A part that was waiting for a new name goes again as that arrives.
+fn Catalog.with_awaiting(
+  self,
+  departed: [Text],
+  added: [Text],
+  exports: Map<Text, Export>,
+) -> List<Text> {
+  claim every part in result { departed.has(part) or not exports.has(part) }
+
+  awaiting = waits.parts_awaiting(@waiting, added)
+    .filter(part => @versions.has(part) and not exports.has(part))
+  Set.of(departed + awaiting).keys()
 }
 
 // A part that's still missing may have been moved over another's export, which has then changed to
@@ -603,9 +614,9 @@ fn Catalog.rename_back(edit self, parts: [Text], name: Str, version: Version) ->
       @versions.has(earlier) and not differs(@versions[earlier], version)
     }
 
-    if changes.size == max_described { break }
-
     last = @versions[part]
+    if changes.size == max_described { continue }
+
     if last.text != version.text and not last.shape.is_same_as(version.shape) {
       changes.push_unique(differences.describe(last.shape, version.shape))
     }
