@@ -12,16 +12,22 @@
 - **Should a job that we can't read be held?** We hold it when any part changes, although rule 6
   might be broken by that, since a scrapped sheet costs more than a needless hold.
 - **How much evidence makes a rename?** The old export has to be gone, so if it's left in the folder
-  the new name is a separate part. A part that's changed and given a name that it's never had is
-  only recognized if it keeps its outer outline, and both names change in one pass. Otherwise it's
-  reported as one part gone and one new, and the old name's jobs aren't held.
+  the new name is a separate part. A part that's changed and given a new name is only recognized if
+  it keeps its outer outline, no part has had that name, and both names change in one pass. So an
+  exporter that pauses for over a second between the old file and the new can hide it. It's then
+  reported as one part gone and one new, and the old name's jobs aren't held. The same goes for a
+  draft that's copied over another part's export, and removed in a later pass. We could match across
+  passes, but then any deleted part would be taken for the next new one of its outline.
+- **Should a job be held if it names a part that we've never seen?** We leave it in the queue
+  without a word, since that part hasn't changed. So a slip such as `cut 1 Lid` or `cut 1 lid rush`
+  is never held for `lid`. We could treat it as a job that we can't read.
 - **Which twin is which?** A left and a right hand have one outline, and often one shape, so the
   files can't always say. Where a change may be behind it, we hold the jobs of both. But a part is
   still taken for its twin, and its jobs aren't held, in two cases. One is when it's renamed and
   changed to just the shape that the twin has left behind. The other is when it's missing or is
   renamed back while a twin arrives, or has first been exported later. And once both hands have been
   renamed and changed in one pass, each has the other's old names, so renaming them back holds their
-  jobs if their shapes differ, despite rule 7.
+  jobs if their shapes differ, despite rule 7. That goes for any number of parts of one outline.
 - **What if two old names come back at once, and only one has the part's shape?** We take both to
   fit, so the jobs of all its names are held. From then on the two are separate parts.
 - **What if two parts inherited the old name, and only one is gone?** That one is renamed back, and
@@ -52,7 +58,8 @@
 - A description uses the new export's coordinates, and lists 20 differences of a kind before it
   counts the rest.
 - Only files directly in exports/ and queue/ count, with names that end in `.part` or `.job` and
-  don't start with a dot. Case matters. A link can't lead out of the shop's folder.
+  don't start with a dot. Case matters. A link can't lead out of its own folder, even to
+  elsewhere in the shop. A job that's a link to nothing is passed over.
 - In a job, a part's name may have spaces. Those at its ends don't count, so `cut 1 lid` is for
   both "lid.part" and "lid .part". A name with a `#` counts from its first good export, and still
   does after it's gone or renamed.
