@@ -439,6 +439,92 @@ test "an old name that comes back beside the newer one is its own part" with sce
   })
 }
 
+const lid_a_revised: List<Str> = [
+  "lid-B is new",
+  "lid-A was renamed to lid-B",
+  "lid-B changed:",
+  "- the 6 mm hole at (20, 10) moved to (25, 10)",
+  "held monday.job: see hold/monday.txt",
+]
+
+test "the watcher holds a revised part's jobs, however long the exporter pauses" with scenarios {
+  pause = each(2s, 1h)
+  on_machine(() => {
+    export("lid-A", lid_with_hole_at(20))
+    enqueue("monday", "lid-A")
+    process = start_watching()
+    remove_file("shop/exports/lid-A.part")
+    wait(pause)
+    export("lid-B", lid_with_hole_at(25))
+    wait(2s)
+    expect process.stdout().lines()[2..]
+      == ["lid-A is gone from the exports, and its jobs stay in the queue"] + lid_a_revised
+    expect read_file("shop/hold/monday.txt") is some(note)
+      and note.ends_with(
+        "\n\nlid-A, now called lid-B, changed:\n- the 6 mm hole at (20, 10) moved to (25, 10)\n"
+      )
+  })
+}
+
+// A shop whose lid-A, with its hole at (20, 10), went in an earlier run and has a job in the queue.
+fn after_lid_went(scene: fn()) {
+  on_machine(() => {
+    write_file(
+      "shop/catalog.json",
+      [
+        `{"parts":{"lid-A":{"export":`,
+        json.encode(lid_with_hole_at(20)),
+        `,"name":{"arrival":1,"presence":"gone","former_names":[]}}},`,
+        `"pending":{},"notice":1,"waiting":[]}`,
+      ].join(""),
+    )
+    enqueue("monday", "lid-A")
+    scene()
+  })
+}
+
+test "a part that went in an earlier run is followed to its revision" with scenarios {
+  after_lid_went(() => {
+    export("lid-B", lid_with_hole_at(25))
+    enqueue("tuesday", "lid-B")
+    expect_check_to_print(lid_a_revised)
+
+    export("lid-B", lid_with_hole_at(30))
+    enqueue("wednesday", "lid-A")
+    expect_check_to_print([
+      "lid-B changed:",
+      "- the 6 mm hole at (25, 10) moved to (30, 10)",
+      "held tuesday.job: see hold/tuesday.txt",
+      "held wednesday.job: see hold/wednesday.txt",
+      "monday.job is already held, and its description was updated",
+    ])
+  })
+}
+
+test "a part that's gone goes on waiting while other parts arrive" with scenarios {
+  after_lid_went(() => {
+    export("base", base)
+    enqueue("tuesday", "base")
+    expect_check_to_print(["base is new"])
+
+    export("lid-B", lid_with_hole_at(25))
+    expect_check_to_print(lid_a_revised)
+  })
+}
+
+test "a part that's found unchanged isn't tied to a new one of its outline" with scenarios {
+  after_lid_went(() => {
+    export("shim", lid_with_hole_at(25))
+    if each(false, true) {
+      export("lid-A", lid_with_hole_at(20))
+      expect_check_to_print(["lid-A is back", "shim is new"])
+    } else {
+      export("lid-B", lid_with_hole_at(20))
+      expect_check_to_print(["lid-B is new", "shim is new", "lid-A was renamed to lid-B"])
+    }
+  })
+}
+
 fn enqueue_lines(jobs: [(Str, Str)]) {
   for (job, line) in jobs { write_file("shop/queue/{job}.job", "{line}\n") }
 }
