@@ -419,11 +419,8 @@ fn RealPart.act(edit self, action: Action) -> Text? {
     :export(label, design, is_moved) => {
       name = "{@height}{label}"
 
-      // Under a name that it's never had, a part can only be known by its shape, or by its outline
-      // if its last name goes in the same pass.
-      if @names.has(name) or (@file?.0 == @name and design.is_wide == @design.is_wide) {
-        @design = design
-      }
+      // Under a name that it's never had, a part can only be known by its outline.
+      if @names.has(name) or design.is_wide == @design.is_wide { @design = design }
 
       text = @drawing(if is_moved { 7 } else { 0 })
       (@name, @file) = (name, (name, text))
@@ -597,6 +594,35 @@ test "refused exports under new or former names change nothing in the catalog" (
       expect catalog.encode() == saved
     }
   }
+}
+
+test "a new name leads to the same lines and holds, whether the old exports go with it or before" (
+  history: Folders,
+  folder: Folder,
+  place: HolePlace,
+  goes_early: [Bool; 4],
+) {
+  var catalog = Catalog.new(), files: Folder = [:absent; 4], last = copy folder
+  for earlier in history {
+    files = earlier
+    files[3] = :absent
+    _ = catalog.see_folder(files)
+  }
+
+  last[3] = :good(place)
+  for i, file in last {
+    if file is :absent and goes_early[i] { files[i] = :absent }
+  }
+
+  // A part that's taken for a later twin as it goes has been found, which is a limit in NOTES.md.
+  var paused = copy catalog
+  gone = paused.see_folder(files).events
+  if gone.any(event => event is :renamed(_, _)) { return }
+
+  prompt = catalog.see_folder(last)
+  expect paused.see_folder(last)
+    == Review { ..prompt, events: prompt.events.filter(event => not gone.has(event)) }
+  expect paused.names == catalog.names
 }
 
 type Delay = Int where 0 <= it <= 2
