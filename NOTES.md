@@ -13,11 +13,8 @@
   might be broken by that, since a scrapped sheet costs more than a needless hold.
 - **How much evidence makes a rename?** The old export has to be gone, so if it's left in the folder
   the new name is a separate part. A part that's changed and given a new name is only recognized if
-  it keeps its outer outline, no part has had that name, and both names change in one pass. So an
-  exporter that pauses for over a second between the old file and the new can hide it. It's then
-  reported as one part gone and one new, and the old name's jobs aren't held. The same goes for a
-  draft that's copied over another part's export, and removed in a later pass. We could match across
-  passes, but then any deleted part would be taken for the next new one of its outline.
+  it keeps its outer outline, and no part has had that name. A draft that's copied over another
+  part's export, and removed in a later pass, isn't followed there.
 - **Should a job be held if it names a part that we've never seen?** We leave it in the queue
   without a word, since that part hasn't changed. So a slip such as `cut 1 Lid` or `cut 1 lid rush`
   is never held for `lid`. We could treat it as a job that we can't read.
@@ -44,6 +41,7 @@
    and even if the watcher is killed or the power fails.
 6. A job whose parts haven't changed stays in the queue, and no job is ever lost or overwritten.
 7. A rename alone, forward or back, never holds a job.
+8. A pause between an old export's going and its revision's arriving never loses a hold.
 
 ## Other rules
 - The first good export of a part is its starting version, and holds nothing.
@@ -73,8 +71,10 @@
   another new part has kept its shape. A twin that was here already, or that's needed to stand for
   another part, only settles that if the new part is a copy of one that's still exported. The new
   part can't be one that's needed to stand for another.
-- A part that goes while a new name's export is refused or half written counts as going again when
-  that export is good, unless it has been found by then.
+- A part that's gone, and hasn't been found, counts as going again in any later pass in which a new
+  name gets its first good export. "Is gone" is only said the first time.
+- A part that's missing while a new name's export is refused or half written also goes again when
+  that export is good, if it has meanwhile been taken for a part that may not be its own successor.
 - While parts have too few successors to have one each, a part that arrives with the shape of any of
   them inherits its names too. In the pass in which such a part goes, it can also be renamed back.
 - A part is renamed back when its export is gone, in this pass or an earlier one, and a name that it

@@ -78,8 +78,9 @@ pub fn Catalog.review(edit self, exports: Map<Text, Export>) -> List<Event> {
 
 // What has become of the parts that have no export.
 data Missing {
-  departed: List<Text>,            // those that have gone in this pass
-  renames: List<Event>,            // of those, to parts that were here already
+  departed: List<Text>,            // those that go in this pass, for the first time or again
+  was_gone: Set<Text>,             // those that went in an earlier one, and hadn't been found
+  renames: List<Event>,            // of the departed, to parts that were here already
   revived: Map<Text, List<Text>>,  // each old name that's exported again, and the parts that had it
   renames_back: List<Event>,
 }
@@ -144,6 +145,7 @@ fn Catalog.follow_missing(edit self, exports: Map<Text, Export>) -> Missing {
   }
 
   spec before = self
+  was_gone = Set.of(@names.unaccounted_for())
   (departed, renames) = @settle_departures(exports)
   revived = @find_revived(@find_returning(departed, exports), exports)
   prove before.has_revived(revived, exports) by {
@@ -193,7 +195,7 @@ fn Catalog.follow_missing(edit self, exports: Map<Text, Export>) -> Missing {
     prove @names.goes_by(name, used)
   }
 
-  Missing { departed, renames, revived, renames_back }
+  Missing { departed, was_gone, renames, revived, renames_back }
 }
 
 fn Catalog.judge_exports(edit self, exports: Map<Text, Export>, missing: Missing) -> List<Event> {
@@ -218,7 +220,7 @@ fn Catalog.judge_exports(edit self, exports: Map<Text, Export>, missing: Missing
       }
   }
 
-  Missing { departed, revived, renames_back, .. } = missing
+  Missing { departed, was_gone, revived, renames_back, .. } = missing
   returned = Set.of(renames_back.filter_map(event => {
     if event is :renamed(part, _) { copy part } else { none }
   }))
@@ -241,12 +243,17 @@ fn Catalog.judge_exports(edit self, exports: Map<Text, Export>, missing: Missing
   judged = @take_in_all(exports).filter(event => not (event is :same(name) and revived.has(name)))
   going = @with_awaiting(departed, added, exports)
   matched = @match_arrivals(going, returned, arrived, added)
-  @update_waits(departed, returned.union(Set.of(arrived)), added, exports)
+
+  // A part that went earlier only needs to wait once it's taken for another, which may be its twin.
+  to_wait = departed.filter(part => not was_gone.has(part))
+    + was_gone.keys().filter(part => not @names.is_gone(part))
+  @update_waits(to_wait, returned.union(Set.of(arrived)), added, exports)
   changed = judged.filter_map(event => if event is :changed(name, _) { copy name } else { none })
-  back + judged + renames_back + matched + @find_overwrites(departed, changed)
+  back + judged + renames_back + matched + @find_overwrites(departed, was_gone, changed)
 }
 
-// A part that was waiting for a new name goes again as that arrives.
+// A part that was waiting for a new name goes again as that arrives, even if it has been taken for
+// another meanwhile.
 fn Catalog.with_awaiting(
   self,
   departed: [Text],
@@ -261,14 +268,20 @@ fn Catalog.with_awaiting(
 }
 
 // A part that's still missing may have been moved over another's export, which has then changed to
-// its shape. Otherwise it's gone.
-fn Catalog.find_overwrites(edit self, departed: [Text], changed: [Text]) -> List<Event> {
+// its shape. Otherwise it's gone, which is only said once.
+fn Catalog.find_overwrites(
+  edit self,
+  departed: [Text],
+  was_gone: Set<Text>,
+  changed: [Text],
+) -> List<Event> {
   var events = List<Event>()
   for name in departed {
-    if @names.entries[name].presence is not :gone { continue }
+    if not @names.is_gone(name) { continue }
 
     renames = @find_renames(name, changed)
-    events.append(if renames.is_empty() { [Event.gone(name)] } else { renames })
+    if renames.is_empty() and not was_gone.has(name) { events.push(:gone(name)) }
+    events.append(renames)
   }
 
   events
@@ -305,7 +318,7 @@ spec fn has_settled(before: Catalog, names: Names, exports: Map<Text, Export>) -
       }
     })
     and (every part: Text {
-      if before.names.is_present(part) and not exports.has(part) {
+      if before.is_going(part, exports) {
         names.presence_of(part) == :gone
           or (names.presence_of(part) == :renamed and before.has_later_twin(part, exports))
       } else {
@@ -315,14 +328,23 @@ spec fn has_settled(before: Catalog, names: Names, exports: Map<Text, Export>) -
 }
 
 // Departures are settled against the versions from before this pass, so that a part that changes
-// now takes its former names with it. Returns the parts that have gone, and the renames among them.
+// now takes its former names with it. Returns the parts that go, and the renames among them.
 fn Catalog.settle_departures(edit self, exports: Map<Text, Export>) -> (List<Text>, List<Event>) {
   claim identical(@versions, old @versions) and identical(@pending, old @pending)
   claim has_settled(old self, @names, exports)
-  claim every name in result.0 { (old @names).is_present(name) and not exports.has(name) }
+  claim every name in result.0 { (old self).is_going(name, exports) }
 
   var events = List<Event>()
-  departed = @names.note_departures(name => exports.has(name))
+  just_gone = @names.note_departures(name => exports.has(name))
+
+  // An exporter may pause for any time between a part's old export and its revision.
+  has_new_name = exports.any((name, export) => export is :good(_) and not @versions.has(name))
+  departed = if has_new_name {
+    @names.unaccounted_for().filter(name => not exports.has(name))
+  } else {
+    just_gone
+  }
+
   for name in departed {
     invariant has_settled(old self, @names, exports)
     invariant every other: Text, than: Text {
@@ -806,8 +828,8 @@ fn Catalog.without_copies(self, newcomers: [Text], added: Set<Text>) -> List<Tex
 }
 
 // A part that goes just as a new one with its outer outline arrives is taken to have been renamed
-// and changed at once. That's weaker evidence than a whole shape, so it only counts within one
-// pass.
+// and changed at once. That's weaker evidence than a whole shape, so a part that came while the old
+// export was still there doesn't count.
 fn Catalog.find_replacements(edit self, departed: [Text], newcomers: [Text]) -> List<Event> {
   proved require every name in departed { not newcomers.has(name) }
   claim @has_matched(old self, departed, newcomers, newcomers)

@@ -274,9 +274,40 @@ test "a part that's renamed and changed at once has its old name's jobs held" {
 
 const broken = "line 0 0 5 5"
 
-test "a part that goes beside a refused new export only waits for that one" {
+test "a part that's gone is tied to the next new one of its outline, and to no later one" {
   var catalog = after([[("a", bracket)], [("b", broken)]])
-  expect catalog.see([("b", broken), ("c", new_bracket)]).events == [:added("c")]
+  expect catalog.see([("b", broken), ("c", new_bracket)]).events
+    == [:added("c"), :renamed("a", "c"), :changed("c", hole_added)]
+  expect catalog.see([("b", "{bracket}hole 40 10 4"), ("c", new_bracket)]).events == [:added("b")]
+}
+
+test "a revision that comes while the old export is still there is a separate part" {
+  var catalog = after([[("a", bracket)], [("a", bracket), ("b", new_bracket)]])
+  expect catalog.see([("b", new_bracket)]) == Review { events: [:gone("a")], reasons: Map() }
+  expect catalog.see([("b", new_bracket), ("c", plate)]).events == [:added("c")]
+}
+
+test "a part that's gone goes again with a new name, but not with one that's back or refused" {
+  var catalog = after([[("a", bracket), ("b", new_bracket)], []])
+  expect catalog.see([("b", new_bracket), ("c", broken)]).events == [:back("b")]
+  expect catalog.see([("b", bracket), ("d", plate)]).events
+    == [:changed("b", hole_removed), :added("d"), :renamed("a", "b")]
+}
+
+test "a part that stays gone isn't listed as waiting again and again" {
+  var catalog = after([[("a", bracket)], []])
+  _ = catalog.see([("b", broken), ("c", plate)])
+  expect catalog.waiting.is_empty()
+}
+
+test "a part that went earlier waits for a refused export when a twin comes back" {
+  var catalog = after([[("a", bracket), ("twin", bracket)], [], [("b", broken), ("twin", bracket)]])
+  expect catalog.see([("b", new_bracket), ("twin", bracket)]).reasons.keys() == ["a"]
+}
+
+test "parts of one outline whose revisions come one by one are all held at the first" {
+  var catalog = after([[("a", "{plate}hole 9 9 3"), ("b", "{plate}hole 20 9 3")], []])
+  expect catalog.see([("a 2", "{plate}hole 9 9 4")]).reasons.keys() == ["a", "b"]
 }
 
 test "a part stops waiting for a refused export once it's found" {
@@ -635,8 +666,8 @@ test "new exports that are refused at first hold all the jobs that they would ha
   var catalog = Catalog.new()
   for earlier in history { _ = catalog.see_folder(earlier) }
 
-  // A part that went earlier goes again with just the name that it awaits, so delays do matter to
-  // it.
+  // A part that was taken for another goes again with just the name that it awaits, so delays do
+  // matter to it.
   catalog.waiting.clear()
 
   before = copy catalog

@@ -41,6 +41,8 @@ pub fn Names.formerly(self, parts: [Text]) -> Set<Text> {
 
 pub fn Names.is_present(self, name: Str) -> Bool { @entries.get(name)?.presence == :present }
 
+pub fn Names.is_gone(self, name: Str) -> Bool { @entries.get(name)?.presence == :gone }
+
 pub fn Names.is_former(self, name: Str) -> Bool {
   claim every part: Text {
     if @has_had(part, name) { result }

@@ -40,11 +40,20 @@ spec fn Catalog.may_return(self, part: Text, name: Text, exports: Map<Text, Expo
     and exports.get(name) is some(:good(_))
 }
 
-// The part has just gone, and one that came after it has its shape.
+// The part's export has just gone. Or it went earlier and hasn't been found, and a new name has its
+// first good export.
+spec fn Catalog.is_going(self, part: Text, exports: Map<Text, Export>) -> Bool {
+  not exports.has(part)
+    and (@names.is_present(part)
+      or (@names.is_gone(part)
+        and any name, export in exports { export is :good(_) and not @versions.has(name) }))
+}
+
+// The part is going, and one that came after it has its shape.
 spec fn Catalog.has_later_twin(self, part: Text, exports: Map<Text, Export>) -> Bool {
   opaque
 
-  @names.is_present(part) and any twin: Text {
+  @is_going(part, exports) and any twin: Text {
     exports.has(twin)
       and @names.is_present(twin)
       and @names.is_later(twin, part)
