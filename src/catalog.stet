@@ -2,7 +2,9 @@
 part verdicts
 
 import json { Json }
+import ./box_tree { BoxTree }
 import ./differences
+import ./geometry { tolerance }
 import ./names { Names }
 import ./shape { Shape }
 import ./waits { Wait }
@@ -345,13 +347,17 @@ fn Catalog.settle_departures(edit self, exports: Map<Text, Export>) -> (List<Tex
     just_gone
   }
 
+  // Thousands of parts may go again in each pass, so they're only compared with those of their
+  // size.
+  present = @names.present()
+  sizes = BoxTree.new(present.map(name => @versions[name].shape.sides().bounds()))
   for name in departed {
     invariant has_settled(old self, @names, exports)
     invariant every other: Text, than: Text {
       @names.is_later(other, than) == (old @names).is_later(other, than)
     }
 
-    later = @names.later_than(name)
+    later = @later_of_size(name, present, sizes)
     prove every heir in later {
       exports.has(heir) and (old @names).is_present(heir) and (old @names).is_later(heir, name)
     }
@@ -370,6 +376,18 @@ fn Catalog.settle_departures(edit self, exports: Map<Text, Export>) -> (List<Tex
   }
 
   (departed, events)
+}
+
+// Returns those of the parts that arrived after this one and have its size. `sizes` has their
+// sides.
+fn Catalog.later_of_size(self, name: Str, parts: [Text], sizes: BoxTree) -> List<Text> {
+  claim every other in result { parts.has(other) and @names.is_later(other, name) }
+
+  arrival = @names.entries[name].arrival
+  sizes.overlapping(@versions[name].shape.sides().bounds().widened(tolerance))
+    .filter(position => @names.entries[parts[position]].arrival > arrival)
+    .sorted()
+    .map(position => parts[position])
 }
 
 // Returns the missing parts whose old names are exported. A part is left out if its shape is
@@ -797,7 +815,7 @@ fn Catalog.match_outlines(
     invariant every part in unmatched { departed.has(part) }
     invariant every part in twinned { departed.has(part) }
 
-    if not @names.is_surely_renamed(name, departed) {
+    if @names.is_gone(name) or not @names.is_surely_renamed(name, departed) {
       unmatched.push(name)
     } else if in_doubt.has(name) or not inherited.has(name) {
       twinned.push(name)

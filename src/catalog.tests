@@ -97,6 +97,12 @@ test "the old name may go before the new one comes, or after" {
   expect catalog.see([("b", new_bracket)]).reasons.keys().sorted() == ["a", "b"]
 }
 
+test "a copy that came first is found when the old name goes, even turned and a little larger" {
+  turned = samples.polygon("0 0, 50.005 0, 50.005 100.005, 0 100.005")
+  var catalog = after([[("a", plate)], [("a", plate), ("b", turned)]])
+  expect catalog.see([("b", turned)]).events == [:renamed("a", "b")]
+}
+
 test "a draft that's moved over its part's export is followed there" {
   var catalog = knowing([("a", bracket), ("draft", new_bracket)])
   review = catalog.see([("a", new_bracket)])

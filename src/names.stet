@@ -137,14 +137,10 @@ fn Name.forget(edit self, names: Set<Text>) {
   @former_names.retain(name => not names.has(name))
 }
 
-// Returns the parts that are present and arrived after this one.
-pub fn Names.later_than(self, name: Str) -> List<Text> {
-  claim every other in result { @is_present(other) and @is_later(other, name) }
+pub fn Names.present(self) -> List<Text> {
+  claim every name in result { @is_present(name) }
 
-  arrival = @entries[name].arrival
-  @entries.filter_map((other, entry) => {
-    if entry.presence is :present and entry.arrival > arrival { copy other } else { none }
-  })
+  @entries.filter_map((name, entry) => if entry.presence is :present { copy name } else { none })
 }
 
 // Returns the parts that are gone, with no other to stand for them.

@@ -2,7 +2,7 @@
 import ./congruence { are_near_holes, are_near_lines }
 import ./cuts { Cuts }
 import ./drawing { Drawing }
-import ./geometry { Hole }
+import ./geometry { Hole, Point }
 import ./outlines { Outline }
 import ./placement { Placement, Turn }
 
@@ -65,3 +65,10 @@ pub fn Shape.is_same_as(self, other: Shape) -> Bool {
 
 // Returns the outer outline alone, with no holes or cutouts.
 pub fn Shape.blank(self) -> Cuts { Cuts.new(@outlines[0].lines, []) }
+
+// Returns the longer and the shorter side. Shapes that are the same agree in both, to within the
+// tolerance.
+pub fn Shape.sides(self) -> Point {
+  (width, height) = (@cuts.bounds.width(), @cuts.bounds.height())
+  Point { x: max(width, height), y: min(width, height) }
+}
