@@ -647,3 +647,55 @@ test "a job is held just when the part that's meant changes, whatever follows it
     }
   })
 }
+
+fn unknown(job: Str, name: Str) -> Text { "partwatch: {job}.job names an unknown part: {name}\n" }
+
+test "each check warns of the unknown parts in the jobs that it leaves in the queue"
+    with scenarios {
+  on_machine(() => {
+    export("lid", lid_with_hole_at(20))
+    enqueue_lines([("monday", "cut 1 Lid.part # rush"), ("tuesday", "cut 2 lid\ncut 1 hinge")])
+    expect run_command("check shop") == CommandResult {
+      stdout: "lid is new\n",
+      stderr: unknown("monday", "Lid") + unknown("tuesday", "hinge"),
+    }
+
+    export("lid", lid_with_hole_at(25))
+    enqueue("wednesday", "lid rush")
+    stderr = unknown("monday", "Lid") + unknown("wednesday", "lid rush")
+    expect run_command("check shop") == CommandResult {
+      stdout: """
+        lid changed:
+        - the 6 mm hole at (20, 10) moved to (25, 10)
+        held tuesday.job: see hold/tuesday.txt
+
+        """,
+      stderr,
+    }
+
+    expect run_command("check shop") == CommandResult { stderr }
+  })
+}
+
+test "the watcher warns of an unknown part once, and again if it's mended and comes back"
+    with scenarios {
+  in_shop(() => {
+    process = start_watching()
+    enqueue("d", "Lid")
+    wait(1m)
+    expect process.stderr() == unknown("d", "Lid")
+
+    // Nothing has become untrue just because the job is open for a while.
+    file = main_host().run_function(() => io.open_to_write("shop/queue/d.job"))
+    wait(2m)
+    file.close()
+    wait(2m)
+    expect process.stderr() == unknown("d", "Lid")
+
+    if each(false, true) { enqueue("d", "lid") } else { remove_file("shop/queue/d.job") }
+    wait(1m)
+    enqueue("d", "Lid")
+    wait(1m)
+    expect process.stderr() == unknown("d", "Lid").repeat(2)
+  })
+}
