@@ -699,3 +699,72 @@ test "the watcher warns of an unknown part once, and again if it's mended and co
     expect process.stderr() == unknown("d", "Lid").repeat(2)
   })
 }
+
+// A part of each kind, by how far it has come in the shop below.
+table Named | name: Str  | is_known: Bool {
+  present   | "lid"      | true
+  changed   | "bracket"  | true
+  gone      | "base"     | true
+  former    | "old rib"  | true
+  refused   | "draft"    | false
+  miscased  | "Lid"      | false
+  run_on    | "lid rush" | false
+}
+
+table Ending | text: Str {
+  bare       | ""
+  blank      | " \u{a0}"
+  comment    | "# rush"
+  extension  | ".part # rush"
+  set_apart  | " .part"
+}
+
+type Cut = (Named, Ending)
+type JobState = finished | being_written | unclear
+data DrawnJob { cuts: List<Cut>, state: JobState }
+type DrawnJobs = List<DrawnJob> where it.size <= 3
+
+test "a job that stays has a warning for each unknown part, and that changes nothing else" (
+  jobs: DrawnJobs,
+  is_changed: Bool,
+) with scenarios {
+  on_machine(() => {
+    for (name, text) in [("lid", plate), ("bracket", bracket), ("base", base)] {
+      export(name, text)
+    }
+
+    export("old rib", wide_lid)
+    _ = run_command("check shop")
+    for name in ["base", "old rib"] { remove_file("shop/exports/{name}.part") }
+    export("rib", wide_lid)
+    export("draft", "line 0 0 5 5")
+    _ = run_command("check shop")
+    remove_file("shop/exports/draft.part")
+    if is_changed { export("bracket", "marked\n{bracket}") }
+
+    var warnings = "", obstacles = "", writers = List<io.File>(), staying = List<Text>()
+    for i, job in jobs {
+      lines = job.cuts.map(((part, ending)) => "cut 1 {part.name}{ending.text}\n").join("")
+      write_file("shop/queue/{i}.job", if job.state is :unclear { "{lines}cut\n" } else { lines })
+      is_unclear = job.state is :unclear or job.cuts.is_empty()
+      if job.state is :being_written {
+        writers.push(main_host().run_function(() => io.open_to_write("shop/queue/{i}.job")))
+        if is_changed { obstacles.add("partwatch: {i}.job is still being written\n") }
+      } else if is_changed and (is_unclear or job.cuts.any(cut => cut.0 is :changed)) {
+        continue
+      } else if not is_unclear {
+        for part in Set.of(job.cuts.map(cut => cut.0)) {
+          if not part.is_known { warnings.add(unknown("{i}", part.name)) }
+        }
+      }
+
+      staying.push("{i}.job")
+    }
+
+    result = run_command("check shop")
+    expect result.stderr == obstacles + warnings
+    expect result.exit_code == if obstacles.is_empty() { 0 } else { 2 }
+    expect files_in("queue") == staying.join(" ")
+    for file in take writers { file.close() }
+  })
+}
