@@ -15,9 +15,6 @@
   the new name is a separate part. A part that's changed and given a new name is only recognized if
   it keeps its outer outline, and no part has had that name. A draft that's copied over another
   part's export, and removed in a later pass, isn't followed there.
-- **Should a job be held if it names a part that we've never seen?** We leave it in the queue
-  without a word, since that part hasn't changed. So a slip such as `cut 1 Lid` or `cut 1 lid rush`
-  is never held for `lid`. We could treat it as a job that we can't read.
 - **Which twin is which?** A left and a right hand have one outline, and often one shape, so the
   files can't always say. Where a change may be behind it, we hold the jobs of both. But a part is
   still taken for its twin, and its jobs aren't held, in two cases. One is when it's renamed and
@@ -42,6 +39,7 @@
 6. A job whose parts haven't changed stays in the queue, and no job is ever lost or overwritten.
 7. A rename alone, forward or back, never holds a job.
 8. A pause between an old export's going and its revision's arriving never loses a hold.
+9. A queued job that names an unknown part gets a warning, and is never held for that.
 
 ## Other rules
 - The first good export of a part is its starting version, and holds nothing.
@@ -62,6 +60,9 @@
   both "lid.part" and "lid .part". A name with a `#` counts from its first good export, and still
   does after it's gone or renamed.
 - In a job, any character that can't be seen counts as a space, and a lone CR ends a line.
+- The warnings of unknown parts come last in a pass, and never change its exit code. A job that's
+  still being written, or whose parts can't be told, gets none. The watcher repeats one only after a
+  pass has found the job mended or gone, and not just because it was open for a while.
 - A part is renamed when its export is gone and a part that arrived after it has its shape. Jobs
   that use the old name are held when the new one changes, until the old name is exported again. If
   several parts fit, a change to any of them holds those jobs.

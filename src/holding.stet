@@ -125,7 +125,7 @@ fn update_note(
   report.say("{file_name} is already held, and its description was updated")
 }
 
-fn list_jobs(folder: Path) -> List<io.Entry> {
+pub fn list_jobs(folder: Path) -> List<io.Entry> {
   claim if succeeds {
     any io.list(listed) returned entries {
       listed == folder and every entry in entries {
@@ -137,9 +137,9 @@ fn list_jobs(folder: Path) -> List<io.Entry> {
   io.list(folder).filter(entry => folders.stem(entry.name, ".job") is not none)
 }
 
-data Unfinished {}
+pub data Unfinished {}
 
-fn read_job(
+pub fn read_job(
   shop: Folders,
   folder: Str,
   file_name: Str,

@@ -63,7 +63,7 @@ fn part_names(text: Str, known: KnownNames) -> List<Text>? {
   if known.longest_in(text) is some(names) { return names }
 
   written = trimmed(text.cut('#').0)
-  if written.is_empty() { none } else { [written.trim_suffix(".part")] }
+  if written.is_empty() { none } else { [trimmed(written.trim_suffix(".part"))] }
 }
 
 // Whatever can't be seen, such as a no-break space or a byte order mark.
@@ -74,6 +74,12 @@ fn trimmed(text: Str) -> Str { unicode.trim_where(text, is_blank) }
 fn first_word(line: Str) -> (Str, Str) {
   (word, rest) = unicode.split_prefix_where(trimmed(line), c => not is_blank(c))
   (word, trimmed(rest))
+}
+
+// Returns the job's names that have never had a good export. An unclear job has none.
+pub fn Job.unknown_names(self, known: KnownNames) -> Set<Text> {
+  :cuts(names) = self else return Set()
+  Set.of(names).filter(name => not known.by_spelling.has(trimmed(name)))
 }
 
 pub spec fn Job.is_affected(self, reasons: Map<Text, Text>) -> Bool {

@@ -78,6 +78,12 @@ test "a job whose parts can't be told is unclear" {
   expect parse(each("", "a 4"), known) == :unclear("it has no 'cut COUNT PART' line")
 }
 
+test "a name is known whatever blanks its file has around it" {
+  spaced = KnownNames.new([" lid", "rib ", "rib #2"])
+  job = parse("cut 1 lid\ncut 1 rib.part\ncut 1 rib #2\ncut 1 lid 2 #3\ncut 1 lid 2.part", spaced)
+  expect job.unknown_names(spaced).keys() == ["lid 2"]
+}
+
 test "no bytes make the reader panic" (bytes: List<u8>) { _ = parse(bytes, known) }
 
 test "a job is held with each of its own changed parts, once" {

@@ -7,6 +7,7 @@ import ./folders { Folders }
 import ./holding
 import ./jobs { KnownNames }
 import ./report
+import ./unknown_parts { UnknownParts }
 import ./writers { Writers }
 
 pub type Shop {
@@ -18,6 +19,7 @@ pub type Shop {
   is_saved: Bool = true,
   last_read: Map<Text, ExportFile> = Map(),  // so that a file is only parsed when it has changed
   warnings: Set<Text> = Set(),               // those of the last pass, which aren't printed again
+  unknown_parts: UnknownParts = UnknownParts.new(),
 }
 
 data ExportFile { text: Text, content: Content }
@@ -53,11 +55,12 @@ fn load_catalog(path: Path) -> Catalog {
   }
 }
 
-// The catalog is saved last. After a crash, the next pass finds the same changes again.
+// The catalog is saved after the holds. After a crash, the next pass finds the same changes again.
 pub fn Shop.check(edit self) -> Outcome {
   claim never uses Catalog.clear_pending except [Shop.hold_pending]
   claim never uses holding.hold except [Shop.hold_pending]
   claim result is :unfinished or @catalog.pending.is_empty()
+  claim before UnknownParts.warn(_, _, _, _) { Shop.hold_pending called and Shop.save called }
 
   // Nothing else writes, so no job is lost or overwritten.
   claim never uses files except [files.read, io.sync, holding.hold, holding.update_note, Shop.save]
@@ -70,6 +73,9 @@ pub fn Shop.check(edit self) -> Outcome {
   warnings = Set.of(troubles.faults + troubles.obstacles)
   for warning in warnings.difference(@warnings) { report.warn(warning) }
   @warnings = warnings
+
+  // This reads the whole queue, so it has to come after the holds.
+  @unknown_parts.warn(@folders, KnownNames.new(@catalog.all_names()), @writers)
 
   if not troubles.obstacles.is_empty() { return :unfinished }
   if troubles.faults.is_empty() { :clean } else { :faulty_exports }

@@ -55,6 +55,7 @@ assembly() {
 
 mkdir -p shop/queue
 for i in $(seq 0 4999); do echo "cut 1 old$i" > "shop/queue/$i.job"; done
+test "$("$PROGRAM" check shop 2>&1 | grep -c ' \(.*\)\.job names an unknown part: old\1$')" = 5000
 assembly old 0
 assembly new 0
 test "$(grep -c '^old\(.*\) was renamed to new\1$' out)" = 5000

@@ -20,6 +20,11 @@ revise 10
 "$PROGRAM" check shop > /dev/full 2>&1 || true
 test -e shop/hold/10.job
 
+# A warning that can't be written doesn't change the exit code.
+echo 'cut 1 Lid' > shop/queue/slip.job
+"$PROGRAM" check shop 2> /dev/full
+rm shop/queue/slip.job
+
 # The reader has gone.
 revise 20
 "$PROGRAM" check shop 2>&1 | true
