@@ -749,3 +749,21 @@ test "a description grows no faster than the assembly, however that's renamed an
     }
   }
 }
+
+type FacadeCount = Int where 1 <= it <= 24
+
+test "past 10,000 bytes, a description only grows by a few lists of the panels" (
+  count: FacadeCount,
+  reissues: Reissues,
+) {
+  var catalog = Catalog.new()
+  start: Reissues = [(:a, 10), (:b, 11)]
+  for (label, row) in start + reissues {
+    files =
+      List.filled_by(count, i => { ("{label}{i.zero_pad(199)}", "{plate}hole {10 + i} {row} 2") })
+
+    for _, reason in catalog.see(files.map(file => (file.0[..], file.1[..]))).reasons {
+      expect reason.size <= 10_000 + 2 * 200 * (count + 2)
+    }
+  }
+}

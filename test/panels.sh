@@ -47,3 +47,22 @@ issue B 10
 enqueue A B
 issue C 10
 test -z "$(ls shop/hold)"
+
+# Any two reissues: different or identical panels are renamed or revised, and then again, to a new
+# name or back to the first. A change holds the jobs of both names. So does renaming different
+# panels back after a revision, since they then share their old names.
+seconds=5
+for spacing in 0 1; do
+  for second in 10 15; do
+    for name in A C; do
+      for third in $second 20; do
+        facade 600 $spacing
+        issue B $second
+        enqueue A B
+        issue $name $third
+        if [ $third = 20 ] || [ "$spacing $second $name" = "1 15 A" ]; then left=0; else left=2; fi
+        test "$(ls shop/queue | wc -l)" = $left
+      done
+    done
+  done
+done
