@@ -53,6 +53,9 @@
 - The largest outline is the outer one, and the rest are described as cutouts.
 - A description uses the new export's coordinates, and lists 20 differences of a kind before it
   counts the rest.
+- When many parts share an old name, a pass describes their changes under it until that has taken
+  10,000 bytes, and then only says that others have changed too. A part's own name always gets its
+  change.
 - Only files directly in exports/ and queue/ count, with names that end in `.part` or `.job` and
   don't start with a dot. Case matters. A link can't lead out of its own folder, even to
   elsewhere in the shop. A job that's a link to nothing is passed over.

@@ -31,7 +31,8 @@ pub type Catalog {
   waiting: List<Wait> = [],
   // The changes whose jobs may still be in the queue: a description for each part's name.
   pub readonly pending: Map<Text, Text> = Map(),
-  pub readonly notice: u32 = 1,  // the number that those have in the jobs' descriptions
+  pub readonly notice: u32 = 1,           // the number that those have in the jobs' descriptions
+  earlier_sizes: Map<Text, Int> = Map(),  // of each pending description, before this review
 }
 
 pub fn Catalog.new() -> Catalog { Catalog {} }
@@ -72,6 +73,8 @@ pub fn Catalog.review(edit self, exports: Map<Text, Export>) -> List<Event> {
   }
 
   claim every name, _ in old @pending { @pending.has(name) }
+
+  @earlier_sizes = Map.of_pairs(@pending.map((used, reason) => (copy used, reason.size)))
 
   // This comes before the arrivals, which take their names away from the parts that had them.
   missing = @follow_missing(exports)
@@ -901,6 +904,11 @@ fn Catalog.find_replacements(edit self, departed: [Text], newcomers: [Text]) -> 
   events
 }
 
+// Hundreds of parts may share hundreds of old names. Once a review has added this many bytes to the
+// description for one of those, it only says that there's more.
+const long_description = 10_000
+const more_changes = "Other parts that may have had this name have changed too.\n"
+
 // `current_name` is what the part is called from now on.
 fn Catalog.add_pending(edit self, name: Str, current_name: Str, sentences: [Text]) {
   claim every used, _ in @pending { (old @pending).has(used) or @names.goes_by(name, used) }
@@ -911,9 +919,15 @@ fn Catalog.add_pending(edit self, name: Str, current_name: Str, sentences: [Text
 
   claim every used, _ in old @pending { @pending.has(used) }
 
+  bullets = differences.bullets(sentences)
   for used in @names.all_for(name) {
-    subject = if used == current_name { copy used } else { "{used}, now called {current_name}," }
-    @pending.get_or_insert(used, "").add("{subject} changed:\n{differences.bullets(sentences)}")
+    edit reason = @pending.get_or_insert(used, "")
+    if used == name or reason.size - (@earlier_sizes.get(used) else 0) < long_description {
+      subject = if used == current_name { copy used } else { "{used}, now called {current_name}," }
+      reason.add("{subject} changed:\n{bullets}")
+    } else if not reason.ends_with(more_changes) {
+      reason.add(more_changes)
+    }
   }
 }
 

@@ -767,3 +767,18 @@ test "past 10,000 bytes, a description only grows by a few lists of the panels" 
     }
   }
 }
+
+test "a description that's cut short says so, and still gains the changes of a later pass" {
+  var catalog = Catalog.new()
+  for (label, row) in [("a", 10), ("b", 11), ("c", 12), ("c", 13)] {
+    exports = Map.of_pairs(List.filled_by(60, i => {
+      ("{label}{i}", Export.good(Version.read("{plate}hole {10 + i} {row} 2")))
+    }))
+
+    _ = catalog.review(exports)
+  }
+
+  expect catalog.pending["a7"].count("Other parts that may have had this name have changed too")
+    == 1
+  expect catalog.pending["a7"].ends_with("- the 2 mm hole at (69, 12) moved to (69, 13)\n")
+}
