@@ -5,7 +5,7 @@ import json { Json }
 import ./box_tree { BoxTree }
 import ./differences
 import ./geometry { tolerance }
-import ./names { Names }
+import ./names { Names, Renames }
 import ./shape { Shape }
 import ./waits { Wait }
 
@@ -280,15 +280,16 @@ fn Catalog.find_overwrites(
   was_gone: Set<Text>,
   changed: [Text],
 ) -> List<Event> {
-  var events = List<Event>()
+  var events = List<Event>(), renames: Renames = Map()
   for name in departed {
     if not @names.is_gone(name) { continue }
 
-    renames = @find_renames(name, changed)
-    if renames.is_empty() and not was_gone.has(name) { events.push(:gone(name)) }
-    events.append(renames)
+    found = @find_renames(name, changed, edit renames)
+    if found.is_empty() and not was_gone.has(name) { events.push(:gone(name)) }
+    events.append(found)
   }
 
+  @names.rename_all(renames)
   events
 }
 
@@ -339,7 +340,7 @@ fn Catalog.settle_departures(edit self, exports: Map<Text, Export>) -> (List<Tex
   claim has_settled(old self, @names, exports)
   claim every name in result.0 { (old self).is_going(name, exports) }
 
-  var events = List<Event>()
+  var events = List<Event>(), renames: Renames = Map()
   just_gone = @names.note_departures(name => exports.has(name))
 
   // An exporter may pause for any time between a part's old export and its revision.
@@ -355,29 +356,11 @@ fn Catalog.settle_departures(edit self, exports: Map<Text, Export>) -> (List<Tex
   present = @names.present()
   sizes = BoxTree.new(present.map(name => @versions[name].shape.sides().bounds()))
   for name in departed {
-    invariant has_settled(old self, @names, exports)
-    invariant every other: Text, than: Text {
-      @names.is_later(other, than) == (old @names).is_later(other, than)
-    }
-
     later = @later_of_size(name, present, sizes)
-    prove every heir in later {
-      exports.has(heir) and (old @names).is_present(heir) and (old @names).is_later(heir, name)
-    }
-
-    prove every heir in later {
-      if @are_alike(name, heir) { (old self).has_later_twin(name, exports) }
-    }
-
-    prove every heir: Text, used: Text {
-      if @are_alike(name, heir) and @names.goes_by(name, used) {
-        (old self).may_mean(used, heir, exports)
-      }
-    }
-
-    events.append(@find_renames(name, later))
+    events.append(@find_renames(name, later, edit renames))
   }
 
+  @names.rename_all(renames)
   (departed, events)
 }
 
@@ -571,17 +554,10 @@ fn Catalog.rename_all_back(
       })
   }
 
+  @names.rename_all(revived.filter((name, _) => exports.get(name) is some(:good(_))))
   var events = List<Event>()
   for name, parts in revived {
     invariant every other: Text { @versions.has(other) == (old @versions).has(other) }
-    invariant every part: Text, former: Text {
-      @names.has_had(part, former)
-        == ((old @names).has_had(part, former)
-          or (former != part
-            and not _rest.has(part)
-            and (old self).brings_back(revived, part, former, exports)))
-    }
-
     invariant every used: Text {
       @pending.has(used)
         == ((old @pending).has(used) or any other: Text {
@@ -634,22 +610,13 @@ fn Catalog.rename_back(edit self, parts: [Text], name: Str, version: Version) ->
     identical(@versions.get(name), (old @versions).get(parts[0]))
   }
 
-  claim every heir: Text, former: Text {
-    @names.has_had(heir, former)
-      == ((old @names).has_had(heir, former)
-        or (heir == name
-          and former != name
-          and any part in parts { (old @names).goes_by(part, former) }))
-  }
-
+  claim identical(@names, old @names)
   claim every used: Text {
     @pending.has(used)
       == ((old @pending).has(used)
         or (@names.goes_by(name, used)
           and any part in parts { differs((old @versions)[part], version) }))
   }
-
-  for part in parts { @names.rename(part, name) }
 
   var changes = List<List<Text>>()  // Twins have the same difference, which is only given once.
   for i, part in parts {
@@ -775,23 +742,42 @@ fn Catalog.match_arrivals(
   var events = List<Event>()
   if not arrived.is_empty() {
     in_doubt = @names.in_doubt().difference(returned)
+    var renames: Renames = Map()
     for name in Set.of(departed + @names.unaccounted_for()).difference(returned) {
-      events.append(@find_renames(name, arrived))
+      events.append(@find_renames(name, arrived, edit renames))
     }
 
+    @names.rename_all(renames)
     if not departed.is_empty() and not added.is_empty() {
       events.append(@match_outlines(departed, returned, added))
     }
 
     // These come last, since a match with a part that may not be missing mustn't hide a change.
-    for name in in_doubt {
-      invariant @has_matched(old self, departed, arrived, added)
-
-      unrelated = arrived.filter(other => not @names.entries[other].former_names.has(name))
-      events.append(@find_renames(name, unrelated))
-    }
+    events.append(@match_doubtful(in_doubt, arrived))
   }
 
+  events
+}
+
+// Renames each part to the arrivals that have its shape, and don't have its name already.
+fn Catalog.match_doubtful(edit self, in_doubt: Set<Text>, arrived: [Text]) -> List<Event> {
+  claim @has_matched(old self, [], arrived, [])
+
+  var events = List<Event>(), renames: Renames = Map(), passed_on = Set<Text>()
+  for name in in_doubt {
+    // If this name is on its way to some of them, they have to get it first.
+    if passed_on.has(name) {
+      @names.rename_all(renames)
+      (renames, passed_on) = (Map(), Set())
+    }
+
+    unrelated = arrived.filter(other => not @names.entries[other].former_names.has(name))
+    found = @find_renames(name, unrelated, edit renames)
+    if not found.is_empty() { passed_on.add_all(@names.entries[name].former_names) }
+    events.append(found)
+  }
+
+  @names.rename_all(renames)
   events
 }
 
@@ -856,7 +842,7 @@ fn Catalog.find_replacements(edit self, departed: [Text], newcomers: [Text]) -> 
   claim @has_matched(old self, departed, newcomers, newcomers)
   claim every used, _ in old @pending { @pending.has(used) }
 
-  var events = List<Event>()
+  var events = List<Event>(), renames: Renames = Map()
   blanks = newcomers.map(name => (copy name, @versions[name].shape.blank()))
   for name in departed {
     invariant @has_matched(old self, departed, newcomers, newcomers)
@@ -878,10 +864,6 @@ fn Catalog.find_replacements(edit self, departed: [Text], newcomers: [Text]) -> 
     prove newcomers.has(first)
       and (old @versions).has(first)
       and is_revision((old @versions)[name], (old @versions)[first])
-    prove every used: Text {
-      @names.goes_by(name, used) == (old @names).goes_by(name, used)
-    }
-
     var sentences = differences.describe(shape, @versions[first].shape)
     if successors.size > 1 {
       sentences.push("it may instead have become {successors[1..].join(" or ")}, which differs too")
@@ -892,15 +874,11 @@ fn Catalog.find_replacements(edit self, departed: [Text], newcomers: [Text]) -> 
     }
 
     @add_pending(name, first, sentences)
-    for successor in successors {
-      invariant @has_matched(old self, departed, newcomers, newcomers)
-
-      @names.rename(name, successor)
-    }
-
+    add_to_each(edit renames, successors, name)
     events.extend([:renamed(name, first), :changed(first, sentences)])
   }
 
+  @names.rename_all(renames)
   events
 }
 
@@ -931,48 +909,17 @@ fn Catalog.add_pending(edit self, name: Str, current_name: Str, sentences: [Text
   }
 }
 
-fn Catalog.find_renames(edit self, name: Str, candidates: [Text]) -> List<Event> {
-  claim every other: Text {
-    @names.presence_of(other) == (old @names).presence_of(other)
-      or (other == name
-        and @names.presence_of(name) == :renamed
-        and any heir in candidates { @are_alike(name, heir) })
-  }
-
-  claim every other: Text, than: Text {
-    @names.is_later(other, than) == (old @names).is_later(other, than)
-  }
-
-  claim every heir: Text, former: Text {
-    @names.has_had(heir, former)
-      == ((old @names).has_had(heir, former)
-        or (candidates.has(heir)
-          and @are_alike(name, heir)
-          and former != heir
-          and (old @names).goes_by(name, former)))
+// Adds the part to `renames` under each candidate that has its shape.
+fn Catalog.find_renames(self, name: Str, candidates: [Text], edit renames: Renames) -> List<Event> {
+  claim every heir: Text, part: Text {
+    (renames.get(heir) is some(parts) and parts.has(part))
+      == (((old renames).get(heir) is some(parts) and parts.has(part))
+        or (part == name and candidates.has(heir) and @are_alike(name, heir)))
   }
 
   shape = @versions[name].shape
   successors = candidates.filter(other => shape.is_same_as(@versions[other].shape))
-  for i, successor in successors {
-    invariant every other: Text {
-      @names.presence_of(other)
-        == if other == name and i > 0 { :renamed } else { (old @names).presence_of(other) }
-    }
-
-    invariant every other: Text, than: Text {
-      @names.is_later(other, than) == (old @names).is_later(other, than)
-    }
-
-    invariant every heir: Text, former: Text {
-      @names.has_had(heir, former)
-        == ((old @names).has_had(heir, former)
-          or (successors[..i].has(heir) and former != heir and (old @names).goes_by(name, former)))
-    }
-
-    @names.rename(name, successor)
-  }
-
+  add_to_each(edit renames, successors, name)
   successors.map(successor => Event.renamed(name, successor))
 }
 

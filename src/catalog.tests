@@ -392,6 +392,17 @@ test "a part that was taken for its renamed twin is still followed to its own ne
   expect catalog.see([("left 2", new_bracket), ("right 2", mirrored_bracket)]).reasons.has("left")
 }
 
+test "a name in doubt that comes along with a newer one isn't announced as well" {
+  var catalog = after([
+    [("z", plate), ("a", bracket), ("b", bracket), ("y", bracket)],
+    [("x", bracket), ("y", bracket)],
+    [("z", bracket)],
+  ])
+  expect catalog.see([("z", bracket), ("w", bracket)]).events
+    == [:added("w"), :renamed("y", "w"), :renamed("x", "w")]
+  expect catalog.names.all_for("w").sorted() == ["a", "b", "w", "x", "y"]
+}
+
 test "a rollback is found beside a twin that was revised later" {
   var catalog = after([
     twins,

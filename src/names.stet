@@ -203,19 +203,51 @@ pub fn Names.in_doubt(self) -> Set<Text> {
   }))
 }
 
-pub fn Names.rename(edit self, from: Str, to: Str) {
+// Each heir, with the parts that it may have been.
+pub type Renames = Map<Text, List<Text>>
+
+// Gives each heir all the names of its parts.
+pub fn Names.rename_all(edit self, renames: Renames) {
   claim every name: Text {
-    @presence_of(name) == if name == from { :renamed } else { (old self).presence_of(name) }
+    @presence_of(name)
+      == if any _, parts in renames { parts.has(name) } {
+        :renamed
+      } else {
+        (old self).presence_of(name)
+      }
   }
 
-  claim every name: Text, than: Text { @is_later(name, than) == (old self).is_later(name, than) }
-
-  claim every part: Text, name: Text {
-    @has_had(part, name)
-      == ((old self).has_had(part, name)
-        or (part == to and name != to and (name == from or (old self).has_had(from, name))))
+  claim every heir: Text, name: Text {
+    @has_had(heir, name)
+      == ((old self).has_had(heir, name)
+        or (name != heir
+          and renames.get(heir) is some(parts)
+          and any part in parts { (old self).goes_by(part, name) }))
   }
 
-  @entries[from].presence = :renamed
-  @entries[to].former_names.extend(@all_for(from).filter(name => name != to))
+  // Hundreds of heirs may share hundreds of parts, each with hundreds of names. So those are only
+  // gathered once for each list of parts.
+  var legacies = Map<List<Text>, List<Text>>()
+  for _, parts in renames {
+    if not legacies.has(parts) { legacies[parts] = @all_for_any(parts) }
+  }
+
+  for heir, parts in renames {
+    @entries[heir].former_names.extend(legacies[parts].filter(name => name != heir))
+  }
+
+  for parts, _ in legacies {
+    for part in parts { @entries[part].presence = :renamed }
+  }
+}
+
+// Returns the names that a job may use for any of these parts.
+fn Names.all_for_any(self, parts: [Text]) -> List<Text> {
+  claim every name: Text {
+    result.has(name) == any part in parts { @goes_by(part, name) }
+  }
+
+  var all = Set<Text>()
+  for part in parts { all.extend(@all_for(part)) }
+  all.into_list()
 }
