@@ -792,8 +792,7 @@ fn Catalog.match_outlines(
   claim @has_matched(old self, departed, added, added)
   claim every used, _ in old @pending { @pending.has(used) }
 
-  spare_heirs = @names.spare_heirs()
-  newcomers = added.filter(name => @names.predecessors(name).all(part => spare_heirs[part] > 0))
+  newcomers = @names.without_needed(added)
   if newcomers.is_empty() { return [] }
 
   // A part's heir may only be its twin, if it was here already or stands for another part too.

@@ -3,6 +3,7 @@
 // A part has been renamed when its export is gone, and a part that arrived after it has its shape.
 // Either may happen first. If several parts fit, each of them inherits the name. A part that's
 // gone is also renamed when one of its former names gets a good export, whatever its shape.
+import bitset { BitSet }
 import json { Json }
 
 pub type Presence = present | gone | renamed
@@ -165,25 +166,39 @@ pub fn Names.is_surely_renamed(self, name: Str, departed: [Text]) -> Bool {
   departed.count(other => @entries[heir].former_names.has(other)) <= heirs.size
 }
 
-// Returns the parts that this one may have been, each by the last name that it had.
-pub fn Names.predecessors(self, heir: Str) -> List<Text> {
-  var earlier = Set<Text>()
-  for name in @entries[heir].former_names {
-    // A name comes with all those that its part had before, so a long history is only read once.
-    if not earlier.has(name) and @entries.get(name) is some(entry) {
-      earlier.add_all(entry.former_names)
-    }
-  }
+// With more former names than this, a part's are quicker to add to a set a word at a time.
+const few_names = 64
 
-  @entries[heir].former_names.keys().filter(name => not earlier.has(name))
+// Returns, for each entry, the parts that it may have been, each by the last name that it had.
+// Parts are given by their positions in `entries`.
+fn Names.predecessors(self) -> List<List<Size>> {
+  formers = @entries.map((_, entry) => {
+    entry.former_names.filter_map(name => @entries.position(name).map(position => Size(position)))
+  })
+
+  var packed = Map<Int, BitSet>()
+  formers.map(parts => {
+    var earlier = BitSet.new()
+    for part in parts {
+      // A name comes with all those that its part had before, so a long history is only read once.
+      if earlier.has(part) { continue }
+
+      if formers[part].size <= few_names {
+        for former in formers[part] { earlier.add(former) }
+      } else {
+        earlier.add_all(packed.get_or_insert_by(part, () => BitSet.of(formers[part])))
+      }
+    }
+
+    parts.filter(part => not earlier.has(part))
+  })
 }
 
 // Returns, for each part that has heirs, by how many they outnumber the parts that share them. A
 // part that has an heir to itself doesn't need a share of any other.
-pub fn Names.spare_heirs(self) -> Map<Text, Int> {
-  groups = @entries.map((heir, _) => @predecessors(heir))
-  provided_for = Set.of(groups.filter_map(group => if group is [only] { copy only } else { none }))
-  var heirs = Map<Text, Int>(), sharers = Map<Text, Int>()
+fn spare_heirs(groups: [List<Size>]) -> Map<Int, Int> {
+  provided_for = Set.of(groups.filter_map(group => if group is [only] { only } else { none }))
+  var heirs = Map<Int, Int>(), sharers = Map<Int, Int>()
   for group in groups {
     needy = max(1, group.count(part => not provided_for.has(part)))
     for part in group {
@@ -192,14 +207,27 @@ pub fn Names.spare_heirs(self) -> Map<Text, Int> {
     }
   }
 
-  Map.of_pairs(heirs.map((part, count) => (copy part, count - sharers[part])))
+  Map.of_pairs(heirs.map((part, count) => (part, count - sharers[part])))
+}
+
+// Leaves out the names that are needed to stand for some other part.
+pub fn Names.without_needed(self, names: [Text]) -> List<Text> {
+  claim every name in result { names.has(name) }
+
+  groups = @predecessors()
+  spare = spare_heirs(groups)
+  names.filter(name => {
+    position = @entries.position(name) else panic("each name has an entry")
+    groups[position].all(part => spare[part] > 0)
+  })
 }
 
 // Returns the renamed parts that don't have an heir each, as when one has been taken for its twin.
 // Any of them may really still be missing.
 pub fn Names.in_doubt(self) -> Set<Text> {
-  Set.of(@spare_heirs().filter_map((part, spare) => {
-    if spare < 0 and @entries.get(part)?.presence == :renamed { copy part } else { none }
+  Set.of(spare_heirs(@predecessors()).filter_map((part, spare) => {
+    is_renamed = @entries.value_at(part).presence is :renamed
+    if spare < 0 and is_renamed { copy @entries.key_at(part) } else { none }
   }))
 }
 
