@@ -84,7 +84,8 @@
 - A part is renamed back when its export is gone, in this pass or an earlier one, and a name that it
   had before gets a good export, whatever its outline. That's compared with the part's last version,
   under whichever name. A difference, then or later, holds the jobs of all its names. If several
-  names or parts fit, a difference from any of them does, and each name's first two are described.
+  names or parts fit, a difference from any of them does. Each name's first two are described,
+  from among the first 20 parts that differ.
 - A renamed part's old name only comes back with a good export.
 - An old name is its own part if it comes back while the newer name is still exported, or when the
   part has been found unchanged under yet another name. A name that brings back some other missing

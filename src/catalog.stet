@@ -594,6 +594,9 @@ fn Catalog.rename_all_back(
 // enough for a left and a right hand.
 const max_described = 2
 
+// Twins have the same difference, so finding a second could take a description of every part.
+const max_tries = 20
+
 // The export is compared with the last version of each part, in place of the one that the name was
 // left with. A difference from any of them holds the jobs of all their names.
 fn Catalog.rename_back(edit self, parts: [Text], name: Str, version: Version) -> List<Event> {
@@ -618,17 +621,18 @@ fn Catalog.rename_back(edit self, parts: [Text], name: Str, version: Version) ->
           and any part in parts { differs((old @versions)[part], version) }))
   }
 
-  var changes = List<List<Text>>()  // Twins have the same difference, which is only given once.
+  var changes = List<List<Text>>(), tries = 0
   for i, part in parts {
     invariant changes.is_empty() == every earlier in parts[..i] {
       @versions.has(earlier) and not differs(@versions[earlier], version)
     }
 
     last = @versions[part]
-    if changes.size == max_described { continue }
+    if changes.size == max_described or tries == max_tries { continue }
 
     if last.text != version.text and not last.shape.is_same_as(version.shape) {
       changes.push_unique(differences.describe(last.shape, version.shape))
+      tries += 1
     }
   }
 

@@ -48,6 +48,10 @@ enqueue A B
 issue C 10
 test -z "$(ls shop/hold)"
 
+# Those are rolled back and changed, so that each differs from all the others in the same way.
+issue A 15
+test -z "$(ls shop/queue)"
+
 # Any two reissues: different or identical panels are renamed or revised, and then again, to a new
 # name or back to the first. A change holds the jobs of both names. So does renaming different
 # panels back after a revision, since they then share their old names.
