@@ -5,7 +5,7 @@ import json { Json }
 import ./box_tree { BoxTree }
 import ./differences
 import ./geometry { tolerance }
-import ./names { Names, Renames }
+import ./names { Names, Renames, is_listed }
 import ./shape { Shape }
 import ./waits { Wait }
 
@@ -32,7 +32,7 @@ pub type Catalog {
   // The changes whose jobs may still be in the queue: a description for each part's name.
   pub readonly pending: Map<Text, Text> = Map(),
   pub readonly notice: u32 = 1,           // the number that those have in the jobs' descriptions
-  earlier_sizes: Map<Text, Int> = Map(),  // of each pending description, before this review
+  earlier_sizes: Map<Text, Int> = Map(),  // of those that the current review has added to
 }
 
 pub fn Catalog.new() -> Catalog { Catalog {} }
@@ -74,11 +74,11 @@ pub fn Catalog.review(edit self, exports: Map<Text, Export>) -> List<Event> {
 
   claim every name, _ in old @pending { @pending.has(name) }
 
-  @earlier_sizes = Map.of_pairs(@pending.map((used, reason) => (copy used, reason.size)))
-
   // This comes before the arrivals, which take their names away from the parts that had them.
   missing = @follow_missing(exports)
-  missing.renames + @judge_exports(exports, missing)
+  events = missing.renames + @judge_exports(exports, missing)
+  @earlier_sizes.clear()
+  events
 }
 
 // What has become of the parts that have no export.
@@ -356,6 +356,10 @@ fn Catalog.settle_departures(edit self, exports: Map<Text, Export>) -> (List<Tex
   present = @names.present()
   sizes = BoxTree.new(present.map(name => @versions[name].shape.sides().bounds()))
   for name in departed {
+    invariant every heir: Text, part: Text {
+      if is_listed(renames, heir, part) { (old self).is_later_twin(heir, part, exports) }
+    }
+
     later = @later_of_size(name, present, sizes)
     events.append(@find_renames(name, later, edit renames))
   }
@@ -623,6 +627,7 @@ fn Catalog.rename_back(edit self, parts: [Text], name: Str, version: Version) ->
 
   var changes = List<List<Text>>(), tries = 0
   for i, part in parts {
+    invariant changes.is_empty() == (tries == 0) and tries >= 0
     invariant changes.is_empty() == every earlier in parts[..i] {
       @versions.has(earlier) and not differs(@versions[earlier], version)
     }
@@ -748,6 +753,10 @@ fn Catalog.match_arrivals(
     in_doubt = @names.in_doubt().difference(returned)
     var renames: Renames = Map()
     for name in Set.of(departed + @names.unaccounted_for()).difference(returned) {
+      invariant every heir: Text, part: Text {
+        if is_listed(renames, heir, part) { arrived.has(heir) }
+      }
+
       events.append(@find_renames(name, arrived, edit renames))
     }
 
@@ -769,6 +778,11 @@ fn Catalog.match_doubtful(edit self, in_doubt: Set<Text>, arrived: [Text]) -> Li
 
   var events = List<Event>(), renames: Renames = Map(), passed_on = Set<Text>()
   for name in in_doubt {
+    invariant @has_matched(old self, [], arrived, [])
+    invariant every heir: Text, part: Text {
+      if is_listed(renames, heir, part) { arrived.has(heir) }
+    }
+
     // If this name is on its way to some of them, they have to get it first.
     if passed_on.has(name) {
       @names.rename_all(renames)
@@ -849,6 +863,9 @@ fn Catalog.find_replacements(edit self, departed: [Text], newcomers: [Text]) -> 
   blanks = newcomers.map(name => (copy name, @versions[name].shape.blank()))
   for name in departed {
     invariant @has_matched(old self, departed, newcomers, newcomers)
+    invariant every heir: Text, part: Text {
+      if is_listed(renames, heir, part) { newcomers.has(heir) }
+    }
 
     shape = @versions[name].shape
     blank = shape.blank()
@@ -903,7 +920,8 @@ fn Catalog.add_pending(edit self, name: Str, current_name: Str, sentences: [Text
   bullets = differences.bullets(sentences)
   for used in @names.all_for(name) {
     edit reason = @pending.get_or_insert(used, "")
-    if used == name or reason.size - (@earlier_sizes.get(used) else 0) < long_description {
+    earlier_size = @earlier_sizes.get_or_insert(used, reason.size)
+    if used == name or reason.size - earlier_size < long_description {
       subject = if used == current_name { copy used } else { "{used}, now called {current_name}," }
       reason.add("{subject} changed:\n{bullets}")
     } else if not reason.ends_with(more_changes) {
@@ -915,8 +933,8 @@ fn Catalog.add_pending(edit self, name: Str, current_name: Str, sentences: [Text
 // Adds the part to `renames` under each candidate that has its shape.
 fn Catalog.find_renames(self, name: Str, candidates: [Text], edit renames: Renames) -> List<Event> {
   claim every heir: Text, part: Text {
-    (renames.get(heir) is some(parts) and parts.has(part))
-      == (((old renames).get(heir) is some(parts) and parts.has(part))
+    is_listed(renames, heir, part)
+      == (is_listed(old renames, heir, part)
         or (part == name and candidates.has(heir) and @are_alike(name, heir)))
   }
 

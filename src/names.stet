@@ -234,39 +234,89 @@ pub fn Names.in_doubt(self) -> Set<Text> {
 // Each heir, with the parts that it may have been.
 pub type Renames = Map<Text, List<Text>>
 
+pub spec fn is_listed(renames: Renames, heir: Text, part: Text) -> Bool {
+  renames.get(heir) is some(parts) and parts.has(part)
+}
+
 // Gives each heir all the names of its parts.
 pub fn Names.rename_all(edit self, renames: Renames) {
   claim every name: Text {
-    @presence_of(name)
-      == if any _, parts in renames { parts.has(name) } {
-        :renamed
-      } else {
-        (old self).presence_of(name)
-      }
+    @presence_of(name) == (old self).presence_of(name)
+      or (@presence_of(name) == :renamed and any heir: Text { is_listed(renames, heir, name) })
+  }
+
+  claim every heir: Text, part: Text {
+    if is_listed(renames, heir, part) { @presence_of(part) == :renamed }
   }
 
   claim every heir: Text, name: Text {
     @has_had(heir, name)
       == ((old self).has_had(heir, name)
-        or (name != heir
-          and renames.get(heir) is some(parts)
-          and any part in parts { (old self).goes_by(part, name) }))
+        or (name != heir and any part: Text {
+          is_listed(renames, heir, part) and (old self).goes_by(part, name)
+        }))
   }
 
   // Hundreds of heirs may share hundreds of parts, each with hundreds of names. So those are only
   // gathered once for each list of parts.
   var legacies = Map<List<Text>, List<Text>>()
   for _, parts in renames {
+    invariant every listed, legacy in legacies {
+      every name: Text {
+        legacy.has(name) == any part in listed { @goes_by(part, name) }
+      }
+    }
+
     if not legacies.has(parts) { legacies[parts] = @all_for_any(parts) }
   }
 
   for heir, parts in renames {
-    @entries[heir].former_names.extend(legacies[parts].filter(name => name != heir))
+    invariant every name: Text {
+      @presence_of(name) == (old self).presence_of(name)
+        or (@presence_of(name) == :renamed and any other: Text { is_listed(renames, other, name) })
+    }
+
+    invariant every other: Text, part: Text {
+      if is_listed(renames, other, part) and not _rest.has(other) { @presence_of(part) == :renamed }
+    }
+
+    invariant every other: Text, name: Text {
+      @has_had(other, name)
+        == ((old self).has_had(other, name)
+          or (name != other
+            and not _rest.has(other)
+            and renames.get(other) is some(listed)
+            and legacies[listed].has(name)))
+    }
+
+    @inherit(heir, parts, legacies[parts])
+  }
+}
+
+fn Names.inherit(edit self, heir: Str, parts: [Text], legacy: [Text]) {
+  claim every name: Text {
+    @presence_of(name) == if parts.has(name) { :renamed } else { (old self).presence_of(name) }
   }
 
-  for parts, _ in legacies {
-    for part in parts { @entries[part].presence = :renamed }
+  claim every other: Text, name: Text {
+    @has_had(other, name)
+      == ((old self).has_had(other, name) or (other == heir and name != heir and legacy.has(name)))
   }
+
+  for i, part in parts {
+    invariant every name: Text {
+      @presence_of(name)
+        == if parts[..i].has(name) { :renamed } else { (old self).presence_of(name) }
+    }
+
+    invariant every other: Text, name: Text {
+      @has_had(other, name) == (old self).has_had(other, name)
+    }
+
+    @entries[part].presence = :renamed
+  }
+
+  @entries[heir].former_names.extend(legacy.filter(name => name != heir))
 }
 
 // Returns the names that a job may use for any of these parts.

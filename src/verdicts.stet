@@ -49,16 +49,19 @@ spec fn Catalog.is_going(self, part: Text, exports: Map<Text, Export>) -> Bool {
         and any name, export in exports { export is :good(_) and not @versions.has(name) }))
 }
 
-// The part is going, and one that came after it has its shape.
+// The part is going, and the twin came after it and has its shape.
+spec fn Catalog.is_later_twin(self, twin: Text, part: Text, exports: Map<Text, Export>) -> Bool {
+  @is_going(part, exports)
+    and exports.has(twin)
+    and @names.is_present(twin)
+    and @names.is_later(twin, part)
+    and @are_alike(part, twin)
+}
+
 spec fn Catalog.has_later_twin(self, part: Text, exports: Map<Text, Export>) -> Bool {
   opaque
 
-  @is_going(part, exports) and any twin: Text {
-    exports.has(twin)
-      and @names.is_present(twin)
-      and @names.is_later(twin, part)
-      and @are_alike(part, twin)
-  }
+  any twin: Text { @is_later_twin(twin, part, exports) }
 }
 
 // The part's shape is arriving under a name that it hasn't had.
