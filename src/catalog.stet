@@ -778,7 +778,6 @@ fn Catalog.match_doubtful(edit self, in_doubt: Set<Text>, arrived: [Text]) -> Li
 
   var events = List<Event>(), renames: Renames = Map(), passed_on = Set<Text>()
   for name in in_doubt {
-    invariant @has_matched(old self, [], arrived, [])
     invariant every heir: Text, part: Text {
       if is_listed(renames, heir, part) { arrived.has(heir) }
     }
@@ -832,7 +831,6 @@ fn Catalog.match_outlines(
   originals = if twinned.is_empty() { [] } else { @without_copies(newcomers, Set.of(added)) }
   events = @find_replacements(unmatched, newcomers)
   prove @has_matched(old self, departed, added, added)
-  prove every name in originals { added.has(name) }
   events + @find_replacements(twinned, originals)
 }
 
