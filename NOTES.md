@@ -1,47 +1,69 @@
 # Notes
 
 ## Open questions
-- **What do the shop's files look like?** SPEC.md gives no formats, so parts and jobs are plain
-  text of our own, with straight lines and round holes only.
-- **How close is the same?** Exporters round their numbers, so we allow 0.005 mm. That suits
-  exports with three or more decimals, and a change of 0.01 mm still counts.
-- **Which version was a job made for?** Jobs don't say. We hold those that are in the queue when a
-  change is found, and take any that come later to be meant for the new version.
-- **Should a job be held when its part's export is refused or deleted?** We leave it in the queue
-  and print a line, since the last good version still stands.
-- **Should a job that we can't read be held?** We hold it when any part changes, although rule 6
-  might be broken by that, since a scrapped sheet costs more than a needless hold.
-- **How much evidence makes a rename?** The old export has to be gone, so if it's left in the folder
-  the new name is a separate part. A part that's changed and given a new name is only recognized if
-  it keeps its outer outline, and no part has had that name. A draft that's copied over another
-  part's export, and removed in a later pass, isn't followed there.
-- **Which twin is which?** A left and a right hand have one outline, and often one shape, so the
-  files can't always say. Where a change may be behind it, we hold the jobs of both. But a part is
-  still taken for its twin, and its jobs aren't held, in two cases. One is when it's renamed and
-  changed to just the shape that the twin has left behind. The other is when it's missing or is
-  renamed back while a twin arrives, or has first been exported later. And once both hands have been
-  renamed and changed in one pass, each has the other's old names, so renaming them back holds their
-  jobs if their shapes differ, despite rule 7. That goes for any number of parts of one outline.
-- **What if two old names come back at once, and only one has the part's shape?** We take both to
-  fit, so the jobs of all its names are held. From then on the two are separate parts.
-- **What if two parts inherited the old name, and only one is gone?** That one is renamed back, and
-  the one that's still exported stays a separate part.
+- **Should a part that's been tied to a new one go on looking for its own revision?** Say that two
+  panels of one outline go, and their revisions come in separate passes. Both are tied to the first,
+  and the jobs of both are held then. We take both to have been found, so the second revision is
+  just new, and its changes don't hold a job that's released or queued later under an old name.
+  Otherwise a few deleted parts would be tied to several new ones, and not just to the next.
 
 ## Rules that must always hold
+The limits that these refer to are under "Other rules".
 1. Shifting a part, turning it by quarter turns, reordering its lines or splitting a straight edge
-   never counts as a change.
-2. A part whose outline or holes really differ is never taken for the same part.
+   never counts as a change. But an export may be refused for splits right at a sharp corner.
+2. A part whose outline or holes differ by more than the tolerance is never taken for the same part,
+   except that it may be taken for its twin, by the first two limits with twins.
 3. A mirrored part with a marked face counts as different, unless the shapes coincide.
 4. An outline that doesn't close never replaces a good one.
 5. Every queued job that uses a changed part ends up in the hold folder with a description of the
    difference, under whichever of the part's names it was queued, whatever comment follows the name,
-   and even if the watcher is killed or the power fails.
-6. A job whose parts haven't changed stays in the queue, and no job is ever lost or overwritten.
-7. A rename alone, forward or back, never holds a job.
-8. A pause between an old export's going and its revision's arriving never loses a hold.
-9. A queued job that names an unknown part gets a warning, and is never held for that.
+   and even if the watcher is killed or the power fails. The exceptions are the renames that aren't
+   recognized: the first two limits with twins, a draft that's removed in a later pass, and a
+   revision under a new name that comes while the old export is still there, or has another outline.
+6. No job is ever lost or overwritten. A job whose parts haven't changed stays in the queue, unless
+   its parts can't be told, its name may also mean a part that has changed, or its part is gone and
+   is tied to a new one of its outline.
+7. A rename alone, forward or back, never holds a job. The exceptions are the third limit with
+   twins, and a part that's tied to another new one of its outline before its own new name arrives.
+8. A pause between an old export's going and its revision's arriving never loses a hold, unless the
+   part is found meanwhile. It may be taken for its twin, by the second limit with twins. Or it may
+   be tied to another new part, and then its jobs are held at that time.
+9. A queued job that names an unknown part gets a warning, unless it's still being written or its
+   parts can't be told. It's never held for that name.
 
 ## Other rules
+The owner has settled these choices, and doesn't want the guesses sharpened:
+- Parts and jobs are plain text of our own, with straight lines and round holes only.
+- The tolerance is 0.005 mm. That suits exports with three or more decimals, and a change of 0.01 mm
+  still counts.
+- Jobs don't say which version they were made for. We hold those that are in the queue when a change
+  is found, and take any that come later to be meant for the new version.
+- A job stays in the queue when its part's export is refused or deleted, since the last good version
+  still stands.
+- A job that we can't read is held when any part changes, since a scrapped sheet costs more than a
+  needless hold.
+- A rename needs the old export to be gone. A revision that comes under a new name while the old
+  export is still there is a separate part, even once that goes. Otherwise it's recognized if it
+  keeps its outer outline, and no part has had its name. So a deleted part can be tied to the next
+  new one of its outline, and its jobs held.
+- A draft that's copied over another part's export, and removed in a later pass, isn't followed
+  there.
+- Twins, such as a left and a right hand, have one outline and often one shape. Where a change may
+  be behind it, we hold the jobs of both. There are three limits:
+  1. A part that's renamed and changed to just the shape that its twin has left behind is taken for
+     the twin, and its jobs aren't held.
+  2. So is one that's missing or is renamed back while a twin arrives, or when a twin was first
+     exported later than it was.
+  3. Parts of one outline that were renamed and changed in one pass each have the others' old names.
+     So renaming them back holds their jobs if their shapes differ.
+- If two old names come back at once, and only one has the part's shape, we take both to fit, so the
+  jobs of all its names are held. From then on the two are separate parts.
+- If two parts inherited an old name and only one is gone, that one is renamed back, and the one
+  that's still exported stays a separate part.
+- Splitting both edges within about 0.002 mm of a sharp corner can round into a fork, and then the
+  export is refused.
+
+The rest:
 - The first good export of a part is its starting version, and holds nothing.
 - Each export is compared with the last version that counted as a change, so small drifts add up.
 - Two shapes are laid center on center, and the tolerance is a distance from there. So a hole and an
@@ -63,9 +85,8 @@
   both "lid.part" and "lid .part". A name with a `#` counts from its first good export, and still
   does after it's gone or renamed.
 - In a job, any character that can't be seen counts as a space, and a lone CR ends a line.
-- The warnings of unknown parts come last in a pass, and never change its exit code. A job that's
-  still being written, or whose parts can't be told, gets none. The watcher repeats one only after a
-  pass has found the job mended or gone, and not just because it was open for a while.
+- The warnings of unknown parts come last in a pass, and never change its exit code. The watcher
+  repeats one only after a pass has found it untrue, and not because its job was open for a while.
 - A part is renamed when its export is gone and a part that arrived after it has its shape. Jobs
   that use the old name are held when the new one changes, until the old name is exported again. If
   several parts fit, a change to any of them holds those jobs.
@@ -77,8 +98,8 @@
   part can't be one that's needed to stand for another.
 - A part that's gone, and hasn't been found, counts as going again in any later pass in which a new
   name gets its first good export. "Is gone" is only said the first time.
-- A part that's missing while a new name's export is refused or half written also goes again when
-  that export is good, if it has meanwhile been taken for a part that may not be its own successor.
+- If a missing part is taken for another while a new name's export is refused or half written, it
+  still goes again when that export is good, unless a new part is known to stand for it by then.
 - While parts have too few successors to have one each, a part that arrives with the shape of any of
   them inherits its names too. In the pass in which such a part goes, it can also be renamed back.
 - A part is renamed back when its export is gone, in this pass or an earlier one, and a name that it
