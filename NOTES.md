@@ -1,20 +1,26 @@
 # Notes
 
 ## Open questions
-- **Should a part that's been tied to a new one go on looking for its own revision?** Say that two
-  panels of one outline go, and their revisions come in separate passes. Both are tied to the first,
-  and the jobs of both are held then. We take both to have been found, so the second revision is
-  just new, and its changes don't hold a job that's released or queued later under an old name.
-  Otherwise a few deleted parts would be tied to several new ones, and not just to the next.
+- **Is a hole a curve, in "a curve that has moved is never taken for the same"?** A hole's center
+  and its diameter may each change by 0.005 mm, so one side of it can move by 0.0075 mm. We keep
+  that for a DXF's holes too, since today's exports keep their answers and the format mustn't matter.
+- **Is an ARC whose two angles are equal a whole circle?** CAD programs disagree. We take it for
+  one, since dropping it could lose a hole.
+- **Is a LINE with a tilted extrusion direction refused?** We read it, since that doesn't move its
+  ends.
 
 ## Rules that must always hold
 The limits that these refer to are under "Other rules".
 1. Shifting a part, turning it by quarter turns, reordering its lines or splitting a straight edge
-   never counts as a change. But an export may be refused for splits right at a sharp corner.
-2. A part whose outline or holes differ by more than the tolerance is never taken for the same part,
-   except that it may be taken for its twin, by the first two limits with twins.
+   never counts as a change. Nor does redrawing it in the other format, in inches, or with its arcs
+   split, reversed or put in polylines. But an export may be refused for splits right at a sharp
+   corner.
+2. A part whose outline or holes differ by more than the tolerance, give or take 0.0005 mm on curves,
+   is never taken for the same part, except that it may be taken for its twin, by the first two
+   limits with twins.
 3. A mirrored part with a marked face counts as different, unless the shapes coincide.
-4. An outline that doesn't close never replaces a good one.
+4. An outline that doesn't close never replaces a good one. Nor does a DXF that's cut short, or has
+   a cut that we can't read.
 5. Every queued job that uses a changed part ends up in the hold folder with a description of the
    difference, under whichever of the part's names it was queued, whatever comment follows the name,
    and even if the watcher is killed or the power fails. The exceptions are the renames that aren't
@@ -33,7 +39,8 @@ The limits that these refer to are under "Other rules".
 
 ## Other rules
 The owner has settled these choices, and doesn't want the guesses sharpened:
-- Parts and jobs are plain text of our own, with straight lines and round holes only.
+- Jobs and .part files are plain text of our own, with straight lines and round holes only. Arcs
+  come in DXF files.
 - The tolerance is 0.005 mm. That suits exports with three or more decimals, and a change of 0.01 mm
   still counts.
 - Jobs don't say which version they were made for. We hold those that are in the queue when a change
@@ -62,25 +69,45 @@ The owner has settled these choices, and doesn't want the guesses sharpened:
   that's still exported stays a separate part.
 - Splitting both edges within about 0.002 mm of a sharp corner can round into a fork, and then the
   export is refused.
+- A part that's been tied to a new one stops looking for its own revision.
+- When many parts share an old name, a pass describes their changes under it until that has taken
+  10,000 bytes, and then only says that others have changed too. A part's own name always gets its
+  change.
+- When a name comes back and several parts fit, its first two differences are described, from among
+  the first 20 parts that differ.
 
 The rest:
 - The first good export of a part is its starting version, and holds nothing.
 - Each export is compared with the last version that counted as a change, so small drifts add up.
 - Two shapes are laid center on center, and the tolerance is a distance from there. So a hole and an
-  edge that each move 0.004 mm, in opposite directions, can count as a change.
+  edge that each move 0.004 mm, in opposite directions, can count as a change. So does a width or a
+  height that changes by more than the tolerance, even if it's a disc's.
+- Facets can fall short of an arc's bulge. So where a part's side is an arc in one export and facets
+  in the other, the two are laid together by the opposite side, or if that's so too, by the facets'
+  corners. Only the distance between the curves counts then, and not the size.
 - Gaining or losing `marked` is a change.
 - An export is refused if it has an item that we don't know, a number beyond 1,000,000,000 mm, no
-  lines, a gap of over 0.005 mm, a point where more than two lines end, or an outline that encloses
-  nothing. Repeated lines and lines of no length are ignored. Crossing outlines aren't looked for.
+  outline, a gap of over 0.005 mm, a point where more than two lines or arcs end, or an outline that
+  encloses nothing. Lines and arcs that are repeated or have no length are ignored. An arc is a
+  repeat if its ends and its middle are within the tolerance of another's. Crossing outlines aren't
+  looked for.
+- Arcs are of one circle if their outline fits in a ring that's 0.0025 mm wide, which allows for
+  rounding to three decimals. Otherwise they make a cutout, which is never the same as a hole.
+- A DXF is also refused if it's damaged: a section or a POLYLINE isn't ended, a cut lacks a number
+  or has it twice, or an LWPOLYLINE hasn't as many vertices as it says. Whatever follows EOF is
+  ignored. A refusal gives the line that has the entity's type, or the bad number.
+- A POLYLINE that's been fitted to a curve or a spline isn't plain. Its vertices go by its own layer,
+  as an INSERT's attributes do. Widths, colors and whether a layer is shown don't matter. A tilt of
+  up to a millionth is taken for noise.
 - The largest outline is the outer one, and the rest are described as cutouts.
 - A description uses the new export's coordinates, and lists 20 differences of a kind before it
-  counts the rest.
-- When many parts share an old name, a pass describes their changes under it until that has taken
-  10,000 bytes, and then only says that others have changed too. A part's own name always gets its
-  change.
-- Only files directly in exports/ and queue/ count, with names that end in `.part` or `.job` and
-  don't start with a dot. Case matters. A link can't lead out of its own folder, even to
-  elsewhere in the shop. A job that's a link to nothing is passed over.
+  counts the rest. Arcs are listed and counted with the edges, in their order around the outline.
+- Two round outlines are described center on center, so a change of diameter gets just the line
+  about size. If only one is round, it's described as an arc from its leftmost point to the same.
+- Only files directly in exports/ and queue/ count, with names that end in `.part`, `.dxf` or `.job`
+  and don't start with a dot. Case matters, except in `.dxf`. A link can't lead out of its own
+  folder, even to elsewhere in the shop. A job that's a link to nothing is passed over.
+- While a name has several exports, they're all refused, even if they agree. Its part isn't gone.
 - In a job, a part's name may have spaces. Those at its ends don't count, so `cut 1 lid` is for
   both "lid.part" and "lid .part". A name with a `#` counts from its first good export, and still
   does after it's gone or renamed.
@@ -105,8 +132,7 @@ The rest:
 - A part is renamed back when its export is gone, in this pass or an earlier one, and a name that it
   had before gets a good export, whatever its outline. That's compared with the part's last version,
   under whichever name. A difference, then or later, holds the jobs of all its names. If several
-  names or parts fit, a difference from any of them does. Each name's first two are described,
-  from among the first 20 parts that differ.
+  names or parts fit, a difference from any of them does.
 - A renamed part's old name only comes back with a good export.
 - An old name is its own part if it comes back while the newer name is still exported, or when the
   part has been found unchanged under yet another name. A name that brings back some other missing
