@@ -15,3 +15,19 @@ pub const bracket = polygon("0 0, 80 0, 80 20, 20 20, 20 50, 0 50") + "hole 70 1
 
 pub const mirrored_bracket =
   polygon("0 0, -80 0, -80 20, -20 20, -20 50, 0 50") + "hole -70 10 6\nhole -10 40 6\n"
+
+// Returns the lines of DXF groups that are written as in "0 CIRCLE, 10 5, 20 5, 40 1.5".
+pub fn groups(written: Str) -> Text {
+  var text = ""
+  for group in written.split(',') {
+    (code, value) = group.trim().cut(' ')
+    text.add("{code}\n{value else ""}\n")
+  }
+
+  text
+}
+
+pub fn section(name: Str, content: Str) -> Text { "0\nSECTION\n2\n{name}\n{content}0\nENDSEC\n" }
+
+// The first entity's type is on line 6.
+pub fn dxf_of(entities: Str) -> Text { section("ENTITIES", entities) + "0\nEOF\n" }
