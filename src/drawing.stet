@@ -6,7 +6,7 @@
 import ./geometry { Hole, Line, Point, nanometers_per_mm }
 
 // 1,000 km. Up to here, an F64 holds every nanometer exactly.
-const max_length = 1_000_000_000 * nanometers_per_mm
+pub const max_length = 1_000_000_000 * nanometers_per_mm
 
 // What an export says. Nothing has checked yet that its lines make outlines.
 pub data Drawing { lines: List<Line> = [], holes: List<Hole> = [], is_marked: Bool = false }

@@ -4,6 +4,7 @@
 import cli
 import io
 import ./differences
+import ./formats
 import ./report
 import ./shape { Shape }
 import ./shop { Shop }
@@ -51,7 +52,10 @@ data CannotCompare { message: Text }
 
 fn read_shape(file: cli.File) -> Shape {
   export = io.read(file.path()) catch e { fail CannotCompare { message: e.unquoted() } }
-  Shape.read(export.utf8_lossy()) catch e { fail CannotCompare { message: "{file}: {e.reason}" } }
+  format = formats.split_ending(file.text())?.1 else :part
+  Shape.read(export.utf8_lossy(), format) catch e {
+    fail CannotCompare { message: "{file}: {e.reason}" }
+  }
 }
 
 // Exits as diff does: with 0 if they're the same, 1 if they differ and 2 for trouble.

@@ -7,7 +7,7 @@ import server/scenarios {
   CommandResult, main_host, power_loss, HostProcess, start_command, wait, read_file, remove_file,
   run_command, write_file,
 }
-import ./samples { bracket, mirrored_bracket, plate, polygon }
+import ./samples { bracket, dxf_of, groups, mirrored_bracket, plate, polygon }
 
 fn on_machine(scene: fn()) { scenarios.run(main, autostart: false, scene) }
 
@@ -766,5 +766,36 @@ test "a job that stays has a warning for each unknown part, and that changes not
     expect result.exit_code == if obstacles.is_empty() { 0 } else { 2 }
     expect files_in("queue") == staying.join(" ")
     for file in take writers { file.close() }
+  })
+}
+
+fn dxf_rectangle(width: Int, height: Int) -> Text {
+  corners = "10 0, 20 0, 10 {width}, 20 0, 10 {width}, 20 {height}, 10 0, 20 {height}"
+  groups("0 LWPOLYLINE, 8 0, 90 4, 70 1, {corners}")
+}
+
+fn dxf_circle(x: Int, y: Int, radius: Int) -> Text {
+  groups("0 CIRCLE, 8 0, 10 {x}, 20 {y}, 40 {radius}")
+}
+
+const dxf_lid = dxf_rectangle(100, 50) + dxf_circle(20, 10, 3)
+
+test "compare goes by a file's ending, and reads a DXF in any code page" with scenarios {
+  on_machine(() => {
+    note = concat(["0\nTEXT\n8\nMa", [0xdf], "e\n1\n", [0x83, 0x5c, 0x85, 0xe9], "\n"])
+    for name in ["lid.DXF", "lid.txt"] {
+      write_file(name, concat(["0\nSECTION\n2\nENTITIES\n", note, dxf_lid, "0\nENDSEC\n0\nEOF"]))
+    }
+
+    write_file("lid.part", drilled)
+    expect run_command("compare lid.part lid.DXF") == CommandResult { stdout: "same\n" }
+    expect run_command("compare lid.part lid.txt").exit_code == 2
+
+    write_file("cut.dxf", dxf_of(groups("0 ELLIPSE")))
+    expect run_command("compare lid.part cut.dxf") == CommandResult {
+      exit_code: 2,
+      stderr: "partwatch: cut.dxf: line 6: this ELLIPSE can't be read: "
+        + "only LINE, ARC, CIRCLE, LWPOLYLINE and POLYLINE are cut\n",
+    }
   })
 }

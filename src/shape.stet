@@ -2,6 +2,7 @@
 import ./congruence { are_near_holes, are_near_lines }
 import ./cuts { Cuts }
 import ./drawing { Drawing }
+import ./formats { Format }
 import ./geometry { Hole, Point }
 import ./outlines { Outline }
 import ./placement { Placement, Turn }
@@ -35,8 +36,8 @@ pub fn Shape.new(drawn: Drawing) -> Shape {
 
 pub data BadExport { reason: Text }
 
-pub fn Shape.read(export: Str) -> Shape {
-  Shape.new(drawing.parse(export)) catch e { fail BadExport { reason: "{e}" } }
+pub fn Shape.read(export: Str, format: Format = :part) -> Shape {
+  Shape.new(format.parse(export)) catch e { fail BadExport { reason: "{e}" } }
 }
 
 // Returns true if a blank that's cut to one shape can be used as the other. A blank with no marked

@@ -1,0 +1,177 @@
+// Reads the cuts in a DXF's model space.
+import ./drawing { Drawing, max_length }
+import ./dxf_file { Group, Record }
+import ./geometry { Hole, Line, Point, nanometers_per_mm }
+
+type Units = millimeters | inches
+
+pub table Problem | message: Str {
+  unknown_kind    | "can't be read: only LINE, ARC, CIRCLE, LWPOLYLINE and POLYLINE are cut"
+  not_plain       | "isn't a plain 2D one"
+  tilted          | "is tilted out of the drawing's plane"
+  lost_vertices   | "doesn't have all of its vertices"
+  out_of_range    | "has a length beyond 1,000,000,000 mm"
+  no_radius       | "needs a radius above 0"
+}
+
+pub type Refusal = units(line: Int) | entity(kind: Text, line: Int, problem: Problem)
+
+pub Refusal is Shown {
+  fn text(self) -> Text {
+    match self {
+      :units(line) => "line {line}: $INSUNITS has to be 1 for inches, or 4 or 0 for millimeters"
+      :entity(kind, line, problem) => "line {line}: this {kind} {problem.message}"
+    }
+  }
+}
+
+// Each CIRCLE is among the drawing's holes.
+pub fn parse(text: Str) -> Drawing {
+  sections = dxf_file.parse(text)
+  units = read_units(sections.header)
+  var drawn = Drawing {}
+  for entity in gather(sections.entities) {
+    add_entity(edit drawn, entity, units) catch Problem(problem) {
+      fail Refusal.entity(entity.head.kind, entity.head.line, problem)
+    }
+  }
+
+  drawn
+}
+
+fn read_units(header: [Group]) -> Units {
+  name = header.find_where(group => group.code == 9 and group.value == "$INSUNITS")
+    else return :millimeters
+  setting = header.get(name + 1) else fail Refusal.units(header[name].line)
+  match setting.value.to_int() {
+    some(1) => :inches
+    some(0 | 4) => :millimeters
+    else => fail Refusal.units(setting.line)
+  }
+}
+
+// A POLYLINE's vertices and an INSERT's attributes are records of their own, up to a SEQEND.
+data Entity { head: read Record, members: [Record] }
+
+fn gather(records: [Record]) -> List<Entity> {
+  var entities = List<Entity>(), start = 0
+  while start < records.size {
+    var end = start + 1
+    if records[start].kind is "POLYLINE" | "INSERT" {
+      member = if records[start].kind == "POLYLINE" { "VERTEX" } else { "ATTRIB" }
+      while records.get(end)?.kind == member { end += 1 }
+      if records.get(end)?.kind == "SEQEND" { end += 1 }
+    }
+
+    entities.push(Entity { head: records[start], members: records[start + 1..end] })
+    start = end
+  }
+
+  entities
+}
+
+type Role = ignored | mark | cut
+
+fn role_of(entity: Record) -> Role {
+  layer = (entity.text(8) else "0").upper_ascii()
+  if not is_in_model_space(entity) or layer.starts_with("BEND") { return :ignored }
+  if layer.starts_with("ETCH") or layer.starts_with("MARK") { return :mark }
+  if entity.kind is "TEXT" | "MTEXT" | "DIMENSION" | "LEADER" | "POINT" { :ignored } else { :cut }
+}
+
+fn is_in_model_space(entity: Record) -> Bool {
+  entity.integer(67) != 1 and (entity.text(410) else "Model").equals_no_case_ascii("Model")
+}
+
+fn add_entity(edit drawn: Drawing, entity: Entity, units: Units) {
+  match role_of(entity.head) {
+    :ignored => {}
+    :mark => drawn.is_marked = true
+    :cut => add_cut(edit drawn, entity, units)
+  }
+}
+
+// A cut that isn't understood fails the whole export, since skipping it could hide a change.
+fn add_cut(edit drawn: Drawing, entity: Entity, units: Units) {
+  Entity { head, members } = entity
+  match head.kind {
+    "LINE" => {
+      plane = Plane { units, is_flipped: false }  // Its ends are given as they're seen from above.
+      drawn.lines.push(Line { from: plane.point(head, 10), to: plane.point(head, 11) })
+    }
+    "CIRCLE" => drawn.holes.push(Plane.of(head, units).circle(head))
+    "LWPOLYLINE" => add_polyline(edit drawn, head, inline_vertices(head), units)
+    "POLYLINE" => add_polyline(edit drawn, head, following_vertices(head, members), units)
+    else => fail Problem.unknown_kind
+  }
+}
+
+// Gives an LWPOLYLINE's vertices the form of a POLYLINE's. Each begins with its x.
+fn inline_vertices(polyline: Record) -> List<Record> {
+  var vertices = List<Record>()
+  for group in polyline.groups {
+    if group.code == 10 { vertices.push(Record { kind: "vertex", line: group.line }) }
+    if group.code is 10 | 20 | 42 {
+      if vertices.is_empty() { fail Problem.lost_vertices }
+      vertices[vertices.size - 1].groups.push(group)
+    }
+  }
+
+  if polyline.integer(90) is some(count) and count != vertices.size { fail Problem.lost_vertices }
+  vertices
+}
+
+const closed_flag = 1
+const fitted_flags = 2 | 4       // to a curve or a spline
+const solid_flags = 8 | 16 | 64  // a 3D path, and two kinds of mesh
+
+fn following_vertices(polyline: Record, members: [Record]) -> [Record] {
+  if (flags(polyline) & (fitted_flags | solid_flags)) != 0 { fail Problem.not_plain }
+  if members.last()?.kind != "SEQEND" { fail Problem.lost_vertices }
+  members[..members.size - 1]
+}
+
+fn flags(polyline: Record) -> Int { polyline.integer(70) else 0 }
+
+fn add_polyline(edit drawn: Drawing, polyline: Record, vertices: [Record], units: Units) {
+  plane = Plane.of(polyline, units)
+  is_closed = (flags(polyline) & closed_flag) != 0
+  corners = vertices.map(vertex => plane.point(vertex, 10))
+  for i, vertex in vertices {
+    if i == vertices.size - 1 and not is_closed { break }
+    if (vertex.number(42) else 0.0) != 0.0 { fail Problem.unknown_kind }
+
+    drawn.lines.push(Line { from: corners[i], to: corners[(i + 1) % corners.size] })
+  }
+}
+
+// How an entity's numbers are to be read. A flipped one is drawn as it's seen from below.
+data Plane { units: Units, is_flipped: Bool }
+
+// CAD leaves noise such as 1e-16 in a direction that it has turned.
+const max_tilt = 1e-6
+
+fn Plane.of(entity: Record, units: Units) -> Plane {
+  (x, y) = (entity.number(210) else 0.0, entity.number(220) else 0.0)
+  z = entity.number(230) else 1.0
+  if x.hypot(y) >= max_tilt * z.abs() { fail Problem.tilted }
+  Plane { units, is_flipped: z < 0.0 }
+}
+
+fn Plane.length(self, number: F64) -> Int {
+  millimeters = if @units is :inches { number * 25.4 } else { number }
+  nanometers = (millimeters * F64(nanometers_per_mm)).round()
+  nanometers.to_int(-max_length, max_length) else fail Problem.out_of_range
+}
+
+// `code` is that of the point's x.
+fn Plane.point(self, entity: Record, code: Int) -> Point {
+  (x, y) = (entity.required(code).number(), entity.required(code + 10).number())
+  Point { x: @length(if @is_flipped { -x } else { x }), y: @length(y) }
+}
+
+fn Plane.circle(self, entity: Record) -> Hole {
+  diameter = @length(2.0 * entity.required(40).number())
+  if diameter <= 0 { fail Problem.no_radius }
+  Hole { center: @point(entity, 10), diameter }
+}
