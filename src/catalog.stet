@@ -4,15 +4,19 @@ part verdicts
 import json { Json }
 import ./box_tree { BoxTree }
 import ./differences
+import ./formats { Format }
 import ./geometry { tolerance }
 import ./names { Names, Renames, is_listed }
 import ./shape { Shape }
 import ./waits { Wait }
 
-// An export whose outlines close. The text is what's saved, and the shape is made from it.
-pub type Version { pub readonly text: Text, pub readonly shape: Frozen<Shape> }
+// An export whose outlines close. Its text and format are saved, and the shape is made from them.
+// No text is good in both formats, so versions with one text have one shape.
+pub type Version { pub readonly text: Text, format: Format, pub readonly shape: Frozen<Shape> }
 
-pub fn Version.read(text: Str) -> Version { Version { text, shape: Frozen.of(Shape.read(text)) } }
+pub fn Version.read(text: Str, format: Format = :part) -> Version {
+  Version { text, format, shape: Frozen.of(Shape.read(text, format)) }
+}
 
 // What's in the exports folder under a part's name. An unusable file is faulty or unfinished.
 pub type Export = good(Version) | unusable
@@ -991,7 +995,11 @@ pub fn Catalog.clear_pending(edit self) {
   @pending.clear()
 }
 
-data SavedPart { export: Text, name: names.Name = names.Name { arrival: 0 } }
+data SavedPart {
+  export: Text,
+  format: Format = :part,
+  name: names.Name = names.Name { arrival: 0 },
+}
 
 data SavedCatalog {
   parts: Map<Text, SavedPart>,
@@ -1007,7 +1015,11 @@ pub data Damaged { reason: Text }
 pub fn Catalog.encode(self) -> Text {
   var parts = Map<Text, SavedPart>()
   for name, version in @versions {
-    parts[name] = SavedPart { export: version.text, name: @names.entries[name] }
+    parts[name] = SavedPart {
+      export: version.text,
+      format: version.format,
+      name: @names.entries[name],
+    }
   }
 
   json.encode(SavedCatalog { parts, pending: @pending, notice: @notice, waiting: @waiting })
@@ -1020,7 +1032,7 @@ pub fn Catalog.decode(bytes: [u8]) -> Catalog {
     if Size.of(part.name.arrival) is none { fail Damaged { reason: "{name}: no such arrival" } }
 
     catalog.names.entries[name] = part.name
-    catalog.versions[name] = Version.read(part.export) catch e {
+    catalog.versions[name] = Version.read(part.export, part.format) catch e {
       fail Damaged { reason: "{name}: {e.reason}" }
     }
   }

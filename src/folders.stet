@@ -15,10 +15,12 @@ pub fn Folders.queued_job(self, file_name: Str) -> Path { "{@queue()}/{file_name
 pub fn Folders.held_job(self, name: Str) -> Path { "{@hold()}/{name}.job" }
 pub fn Folders.description(self, name: Str) -> Path { "{@hold()}/{name}.txt" }
 
-// Returns the name without its extension, if it has that one. A name that starts with a dot is some
-// program's temporary file.
+// A name that starts with a dot is some program's temporary file.
+pub fn is_temporary(file_name: Str) -> Bool { file_name.starts_with(".") }
+
+// Returns the name without its extension, if it has that one and isn't temporary.
 pub fn stem(file_name: Str, extension: Str) -> Str? {
-  if file_name.starts_with(".") { none } else { file_name.strip_suffix(extension) }
+  if is_temporary(file_name) { none } else { file_name.strip_suffix(extension) }
 }
 
 pub type Reading = complete(List<u8>) | unfinished | missing | unreadable(Text)

@@ -6,9 +6,10 @@ pub type Format = part | dxf
 
 // Returns the name without its ending, and the format that the ending stands for.
 pub fn split_ending(name: Str) -> (Str, Format)? {
-  (stem, some(ending)) = name.cut_last('.') else return none
-  if ending == "part" { return (stem, :part) }
-  if ending.equals_no_case_ascii("dxf") { (stem, :dxf) } else { none }
+  if name.strip_suffix(".part") is some(stem) { return (stem, :part) }
+
+  ending = name.last_bytes(".dxf".size)
+  if ending.equals_no_case_ascii(".dxf") { (name.trim_suffix(ending), :dxf) } else { none }
 }
 
 expect split_ending("lid.v2.DxF") == ("lid.v2", Format.dxf)

@@ -5,6 +5,7 @@
 //     cut 4 left bracket   # a count, and a part's name
 import system
 import unicode
+import ./formats
 
 // A job is unclear if we can't tell which parts it uses. That case says why.
 pub type Job = cuts(names: List<Text>) | unclear(Text)
@@ -20,8 +21,8 @@ pub fn KnownNames.new(names: [Text]) -> KnownNames {
   }
 }
 
-// Returns the longest names that `text` starts with, and follows with at most ".part" and a
-// comment.
+// Returns the longest names that `text` starts with, and follows with at most an export's ending
+// and a comment.
 fn KnownNames.longest_in(self, text: Str) -> List<Text>? {
   for end in reverse 0..=text.size {
     if end < text.size and text[end] != '#' { continue }
@@ -29,7 +30,7 @@ fn KnownNames.longest_in(self, text: Str) -> List<Text>? {
     written = trimmed(text[..end])
     if written.is_empty() { break }
 
-    for spelling in [written, trimmed(written.trim_suffix(".part"))] {
+    for spelling in [written, without_ending(written)] {
       // Without the test of size, a long row of #s would take quadratic time to look up.
       if spelling.size <= @max_size and @by_spelling.get(spelling) is some(names) { return names }
     }
@@ -63,8 +64,10 @@ fn part_names(text: Str, known: KnownNames) -> List<Text>? {
   if known.longest_in(text) is some(names) { return names }
 
   written = trimmed(text.cut('#').0)
-  if written.is_empty() { none } else { [trimmed(written.trim_suffix(".part"))] }
+  if written.is_empty() { none } else { [without_ending(written)] }
 }
+
+fn without_ending(written: Str) -> Str { trimmed(formats.split_ending(written)?.0 else written) }
 
 // Whatever can't be seen, such as a no-break space or a byte order mark.
 fn is_blank(c: Char) -> Bool { c.is_space() or unicode.is_default_ignorable(c) }

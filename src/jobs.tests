@@ -16,6 +16,9 @@ test "a # starts a comment, unless it's in a known name" {
     ("#4", "#4"),
     ("b.part #", "b.part"),
     ("unknown.part #2", "unknown"),
+    ("plate #2.DXF# rush", "plate #2"),
+    ("b.part.dxf", "b.part"),
+    ("unknown.Dxf #2", "unknown"),
   )
 
   expect parse("cut 1 {written}", known) == :cuts([name])

@@ -605,6 +605,7 @@ table Piece | text: Str {
   space     | " "
   tab       | "\t"
   extension | ".part"
+  dxf       | ".Dxf"
 }
 
 type Pieces = List<Piece> where it.size <= 3
@@ -612,12 +613,12 @@ type Several = List<Pieces> where it.size <= 4
 
 fn spelled(pieces: Pieces) -> Text { pieces.map(piece => piece.text).join("") }
 
-// The part that's meant is the longest that's followed by no more than ".part" and a comment. A job
-// can't show the blanks around a name, so parts that differ only in those are all meant.
+// The part that's meant is the longest that's followed by no more than an ending and a comment. A
+// job can't show the blanks around a name, so parts that differ only in those are all meant.
 fn parts_meant(written: Str, parts: [Text]) -> List<Text> {
   fitting = parts.filter(part => {
     written.trim().strip_prefix(part.trim()) is some(rest)
-      and rest.cut('#').0.trim() is "" | ".part"
+      and rest.cut('#').0.trim() is "" | ".part" | ".Dxf"
   })
 
   longest = fitting.map(part => part.trim().size).max()
@@ -717,6 +718,7 @@ table Ending | text: Str {
   comment    | "# rush"
   extension  | ".part # rush"
   set_apart  | " .part"
+  dxf        | ".dxf"
 }
 
 type Cut = (Named, Ending)
@@ -797,5 +799,90 @@ test "compare goes by a file's ending, and reads a DXF in any code page" with sc
       stderr: "partwatch: cut.dxf: line 6: this ELLIPSE can't be read: "
         + "only LINE, ARC, CIRCLE, LWPOLYLINE and POLYLINE are cut\n",
     }
+  })
+}
+
+fn export_dxf(file_name: Str, entities: Str) {
+  write_file("shop/exports/{file_name}", dxf_of(entities))
+}
+
+test "a DXF is judged by the .part file in an earlier catalog" with scenarios {
+  after_revision(drilled, "present", () => {
+    write_file("shop/queue/monday.job", "cut 4 lid-B.dxf\n")
+    enqueue("tuesday", "base")
+    export_dxf("lid-B.dxf", dxf_lid)
+    remove_file("shop/exports/base.part")
+    export_dxf("base.DXF", dxf_rectangle(70, 70) + dxf_circle(18, 15, 4))
+    export_dxf(".base.dxf", "")
+    expect_check_to_print([
+      "base changed:",
+      "- a 8 mm hole was added at (18, 15)",
+      "lid-B is the same",
+      "held tuesday.job: see hold/tuesday.txt",
+    ])
+
+    // The catalog now has the DXF.
+    remove_file("shop/exports/base.DXF")
+    export("base", "{base}hole 15 15 8")
+    expect run_command("check shop").stdout
+      .starts_with("base changed:\n- the 8 mm hole at (18, 15) moved to (15, 15)\n")
+  })
+}
+
+test "a part is followed through a rename into the other format" with scenarios {
+  after_lid_went(() => {
+    export_dxf("lid-B.dxf", dxf_rectangle(100, 50) + dxf_circle(25, 10, 3))
+    expect_check_to_print(lid_a_revised)
+  })
+}
+
+test "while a name has two exports, both are refused" with scenarios {
+  in_shop(() => {
+    saved = read_file("shop/catalog.json")
+    other = each("lid.part", "lid.dxf")
+    remove_file("shop/exports/lid.part")
+    write_file("shop/exports/{other}", if other == "lid.part" { drilled } else { dxf_of(dxf_lid) })
+    export_dxf("lid.DXF", dxf_lid)
+    expect run_command("check shop") == CommandResult {
+      exit_code: 1,
+      stderr: "partwatch: refused lid.DXF and {other}: lid can only have one export\n",
+    }
+
+    expect read_file("shop/catalog.json") == saved
+    remove_file("shop/exports/{other}")
+    expect run_command("check shop").exit_code == 0
+    expect_lids_held()
+  })
+}
+
+test "a DXF that's cut short or has a cut that we can't read never replaces a good export"
+    with scenarios {
+  (text, complaint) = each(
+    (dxf_of(dxf_lid).replace("0\nEOF\n", ""), "EOF"),
+    (dxf_of(dxf_lid + groups("0 SPLINE")), "line 40: this SPLINE"),
+    ("AutoCAD Binary DXF\r\n", "binary"),
+  )
+
+  in_shop(() => {
+    saved = read_file("shop/catalog.json")
+    remove_file("shop/exports/lid.part")
+    write_file("shop/exports/lid.dxf", text)
+    result = run_command("check shop")
+    expect result.exit_code == 1 and result.stdout == ""
+    expect result.stderr.starts_with("partwatch: refused lid.dxf: ")
+    expect result.stderr.contains(complaint)
+    expect read_file("shop/catalog.json") == saved and files_in("hold") == ""
+  })
+}
+
+test "the watcher reads an export again when only its ending is put right" with scenarios {
+  in_shop(() => {
+    _process = start_watching()
+    export("lid", dxf_of(dxf_lid))
+    wait(2s)
+    remove_file("shop/exports/lid.part")
+    export_dxf("lid.dxf", dxf_lid)
+    wait(2s)
+    expect_lids_held()
   })
 }

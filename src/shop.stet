@@ -4,6 +4,7 @@ import io
 import serving
 import ./catalog { Catalog, Event, Export, Version }
 import ./folders { Folders }
+import ./formats { Format }
 import ./holding
 import ./jobs { KnownNames }
 import ./report
@@ -22,7 +23,7 @@ pub type Shop {
   unknown_parts: UnknownParts = UnknownParts.new(),
 }
 
-data ExportFile { text: Text, content: Content }
+data ExportFile { text: Text, format: Format, content: Content }
 type Content = accepted(Version) | refused(reason: Text)
 
 // After `unfinished`, another pass should follow soon. A faulty export has to wait for its
@@ -83,12 +84,17 @@ pub fn Shop.check(edit self) -> Outcome {
 
 fn Shop.review_exports(edit self, edit troubles: Troubles) {
   var exports = Map<Text, Export>(), rewritten = Set<Text>()
-  for file_name in io.list_names(@folders.exports()) {
-    name = folders.stem(file_name, ".part") else continue
+  for name, files in list_exports(@folders) {
     exports[name] = :unusable
+    [(file_name, format)] = files else {
+      file_names = files.map(file => copy file.0).join(" and ")
+      troubles.faults.push("refused {file_names}: {name} can only have one export")
+      continue
+    }
+
     text = @read_export(file_name, edit troubles) else continue
-    if @last_read.get(name)?.text != text {
-      @last_read[name] = ExportFile { text, content: parse_export(text) }
+    if not (@last_read.get(name) is some(last) and last.text == text and last.format == format) {
+      @last_read[name] = ExportFile { text, format, content: parse_export(text, format) }
       rewritten.add(name)
     }
 
@@ -109,6 +115,19 @@ fn Shop.review_exports(edit self, edit troubles: Troubles) {
   }
 }
 
+// Returns each part's name, with the names and formats of the files that are exports of it.
+fn list_exports(shop: Folders) -> Map<Text, List<(Text, Format)>> {
+  var by_part = Map<Text, List<(Text, Format)>>()
+  for file_name in io.list_names(shop.exports()) {
+    if folders.is_temporary(file_name) { continue }
+
+    (name, format) = formats.split_ending(file_name) else continue
+    by_part.get_or_insert(name, []).push((file_name, format))
+  }
+
+  by_part
+}
+
 fn Shop.read_export(self, file_name: Str, edit troubles: Troubles) -> Text? {
   reading = @folders.read_finished("exports", file_name, @writers) catch e {
     troubles.obstacles.push(e.unquoted())
@@ -125,8 +144,8 @@ fn Shop.read_export(self, file_name: Str, edit troubles: Troubles) -> Text? {
   none
 }
 
-fn parse_export(text: Str) -> Content {
-  Content.accepted(Version.read(text)) catch e { Content.refused(e.reason) }
+fn parse_export(text: Str, format: Format) -> Content {
+  Content.accepted(Version.read(text, format)) catch e { Content.refused(e.reason) }
 }
 
 fn announce(event: Event) {
