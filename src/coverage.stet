@@ -4,7 +4,7 @@ import ./geometry { Line, Point, tolerance }
 import ./stretches { Step, Stretch, comes_near, steps }
 
 // The extra is more than floats lose on any real sheet, so a line right at the tolerance is near.
-const reach = F64(tolerance) + 0.0005
+pub const reach = F64(tolerance) + 0.0005
 
 // A part of the line that's being judged, as distances from its start.
 data Span { start: F64, end: F64 }
