@@ -1,6 +1,7 @@
 // Describes how a part has changed, for the person who decides what to do with a held job.
 // Positions are those of the new export, since that's the file that they can open.
 import ./alignment
+import ./arcs { lines_in }
 import ./box_tree { BoxTree }
 import ./cuts { Cuts }
 import ./geometry { Bounds, Hole, Line, mm, tolerance }
@@ -56,6 +57,7 @@ fn describe_edges(before: Shape, after: Shape, there: Placement) -> List<Text> {
 // Returns the straight edges of the outline that aren't wholly cut in `onto`.
 fn missing_edges(outline: Outline, onto: Cuts, there: Placement) -> List<Line> {
   outline.edges()
+    .map(pieces => lines_in(pieces))
     .filter(pieces => not pieces.all(piece => onto.has_line(there.line(piece))))
     .map(pieces => Line { from: pieces[0].from, to: pieces[pieces.size - 1].to })
 }
@@ -92,8 +94,8 @@ fn describe_cutouts(before: Shape, after: Shape, there: Placement) -> List<Text>
 
 fn missing_cutouts(shape: Shape, onto: Cuts, there: Placement) -> List<List<Line>> {
   shape.outlines[1..]
-    .filter(outline => not outline.lines.all(line => onto.has_line(there.line(line))))
-    .map(outline => outline.lines)
+    .map(outline => lines_in(outline.curves))
+    .filter(lines => not lines.all(line => onto.has_line(there.line(line))))
 }
 
 fn describe_holes(before: Cuts, after: Cuts, there: Placement) -> List<Text> {

@@ -1,12 +1,14 @@
-// Joins loose lines into closed outlines, or says why they don't close.
+// Joins loose lines and arcs into closed outlines, or says why they don't close.
 //
-// The ends of the lines are numbered: line n starts at end 2n and stops at end 2n + 1.
+// An arc is joined as its chord would be. The ends of the lines are numbered: line n starts at end
+// 2n and stops at end 2n + 1.
+import ./arcs { Arc, Curve }
 import ./box_tree { BoxTree }
 import ./coverage
 import ./geometry { Line, Point, tolerance }
 
-// Each line starts where the one before it stops, and the first where the last stops.
-pub type Outline { pub readonly lines: List<Line> }
+// Each curve starts where the one before it stops, and the first where the last stops.
+pub type Outline { pub readonly curves: List<Curve> }
 
 pub type Flaw = no_lines | loose_end(Point) | fork(Point) | flat(Point)
 
@@ -33,6 +35,43 @@ pub fn tidy(drawn: [Line]) -> List<Line> {
   lines.sort()
   lines.dedup()
   lines
+}
+
+// Does the same for arcs. An end is never joined to its own arc's, so an arc that nearly closes is
+// cut in two.
+pub fn tidy_arcs(drawn: [Arc]) -> List<Arc> {
+  claim if drawn.is_empty() { result.is_empty() }
+
+  if drawn.is_empty() { return [] }
+
+  sorted = drawn.map(arc => arc.counterclockwise()).sorted()
+  middles = sorted.map(arc => arc.middle())
+  tree = BoxTree.new(middles.map(middle => middle.bounds()))
+  var kept = List<Arc>()
+  for i, arc in sorted {
+    if i > 0 and arc == sorted[i - 1] { continue }
+
+    is_repeat = tree.overlapping(middles[i].bounds().widened(tolerance))
+      .any(earlier => earlier < i and repeats(arc, sorted[earlier]))
+    if is_repeat { continue }
+
+    if arc.from.is_near(arc.to) and not arc.from.is_near(middles[i]) {
+      kept.extend(arc.halves())
+    } else if arc.from != arc.to {
+      kept.push(arc)
+    }
+  }
+
+  kept
+}
+
+// An arc that's drawn again by its bulge, and not its angles, is rounded differently. A sliver has
+// to agree more closely, or it would be taken for its neighbor.
+fn repeats(arc: Arc, other: Arc) -> Bool {
+  margin = i128(min(tolerance, arc.length / 4))
+  [(arc.from, other.from), (arc.middle(), other.middle()), (arc.to, other.to)].all(
+    ((point, again)) => point.squared_distance(again) <= margin * margin
+  )
 }
 
 // Within 0.005 mm along each axis.
@@ -70,26 +109,37 @@ pub spec fn close_up(lines: [Line]) -> Bool {
   lines.size > 0 and any partners: List<Int> { pair_off(lines, partners) }
 }
 
-// Returns the outlines that tidy lines make, with the largest first. Every line is in one of them.
-pub fn join(lines: [Line]) -> List<Outline> {
-  claim if succeeds { close_up(lines) }
+// Returns the lines, and then the arcs' chords.
+pub fn chords_of(lines: [Line], arcs: [Arc]) -> List<Line> { lines + arcs.map(arc => arc.chord()) }
 
-  if lines.is_empty() { fail Flaw.no_lines }
+// Returns the outlines that tidy lines and arcs make, with the largest first. Each is in one of
+// them.
+pub fn join(lines: [Line], arcs: [Arc] = []) -> List<Outline> {
+  claim if succeeds { close_up(chords_of(lines, arcs)) }
 
-  partners = pair_ends(lines)
-  var outlines = List<Outline>(), is_used = List.filled(lines.size, false)
-  for first in 0..lines.size {
+  chords = chords_of(lines, arcs)
+  if chords.is_empty() { fail Flaw.no_lines }
+
+  partners = pair_ends(chords)
+  var outlines = List<Outline>(), is_used = List.filled(chords.size, false)
+  for first in 0..chords.size {
     if is_used[first] { continue }
 
-    var path = List<Line>(), end = 2 * first
+    var path = List<Curve>(), end = 2 * first
     while not is_used[end / 2] {
       is_used[end / 2] = true
-      path.push(Line { from: end_point(lines, end), to: end_point(lines, opposite(end)) })
+      curve: Curve = if lines.get(end / 2) is some(line) {
+        :straight(line)
+      } else {
+        :round(arcs[end / 2 - lines.size])
+      }
+
+      path.push(if end % 2 == 0 { curve } else { curve.reversed() })
       end = partners[opposite(end)]
     }
 
-    outline = Outline { lines: path }
-    if outline.is_flat() { fail Flaw.flat(lines[first].from) }
+    outline = Outline { curves: path }
+    if outline.is_flat() { fail Flaw.flat(chords[first].from) }
     outlines.push(outline)
   }
 
@@ -152,29 +202,61 @@ fn pair(lines: [Line], edit partners: [Int?], end: Int, other: Int) {
   }
 }
 
-// Groups the lines into straight edges, each of which is a list of its pieces.
-pub fn Outline.edges(self) -> List<List<Line>> {
-  var edges = List<List<Line>>()
-  for line in @lines {
-    if edges.last() is some(pieces) and goes_straight_on(pieces[0].from, line) {
-      edges[edges.size - 1].push(line)
+// Groups the curves into straight edges and whole arcs, each of which is a list of its pieces.
+pub fn Outline.edges(self) -> List<List<Curve>> {
+  var edges = List<List<Curve>>()
+
+  // An arc is told by its longest piece so far, and a straight edge by its first.
+  var guide = @curves[0]
+  for curve in @curves {
+    if not edges.is_empty() and goes_on(guide, curve) {
+      edges[edges.size - 1].push(curve)
+      if curve is :round(_) and curve.length() > guide.length() { guide = curve }
     } else {
-      edges.push([line])
+      edges.push([curve])
+      guide = curve
     }
   }
 
+  // An outline with no lines may start in the middle of an arc.
+  if edges.size > 1 and guide is :round(_) and goes_on(guide, longest(edges[0])) {
+    first = edges.remove(0)
+    edges[edges.size - 1].append(first)
+  }
+
   edges
+}
+
+pub fn longest(pieces: [Curve]) -> Curve {
+  pieces.max_by(piece => piece.length()) else panic("an edge has pieces")
+}
+
+fn goes_on(guide: Curve, next: Curve) -> Bool {
+  match (guide, next) {
+    (:straight(first), :straight(line)) => goes_straight_on(first.from, line)
+    (:round(one), :round(other)) => goes_round_with(one, other)
+    else => false
+  }
 }
 
 fn goes_straight_on(start: Point, next: Line) -> Bool {
   start != next.to and coverage.is_covered(next, [Line { from: start, to: next.to }])
 }
 
-fn Outline.area(self) -> F64 {
-  origin = @lines[0].from
-  doubled = @lines.sum(line => {
+// Rounding a short piece's ends moves its center by much more than it moves them.
+fn goes_round_with(one: Arc, other: Arc) -> Bool {
+  doubt = F64(tolerance) / 2.0 * (1.0 + 1.0 / one.sweep() + 1.0 / other.sweep())
+  one.is_clockwise == other.is_clockwise
+    and Line { from: one.center, to: other.center }.length() <= doubt
+}
+
+pub fn Outline.area(self) -> F64 {
+  origin = @curves[0].chord().from
+  doubled = @curves.sum(curve => {
+    line = curve.chord()
     F64(line.from.x - origin.x) * F64(line.to.y - origin.y)
       - F64(line.to.x - origin.x) * F64(line.from.y - origin.y)
+      + if curve is :round(arc) { 2.0 * arc.bulge_area() } else { 0.0 }
   })
 
   doubled.abs() / 2.0
@@ -182,5 +264,5 @@ fn Outline.area(self) -> F64 {
 
 // A path that goes out and comes back along itself has no loose end, but it isn't an outline.
 fn Outline.is_flat(self) -> Bool {
-  @area() <= @lines.sum(line => line.length()) / 2.0 * F64(tolerance)
+  @area() <= @curves.sum(curve => curve.length()) / 2.0 * F64(tolerance)
 }

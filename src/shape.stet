@@ -1,4 +1,5 @@
 // A part's shape, and the rule for when two shapes are the same.
+import ./arcs { lines_in }
 import ./congruence { are_near_holes, are_near_lines }
 import ./cuts { Cuts }
 import ./drawing { Drawing }
@@ -65,7 +66,7 @@ pub fn Shape.is_same_as(self, other: Shape) -> Bool {
 }
 
 // Returns the outer outline alone, with no holes or cutouts.
-pub fn Shape.blank(self) -> Cuts { Cuts.new(@outlines[0].lines, []) }
+pub fn Shape.blank(self) -> Cuts { Cuts.new(lines_in(@outlines[0].curves), []) }
 
 // Returns the longer and the shorter side. Shapes that are the same agree in both, to within the
 // tolerance.
