@@ -1,15 +1,31 @@
 // Lays an old part on a changed one in the way that leaves the least to describe.
+import ./arcs { Arc, arcs_in }
 import ./cuts { Cuts }
 import ./geometry { Bounds, Point }
 import ./placement { Placement, Turn }
+import ./shape { Shape }
 
-// Returns the placement of `before` on `after` that has the fewest lines and holes out of place.
+// A part's cuts, with each of its arcs as a list of pieces, so that it only counts once.
+data Layout { cuts: read Cuts, arcs: List<List<Arc>> }
+
+fn Layout.of(shape: Shape) -> Layout {
+  if shape.cuts.arcs.is_empty() { return Layout { cuts: shape.cuts, arcs: [] } }
+
+  edges = shape.outlines.flat_map(outline => outline.edges())
+  Layout {
+    cuts: shape.cuts,
+    arcs: edges.map(edge => arcs_in(edge)).filter(arc => not arc.is_empty()),
+  }
+}
+
+// Returns the placement of `before` on `after` that has the fewest cuts out of place.
 // Of equally good ones, it prefers to keep the part face up, and where it was drawn.
-pub fn best_placement(before: Cuts, after: Cuts) -> Placement {
+pub fn best_placement(before_shape: Shape, after_shape: Shape) -> Placement {
+  (before, after) = (Layout.of(before_shape), Layout.of(after_shape))
   var best = Placement { turn: :upright, shift: Point { x: 0, y: 0 } }
   var fewest = count_misfits(before, after, best, Int.max_value())
   for turn in Turn.all {
-    for shift in likely_shifts(turn.bounds(before.bounds), after.bounds) {
+    for shift in likely_shifts(turn.bounds(before.cuts.bounds), after.cuts.bounds) {
       candidate = Placement { turn, shift }
       misfits = count_misfits(before, after, candidate, fewest)
       if misfits < fewest { (best, fewest) = (candidate, misfits) }
@@ -27,21 +43,26 @@ fn likely_shifts(from: Bounds, onto: Bounds) -> Set<Point> {
 }
 
 // Stops counting once it reaches `enough`, since most placements are hopeless from the start.
-fn count_misfits(before: Cuts, after: Cuts, there: Placement, enough: Int) -> Int {
-  gone = count_missing(before, after, there, enough)
-  gone + count_missing(after, before, there.inverse(), enough - gone)
+fn count_misfits(before: Layout, after: Layout, there: Placement, enough: Int) -> Int {
+  gone = count_missing(before, after.cuts, there, enough)
+  gone + count_missing(after, before.cuts, there.inverse(), enough - gone)
 }
 
-fn count_missing(from: Cuts, onto: Cuts, there: Placement, enough: Int) -> Int {
+fn count_missing(from: Layout, onto: Cuts, there: Placement, enough: Int) -> Int {
   var missing = 0
-  for hole in from.holes {
+  for hole in from.cuts.holes {
     if missing >= enough { break }
     if not onto.has_hole(there.hole(hole)) { missing += 1 }
   }
 
-  for line in from.lines {
+  for line in from.cuts.lines {
     if missing >= enough { break }
     if not onto.has_line(there.line(line)) { missing += 1 }
+  }
+
+  for pieces in from.arcs {
+    if missing >= enough { break }
+    if not pieces.all(piece => onto.has_arc(there.arc(piece))) { missing += 1 }
   }
 
   missing

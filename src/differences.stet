@@ -1,7 +1,7 @@
 // Describes how a part has changed, for the person who decides what to do with a held job.
 // Positions are those of the new export, since that's the file that they can open.
 import ./alignment
-import ./arcs { lines_in }
+import ./arcs { Curve }
 import ./box_tree { BoxTree }
 import ./cuts { Cuts }
 import ./geometry { Bounds, Hole, Line, mm, tolerance }
@@ -16,7 +16,7 @@ const max_listed = 20
 pub fn describe(before: Shape, after: Shape) -> List<Text> {
   if before.is_same_as(after) { return [] }
 
-  best = alignment.best_placement(before.cuts, after.cuts)
+  best = alignment.best_placement(before, after)
   sentences = describe_at(before, after, best)
   if not sentences.is_empty() { return sentences }
 
@@ -48,24 +48,38 @@ fn describe_at(before: Shape, after: Shape, there: Placement) -> List<Text> {
 }
 
 fn describe_edges(before: Shape, after: Shape, there: Placement) -> List<Text> {
-  gone = missing_edges(before.outlines[0], after.cuts, there).map(edge => there.line(edge))
+  gone = missing_edges(before.outlines[0], after.cuts, there)
+    .map(pieces => pieces.map(piece => there.curve(piece)))
   added = missing_edges(after.outlines[0], before.cuts, there.inverse())
-  shortened(gone.map(edge => "the edge {edge.undirected()} is gone"), "old edge")
-    + shortened(added.map(edge => "there's a new edge {edge.undirected()}"), "new edge")
+  shortened(gone.map(pieces => "the {edge_name(pieces)} is gone"), "old edge")
+    + shortened(added.map(pieces => "there's a new {edge_name(pieces)}"), "new edge")
 }
 
-// Returns the straight edges of the outline that aren't wholly cut in `onto`.
-fn missing_edges(outline: Outline, onto: Cuts, there: Placement) -> List<Line> {
-  outline.edges()
-    .map(pieces => lines_in(pieces))
-    .filter(pieces => not pieces.all(piece => onto.has_line(there.line(piece))))
-    .map(pieces => Line { from: pieces[0].from, to: pieces[pieces.size - 1].to })
+// Returns the pieces of each of the outline's edges and arcs that isn't wholly cut in `onto`.
+fn missing_edges(outline: Outline, onto: Cuts, there: Placement) -> List<List<Curve>> {
+  outline.edges().filter(pieces => not are_cut(pieces, onto, there))
+}
+
+fn are_cut(curves: [Curve], onto: Cuts, there: Placement) -> Bool {
+  curves.all(curve => onto.has_curve(there.curve(curve)))
+}
+
+fn edge_name(pieces: [Curve]) -> Text {
+  (from, to) = (pieces[0].chord().from, pieces[pieces.size - 1].chord().to)
+  match outlines.longest(pieces) {
+    :straight(_) => "edge {Line { from, to }.undirected()}"
+
+    // An arc's ends have been worked out, so digits that aren't shown mustn't decide their order.
+    :round(arc) => {
+      "arc of radius {mm(arc.radius)} {Line { from: from.as_shown(), to: to.as_shown() }.undirected()}"
+    }
+  }
 }
 
 fn describe_cutouts(before: Shape, after: Shape, there: Placement) -> List<Text> {
   gone = missing_cutouts(before, after.cuts, there)
-    .map(lines => Cuts.new(lines.map(line => there.line(line)), []))
-  var added = missing_cutouts(after, before.cuts, there.inverse()).map(lines => Cuts.new(lines, []))
+    .map(curves => Cuts.along(curves.map(curve => there.curve(curve))))
+  var added = missing_cutouts(after, before.cuts, there.inverse()).map(curves => Cuts.along(curves))
   var sentences = List<Text>()
 
   for cutout in gone.first_items(max_listed) {
@@ -92,10 +106,10 @@ fn describe_cutouts(before: Shape, after: Shape, there: Placement) -> List<Text>
   sentences + describe_rest(gone.size, additions, "cutout")
 }
 
-fn missing_cutouts(shape: Shape, onto: Cuts, there: Placement) -> List<List<Line>> {
+fn missing_cutouts(shape: Shape, onto: Cuts, there: Placement) -> List<List<Curve>> {
   shape.outlines[1..]
-    .map(outline => lines_in(outline.curves))
-    .filter(lines => not lines.all(line => onto.has_line(there.line(line))))
+    .filter(outline => not are_cut(outline.curves, onto, there))
+    .map(outline => outline.curves)
 }
 
 fn describe_holes(before: Cuts, after: Cuts, there: Placement) -> List<Text> {

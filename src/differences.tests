@@ -1,5 +1,7 @@
 import random
-import ./samples { bracket, mirrored_bracket, plate, polygon }
+import ./samples {
+  bracket, bulging_polygon, dxf_of, dxf_plate, groups, mirrored_bracket, plate, polygon,
+}
 
 fn differences(before: Str, after: Str) -> List<Text> {
   describe(Shape.read(before), Shape.read(after))
@@ -98,4 +100,59 @@ test "a change right at the tolerance doesn't go without a description" {
   before = polygon("0.001 0.001, 9.004 0.005, 9.001 5.002, 0.005 5.006") + "hole 3.006 2 1"
   after = polygon("0 0.002, 9.002 0.001, 9.003 5.007, 0.004 5.008") + "hole 3.007 2.001 1"
   expect differences(before, after).is_empty() == Shape.read(before).is_same_as(Shape.read(after))
+}
+
+fn dxf_differences(before: Str, after: Str) -> List<Text> {
+  describe(Shape.read(dxf_of(before), :dxf), Shape.read(dxf_of(after), :dxf))
+}
+
+test "an arc is described once, however many pieces it was drawn in" {
+  before = groups("0 LWPOLYLINE, 10 60, 20 50, 10 100, 20 50, 10 100, 20 0, 10 0, 20 0")
+    + groups("10 0, 20 50, 10 40, 20 50")
+    + groups("0 ARC, 10 50, 20 50, 40 10, 50 180, 51 250, 0 ARC, 10 50, 20 50, 40 10, 50 250, 51 0")
+  expect dxf_differences(before, bulging_polygon("0 0, 100 0, 100 50, 60 50 -0.5, 40 50, 0 50"))
+    == [
+      "the arc of radius 10 from (40, 50) to (60, 50) is gone",
+      "there's a new arc of radius 12.5 from (40, 50) to (60, 50)",
+    ]
+}
+
+test "a part's size includes its bulges, and an arc's ends are ordered as they're shown" {
+  expect dxf_differences(dxf_plate, bulging_polygon("0 0, 100.000001 0 1, 100 50, 0 50")) == [
+    "the size changed from 100 x 50 to 125 x 50 mm",
+    "the edge from (100, 0) to (100, 50) is gone",
+    "there's a new arc of radius 25 from (100, 0) to (100, 50)",
+  ]
+}
+
+test "arcs are listed and counted with the edges" {
+  bites = List.filled_by(11, i => "{5 + 8 * i} 0 -1, {9 + 8 * i} 0").join(", ")
+  teeth = List.filled_by(11, i => "{5 + 8 * i} 0 -1, {9 + 8 * i} 0.5").join(", ")
+  sentences = dxf_differences(
+    bulging_polygon("0 0, {bites}, 100 0, 90 50, 0 30"),
+    bulging_polygon("0 0, {teeth}, 100 0, 90 50, 0 30"),
+  )
+
+  expect sentences.size == 42
+  expect sentences.has("the arc of radius 2 from (85, 0) to (89, 0) is gone")
+  expect (sentences[20], sentences[41]) == ("and 2 more old edges", "and 2 more new edges")
+}
+
+test "a slot is described as any cutout is" {
+  slot = dxf_plate + bulging_polygon("50 26, 80 26 1, 80 34, 50 34 1")
+  expect dxf_differences(dxf_plate, slot) == ["a 38 x 8 mm cutout was added at (65, 30)"]
+  expect dxf_differences(slot, dxf_plate + bulging_polygon("52 26, 82 26 1, 82 34, 52 34 1"))
+    == ["the 38 x 8 mm cutout at (65, 30) moved to (67, 30)"]
+  expect dxf_differences(slot, dxf_plate + bulging_polygon("50 26, 80 26 1, 80 34, 50 34"))
+    == ["the 38 x 8 mm cutout at (65, 30) changed shape, and is now 34 x 8 mm at (67, 30)"]
+}
+
+test "an arc's pieces don't outvote the edges on how to lay the parts together" {
+  pieces =
+    List.filled_by(9, i => "0 ARC, 10 30, 20 50, 40 10, 50 {180 + 20 * i}, 51 {200 + 20 * i}")
+  before = groups("0 LWPOLYLINE, 10 40, 20 50, 10 100, 20 50, 10 90, 20 0, 10 0, 20 0")
+    + groups("10 0, 20 50, 10 20, 20 50, {pieces.join(",")}")
+  whole = bulging_polygon("0 0, 90 0, 100 50, 40 50 -1, 20 50, 0 50")
+  after = bulging_polygon("0 0, 90 0, 100 50, 80 50 -1, 60 50, 0 50")
+  expect dxf_differences(before, after) == dxf_differences(whole, after)
 }

@@ -3,13 +3,19 @@
 //     marked            # The two faces differ, so the blank can't be turned over.
 //     line 0 0 100 0    # from x y, to x y
 //     hole 20 25 6.5    # center x y, diameter
+import ./arcs { Arc }
 import ./geometry { Hole, Line, Point, nanometers_per_mm }
 
 // 1,000 km. Up to here, an F64 holds every nanometer exactly.
 pub const max_length = 1_000_000_000 * nanometers_per_mm
 
-// What an export says. Nothing has checked yet that its lines make outlines.
-pub data Drawing { lines: List<Line> = [], holes: List<Hole> = [], is_marked: Bool = false }
+// What an export says. Nothing has checked yet that its lines and arcs make outlines.
+pub data Drawing {
+  lines: List<Line> = [],
+  arcs: List<Arc> = [],
+  holes: List<Hole> = [],
+  is_marked: Bool = false,
+}
 
 pub table Mistake | message: Str {
   unknown_item    | "expected 'line X1 Y1 X2 Y2', 'hole X Y DIAMETER' or 'marked'"

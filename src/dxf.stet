@@ -1,4 +1,5 @@
 // Reads the cuts in a DXF's model space.
+import ./arcs { Arc }
 import ./drawing { Drawing, max_length }
 import ./dxf_file { Group, Record }
 import ./geometry { Hole, Line, Point, nanometers_per_mm }
@@ -25,7 +26,7 @@ pub Refusal is Shown {
   }
 }
 
-// Each CIRCLE is among the drawing's holes.
+// Each CIRCLE, and each ARC that goes all the way round, is among the drawing's holes.
 pub fn parse(text: Str) -> Drawing {
   sections = dxf_file.parse(text)
   units = read_units(sections.header)
@@ -99,11 +100,26 @@ fn add_cut(edit drawn: Drawing, entity: Entity, units: Units) {
       plane = Plane { units, is_flipped: false }  // Its ends are given as they're seen from above.
       drawn.lines.push(Line { from: plane.point(head, 10), to: plane.point(head, 11) })
     }
+    "ARC" => add_arc(edit drawn, head, Plane.of(head, units))
     "CIRCLE" => drawn.holes.push(Plane.of(head, units).circle(head))
     "LWPOLYLINE" => add_polyline(edit drawn, head, inline_vertices(head), units)
     "POLYLINE" => add_polyline(edit drawn, head, following_vertices(head, members), units)
     else => fail Problem.unknown_kind
   }
+}
+
+// An ARC goes counterclockwise in its own plane, from one angle to another, in degrees.
+fn add_arc(edit drawn: Drawing, entity: Record, plane: Plane) {
+  circle = plane.circle(entity)
+  (start, end) = (entity.required(50).number(), entity.required(51).number())
+  sweep = (end.floor_mod(360.0) - start.floor_mod(360.0)).floor_mod(360.0)
+
+  // Rounding can leave a whole turn a little over.
+  if sweep == 0.0 or (end - start > 180.0 and sweep < 1e-6) { return drawn.holes.push(circle) }
+
+  first = (if plane.is_flipped { 180.0 - end } else { start }).floor_mod(360.0)
+  radius = circle.diameter.ceil_div(2)
+  drawn.arcs.push(Arc.around(circle.center, radius, first.to_radians(), sweep.to_radians()))
 }
 
 // Gives an LWPOLYLINE's vertices the form of a POLYLINE's. Each begins with its x.
@@ -139,9 +155,27 @@ fn add_polyline(edit drawn: Drawing, polyline: Record, vertices: [Record], units
   corners = vertices.map(vertex => plane.point(vertex, 10))
   for i, vertex in vertices {
     if i == vertices.size - 1 and not is_closed { break }
-    if (vertex.number(42) else 0.0) != 0.0 { fail Problem.unknown_kind }
 
-    drawn.lines.push(Line { from: corners[i], to: corners[(i + 1) % corners.size] })
+    chord = Line { from: corners[i], to: corners[(i + 1) % corners.size] }
+    bulge = vertex.number(42) else 0.0
+    add_segment(edit drawn, chord, if plane.is_flipped { -bulge } else { bulge })
+  }
+}
+
+// CAD leaves noise in the bulge of a straight segment. An arc that's too wide to work with is read
+// as its chord, if that's right to 0.00025 mm.
+const max_noise = 250.0
+
+fn add_segment(edit drawn: Drawing, chord: Line, bulge: F64) {
+  height = chord.length() / 2.0 * bulge.abs()
+  if height > F64(max_length) { fail Problem.out_of_range }
+
+  if height > 0.0 and Arc.bulging(chord, bulge) is some(arc) {
+    drawn.arcs.push(arc)
+  } else if height <= max_noise {
+    drawn.lines.push(chord)
+  } else {
+    fail Problem.out_of_range
   }
 }
 

@@ -99,3 +99,28 @@ test "a cut whose numbers are missing or impossible is refused" {
   expect drawn("0 CIRCLE, 10 0, 20 0, 40 {each(0, -1)}") fails Refusal.entity(_, 6, :no_radius)
   expect drawn("0 CIRCLE, 10 1e10, 20 0, 40 1") fails Refusal.entity(_, 6, :out_of_range)
 }
+
+test "an ARC goes counterclockwise, as a positive bulge does, and both are flipped by mirroring" {
+  (extrusion, middle) = each((1, "hole 7 2 1"), (-1, "hole -7 2 1"))
+  entity = each(
+    "0 ARC, 10 2, 20 2, 40 5, {each("50 270, 51 90", "50 -90, 51 450")}, 230 {extrusion}",
+    "0 LWPOLYLINE, 10 2, 20 -3, 42 1, 10 2, 20 7, 42 0.3, 230 {extrusion}",
+    "0 POLYLINE, 230 {extrusion}, 0 VERTEX, 10 2, 20 7, 42 -1, 0 VERTEX, 10 2, 20 -3, 0 SEQEND",
+  )
+
+  expect drawn(entity).arcs.map(arc => (arc.radius, arc.middle()))
+    == [(5_000_000, drawing.parse(middle).holes[0].center)]
+}
+
+test "an ARC that goes all the way round is a circle" {
+  angles = each("50 0, 51 360", "50 30.1, 51 390.1", "50 45, 51 45", "50 360, 51 0")
+  expect drawn("0 ARC, 10 1, 20 2, 40 3, {angles}") == drawn(circle)
+}
+
+test "a bulge that's only noise leaves a line, and one that's out of range is refused" {
+  expect drawn("0 LWPOLYLINE, 10 0, 20 0, 42 {each("0", "-1e-16", "1e-320")}, 10 3000, 20 0")
+    == drawing.parse("line 0 0 3000 0")
+  expect drawn(
+    "0 LWPOLYLINE, 10 0, 20 0, 42 {each("1e300", "1e-4")}, 10 1e9, 20 0"
+  ) fails Refusal.entity(_, 6, :out_of_range)
+}

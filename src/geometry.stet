@@ -91,9 +91,13 @@ pub fn Bounds.overlaps(self, other: Bounds) -> Bool {
     and other.low.y <= @high.y
 }
 
+fn nearest_micron(length: Int) -> Int { (length.abs() + 500) / 1000 * 1000 * length.sign() }
+
+pub fn Point.as_shown(self) -> Point { Point { x: nearest_micron(@x), y: nearest_micron(@y) } }
+
 // Writes a length in millimeters, to the nearest 0.001 mm.
 pub fn mm(length: Int) -> Text {
-  microns = (length.abs() + 500) / 1000
+  microns = nearest_micron(length).abs() / 1000
   sign = if length < 0 and microns > 0 { "-" } else { "" }
   var text = "{sign}{microns / 1000}.{(microns % 1000).zero_pad(3)}"
   while text.ends_with("0") { _ = text.pop() }

@@ -1,4 +1,5 @@
 // The ways to lay one part on another: a quarter turn, perhaps after turning it over, and a shift.
+import ./arcs { Arc, Curve }
 import ./geometry { Bounds, Hole, Line, Point }
 
 // Turns go counterclockwise. Those that keep the part face up come first, so that they're
@@ -55,6 +56,23 @@ pub fn Placement.point(self, point: Point) -> Point { @turn.apply(point).plus(@s
 
 pub fn Placement.line(self, line: Line) -> Line {
   Line { from: @point(line.from), to: @point(line.to) }
+}
+
+pub fn Placement.arc(self, arc: Arc) -> Arc {
+  Arc {
+    ..arc,
+    from: @point(arc.from),
+    to: @point(arc.to),
+    center: @point(arc.center),
+    is_clockwise: arc.is_clockwise != @turn.is_mirror,
+  }
+}
+
+pub fn Placement.curve(self, curve: Curve) -> Curve {
+  match curve {
+    :straight(line) => :straight(@line(line))
+    :round(arc) => :round(@arc(arc))
+  }
 }
 
 pub fn Placement.hole(self, hole: Hole) -> Hole { Hole { ..hole, center: @point(hole.center) } }

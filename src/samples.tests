@@ -31,3 +31,16 @@ pub fn section(name: Str, content: Str) -> Text { "0\nSECTION\n2\n{name}\n{conte
 
 // The first entity's type is on line 6.
 pub fn dxf_of(entities: Str) -> Text { section("ENTITIES", entities) + "0\nEOF\n" }
+
+// Returns a closed LWPOLYLINE through corners such as "0 0, 4 0 0.5, 0 3". A third number is the
+// bulge of the segment that starts there.
+pub fn bulging_polygon(corners: Str) -> Text {
+  var text = groups("0 LWPOLYLINE, 70 1")
+  for corner in corners.split(',') {
+    for i, number in corner.words().list() { text.add("{[10, 20, 42][i]}\n{number}\n") }
+  }
+
+  text
+}
+
+pub const dxf_plate = bulging_polygon("0 0, 100 0, 100 50, 0 50")

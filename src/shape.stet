@@ -1,5 +1,4 @@
 // A part's shape, and the rule for when two shapes are the same.
-import ./arcs { lines_in }
 import ./congruence { are_near_holes, are_near_lines }
 import ./cuts { Cuts }
 import ./drawing { Drawing }
@@ -16,11 +15,16 @@ pub type Shape {
 }
 
 pub fn Shape.new(drawn: Drawing) -> Shape {
-  claim if succeeds { outlines.close_up(outlines.tidy(drawn.lines)) }
+  claim if succeeds {
+    outlines.close_up(
+      outlines.chords_of(outlines.tidy(drawn.lines), outlines.tidy_arcs(drawn.arcs))
+    )
+  }
 
   // The shape has just what was drawn, in no particular order.
   claim if succeeds {
     result.is_marked == drawn.is_marked
+      and (result.cuts.arcs.is_empty() or not drawn.arcs.is_empty())
       and (every hole: Hole { result.cuts.holes.has(hole) == drawn.holes.has(hole) })
       and (every line in drawn.lines {
         line.from == line.to or result.cuts.lines.has(line.undirected())
@@ -30,9 +34,9 @@ pub fn Shape.new(drawn: Drawing) -> Shape {
       })
   }
 
-  lines = outlines.tidy(drawn.lines)
-  joined = outlines.join(lines)
-  Shape { cuts: Cuts.new(lines, drawn.holes), outlines: joined, is_marked: drawn.is_marked }
+  (lines, arcs) = (outlines.tidy(drawn.lines), outlines.tidy_arcs(drawn.arcs))
+  joined = outlines.join(lines, arcs)
+  Shape { cuts: Cuts.new(lines, arcs, drawn.holes), outlines: joined, is_marked: drawn.is_marked }
 }
 
 pub data BadExport { reason: Text }
@@ -55,7 +59,8 @@ pub fn Shape.is_same_as(self, other: Shape) -> Bool {
   // side.
   claim if result {
     @is_marked == other.is_marked and any there: Placement {
-      are_near_lines(there, @cuts.lines, other.cuts.lines)
+      (not @cuts.are_straight_like(other.cuts)
+          or are_near_lines(there, @cuts.lines, other.cuts.lines))
         and are_near_holes(there, @cuts.holes, other.cuts.holes)
         and not (@is_marked and there.turn.is_mirror)
     }
@@ -66,7 +71,7 @@ pub fn Shape.is_same_as(self, other: Shape) -> Bool {
 }
 
 // Returns the outer outline alone, with no holes or cutouts.
-pub fn Shape.blank(self) -> Cuts { Cuts.new(lines_in(@outlines[0].curves), []) }
+pub fn Shape.blank(self) -> Cuts { Cuts.along(@outlines[0].curves) }
 
 // Returns the longer and the shorter side. Shapes that are the same agree in both, to within the
 // tolerance.
