@@ -2,7 +2,7 @@
 import ./arcs { Arc, arcs_in }
 import ./cuts { Cuts }
 import ./geometry { Bounds, Point }
-import ./placement { Placement, Turn }
+import ./placement { Placement, Turn, unmoved }
 import ./shape { Shape }
 
 // A part's cuts, with each of its arcs as a list of pieces, so that it only counts once.
@@ -22,10 +22,24 @@ fn Layout.of(shape: Shape) -> Layout {
 // Of equally good ones, it prefers to keep the part face up, and where it was drawn.
 pub fn best_placement(before_shape: Shape, after_shape: Shape) -> Placement {
   (before, after) = (Layout.of(before_shape), Layout.of(after_shape))
-  var best = Placement { turn: :upright, shift: Point { x: 0, y: 0 } }
+  var best = unmoved
+
+  // Discs are always laid center on center, so that only their sizes can differ.
+  are_discs = before_shape.rim() is not none and after_shape.rim() is not none
+  if are_discs {
+    best = Placement.centering(:upright, before.cuts.bounds, after.cuts.bounds)
+  }
+
   var fewest = count_misfits(before, after, best, Int.max_value())
   for turn in Turn.all {
-    for shift in likely_shifts(turn.bounds(before.cuts.bounds), after.cuts.bounds) {
+    centered = Placement.centering(turn, before.cuts.bounds, after.cuts.bounds).shift
+    corners = if are_discs {
+      []
+    } else {
+      corner_shifts(turn.bounds(before.cuts.bounds), after.cuts.bounds)
+    }
+
+    for shift in Set.of(corners + [centered]) {
       candidate = Placement { turn, shift }
       misfits = count_misfits(before, after, candidate, fewest)
       if misfits < fewest { (best, fewest) = (candidate, misfits) }
@@ -36,10 +50,9 @@ pub fn best_placement(before_shape: Shape, after_shape: Shape) -> Placement {
 }
 
 // A part that has grown has usually stayed put at one corner, or else at its center.
-fn likely_shifts(from: Bounds, onto: Bounds) -> Set<Point> {
+fn corner_shifts(from: Bounds, onto: Bounds) -> List<Point> {
   (low, high) = (onto.low.minus(from.low), onto.high.minus(from.high))
-  centered = onto.center().minus(from.center())
-  Set.of([low, high, Point { x: low.x, y: high.y }, Point { x: high.x, y: low.y }, centered])
+  [low, high, Point { x: low.x, y: high.y }, Point { x: high.x, y: low.y }]
 }
 
 // Stops counting once it reaches `enough`, since most placements are hopeless from the start.

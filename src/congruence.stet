@@ -1,6 +1,6 @@
 // What it means for one part to be a copy of another, in exact arithmetic. Only claims use this.
 import ./geometry { Bounds, Hole, Line, Point }
-import ./placement { Placement }
+import ./placement { Placement, unmoved }
 import ./stretches { comes_near, steps }
 import ./tracing { carries, is_in_line, is_on }
 
@@ -216,8 +216,6 @@ pub proof fn splitting_keeps_lines(whole: Set<Line>, split: Set<Line>, edge: Lin
     is_cut_by(line, whole) and line_lands_on(unmoved, line, line)
   }
 }
-
-const unmoved = Placement { turn: :upright, shift: Point { x: 0, y: 0 } }
 
 proof fn split_is_cut(edge: Line, middle: Point, whole: Set<Line>, split: Set<Line>) {
   require is_on(edge, middle), middle != edge.from, middle != edge.to

@@ -1,12 +1,12 @@
 // Describes how a part has changed, for the person who decides what to do with a held job.
 // Positions are those of the new export, since that's the file that they can open.
 import ./alignment
-import ./arcs { Curve }
+import ./arcs { Arc, Curve }
 import ./box_tree { BoxTree }
 import ./cuts { Cuts }
 import ./geometry { Bounds, Hole, Line, mm, tolerance }
-import ./outlines { Outline }
-import ./placement { Placement }
+import ./outlines
+import ./placement { Placement, unmoved }
 import ./shape { Shape }
 
 // How many differences of one kind are spelled out. The rest are counted.
@@ -37,27 +37,40 @@ fn describe_at(before: Shape, after: Shape, there: Placement) -> List<Text> {
   }
 
   (was, now) = (there.turn.bounds(before.cuts.bounds), after.cuts.bounds)
-  if not was.is_size_of(now) {
+  is_resized = not was.is_size_of(now)
+  if is_resized {
     sentences.push("the size changed from {size(was)} to {size(now)} mm")
   }
 
+  // A disc's size says all that there is to say of its outline.
+  if not (is_resized and before.rim() is not none and after.rim() is not none) {
+    sentences.append(describe_edges(before, after, there))
+  }
+
   sentences
-    + describe_edges(before, after, there)
     + describe_cutouts(before, after, there)
     + describe_holes(before.cuts, after.cuts, there)
 }
 
 fn describe_edges(before: Shape, after: Shape, there: Placement) -> List<Text> {
-  gone = missing_edges(before.outlines[0], after.cuts, there)
-    .map(pieces => pieces.map(piece => there.curve(piece)))
-  added = missing_edges(after.outlines[0], before.cuts, there.inverse())
-  shortened(gone.map(pieces => "the {edge_name(pieces)} is gone"), "old edge")
-    + shortened(added.map(pieces => "there's a new {edge_name(pieces)}"), "new edge")
+  gone = missing_edges(before, after.cuts, there, there)
+  added = missing_edges(after, before.cuts, there.inverse(), unmoved)
+  shortened(gone.map(edge => "the {edge} is gone"), "old edge")
+    + shortened(added.map(edge => "there's a new {edge}"), "new edge")
 }
 
-// Returns the pieces of each of the outline's edges and arcs that isn't wholly cut in `onto`.
-fn missing_edges(outline: Outline, onto: Cuts, there: Placement) -> List<List<Curve>> {
-  outline.edges().filter(pieces => not are_cut(pieces, onto, there))
+// Names the outer edges and arcs that aren't wholly cut in `onto`, by where `shown` puts them.
+fn missing_edges(shape: Shape, onto: Cuts, there: Placement, shown: Placement) -> List<Text> {
+  outline = shape.outlines[0]
+
+  // Where a circle's pieces end is an accident of how it was drawn.
+  if shape.rim() is some(rim) and not are_cut(outline.curves, onto, there) {
+    return [edge_name([:round(Arc.whole(shown.hole(rim)))])]
+  }
+
+  outline.edges()
+    .filter(pieces => not are_cut(pieces, onto, there))
+    .map(pieces => edge_name(pieces.map(piece => shown.curve(piece))))
 }
 
 fn are_cut(curves: [Curve], onto: Cuts, there: Placement) -> Bool {

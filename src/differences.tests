@@ -156,3 +156,27 @@ test "an arc's pieces don't outvote the edges on how to lay the parts together" 
   after = bulging_polygon("0 0, 90 0, 100 50, 80 50 -1, 60 50, 0 50")
   expect dxf_differences(before, after) == dxf_differences(whole, after)
 }
+
+fn circle(x: Int, y: Int, radius: F64) -> Text { groups("0 CIRCLE, 10 {x}, 20 {y}, 40 {radius}") }
+
+test "a flange's outline is described by its size, and its other circles as holes" {
+  flange = circle(50, 50, 10.0) + circle(50, 50, 50.0) + circle(85, 50, 3.0)
+  rim = bulging_polygon("0 50 1, 100 50 1")
+  expect dxf_differences(flange, rim + circle(85, 50, 3.0) + circle(50, 50, 11.0))
+    == ["the hole at (50, 50) changed from 20 to 22 mm"]
+  expect dxf_differences(flange, circle(9, 9, 10.0) + circle(9, 9, 55.0) + circle(9, 44, 3.0))
+    == ["the size changed from 100 x 100 to 110 x 110 mm"]
+  expect dxf_differences(rim, circle(50, 50, 50.005))
+    == ["the size changed from 100 x 100 to 100.01 x 100.01 mm"]
+  expect dxf_differences(flange, rim + circle(52, 50, 10.0) + circle(87, 50, 3.0)) == [
+    "the 20 mm hole at (50, 50) moved to (52, 50)",
+    "the 6 mm hole at (85, 50) moved to (87, 50)",
+  ]
+}
+
+test "a disc that becomes a square loses one arc, however it was drawn" {
+  disc = each(circle(25, 25, 25.0), bulging_polygon("25 0 1, 25 50 1"))
+  sentences = dxf_differences(disc, bulging_polygon("0 0, 50 0, 50 50, 0 50"))
+  expect sentences[0] == "the arc of radius 25 from (0, 25) to (0, 25) is gone"
+  expect sentences.size == 5
+}

@@ -1,4 +1,5 @@
 // The kinds of export, which are told apart by the endings of their names.
+import ./circles
 import ./drawing { Drawing }
 import ./dxf
 
@@ -19,6 +20,6 @@ expect split_ending(each("lid.PART", "dxf", "lid.dxf.bak")) is none
 pub fn Format.parse(self, export: Str) -> Drawing {
   match self {
     :part => drawing.parse(export)
-    :dxf => dxf.parse(export)
+    :dxf => circles.sort_out(dxf.parse(export))
   }
 }

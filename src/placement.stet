@@ -47,6 +47,8 @@ pub fn Turn.bounds(self, bounds: Bounds) -> Bounds {
 // The turn is about the origin, and the shift comes after it.
 pub data Placement { turn: Turn, shift: Point }
 
+pub const unmoved = Placement { turn: :upright, shift: Point { x: 0, y: 0 } }
+
 // Returns the placement that turns `from`, and puts its center on the center of `onto`.
 pub fn Placement.centering(turn: Turn, from: Bounds, onto: Bounds) -> Placement {
   Placement { turn, shift: onto.center().minus(turn.bounds(from).center()) }

@@ -1,4 +1,5 @@
 // A part's shape, and the rule for when two shapes are the same.
+import ./circles
 import ./congruence { are_near_holes, are_near_lines }
 import ./cuts { Cuts }
 import ./drawing { Drawing }
@@ -72,6 +73,9 @@ pub fn Shape.is_same_as(self, other: Shape) -> Bool {
 
 // Returns the outer outline alone, with no holes or cutouts.
 pub fn Shape.blank(self) -> Cuts { Cuts.along(@outlines[0].curves) }
+
+// Returns the outer outline's circle, if it's round.
+pub fn Shape.rim(self) -> Hole? { circles.circle_of(@outlines[0]) }
 
 // Returns the longer and the shorter side. Shapes that are the same agree in both, to within the
 // tolerance.
