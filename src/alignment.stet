@@ -26,20 +26,17 @@ pub fn best_placement(before_shape: Shape, after_shape: Shape) -> Placement {
 
   // Discs are always laid center on center, so that only their sizes can differ.
   are_discs = before_shape.rim() is not none and after_shape.rim() is not none
-  if are_discs {
-    best = Placement.centering(:upright, before.cuts.bounds, after.cuts.bounds)
-  }
+  if are_discs { best = centered(before.cuts, after.cuts, :upright) }
 
   var fewest = count_misfits(before, after, best, Int.max_value())
   for turn in Turn.all {
-    centered = Placement.centering(turn, before.cuts.bounds, after.cuts.bounds).shift
     corners = if are_discs {
       []
     } else {
       corner_shifts(turn.bounds(before.cuts.bounds), after.cuts.bounds)
     }
 
-    for shift in Set.of(corners + [centered]) {
+    for shift in Set.of(corners + [centered(before.cuts, after.cuts, turn).shift]) {
       candidate = Placement { turn, shift }
       misfits = count_misfits(before, after, candidate, fewest)
       if misfits < fewest { (best, fewest) = (candidate, misfits) }
@@ -47,6 +44,11 @@ pub fn best_placement(before_shape: Shape, after_shape: Shape) -> Placement {
   }
 
   best
+}
+
+// Returns the placement that the parts are judged by, if they're of one size.
+pub fn centered(before: Cuts, after: Cuts, turn: Turn) -> Placement {
+  before.laid_on(after, turn) else Placement.centering(turn, before.bounds, after.bounds)
 }
 
 // A part that has grown has usually stayed put at one corner, or else at its center.

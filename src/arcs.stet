@@ -82,6 +82,11 @@ pub fn Arc.middle(self) -> Point { on_circle(@center, @radius, @start() + @sweep
 // Returns true if the arc has a point at this angle from its center.
 pub fn Arc.spans(self, angle: F64) -> Bool { (angle - @start()).floor_mod(tau) <= @sweep() }
 
+// Returns the point of the arc's whole circle that's nearest to this one.
+pub fn Arc.circle_point_toward(self, point: Point) -> Point {
+  on_circle(@center, @radius, F64(point.y - @center.y).atan2(F64(point.x - @center.x)))
+}
+
 pub fn Arc.halves(self) -> [Arc; 2] {
   (middle, half) = (@middle(), @length / 2)
   [Arc { ..self, to: middle, length: half }, Arc { ..self, from: middle, length: @length - half }]

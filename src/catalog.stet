@@ -5,7 +5,7 @@ import json { Json }
 import ./box_tree { BoxTree }
 import ./differences
 import ./formats { Format }
-import ./geometry { tolerance }
+import ./geometry { max_size_difference }
 import ./names { Names, Renames, is_listed }
 import ./shape { Shape }
 import ./waits { Wait }
@@ -378,7 +378,7 @@ fn Catalog.later_of_size(self, name: Str, parts: [Text], sizes: BoxTree) -> List
   claim every other in result { parts.has(other) and @names.is_later(other, name) }
 
   arrival = @names.entries[name].arrival
-  sizes.overlapping(@versions[name].shape.sides().bounds().widened(tolerance))
+  sizes.overlapping(@versions[name].shape.sides().bounds().widened(max_size_difference))
     .filter(position => @names.entries[parts[position]].arrival > arrival)
     .sorted()
     .map(position => parts[position])

@@ -1,5 +1,7 @@
 // The lines, arcs and holes that are cut for a part, indexed so that another part can be laid on
 // them.
+part facets
+
 import ./arcs { Arc, Curve, arcs_in, curves_of, lines_in }
 import ./box_tree { BoxTree }
 import ./congruence {
@@ -8,7 +10,7 @@ import ./congruence {
 }
 import ./coverage
 import ./curve_coverage
-import ./geometry { Bounds, Hole, Line, Point, tolerance }
+import ./geometry { Bounds, Hole, Line, Point, max_size_difference, tolerance }
 import ./placement { Placement, Turn }
 import ./tracing
 
@@ -17,6 +19,8 @@ pub type Cuts {
   pub readonly arcs: Set<Arc>,
   pub readonly holes: Set<Hole>,
   pub readonly bounds: Bounds,  // of the lines and arcs
+  line_bounds: Bounds?,
+  arc_bounds: Bounds?,
   line_tree: BoxTree,
   arc_tree: BoxTree,
   hole_tree: BoxTree,
@@ -39,14 +43,17 @@ pub fn Cuts.new(drawn_lines: [Line], drawn_arcs: [Arc], drawn_holes: [Hole]) -> 
   (lines, line_bounds) = gather(drawn_lines)
   arcs = Set.of(drawn_arcs.map(arc => arc.counterclockwise()))
   arc_boxes = arcs.map(arc => arc.bounds())
+  var arc_bounds: Bounds? = none
+  for box in arc_boxes { arc_bounds = box.including(arc_bounds else box) }
+
   var bounds = line_bounds else arc_boxes[0]
-  for box in arc_boxes { bounds = bounds.including(box) }
+  if arc_bounds is some(box) { bounds = bounds.including(box) }
 
   holes = Set.of(drawn_holes)
   line_tree = BoxTree.new(lines.map(line => line.bounds()))
   arc_tree = BoxTree.new(arc_boxes)
   hole_tree = BoxTree.new(holes.map(hole => hole.center.bounds()))
-  Cuts { lines, arcs, holes, bounds, line_tree, arc_tree, hole_tree }
+  Cuts { lines, arcs, holes, bounds, line_bounds, arc_bounds, line_tree, arc_tree, hole_tree }
 }
 
 // Returns the lines, and their bounds if there are any.
@@ -174,11 +181,9 @@ pub fn Cuts.fits(self, other: Cuts, turn: Turn) -> Bool {
     congruence.bounds_follow_lines(copying, @lines, @bounds, other.lines, other.bounds)
   }
 
-  if not turn.bounds(@bounds).is_size_of(other.bounds) { return false }
-
-  there = Placement.centering(turn, @bounds, other.bounds)
+  there = @laid_on(other, turn) else return false
   prove every copying: Placement {
-    if copying.turn == turn and bounds_land_on(copying, @bounds, other.bounds) { copying == there }
+    if copying.turn == turn and @is_copied_by(other, copying) { copying == there }
   }
 
   @holes_coincide(other, there) and @lines_coincide(other, there) and @arcs_coincide(other, there)

@@ -21,7 +21,7 @@ pub fn describe(before: Shape, after: Shape) -> List<Text> {
   if not sentences.is_empty() { return sentences }
 
   // A change of about the tolerance may only show from the center, which is where it was judged.
-  describe_at(before, after, Placement.centering(best.turn, before.cuts.bounds, after.cuts.bounds))
+  describe_at(before, after, alignment.centered(before.cuts, after.cuts, best.turn))
 }
 
 pub fn bullets(sentences: [Text]) -> Text { sentences.map(sentence => "- {sentence}\n").join("") }
@@ -37,7 +37,7 @@ fn describe_at(before: Shape, after: Shape, there: Placement) -> List<Text> {
   }
 
   (was, now) = (there.turn.bounds(before.cuts.bounds), after.cuts.bounds)
-  is_resized = not was.is_size_of(now)
+  is_resized = before.cuts.laid_on(after.cuts, there.turn) is none
   if is_resized {
     sentences.push("the size changed from {size(was)} to {size(now)} mm")
   }

@@ -6,6 +6,9 @@ pub const nanometers_per_mm = 1_000_000
 // part is drawn, and a change of 0.01 mm doesn't.
 pub const tolerance = 5_000
 
+// Facets can fall short of an arc by the tolerance at each side, and still be the same as it.
+pub const max_size_difference = 2 * tolerance
+
 pub data Point { x: Int, y: Int }
 pub data Line { from: Point, to: Point }
 pub data Hole { center: Point, diameter: Int }
@@ -62,8 +65,8 @@ pub fn Line.bounds(self) -> Bounds { @from.bounds().including(@to.bounds()) }
 pub fn Bounds.width(self) -> Int { @high.x - @low.x }
 pub fn Bounds.height(self) -> Int { @high.y - @low.y }
 
-pub fn Bounds.is_size_of(self, other: Bounds) -> Bool {
-  (@width() - other.width()).abs() <= tolerance and (@height() - other.height()).abs() <= tolerance
+pub fn Bounds.is_size_of(self, other: Bounds, margin: Int = tolerance) -> Bool {
+  (@width() - other.width()).abs() <= margin and (@height() - other.height()).abs() <= margin
 }
 
 pub fn Bounds.center(self) -> Point {

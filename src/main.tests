@@ -886,3 +886,20 @@ test "the watcher reads an export again when only its ending is put right" with 
     expect_lids_held()
   })
 }
+
+test "a faceted disc is found under a later name as a DXF, although that's a little wider"
+    with scenarios {
+  corners = List.filled_by(240, i => {
+    angle = (1.5 * F64(i) + 0.75).to_radians()
+    "{50.0 * angle.cos()} {50.0 * angle.sin()}"
+  })
+
+  on_machine(() => {
+    export("disc", polygon(corners.join(",")))
+    expect_check_to_print(["disc is new"])
+    export_dxf("blank.dxf", dxf_circle(0, 0, 50))
+    expect_check_to_print(["blank is new"])
+    remove_file("shop/exports/disc.part")
+    expect_check_to_print(["disc was renamed to blank"])
+  })
+}

@@ -77,8 +77,8 @@ pub fn Shape.blank(self) -> Cuts { Cuts.along(@outlines[0].curves) }
 // Returns the outer outline's circle, if it's round.
 pub fn Shape.rim(self) -> Hole? { circles.circle_of(@outlines[0]) }
 
-// Returns the longer and the shorter side. Shapes that are the same agree in both, to within the
-// tolerance.
+// Returns the longer and the shorter side. Shapes that are the same agree in both, to within
+// `max_size_difference`.
 pub fn Shape.sides(self) -> Point {
   (width, height) = (@cuts.bounds.width(), @cuts.bounds.height())
   Point { x: max(width, height), y: min(width, height) }
