@@ -10,7 +10,7 @@ import ./geometry { Point }
 // Returns true if every point of `curve` is within the tolerance of one of `others`.
 pub fn is_covered(curve: Curve, others: [Curve]) -> Bool {
   track = Track.of(curve)
-  tracks = others.map(other => Track.of(other))
+  tracks = others.filter_map(other => if are_apart(curve, other) { none } else { Track.of(other) })
 
   // Most curves that are out of place are nowhere near.
   middle = track.at(track.length / 2.0)
@@ -25,6 +25,14 @@ pub fn is_covered(curve: Curve, others: [Curve]) -> Bool {
   }
 
   reached >= track.length
+}
+
+// Curved slots about one center overlap in their bounds, but their circles are quick to tell apart.
+fn are_apart(curve: Curve, other: Curve) -> Bool {
+  (:round(one), :round(another)) = (curve, other) else return false
+  between = Vector.of(one.center.minus(another.center)).length()
+  between + reach < F64((one.radius - another.radius).abs())
+    or between - reach > F64(one.radius + another.radius)
 }
 
 data Vector { x: F64, y: F64 }

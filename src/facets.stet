@@ -8,16 +8,16 @@ part of cuts
 const reaching_margin = 500
 
 // Returns the placement by which to judge these cuts at that turn, or none if the sizes differ.
-pub fn Cuts.laid_on(self, other: Cuts, turn: Turn) -> Placement? {
+pub inline fn Cuts.laid_on(self, other: Cuts, turn: Turn) -> Placement? {
+  if not (@arcs.is_empty() and other.arcs.is_empty()) { return @laid_on_with_arcs(other, turn) }
+  if not turn.bounds(@bounds).is_size_of(other.bounds) { return none }
+  Placement.centering(turn, @bounds, other.bounds)
+}
+
+fn Cuts.laid_on_with_arcs(self, other: Cuts, turn: Turn) -> Placement? {
   claim if result is some(there) { there.turn == turn }
 
-  turned = turn.bounds(@bounds)
-  if @arcs.is_empty() and other.arcs.is_empty() {
-    if not turned.is_size_of(other.bounds) { return none }
-    return Placement.centering(turn, @bounds, other.bounds)
-  }
-
-  if not turned.is_size_of(other.bounds, max_size_difference) { return none }
+  if not turn.bounds(@bounds).is_size_of(other.bounds, max_size_difference) { return none }
 
   centered = Placement.centering(turn, @bounds, other.bounds)
   x = try @correction(other, centered, Point { x: 1, y: 0 })
