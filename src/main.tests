@@ -7,7 +7,9 @@ import server/scenarios {
   CommandResult, main_host, power_loss, HostProcess, start_command, wait, read_file, remove_file,
   run_command, write_file,
 }
-import ./samples { bracket, dxf_of, groups, mirrored_bracket, plate, polygon }
+import ./samples {
+  bracket, bulging_polygon, dxf_of, groups, mirrored_bracket, plate, polygon, section,
+}
 
 fn on_machine(scene: fn()) { scenarios.run(main, autostart: false, scene) }
 
@@ -901,5 +903,70 @@ test "a faceted disc is found under a later name as a DXF, although that's a lit
     expect_check_to_print(["blank is new"])
     remove_file("shop/exports/disc.part")
     expect_check_to_print(["disc was renamed to blank"])
+  })
+}
+
+test "a DXF in inches, with its hole in two arcs, is the same as its .part file" with scenarios {
+  entities = bulging_polygon("1 1, 5 1, 5 3, 1 3")
+    + groups("0 ARC, 10 2, 20 1.5, 40 0.125, 50 30, 51 210")
+    + groups("0 ARC, 10 2, 20 1.5, 40 0.125, 50 210, 51 30")
+    + groups("0 LINE, 8 Bend_Up, 10 3, 20 1, 11 3, 21 3, 0 TEXT, 8 0, 10 1, 20 4, 40 2, 1 LID")
+  text = section("HEADER", groups("9 $INSUNITS, 70 1")) + dxf_of(entities)
+  on_machine(() => {
+    write_file("before.part", polygon("0 0, 101.6 0, 101.6 50.8, 0 50.8") + "hole 25.4 12.7 6.35")
+    write_file("after.DXF", text.replace("\n", "\r\n"))
+    expect run_command("compare before.part after.DXF") == CommandResult { stdout: "same\n" }
+  })
+}
+
+fn compared_dxf(before: Str, after: Str) -> CommandResult {
+  write_file("before.dxf", dxf_of(before))
+  write_file("after.dxf", dxf_of(after))
+  run_command("compare before.dxf after.dxf")
+}
+
+test "an etched part with a round corner and a slot may be redrawn, but not mirrored"
+    with scenarios {
+  outer = bulging_polygon("0 0, 100 0, 100 40 0.414213562373, 90 50, 0 50")
+  slot = bulging_polygon("20 16, 50 16 1, 50 24, 20 24 1")
+  etching = groups("0 TEXT, 8 ETCH, 10 60, 20 30, 40 2, 1 A1")
+  redrawn = groups("""
+    0 ARC, 10 160, 20 90, 40 10, 50 135, 51 180,
+    0 LINE, 10 200, 20 0, 11 200, 21 100, 0 LINE, 10 160, 20 100, 11 200, 21 100,
+    0 ARC, 10 160, 20 90, 40 10, 50 90, 51 135,
+    0 LINE, 10 150, 20 90, 11 150, 21 0, 0 LINE, 10 150, 20 0, 11 200, 21 0,
+    0 POLYLINE, 66 1, 10 0, 20 0, 70 1, 0 VERTEX, 10 176, 20 20,
+    0 VERTEX, 10 176, 20 50, 42 -0.414213562373, 0 VERTEX, 10 180, 20 54, 42 -0.414213562373,
+    0 VERTEX, 10 184, 20 50, 0 VERTEX, 10 184, 20 20, 42 -1, 0 SEQEND,
+    0 LINE, 8 marking, 10 170, 20 60, 11 170, 21 70
+    """)
+  flip = groups("210 0, 220 0, 230 -1")
+  on_machine(() => {
+    expect compared_dxf(outer + slot + etching, redrawn) == CommandResult { stdout: "same\n" }
+    expect compared_dxf(outer + slot + etching, outer + flip + slot + flip + etching)
+      == CommandResult {
+        exit_code: 1,
+        stdout: "changed\n- it's a mirror image, so the marked face would be on the wrong side\n",
+      }
+  })
+}
+
+test "a DXF's new slot holds its jobs, while another part's spline is refused" with scenarios {
+  in_shop(() => {
+    for name in ["lid", "bracket"] { remove_file("shop/exports/{name}.part") }
+    export_dxf(
+      "lid.dxf",
+      dxf_rectangle(100, 50) + bulging_polygon("50 26, 80 26 1, 80 34, 50 34 1"),
+    )
+    export_dxf("bracket.DXF", dxf_rectangle(120, 70) + groups("0 SPLINE, 8 0, 70 8, 10 80, 20 20"))
+    result = run_command("check shop")
+    expect result.exit_code == 1 and result.stderr.contains("SPLINE")
+    expect result.stdout == """
+      lid changed:
+      - a 38 x 8 mm cutout was added at (65, 30)
+      held a.job: see hold/a.txt
+      held c.job: see hold/c.txt
+
+      """
   })
 }
