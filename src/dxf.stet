@@ -28,10 +28,30 @@ pub Refusal is Shown {
 
 // Each CIRCLE, and each ARC that goes all the way round, is among the drawing's holes.
 pub fn parse(text: Str) -> Drawing {
+  claim if succeeds { dxf_file.has_eof(text.trim_prefix("\u{feff}").lines()) }
+
   sections = dxf_file.parse(text)
-  units = read_units(sections.header)
+  read_entities(gather(sections.entities), read_units(sections.header))
+}
+
+// The entity is a cut that we can read, a note, or somewhere that isn't cut.
+spec fn is_understood(entity: Record) -> Bool {
+  layer = (entity.text(8) else "0").upper_ascii()
+  entity.kind is "LINE" | "ARC" | "CIRCLE" | "LWPOLYLINE" | "POLYLINE"
+    or entity.kind is "TEXT" | "MTEXT" | "DIMENSION" | "LEADER" | "POINT"
+    or layer.starts_with("BEND")
+    or layer.starts_with("ETCH")
+    or layer.starts_with("MARK")
+    or not is_in_model_space(entity)
+}
+
+fn read_entities(entities: [Entity], units: Units) -> Drawing {
+  claim if succeeds {
+    every entity in entities { is_understood(entity.head) }
+  }
+
   var drawn = Drawing {}
-  for entity in gather(sections.entities) {
+  for entity in entities {
     add_entity(edit drawn, entity, units) catch Problem(problem) {
       fail Refusal.entity(entity.head.kind, entity.head.line, problem)
     }
@@ -81,10 +101,12 @@ fn role_of(entity: Record) -> Role {
 }
 
 fn is_in_model_space(entity: Record) -> Bool {
-  entity.integer(67) != 1 and (entity.text(410) else "Model").equals_no_case_ascii("Model")
+  entity.text(67)?.to_int() != 1 and (entity.text(410) else "Model").equals_no_case_ascii("Model")
 }
 
 fn add_entity(edit drawn: Drawing, entity: Entity, units: Units) {
+  claim if succeeds { is_understood(entity.head) }
+
   match role_of(entity.head) {
     :ignored => {}
     :mark => drawn.is_marked = true

@@ -39,7 +39,16 @@ const comment_code = 999
 // DOS programs put a Ctrl-Z after the last line.
 const padding = ascii_set(" \t\r\u{1a}")
 
+// One of the groups is the one that closes a DXF.
+pub spec fn has_eof(lines: [Str]) -> Bool {
+  any i in 0..lines.size / 2 {
+    lines[2 * i].trim().to_int() == 0 and lines[2 * i + 1].trim_chars(padding) == "EOF"
+  }
+}
+
 pub fn parse(text: Str) -> Sections {
+  claim if succeeds { has_eof(text.trim_prefix("\u{feff}").lines()) }
+
   if text.starts_with("AutoCAD Binary DXF") { fail Damage.binary }
 
   var sections = Sections {}, open: Record? = none
@@ -61,12 +70,14 @@ pub fn parse(text: Str) -> Sections {
 
 // Returns the records that come before the EOF.
 fn records(lines: [Str]) -> List<Record> {
+  claim if succeeds { has_eof(lines) }
+
   var found = List<Record>()
   for i in 0..lines.size / 2 {
     (value, line) = (lines[2 * i + 1].trim_chars(padding), 2 * i + 2)
     code = lines[2 * i].trim().to_int() else {
-      has_eof = lines.any(other => other.trim_chars(padding) == "EOF")
-      fail if has_eof { Damage.bad_code(line - 1) } else { Damage.no_eof }
+      is_whole = lines.any(other => other.trim_chars(padding) == "EOF")
+      fail if is_whole { Damage.bad_code(line - 1) } else { Damage.no_eof }
     }
 
     if code == 0 and value == "EOF" { return found }
