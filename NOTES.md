@@ -92,13 +92,16 @@ The rest:
   repeat if its ends and its middle are within the tolerance of another's. Crossing outlines aren't
   looked for.
 - Arcs are of one circle if their outline fits in a ring that's 0.0025 mm wide, which allows for
-  rounding to three decimals. Otherwise they make a cutout, which is never the same as a hole.
+  rounding to three decimals. Otherwise they make a cutout, which is never the same as a hole. Lines
+  among them that add up to no more than the tolerance count as gaps. A repeat of the outer circle
+  isn't a hole.
 - A DXF is also refused if it's damaged: a section or a POLYLINE isn't ended, a cut lacks a number
   or has it twice, or an LWPOLYLINE hasn't as many vertices as it says. Whatever follows EOF is
   ignored. A refusal gives the line that has the entity's type, or the bad number.
 - A POLYLINE that's been fitted to a curve or a spline isn't plain. Its vertices go by its own layer,
   as an INSERT's attributes do. Widths, colors and whether a layer is shown don't matter. A tilt of
-  up to a millionth is taken for noise.
+  up to a millionth is taken for noise. So is a bulge with a radius over 100,000 km, if it's within
+  0.00025 mm of its chord, and otherwise it's refused as out of range.
 - The largest outline is the outer one, and the rest are described as cutouts.
 - A description uses the new export's coordinates, and lists 20 differences of a kind before it
   counts the rest. Arcs are listed and counted with the edges, in their order around the outline.
