@@ -3,7 +3,8 @@
 ## Open questions
 - **Is a hole a curve, in "a curve that has moved is never taken for the same"?** A hole's center
   and its diameter may each change by 0.005 mm, so one side of it can move by 0.0075 mm. We keep
-  that for a DXF's holes too, since today's exports keep their answers and the format mustn't matter.
+  that for a DXF's holes too, since today's exports keep their answers and the format mustn't
+  matter.
 - **Is an ARC whose two angles are equal a whole circle?** CAD programs disagree. We take it for
   one, since dropping it could lose a hole.
 - **Is a LINE with a tilted extrusion direction refused?** We read it, since that doesn't move its
@@ -15,9 +16,9 @@ The limits that these refer to are under "Other rules".
    never counts as a change. Nor does redrawing it in the other format, in inches, or with its arcs
    split, reversed or put in polylines. But an export may be refused for splits right at a sharp
    corner.
-2. A part whose outline or holes differ by more than the tolerance, give or take 0.0005 mm on curves,
-   is never taken for the same part, except that it may be taken for its twin, by the first two
-   limits with twins.
+2. A part whose outline or holes differ by more than the tolerance, give or take 0.0005 mm on
+   curves, is never taken for the same part, except that it may be taken for its twin, by the first
+   two limits with twins.
 3. A mirrored part with a marked face counts as different, unless the shapes coincide.
 4. An outline that doesn't close never replaces a good one. Nor does a DXF that's cut short, or has
    a cut that we can't read.
@@ -98,10 +99,10 @@ The rest:
 - A DXF is also refused if it's damaged: a section or a POLYLINE isn't ended, a cut lacks a number
   or has it twice, or an LWPOLYLINE hasn't as many vertices as it says. Whatever follows EOF is
   ignored. A refusal gives the line that has the entity's type, or the bad number.
-- A POLYLINE that's been fitted to a curve or a spline isn't plain. Its vertices go by its own layer,
-  as an INSERT's attributes do. Widths, colors and whether a layer is shown don't matter. A tilt of
-  up to a millionth is taken for noise. So is a bulge with a radius over 100,000 km, if it's within
-  0.00025 mm of its chord, and otherwise it's refused as out of range.
+- A POLYLINE that's been fitted to a curve or a spline isn't plain. Its vertices go by its own
+  layer, as an INSERT's attributes do. Widths, colors and whether a layer is shown don't matter. A
+  tilt of up to a millionth is taken for noise. So is a bulge with a radius over 100,000 km, if it's
+  within 0.00025 mm of its chord, and otherwise it's refused as out of range.
 - The largest outline is the outer one, and the rest are described as cutouts.
 - A description uses the new export's coordinates, and lists 20 differences of a kind before it
   counts the rest. Arcs are listed and counted with the edges, in their order around the outline.
@@ -151,7 +152,8 @@ The rest:
 - The watcher makes a pass when the exports have been quiet for a second, at most 10 seconds after a
   change, and every minute in any case. It doesn't lock the queue, so a job can be cut meanwhile.
 - A file that's open for writing isn't judged. Where Linux can't tell, as for another user's file,
-  it's left for a second after its last change, or for up to a minute if we saw a write and no close.
+  it's left for a second after its last change, or for up to a minute if we saw a write and no
+  close.
 - Holding comes before printing. In `watch` and `check`, lines are dropped if their reader has gone,
   or has kept us waiting for 5 seconds. `check` may then exit with 101 or 141.
 - The shop's folder has to exist, and only one partwatch may use it at a time. A damaged

@@ -84,7 +84,8 @@ fn edge_name(pieces: [Curve]) -> Text {
 
     // An arc's ends have been worked out, so digits that aren't shown mustn't decide their order.
     :round(arc) => {
-      "arc of radius {mm(arc.radius)} {Line { from: from.as_shown(), to: to.as_shown() }.undirected()}"
+      ends = Line { from: from.as_shown(), to: to.as_shown() }
+      "arc of radius {mm(arc.radius)} {ends.undirected()}"
     }
   }
 }

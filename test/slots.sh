@@ -2,8 +2,8 @@
 # Compares sheets of 5,000 round-ended slots with the built program, $PROGRAM.
 set -eu
 
-# sheet STYLE RADIUS NUDGE: a disc with slots of that radius, of which NUDGE moves one. They're drawn
-# as polylines, or turned and in loose pieces, or in facets.
+# sheet STYLE RADIUS NUDGE: a disc with slots of that radius, of which NUDGE moves one. They're
+# drawn as polylines, or turned and in loose pieces, or in facets.
 sheet() {
   awk -v style="$1" -v r="$2" -v nudge="$3" '
     function arc(x, y, from, to) {
@@ -28,7 +28,8 @@ sheet() {
         x = i % 50 * 40 - 1000 + (i == 777) * nudge; y = int(i / 50) * 15 - 700
         if (style == "polylines") {
           printf "0\nLWPOLYLINE\n70\n1\n"
-          vertex(x, y - r, 0); vertex(x + 20, y - r, 1); vertex(x + 20, y + r, 0); vertex(x, y + r, 1)
+          vertex(x, y - r, 0); vertex(x + 20, y - r, 1)
+          vertex(x + 20, y + r, 0); vertex(x, y + r, 1)
         } else if (style == "pieces") {
           line(x, y - r, x + 20, y - r); line(x, y + r, x + 20, y + r)
           arc(x + 20, y, -90, 17); arc(x + 20, y, 17, 90); arc(x, y, 90, 200); arc(x, y, 200, 270)
