@@ -1,14 +1,15 @@
 # Notes
 
 ## Open questions
-- **Is a hole a curve, in "a curve that has moved is never taken for the same"?** A hole's center
-  and its diameter may each change by 0.005 mm, so one side of it can move by 0.0075 mm. We keep
-  that for a DXF's holes too, since today's exports keep their answers and the format mustn't
-  matter.
-- **Is an ARC whose two angles are equal a whole circle?** CAD programs disagree. We take it for
-  one, since dropping it could lose a hole.
-- **Is a LINE with a tilted extrusion direction refused?** We read it, since that doesn't move its
-  ends.
+- **Should `forget` keep a deleted part that a queued job still uses?** The ticket forgets every
+  name without an export. But that part's next export would then be new, and the job would be cut to
+  the old drawing, against rules 5 and 8. So we keep the part until the job has left the queue. For
+  the same reason, we forget nothing while a queued job's parts can't be told, and keep a part whose
+  change is still pending.
+- **Is a part "still exported" if only an old name of it has an export, and that's refused or half
+  written?** We take it to be, since it may be on its way back to that name, and keep all its names.
+  Such an export under a name that we don't know keeps nothing, or one bad file could stop every
+  part from being forgotten.
 
 ## Rules that must always hold
 The limits that these refer to are under "Other rules".
@@ -18,7 +19,7 @@ The limits that these refer to are under "Other rules".
    corner.
 2. A part whose outline or holes differ by more than the tolerance, give or take 0.0005 mm on
    curves, is never taken for the same part, except that it may be taken for its twin, by the first
-   two limits with twins.
+   two limits with twins. A hole goes by its center and its diameter, and not as a curve.
 3. A mirrored part with a marked face counts as different, unless the shapes coincide.
 4. An outline that doesn't close never replaces a good one. Nor does a DXF that's cut short, or has
    a cut that we can't read.
@@ -27,6 +28,7 @@ The limits that these refer to are under "Other rules".
    and even if the watcher is killed or the power fails. The exceptions are the renames that aren't
    recognized: the first two limits with twins, a draft that's removed in a later pass, and a
    revision under a new name that comes while the old export is still there, or has another outline.
+   A job that's queued after its part was forgotten comes under rule 9 instead, here and in rule 8.
 6. No job is ever lost or overwritten. A job whose parts haven't changed stays in the queue, unless
    its parts can't be told, its name may also mean a part that has changed, or its part is gone and
    is tied to a new one of its outline.
@@ -37,6 +39,11 @@ The limits that these refer to are under "Other rules".
    be tied to another new part, and then its jobs are held at that time.
 9. A queued job that names an unknown part gets a warning, unless it's still being written or its
    parts can't be told. It's never held for that name.
+10. A part that's still exported keeps its last good version and all of its names, even if its
+    export is refused or half written.
+11. Killing `forget` at any moment leaves a catalog that opens.
+12. Only `forget` forgets. A forgotten name leaves nothing in the catalog, and is as if it had never
+    been exported.
 
 ## Other rules
 The owner has settled these choices, and doesn't want the guesses sharpened:
@@ -44,6 +51,10 @@ The owner has settled these choices, and doesn't want the guesses sharpened:
   come in DXF files.
 - The tolerance is 0.005 mm. That suits exports with three or more decimals, and a change of 0.01 mm
   still counts.
+- A hole's center and its diameter may each change by 0.005 mm, in either format, so one side of it
+  can move by 0.0075 mm.
+- An ARC whose two angles are equal is a whole circle.
+- A LINE with a tilted extrusion direction is read, since that doesn't move its ends.
 - Jobs don't say which version they were made for. We hold those that are in the queue when a change
   is found, and take any that come later to be meant for the new version.
 - A job stays in the queue when its part's export is refused or deleted, since the last good version
@@ -114,7 +125,7 @@ The rest:
 - While a name has several exports, they're all refused, even if they agree. Its part isn't gone.
 - In a job, a part's name may have spaces. Those at its ends don't count, so `cut 1 lid` is for
   both "lid.part" and "lid .part". A name with a `#` counts from its first good export, and still
-  does after it's gone or renamed.
+  does after it's gone or renamed, until it's forgotten.
 - In a job, any character that can't be seen counts as a space, and a lone CR ends a line.
 - The warnings of unknown parts come last in a pass, and never change its exit code. The watcher
   repeats one only after a pass has found it untrue, and not because its job was open for a while.
@@ -154,7 +165,13 @@ The rest:
 - A file that's open for writing isn't judged. Where Linux can't tell, as for another user's file,
   it's left for a second after its last change, or for up to a minute if we saw a write and no
   close.
-- Holding comes before printing. In `watch` and `check`, lines are dropped if their reader has gone,
-  or has kept us waiting for 5 seconds. `check` may then exit with 101 or 141.
+- `forget` goes by the exports that its pass found, and forgets nothing if they couldn't be listed.
+  It still forgets after a pass that left other work, even if that couldn't save the catalog.
+- A job in hold/ doesn't keep its part from being forgotten. A name that never had a good export
+  isn't a part's, so it gets no "forgot" line.
+- When `forget` keeps a name for a job's sake, it says so on standard error, and its exit code is
+  still the pass's. If the disk fails as it reads the queue, it forgets nothing and exits with 2.
+- Holding comes before printing. In `watch`, `check` and `forget`, lines are dropped if their reader
+  has gone, or has kept us waiting for 5 seconds. The last two may then exit with 101 or 141.
 - The shop's folder has to exist, and only one partwatch may use it at a time. A damaged
   catalog.json stops the program, and is never overwritten.
