@@ -30,7 +30,7 @@ pub type Event =
   | back(name: Text)
 
 pub type Catalog {
-  versions: Map<Text, Version> = Map(),  // A part stays here after its export has gone.
+  versions: Map<Text, Version> = Map(),  // A part stays here until it's forgotten.
   names: Names = Names {},
   waiting: List<Wait> = [],
   // The changes whose jobs may still be in the queue: a description for each part's name.
@@ -989,6 +989,22 @@ fn Catalog.take_in(edit self, name: Str, version: Version) -> Event? {
 
 // Returns every name that has had a good export, even if it's gone or been renamed since.
 pub fn Catalog.all_names(self) -> List<Text> { @versions.keys() }
+
+// Returns the names that are left over when each part that goes by a name in use keeps all of its
+// own. So a missing part stays if an old name of it has a refused export, which may bring it back.
+pub fn Catalog.finished(self, in_use: Set<Text>) -> Set<Text> {
+  Set.of(@all_names()).difference(@names.with_related(in_use))
+}
+
+// Forgets the finished names, and returns them. One with a pending change is still in use, since
+// some job has yet to be held or given its description.
+pub fn Catalog.forget_finished(edit self, in_use: Set<Text>) -> Set<Text> {
+  finished = @finished(in_use.union(Set.of(@pending.keys())))
+  @versions.retain((name, _) => not finished.has(name))
+  @names.forget(finished)
+  waits.settle(edit @waiting, finished, finished)
+  finished
+}
 
 pub fn Catalog.clear_pending(edit self) {
   if not @pending.is_empty() { @notice = @notice +% 1 }  // It only has to differ from the last.

@@ -793,3 +793,77 @@ test "a description that's cut short says so, and still gains the changes of a l
     == 1
   expect catalog.pending["a7"].ends_with("- the 2 mm hole at (69, 12) moved to (69, 13)\n")
 }
+
+// Goes on as if after a restart.
+fn Catalog.forget_but(edit self, in_use: [Text]) -> List<Text> {
+  forgotten = @forget_finished(Set.of(in_use))
+  self = Catalog.decode(@encode())
+  forgotten.keys().sorted()
+}
+
+test "a finished part is forgotten with its old names, and one in use keeps its own" {
+  var catalog = after([[("a", plate), ("x", bracket)], [("b", plate), ("y", bracket)]])
+  _ = catalog.see([("y", bracket)])
+  expect catalog.forget_but(["y"]) == ["a", "b"]
+  expect catalog.encode() == after([[("x", bracket)], [("y", bracket)]]).encode()
+  expect catalog.forget_but(["y"]) == []
+}
+
+test "a name that two parts have had stays while either is in use" {
+  var catalog = after([[("a", plate)], [("b", plate), ("c", plate)], [("c", plate)]])
+  expect catalog.forget_but(["c"]) == ["b"]
+  expect catalog.see([("c", bracket)]).reasons.keys().sorted() == ["a", "c"]
+}
+
+test "a part that may be on its way back to an old name keeps its last version" {
+  drilled = "{plate}hole 9 9 3"
+  var catalog = after([[("a", plate)], [("b", plate)], [("c", drilled)], [("a", "line 0 0 5 5")]])
+  expect catalog.forget_but(["a"]) == []
+  expect catalog.see([("a", plate)]).reasons.keys().sorted() == ["a", "b", "c"]
+}
+
+test "a forgotten part no longer waits for a new name's good export" {
+  var catalog = after([[("a", plate)], [("b", "line 0 0 5 5")]])
+  expect catalog.forget_but(["b"]) == ["a"]
+  expect catalog.encode() == Catalog.new().encode()
+}
+
+test "a part isn't forgotten while its change is pending" {
+  var catalog = knowing([("a", plate), ("x", bracket)])
+  _ = catalog.review(Map.of_pairs([("b", Export.good(Version.read("{plate}hole 9 9 3")))]))
+  _ = catalog.review(Map())
+  expect catalog.forget_but([]) == ["x"]
+  catalog.clear_pending()
+  expect catalog.forget_but([]) == ["a", "b"]
+}
+
+fn exported_in(folder: Folder) -> List<Text> {
+  [0, 1, 2, 3].filter(i => folder[i] is not :absent).map(i => "{i}")
+}
+
+type Clearings = List<(Folder, Bool)> where it.size <= 6
+
+test "forgetting leaves just the parts that may be exported, and no trace of the others" (
+  history: Clearings,
+) {
+  var catalog = Catalog.new()
+  for (folder, forgets) in history {
+    _ = catalog.see_folder(folder)
+    if not forgets { continue }
+
+    (before, exported) = (catalog, exported_in(folder))
+    parts = before.all_names().map(part => before.names.all_for(part))
+    in_use = parts.filter(names => names.any(name => exported.has(name)))
+    forgotten = catalog.forget_but(exported)
+    expect forgotten
+      == before.all_names().filter(name => not in_use.any(names => names.has(name))).sorted()
+
+    for name in forgotten { expect not catalog.encode().contains("\"{name}\"") }
+    for name in before.all_names().filter(name => not forgotten.has(name)) {
+      expect catalog.versions[name].text == before.versions[name].text
+      expect catalog.names.entries[name] == before.names.entries[name]
+    }
+
+    expect catalog.see_folder(folder) == Review { events: [], reasons: Map() }
+  }
+}

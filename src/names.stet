@@ -138,6 +138,20 @@ fn Name.forget(edit self, names: Set<Text>) {
   @former_names.retain(name => not names.has(name))
 }
 
+// Returns these names, and all those of each part that a job may mean by any of them.
+pub fn Names.with_related(self, names: Set<Text>) -> Set<Text> {
+  parts = @entries.filter_map((part, entry) => {
+    if names.has(part) or entry.former_names.has_any(names) { copy part } else { none }
+  })
+
+  names.union(Set.of(parts)).union(@formerly(parts))
+}
+
+pub fn Names.forget(edit self, names: Set<Text>) {
+  @entries.retain((name, _) => not names.has(name))
+  for _, edit entry in @entries { entry.forget(names) }
+}
+
 pub fn Names.present(self) -> List<Text> {
   claim every name in result { @is_present(name) }
 
