@@ -1,5 +1,6 @@
 // partwatch watch SHOP
 // partwatch check SHOP
+// partwatch forget SHOP
 // partwatch compare BEFORE AFTER
 import cli
 import io
@@ -14,6 +15,7 @@ import ./watcher
 type Command =
   | watch(shop: cli.File)                       // keep holding the jobs whose parts change
   | check(shop: cli.File)                       // do that once, and exit
+  | forget(shop: cli.File)                      // check, then forget the parts that have no export
   | compare(before: cli.File, after: cli.File)  // say whether two exports are the same part
 
 Command is cli.Cli
@@ -41,11 +43,18 @@ fn watch(top: cli.File) -> u8 {
 
 fn check(top: cli.File) -> u8 {
   var opened = open_shop(top) else return 2
-  match opened.check() {
-    :clean => 0
-    :faulty_exports => 1
-    :unfinished => 2
-  }
+  exit_code(opened.check())
+}
+
+fn forget(top: cli.File) -> u8 {
+  var opened = open_shop(top) else return 2
+  exit_code(opened.forget())
+}
+
+table exit_code(outcome: shop.Outcome) -> u8 {
+  :clean          => 0
+  :faulty_exports => 1
+  :unfinished     => 2
 }
 
 data CannotCompare { message: Text }
@@ -80,6 +89,7 @@ fn main() -> u8 {
   match command {
     :watch(top) => watch(top)
     :check(top) => check(top)
+    :forget(top) => forget(top)
     :compare(before, after) => compare(before, after)
   }
 }

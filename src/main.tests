@@ -970,3 +970,142 @@ test "a DXF's new slot holds its jobs, while another part's spline is refused" w
       """
   })
 }
+
+fn forgot(names: [Str]) -> Text { names.map(name => "forgot {name}\n").join("") }
+
+fn gone(name: Str) -> Text {
+  "{name} is gone from the exports, and its jobs stay in the queue\n"
+}
+
+fn unexport(name: Str) { remove_file("shop/exports/{name}.part") }
+
+fn tray_with_hole_at(x: Int) -> Text { polygon("0 0, 200 0, 200 80, 0 80") + "hole {x} 10 6\n" }
+
+// Makes a pass for each list of exports, and leaves those of the last in place.
+fn after_passes(passes: [List<(Str, Text)>], scene: fn()) {
+  on_machine(() => {
+    for i, files in passes {
+      if i > 0 {
+        for (name, _) in passes[i - 1] { unexport(name) }
+      }
+
+      for (name, text) in files { export(name, text) }
+      expect run_command("check shop").exit_code == 0
+    }
+
+    scene()
+  })
+}
+
+// A shop with a lid, whose base went in an earlier pass and whose tray has just gone.
+fn after_order(scene: fn()) {
+  in_use: List<(Str, Text)> = [("lid", drilled), ("tray", tray_with_hole_at(20))]
+  after_passes([in_use + [("base", base)], in_use], () => {
+    unexport("tray")
+    enqueue("monday", "lid")
+    scene()
+  })
+}
+
+const lid_revised = """
+  lid changed:
+  - the 6 mm hole at (20, 10) moved to (25, 10)
+  held monday.job: see hold/monday.txt
+
+  """
+
+test "a forgotten name is as if it had never been exported" with scenarios {
+  after_order(() => {
+    expect run_command("forget shop")
+      == CommandResult { stdout: gone("tray") + forgot(["base", "tray"]) }
+    expect read_file("shop/catalog.json") is some(saved)
+      and not saved.contains("base")
+      and not saved.contains("tray")
+
+    export("tray", tray_with_hole_at(25))
+    export_dxf("cover.dxf", dxf_rectangle(70, 70) + dxf_circle(20, 10, 3))
+    enqueue("friday", "base")
+    stderr = unknown("friday", "base")
+    expect run_command("check shop")
+      == CommandResult { stdout: "cover is new\ntray is new\n", stderr }
+
+    export("lid", lid_with_hole_at(25))
+    expect run_command("forget shop") == CommandResult { stdout: lid_revised, stderr }
+  })
+}
+
+test "a part that's still exported keeps its old names, and a finished one loses them"
+    with scenarios {
+  tray = tray_with_hole_at(20)
+  passes: List<List<(Str, Text)>> = [
+    [("lid-A", drilled), ("tray-A", tray)],
+    [("lid-B", drilled), ("tray-B", tray)],
+    [("lid-B", drilled)],
+  ]
+
+  after_passes(passes, () => {
+    expect run_command("forget shop") == CommandResult { stdout: forgot(["tray-A", "tray-B"]) }
+    export("lid-B", lid_with_hole_at(25))
+    enqueue("monday", "lid-A")
+    expect run_command("check shop").stdout == lid_revised.replace("lid", "lid-B")
+  })
+}
+
+test "a rename that forget's own pass finds keeps the old name" with scenarios {
+  after_passes([[("lid-A", drilled)]], () => {
+    unexport("lid-A")
+    export("lid-B", drilled)
+    expect run_command("forget shop")
+      == CommandResult { stdout: "lid-B is new\nlid-A was renamed to lid-B\n" }
+  })
+}
+
+test "an export that's refused or half written keeps its part from being forgotten" with scenarios {
+  after_passes([[("lid", drilled), ("tray", tray_with_hole_at(20))], [("lid", drilled)]], () => {
+    stdout = forgot(["tray"])
+    export("lid", "line 0 0 100 0")
+    if each(false, true) {
+      file = main_host().run_function(() => io.open_to_write("shop/exports/lid.part"))
+      stderr = "partwatch: lid.part is still being written\n"
+      expect run_command("forget shop") == CommandResult { exit_code: 2, stdout, stderr }
+      file.close()
+    } else {
+      stderr = "partwatch: refused lid.part: the outline doesn't close at (0, 0)\n"
+      expect run_command("forget shop") == CommandResult { exit_code: 1, stdout, stderr }
+    }
+
+    export("lid", lid_with_hole_at(25))
+    enqueue("monday", "lid")
+    expect run_command("check shop") == CommandResult { stdout: lid_revised }
+  })
+}
+
+test "forgotten names are printed in byte order" with scenarios {
+  after_passes([[("é", plate), ("b9", plate)], [("b10", plate), ("Z", plate)], []], () => {
+    expect run_command("forget shop").stdout == forgot(["Z", "b10", "b9", "é"])
+  })
+}
+
+test "if the catalog can't be saved, forget says so and claims nothing" with scenarios {
+  after_order(() => {
+    _ = run_command("check shop")
+    saved = read_file("shop/catalog.json")
+    scenarios.set_disk_fault(:full)
+    result = run_command("forget shop")
+    expect result.exit_code == 2 and result.stdout == ""
+    expect result.stderr.starts_with("partwatch: can't save the catalog: shop/catalog.json: ")
+    expect read_file("shop/catalog.json") == saved
+  })
+}
+
+test "the watcher forgets nothing, and forget won't run beside it" with scenarios {
+  after_order(() => {
+    _process = start_watching()
+    wait(5m)
+    expect run_command("forget shop")
+      == CommandResult { exit_code: 2, stderr: "partwatch: another partwatch is using shop\n" }
+    expect read_file("shop/catalog.json") is some(saved)
+      and saved.contains("base")
+      and saved.contains("tray")
+  })
+}

@@ -2,6 +2,7 @@
 import file_changes
 import io
 import serving
+import system
 import ./catalog { Catalog, Event, Export, Version }
 import ./folders { Folders }
 import ./formats { Format }
@@ -20,6 +21,7 @@ pub type Shop {
   is_saved: Bool = true,
   last_read: Map<Text, ExportFile> = Map(),  // so that a file is only parsed when it has changed
   warnings: Set<Text> = Set(),               // those of the last pass, which aren't printed again
+  exported: Set<Text>? = none,               // the names that the last pass found, if it could look
   unknown_parts: UnknownParts = UnknownParts.new(),
 }
 
@@ -82,7 +84,26 @@ pub fn Shop.check(edit self) -> Outcome {
   if troubles.faults.is_empty() { :clean } else { :faulty_exports }
 }
 
+// Makes a pass, and then forgets the finished parts. It goes by the exports that the pass judged,
+// since a later listing could have a rename that the catalog hasn't followed.
+pub fn Shop.forget(edit self) -> Outcome {
+  outcome = @check()
+  exported = @exported else return outcome
+  forgotten = @catalog.forget_finished(exported)
+  if forgotten.is_empty() { return outcome }
+
+  @is_saved = false
+  @save() catch e {
+    report.warn("can't save the catalog: {e.unquoted()}")
+    return :unfinished
+  }
+
+  for name in forgotten.keys().sorted_by(system.raw_name_bytes) { report.say("forgot {name}") }
+  outcome
+}
+
 fn Shop.review_exports(edit self, edit troubles: Troubles) {
+  @exported = none
   var exports = Map<Text, Export>(), rewritten = Set<Text>()
   for name, files in list_exports(@folders) {
     exports[name] = :unusable
@@ -104,6 +125,7 @@ fn Shop.review_exports(edit self, edit troubles: Troubles) {
     }
   }
 
+  @exported = Set.of(exports.keys())
   @last_read.retain((name, _) => exports.has(name))
   for event in @catalog.review(exports) {
     if event is :same(name) {
