@@ -1109,3 +1109,86 @@ test "the watcher forgets nothing, and forget won't run beside it" with scenario
       and saved.contains("tray")
   })
 }
+
+fn kept(names: [Str]) -> Text {
+  names.map(name => "partwatch: kept {name}, since a job may still need it\n").join("")
+}
+
+test "a part that a queued job uses isn't forgotten, so its revision still holds the job"
+    with scenarios {
+  (used, revised) = (each("lid-A", "lid-B.dxf # rush"), each("lid-A", "lid-B", "lid-C"))
+  after_passes([[("lid-A", drilled), ("base", base)], [("lid-B", drilled)], []], () => {
+    enqueue("monday", used)
+    expect run_command("forget shop")
+      == CommandResult { stdout: forgot(["base"]), stderr: kept(["lid-A", "lid-B"]) }
+
+    export(revised, lid_with_hole_at(25))
+    expect run_command("check shop").stdout.ends_with("held monday.job: see hold/monday.txt\n")
+
+    // A held job doesn't keep it.
+    unexport(revised)
+    names = Set.of(["lid-A", "lid-B", revised]).keys()
+    expect run_command("forget shop") == CommandResult { stdout: gone(revised) + forgot(names) }
+  })
+}
+
+test "nothing is forgotten while a queued job's parts can't be told" with scenarios {
+  after_order(() => {
+    write_file("shop/queue/friday.job", "cut some tray\n")
+    expect run_command("forget shop") == CommandResult {
+      stdout: gone("tray"),
+      stderr: "partwatch: nothing was forgotten: "
+        + "friday.job may use any part, since line 1 isn't 'cut COUNT PART'\n",
+    }
+
+    enqueue("friday", "lid")
+    file = main_host().run_function(() => io.open_to_write("shop/queue/friday.job"))
+    expect run_command("forget shop") == CommandResult {
+      stderr: "partwatch: nothing was forgotten: friday.job is still being written\n",
+    }
+
+    file.close()
+    expect run_command("forget shop") == CommandResult { stdout: forgot(["base", "tray"]) }
+
+    // With nothing to forget, there's nothing to say.
+    write_file("shop/queue/friday.job", "cut some tray\n")
+    expect run_command("forget shop") == CommandResult {}
+  })
+}
+
+test "a part isn't forgotten until its held job has a description" with scenarios {
+  after_order(() => {
+    write_file("shop/hold/monday.txt/in the way", "")
+    export("lid", lid_with_hole_at(25))
+    expect run_command("check shop").exit_code == 2 and files_in("queue") == ""
+
+    unexport("lid")
+    result = run_command("forget shop")
+    expect result.exit_code == 2 and result.stdout == gone("lid") + forgot(["base", "tray"])
+    expect result.stderr.ends_with(kept(["lid"]))
+
+    main_host().run_function(() => io.remove_tree("shop/hold/monday.txt"))
+    expect run_command("forget shop").stdout.ends_with(forgot(["lid"]))
+    expect read_file("shop/hold/monday.txt") is some(note) and note.contains("moved to (25, 10)")
+  })
+}
+
+test "a job that's renamed at any moment of forget still keeps its part" with scenarios {
+  after_order(() => {
+    enqueue("tuesday", "tray")
+    operation = each(1..=120)
+    (result, renamed) = sim.pause_at_file_operation(
+      operation,
+      1m,
+      () => run_command("forget shop"),
+      _ => {
+        remove_file("shop/queue/tuesday.job")
+        enqueue("0-urgent", "tray")
+      },
+    )
+
+    if operation == 120 { expect renamed is none }  // So no moment was left out.
+    expect not result.stdout.contains("forgot tray")
+    expect run_command("check shop") == CommandResult {}
+  })
+}

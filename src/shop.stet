@@ -8,6 +8,7 @@ import ./folders { Folders }
 import ./formats { Format }
 import ./holding
 import ./jobs { KnownNames }
+import ./queued_parts
 import ./report
 import ./unknown_parts { UnknownParts }
 import ./writers { Writers }
@@ -89,7 +90,24 @@ pub fn Shop.check(edit self) -> Outcome {
 pub fn Shop.forget(edit self) -> Outcome {
   outcome = @check()
   exported = @exported else return outcome
-  forgotten = @catalog.forget_finished(exported)
+  unexported = @catalog.finished(exported)
+  if unexported.is_empty() { return outcome }
+
+  queued = queued_parts.find(@folders, KnownNames.new(@catalog.all_names()), @writers) catch e {
+    (why, result) = match e {
+      queued_parts.Unclear(cause) => (cause.why, outcome)
+      io.Error(cause) => (cause.unquoted(), Outcome.unfinished)
+    }
+
+    report.warn("nothing was forgotten: {why}")
+    return result
+  }
+
+  forgotten = @catalog.forget_finished(exported.union(queued))
+  for name in in_byte_order(unexported.difference(forgotten)) {
+    report.warn("kept {name}, since a job may still need it")
+  }
+
   if forgotten.is_empty() { return outcome }
 
   @is_saved = false
@@ -98,9 +116,11 @@ pub fn Shop.forget(edit self) -> Outcome {
     return :unfinished
   }
 
-  for name in forgotten.keys().sorted_by(system.raw_name_bytes) { report.say("forgot {name}") }
+  for name in in_byte_order(forgotten) { report.say("forgot {name}") }
   outcome
 }
+
+fn in_byte_order(names: Set<Text>) -> List<Text> { names.keys().sorted_by(system.raw_name_bytes) }
 
 fn Shop.review_exports(edit self, edit troubles: Troubles) {
   @exported = none
