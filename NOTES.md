@@ -6,10 +6,11 @@
   the old drawing, against rules 5 and 8. So we keep the part until the job has left the queue. For
   the same reason, we forget nothing while a queued job's parts can't be told, and keep a part whose
   change is still pending.
-- **Is a part "still exported" if only an old name of it has an export, and that's refused or half
-  written?** We take it to be, since it may be on its way back to that name, and keep all its names.
-  Such an export under a name that we don't know keeps nothing, or one bad file could stop every
-  part from being forgotten.
+- **Is a missing part "still exported" if it may be behind an export that we can't use?** If that
+  has one of its old names, we take it to be, and keep all its names. If it has a new name, and is
+  still being written or the disk fails to read it, we forget nothing, and the pass exits with 2.
+  But a refused export under a new name keeps nothing, or one bad file could stop every part from
+  being forgotten for good.
 
 ## Rules that must always hold
 The limits that these refer to are under "Other rules".
@@ -40,7 +41,7 @@ The limits that these refer to are under "Other rules".
 9. A queued job that names an unknown part gets a warning, unless it's still being written or its
    parts can't be told. It's never held for that name.
 10. A part that's still exported keeps its last good version and all of its names, even if its
-    export is refused or half written.
+    export is refused or half written. A refused export under a new name isn't yet any part's.
 11. Killing `forget` at any moment leaves a catalog that opens.
 12. Only `forget` forgets. A forgotten name leaves nothing in the catalog, and is as if it had never
     been exported.

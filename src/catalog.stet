@@ -990,6 +990,8 @@ fn Catalog.take_in(edit self, name: Str, version: Version) -> Event? {
 // Returns every name that has had a good export, even if it's gone or been renamed since.
 pub fn Catalog.all_names(self) -> List<Text> { @versions.keys() }
 
+pub fn Catalog.knows(self, name: Str) -> Bool { @versions.has(name) }
+
 // Returns the names that are left over when each part that goes by a name in use keeps all of its
 // own. So a missing part stays if an old name of it has a refused export, which may bring it back.
 pub fn Catalog.finished(self, in_use: Set<Text>) -> Set<Text> {

@@ -867,3 +867,26 @@ test "forgetting leaves just the parts that may be exported, and no trace of the
     expect catalog.see_folder(folder) == Review { events: [], reasons: Map() }
   }
 }
+
+// What happens to a part before a pass, the name that a queued job has for it, and whether the pass
+// is forget's.
+type Orders = List<(Action, Label?, Bool)> where it.size <= 8
+
+test "forgetting never loses the hold of a job that was queued, or of a part that's exported" (
+  orders: Orders,
+) {
+  var catalog = Catalog.new(), part = RealPart { height: 50 }
+  for (action, label, forgets) in orders {
+    names = part.names.keys()
+    is_changed = part.act(action) is not none
+    files = [part.file].filter_map(file => file)
+    reasons = catalog.see(files.map(file => (file.0[..], file.1[..]))).reasons
+    expect reasons.keys().sorted() == if is_changed { names.sorted() } else { [] }
+    if not forgets { continue }
+
+    in_use = files.map(file => copy file.0) + [label].filter_map(used => used.map(it => "50{it}"))
+    is_finished = not in_use.any(name => part.names.has(name))
+    expect catalog.forget_but(in_use) == if is_finished { part.names.keys().sorted() } else { [] }
+    if is_finished { part.names = Set() }
+  }
+}

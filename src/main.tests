@@ -1192,3 +1192,75 @@ test "a job that's renamed at any moment of forget still keeps its part" with sc
     expect run_command("check shop") == CommandResult {}
   })
 }
+
+test "whatever fails, forget leaves a catalog that opens and has all that's still needed"
+    with scenarios {
+  after_passes([[("lid-A", drilled), ("base", base), ("rib", bracket)], [("lid", drilled)]], () => {
+    enqueue("monday", "lid-A")
+    enqueue("tuesday", "rib")
+    var first = CommandResult { exit_code: 2 }
+    simulate(() => { first = run_command("forget shop") })
+
+    // What it has said is true for good.
+    power_loss()
+    second = run_command("forget shop")
+    expect second.exit_code == 0 and second.stderr == kept(["rib"])
+    if first.exit_code == 0 or first.stdout != "" { expect second.stdout == "" }
+    expect read_file("shop/catalog.json") is some(saved) and not saved.contains("base")
+
+    export("lid", lid_with_hole_at(25))
+    export("rib", "marked\n{bracket}")
+    expect run_command("check shop").exit_code == 0 and files_in("queue") == ""
+  })
+}
+
+test "whatever fails as forget's pass follows a rename, the old name is kept" with scenarios {
+  after_passes([[("lid-A", drilled), ("base", base)], []], () => {
+    export("lid-B", drilled)
+    simulate(() => { _ = run_command("forget shop") })
+    expect run_command("forget shop").exit_code == 0
+    expect read_file("shop/catalog.json") is some(saved) and not saved.contains("base")
+
+    enqueue("monday", "lid-A")
+    export("lid-B", lid_with_hole_at(25))
+    expect run_command("check shop").exit_code == 0 and files_in("queue") == ""
+  })
+}
+
+test "a part isn't forgotten while its new name's export is still being written" with scenarios {
+  after_order(() => {
+    export("tray-B", tray_with_hole_at(20))
+    file = main_host().run_function(() => io.open_to_write("shop/exports/tray-B.part"))
+    expect run_command("forget shop") == CommandResult {
+      exit_code: 2,
+      stdout: gone("tray"),
+      stderr: "partwatch: tray-B.part is still being written\n",
+    }
+
+    file.close()
+    expect run_command("forget shop")
+      == CommandResult { stdout: "tray-B is new\ntray was renamed to tray-B\nforgot base\n" }
+  })
+}
+
+test "a refused export under a new name doesn't keep the finished parts" with scenarios {
+  after_order(() => {
+    export("draft", "line 0 0 5 5")
+    result = run_command("forget shop")
+    expect result.exit_code == 1 and result.stdout == gone("tray") + forgot(["base", "tray"])
+    expect read_file("shop/catalog.json") is some(saved) and not saved.contains("tray")
+  })
+}
+
+test "of a forget and a check at once, each refuses or has the shop to itself" with scenarios {
+  after_order(() => {
+    export("lid", lid_with_hole_at(25))
+    (first, second) = tasks.all(() => run_command("forget shop"), () => run_command("check shop"))
+    for result in [first, second] {
+      expect result.exit_code == 0 or result.stderr.contains("another partwatch is using")
+    }
+
+    expect (first.stdout + second.stdout).count("held ") == 1
+    expect (first.stdout + run_command("forget shop").stdout).count("forgot ") == 2
+  })
+}

@@ -22,7 +22,7 @@ pub type Shop {
   is_saved: Bool = true,
   last_read: Map<Text, ExportFile> = Map(),  // so that a file is only parsed when it has changed
   warnings: Set<Text> = Set(),               // those of the last pass, which aren't printed again
-  exported: Set<Text>? = none,               // the names that the last pass found, if it could look
+  exported: Set<Text>? = none,               // the last pass's names, unless a rename may be hidden
   unknown_parts: UnknownParts = UnknownParts.new(),
 }
 
@@ -33,7 +33,11 @@ type Content = accepted(Version) | refused(reason: Text)
 // designer.
 pub type Outcome = clean | faulty_exports | unfinished
 
-data Troubles { faults: List<Text> = [], obstacles: List<Text> = [] }
+data Troubles {
+  faults: List<Text> = [],
+  obstacles: List<Text> = [],
+  unread: List<Text> = [],  // the names whose exports can't be read just yet
+}
 
 pub data CannotOpen { reason: Text }
 
@@ -133,7 +137,7 @@ fn Shop.review_exports(edit self, edit troubles: Troubles) {
       continue
     }
 
-    text = @read_export(file_name, edit troubles) else continue
+    text = @read_export(name, file_name, edit troubles) else continue
     if not (@last_read.get(name) is some(last) and last.text == text and last.format == format) {
       @last_read[name] = ExportFile { text, format, content: parse_export(text, format) }
       rewritten.add(name)
@@ -145,7 +149,9 @@ fn Shop.review_exports(edit self, edit troubles: Troubles) {
     }
   }
 
-  @exported = Set.of(exports.keys())
+  // Until a new name's export has been read, it may be that of any part which is missing.
+  if troubles.unread.all(name => @catalog.knows(name)) { @exported = Set.of(exports.keys()) }
+
   @last_read.retain((name, _) => exports.has(name))
   for event in @catalog.review(exports) {
     if event is :same(name) {
@@ -170,15 +176,19 @@ fn list_exports(shop: Folders) -> Map<Text, List<(Text, Format)>> {
   by_part
 }
 
-fn Shop.read_export(self, file_name: Str, edit troubles: Troubles) -> Text? {
+fn Shop.read_export(self, name: Str, file_name: Str, edit troubles: Troubles) -> Text? {
   reading = @folders.read_finished("exports", file_name, @writers) catch e {
     troubles.obstacles.push(e.unquoted())
+    troubles.unread.push(name)
     return none
   }
 
   match reading {
     :complete(bytes) => return bytes.utf8_lossy()
-    :unfinished => troubles.obstacles.push("{file_name} is still being written")
+    :unfinished => {
+      troubles.obstacles.push("{file_name} is still being written")
+      troubles.unread.push(name)
+    }
     :missing => troubles.faults.push("refused {file_name}: no such file")
     :unreadable(why) => troubles.faults.push("refused {file_name}: {why}")
   }
