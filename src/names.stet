@@ -138,16 +138,31 @@ fn Name.forget(edit self, names: Set<Text>) {
   @former_names.retain(name => not names.has(name))
 }
 
+// One part goes by both this name and one of those.
+pub spec fn Names.is_related(self, name: Text, names: Set<Text>) -> Bool {
+  any part: Text, used: Text {
+    names.has(used) and @goes_by(part, used) and @goes_by(part, name)
+  }
+}
+
 // Returns these names, and all those of each part that a job may mean by any of them.
 pub fn Names.with_related(self, names: Set<Text>) -> Set<Text> {
+  claim every name: Text { result.has(name) == @is_related(name, names) }
+
   parts = @entries.filter_map((part, entry) => {
     if names.has(part) or entry.former_names.has_any(names) { copy part } else { none }
   })
 
-  names.union(Set.of(parts)).union(@formerly(parts))
+  names.union(Set.of(@all_for_any(parts)))
 }
 
 pub fn Names.forget(edit self, names: Set<Text>) {
+  claim every name in names { not @entries.has(name) }
+  claim every part: Text, name: Text {
+    @has_had(part, name)
+      == ((old self).has_had(part, name) and not names.has(part) and not names.has(name))
+  }
+
   @entries.retain((name, _) => not names.has(name))
   for _, edit entry in @entries { entry.forget(names) }
 }

@@ -67,6 +67,7 @@ fn load_catalog(path: Path) -> Catalog {
 pub fn Shop.check(edit self) -> Outcome {
   claim never uses Catalog.clear_pending except [Shop.hold_pending]
   claim never uses holding.hold except [Shop.hold_pending]
+  claim never uses Catalog.forget_finished
   claim result is :unfinished or @catalog.pending.is_empty()
   claim before UnknownParts.warn(_, _, _, _) { Shop.hold_pending called and Shop.save called }
 
@@ -92,6 +93,12 @@ pub fn Shop.check(edit self) -> Outcome {
 // Makes a pass, and then forgets the finished parts. It goes by the exports that the pass judged,
 // since a later listing could have a rename that the catalog hasn't followed.
 pub fn Shop.forget(edit self) -> Outcome {
+  claim before Catalog.forget_finished(_, in_use) {
+    Shop.check returned _ and last queued_parts.find returned queued and in_use.has_all(queued)
+  }
+
+  claim never uses files except [files.read, Shop.check, Shop.save]
+
   outcome = @check()
   exported = @exported else return outcome
   unexported = @catalog.finished(exported)

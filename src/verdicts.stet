@@ -127,3 +127,11 @@ spec fn Catalog.may_be_replaced(self, part: Text, exports: Map<Text, Export>) ->
       and is_revision(last, version)
   }
 }
+
+spec fn Catalog.mentions(self, name: Text) -> Bool {
+  @versions.has(name)
+    or @names.entries.has(name)
+    or @pending.has(name)
+    or (any part: Text { @names.has_had(part, name) })
+    or any wait in @waiting { wait.parts.has(name) or wait.new_names.has(name) }
+}

@@ -14,6 +14,10 @@ pub fn parts_awaiting(waits: [Wait], added: [Text]) -> List<Text> {
 
 // Forgets the parts that have been found, and the names that have had a good export.
 pub fn settle(edit waits: List<Wait>, found: Set<Text>, added: Set<Text>) {
+  claim every wait in waits {
+    not wait.parts.has_any(found) and not wait.new_names.has_any(added)
+  }
+
   for edit wait in waits {
     wait.parts.retain(part => not found.has(part))
     wait.new_names.retain(name => not added.has(name))

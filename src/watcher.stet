@@ -3,6 +3,7 @@ import file_watch
 import io
 import system
 import tasks
+import ./catalog { Catalog }
 import ./report
 import ./shop { Shop }
 
@@ -15,6 +16,8 @@ const rescan_interval = 1m  // Linux doesn't report what other machines write to
 // Runs until the shop's folder is moved or removed, which is a failure. A signal may end it at any
 // point, since every pass is safe to cut off.
 pub fn watch(edit opened: Shop) {
+  claim never uses Catalog.forget_finished
+
   // The watch begins before the first pass, so that nothing can change unseen between the two.
   var tree = file_watch.watch_tree_filtered(opened.folders.top, [], is_unwatched)
   var schedule = Schedule.after(opened.check())
