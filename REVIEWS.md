@@ -90,3 +90,116 @@ README.md or NOTES.md allows each of these, but each could hurt. I saw them all.
    0.004 mm of the circle, gives `the size changed from 10 x 10 to 10 x 9.993 mm`.
 9. **A job that's a link to another queued job can be left behind.** When its target is held first,
    it stays in the queue as a link to nothing, with no description or warning.
+
+## 2027-01-09, at 3eb674a
+
+Five bugs, of which the first two matter most. This review looked where the last one didn't, and
+doesn't repeat its findings, which are still open. All of this was run through the built program:
+
+- Twins and copies whose exports go and come back. 20,000 random histories of parts that share an
+  outline but never a shape, each ended if a missing part was tied to another. One lost a hold, as
+  in the first item for the owner.
+- 40,000 pairs of degenerate DXFs, from a nanometer to 800 km across, compared both ways. There was
+  no panic, no answer that depended on the order, and no `changed` without a description.
+- Sheets with 279,000 holes, 44,000 cutouts, 100,000 facets, or 2,000 long slanted or radial slots,
+  which each took under 6 seconds. 10,000 jobs held in one pass. 1,000 perforated panels.
+- `watch` with the shop, its folders or an export reached through links, with three writers
+  rewriting exports for 45 seconds, and with catalog.json removed or replaced.
+- A catalog cut short at every byte, or with a part taken out by hand. Jobs in other encodings, and
+  with control characters. Pipes given to `compare`, and two drawings in one file.
+
+### Bugs
+
+**1. After a twin has been deleted and exported again, the other twin's revision holds nothing.**
+
+- Input: run `check` after each step.
+  1. Export the plate as `left`, and its mirror image, with the hole at 80, as `right`. Queue
+     `cut 1 left`.
+  2. Delete right.part.
+  3. Export it again, unchanged.
+  4. Delete left.part.
+  5. Export the plate as `left-B`, with the hole at 25.
+- Right: the job is held, as it is without steps 2 and 3. See rules 5 and 8. The limits with twins
+  don't apply, since `right` wasn't "first exported later", and didn't arrive while `left` was
+  missing.
+- Seen: `left was renamed to right`, and then only `left-B is new`. The job stays in the queue, with
+  exit 0 and no warning.
+- A plain rename is lost in a like way. Export A, and a pass later its copy B. Delete both, and a
+  pass later export both again. Delete A, and a pass later move B's hole. A's job stays in the
+  queue, though it's held if the two were never exported again.
+
+**2. Renaming or revising 1,000 perforated panels takes minutes.**
+
+- Input: panels with one outline and the same 1,000 holes, each with a small cutout in a place of
+  its own. Run this script with `A 10`, `B 10` and `C 12`, and `check shop` after each.
+
+  ```python
+  import os, shutil, sys
+  name, y = sys.argv[1], int(sys.argv[2])
+  shutil.rmtree("shop/exports", ignore_errors=True); os.makedirs("shop/exports")
+  def box(x, y, X, Y):
+      return f"line {x} {y} {X} {y}\nline {X} {y} {X} {Y}\nline {X} {Y} {x} {Y}\nline {x} {Y} {x} {y}\n"
+  holes = "".join(f"hole {120 + i % 25 * 40} {225 + i // 25 * 50} 8\n" for i in range(1000))
+  for i in range(1000):
+      with open(f"shop/exports/p{i}-{name}.part", "w") as f:
+          f.write(box(0, 0, 1200, 2400) + holes + box(20 + i / 2, y, 50 + i / 2, y + 10))
+  ```
+- Right: seconds. README.md says that "1,000 panels of one outline take seconds at most to revise,
+  rename again or roll back".
+- Seen: on an idle machine, 0.4 seconds for A, 49 for the plain rename to B, and 117 for the
+  revision to C. The jobs of the changed panels can be cut until that pass ends. Ten times as many
+  panels take about 70 times as long.
+
+**3. A cut line that starts with a Ctrl-Z is passed over, and its job isn't held.**
+
+- Input: export `lid` and `tray`, and queue `printf 'cut 1 tray\r\n\032cut 1 lid\r\n'`, which is
+  what `cat` makes of two DOS files. Run `check`, move lid's hole, and run `check` again.
+- Right: the job is held. NOTES.md says "In a job, any character that can't be seen counts as a
+  space".
+- Seen: `lid changed`, exit 0 and no warning, and the job stays in the queue. A Latin-1 no-break
+  space (the byte A0) in that place does the same. With a Ctrl-Z or a NUL straight after the name,
+  the job isn't held either, but there's a warning of an unknown part. The last review's first bug
+  was about blanks inside a name, and these are outside it.
+
+**4. `watch` takes up to a minute to see a change that's behind a link.**
+
+- Input: make shop/exports a link to shop/real, export the plate, and queue a job for it. Start
+  `watch`, and move the hole. Or make exports/lid.part a link to `rev/lid`, and rewrite that.
+- Right: the job is held in about a second. NOTES.md promises a pass "at most 10 seconds after a
+  change", and both links are followed without complaint.
+- Seen: the job was held after 59 seconds, and after 57 with the second link.
+
+**5. A small hole is dropped if its ARC goes a hair past a whole turn.**
+
+- Input: a DXF of the plate's outline, with an ARC of radius 1.5 at (20, 25) from 0 to 360.00001
+  degrees, which is what a single-precision 2 pi comes to. Compare it with a copy whose ARC is at
+  (25, 25).
+- Right: `changed`, as with 360.000001 and 359.99999, or a refusal, as with a radius of 3. See rules
+  2 and 4.
+- Seen: `same`. A plate with such an ARC is also `same` as one with no hole.
+
+### For the owner to decide
+
+README.md, NOTES.md or a ticket allows each of these, but each could hurt. I saw them all.
+
+1. **One panel's rollback can cut another off from its old names.** A1 and B1 have one outline, and
+   are revised together to A2 and B2. In one later pass, A2 is revised to A3 and B2 goes back to B1.
+   Both are taken for B1, and A3 is just "new". The jobs are held then, but a job for A2 that's
+   released or queued afterwards isn't held when A3 changes.
+2. **A revision under a name that some deleted part once had holds nothing.** A is replaced by B,
+   with its hole moved, and an unrelated B was deleted earlier. A "is gone", and its job stays.
+   NOTES.md has this among its other rules, but neither rule 5's exceptions nor README.md's list of
+   when to check the queue yourself does.
+3. **A MULTILEADER gets its DXF refused,** and so does an ARC_DIMENSION or a TOLERANCE. The ticket
+   lists just five types to ignore, but README.md says that "dimensions, leaders and points may be
+   on any layer". If the revision that adds the note also moves a hole, the job stays in the queue.
+4. **Some jobs go unguarded with no warning:** monday.JOB, a job in a folder inside queue/, and a
+   line such as `cut: 1 lid` in a job that has a good cut line too.
+5. **A name with an accent has to be encoded as its file's name is.** With `Tür` composed in one and
+   decomposed in the other, the job isn't held. The warning's name looks just like the known one.
+6. **`watch` doesn't notice that catalog.json has been removed.** It's only written again when
+   something changes. After a restart before then, a changed part is "new", and holds nothing.
+7. **One job that's left open for writing keeps every change pending.** Even if it's for another
+   part, each new job for the revised part is held until it's closed.
+8. **A DXF that's appended to the old one is `same`,** whatever it has, since all that follows the
+   first EOF is ignored.
