@@ -971,6 +971,26 @@ test "a DXF's new slot holds its jobs, while another part's spline is refused" w
   })
 }
 
+test "a revision with notes that point to its moved hole holds its jobs" with scenarios {
+  leader = groups("""
+    0 MULTILEADER, 8 NOTES, 100 AcDbMLeader, 300 CONTEXT_DATA\{, 40 1, 10 120, 20 70,
+    304 REV B: HOLE MOVED, 302 LEADER\{, 10 115, 20 70, 304 LEADER_LINE\{, 10 25, 20 10,
+    305 }, 303 }, 301 }
+    """)
+  other_notes = groups("""
+    0 MLEADER, 8 0, 10 130, 20 0, 0 ARC_DIMENSION, 8 0, 10 130, 20 20,
+    0 LARGE_RADIAL_DIMENSION, 8 0, 10 130, 20 40, 0 TOLERANCE, 8 0, 10 130, 20 60
+    """)
+  on_machine(() => {
+    export_dxf("lid.dxf", dxf_lid + leader)
+    write_file("shop/queue/monday.job", "cut 4 lid\n")
+    expect_check_to_print(["lid is new"])
+
+    export_dxf("lid.dxf", dxf_rectangle(100, 50) + dxf_circle(25, 10, 3) + leader + other_notes)
+    expect run_command("check shop") == CommandResult { stdout: lid_revised }
+  })
+}
+
 fn forgot(names: [Str]) -> Text { names.map(name => "forgot {name}\n").join("") }
 
 fn gone(name: Str) -> Text {
