@@ -34,11 +34,18 @@ pub fn parse(text: Str) -> Drawing {
   read_entities(gather(sections.entities), read_units(sections.header))
 }
 
+// The entity is text, a point, or any kind of leader or dimension.
+spec fn is_note(entity: Record) -> Bool {
+  entity.kind is "TEXT" | "MTEXT" | "POINT"
+    or entity.kind is "LEADER" | "MULTILEADER" | "MLEADER"
+    or entity.kind is "DIMENSION" | "ARC_DIMENSION" | "LARGE_RADIAL_DIMENSION" | "TOLERANCE"
+}
+
 // The entity is a cut that we can read, a note, or somewhere that isn't cut.
 spec fn is_understood(entity: Record) -> Bool {
   layer = (entity.text(8) else "0").upper_ascii()
   entity.kind is "LINE" | "ARC" | "CIRCLE" | "LWPOLYLINE" | "POLYLINE"
-    or entity.kind is "TEXT" | "MTEXT" | "DIMENSION" | "LEADER" | "POINT"
+    or is_note(entity)
     or layer.starts_with("BEND")
     or layer.starts_with("ETCH")
     or layer.starts_with("MARK")
@@ -106,6 +113,11 @@ fn is_in_model_space(entity: Record) -> Bool {
 
 fn add_entity(edit drawn: Drawing, entity: Entity, units: Units) {
   claim if succeeds { is_understood(entity.head) }
+
+  // Whatever its layer and whatever it holds, a note is never refused and never cut.
+  claim if is_note(entity.head) {
+    succeeds and identical(drawn, Drawing { ..old drawn, is_marked: drawn.is_marked })
+  }
 
   match role_of(entity.head) {
     :ignored => {}

@@ -67,6 +67,13 @@ test "notes are ignored, and so is anything on a bend layer or in paper space" {
   expect drawn("{circle}, 67 0, 410 Model") == drawn(circle)
 }
 
+test "every kind of leader and dimension is read as a LEADER is" {
+  kind = each("MULTILEADER", "MLEADER", "ARC_DIMENSION", "LARGE_RADIAL_DIMENSION", "TOLERANCE")
+  place = each("8 0", "8 NOTES", "8 BEND", "8 ETCH", "8 Marking", "8 ETCH, 67 1")
+  rest = "{place}, 10 1, 20 2, 10 3, 20 4, 210 1, 230 0, {circle}"
+  expect drawn("0 {kind}, {rest}") == drawn("0 LEADER, {rest}")
+}
+
 test "anything on an etched layer marks the part, and isn't cut" {
   layer = each("8 ETCH", "8 Marking", "8 etch-\u{fffd}")
   entity = each(
