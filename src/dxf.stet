@@ -104,7 +104,12 @@ fn role_of(entity: Record) -> Role {
   layer = (entity.text(8) else "0").upper_ascii()
   if not is_in_model_space(entity) or layer.starts_with("BEND") { return :ignored }
   if layer.starts_with("ETCH") or layer.starts_with("MARK") { return :mark }
-  if entity.kind is "TEXT" | "MTEXT" | "DIMENSION" | "LEADER" | "POINT" { :ignored } else { :cut }
+
+  match entity.kind {
+    "TEXT" | "MTEXT" | "POINT" | "LEADER" | "MULTILEADER" | "MLEADER" => :ignored
+    "DIMENSION" | "ARC_DIMENSION" | "LARGE_RADIAL_DIMENSION" | "TOLERANCE" => :ignored
+    else => :cut
+  }
 }
 
 fn is_in_model_space(entity: Record) -> Bool {
