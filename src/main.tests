@@ -925,6 +925,25 @@ fn compared_dxf(before: Str, after: Str) -> CommandResult {
   run_command("compare before.dxf after.dxf")
 }
 
+test "a hole that's an ARC of a hair over a whole turn is compared as a hole" with scenarios {
+  outline = dxf_rectangle(100, 50)
+  on_machine(() => {
+    expect compared_dxf(
+      outline + groups("0 ARC, 8 0, 10 20, 20 10, 40 1.5, 50 0, 51 360.00001"),
+      outline + groups("0 ARC, 8 0, 10 25, 20 10, 40 1.5, 50 0, 51 360.00001"),
+    )
+      == CommandResult {
+        exit_code: 1,
+        stdout: "changed\n- the 3 mm hole at (20, 10) moved to (25, 10)\n",
+      }
+
+    expect compared_dxf(
+      dxf_lid,
+      outline + groups("0 ARC, 8 0, 10 20, 20 10, 40 3, 50 90, 51 450.0009"),
+    ) == CommandResult { stdout: "same\n" }
+  })
+}
+
 test "an etched part with a round corner and a slot may be redrawn, but not mirrored"
     with scenarios {
   outer = bulging_polygon("0 0, 100 0, 100 40 0.414213562373, 90 50, 0 50")
