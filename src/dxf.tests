@@ -124,6 +124,30 @@ test "an ARC that goes all the way round is a circle" {
   expect drawn("0 ARC, 10 1, 20 2, 40 3, {angles}") == drawn(circle)
 }
 
+// Angles are in millionths of a degree, and lengths in thousandths of a millimeter.
+type Angle = Int where -720_000_000 <= it <= 720_000_000
+type Excess = Int where 0 <= it <= 1000
+type Radius = Int where 1 <= it <= 100_000_000
+
+fn degrees(angle: Int) -> Text { (F64(angle) / 1e6).to_fixed(6) }
+
+test "an ARC is a circle up to a thousandth of a degree past a whole turn, and no further" (
+  start: Angle,
+  excess: Excess,
+  radius: Radius,
+  is_flipped: Bool,
+) {
+  round = "10 1, 20 2, 40 {F64(radius) / 1e3}, 230 {if is_flipped { -1 } else { 1 }}"
+  arc = "0 ARC, {round}, 50 {degrees(start)}"
+  for over in [0, excess, 1000] {
+    expect drawn("{arc}, 51 {degrees(start + 360_000_000 + over)}") == drawn("0 CIRCLE, {round}")
+  }
+
+  for sweep in [2 + excess, 359_999_999 - excess, 360_001_001 + excess] {
+    expect drawn("{arc}, 51 {degrees(start + sweep)}").holes == []
+  }
+}
+
 test "a bulge that's only noise leaves a line, and one that's out of range is refused" {
   expect drawn("0 LWPOLYLINE, 10 0, 20 0, 42 {each("0", "-1e-16", "1e-320")}, 10 3000, 20 0")
     == drawing.parse("line 0 0 3000 0")
