@@ -54,7 +54,9 @@ The owner has settled these choices, and doesn't want the guesses sharpened:
   still counts.
 - A hole's center and its diameter may each change by 0.005 mm, in either format, so one side of it
   can move by 0.0075 mm.
-- An ARC whose two angles are equal is a whole circle.
+- An ARC is a whole circle if its two angles are equal, or its end is from 360 to 360.001 degrees
+  past its start. One that goes further is only the part that's left over, so it's dropped if that
+  has no length, and otherwise the export is refused.
 - A LINE with a tilted extrusion direction is read, since that doesn't move its ends.
 - Jobs don't say which version they were made for. We hold those that are in the queue when a change
   is found, and take any that come later to be meant for the new version.

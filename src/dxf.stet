@@ -147,14 +147,20 @@ fn add_cut(edit drawn: Drawing, entity: Entity, units: Units) {
   }
 }
 
+// Rounding can leave a whole turn a little over: single precision makes it 360.00001 degrees.
+const max_overshoot = 0.001
+const angle_noise = 1e-9  // from subtracting decimal angles as floats
+
 // An ARC goes counterclockwise in its own plane, from one angle to another, in degrees.
 fn add_arc(edit drawn: Drawing, entity: Record, plane: Plane) {
   circle = plane.circle(entity)
   (start, end) = (entity.required(50).number(), entity.required(51).number())
   sweep = (end.floor_mod(360.0) - start.floor_mod(360.0)).floor_mod(360.0)
 
-  // Rounding can leave a whole turn a little over.
-  if sweep == 0.0 or (end - start > 180.0 and sweep < 1e-6) { return drawn.holes.push(circle) }
+  is_one_turn = -angle_noise <= end - start - 360.0 <= max_overshoot + angle_noise
+  if is_one_turn or sweep == 0.0 or (end - start > 180.0 and sweep < 1e-6) {
+    return drawn.holes.push(circle)
+  }
 
   first = (if plane.is_flipped { 180.0 - end } else { start }).floor_mod(360.0)
   radius = circle.diameter.ceil_div(2)
