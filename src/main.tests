@@ -1171,6 +1171,25 @@ test "a part that a queued job uses isn't forgotten, so its revision still holds
   })
 }
 
+test "a job that forget holds keeps its other parts, so it's told of their changes" with scenarios {
+  after_order(() => {
+    write_file("shop/queue/monday.job", "cut 1 lid\ncut 1 tray\n")
+    write_file("shop/hold/friday.txt", "cut 1 base\n")
+    export("lid", lid_with_hole_at(25))
+    result = run_command("forget shop")
+    expect result.stdout == lid_revised.replace("held", gone("tray") + "held") + forgot(["base"])
+    expect result.stderr == kept(["tray"]) and result.exit_code == 0
+
+    export("tray", tray_with_hole_at(25))
+    expect_check_to_print([
+      "tray is back",
+      "tray changed:",
+      "- the 6 mm hole at (20, 10) moved to (25, 10)",
+      "monday.job is already held, and its description was updated",
+    ])
+  })
+}
+
 test "nothing is forgotten while a queued job's parts can't be told" with scenarios {
   after_order(() => {
     write_file("shop/queue/friday.job", "cut some tray\n")
