@@ -1251,6 +1251,64 @@ test "a job that's renamed at any moment of forget still keeps its part" with sc
   })
 }
 
+fn move_job(name: Str, from: Str, to: Str) {
+  main_host().run_function(() => io.rename("shop/{from}/{name}.job", "shop/{to}/{name}.job"))
+}
+
+test "a job that's released or held by hand at any moment of forget still keeps its part"
+    with scenarios {
+  (from, to) = each(("hold", "queue"), ("queue", "hold"))
+  after_order(() => {
+    write_file("shop/{from}/tuesday.job", "cut 1 tray\n")
+    operation = each(1..=120)
+    (result, moved) = sim.pause_at_file_operation(
+      operation,
+      1m,
+      () => run_command("forget shop"),
+      _ => move_job("tuesday", from, to),
+    )
+
+    if operation == 120 { expect moved is none }  // So no moment was left out.
+    expect not result.stdout.contains("forgot tray")
+  })
+}
+
+type JobKind = for_tray | for_base | unclear | unreadable | being_written
+type PlacedJobs = List<(JobKind, Bool)> where it.size <= 3
+
+test "a job keeps the same parts in either folder, and a description keeps none" (jobs: PlacedJobs)
+    with scenarios {
+  after_order(() => {
+    write_file("shop/hold/released.txt", "cut 1 base\ncut 1 tray\n")
+    var writers = List<io.File>()
+    for i, (kind, is_held) in jobs {
+      folder = if is_held { "hold" } else { "queue" }
+      path = "shop/{folder}/{i}.job"
+      match kind {
+        :for_tray => write_file(path, "cut 1 lid\ncut 1 tray\n")
+        :for_base => write_file(path, "cut 1 base.dxf # rush\n")
+        :unclear => write_file(path, "cut some tray\n")
+        :unreadable => write_file("{path}/stray", "")
+        :being_written =>
+          writers.push(main_host().run_function(() => io.open_to_write("shop/{folder}/{i}.job")))
+      }
+    }
+
+    result = run_command("forget shop")
+    expect result.exit_code == 0
+    if jobs.all(job => job.0 is :for_tray | :for_base) {
+      used = jobs.map(job => job.0.name.trim_prefix("for_"))
+      expect result.stdout == gone("tray") + forgot(["base", "tray"].filter(it => not used.has(it)))
+      expect result.stderr == kept(["base", "tray"].filter(it => used.has(it)))
+    } else {
+      expect result.stdout == gone("tray")
+      expect result.stderr.starts_with("partwatch: nothing was forgotten: ")
+    }
+
+    for file in take writers { file.close() }
+  })
+}
+
 test "whatever fails, forget leaves a catalog that opens and has all that's still needed"
     with scenarios {
   after_passes([[("lid-A", drilled), ("base", base), ("rib", bracket)], [("lid", drilled)]], () => {

@@ -1,5 +1,6 @@
 // Finds the parts that the queue still needs. If one of those were forgotten, its next export would
 // be new, and its jobs wouldn't be held however it had changed.
+import io
 import ./folders { Folders }
 import ./holding
 import ./jobs { KnownNames }
@@ -8,10 +9,10 @@ import ./writers { Writers }
 // The queue may use any part.
 pub data Unclear { why: Text }
 
-// The job was read in the queue, and its parts are among these. It may have gone before the read.
-spec fn is_covered(file_name: Text, used: Set<Text>) -> Bool {
-  any holding.read_job(_, folder, read_name, _, _) returned found {
-    folder == "queue" and read_name == file_name and match found {
+// The job was read in that folder, and its parts are among these. It may have gone before the read.
+spec fn is_covered(folder: Text, file_name: Text, used: Set<Text>) -> Bool {
+  any holding.read_job(_, read_folder, read_name, _, _) returned found {
+    read_folder == folder and read_name == file_name and match found {
       some(:cuts(names)) => every name in names { used.has(name) }
       some(:unclear(_)) => false
       none => true
@@ -22,15 +23,22 @@ spec fn is_covered(file_name: Text, used: Set<Text>) -> Bool {
 // Returns the names that the queued jobs use.
 pub fn find(shop: Folders, known: KnownNames, writers: Writers) -> Set<Text> {
   claim if succeeds {
-    last holding.list_jobs(folder) returned listed
-      and folder == shop.queue()
-      and every entry in listed { is_covered(entry.name, result) }
+    any holding.list_jobs(folder) returned listed {
+      folder == shop.queue() and every entry in listed { is_covered("queue", entry.name, result) }
+    }
+  }
+
+  claim if succeeds {
+    (any io.exists(folder) returned false { folder == shop.hold() })
+      or any holding.list_jobs(folder) returned listed {
+        folder == shop.hold() and every entry in listed { is_covered("hold", entry.name, result) }
+      }
   }
 
   var used = Set<Text>()
   queued = holding.list_jobs(shop.queue())
   for i, entry in queued {
-    invariant every earlier in queued[..i] { is_covered(earlier.name, used) }
+    invariant every earlier in queued[..i] { is_covered("queue", earlier.name, used) }
 
     job = holding.read_job(shop, "queue", entry.name, known, writers) catch holding.Unfinished(_) {
       fail Unclear { why: "{entry.name} is still being written" }
