@@ -1,16 +1,7 @@
 # Notes
 
 ## Open questions
-- **Should `forget` keep a deleted part that a queued job still uses?** The ticket forgets every
-  name without an export. But that part's next export would then be new, and the job would be cut to
-  the old drawing, against rules 5 and 8. So we keep the part until the job has left the queue. For
-  the same reason, we forget nothing while a queued job's parts can't be told, and keep a part whose
-  change is still pending.
-- **Is a missing part "still exported" if it may be behind an export that we can't use?** If that
-  has one of its old names, we take it to be, and keep all its names. If it has a new name, and is
-  still being written or the disk fails to read it, we forget nothing, and the pass exits with 2.
-  But a refused export under a new name keeps nothing, or one bad file could stop every part from
-  being forgotten for good.
+None.
 
 ## Rules that must always hold
 The limits that these refer to are under "Other rules".
@@ -45,6 +36,7 @@ The limits that these refer to are under "Other rules".
 11. Killing `forget` at any moment leaves a catalog that opens.
 12. Only `forget` forgets. A forgotten name leaves nothing in the catalog, and is as if it had never
     been exported.
+13. `forget` never forgets a part that a queued or held job uses.
 
 ## Other rules
 The owner has settled these choices, and doesn't want the guesses sharpened:
@@ -90,6 +82,11 @@ The owner has settled these choices, and doesn't want the guesses sharpened:
   change.
 - When a name comes back and several parts fit, its first two differences are described, from among
   the first 20 parts that differ.
+- `forget` keeps a deleted part until its jobs have left both the queue and the hold folder, and
+  while its change is pending. It forgets nothing while the parts of a job in either can't be told.
+- A missing part is "still exported" if an export that we can't use has one of its old names. If
+  that has a new name, and is still being written or the disk fails to read it, `forget` forgets
+  nothing, and exits with 2. But a refused export under a new name keeps nothing.
 
 The rest:
 - The first good export of a part is its starting version, and holds nothing.
@@ -170,10 +167,10 @@ The rest:
   close.
 - `forget` goes by the exports that its pass found, and forgets nothing if they couldn't be listed.
   It still forgets after a pass that left other work, even if that couldn't save the catalog.
-- A job in hold/ doesn't keep its part from being forgotten. A name that never had a good export
-  isn't a part's, so it gets no "forgot" line.
+- A missing hold folder is empty. A name that never had a good export isn't a part's, so it gets no
+  "forgot" line.
 - When `forget` keeps a name for a job's sake, it says so on standard error, and its exit code is
-  still the pass's. If the disk fails as it reads the queue, it forgets nothing and exits with 2.
+  still the pass's. If the disk fails as it reads the jobs, it forgets nothing and exits with 2.
 - Holding comes before printing. In `watch`, `check` and `forget`, lines are dropped if their reader
   has gone, or has kept us waiting for 5 seconds. The last two may then exit with 101 or 141.
 - The shop's folder has to exist, and only one partwatch may use it at a time. A damaged

@@ -1164,10 +1164,13 @@ test "a part that a queued job uses isn't forgotten, so its revision still holds
     export(revised, lid_with_hole_at(25))
     expect run_command("check shop").stdout.ends_with("held monday.job: see hold/monday.txt\n")
 
-    // A held job doesn't keep it.
+    // The job keeps it until it has left the hold folder too.
     unexport(revised)
     names = Set.of(["lid-A", "lid-B", revised]).keys()
-    expect run_command("forget shop") == CommandResult { stdout: gone(revised) + forgot(names) }
+    expect run_command("forget shop")
+      == CommandResult { stdout: gone(revised), stderr: kept(names) }
+    remove_file("shop/hold/monday.job")
+    expect run_command("forget shop") == CommandResult { stdout: forgot(names) }
   })
 }
 
@@ -1226,7 +1229,9 @@ test "a part isn't forgotten until its held job has a description" with scenario
     expect result.stderr.ends_with(kept(["lid"]))
 
     main_host().run_function(() => io.remove_tree("shop/hold/monday.txt"))
-    expect run_command("forget shop").stdout.ends_with(forgot(["lid"]))
+    expect run_command("forget shop").stderr == kept(["lid"])
+    remove_file("shop/hold/monday.job")
+    expect run_command("forget shop").stdout == forgot(["lid"])
     expect read_file("shop/hold/monday.txt") is some(note) and note.contains("moved to (25, 10)")
   })
 }

@@ -8,7 +8,7 @@ import ./folders { Folders }
 import ./formats { Format }
 import ./holding
 import ./jobs { KnownNames }
-import ./queued_parts
+import ./needed_parts
 import ./report
 import ./unknown_parts { UnknownParts }
 import ./writers { Writers }
@@ -94,7 +94,7 @@ pub fn Shop.check(edit self) -> Outcome {
 // since a later listing could have a rename that the catalog hasn't followed.
 pub fn Shop.forget(edit self) -> Outcome {
   claim before Catalog.forget_finished(_, in_use) {
-    Shop.check returned _ and last queued_parts.find returned queued and in_use.has_all(queued)
+    Shop.check returned _ and last needed_parts.find returned needed and in_use.has_all(needed)
   }
 
   claim never uses files except [files.read, Shop.check, Shop.save]
@@ -104,9 +104,9 @@ pub fn Shop.forget(edit self) -> Outcome {
   unexported = @catalog.finished(exported)
   if unexported.is_empty() { return outcome }
 
-  queued = queued_parts.find(@folders, KnownNames.new(@catalog.all_names()), @writers) catch e {
+  needed = needed_parts.find(@folders, KnownNames.new(@catalog.all_names()), @writers) catch e {
     (why, result) = match e {
-      queued_parts.Unclear(cause) => (cause.why, outcome)
+      needed_parts.Unclear(cause) => (cause.why, outcome)
       io.Error(cause) => (cause.unquoted(), Outcome.unfinished)
     }
 
@@ -114,7 +114,7 @@ pub fn Shop.forget(edit self) -> Outcome {
     return result
   }
 
-  forgotten = @catalog.forget_finished(exported.union(queued))
+  forgotten = @catalog.forget_finished(exported.union(needed))
   for name in in_byte_order(unexported.difference(forgotten)) {
     report.warn("kept {name}, since a job may still need it")
   }

@@ -1,12 +1,12 @@
-// Finds the parts that the queue still needs. If one of those were forgotten, its next export would
-// be new, and its jobs wouldn't be held however it had changed.
+// Finds the parts that the queued and held jobs still need. If one of those were forgotten, its
+// next export would be new, and its jobs wouldn't be held or told, however it had changed.
 import io
 import ./folders { Folders }
 import ./holding
 import ./jobs { KnownNames }
 import ./writers { Writers }
 
-// The queue may use any part.
+// The jobs may use any part.
 pub data Unclear { why: Text }
 
 // The job was read in that folder, and its parts are among these. It may have gone before the read.
@@ -20,7 +20,7 @@ spec fn is_covered(folder: Text, file_name: Text, used: Set<Text>) -> Bool {
   }
 }
 
-// Returns the names that the queued jobs use.
+// Returns the names that the queued and held jobs use.
 pub fn find(shop: Folders, known: KnownNames, writers: Writers) -> Set<Text> {
   claim if succeeds {
     any holding.list_jobs(folder) returned listed {
@@ -35,12 +35,42 @@ pub fn find(shop: Folders, known: KnownNames, writers: Writers) -> Set<Text> {
       }
   }
 
-  var used = Set<Text>()
-  queued = holding.list_jobs(shop.queue())
-  for i, entry in queued {
-    invariant every earlier in queued[..i] { is_covered("queue", earlier.name, used) }
+  (queued, held) = (holding.list_jobs(shop.queue()), list_held(shop))
+  used = parts_in(shop, "queue", queued, known, writers)
+    .union(parts_in(shop, "hold", held, known, writers))
 
-    job = holding.read_job(shop, "queue", entry.name, known, writers) catch holding.Unfinished(_) {
+  // A job that was renamed, rewritten or released meanwhile may have been missed.
+  if holding.list_jobs(shop.queue()) != queued {
+    fail Unclear { why: "the queue changed while it was being checked" }
+  }
+
+  if list_held(shop) != held {
+    fail Unclear { why: "the hold folder changed while it was being checked" }
+  }
+
+  used
+}
+
+fn list_held(shop: Folders) -> List<io.Entry> {
+  if io.exists(shop.hold()) { holding.list_jobs(shop.hold()) } else { [] }
+}
+
+fn parts_in(
+  shop: Folders,
+  folder: Str,
+  listed: [io.Entry],
+  known: KnownNames,
+  writers: Writers,
+) -> Set<Text> {
+  claim if succeeds {
+    every entry in listed { is_covered(folder, entry.name, result) }
+  }
+
+  var used = Set<Text>()
+  for i, entry in listed {
+    invariant every earlier in listed[..i] { is_covered(folder, earlier.name, used) }
+
+    job = holding.read_job(shop, folder, entry.name, known, writers) catch holding.Unfinished(_) {
       fail Unclear { why: "{entry.name} is still being written" }
     }
 
@@ -48,11 +78,6 @@ pub fn find(shop: Folders, known: KnownNames, writers: Writers) -> Set<Text> {
       :cuts(names) => used.extend(names)
       :unclear(why) => fail Unclear { why: "{entry.name} may use any part, since {why}" }
     }
-  }
-
-  // A job that was renamed or rewritten meanwhile may have been missed.
-  if holding.list_jobs(shop.queue()) != queued {
-    fail Unclear { why: "the queue changed while it was being checked" }
   }
 
   used
