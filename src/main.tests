@@ -598,6 +598,33 @@ test "a job is held when its part's file has a blank at either end of its name" 
   })
 }
 
+test "a character that can't be seen doesn't hide a job's part" with scenarios {
+  outline = polygon("0 0, 60 0, 60 40, 0 40")
+  on_machine(() => {
+    export("left bracket", "{outline}hole 20 10 6\n")
+    export("lid", lid_with_hole_at(20))
+    export("tray", tray_with_hole_at(20))
+    for (job, text) in [
+      ("a", "cut 1 tray\r\n\u{1a}cut 1 lid\r\n"),
+      ("b", "cut 1 lid\u{1a}"),
+      ("c", "cut 1 lid\u{0}\n"),
+      ("d", "cut 1 left\u{a0}bracket\n"),
+      ("e", "cut 1 left\tbracket.part # rush\n"),
+      ("f", "\u{1a}cut 1 tray\u{1a}"),
+    ] {
+      write_file("shop/queue/{job}.job", text)
+    }
+
+    expect_check_to_print(["left bracket is new", "lid is new", "tray is new"])
+
+    export("left bracket", "{outline}hole 25 10 6\n")
+    export("lid", lid_with_hole_at(25))
+    moved = "- the 6 mm hole at (20, 10) moved to (25, 10)"
+    held = ["a", "b", "c", "d", "e"].map(job => "held {job}.job: see hold/{job}.txt").join("\n")
+    expect_check_to_print(["left bracket changed:", moved, "lid changed:", moved, held])
+  })
+}
+
 // Names and cut lines are made of the same few pieces, so that they often overlap.
 table Piece | text: Str {
   word      | "x"
