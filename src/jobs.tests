@@ -73,6 +73,50 @@ test "a job means what it looks like, however it's spaced" (lines: List<Spacing>
   expect parse(job, known) == :cuts(names)
 }
 
+// Every control character but CR and LF, some blanks, and a Latin-1 no-break space.
+fn unseen_characters() -> List<List<u8>> {
+  ascii = List.filled_by(128, i => u8(i)).filter(byte => byte is 0..=9 | 11 | 12 | 14..=32 | 127)
+  blanks = ["\u{a0}", "\u{ad}", "\u{2003}", "\u{200b}", "\u{2028}", "\u{feff}"]
+  var all = ascii.map(byte => concat([[byte]])) + blanks.map(blank => copy blank.bytes)
+  for i in 0..32 { all.push([0xc2, u8(0x80 + i)]) }
+  all.push([0xa0])
+  all
+}
+
+test "a character that can't be seen may stand for any space in a job" {
+  unseen = unseen_characters()[each(0..unseen_characters().size)]
+  parts = KnownNames.new(["a", "left rib", "left  rib", "lid #2"])
+  job = "cut 1 a \n cut 2 left rib .part # x\r\n cut 3 left  rib \ncut 4 lid #2 \ncut 5 no such "
+  expected = Job.cuts(["a", "left rib", "left  rib", "lid #2", "no such"])
+  expect parse(job.bytes.replace(" ", unseen), parts) == expected
+  for i, byte in job.bytes {
+    if byte == ' ' {
+      expect parse(concat([job[..i], unseen, job[i + 1..]]), parts) == expected
+    }
+  }
+}
+
+test "a line fits each part whose name has one blank where it has another" {
+  spellings = unseen_characters().map(unseen => concat(["l", unseen, "rib"]))
+  names = spellings.map(spelling => system.decode_file_name(spelling))
+  written = spellings[each(0..spellings.size)]
+  expect parse(concat(["cut 1 ", written]), KnownNames.new(names + ["lrib"])) == :cuts(names)
+}
+
+test "a byte A0 within a letter isn't a space" {
+  expect parse("cut 1 voilà", KnownNames.new(["voil", "voilà"])) == :cuts(["voilà"])
+}
+
+test "a UTF-16 job is unclear" {
+  (is_little_endian, has_mark) = (each(false, true), each(false, true))
+  var job = List<u8>()
+  for c in "{if has_mark { "\u{feff}" } else { "" }}cut 1 plate\r\ncut 2 rib\r\n".chars {
+    if is_little_endian { job.put_le16(u16(Int(c))) } else { job.put_be16(u16(Int(c))) }
+  }
+
+  expect parse(job, known) is :unclear(_)
+}
+
 test "a job whose parts can't be told is unclear" {
   expect parse(
     "cut 1 a\n" + each("cut b", "cut left b", "cut 3", "cut", "cut 3 #rush", "cut 3# a"),

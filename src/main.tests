@@ -642,16 +642,23 @@ type Several = List<Pieces> where it.size <= 4
 
 fn spelled(pieces: Pieces) -> Text { pieces.map(piece => piece.text).join("") }
 
-// The part that's meant is the longest that's followed by no more than an ending and a comment. A
-// job can't show the blanks around a name, so parts that differ only in those are all meant.
-fn parts_meant(written: Str, parts: [Text]) -> List<Text> {
+// The part that fits is the longest that's followed by no more than an ending and a comment. A
+// job can't show the blanks around a name, so parts that differ only in those all fit.
+fn longest_fitting(written: Str, parts: [Text], tab: Str) -> List<Text> {
+  line = written.replace("\t", tab)
   fitting = parts.filter(part => {
-    written.trim().strip_prefix(part.trim()) is some(rest)
+    name = part.replace("\t", tab)
+    line.trim().strip_prefix(name.trim()) is some(rest)
       and rest.cut('#').0.trim() is "" | ".part" | ".Dxf"
   })
 
   longest = fitting.map(part => part.trim().size).max()
   fitting.filter(part => part.trim().size == longest)
+}
+
+// A tab counts as a space, and a name that fits without that is meant all the same.
+fn parts_meant(written: Str, parts: [Text]) -> List<Text> {
+  longest_fitting(written, parts, " ") + longest_fitting(written, parts, "\t")
 }
 
 test "a job is held just when the part that's meant changes, whatever follows its name" (
