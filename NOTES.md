@@ -37,6 +37,7 @@ The limits that these refer to are under "Other rules".
 12. Only `forget` forgets. A forgotten name leaves nothing in the catalog, and is as if it had never
     been exported.
 13. `forget` never forgets a part that a queued or held job uses.
+14. A character that can't be seen, where a space could stand, never keeps a job from being held.
 
 ## Other rules
 The owner has settled these choices, and doesn't want the guesses sharpened:
@@ -126,7 +127,11 @@ The rest:
 - In a job, a part's name may have spaces. Those at its ends don't count, so `cut 1 lid` is for
   both "lid.part" and "lid .part". A name with a `#` counts from its first good export, and still
   does after it's gone or renamed, until it's forgotten.
-- In a job, any character that can't be seen counts as a space, and a lone CR ends a line.
+- A lone CR ends a job's line. Anywhere on a line, and in a part's name, any other control
+  character, any character that can't be seen, and a lone byte A0 each count as one space. A UTF-16
+  job's parts can't be told.
+- If a line fits several parts' names equally, a change to any holds the job. If the longest name
+  only fits by taking one blank for another, so does a change to the longest that fits as written.
 - The warnings of unknown parts come last in a pass, and never change its exit code. The watcher
   repeats one only after a pass has found it untrue, and not because its job was open for a while.
 - A part is renamed when its export is gone and a part that arrived after it has its shape. Jobs

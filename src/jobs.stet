@@ -11,19 +11,23 @@ import ./formats
 pub type Job = cuts(names: List<Text>) | unclear(Text)
 
 // The names that have had a good export. On a cut line, a # outside them starts a comment. A job
-// can't show the blanks around a name, so they're listed without those.
-pub type KnownNames { by_spelling: Map<Text, List<Text>>, max_size: Int }
+// can't show which blanks a name has, so they're listed by how they look.
+pub type KnownNames { by_look: Map<Text, List<Text>>, max_size: Int }
 
 pub fn KnownNames.new(names: [Text]) -> KnownNames {
   KnownNames {
-    by_spelling: names.group_by(name => copy trimmed(name)),
+    by_look: names.group_by(name => look_of(name)),
     max_size: names.map(name => name.size).max() else 0,
   }
 }
 
+const max_blank_size = 4  // in bytes
+
 // Returns the longest names that `text` starts with, and follows with at most an export's ending
-// and a comment.
+// and a comment. If those only fit by taking one blank for another, a shorter name may be meant, as
+// in "lid<tab>#2". So the longest that fit as they're written are returned too.
 fn KnownNames.longest_in(self, text: Str) -> List<Text>? {
+  var longest: List<Text>? = none
   for end in reverse 0..=text.size {
     if end < text.size and text[end] != '#' { continue }
 
@@ -32,11 +36,16 @@ fn KnownNames.longest_in(self, text: Str) -> List<Text>? {
 
     for spelling in [written, without_ending(written)] {
       // Without the test of size, a long row of #s would take quadratic time to look up.
-      if spelling.size <= @max_size and @by_spelling.get(spelling) is some(names) { return names }
+      if spelling.size > max_blank_size * @max_size { continue }
+
+      names = @by_look.get(look_of(spelling)) else continue
+      as_written = names.filter(name => trimmed(name) == spelling)
+      if not as_written.is_empty() { return longest.map(longer => longer + as_written) else names }
+      if longest is none { longest = names }
     }
   }
 
-  none
+  longest
 }
 
 const line_ends = ascii_set("\r\n")
@@ -64,13 +73,30 @@ fn part_names(text: Str, known: KnownNames) -> List<Text>? {
   if known.longest_in(text) is some(names) { return names }
 
   written = trimmed(text.cut('#').0)
-  if written.is_empty() { none } else { [without_ending(written)] }
+  if written.is_empty() { none } else { [look_of(without_ending(written))] }
 }
 
 fn without_ending(written: Str) -> Str { trimmed(formats.split_ending(written)?.0 else written) }
 
-// Whatever can't be seen, such as a no-break space or a byte order mark.
-fn is_blank(c: Char) -> Bool { c.is_space() or unicode.is_default_ignorable(c) }
+const latin1_no_break_space = '\u{10fea0}'  // what `decode_file_name` makes of a lone byte A0
+
+// Whatever can't be seen, such as a no-break space, a byte order mark or a Ctrl-Z.
+fn is_blank(c: Char) -> Bool {
+  c.is_space()
+    or unicode.category(c) is :control
+    or unicode.is_default_ignorable(c)
+    or c == latin1_no_break_space
+}
+
+// Returns the name with a space for each blank inside it, and none at its ends.
+fn look_of(name: Str) -> Text {
+  var look = ""
+  for c in trimmed(name).chars {
+    look.push_char(if is_blank(c) { ' ' } else { c })
+  }
+
+  look
+}
 
 fn trimmed(text: Str) -> Str { unicode.trim_where(text, is_blank) }
 
@@ -82,7 +108,7 @@ fn first_word(line: Str) -> (Str, Str) {
 // Returns the job's names that have never had a good export. An unclear job has none.
 pub fn Job.unknown_names(self, known: KnownNames) -> Set<Text> {
   :cuts(names) = self else return Set()
-  Set.of(names).filter(name => not known.by_spelling.has(trimmed(name)))
+  Set.of(names).filter(name => not known.by_look.has(look_of(name)))
 }
 
 pub spec fn Job.is_affected(self, reasons: Map<Text, Text>) -> Bool {

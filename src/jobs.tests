@@ -103,6 +103,11 @@ test "a line fits each part whose name has one blank where it has another" {
   expect parse(concat(["cut 1 ", written]), KnownNames.new(names + ["lrib"])) == :cuts(names)
 }
 
+test "a name that fits as it's written is still meant when a longer one only looks the same" {
+  expect parse("cut 1 plate\t#2", known) == :cuts(["plate #2", "plate"])
+  expect parse("cut 1 plate #2\u{1a}", known) == :cuts(["plate #2"])
+}
+
 test "a byte A0 within a letter isn't a space" {
   expect parse("cut 1 voilà", KnownNames.new(["voil", "voilà"])) == :cuts(["voilà"])
 }
