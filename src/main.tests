@@ -1070,6 +1070,44 @@ fn after_passes(passes: [List<(Str, Text)>], scene: fn()) {
   })
 }
 
+// Each pass is given by the names that are exported: the lid, or its mirror image if it's "right".
+fn after_hands(passes: [Str], scene: fn()) {
+  folders = passes.map(names => {
+    names.words().map(name => (name, lid_with_hole_at(if name == "right" { 80 } else { 20 })))
+  })
+
+  after_passes(folders, scene)
+}
+
+test "a hand's revision holds its job after its twin was deleted and exported again"
+    with scenarios {
+  passes = each<List<Str>>(
+    ["left right", "left", "left right"],
+    ["left right", "", "left", "left right"],
+    ["left right", "", "right", "left right"],
+  )
+
+  after_hands(passes, () => {
+    enqueue("monday", "left")
+    unexport("left")
+    expect run_command("check shop") == CommandResult { stdout: gone("left") }
+    export("left-B", lid_with_hole_at(25))
+    expect_check_to_print([
+      lid_a_revised.join("\n").replace("lid-A", "left").replace("lid", "left"),
+    ])
+  })
+}
+
+test "a part is followed to its copy after both were deleted and exported again" with scenarios {
+  after_hands(["A", "A B", "", each("", "A", "B"), "A B"], () => {
+    enqueue("monday", "A")
+    unexport("A")
+    expect_check_to_print(["A was renamed to B"])
+    export("B", lid_with_hole_at(25))
+    expect run_command("check shop") == CommandResult { stdout: lid_revised.replace("lid", "B") }
+  })
+}
+
 // A shop with a lid, whose base went in an earlier pass and whose tray has just gone.
 fn after_order(scene: fn()) {
   in_use: List<(Str, Text)> = [("lid", drilled), ("tray", tray_with_hole_at(20))]
