@@ -1,3 +1,5 @@
+import arrays
+import random
 import ./samples { bracket, mirrored_bracket, plate }
 
 data Review { events: List<Event>, reasons: Map<Text, Text> }
@@ -741,6 +743,90 @@ test "an export that's moved to any other name takes its jobs along" (
   files[other] = :good(if place == 20 { 21 } else { 20 })
   reasons = catalog.see_folder(files).reasons
   expect names.filter(name => not reasons.has(name)) == []
+}
+
+// Which of a folder's good exports are away in each of some passes.
+type Interruption = List<[Bool; 4]> where it.size <= 4
+
+// Deletes good exports and exports them again, unchanged, until the folder is as it was.
+fn Catalog.interrupt(edit self, folder: Folder, interruption: Interruption) {
+  for is_away in interruption {
+    var files = copy folder
+    for i, file in folder {
+      if is_away[i] and file is :good(_) { files[i] = :absent }
+    }
+
+    expect @see_folder(files).reasons.is_empty()
+  }
+
+  expect @see_folder(folder).reasons.is_empty()
+}
+
+fn expect_no_lost_hold(history: [Folder], interruption: Interruption, future: [Folder]) {
+  var steady = Catalog.new()
+  for folder in history { _ = steady.see_folder(folder) }
+
+  var interrupted = copy steady
+  interrupted.interrupt(history.last() else return, interruption)
+  for folder in future {
+    held = interrupted.see_folder(folder).reasons
+    expect steady.see_folder(folder).reasons.keys().filter(name => not held.has(name)) == []
+  }
+}
+
+test "deleting exports and exporting them again unchanged never loses a later hold" (
+  history: Folders,
+  interruption: Interruption,
+  future: Folders,
+) {
+  expect_no_lost_hold(history, interruption, future)
+}
+
+// Returns folders that each differ a little from the last, and are mostly of twins.
+fn drift(edit rng: random.Rng, start: Folder, count: Int) -> List<Folder> {
+  files: [File; 7] = [:absent, :absent, :good(20), :good(20), :good(20), :good(21), :refused]
+  var folder = copy start
+  List.filled_by(count, _ => {
+    for _ in 0..=rng.below(2) { folder[rng.below(4)] = files[rng.below(files.size)] }
+    folder
+  })
+}
+
+test "nor does it in a shop of twins that changes a file or two at a time" (seed: u64) {
+  var rng = random.new(seed)
+  for _ in 0..20 {
+    history = drift(edit rng, [:absent; 4], 6)
+    interruption = List.filled_by(3, _ => arrays.map([0; 4], _ => rng.below(2) == 0))
+    expect_no_lost_hold(history, interruption, drift(edit rng, history[5], 6))
+  }
+}
+
+// One part is exported under a name, in place of its last or beside it, or it's changed.
+type Move = rename(Label) | duplicate(Label) | revise(HolePlace)
+
+test "however a part is moved or copied among its names, a change holds the jobs of them all" (
+  moves: List<Move>,
+) {
+  var catalog = knowing([("a", "{plate}hole 20 10 6")]), name = "a", names = Set<Text>.of(["a"])
+  var place = 20
+  for move in moves {
+    was = place
+    match move {
+      :rename(label) => name = label.name
+      :duplicate(label) => {
+        // An old name that's exported beside the newer one is judged by the version it was left
+        // with.
+        text = "{plate}hole {place} 10 6"
+        _ = catalog.see([(name, text), (label.name, text)])
+        name = label.name
+      }
+      :revise(new_place) => place = new_place
+    }
+
+    names.add(name)
+    reasons = catalog.see([(name, "{plate}hole {place} 10 6")]).reasons
+    if place != was { expect reasons.keys().sorted() == names.keys().sorted() }
+  }
 }
 
 // Each panel has the same outline, and a hole of its own in the given row.
