@@ -1,7 +1,14 @@
 # Notes
 
 ## Open questions
-None.
+- **Was a name that comes back beside its later copy only away, or was the part copied there and
+  back?** The passes look the same. Rule 15 needs the first, and rule 5 the second, so we hold the
+  jobs for both, by *possible names*. That costs a needless hold if the part is then changed and
+  renamed to its possible name, since without the interruption that name's jobs would be held too.
+- **Does rule 15 reach into the settled limits?** We take it not to, in two cases. A refused export
+  isn't "unchanged", so if its part is taken for a twin while it's away, that lasts until it's good.
+  And a part that's renamed back meanwhile takes its copy's version, which may be up to 0.005 mm
+  from its own.
 
 ## Rules that must always hold
 The limits that these refer to are under "Other rules".
@@ -23,9 +30,10 @@ The limits that these refer to are under "Other rules".
    A job that's queued after its part was forgotten comes under rule 9 instead, here and in rule 8.
 6. No job is ever lost or overwritten. A job whose parts haven't changed stays in the queue, unless
    its parts can't be told, its name may also mean a part that has changed, or its part is gone and
-   is tied to a new one of its outline.
+   is tied to a new one of its outline. A possible name may mean its part.
 7. A rename alone, forward or back, never holds a job. The exceptions are the third limit with
-   twins, and a part that's tied to another new one of its outline before its own new name arrives.
+   twins, a part that's tied to another new one of its outline before its own new name arrives, and
+   a rename to a possible name.
 8. A pause between an old export's going and its revision's arriving never loses a hold, unless the
    part is found meanwhile. It may be taken for its twin, by the second limit with twins. Or it may
    be tied to another new part, and then its jobs are held at that time.
@@ -38,6 +46,8 @@ The limits that these refer to are under "Other rules".
     been exported.
 13. `forget` never forgets a part that a queued or held job uses.
 14. A character that can't be seen, where a space could stand, never keeps a job from being held.
+15. Deleting exports and exporting them again unchanged, with nothing else changing meanwhile, never
+    loses a later hold.
 
 ## Other rules
 The owner has settled these choices, and doesn't want the guesses sharpened:
@@ -137,6 +147,17 @@ The rest:
 - A part is renamed when its export is gone and a part that arrived after it has its shape. Jobs
   that use the old name are held when the new one changes, until the old name is exported again. If
   several parts fit, a change to any of them holds those jobs.
+- A name that comes back unchanged keeps its place among the arrivals, and isn't taken for a part
+  that had gone before it went. That's unless its jobs were due to be held, or a part of its size
+  arrived or changed, in any pass from its going to its return. Then it arrives anew, and for the
+  limits with twins it counts as first exported then.
+- If a name keeps its place beside a later copy that it was taken for, or is refused as it returns,
+  it may also have arrived anew. So a twin that goes is said to be renamed to it, but only gives it
+  *possible names*, and still looks for its own revision. The older names that a part got from one
+  that was only away become possible names too.
+- A part's changes hold the jobs of its possible names, until those have good exports again. If it's
+  gone by then, that's a rename back, and the export is compared with its own last version as well
+  as the part's. `forget` keeps a part and its possible names together.
 - A part that isn't found otherwise is also renamed if, in the pass in which it goes, another part
   changes to its shape, as when its export is moved over that one's.
 - A part that goes as a new part with its outer outline arrives has been renamed and changed, unless

@@ -1,12 +1,14 @@
 // The last good version of every part, which each new export is compared with.
-part verdicts
+part comebacks, verdicts
 
 import json { Json }
+import ./absences { Absences, Loan }
 import ./box_tree { BoxTree }
 import ./differences
 import ./formats { Format }
 import ./geometry { max_size_difference }
-import ./names { Names, Renames, is_listed }
+import ./names { Name, Names, Renames, is_listed }
+import ./possible_names { PossibleNames }
 import ./shape { Shape }
 import ./waits { Wait }
 
@@ -33,6 +35,8 @@ pub type Catalog {
   versions: Map<Text, Version> = Map(),  // A part stays here until it's forgotten.
   names: Names = Names {},
   waiting: List<Wait> = [],
+  absences: Absences = Absences {},
+  possible: PossibleNames = PossibleNames {},
   // The changes whose jobs may still be in the queue: a description for each part's name.
   pub readonly pending: Map<Text, Text> = Map(),
   pub readonly notice: u32 = 1,           // the number that those have in the jobs' descriptions
@@ -71,16 +75,22 @@ pub fn Catalog.review(edit self, exports: Map<Text, Export>) -> List<Event> {
 
   // No job is held unless an export that it may be for really differs.
   claim every used, _ in @pending {
-    (old @pending).has(used) or (old self).is_affected(used, exports) or any part: Text {
-      (old self).may_be_replaced(part, exports) and (old @names).goes_by(part, used)
-    }
+    (old @pending).has(used)
+      or (old self).is_affected(used, exports)
+      or (any part: Text {
+        (old self).may_be_replaced(part, exports) and (old @names).goes_by(part, used)
+      })
+      or @is_possibly_affected(used, old @possible, exports)
   }
 
   claim every name, _ in old @pending { @pending.has(name) }
 
+  outset = @outset(exports)
+
   // This comes before the arrivals, which take their names away from the parts that had them.
   missing = @follow_missing(exports)
-  events = missing.renames + @judge_exports(exports, missing)
+  judged = missing.renames + @judge_exports(exports, missing, outset.absences)
+  events = @follow_comebacks(outset, judged, exports)
   @earlier_sizes.clear()
   events
 }
@@ -207,7 +217,12 @@ fn Catalog.follow_missing(edit self, exports: Map<Text, Export>) -> Missing {
   Missing { departed, was_gone, renames, revived, renames_back }
 }
 
-fn Catalog.judge_exports(edit self, exports: Map<Text, Export>, missing: Missing) -> List<Event> {
+fn Catalog.judge_exports(
+  edit self,
+  exports: Map<Text, Export>,
+  missing: Missing,
+  absences: Absences,
+) -> List<Event> {
   proved require every part in missing.departed { not exports.has(part) }
   claim every name, known in old @versions { @has_judged(name, known, exports) }
   claim every name, _ in old @pending { @pending.has(name) }
@@ -251,14 +266,18 @@ fn Catalog.judge_exports(edit self, exports: Map<Text, Export>, missing: Missing
 
   judged = @take_in_all(exports).filter(event => not (event is :same(name) and revived.has(name)))
   going = @with_awaiting(departed, added, exports)
-  matched = @match_arrivals(going, returned, arrived, added)
+  matched = @match_arrivals(going, returned, arrived, added, absences)
 
   // A part that went earlier only needs to wait once it's taken for another, which may be its twin.
   to_wait = departed.filter(part => not was_gone.has(part))
     + was_gone.keys().filter(part => not @names.is_gone(part))
   @update_waits(to_wait, returned.union(Set.of(arrived)), added, exports)
-  changed = judged.filter_map(event => if event is :changed(name, _) { copy name } else { none })
+  changed = changed_names(judged)
   back + judged + renames_back + matched + @find_overwrites(departed, was_gone, changed)
+}
+
+fn changed_names(events: [Event]) -> List<Text> {
+  events.filter_map(event => if event is :changed(name, _) { copy name } else { none })
 }
 
 // A part that was waiting for a new name goes again as that arrives, even if it has been taken for
@@ -745,6 +764,7 @@ fn Catalog.match_arrivals(
   returned: Set<Text>,
   arrived: [Text],
   added: [Text],
+  absences: Absences,
 ) -> List<Event> {
   proved require every name in departed { not arrived.has(name) }
   proved require every name in added { arrived.has(name) }
@@ -755,13 +775,26 @@ fn Catalog.match_arrivals(
   var events = List<Event>()
   if not arrived.is_empty() {
     in_doubt = @names.in_doubt().difference(returned)
+
+    // If not, we save a lot of copying.
+    is_any_back = arrived.any(name => absences.turns.has(name))
     var renames: Renames = Map()
     for name in Set.of(departed + @names.unaccounted_for()).difference(returned) {
       invariant every heir: Text, part: Text {
         if is_listed(renames, heir, part) { arrived.has(heir) }
       }
 
-      events.append(@find_renames(name, arrived, edit renames))
+      events.append(
+        if not is_any_back {
+          @find_renames(name, arrived, edit renames)
+        } else {
+          @find_renames(
+            name,
+            arrived.filter(other => not absences.has_outlasted(other, name)),
+            edit renames,
+          )
+        }
+      )
     }
 
     @names.rename_all(renames)
@@ -770,14 +803,19 @@ fn Catalog.match_arrivals(
     }
 
     // These come last, since a match with a part that may not be missing mustn't hide a change.
-    events.append(@match_doubtful(in_doubt, arrived))
+    events.append(@match_doubtful(in_doubt, arrived, absences))
   }
 
   events
 }
 
 // Renames each part to the arrivals that have its shape, and don't have its name already.
-fn Catalog.match_doubtful(edit self, in_doubt: Set<Text>, arrived: [Text]) -> List<Event> {
+fn Catalog.match_doubtful(
+  edit self,
+  in_doubt: Set<Text>,
+  arrived: [Text],
+  absences: Absences,
+) -> List<Event> {
   claim @has_matched(old self, [], arrived, [])
 
   var events = List<Event>(), renames: Renames = Map(), passed_on = Set<Text>()
@@ -792,7 +830,10 @@ fn Catalog.match_doubtful(edit self, in_doubt: Set<Text>, arrived: [Text]) -> Li
       (renames, passed_on) = (Map(), Set())
     }
 
-    unrelated = arrived.filter(other => not @names.entries[other].former_names.has(name))
+    unrelated = arrived.filter(other => {
+      not @names.entries[other].former_names.has(name) and not absences.has_outlasted(other, name)
+    })
+
     found = @find_renames(name, unrelated, edit renames)
     if not found.is_empty() { passed_on.add_all(@names.entries[name].former_names) }
     events.append(found)
@@ -1031,6 +1072,10 @@ pub fn Catalog.forget_finished(edit self, in_use: Set<Text>) -> Set<Text> {
   @versions.retain((name, _) => not finished.has(name))
   @names.forget(finished)
   waits.settle(edit @waiting, finished, finished)
+  known = Set.of(@all_names())
+  prove every name in finished { not known.has(name) }
+  @absences.keep_only(known)
+  @possible.keep_only(known)
   finished
 }
 
@@ -1050,6 +1095,8 @@ data SavedCatalog {
   pending: Map<Text, Text> = Map(),
   notice: u32 = 1,
   waiting: List<Wait> = [],
+  absences: Absences? = none,  // An older catalog lacks these, so its gone parts went together.
+  possible: PossibleNames = PossibleNames {},
 }
 
 SavedCatalog is Json { is_saved = true }
@@ -1066,12 +1113,25 @@ pub fn Catalog.encode(self) -> Text {
     }
   }
 
-  json.encode(SavedCatalog { parts, pending: @pending, notice: @notice, waiting: @waiting })
+  json.encode(SavedCatalog {
+    parts,
+    pending: @pending,
+    notice: @notice,
+    waiting: @waiting,
+    absences: @absences,
+    possible: @possible,
+  })
 }
 
 pub fn Catalog.decode(bytes: [u8]) -> Catalog {
   saved = json.decode_saved<SavedCatalog>(bytes) catch e { fail Damaged { reason: "{e}" } }
-  var catalog = Catalog { pending: saved.pending, notice: saved.notice, waiting: saved.waiting }
+  var catalog = Catalog {
+    pending: saved.pending,
+    notice: saved.notice,
+    waiting: saved.waiting,
+    possible: saved.possible,
+  }
+
   for name, part in saved.parts {
     if Size.of(part.name.arrival) is none { fail Damaged { reason: "{name}: no such arrival" } }
 
@@ -1081,5 +1141,15 @@ pub fn Catalog.decode(bytes: [u8]) -> Catalog {
     }
   }
 
+  gone = catalog.names.unaccounted_for()
+  catalog.absences = saved.absences else Absences { turns: Map.of(gone, name => (copy name, 1)) }
+  for name, turn in catalog.absences.turns {
+    if Size.of(turn) is none { fail Damaged { reason: "{name}: no such turn" } }
+  }
+
+  // Someone may have taken a part out by hand.
+  known = Set.of(catalog.all_names())
+  catalog.absences.keep_only(known)
+  catalog.possible.keep_only(known)
   catalog
 }

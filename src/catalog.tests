@@ -801,8 +801,103 @@ test "nor does it in a shop of twins that changes a file or two at a time" (seed
   }
 }
 
-// One part is exported under a name, in place of its last or beside it, or it's changed.
-type Move = rename(Label) | duplicate(Label) | revise(HolePlace)
+const left_only: List<(Str, Str)> = [("left", bracket)]
+const right_only: List<(Str, Str)> = [("right", mirrored_bracket)]
+const left_revised: List<(Str, Str)> = [("left 2", new_bracket), ("right", mirrored_bracket)]
+
+test "a part that had already gone isn't taken for a twin that goes and comes back" {
+  var catalog = after([twins, right_only, []])
+  expect catalog.see(right_only).events == [:back("right")]
+  expect catalog.see(left_revised).reasons.keys() == ["left"]
+}
+
+test "a part that goes with its twin, or after it, is still taken for it when just that returns" {
+  var catalog = after([twins, each<List<(Str, Str)>>([], left_only), []])
+  expect catalog.see(right_only).events == [:back("right"), :renamed("left", "right")]
+  expect catalog.see(left_revised).events == [:added("left 2")]
+}
+
+test "a twin keeps its place while parts of other sizes change, or if it's redrawn or half written" {
+  drilled = "{plate}hole 9 9 3"
+  first_try = each(mirrored_bracket, bracket, broken)
+  var catalog = after([
+    twins + [("lid", plate)],
+    left_only + [("lid", drilled)],
+    left_only + [("right", first_try)],
+    twins,
+    right_only,
+  ])
+
+  expect catalog.see(left_revised).reasons.keys() == ["left"]
+}
+
+test "a name that comes back as a copy of a part that has changed meanwhile is an arrival" {
+  var catalog = after([[("a", new_bracket), ("b", bracket)], [("a", new_bracket)]])
+  if each(false, true) { _ = catalog.see([("a", bracket)]) }
+  _ = catalog.see([("a", bracket), ("b", bracket)])
+  expect catalog.see([("b", new_bracket)]).reasons.keys() == ["b", "a"]
+}
+
+test "a twin that an older catalog has as gone keeps its place" {
+  saved = after([twins, left_only]).encode()
+  (older, _) = saved.cut_text(`,"absences"`)
+  var catalog = Catalog.decode(older + "}")
+  for files in [twins, right_only] { _ = catalog.see(files) }
+  expect catalog.see(left_revised).reasons.keys() == ["left"]
+}
+
+test "an absent part may be edited out of the catalog, but its turn has to be in range" {
+  var catalog = after([twins, left_only])
+  endless = catalog.encode().replace(`"right":1`, `"right":9223372036854775807`)
+  expect Catalog.decode(endless) fails Damaged { .. }
+
+  _ = catalog.versions.swap_remove("right")
+  catalog = Catalog.decode(catalog.encode())
+  expect catalog.see(twins).events == [:added("right")]
+}
+
+// Either a was only away, or it was copied to b and back.
+fn after_copying_back() -> Catalog {
+  a: (Str, Str) = ("a", bracket)
+  b: (Str, Str) = ("b", bracket)
+  var catalog = after([[("first", bracket)], [a], [a, b], [b], [a, b]])
+  expect catalog.see([a]).events == [:renamed("b", "a")]
+  catalog
+}
+
+test "a part that may have been copied back is followed there, and still looks for its revision" {
+  var catalog = after_copying_back()
+  if each(false, true) {
+    expect catalog.see([("a", new_bracket)]).reasons["b"]
+      == "b may now be called a.\na changed:\n- a 3 mm hole was added at (40, 10)\n"
+  } else {
+    expect catalog.see([("a", bracket), ("b 2", new_bracket)]).reasons.keys() == ["b", "first"]
+  }
+}
+
+test "a part may be rolled back to a name that it only may have had" {
+  var catalog = after_copying_back()
+  _ = catalog.see([("a", new_bracket)])
+  review = catalog.see([("b", bracket)])
+  expect review.events == [:back("b"), :renamed("a", "b"), :changed("b", hole_removed)]
+  expect review.reasons.keys().sorted() == ["a", "b", "first"]
+}
+
+test "a possible name is kept with its part, and forgotten with it" {
+  var catalog = after_copying_back()
+  _ = catalog.see([])
+  expect catalog.finished(catalog.with_possible(Set.of([each("a", "b")]))).is_empty()
+  expect catalog.forget_but([]) == ["a", "b", "first"]
+  expect catalog.encode() == Catalog.new().encode()
+}
+
+// One part is exported under a name, in place of its last or beside it, or changed, or away.
+type Move =
+  | rename(Label)
+  | duplicate(Label)
+  | revise(HolePlace)
+  | roll_back(Label, HolePlace)
+  | pause
 
 test "however a part is moved or copied among its names, a change holds the jobs of them all" (
   moves: List<Move>,
@@ -814,13 +909,15 @@ test "however a part is moved or copied among its names, a change holds the jobs
     match move {
       :rename(label) => name = label.name
       :duplicate(label) => {
-        // An old name that's exported beside the newer one is judged by the version it was left
-        // with.
         text = "{plate}hole {place} 10 6"
         _ = catalog.see([(name, text), (label.name, text)])
         name = label.name
       }
       :revise(new_place) => place = new_place
+      :roll_back(label, new_place) => if names.has(label.name) {
+        (name, place) = (label.name, new_place)
+      }
+      :pause => _ = catalog.see([])
     }
 
     names.add(name)

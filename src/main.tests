@@ -1108,6 +1108,18 @@ test "a part is followed to its copy after both were deleted and exported again"
   })
 }
 
+test "forget keeps a name that a part may have been copied to and back from" with scenarios {
+  after_hands(["A", "A B", "B", "A B", "A"], () => {
+    expect run_command("forget shop") == CommandResult {}
+    enqueue("monday", "B")
+    unexport("A")
+    expect run_command("forget shop")
+      == CommandResult { stdout: gone("A"), stderr: kept(["A", "B"]) }
+    export("A", lid_with_hole_at(25))
+    expect run_command("check shop").stdout == "A is back\n" + lid_revised.replace("lid", "A")
+  })
+}
+
 // A shop with a lid, whose base went in an earlier pass and whose tray has just gone.
 fn after_order(scene: fn()) {
   in_use: List<(Str, Text)> = [("lid", drilled), ("tray", tray_with_hole_at(20))]

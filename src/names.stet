@@ -9,7 +9,8 @@ import json { Json }
 pub type Presence = present | gone | renamed
 
 pub data Name {
-  arrival: Int,  // Parts that appeared in the same pass have the same number.
+  arrival: Int,       // Parts that appeared in the same pass have the same number.
+  comeback: Int = 0,  // the number of a later return that may have been an arrival too
   presence: Presence = :present,
   former_names: Set<Text> = Set(),
 }
@@ -107,6 +108,8 @@ pub fn Names.note_departures(edit self, has_export: fn(Str) -> Bool) -> List<Tex
   departed
 }
 
+pub fn Names.latest_arrival(self) -> Int { @entries.map((_, entry) => entry.arrival).max() else 0 }
+
 // Records which of these names are new or have come back, and returns those. A name that's in use
 // again no longer stands for any other part.
 pub fn Names.note_arrivals(edit self, names: [Text]) -> List<Text> {
@@ -116,7 +119,7 @@ pub fn Names.note_arrivals(edit self, names: [Text]) -> List<Text> {
   }
 
   arrived = Set.of(names).filter(name => not @is_present(name))
-  arrival = (@entries.map((_, entry) => entry.arrival).max() else 0) + 1
+  arrival = @latest_arrival() + 1
   for name in arrived {
     invariant every part: Text, former: Text {
       @has_had(part, former) == (old self).has_had(part, former)
@@ -130,7 +133,7 @@ pub fn Names.note_arrivals(edit self, names: [Text]) -> List<Text> {
   arrived.into_list()
 }
 
-fn Name.forget(edit self, names: Set<Text>) {
+pub fn Name.forget(edit self, names: Set<Text>) {
   claim every name: Text {
     @former_names.has(name) == ((old @former_names).has(name) and not names.has(name))
   }

@@ -128,10 +128,29 @@ spec fn Catalog.may_be_replaced(self, part: Text, exports: Map<Text, Export>) ->
   }
 }
 
+// It's a possible name of a flagged part. Or it's a name of an export that differs from a missing
+// part, whose possible names `before` the pass had the export's. This is said of the catalog after.
+spec fn Catalog.is_possibly_affected(
+  self,
+  used: Text,
+  before: PossibleNames,
+  exports: Map<Text, Export>,
+) -> Bool {
+  (any part: Text { @possible.has(part, used) and @pending.has(part) })
+    or any part: Text, name: Text {
+      before.has(part, name)
+        and not exports.has(part)
+        and @is_unlike(part, name, exports)
+        and @names.goes_by(name, used)
+    }
+}
+
 spec fn Catalog.mentions(self, name: Text) -> Bool {
   @versions.has(name)
     or @names.entries.has(name)
     or @pending.has(name)
-    or (any part: Text { @names.has_had(part, name) })
+    or @absences.mentions(name)
+    or @possible.by_part.has(name)
+    or (any part: Text { @names.has_had(part, name) or @possible.has(part, name) })
     or any wait in @waiting { wait.parts.has(name) or wait.new_names.has(name) }
 }

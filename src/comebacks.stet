@@ -1,0 +1,282 @@
+// Deleting exports and exporting them again unchanged mustn't lose a hold. So once they're back,
+// the names are as they were. The same passes may have been a rename by copy and back, though, and
+// what that would have taught us is kept apart, as possible names.
+part of catalog
+
+// What has to be noted before a pass changes the names.
+data Outset {
+  absences: Absences,  // with the parts that go now, and without those that return changed
+  latest_arrival: Int,
+  exported: Map<Text, Name>,  // the exported names' entries, if any export goes or comes back
+  copies: Renames,  // the parts that go now, by the names that they may have been copied to
+  renames_back: Renames,  // the missing parts, by their possible names that are exported
+}
+
+fn Catalog.outset(self, exports: Map<Text, Export>) -> Outset {
+  claim every name: Text, part: Text {
+    if is_listed(result.renames_back, name, part) {
+      @possible.has(part, name) and not exports.has(part)
+    }
+  }
+
+  staying = @names.present().filter(name => exports.has(name))
+  going = @names.present().filter(name => not exports.has(name))
+  returning = @absences.turns.keys().filter(name => exports.has(name))
+  var absences = copy @absences
+  absences.begin(going)
+  absences.give_up(Set.of(returning.filter(name => @is_revised_by(name, exports[name]))))
+
+  is_quiet = going.is_empty() and returning.is_empty()
+  Outset {
+    absences,
+    latest_arrival: @names.latest_arrival(),
+    exported: @names.entries.filter((name, _) => not is_quiet and exports.has(name)),
+    copies: @find_copies(going, staying),
+    renames_back: @find_renames_back(exports),
+  }
+}
+
+fn Catalog.is_revised_by(self, part: Str, export: Export) -> Bool {
+  claim result == (export is :good(version) and differs(@versions[part], version))
+
+  :good(version) = export else return false
+  known = @versions[part]
+  known.text != version.text and not known.shape.is_same_as(version.shape)
+}
+
+// Looks for the twins that only came after these parts if their comebacks were arrivals.
+fn Catalog.find_copies(self, going: [Text], staying: [Text]) -> Renames {
+  var copies: Renames = Map()
+  came_back = staying.filter(name => @names.entries[name].comeback > 0)
+  for part in going {
+    arrival = @names.entries[part].arrival
+    later = came_back.filter(name => {
+      @names.entries[name].arrival <= arrival < @names.entries[name].comeback
+    })
+
+    _ = @find_renames(part, later, edit copies)
+  }
+
+  copies
+}
+
+// Follows up a pass that has been judged, and returns all its events.
+fn Catalog.follow_comebacks(
+  edit self,
+  outset: Outset,
+  take judged: List<Event>,
+  exports: Map<Text, Export>,
+) -> List<Event> {
+  proved require every name: Text, part: Text {
+    if is_listed(outset.renames_back, name, part) {
+      @possible.has(part, name) and not exports.has(part)
+    }
+  }
+
+  claim identical(@versions, old @versions)
+  claim every used, _ in old @pending { @pending.has(used) }
+  claim every used, _ in @pending {
+    (old @pending).has(used) or @is_possibly_affected(used, old @possible, exports)
+  }
+
+  @settle_absences(outset, judged, exports)
+  followed = @follow_possible(outset, judged, exports)
+  events = @flag_rollbacks(outset.renames_back, followed, exports)
+  @flag_possible()
+  events
+}
+
+// Puts the parts that are back in their old places, and takes their names back from their heirs.
+fn Catalog.settle_absences(edit self, outset: Outset, events: [Event], exports: Map<Text, Export>) {
+  claim identical(@versions, old @versions) and identical(@pending, old @pending)
+
+  @absences = outset.absences
+  @absences.give_up(@overtaken(outset.latest_arrival, events))
+  returned = Set.of(@absences.turns.keys().filter(name => @names.is_present(name)))
+  for name in returned { @names.entries[name].arrival = outset.exported[name].arrival }
+  for name in maybe_arrivals(returned, outset.exported, exports) {
+    @names.entries[name].comeback = outset.latest_arrival + 1
+  }
+
+  for loan in @absences.end(returned, @names) {
+    @names.entries[loan.heir].forget(loan.names)
+    @possible.add(loan.heir, loan.names)
+  }
+
+  @note_loans(outset.exported, events)
+}
+
+// Returns the names that may have been copied to, and not just exported again: those that are back
+// beside a later heir, and those whose exports we can't yet compare.
+fn maybe_arrivals(
+  returned: Set<Text>,
+  exported: Map<Text, Name>,
+  exports: Map<Text, Export>,
+) -> Set<Text> {
+  var names = returned.filter(name => exports[name] is :unusable)
+  for _, heir in exported {
+    for name in heir.former_names {
+      if returned.has(name) and exported[name].arrival < heir.arrival { names.add(name) }
+    }
+  }
+
+  names
+}
+
+// Returns the absent parts that may have been more than away: they've been flagged, or a part of
+// their size has arrived or changed. Comparing whole shapes could take minutes for a large
+// assembly.
+fn Catalog.overtaken(self, latest_arrival: Int, events: [Event]) -> Set<Text> {
+  arrived = @names.present().filter(name => {
+    @names.entries[name].arrival > latest_arrival and not @absences.turns.has(name)
+  })
+
+  others = Set.of(arrived + changed_names(events))
+  sizes = BoxTree.new(others.map(name => @versions[name].shape.sides().bounds()))
+  Set.of(@absences.turns.keys().filter(name => {
+    size = @versions[name].shape.sides().bounds().widened(max_size_difference)
+    @earlier_sizes.has(name) or not sizes.overlapping(size).is_empty()
+  }))
+}
+
+fn Catalog.note_loans(edit self, exported: Map<Text, Name>, events: [Event]) {
+  var renames: Renames = Map()
+  for event in events {
+    if event is :renamed(part, heir) and @absences.turns.has(part) and exported.has(heir) {
+      renames.get_or_insert(heir, []).push(part)
+    }
+  }
+
+  for heir, listed in renames {
+    parts = Set.of(listed)
+    gained = @names.entries[heir].former_names.difference(exported[heir].former_names)
+    names = gained.difference(parts)
+    if not names.is_empty() { @absences.loans.push(Loan { heir, parts, names }) }
+  }
+}
+
+// Returns the exported names that a missing part may have had, each with those parts.
+fn Catalog.find_renames_back(self, exports: Map<Text, Export>) -> Renames {
+  claim every name: Text, part: Text {
+    if is_listed(result, name, part) { @possible.has(part, name) and not exports.has(part) }
+  }
+
+  var renames: Renames = Map()
+  for part, possible in @possible.by_part {
+    invariant every name: Text, other: Text {
+      if is_listed(renames, name, other) { @possible.has(other, name) and not exports.has(other) }
+    }
+
+    if exports.has(part) { continue }
+    add_to_each(edit renames, possible.keys().filter(name => is_good(exports, name)), part)
+  }
+
+  renames
+}
+
+fn is_good(exports: Map<Text, Export>, name: Str) -> Bool { exports.get(name) is some(:good(_)) }
+
+// Passes names along the possible renames, forward and back, and adds those to the pass's events.
+// The parts themselves are still missing, so each goes on looking for its own revision.
+fn Catalog.follow_possible(
+  edit self,
+  outset: Outset,
+  take events: List<Event>,
+  exports: Map<Text, Export>,
+) -> List<Event> {
+  claim identical(self, Catalog { ..old self, possible: @possible })
+
+  var renames = copy outset.copies, found = Set<Text>()
+  for name, parts in outset.renames_back {
+    renames.get_or_insert(name, []).append(parts.filter(part => @names.is_gone(part)))
+  }
+
+  for heir, parts in renames {
+    events.append(parts.map(part => Event.renamed(part, heir)))
+    found.extend(parts)
+  }
+
+  @possible.inherit(renames, @names)
+  @possible.follow(@names, name => is_good(exports, name))
+  events.filter(event => not (event is :gone(name) and found.has(name)))
+}
+
+// Flags each name that may bring back a part that's gone, if it differs from that part.
+fn Catalog.flag_rollbacks(
+  edit self,
+  renames_back: Renames,
+  take events: List<Event>,
+  exports: Map<Text, Export>,
+) -> List<Event> {
+  claim identical(@versions, old @versions) and identical(@names, old @names)
+  claim every used, _ in old @pending { @pending.has(used) }
+  claim every used, _ in @pending {
+    (old @pending).has(used) or any part: Text, name: Text {
+      is_listed(renames_back, name, part)
+        and @is_unlike(part, name, exports)
+        and @names.goes_by(name, used)
+    }
+  }
+
+  changes = events.filter(event => event is :changed(_, _))
+  for name, parts in renames_back {
+    invariant every used, _ in old @pending { @pending.has(used) }
+    invariant every used, _ in @pending {
+      (old @pending).has(used) or any part: Text, other: Text {
+        is_listed(renames_back, other, part)
+          and @is_unlike(part, other, exports)
+          and @names.goes_by(other, used)
+      }
+    }
+
+    :good(version) = exports[name] else continue
+    part = parts.first_where(
+      other => @names.is_gone(other) and @is_revised_by(other, exports[name])
+    ) else continue
+    prove is_listed(renames_back, name, part) and @is_unlike(part, name, exports)
+    sentences = differences.describe(@versions[part].shape, version.shape)
+    if changes.has(:changed(name, sentences)) { continue }
+
+    @add_pending(name, name, sentences)
+    events.push(:changed(name, sentences))
+  }
+
+  events
+}
+
+// Flags the possible names of each part that this review has flagged.
+fn Catalog.flag_possible(edit self) {
+  claim identical(self, Catalog { ..old self, pending: @pending })
+  claim every used, _ in old @pending { @pending.has(used) }
+  claim every used, _ in @pending {
+    (old @pending).has(used)
+      or any part: Text { @possible.has(part, used) and (old @pending).has(part) }
+  }
+
+  var reasons = Map<Text, Text>()
+  for part, possible in @possible.by_part {
+    earlier_size = @earlier_sizes.get(part) else continue
+    for used in possible {
+      if @earlier_sizes.has(used) or reasons.has(used) { continue }
+      reasons[used] = "{used} may now be called {part}.\n{@pending[part][earlier_size..]}"
+    }
+  }
+
+  for used, reason in reasons { @pending.get_or_insert(used, "").add(reason) }
+}
+
+// Returns these names, and those that are tied to their parts by a possible rename.
+pub fn Catalog.with_possible(self, names: Set<Text>) -> Set<Text> {
+  claim result.has_all(names)
+
+  related = @names.with_related(names)
+  var all = copy names
+  for part, possible in @possible.by_part {
+    if related.has(part) or possible.has_any(related) {
+      all.add(part)
+      all.add_all(possible)
+    }
+  }
+
+  all
+}
