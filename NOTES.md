@@ -15,30 +15,35 @@ The limits that these refer to are under "Other rules".
 1. Shifting a part, turning it by quarter turns, reordering its lines or splitting a straight edge
    never counts as a change. Nor does redrawing it in the other format, in inches, or with its arcs
    split, reversed or put in polylines. But an export may be refused for splits right at a sharp
-   corner.
+   corner, and facets can count as a change by the limits on them.
 2. A part whose outline or holes differ by more than the tolerance, give or take 0.0005 mm on
    curves, is never taken for the same part, except that it may be taken for its twin, by the first
-   two limits with twins. A hole goes by its center and its diameter, and not as a curve.
+   two limits with twins, and that drifts don't add up across a rename. A hole goes by its center
+   and its diameter, and not as a curve. What isn't read, such as a BEND layer, isn't compared.
 3. A mirrored part with a marked face counts as different, unless the shapes coincide.
 4. An outline that doesn't close never replaces a good one. Nor does a DXF that's cut short, or has
    a cut that we can't read.
 5. Every queued job that uses a changed part ends up in the hold folder with a description of the
    difference, under whichever of the part's names it was queued, whatever comment follows the name,
    and even if the watcher is killed or the power fails. The exceptions are the renames that aren't
-   recognized: the first two limits with twins, a draft that's removed in a later pass, and a
-   revision under a new name that comes while the old export is still there, or has another outline.
+   recognized: the first two limits with twins, a draft that's removed in a later pass, a panel that
+   is revised as another is rolled back, and a revision under a new name that comes while the old
+   export is still there, or has another outline, or has a deleted part's name. Nor is a job held if
+   it isn't read as one, or is a link to another, or if the catalog is lost.
    A job that's queued after its part was forgotten comes under rule 9 instead, here and in rule 8.
 6. No job is ever lost or overwritten. A job whose parts haven't changed stays in the queue, unless
    its parts can't be told, its name may also mean a part that has changed, or its part is gone and
    is tied to a new one of its outline. A possible name may mean its part.
 7. A rename alone, forward or back, never holds a job. The exceptions are the third limit with
-   twins, a part that's tied to another new one of its outline before its own new name arrives, and
-   a rename to a possible name.
+   twins, and a part that's tied to another new one of its outline before its own new name arrives.
+   Taking a deleted part's name, even a possible name, isn't a rename alone: it may change that
+   part.
 8. A pause between an old export's going and its revision's arriving never loses a hold, unless the
    part is found meanwhile. It may be taken for its twin, by the second limit with twins. Or it may
    be tied to another new part, and then its jobs are held at that time.
 9. A queued job that names an unknown part gets a warning, unless it's still being written or its
-   parts can't be told. It's never held for that name.
+   parts can't be told. It's never held for that name. What follows a known name and a `#` is a
+   comment, though, even if it was once part of a name.
 10. A part that's still exported keeps its last good version and all of its names, even if its
     export is refused or half written. A refused export under a new name isn't yet any part's.
 11. Killing `forget` at any moment leaves a catalog that opens.
@@ -102,12 +107,16 @@ The owner has settled these choices, and doesn't want the guesses sharpened:
 The rest:
 - The first good export of a part is its starting version, and holds nothing.
 - Each export is compared with the last version that counted as a change, so small drifts add up.
+  But a new name starts from its own first export, so across a rename they can be missed or
+  overstated, by up to the tolerance each time.
 - Two shapes are laid center on center, and the tolerance is a distance from there. So a hole and an
   edge that each move 0.004 mm, in opposite directions, can count as a change. So does a width or a
   height that changes by more than the tolerance, even if it's a disc's.
 - Facets can fall short of an arc's bulge. So where a part's side is an arc in one export and facets
   in the other, the two are laid together by the opposite side, or if that's so too, by the facets'
-  corners. Only the distance between the curves counts then, and not the size.
+  corners. Only the distance between the curves counts then, and not the size. Two facetings
+  of one curve go by their sizes, so they can differ. So can facets and their arc, if the faceted
+  export has noise in the bulge of a straight edge.
 - Gaining or losing `marked` is a change.
 - An export is refused if it has an item that we don't know, a number beyond 1,000,000,000 mm, no
   outline, a gap of over 0.005 mm, a point where more than two lines or arcs end, or an outline that
@@ -132,7 +141,10 @@ The rest:
   about size. If only one is round, it's described as an arc from its leftmost point to the same.
 - Only files directly in exports/ and queue/ count, with names that end in `.part`, `.dxf` or `.job`
   and don't start with a dot. Case matters, except in `.dxf`. A link can't lead out of its own
-  folder, even to elsewhere in the shop. A job that's a link to nothing is passed over.
+  folder, even to elsewhere in the shop. A job that's a link to nothing is passed over, even if
+  that's because its target has just been held.
+- A name in a job has to be encoded as its file's name is, so a composed accent doesn't match a
+  decomposed one. A byte A0 that makes a UTF-8 letter with the bytes before it isn't a lone one.
 - While a name has several exports, they're all refused, even if they agree. Its part isn't gone.
 - In a job, a part's name may have spaces. Those at its ends don't count, so `cut 1 lid` is for
   both "lid.part" and "lid .part". A name with a `#` counts from its first good export, and still
@@ -174,6 +186,8 @@ The rest:
   had before gets a good export, whatever its outline. That's compared with the part's last version,
   under whichever name. A difference, then or later, holds the jobs of all its names. If several
   names or parts fit, a difference from any of them does.
+- If parts share their old names, and one is rolled back as another is revised under a new name,
+  both are taken to be renamed back. Their jobs are held then, but the new name gets no old ones.
 - A renamed part's old name only comes back with a good export.
 - An old name is its own part if it comes back while the newer name is still exported, or when the
   part has been found unchanged under yet another name. A name that brings back some other missing
@@ -185,19 +199,23 @@ The rest:
 - If the name is taken in hold/, the job becomes JOB.2.job, and so on.
 - While a job is still being written or can't be moved, or a description can't be saved, the change
   stays pending and is tried again every 2 seconds. Until then, a job that's released or newly
-  queued for that part is held too.
+  queued for that part is held too, even if the job that's being written is for another.
 - The watcher makes a pass when the exports have been quiet for a second, at most 10 seconds after a
-  change, and every minute in any case. It doesn't lock the queue, so a job can be cut meanwhile.
+  change that Linux reports, and every minute in any case. One behind a link isn't reported. It
+  doesn't lock the queue, so a job can be cut meanwhile.
 - A file that's open for writing isn't judged. Where Linux can't tell, as for another user's file,
   it's left for a second after its last change, or for up to a minute if we saw a write and no
   close.
 - `forget` goes by the exports that its pass found, and forgets nothing if they couldn't be listed.
-  It still forgets after a pass that left other work, even if that couldn't save the catalog.
+  It still forgets after a pass that left other work, even if that couldn't save the catalog. A
+  missing exports/ is made again, and so is empty.
 - A missing hold folder is empty. A name that never had a good export isn't a part's, so it gets no
   "forgot" line.
-- When `forget` keeps a name for a job's sake, it says so on standard error, and its exit code is
-  still the pass's. If the disk fails as it reads the jobs, it forgets nothing and exits with 2.
+- When `forget` keeps a name for a job's sake, or forgets nothing because of a job, it says so on
+  standard error, and its exit code is still the pass's. If the disk fails as it reads the jobs, it
+  forgets nothing and exits with 2.
 - Holding comes before printing. In `watch`, `check` and `forget`, lines are dropped if their reader
   has gone, or has kept us waiting for 5 seconds. The last two may then exit with 101 or 141.
 - The shop's folder has to exist, and only one partwatch may use it at a time. A damaged
-  catalog.json stops the program, and is never overwritten.
+  catalog.json stops the program, and is never overwritten. One that's removed under the watcher is
+  only written again when something changes.
