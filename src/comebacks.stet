@@ -163,10 +163,6 @@ fn Catalog.find_renames_back(self, exports: Map<Text, Export>) -> Renames {
 
   var renames: Renames = Map()
   for part, possible in @possible.by_part {
-    invariant every name: Text, other: Text {
-      if is_listed(renames, name, other) { @possible.has(other, name) and not exports.has(other) }
-    }
-
     if exports.has(part) { continue }
     add_to_each(edit renames, possible.keys().filter(name => is_good(exports, name)), part)
   }

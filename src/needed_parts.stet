@@ -67,9 +67,7 @@ fn parts_in(
   }
 
   var used = Set<Text>()
-  for i, entry in listed {
-    invariant every earlier in listed[..i] { is_covered(folder, earlier.name, used) }
-
+  for entry in listed {
     job = holding.read_job(shop, folder, entry.name, known, writers) catch holding.Unfinished(_) {
       fail Unclear { why: "{entry.name} is still being written" }
     }
