@@ -1,4 +1,3 @@
-import arrays
 import random
 import ./samples { bracket, mirrored_bracket, plate }
 
@@ -796,7 +795,13 @@ test "nor does it in a shop of twins that changes a file or two at a time" (seed
   var rng = random.new(seed)
   for _ in 0..20 {
     history = drift(edit rng, [:absent; 4], 6)
-    interruption = List.filled_by(3, _ => arrays.map([0; 4], _ => rng.below(2) == 0))
+    var interruption: Interruption = []
+    for _ in 0..3 {
+      var is_away = [false; 4]
+      for i in 0..4 { is_away[i] = rng.below(2) == 0 }
+      interruption.push(is_away)
+    }
+
     expect_no_lost_hold(history, interruption, drift(edit rng, history[5], 6))
   }
 }
