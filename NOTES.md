@@ -1,15 +1,5 @@
 # Notes
 
-## Open questions
-- **Was a name that comes back beside its later copy only away, or was the part copied there and
-  back?** The passes look the same. Rule 15 needs the first, and rule 5 the second, so we hold the
-  jobs for both, by *possible names*. That costs a needless hold if the part is then changed and
-  renamed to its possible name, since without the interruption that name's jobs would be held too.
-- **Does rule 15 reach into the settled limits?** We take it not to, in two cases. A refused export
-  isn't "unchanged", so if its part is taken for a twin while it's away, that lasts until it's good.
-  And a part that's renamed back meanwhile takes its copy's version, which may be up to 0.005 mm
-  from its own.
-
 ## Rules that must always hold
 The limits that these refer to are under "Other rules".
 1. Shifting a part, turning it by quarter turns, reordering its lines or splitting a straight edge
@@ -52,7 +42,8 @@ The limits that these refer to are under "Other rules".
 13. `forget` never forgets a part that a queued or held job uses.
 14. A character that can't be seen, where a space could stand, never keeps a job from being held.
 15. Deleting exports and exporting them again unchanged, with nothing else changing meanwhile, never
-    loses a later hold.
+    loses a later hold. The exceptions are an export that was already refused when it went, and a
+    drift within the tolerance in a part that's renamed back meanwhile.
 
 ## Other rules
 The owner has settled these choices, and doesn't want the guesses sharpened:
@@ -86,6 +77,8 @@ The owner has settled these choices, and doesn't want the guesses sharpened:
      exported later than it was.
   3. Parts of one outline that were renamed and changed in one pass each have the others' old names.
      So renaming them back holds their jobs if their shapes differ.
+- A name that comes back beside its later copy may only have been away, or the part may have been
+  copied there and back. Jobs are held for both readings, even if that's sometimes needless.
 - If two old names come back at once, and only one has the part's shape, we take both to fit, so the
   jobs of all its names are held. From then on the two are separate parts.
 - If two parts inherited an old name and only one is gone, that one is renamed back, and the one
