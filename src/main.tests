@@ -1469,3 +1469,141 @@ test "of a forget and a check at once, each refuses or has the shop to itself" w
     expect (first.stdout + run_command("forget shop").stdout).count("forgot ") == 2
   })
 }
+
+test "compare lists a new mark, a moved cutout and a replaced hole together" with scenarios {
+  outline = polygon("0 0, 80 0, 80 20, 20 20, 20 50, 0 50") + "hole 70 10 6\n"
+  before = outline + polygon("30 5, 40 5, 40 11, 30 11") + "hole 10 40 6\n"
+  after = "marked\n" + outline + polygon("45 5, 55 5, 55 11, 45 11") + "hole 10 30 4\n"
+  on_machine(() => {
+    expect compared(before, after) == CommandResult {
+      exit_code: 1,
+      stdout: """
+        changed
+        - it now has a marked face
+        - the 10 x 6 mm cutout at (35, 8) moved to (50, 8)
+        - the 6 mm hole at (10, 40) was removed
+        - a 4 mm hole was added at (10, 30)
+
+        """,
+    }
+  })
+}
+
+const plain_tray = polygon("0 0, 200 0, 200 80, 0 80")
+
+// A part's entry in a catalog that has comebacks, absences and possible names. It's spelled out,
+// since the catalogs that are already in shops have to keep working.
+fn saved_part(name: Str, text: Str, presence: Str, arrival: Int = 1, comeback: Int = 0) -> Text {
+  [
+    json.encode(name),
+    `:{"export":`,
+    json.encode(text),
+    `,"format":"part","name":{"arrival":`,
+    json.encode(arrival),
+    `,"comeback":`,
+    json.encode(comeback),
+    `,"presence":`,
+    json.encode(presence),
+    `,"former_names":[]}}`,
+  ].join("")
+}
+
+fn write_catalog(parts: [Text], turns: Str = `{}`, possible: Str = `{}`) {
+  write_file(
+    "shop/catalog.json",
+    [
+      `{"parts":{`,
+      parts.join(","),
+      `},"pending":{},"notice":1,"waiting":[],"absences":{"turns":`,
+      turns,
+      `,"loans":[]},"possible":{"by_part":`,
+      possible,
+      `}}`,
+    ].join(""),
+  )
+}
+
+fn write_catalog_of_lid_and_tray() {
+  write_catalog([saved_part("lid", drilled, "present"), saved_part("tray", plain_tray, "present")])
+}
+
+test "an unclear job is held too, a held name is numbered, and a second export is refused"
+    with scenarios {
+  on_machine(() => {
+    write_catalog_of_lid_and_tray()
+    export("lid", lid_with_hole_at(25))
+    export("tray", plain_tray)
+    enqueue_lines([("friday", "cut some tray"), ("monday", "cut 4 lid"), ("tuesday", "cut 1 tray")])
+    write_file("shop/hold/monday.job", "cut 2 tray\n")
+    expect_check_to_print([
+      "lid changed:",
+      "- the 6 mm hole at (20, 10) moved to (25, 10)",
+      "held friday.job: see hold/friday.txt",
+      "held monday.job: see hold/monday.2.txt",
+    ])
+
+    export_dxf("tray.dxf", dxf_circle(0, 0, 40))
+    expect run_command("check shop") == CommandResult {
+      exit_code: 1,
+      stderr: "partwatch: refused tray.dxf and tray.part: tray can only have one export\n",
+    }
+  })
+}
+
+test "a saved catalog remembers that a hand went before its twin did" with scenarios {
+  on_machine(() => {
+    write_catalog(
+      [saved_part("left", drilled, "gone"), saved_part("right", lid_with_hole_at(80), "gone")],
+      turns: `{"left":1,"right":2}`,
+    )
+    export("right", lid_with_hole_at(80))
+    enqueue("monday", "left")
+    expect_check_to_print(["right is back"])
+
+    export("left-B", lid_with_hole_at(25))
+    expect_check_to_print([
+      "left-B is new",
+      "left was renamed to left-B",
+      "left-B changed:",
+      "- the 6 mm hole at (20, 10) moved to (25, 10)",
+      "held monday.job: see hold/monday.txt",
+    ])
+  })
+}
+
+test "a possible name in a saved catalog outlasts forget, and its job is held" with scenarios {
+  on_machine(() => {
+    write_catalog(
+      [
+        saved_part("A", drilled, "present", comeback: 3),
+        saved_part("tray", plain_tray, "gone"),
+        saved_part("B", drilled, "gone", arrival: 2),
+      ],
+      turns: `{"tray":1,"B":2}`,
+      possible: `{"A":["B"]}`,
+    )
+    export("A", drilled)
+    expect run_command("forget shop") == CommandResult { stdout: forgot(["tray"]) }
+
+    export("A", lid_with_hole_at(25))
+    enqueue("monday", "B")
+    expect_check_to_print([
+      "A changed:",
+      "- the 6 mm hole at (20, 10) moved to (25, 10)",
+      "held monday.job: see hold/monday.txt",
+    ])
+  })
+}
+
+test "nothing is forgotten while a held job's parts can't be told" with scenarios {
+  on_machine(() => {
+    write_catalog_of_lid_and_tray()
+    export("lid", drilled)
+    write_file("shop/hold/friday.job", "cut some tray\n")
+    expect run_command("forget shop") == CommandResult {
+      stdout: gone("tray"),
+      stderr: "partwatch: nothing was forgotten: "
+        + "friday.job may use any part, since line 1 isn't 'cut COUNT PART'\n",
+    }
+  })
+}
