@@ -40,8 +40,12 @@ pub type Catalog {
   // The changes whose jobs may still be in the queue: a description for each part's name.
   pub readonly pending: Map<Text, Text> = Map(),
   pub readonly notice: u32 = 1,           // the number that those have in the jobs' descriptions
-  earlier_sizes: Map<Text, Int> = Map(),  // of those that the current review has added to
+  just_flagged: Map<Text, Flag> = Map(),  // by the review that's under way, and empty between them
 }
+
+// A name may have been pending already, so this says where the current review's part of its
+// description starts.
+data Flag { text_start: Int }
 
 pub fn Catalog.new() -> Catalog { Catalog {} }
 
@@ -91,7 +95,7 @@ pub fn Catalog.review(edit self, exports: Map<Text, Export>) -> List<Event> {
   missing = @follow_missing(exports)
   judged = missing.renames + @judge_exports(exports, missing, outset.absences)
   events = @follow_comebacks(outset, judged, exports)
-  @earlier_sizes.clear()
+  @just_flagged.clear()
   events
 }
 
@@ -963,8 +967,8 @@ fn Catalog.add_pending(edit self, name: Str, current_name: Str, sentences: [Text
   bullets = differences.bullets(sentences)
   for used in @names.all_for(name) {
     edit reason = @pending.get_or_insert(used, "")
-    earlier_size = @earlier_sizes.get_or_insert(used, reason.size)
-    if used == name or reason.size - earlier_size < long_description {
+    flag = @just_flagged.get_or_insert(used, Flag { text_start: reason.size })
+    if used == name or reason.size - flag.text_start < long_description {
       subject = if used == current_name { copy used } else { "{used}, now called {current_name}," }
       reason.add("{subject} changed:\n{bullets}")
     } else if not reason.ends_with(more_changes) {

@@ -135,7 +135,7 @@ fn Catalog.overtaken(self, latest_arrival: Int, events: [Event]) -> Set<Text> {
   sizes = BoxTree.new(others.map(name => @versions[name].shape.sides().bounds()))
   Set.of(@absences.turns.keys().filter(name => {
     size = @versions[name].shape.sides().bounds().widened(max_size_difference)
-    @earlier_sizes.has(name) or not sizes.overlapping(size).is_empty()
+    @just_flagged.has(name) or not sizes.overlapping(size).is_empty()
   }))
 }
 
@@ -251,10 +251,10 @@ fn Catalog.flag_possible(edit self) {
 
   var reasons = Map<Text, Text>()
   for part, possible in @possible.by_part {
-    earlier_size = @earlier_sizes.get(part) else continue
+    flag = @just_flagged.get(part) else continue
     for used in possible {
-      if @earlier_sizes.has(used) or reasons.has(used) { continue }
-      reasons[used] = "{used} may now be called {part}.\n{@pending[part][earlier_size..]}"
+      if @just_flagged.has(used) or reasons.has(used) { continue }
+      reasons[used] = "{used} may now be called {part}.\n{@pending[part][flag.text_start..]}"
     }
   }
 
