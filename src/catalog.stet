@@ -90,10 +90,11 @@ pub fn Catalog.review(edit self, exports: Map<Text, Export>) -> List<Event> {
   claim every name, _ in old @pending { @pending.has(name) }
 
   outset = @outset(exports)
+  @begin_absences(outset, exports)
 
   // This comes before the arrivals, which take their names away from the parts that had them.
   missing = @follow_missing(exports)
-  judged = missing.renames + @judge_exports(exports, missing, outset.absences)
+  judged = missing.renames + @judge_exports(exports, missing)
   events = @follow_comebacks(outset, judged, exports)
   @just_flagged.clear()
   events
@@ -221,12 +222,7 @@ fn Catalog.follow_missing(edit self, exports: Map<Text, Export>) -> Missing {
   Missing { departed, was_gone, renames, revived, renames_back }
 }
 
-fn Catalog.judge_exports(
-  edit self,
-  exports: Map<Text, Export>,
-  missing: Missing,
-  absences: Absences,
-) -> List<Event> {
+fn Catalog.judge_exports(edit self, exports: Map<Text, Export>, missing: Missing) -> List<Event> {
   proved require every part in missing.departed { not exports.has(part) }
   claim every name, known in old @versions { @has_judged(name, known, exports) }
   claim every name, _ in old @pending { @pending.has(name) }
@@ -270,7 +266,7 @@ fn Catalog.judge_exports(
 
   judged = @take_in_all(exports).filter(event => not (event is :same(name) and revived.has(name)))
   going = @with_awaiting(departed, added, exports)
-  matched = @match_arrivals(going, returned, arrived, added, absences)
+  matched = @match_arrivals(going, returned, arrived, added)
 
   // A part that went earlier only needs to wait once it's taken for another, which may be its twin.
   to_wait = departed.filter(part => not was_gone.has(part))
@@ -768,7 +764,6 @@ fn Catalog.match_arrivals(
   returned: Set<Text>,
   arrived: [Text],
   added: [Text],
-  absences: Absences,
 ) -> List<Event> {
   proved require every name in departed { not arrived.has(name) }
   proved require every name in added { arrived.has(name) }
@@ -776,50 +771,48 @@ fn Catalog.match_arrivals(
   claim every name, _ in old @pending { @pending.has(name) }
   claim @has_matched(old self, departed, arrived, added)
 
-  var events = List<Event>()
-  if not arrived.is_empty() {
-    in_doubt = @names.in_doubt().difference(returned)
+  if arrived.is_empty() { return [] }
 
-    // If not, we save a lot of copying.
-    is_any_back = arrived.any(name => absences.turns.has(name))
-    var renames: Renames = Map()
-    for name in Set.of(departed + @names.unaccounted_for()).difference(returned) {
-      invariant every heir: Text, part: Text {
-        if is_listed(renames, heir, part) { arrived.has(heir) }
-      }
-
-      events.append(
-        if not is_any_back {
-          @find_renames(name, arrived, edit renames)
-        } else {
-          @find_renames(
-            name,
-            arrived.filter(other => not absences.has_outlasted(other, name)),
-            edit renames,
-          )
-        }
-      )
-    }
-
-    @names.rename_all(renames)
-    if not departed.is_empty() and not added.is_empty() {
-      events.append(@match_outlines(departed, returned, added))
-    }
-
-    // These come last, since a match with a part that may not be missing mustn't hide a change.
-    events.append(@match_doubtful(in_doubt, arrived, absences))
+  in_doubt = @names.in_doubt().difference(returned)
+  missing = Set.of(departed + @names.unaccounted_for()).difference(returned)
+  var events = @match_shapes(missing, arrived)
+  if not departed.is_empty() and not added.is_empty() {
+    events.append(@match_outlines(departed, returned, added))
   }
 
+  // These come last, since a match with a part that may not be missing mustn't hide a change.
+  events + @match_doubtful(in_doubt, arrived)
+}
+
+// Renames each missing part to the arrivals that have its shape, unless they outlasted it.
+fn Catalog.match_shapes(edit self, missing: Set<Text>, arrived: [Text]) -> List<Event> {
+  claim identical(self, Catalog { ..old self, names: @names })
+  claim @has_matched(old self, [], arrived, [])
+
+  // Only a name that's been absent can have outlasted a part. Usually none has, and then the
+  // arrivals needn't be sifted and copied for each of what may be thousands of parts.
+  is_any_back = arrived.any(name => @absences.turns.has(name))
+  var events = List<Event>(), renames: Renames = Map()
+  for part in missing {
+    invariant every heir: Text, other: Text {
+      if is_listed(renames, heir, other) { arrived.has(heir) }
+    }
+
+    candidates: [Text] = if is_any_back {
+      arrived.filter(name => not @absences.has_outlasted(name, part))
+    } else {
+      arrived
+    }
+
+    events.append(@find_renames(part, candidates, edit renames))
+  }
+
+  @names.rename_all(renames)
   events
 }
 
 // Renames each part to the arrivals that have its shape, and don't have its name already.
-fn Catalog.match_doubtful(
-  edit self,
-  in_doubt: Set<Text>,
-  arrived: [Text],
-  absences: Absences,
-) -> List<Event> {
+fn Catalog.match_doubtful(edit self, in_doubt: Set<Text>, arrived: [Text]) -> List<Event> {
   claim @has_matched(old self, [], arrived, [])
 
   var events = List<Event>(), renames: Renames = Map(), passed_on = Set<Text>()
@@ -835,7 +828,7 @@ fn Catalog.match_doubtful(
     }
 
     unrelated = arrived.filter(other => {
-      not @names.entries[other].former_names.has(name) and not absences.has_outlasted(other, name)
+      not @names.entries[other].former_names.has(name) and not @absences.has_outlasted(other, name)
     })
 
     found = @find_renames(name, unrelated, edit renames)

@@ -5,7 +5,8 @@ part of catalog
 
 // What has to be noted before a pass changes the names.
 data Outset {
-  absences: Absences,  // with the parts that go now, and without those that return changed
+  going: List<Text>,        // the names whose exports go in this pass
+  coming_back: List<Text>,  // the absent names that have exports again
   latest_arrival: Int,
   exported: Map<Text, Name>,  // the exported names' entries, if any export goes or comes back
   copies: Renames,  // the parts that go now, by the names that they may have been copied to
@@ -21,19 +22,25 @@ fn Catalog.outset(self, exports: Map<Text, Export>) -> Outset {
 
   staying = @names.present().filter(name => exports.has(name))
   going = @names.present().filter(name => not exports.has(name))
-  returning = @absences.turns.keys().filter(name => exports.has(name))
-  var absences = copy @absences
-  absences.begin(going)
-  absences.give_up(Set.of(returning.filter(name => @is_revised_by(name, exports[name]))))
-
-  is_quiet = going.is_empty() and returning.is_empty()
+  coming_back = @absences.turns.keys().filter(name => exports.has(name))
+  is_quiet = going.is_empty() and coming_back.is_empty()
   Outset {
-    absences,
+    going,
+    coming_back,
     latest_arrival: @names.latest_arrival(),
     exported: @names.entries.filter((name, _) => not is_quiet and exports.has(name)),
     copies: @find_copies(going, staying),
     renames_back: @find_renames_back(exports),
   }
+}
+
+// A name that comes back changed was more than away. That has to be seen now, while the catalog
+// still has the version that it left with.
+fn Catalog.begin_absences(edit self, outset: Outset, exports: Map<Text, Export>) {
+  claim identical(self, Catalog { ..old self, absences: @absences })
+
+  @absences.begin(outset.going)
+  @absences.give_up(Set.of(outset.coming_back.filter(name => @is_revised_by(name, exports[name]))))
 }
 
 fn Catalog.is_revised_by(self, part: Str, export: Export) -> Bool {
@@ -90,7 +97,6 @@ fn Catalog.follow_comebacks(
 fn Catalog.settle_absences(edit self, outset: Outset, events: [Event], exports: Map<Text, Export>) {
   claim identical(@versions, old @versions) and identical(@pending, old @pending)
 
-  @absences = outset.absences
   @absences.give_up(@overtaken(outset.latest_arrival, events))
   returned = Set.of(@absences.turns.keys().filter(name => @names.is_present(name)))
   for name in returned { @names.entries[name].arrival = outset.exported[name].arrival }
