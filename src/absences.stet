@@ -25,10 +25,10 @@ pub fn Absences.has_outlasted(self, name: Str, part: Str) -> Bool {
 }
 
 // Ends these absences, and returns the loans whose parts are now all back.
-pub fn Absences.end(edit self, returned: Set<Text>, names: Names) -> List<Loan> {
-  @turns.retain((part, _) => not returned.has(part))
+pub fn Absences.end(edit self, back: Set<Text>, names: Names) -> List<Loan> {
+  @turns.retain((part, _) => not back.has(part))
   for edit loan in @loans {
-    loan.parts.remove_all(returned)
+    loan.parts.remove_all(back)
     loan.names.retain_all(names.entries[loan.heir].former_names)
   }
 

@@ -33,7 +33,7 @@ pub type Event =
 
 pub type Catalog {
   versions: Map<Text, Version> = Map(),  // A part stays here until it's forgotten.
-  names: Names = Names {},
+  names: Names = Names.new(),
   waiting: List<Wait> = [],
   absences: Absences = Absences {},
   possible: PossibleNames = PossibleNames {},
@@ -94,8 +94,10 @@ pub fn Catalog.review(edit self, exports: Map<Text, Export>) -> List<Event> {
 
   // This comes before the arrivals, which take their names away from the parts that had them.
   missing = @follow_missing(exports)
-  judged = missing.renames + @judge_exports(exports, missing)
-  events = @follow_comebacks(outset, judged, exports)
+  (arrived, found) = @judge_exports(exports, missing)
+  judged = missing.renames + found
+  @settle_absences(outset, arrived, judged, exports)
+  events = @follow_possible(outset, judged, exports)
   @just_flagged.clear()
   events
 }
@@ -222,7 +224,12 @@ fn Catalog.follow_missing(edit self, exports: Map<Text, Export>) -> Missing {
   Missing { departed, was_gone, renames, revived, renames_back }
 }
 
-fn Catalog.judge_exports(edit self, exports: Map<Text, Export>, missing: Missing) -> List<Event> {
+// Returns the names that are new or have come back, and what's found.
+fn Catalog.judge_exports(
+  edit self,
+  exports: Map<Text, Export>,
+  missing: Missing,
+) -> (List<Text>, List<Event>) {
   proved require every part in missing.departed { not exports.has(part) }
   claim every name, known in old @versions { @has_judged(name, known, exports) }
   claim every name, _ in old @pending { @pending.has(name) }
@@ -272,8 +279,8 @@ fn Catalog.judge_exports(edit self, exports: Map<Text, Export>, missing: Missing
   to_wait = departed.filter(part => not was_gone.has(part))
     + was_gone.keys().filter(part => not @names.is_gone(part))
   @update_waits(to_wait, returned.union(Set.of(arrived)), added, exports)
-  changed = changed_names(judged)
-  back + judged + renames_back + matched + @find_overwrites(departed, was_gone, changed)
+  overwrites = @find_overwrites(departed, was_gone, changed_names(judged))
+  (arrived, back + judged + renames_back + matched + overwrites)
 }
 
 fn changed_names(events: [Event]) -> List<Text> {
@@ -1123,6 +1130,7 @@ pub fn Catalog.encode(self) -> Text {
 pub fn Catalog.decode(bytes: [u8]) -> Catalog {
   saved = json.decode_saved<SavedCatalog>(bytes) catch e { fail Damaged { reason: "{e}" } }
   var catalog = Catalog {
+    names: Names.new(Map.of_pairs(saved.parts.map((name, part) => (copy name, copy part.name)))),
     pending: saved.pending,
     notice: saved.notice,
     waiting: saved.waiting,
@@ -1132,7 +1140,6 @@ pub fn Catalog.decode(bytes: [u8]) -> Catalog {
   for name, part in saved.parts {
     if Size.of(part.name.arrival) is none { fail Damaged { reason: "{name}: no such arrival" } }
 
-    catalog.names.entries[name] = part.name
     catalog.versions[name] = Version.read(part.export, part.format) catch e {
       fail Damaged { reason: "{name}: {e.reason}" }
     }

@@ -5,9 +5,8 @@ part of catalog
 
 // What has to be noted before a pass changes the names.
 data Outset {
-  going: List<Text>,        // the names whose exports go in this pass
+  going: List<Text>,  // the names whose exports go in this pass
   coming_back: List<Text>,  // the absent names that have exports again
-  latest_arrival: Int,
   exported: Map<Text, Name>,  // the exported names' entries, if any export goes or comes back
   copies: Renames,  // the parts that go now, by the names that they may have been copied to
   renames_back: Renames,  // the missing parts, by their possible names that are exported
@@ -27,7 +26,6 @@ fn Catalog.outset(self, exports: Map<Text, Export>) -> Outset {
   Outset {
     going,
     coming_back,
-    latest_arrival: @names.latest_arrival(),
     exported: @names.entries.filter((name, _) => not is_quiet and exports.has(name)),
     copies: @find_copies(going, staying),
     renames_back: @find_renames_back(exports),
@@ -67,8 +65,8 @@ fn Catalog.find_copies(self, going: [Text], staying: [Text]) -> Renames {
   copies
 }
 
-// Follows up a pass that has been judged, and returns all its events.
-fn Catalog.follow_comebacks(
+// Follows the possible renames in a pass that has been judged, and returns all its events.
+fn Catalog.follow_possible(
   edit self,
   outset: Outset,
   take judged: List<Event>,
@@ -86,26 +84,37 @@ fn Catalog.follow_comebacks(
     (old @pending).has(used) or @is_possibly_affected(used, old @possible, exports)
   }
 
-  @settle_absences(outset, judged, exports)
-  followed = @follow_possible(outset, judged, exports)
+  followed = @pass_on_possible(outset, judged, exports)
   events = @flag_rollbacks(outset.renames_back, followed, exports)
   @flag_possible()
   events
 }
 
-// Puts the parts that are back in their old places, and takes their names back from their heirs.
-fn Catalog.settle_absences(edit self, outset: Outset, events: [Event], exports: Map<Text, Export>) {
-  claim identical(@versions, old @versions) and identical(@pending, old @pending)
+// Ends the absences of the names that are back, which keep their places and take their names back
+// from their heirs. Only now is it known which those are, and the rest are placed as arrivals.
+fn Catalog.settle_absences(
+  edit self,
+  outset: Outset,
+  arrived: [Text],
+  events: [Event],
+  exports: Map<Text, Export>,
+) {
+  claim identical(self, Catalog {
+    ..old self,
+    names: @names,
+    absences: @absences,
+    possible: @possible,
+  })
 
-  @absences.give_up(@overtaken(outset.latest_arrival, events))
-  returned = Set.of(@absences.turns.keys().filter(name => @names.is_present(name)))
-  for name in returned { @names.entries[name].arrival = outset.exported[name].arrival }
-  for name in maybe_arrivals(returned, outset.exported, exports) {
-    @names.entries[name].comeback = outset.latest_arrival + 1
-  }
+  @absences.give_up(@overtaken(arrived, events))
+  back = Set.of(@absences.turns.keys().filter(name => @names.is_present(name)))
+  @names.place_arrivals(
+    arrived.filter(name => not back.has(name)),
+    maybe_arrivals(back, outset.exported, exports),
+  )
 
-  for loan in @absences.end(returned, @names) {
-    @names.entries[loan.heir].forget(loan.names)
+  for loan in @absences.end(back, @names) {
+    @names.disinherit(loan.heir, loan.names)
     @possible.add(loan.heir, loan.names)
   }
 
@@ -115,14 +124,14 @@ fn Catalog.settle_absences(edit self, outset: Outset, events: [Event], exports: 
 // Returns the names that may have been copied to, and not just exported again: those that are back
 // beside a later heir, and those whose exports we can't yet compare.
 fn maybe_arrivals(
-  returned: Set<Text>,
+  back: Set<Text>,
   exported: Map<Text, Name>,
   exports: Map<Text, Export>,
 ) -> Set<Text> {
-  var names = returned.filter(name => exports[name] is :unusable)
+  var names = back.filter(name => exports[name] is :unusable)
   for _, heir in exported {
     for name in heir.former_names {
-      if returned.has(name) and exported[name].arrival < heir.arrival { names.add(name) }
+      if back.has(name) and exported[name].arrival < heir.arrival { names.add(name) }
     }
   }
 
@@ -132,12 +141,8 @@ fn maybe_arrivals(
 // Returns the absent parts that may have been more than away: they've been flagged, or a part of
 // their size has arrived or changed. Comparing whole shapes could take minutes for a large
 // assembly.
-fn Catalog.overtaken(self, latest_arrival: Int, events: [Event]) -> Set<Text> {
-  arrived = @names.present().filter(name => {
-    @names.entries[name].arrival > latest_arrival and not @absences.turns.has(name)
-  })
-
-  others = Set.of(arrived + changed_names(events))
+fn Catalog.overtaken(self, arrived: [Text], events: [Event]) -> Set<Text> {
+  others = Set.of(arrived.filter(name => not @absences.turns.has(name)) + changed_names(events))
   sizes = BoxTree.new(others.map(name => @versions[name].shape.sides().bounds()))
   Set.of(@absences.turns.keys().filter(name => {
     size = @versions[name].shape.sides().bounds().widened(max_size_difference)
@@ -180,7 +185,7 @@ fn is_good(exports: Map<Text, Export>, name: Str) -> Bool { exports.get(name) is
 
 // Passes names along the possible renames, forward and back, and adds those to the pass's events.
 // The parts themselves are still missing, so each goes on looking for its own revision.
-fn Catalog.follow_possible(
+fn Catalog.pass_on_possible(
   edit self,
   outset: Outset,
   take events: List<Event>,

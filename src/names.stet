@@ -17,7 +17,9 @@ pub data Name {
 
 pub Name is Json
 
-pub data Names { entries: Map<Text, Name> = Map() }
+pub type Names { pub readonly entries: Map<Text, Name> }
+
+pub fn Names.new(take entries: Map<Text, Name> = Map()) -> Names { Names { entries } }
 
 // Returns the names that a job may use for this part.
 pub fn Names.all_for(self, name: Str) -> List<Text> {
@@ -108,10 +110,8 @@ pub fn Names.note_departures(edit self, has_export: fn(Str) -> Bool) -> List<Tex
   departed
 }
 
-pub fn Names.latest_arrival(self) -> Int { @entries.map((_, entry) => entry.arrival).max() else 0 }
-
 // Records which of these names are new or have come back, and returns those. A name that's in use
-// again no longer stands for any other part.
+// again no longer stands for any other part. Their places are left to `place_arrivals`.
 pub fn Names.note_arrivals(edit self, names: [Text]) -> List<Text> {
   claim every name in result { names.has(name) }
   claim every part: Text, name: Text {
@@ -119,21 +119,29 @@ pub fn Names.note_arrivals(edit self, names: [Text]) -> List<Text> {
   }
 
   arrived = Set.of(names).filter(name => not @is_present(name))
-  arrival = @latest_arrival() + 1
   for name in arrived {
     invariant every part: Text, former: Text {
       @has_had(part, former) == (old self).has_had(part, former)
     }
 
-    edit entry = @entries.get_or_insert(name, Name { arrival })
-    (entry.arrival, entry.presence) = (arrival, :present)
+    @entries.get_or_insert(name, Name { arrival: 0 }).presence = :present
   }
 
   for _, edit entry in @entries { entry.forget(arrived) }
   arrived.into_list()
 }
 
-pub fn Name.forget(edit self, names: Set<Text>) {
+// Gives the arrivals the next place. The doubtful names keep their own, and get it as a comeback.
+pub fn Names.place_arrivals(edit self, arrivals: [Text], doubtful: Set<Text>) {
+  place = (@entries.map((_, entry) => entry.arrival).max() else 0) + 1
+  for name in arrivals { @entries[name].arrival = place }
+  for name in doubtful { @entries[name].comeback = place }
+}
+
+// The heir no longer has these among its former names.
+pub fn Names.disinherit(edit self, heir: Str, names: Set<Text>) { @entries[heir].forget(names) }
+
+fn Name.forget(edit self, names: Set<Text>) {
   claim every name: Text {
     @former_names.has(name) == ((old @former_names).has(name) and not names.has(name))
   }

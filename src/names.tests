@@ -5,7 +5,7 @@ type Batches = List<Batch> where it.size <= 5
 test "a part's predecessors are those of its former names that none of the others has had" (
   batches: Batches,
 ) {
-  var names = Names {}, earlier = List<List<Text>>()
+  var names = Names.new(), earlier = List<List<Text>>()
   for i, batch in batches {
     heirs = List.filled_by(if batch.is_large { few_names + 1 } else { 2 }, j => "{i} {j}")
     var parts = List<Text>()
