@@ -20,6 +20,13 @@ pub fn Version.read(text: Str, format: Format = :part) -> Version {
   Version { text, format, shape: Frozen.of(Shape.read(text, format)) }
 }
 
+// Returns true for any difference that counts, in the outline or inside it.
+fn Version.differs_from(self, other: Version) -> Bool {
+  claim result == differs(self, other)
+
+  @text != other.text and not @shape.is_same_as(other.shape)
+}
+
 // What's in the exports folder under a part's name. An unusable file is faulty or unfinished.
 pub type Export = good(Version) | unusable
 
@@ -665,7 +672,7 @@ fn Catalog.rename_back(edit self, parts: [Text], name: Str, version: Version) ->
     last = @versions[part]
     if changes.size == max_described or tries == max_tries { continue }
 
-    if last.text != version.text and not last.shape.is_same_as(version.shape) {
+    if last.differs_from(version) {
       changes.push_unique(differences.describe(last.shape, version.shape))
       tries += 1
     }
@@ -758,7 +765,7 @@ spec fn Catalog.has_matched(
         before.names.goes_by(part, used)
           and before.versions.get(part) is some(last)
           and before.versions.get(name) is some(version)
-          and is_revision(last, version)
+          and differs_within_outline(last, version)
       }
     }
 }
@@ -925,12 +932,12 @@ fn Catalog.find_replacements(edit self, departed: [Text], newcomers: [Text]) -> 
     prove every other in successors {
       newcomers.has(other)
         and @versions.has(other)
-        and is_revision(@versions[name], @versions[other])
+        and differs_within_outline(@versions[name], @versions[other])
     }
 
     prove newcomers.has(first)
       and (old @versions).has(first)
-      and is_revision((old @versions)[name], (old @versions)[first])
+      and differs_within_outline((old @versions)[name], (old @versions)[first])
     var sentences = differences.describe(shape, @versions[first].shape)
     if successors.size > 1 {
       sentences.push("it may instead have become {successors[1..].join(" or ")}, which differs too")
@@ -1024,7 +1031,7 @@ fn Catalog.take_in(edit self, name: Str, version: Version) -> Event? {
   }
 
   if known.text == version.text { return none }
-  if known.shape.is_same_as(version.shape) { return :same(name) }
+  if not known.differs_from(version) { return :same(name) }
 
   sentences = differences.describe(known.shape, version.shape)
   @add_pending(name, name, sentences)

@@ -38,15 +38,9 @@ fn Catalog.begin_absences(edit self, outset: Outset, exports: Map<Text, Export>)
   claim identical(self, Catalog { ..old self, absences: @absences })
 
   @absences.begin(outset.going)
-  @absences.give_up(Set.of(outset.coming_back.filter(name => @is_revised_by(name, exports[name]))))
-}
-
-fn Catalog.is_revised_by(self, part: Str, export: Export) -> Bool {
-  claim result == (export is :good(version) and differs(@versions[part], version))
-
-  :good(version) = export else return false
-  known = @versions[part]
-  known.text != version.text and not known.shape.is_same_as(version.shape)
+  @absences.give_up(Set.of(outset.coming_back.filter(name => {
+    exports[name] is :good(version) and @versions[name].differs_from(version)
+  })))
 }
 
 // Looks for the twins that only came after these parts if their comebacks were arrivals.
@@ -238,7 +232,7 @@ fn Catalog.flag_rollbacks(
 
     :good(version) = exports[name] else continue
     part = parts.first_where(
-      other => @names.is_gone(other) and @is_revised_by(other, exports[name])
+      other => @names.is_gone(other) and @versions[other].differs_from(version)
     ) else continue
     prove is_listed(renames_back, name, part) and @is_unlike(part, name, exports)
     sentences = differences.describe(@versions[part].shape, version.shape)

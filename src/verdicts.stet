@@ -112,7 +112,7 @@ spec fn Catalog.is_affected(self, used: Text, exports: Map<Text, Export>) -> Boo
   }
 }
 
-spec fn is_revision(last: Version, version: Version) -> Bool {
+spec fn differs_within_outline(last: Version, version: Version) -> Bool {
   opaque
 
   not last.shape.is_same_as(version.shape)
@@ -124,7 +124,7 @@ spec fn Catalog.may_be_replaced(self, part: Text, exports: Map<Text, Export>) ->
   not exports.has(part) and @versions.get(part) is some(last) and any name: Text {
     not @versions.has(name)
       and exports.get(name) is some(:good(version))
-      and is_revision(last, version)
+      and differs_within_outline(last, version)
   }
 }
 
