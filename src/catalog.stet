@@ -60,15 +60,15 @@ pub fn Catalog.new() -> Catalog { Catalog {} }
 pub fn Catalog.review(edit self, exports: Map<Text, Export>) -> List<Event> {
   // A name that's been renamed back is never judged by the stale version that it was left with.
   claim every name, known in old @versions {
-    (@has_judged(name, known, exports) and not (old self).is_renamed_back(name, exports))
+    (@has_judged(name, known, exports) and not (old self).has_rename_back_to(name, exports))
       or any part, last in old @versions {
-        (old self).may_return(part, name, exports) and @has_judged(name, last, exports)
+        (old self).may_be_renamed_back(part, name, exports) and @has_judged(name, last, exports)
       }
   }
 
   // A difference after a rename back flags all of the part's names.
   claim every part: Text, name: Text, used: Text {
-    if (old self).has_returned(part, name, exports)
+    if (old self).is_renamed_back(part, name, exports)
         and (old self).is_unlike(part, name, exports)
         and (old @names).goes_by(part, used) {
       @pending.has(used)
@@ -80,7 +80,7 @@ pub fn Catalog.review(edit self, exports: Map<Text, Export>) -> List<Event> {
     if (old self).is_unlike(name, name, exports)
         and (old @names).has_had(name, used)
         and exports.get(used) is not some(:good(_)) {
-      @pending.has(used) or any part: Text { (old self).may_return(part, name, exports) }
+      @pending.has(used) or any part: Text { (old self).may_be_renamed_back(part, name, exports) }
     }
   }
 
@@ -102,7 +102,7 @@ pub fn Catalog.review(edit self, exports: Map<Text, Export>) -> List<Event> {
   // This comes before the arrivals, which take their names away from the parts that had them.
   missing = @follow_missing(exports)
   (arrived, found) = @judge_exports(exports, missing)
-  judged = missing.renames + found
+  judged = missing.twin_events + found
   @settle_absences(outset, arrived, judged, exports)
   events = @follow_possible(outset, judged, exports)
   @just_flagged.clear()
@@ -111,24 +111,22 @@ pub fn Catalog.review(edit self, exports: Map<Text, Export>) -> List<Event> {
 
 // What has become of the parts that have no export.
 data Missing {
-  departed: List<Text>,            // those that go in this pass, for the first time or again
-  was_gone: Set<Text>,             // those that went in an earlier one, and hadn't been found
-  renames: List<Event>,            // of the departed, to parts that were here already
-  revived: Map<Text, List<Text>>,  // each old name that's exported again, and the parts that had it
-  renames_back: List<Event>,
+  departed: List<Text>,      // those that go in this pass, for the first time or again
+  was_gone: Set<Text>,       // those that went in an earlier one, and hadn't been found
+  renames_back: Renames,     // each old name that's exported again, and the parts that had it
+  twin_events: List<Event>,  // the renames of the departed to twins that were here already
+  rename_back_events: List<Event>,
 }
 
-spec fn Catalog.has_revived(
-  self,
-  revived: Map<Text, List<Text>>,
-  exports: Map<Text, Export>,
-) -> Bool {
+spec fn Catalog.are_renames_back(self, renames_back: Renames, exports: Map<Text, Export>) -> Bool {
   (every part: Text, name: Text {
-    if @has_returned(part, name, exports) { revived.has(name) and revived[name].has(part) }
+    if @is_renamed_back(part, name, exports) {
+      renames_back.has(name) and renames_back[name].has(part)
+    }
   })
-    and every name, parts in revived {
+    and every name, parts in renames_back {
       if exports.get(name) is some(:good(_)) {
-        every part in parts { @may_return(part, name, exports) }
+        every part in parts { @may_be_renamed_back(part, name, exports) }
       }
     }
 }
@@ -138,13 +136,14 @@ fn Catalog.follow_missing(edit self, exports: Map<Text, Export>) -> Missing {
   claim every name: Text { @versions.has(name) == (old @versions).has(name) }
   claim every name: Text {
     identical(@versions.get(name), (old @versions).get(name))
-      or any part: Text { (old self).may_return(part, name, exports) }
+      or any part: Text { (old self).may_be_renamed_back(part, name, exports) }
   }
 
   claim every name, known in old @versions {
-    (identical(@versions.get(name), some(known)) and not (old self).is_renamed_back(name, exports))
+    (identical(@versions.get(name), some(known))
+        and not (old self).has_rename_back_to(name, exports))
       or any part, last in old @versions {
-        (old self).may_return(part, name, exports) and @has_judged(name, last, exports)
+        (old self).may_be_renamed_back(part, name, exports) and @has_judged(name, last, exports)
       }
   }
 
@@ -170,7 +169,7 @@ fn Catalog.follow_missing(edit self, exports: Map<Text, Export>) -> Missing {
   }
 
   claim every part: Text, name: Text, used: Text {
-    if (old self).has_returned(part, name, exports)
+    if (old self).is_renamed_back(part, name, exports)
         and (old self).is_unlike(part, name, exports)
         and (old @names).goes_by(part, used) {
       @pending.has(used)
@@ -179,28 +178,28 @@ fn Catalog.follow_missing(edit self, exports: Map<Text, Export>) -> Missing {
 
   spec before = self
   was_gone = Set.of(@names.unaccounted_for())
-  (departed, renames) = @settle_departures(exports)
-  revived = @find_revived(@find_returning(departed, exports), exports)
-  prove before.has_revived(revived, exports) by {
+  (departed, twin_events) = @settle_departures(exports)
+  renames_back = @by_exported_old_name(@find_renamed_back(departed, exports), exports)
+  prove before.are_renames_back(renames_back, exports) by {
     prove every part: Text, name: Text {
-      if before.has_returned(part, name, exports) {
-        @may_return(part, name, exports)
+      if before.is_renamed_back(part, name, exports) {
+        @may_be_renamed_back(part, name, exports)
           and @names.presence_of(part) == :gone
           and not @is_arriving(part, exports)
       }
     }
   }
 
-  prove every name, parts in revived {
+  prove every name, parts in renames_back {
     if exports.get(name) is some(:good(_)) {
-      not parts.is_empty() and before.may_return(parts[0], name, exports)
+      not parts.is_empty() and before.may_be_renamed_back(parts[0], name, exports)
     }
   }
 
-  renames_back = @rename_all_back(revived, exports)
+  rename_back_events = @rename_all_back(renames_back, exports)
   prove every name: Text {
     if @is_unlike(name, name, exports) {
-      not revived.has(name) and before.is_unlike(name, name, exports)
+      not renames_back.has(name) and before.is_unlike(name, name, exports)
     }
   }
 
@@ -208,7 +207,9 @@ fn Catalog.follow_missing(edit self, exports: Map<Text, Export>) -> Missing {
     before.pending.has(used) or before.is_affected(used, exports)
   } by {
     prove every name: Text {
-      if before.is_back_changed(revived, name, exports) { before.has_changed(name, exports) }
+      if before.is_changed_rename_back(renames_back, name, exports) {
+        before.has_changed(name, exports)
+      }
     }
 
     prove every name: Text {
@@ -217,18 +218,18 @@ fn Catalog.follow_missing(edit self, exports: Map<Text, Export>) -> Missing {
   }
 
   prove every part: Text, name: Text, used: Text {
-    if before.has_returned(part, name, exports)
+    if before.is_renamed_back(part, name, exports)
         and before.is_unlike(part, name, exports)
         and before.names.goes_by(part, used) {
       @pending.has(used)
     }
   } by {
-    prove revived.has(name) and revived[name].has(part)
-    prove before.is_back_changed(revived, name, exports)
+    prove renames_back.has(name) and renames_back[name].has(part)
+    prove before.is_changed_rename_back(renames_back, name, exports)
     prove @names.goes_by(name, used)
   }
 
-  Missing { departed, was_gone, renames, revived, renames_back }
+  Missing { departed, was_gone, renames_back, twin_events, rename_back_events }
 }
 
 // Returns the names that are new or have come back, and what's found.
@@ -258,8 +259,8 @@ fn Catalog.judge_exports(
       }
   }
 
-  Missing { departed, was_gone, revived, renames_back, .. } = missing
-  returned = Set.of(renames_back.filter_map(event => {
+  Missing { departed, was_gone, renames_back, rename_back_events, .. } = missing
+  renamed_back = Set.of(rename_back_events.filter_map(event => {
     if event is :renamed(part, _) { copy part } else { none }
   }))
 
@@ -278,16 +279,17 @@ fn Catalog.judge_exports(
     not @versions.has(name) and exports.get(name) is some(:good(_))
   }
 
-  judged = @take_in_all(exports).filter(event => not (event is :same(name) and revived.has(name)))
+  judged =
+    @take_in_all(exports).filter(event => not (event is :same(name) and renames_back.has(name)))
   going = @with_awaiting(departed, added, exports)
-  matched = @match_arrivals(going, returned, arrived, added)
+  matched = @match_arrivals(going, renamed_back, arrived, added)
 
   // A part that went earlier only needs to wait once it's taken for another, which may be its twin.
   to_wait = departed.filter(part => not was_gone.has(part))
     + was_gone.keys().filter(part => not @names.is_gone(part))
-  @update_waits(to_wait, returned.union(Set.of(arrived)), added, exports)
+  @update_waits(to_wait, renamed_back.union(Set.of(arrived)), added, exports)
   overwrites = @find_overwrites(departed, was_gone, changed_names(judged))
-  (arrived, back + judged + renames_back + matched + overwrites)
+  (arrived, back + judged + rename_back_events + matched + overwrites)
 }
 
 fn changed_names(events: [Event]) -> List<Text> {
@@ -420,21 +422,21 @@ fn Catalog.later_of_size(self, name: Str, parts: [Text], sizes: BoxTree) -> List
 // Returns the missing parts whose old names are exported. A part is left out if its shape is
 // arriving under another name. That can't be a missing part's former name, or twins that are both
 // renamed back would be taken for each other.
-fn Catalog.find_returning(self, departed: [Text], exports: Map<Text, Export>) -> List<Text> {
+fn Catalog.find_renamed_back(self, departed: [Text], exports: Map<Text, Export>) -> List<Text> {
   claim every part in result {
     not exports.has(part) and (@names.presence_of(part) == :gone or departed.has(part))
   }
 
   claim every part: Text, name: Text {
-    if @may_return(part, name, exports)
+    if @may_be_renamed_back(part, name, exports)
         and @names.presence_of(part) == :gone
         and not @is_arriving(part, exports) {
       result.has(part)
     }
   }
 
-  is_any_back = departed.any(part => @has_old_name_in(part, exports))
-  in_doubt = if is_any_back { @names.in_doubt() } else { Set() }
+  is_any_old_name = departed.any(part => @has_old_name_in(part, exports))
+  in_doubt = if is_any_old_name { @names.in_doubt() } else { Set() }
   unaccounted = @names.unaccounted_for() + departed.filter(part => in_doubt.has(part))
   missing = unaccounted.filter(part => not exports.has(part))
   other_shapes = @arriving_shapes(exports, @names.formerly(missing))
@@ -467,34 +469,30 @@ fn Catalog.arriving_shapes(
 
 fn Catalog.has_old_name_in(self, part: Str, exports: Map<Text, Export>) -> Bool {
   claim every name: Text {
-    if @may_return(part, name, exports) { result }
+    if @may_be_renamed_back(part, name, exports) { result }
   }
 
   @names.entries[part].former_names.any(name => exports.has(name) and @versions.has(name))
 }
 
 // Returns each name in the exports that one of these parts once had, with the parts that had it.
-fn Catalog.find_revived(
-  self,
-  returning: [Text],
-  exports: Map<Text, Export>,
-) -> Map<Text, List<Text>> {
+fn Catalog.by_exported_old_name(self, missing: [Text], exports: Map<Text, Export>) -> Renames {
   claim every name, parts in result {
     not parts.is_empty()
       and @versions.has(name)
-      and every part in parts { returning.has(part) and @names.has_had(part, name) }
+      and every part in parts { missing.has(part) and @names.has_had(part, name) }
   }
 
-  claim every part in returning, name: Text {
-    if @may_return(part, name, exports) { result.has(name) and result[name].has(part) }
+  claim every part in missing, name: Text {
+    if @may_be_renamed_back(part, name, exports) { result.has(name) and result[name].has(part) }
   }
 
-  var revived = Map<Text, List<Text>>()
-  for i, part in returning {
-    invariant every _, parts in revived { not parts.is_empty() }
+  var renames_back: Renames = Map()
+  for i, part in missing {
+    invariant every _, parts in renames_back { not parts.is_empty() }
     invariant every other: Text, name: Text {
-      (revived.get(name) is some(parts) and parts.has(other))
-        == (returning[..i].has(other)
+      (renames_back.get(name) is some(parts) and parts.has(other))
+        == (missing[..i].has(other)
           and @names.has_had(other, name)
           and exports.has(name)
           and @versions.has(name))
@@ -502,12 +500,14 @@ fn Catalog.find_revived(
 
     exported = @names.entries[part].former_names.keys()
       .filter(name => exports.has(name) and @versions.has(name))
-    add_to_each(edit revived, exported, part)
+    add_to_each(edit renames_back, exported, part)
   }
 
-  prove every name, parts in revived { not parts.is_empty() and revived[name].has(parts[0]) }
+  prove every name, parts in renames_back {
+    not parts.is_empty() and renames_back[name].has(parts[0])
+  }
 
-  revived
+  renames_back
 }
 
 fn add_to_each(edit groups: Map<Text, List<Text>>, keys: [Text], item: Str) {
@@ -532,41 +532,42 @@ fn add_to_each(edit groups: Map<Text, List<Text>>, keys: [Text], item: Str) {
   }
 }
 
-// The name's good export brings back a part that has gone by the other name.
-spec fn Catalog.brings_back(
+// The name has a good export, and a part that has gone by the other name is renamed back to it.
+spec fn Catalog.gains_by_rename_back(
   self,
-  revived: Map<Text, List<Text>>,
+  renames_back: Renames,
   name: Text,
   other: Text,
   exports: Map<Text, Export>,
 ) -> Bool {
   exports.get(name) is some(:good(_))
-    and revived.get(name) is some(parts)
+    and renames_back.get(name) is some(parts)
     and any part in parts { @names.goes_by(part, other) }
 }
 
-spec fn Catalog.is_back_changed(
+// The name's export differs from a part that's renamed back to it.
+spec fn Catalog.is_changed_rename_back(
   self,
-  revived: Map<Text, List<Text>>,
+  renames_back: Renames,
   name: Text,
   exports: Map<Text, Export>,
 ) -> Bool {
-  revived.get(name) is some(parts) and any part in parts { @is_unlike(part, name, exports) }
+  renames_back.get(name) is some(parts) and any part in parts { @is_unlike(part, name, exports) }
 }
 
 fn Catalog.rename_all_back(
   edit self,
-  revived: Map<Text, List<Text>>,
+  renames_back: Renames,
   exports: Map<Text, Export>,
 ) -> List<Event> {
-  proved require every name, parts in revived {
+  proved require every name, parts in renames_back {
     not parts.is_empty() and @versions.has(name) and every part in parts { not exports.has(part) }
   }
 
   claim every name, known in old @versions {
-    if revived.has(name) and exports.get(name) is some(:good(_)) {
+    if renames_back.has(name) and exports.get(name) is some(:good(_)) {
       any part, last in old @versions {
-        revived[name].has(part) and @has_judged(name, last, exports)
+        renames_back[name].has(part) and @has_judged(name, last, exports)
       }
     } else {
       identical(@versions.get(name), some(known))
@@ -575,7 +576,7 @@ fn Catalog.rename_all_back(
 
   claim every name, _ in old @pending { @pending.has(name) }
   claim every name: Text {
-    if revived.has(name) and exports.get(name) is some(:good(_)) {
+    if renames_back.has(name) and exports.get(name) is some(:good(_)) {
       @versions.has(name)
     } else {
       identical(@versions.get(name), (old @versions).get(name))
@@ -585,38 +586,39 @@ fn Catalog.rename_all_back(
   claim every part: Text, name: Text {
     @names.has_had(part, name)
       == ((old @names).has_had(part, name)
-        or (name != part and (old self).brings_back(revived, part, name, exports)))
+        or (name != part and (old self).gains_by_rename_back(renames_back, part, name, exports)))
   }
 
   claim every used: Text {
     @pending.has(used)
       == ((old @pending).has(used) or any name: Text {
-        (old self).is_back_changed(revived, name, exports) and @names.goes_by(name, used)
+        (old self).is_changed_rename_back(renames_back, name, exports)
+          and @names.goes_by(name, used)
       })
   }
 
-  @names.rename_all(revived.filter((name, _) => exports.get(name) is some(:good(_))))
+  @names.rename_all(renames_back.filter((name, _) => exports.get(name) is some(:good(_))))
   var events = List<Event>()
-  for name, parts in revived {
+  for name, parts in renames_back {
     invariant every other: Text { @versions.has(other) == (old @versions).has(other) }
     invariant every used: Text {
       @pending.has(used)
         == ((old @pending).has(used) or any other: Text {
           not _rest.has(other)
-            and (old self).is_back_changed(revived, other, exports)
+            and (old self).is_changed_rename_back(renames_back, other, exports)
             and @names.goes_by(other, used)
         })
     }
 
     invariant every other: Text {
-      (revived.has(other) and exports.get(other) is some(:good(_)))
+      (renames_back.has(other) and exports.get(other) is some(:good(_)))
         or identical(@versions.get(other), (old @versions).get(other))
     }
 
     invariant every other, known in old @versions {
-      if revived.has(other) and not _rest.has(other) and exports.get(other) is some(:good(_)) {
+      if renames_back.has(other) and not _rest.has(other) and exports.get(other) is some(:good(_)) {
         any part, last in old @versions {
-          revived[other].has(part) and @has_judged(other, last, exports)
+          renames_back[other].has(part) and @has_judged(other, last, exports)
         }
       } else {
         identical(@versions.get(other), some(known))
@@ -770,12 +772,12 @@ spec fn Catalog.has_matched(
     }
 }
 
-// Looks for the parts that have gone among those that have arrived. `returned` are the parts that
-// have just been renamed back, and `added` are the arrivals that have never been seen before.
+// Looks for the parts that have gone among those that have arrived. `renamed_back` are the parts
+// that have just been renamed back, and `added` are the arrivals that have never been seen before.
 fn Catalog.match_arrivals(
   edit self,
   departed: [Text],
-  returned: Set<Text>,
+  renamed_back: Set<Text>,
   arrived: [Text],
   added: [Text],
 ) -> List<Event> {
@@ -787,11 +789,11 @@ fn Catalog.match_arrivals(
 
   if arrived.is_empty() { return [] }
 
-  in_doubt = @names.in_doubt().difference(returned)
-  missing = Set.of(departed + @names.unaccounted_for()).difference(returned)
+  in_doubt = @names.in_doubt().difference(renamed_back)
+  missing = Set.of(departed + @names.unaccounted_for()).difference(renamed_back)
   var events = @match_shapes(missing, arrived)
   if not departed.is_empty() and not added.is_empty() {
-    events.append(@match_outlines(departed, returned, added))
+    events.append(@match_outlines(departed, renamed_back, added))
   }
 
   // These come last, since a match with a part that may not be missing mustn't hide a change.
@@ -858,7 +860,7 @@ fn Catalog.match_doubtful(edit self, in_doubt: Set<Text>, arrived: [Text]) -> Li
 fn Catalog.match_outlines(
   edit self,
   departed: [Text],
-  returned: Set<Text>,
+  renamed_back: Set<Text>,
   added: [Text],
 ) -> List<Event> {
   proved require every name in departed { not added.has(name) }
@@ -872,7 +874,7 @@ fn Catalog.match_outlines(
   in_doubt = @names.in_doubt()
   inherited = @names.formerly(added)
   var unmatched = List<Text>(), twinned = List<Text>()
-  for name in departed.filter(name => not returned.has(name)) {
+  for name in departed.filter(name => not renamed_back.has(name)) {
     invariant every part in unmatched { departed.has(part) }
     invariant every part in twinned { departed.has(part) }
 
@@ -1045,7 +1047,8 @@ pub fn Catalog.all_names(self) -> List<Text> { @versions.keys() }
 pub fn Catalog.knows(self, name: Str) -> Bool { @versions.has(name) }
 
 // Returns the names that are left over when each part that goes by a name in use keeps all of its
-// own. So a missing part stays if an old name of it has a refused export, which may bring it back.
+// own. So a missing part stays if an old name of it has a refused export, to which it may be
+// renamed back.
 pub fn Catalog.finished(self, in_use: Set<Text>) -> Set<Text> {
   claim every name: Text {
     result.has(name) == (@versions.has(name) and not @names.is_related(name, in_use))

@@ -5,16 +5,17 @@ part of catalog
 
 // What has to be noted before a pass changes the names.
 data Outset {
-  going: List<Text>,  // the names whose exports go in this pass
-  coming_back: List<Text>,  // the absent names that have exports again
+  going: List<Text>,          // the names whose exports go in this pass
+  coming_back: List<Text>,    // the absent names that have exports again
   exported: Map<Text, Name>,  // the exported names' entries, if any export goes or comes back
-  copies: Renames,  // the parts that go now, by the names that they may have been copied to
-  renames_back: Renames,  // the missing parts, by their possible names that are exported
+  // the parts that go now, by the names that they may have been copied to
+  possible_renames: Renames,
+  possible_renames_back: Renames,  // the missing parts, by their possible names that are exported
 }
 
 fn Catalog.outset(self, exports: Map<Text, Export>) -> Outset {
   claim every name: Text, part: Text {
-    if is_listed(result.renames_back, name, part) {
+    if is_listed(result.possible_renames_back, name, part) {
       @possible.has(part, name) and not exports.has(part)
     }
   }
@@ -27,8 +28,8 @@ fn Catalog.outset(self, exports: Map<Text, Export>) -> Outset {
     going,
     coming_back,
     exported: @names.entries.filter((name, _) => not is_quiet and exports.has(name)),
-    copies: @find_copies(going, staying),
-    renames_back: @find_renames_back(exports),
+    possible_renames: @find_possible_renames(going, staying),
+    possible_renames_back: @find_possible_renames_back(exports),
   }
 }
 
@@ -44,8 +45,8 @@ fn Catalog.begin_absences(edit self, outset: Outset, exports: Map<Text, Export>)
 }
 
 // Looks for the twins that only came after these parts if their comebacks were arrivals.
-fn Catalog.find_copies(self, going: [Text], staying: [Text]) -> Renames {
-  var copies: Renames = Map()
+fn Catalog.find_possible_renames(self, going: [Text], staying: [Text]) -> Renames {
+  var renames: Renames = Map()
   came_back = staying.filter(name => @names.entries[name].comeback > 0)
   for part in going {
     arrival = @names.entries[part].arrival
@@ -53,10 +54,10 @@ fn Catalog.find_copies(self, going: [Text], staying: [Text]) -> Renames {
       @names.entries[name].arrival <= arrival < @names.entries[name].comeback
     })
 
-    _ = @find_renames(part, later, edit copies)
+    _ = @find_renames(part, later, edit renames)
   }
 
-  copies
+  renames
 }
 
 // Follows the possible renames in a pass that has been judged, and returns all its events.
@@ -67,7 +68,7 @@ fn Catalog.follow_possible(
   exports: Map<Text, Export>,
 ) -> List<Event> {
   proved require every name: Text, part: Text {
-    if is_listed(outset.renames_back, name, part) {
+    if is_listed(outset.possible_renames_back, name, part) {
       @possible.has(part, name) and not exports.has(part)
     }
   }
@@ -79,7 +80,7 @@ fn Catalog.follow_possible(
   }
 
   followed = @pass_on_possible(outset, judged, exports)
-  events = @flag_rollbacks(outset.renames_back, followed, exports)
+  events = @flag_possible_renames_back(outset.possible_renames_back, followed, exports)
   @flag_possible()
   events
 }
@@ -161,7 +162,7 @@ fn Catalog.note_loans(edit self, exported: Map<Text, Name>, events: [Event]) {
 }
 
 // Returns the exported names that a missing part may have had, each with those parts.
-fn Catalog.find_renames_back(self, exports: Map<Text, Export>) -> Renames {
+fn Catalog.find_possible_renames_back(self, exports: Map<Text, Export>) -> Renames {
   claim every name: Text, part: Text {
     if is_listed(result, name, part) { @possible.has(part, name) and not exports.has(part) }
   }
@@ -187,8 +188,8 @@ fn Catalog.pass_on_possible(
 ) -> List<Event> {
   claim identical(self, Catalog { ..old self, possible: @possible })
 
-  var renames = copy outset.copies, found = Set<Text>()
-  for name, parts in outset.renames_back {
+  var renames = copy outset.possible_renames, found = Set<Text>()
+  for name, parts in outset.possible_renames_back {
     renames.get_or_insert(name, []).append(parts.filter(part => @names.is_gone(part)))
   }
 
@@ -202,8 +203,8 @@ fn Catalog.pass_on_possible(
   events.filter(event => not (event is :gone(name) and found.has(name)))
 }
 
-// Flags each name that may bring back a part that's gone, if it differs from that part.
-fn Catalog.flag_rollbacks(
+// Flags each possible name that a gone part may be renamed back to, if it differs from that part.
+fn Catalog.flag_possible_renames_back(
   edit self,
   renames_back: Renames,
   take events: List<Event>,

@@ -10,7 +10,7 @@ pub type Presence = present | gone | renamed
 
 pub data Name {
   arrival: Int,       // Parts that appeared in the same pass have the same number.
-  comeback: Int = 0,  // the number of a later return that may have been an arrival too
+  comeback: Int = 0,  // the number of a later comeback that may have been an arrival too
   presence: Presence = :present,
   former_names: Set<Text> = Set(),
 }

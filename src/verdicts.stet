@@ -32,7 +32,12 @@ spec fn Catalog.are_alike(self, part: Text, other: Text) -> Bool {
 }
 
 // The part is missing, and a name that it had before has a good export.
-spec fn Catalog.may_return(self, part: Text, name: Text, exports: Map<Text, Export>) -> Bool {
+spec fn Catalog.may_be_renamed_back(
+  self,
+  part: Text,
+  name: Text,
+  exports: Map<Text, Export>,
+) -> Bool {
   not exports.has(part)
     and @names.presence_of(part) != :renamed
     and @names.has_had(part, name)
@@ -78,20 +83,20 @@ spec fn Catalog.is_arriving(self, part: Text, exports: Map<Text, Export>) -> Boo
 }
 
 // The part has been renamed back, since its shape is nowhere to be found under yet another name.
-spec fn Catalog.has_returned(self, part: Text, name: Text, exports: Map<Text, Export>) -> Bool {
-  @may_return(part, name, exports)
+spec fn Catalog.is_renamed_back(self, part: Text, name: Text, exports: Map<Text, Export>) -> Bool {
+  @may_be_renamed_back(part, name, exports)
     and not @has_later_twin(part, exports)
     and not @is_arriving(part, exports)
 }
 
-spec fn Catalog.is_renamed_back(self, name: Text, exports: Map<Text, Export>) -> Bool {
-  any part: Text { @has_returned(part, name, exports) }
+spec fn Catalog.has_rename_back_to(self, name: Text, exports: Map<Text, Export>) -> Bool {
+  any part: Text { @is_renamed_back(part, name, exports) }
 }
 
 // The export under a known name differs from the last version of a part that it may be.
 spec fn Catalog.has_changed(self, name: Text, exports: Map<Text, Export>) -> Bool {
-  (@is_unlike(name, name, exports) and not @is_renamed_back(name, exports)) or any part: Text {
-    @may_return(part, name, exports) and @is_unlike(part, name, exports)
+  (@is_unlike(name, name, exports) and not @has_rename_back_to(name, exports)) or any part: Text {
+    @may_be_renamed_back(part, name, exports) and @is_unlike(part, name, exports)
   }
 }
 
