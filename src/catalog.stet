@@ -1,5 +1,6 @@
 // The last good version of every part, which each new export is compared with.
-part comebacks, verdicts
+part catalog/comebacks, catalog/flags, catalog/forgetting, catalog/saving
+part catalog/verdicts
 
 import json { Json }
 import ./absences { Absences, Loan }
@@ -49,10 +50,6 @@ pub type Catalog {
   pub readonly notice: u32 = 1,           // the number that those have in the jobs' descriptions
   just_flagged: Map<Text, Flag> = Map(),  // by the review that's under way, and empty between them
 }
-
-// A name may have been pending already, so this says where the current review's part of its
-// description starts.
-data Flag { text_start: Int }
 
 pub fn Catalog.new() -> Catalog { Catalog {} }
 
@@ -958,34 +955,6 @@ fn Catalog.find_replacements(edit self, departed: [Text], newcomers: [Text]) -> 
   events
 }
 
-// Hundreds of parts may share hundreds of old names. Once a review has added this many bytes to the
-// description for one of those, it only says that there's more.
-const long_description = 10_000
-const more_changes = "Other parts that may have had this name have changed too.\n"
-
-// `current_name` is what the part is called from now on.
-fn Catalog.add_pending(edit self, name: Str, current_name: Str, sentences: [Text]) {
-  claim every used, _ in @pending { (old @pending).has(used) or @names.goes_by(name, used) }
-  claim @pending.has(name)
-  claim every former: Text {
-    if @names.has_had(name, former) { @pending.has(former) }
-  }
-
-  claim every used, _ in old @pending { @pending.has(used) }
-
-  bullets = differences.bullets(sentences)
-  for used in @names.all_for(name) {
-    edit reason = @pending.get_or_insert(used, "")
-    flag = @just_flagged.get_or_insert(used, Flag { text_start: reason.size })
-    if used == name or reason.size - flag.text_start < long_description {
-      subject = if used == current_name { copy used } else { "{used}, now called {current_name}," }
-      reason.add("{subject} changed:\n{bullets}")
-    } else if not reason.ends_with(more_changes) {
-      reason.add(more_changes)
-    }
-  }
-}
-
 // Adds the part to `renames` under each candidate that has its shape.
 fn Catalog.find_renames(self, name: Str, candidates: [Text], edit renames: Renames) -> List<Event> {
   claim every heir: Text, part: Text {
@@ -1045,125 +1014,3 @@ fn Catalog.take_in(edit self, name: Str, version: Version) -> Event? {
 pub fn Catalog.all_names(self) -> List<Text> { @versions.keys() }
 
 pub fn Catalog.knows(self, name: Str) -> Bool { @versions.has(name) }
-
-// Returns the names that are left over when each part that goes by a name in use keeps all of its
-// own. So a missing part stays if an old name of it has a refused export, to which it may be
-// renamed back.
-pub fn Catalog.finished(self, in_use: Set<Text>) -> Set<Text> {
-  claim every name: Text {
-    result.has(name) == (@versions.has(name) and not @names.is_related(name, in_use))
-  }
-
-  Set.of(@all_names()).difference(@names.with_related(in_use))
-}
-
-// Forgets the finished names, and returns them. One with a pending change is still in use, since
-// some job has yet to be held or given its description.
-pub fn Catalog.forget_finished(edit self, in_use: Set<Text>) -> Set<Text> {
-  // A name is forgotten just if no part has both it and one that's in use or pending.
-  claim every name: Text {
-    result.has(name)
-      == ((old @versions).has(name) and not any part: Text, used: Text {
-        (in_use.has(used) or @pending.has(used))
-          and (old @names).goes_by(part, used)
-          and (old @names).goes_by(part, name)
-      })
-  }
-
-  // A part that's in use loses neither its version nor any of its names.
-  claim every used in in_use, part: Text, name: Text {
-    if (old @names).goes_by(part, used) and (old @names).goes_by(part, name) {
-      @names.goes_by(part, name) and identical(@versions.get(name), (old @versions).get(name))
-    }
-  }
-
-  claim identical(@pending, old @pending)
-  claim every name in result { not @mentions(name) }
-
-  needed = in_use.union(Set.of(@pending.keys()))
-  prove every used: Text { needed.has(used) == (in_use.has(used) or @pending.has(used)) }
-  finished = @finished(needed)
-  @versions.retain((name, _) => not finished.has(name))
-  @names.forget(finished)
-  waits.settle(edit @waiting, finished, finished)
-  known = Set.of(@all_names())
-  prove every name in finished { not known.has(name) }
-  @absences.keep_only(known)
-  @possible.keep_only(known)
-  finished
-}
-
-pub fn Catalog.clear_pending(edit self) {
-  if not @pending.is_empty() { @notice = @notice +% 1 }  // It only has to differ from the last.
-  @pending.clear()
-}
-
-data SavedPart {
-  export: Text,
-  format: Format = :part,
-  name: names.Name = names.Name { arrival: 0 },
-}
-
-data SavedCatalog {
-  parts: Map<Text, SavedPart>,
-  pending: Map<Text, Text> = Map(),
-  notice: u32 = 1,
-  waiting: List<Wait> = [],
-  absences: Absences? = none,  // An older catalog lacks these, so its gone parts went together.
-  possible: PossibleNames = PossibleNames {},
-}
-
-SavedCatalog is Json { is_saved = true }
-
-pub data Damaged { reason: Text }
-
-pub fn Catalog.encode(self) -> Text {
-  var parts = Map<Text, SavedPart>()
-  for name, version in @versions {
-    parts[name] = SavedPart {
-      export: version.text,
-      format: version.format,
-      name: @names.entries[name],
-    }
-  }
-
-  json.encode(SavedCatalog {
-    parts,
-    pending: @pending,
-    notice: @notice,
-    waiting: @waiting,
-    absences: @absences,
-    possible: @possible,
-  })
-}
-
-pub fn Catalog.decode(bytes: [u8]) -> Catalog {
-  saved = json.decode_saved<SavedCatalog>(bytes) catch e { fail Damaged { reason: "{e}" } }
-  var catalog = Catalog {
-    names: Names.new(Map.of_pairs(saved.parts.map((name, part) => (copy name, copy part.name)))),
-    pending: saved.pending,
-    notice: saved.notice,
-    waiting: saved.waiting,
-    possible: saved.possible,
-  }
-
-  for name, part in saved.parts {
-    if Size.of(part.name.arrival) is none { fail Damaged { reason: "{name}: no such arrival" } }
-
-    catalog.versions[name] = Version.read(part.export, part.format) catch e {
-      fail Damaged { reason: "{name}: {e.reason}" }
-    }
-  }
-
-  gone = catalog.names.unaccounted_for()
-  catalog.absences = saved.absences else Absences { turns: Map.of(gone, name => (copy name, 1)) }
-  for name, turn in catalog.absences.turns {
-    if Size.of(turn) is none { fail Damaged { reason: "{name}: no such turn" } }
-  }
-
-  // Someone may have taken a part out by hand.
-  known = Set.of(catalog.all_names())
-  catalog.absences.keep_only(known)
-  catalog.possible.keep_only(known)
-  catalog
-}

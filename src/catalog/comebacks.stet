@@ -266,19 +266,3 @@ fn Catalog.flag_possible(edit self) {
 
   for used, reason in reasons { @pending.get_or_insert(used, "").add(reason) }
 }
-
-// Returns these names, and those that are tied to their parts by a possible rename.
-pub fn Catalog.with_possible(self, names: Set<Text>) -> Set<Text> {
-  claim result.has_all(names)
-
-  related = @names.with_related(names)
-  var all = copy names
-  for part, possible in @possible.by_part {
-    if related.has(part) or possible.has_any(related) {
-      all.add(part)
-      all.add_all(possible)
-    }
-  }
-
-  all
-}
