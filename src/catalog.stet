@@ -1,7 +1,7 @@
 // The last good version of every part, which each new export is compared with.
 part catalog/arrivals, catalog/comebacks, catalog/departures, catalog/flags
-part catalog/forgetting, catalog/judging, catalog/renames_back, catalog/saving
-part catalog/verdicts
+part catalog/forgetting, catalog/judging, catalog/possible_renames, catalog/renames_back
+part catalog/saving, catalog/verdicts
 
 import json { Json }
 import ./absences { Absences, Loan }
@@ -94,15 +94,16 @@ pub fn Catalog.review(edit self, exports: Map<Text, Export>) -> List<Event> {
 
   claim every name, _ in old @pending { @pending.has(name) }
 
-  outset = @outset(exports)
-  @begin_absences(outset, exports)
+  possible_renames = @find_possible_renames(exports)
+  earlier = @begin_absences(exports)
 
   // This comes before the arrivals, which take their names away from the parts that had them.
   missing = @follow_missing(exports)
   (arrived, found) = @judge_exports(exports, missing)
   judged = missing.twin_events + found
-  @settle_absences(outset, arrived, judged, exports)
-  events = @follow_possible(outset, judged, exports)
+
+  @settle_absences(earlier, arrived, judged, exports)
+  events = @follow_possible(possible_renames, judged, exports)
   @just_flagged.clear()
   events
 }
