@@ -1,4 +1,44 @@
 // The last good version of every part, which each new export is compared with.
+//
+// Exports have no part numbers, so the catalog works out which part is which from its shape and
+// from the order of events. It knows a part by its latest name, and keeps this about each name:
+//
+// - `presence` says whether it's exported (present), missing with nothing to stand for it (gone),
+//   or missing and taken for another part (renamed). That part is its *heir*, and has it among its
+//   former names. A change *flags* a part's own and former names, so that their jobs are held.
+// - `arrival` is its place in the order of arrivals. A part that goes is only taken for a *twin*,
+//   which is a part of its shape, if the twin has a later place or is arriving now.
+// - `waiting` has the parts that went while a new name's export couldn't be used. They're looked
+//   for again when that's good, even if they've been taken for a twin meanwhile.
+//
+// A missing name *comes back* whenever it's exported again. If it's a former name of a part that's
+// missing, that part is *renamed back* to it.
+//
+// A name that only comes back unchanged mustn't count as an arrival, or deleting an assembly and
+// exporting it again would change which part is taken for which. So while it's away it's *absent*:
+//
+// - `absences.turns` has the order in which the absent names went. A name stops being absent when
+//   it's back, or when something happens that could make its comeback a real arrival.
+// - `absences.loans` has the former names that an heir only got by being taken for absent parts.
+//   It gives them up when those are all back.
+//
+// But the same passes could be a part that was copied to another name and back. Jobs are held for
+// that reading too:
+//
+// - `comeback` is the place that a name would have had, if its comeback was an arrival after all.
+// - `possible` has each part's *possible names*, which are the loans that it gave up, and the names
+//   of the twins that it would have been the heir of from that place. They're flagged along with
+//   the part, but are never evidence that a missing part has been found.
+//
+// A review takes these steps, whose files are in catalog/:
+//
+// 1. Note what the later steps need of the old state (possible_renames, comebacks).
+// 2. Follow each part that goes to a later twin (departures), or to an old name (renames_back).
+// 3. Compare each good export with its name's version (judging), and flag each change (flags).
+// 4. Look for the parts that are still missing among the arrivals (arrivals), and then among the
+//    parts that have just changed (judging).
+// 5. Decide which comebacks keep their places, and place the other arrivals (comebacks).
+// 6. Pass the possible names on, and flag those of the changed parts (possible_renames).
 part catalog/arrivals, catalog/comebacks, catalog/departures, catalog/flags
 part catalog/forgetting, catalog/judging, catalog/possible_renames, catalog/renames_back
 part catalog/saving, catalog/verdicts
@@ -54,7 +94,13 @@ pub type Catalog {
 
 pub fn Catalog.new() -> Catalog { Catalog {} }
 
+// Returns every name that has had a good export, even if it's gone or been renamed since.
+pub fn Catalog.all_names(self) -> List<Text> { @versions.keys() }
+
+pub fn Catalog.knows(self, name: Str) -> Bool { @versions.has(name) }
+
 // Compares the exports with the known versions, and adds each change to those that are pending.
+// The terms in its claims are in catalog/verdicts.stet.
 pub fn Catalog.review(edit self, exports: Map<Text, Export>) -> List<Event> {
   // A name that's been renamed back is never judged by the stale version that it was left with.
   claim every name, known in old @versions {
@@ -108,6 +154,20 @@ pub fn Catalog.review(edit self, exports: Map<Text, Export>) -> List<Event> {
   events
 }
 
+// Adds the part to `renames` under each candidate that has its shape.
+fn Catalog.find_renames(self, name: Str, candidates: [Text], edit renames: Renames) -> List<Event> {
+  claim every heir: Text, part: Text {
+    is_listed(renames, heir, part)
+      == (is_listed(old renames, heir, part)
+        or (part == name and candidates.has(heir) and @are_alike(name, heir)))
+  }
+
+  shape = @versions[name].shape
+  successors = candidates.filter(other => shape.is_same_as(@versions[other].shape))
+  add_to_each(edit renames, successors, name)
+  successors.map(successor => Event.renamed(name, successor))
+}
+
 fn add_to_each(edit groups: Map<Text, List<Text>>, keys: [Text], item: Str) {
   claim if every _, group in old groups { not group.is_empty() } {
     every _, group in groups { not group.is_empty() }
@@ -129,22 +189,3 @@ fn add_to_each(edit groups: Map<Text, List<Text>>, keys: [Text], item: Str) {
     groups.get_or_insert(key, []).push(item)
   }
 }
-
-// Adds the part to `renames` under each candidate that has its shape.
-fn Catalog.find_renames(self, name: Str, candidates: [Text], edit renames: Renames) -> List<Event> {
-  claim every heir: Text, part: Text {
-    is_listed(renames, heir, part)
-      == (is_listed(old renames, heir, part)
-        or (part == name and candidates.has(heir) and @are_alike(name, heir)))
-  }
-
-  shape = @versions[name].shape
-  successors = candidates.filter(other => shape.is_same_as(@versions[other].shape))
-  add_to_each(edit renames, successors, name)
-  successors.map(successor => Event.renamed(name, successor))
-}
-
-// Returns every name that has had a good export, even if it's gone or been renamed since.
-pub fn Catalog.all_names(self) -> List<Text> { @versions.keys() }
-
-pub fn Catalog.knows(self, name: Str) -> Bool { @versions.has(name) }

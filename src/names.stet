@@ -9,8 +9,8 @@ import json { Json }
 pub type Presence = present | gone | renamed
 
 pub data Name {
-  arrival: Int,       // Parts that appeared in the same pass have the same number.
-  comeback: Int = 0,  // the number of a later comeback that may have been an arrival too
+  arrival: Int,       // Its place. Parts that appeared in the same pass have the same.
+  comeback: Int = 0,  // the place of a later comeback that may have been an arrival too, or 0
   presence: Presence = :present,
   former_names: Set<Text> = Set(),
 }

@@ -2,7 +2,7 @@
 // parts.
 part of catalog
 
-// Returns the names that are new or have come back, and what's found.
+// Returns the arrivals, which are the names that are new or have come back, and the events.
 fn Catalog.judge_exports(
   edit self,
   exports: Map<Text, Export>,
