@@ -143,12 +143,24 @@ pub fn Catalog.review(edit self, exports: Map<Text, Export>) -> List<Event> {
   possible_renames = @find_possible_renames(exports)
   earlier = @begin_absences(exports)
 
+  // The claims' terms don't depend on the absences, but the prover has to be told to look.
+  prove every part: Text, name: Text {
+    @is_renamed_back(part, name, exports) == (old self).is_renamed_back(part, name, exports)
+      and @are_alike(part, name) == (old self).are_alike(part, name)
+  }
+
   // This comes before the arrivals, which take their names away from the parts that had them.
   missing = @follow_missing(exports)
   (arrived, found) = @judge_exports(exports, missing)
   judged = missing.twin_events + found
 
   @settle_absences(earlier, arrived, judged, exports)
+  prove every used, _ in @pending {
+    (old @pending).has(used) or (old self).is_affected(used, exports) or any part: Text {
+      (old self).may_be_replaced(part, exports) and (old @names).goes_by(part, used)
+    }
+  }
+
   events = @follow_possible(possible_renames, judged, exports)
   @just_flagged.clear()
   events
