@@ -2,15 +2,15 @@
 import io
 import time
 import ./folders { Folders }
-import ./jobs { Job, KnownNames }
+import ./job_files { JobFiles, Unfinished }
+import ./jobs { Job }
 import ./report
-import ./writers { Writers }
 
 // The job was read in the queue, and then moved if it was affected. It may have gone before the
 // read.
 spec fn is_dealt_with(file_name: Text, reasons: Map<Text, Text>) -> Bool {
-  any read_job(_, folder, name, _, _) returned found {
-    folder == "queue"
+  any JobFiles.read(_, folder, name) returned found {
+    folder is :queue
       and name == file_name
       and if found is some(job) and job.is_affected(reasons) { hold(_, file_name, _, _) returned _ }
   }
@@ -18,37 +18,30 @@ spec fn is_dealt_with(file_name: Text, reasons: Map<Text, Text>) -> Bool {
 
 // Holds each queued job that uses a part in `reasons`. Returns what kept it from being sure of
 // every job, in which case it has to be called again. One job's trouble doesn't delay the others.
-pub fn hold_jobs(
-  shop: Folders,
-  reasons: Map<Text, Text>,
-  known: KnownNames,
-  writers: Writers,
-  notice: Int,
-) -> List<Text> {
+pub fn hold_jobs(files: JobFiles, reasons: Map<Text, Text>, notice: Int) -> List<Text> {
   // With no obstacles, each job in the last listing of the queue has been checked.
   claim if succeeds and result.is_empty() {
-    last list_jobs(folder) returned listed
-      and folder == shop.queue()
+    last JobFiles.list(files, :queue) returned listed
       and every entry in listed { is_dealt_with(entry.name, reasons) }
   }
 
   claim if succeeds and result.is_empty() {
-    after read_job returned _ { list_jobs called }
+    after JobFiles.read returned _ { JobFiles.list(files, :queue) called }
   }
 
   // No other job is moved.
   claim before hold(_, held, _, _) {
-    last read_job(_, "queue", held, _, _) returned some(job) and job.is_affected(reasons)
+    last JobFiles.read(_, :queue, held) returned some(job) and job.is_affected(reasons)
   }
 
   var obstacles = List<Text>()
-  queued = list_jobs(shop.queue())
+  queued = files.list(:queue)
   for i, entry in queued {
     invariant if obstacles.is_empty() {
       every earlier in queued[..i] { is_dealt_with(earlier.name, reasons) }
     }
 
-    hold_if_affected(shop, entry.name, reasons, known, writers, notice) catch e {
+    hold_if_affected(files, entry.name, reasons, notice) catch e {
       obstacles.push(match e {
         Unfinished(_) => "{entry.name} is still being written"
         io.Error(cause) => "{entry.name} can't be checked or moved: {cause.unquoted()}"
@@ -58,32 +51,23 @@ pub fn hold_jobs(
 
   // A job that was renamed or rewritten meanwhile may have been missed.
   seen = Map.of(queued, entry => (entry.name, entry.stat))
-  if obstacles.is_empty()
-      and list_jobs(shop.queue()).any(entry => seen.get(entry.name) != entry.stat) {
+  if obstacles.is_empty() and files.list(:queue).any(entry => seen.get(entry.name) != entry.stat) {
     obstacles.push("the queue changed while it was being checked")
   }
 
   // An earlier try may have been cut off between a move and its sync. A power failure could then
   // put that job back in the queue, after the change had been forgotten.
-  if io.exists(shop.hold()) { io.sync(shop.hold()) }
-  io.sync(shop.queue())
+  files.sync(:hold)
+  files.sync(:queue)
   obstacles
 }
 
 // Adds the changes to the descriptions of jobs that are already held, or someone could release a
 // job knowing only of the first change. Returns what kept it from doing so.
-pub fn update_held(
-  shop: Folders,
-  reasons: Map<Text, Text>,
-  known: KnownNames,
-  writers: Writers,
-  notice: Int,
-) -> List<Text> {
-  if not io.exists(shop.hold()) { return [] }
-
+pub fn update_held(files: JobFiles, reasons: Map<Text, Text>, notice: Int) -> List<Text> {
   var obstacles = List<Text>()
-  for entry in list_jobs(shop.hold()) {
-    update_note(shop, entry.name, reasons, known, writers, notice) catch e {
+  for entry in files.list(:hold) {
+    update_note(files, entry.name, reasons, notice) catch e {
       obstacles.push("the description of {entry.name} can't be updated: {e.unquoted()}")
     }
   }
@@ -91,24 +75,17 @@ pub fn update_held(
   obstacles
 }
 
-fn update_note(
-  shop: Folders,
-  file_name: Str,
-  reasons: Map<Text, Text>,
-  known: KnownNames,
-  writers: Writers,
-  notice: Int,
-) {
+fn update_note(files: JobFiles, file_name: Str, reasons: Map<Text, Text>, notice: Int) {
   claim never uses files except [files.read, io.save]
-  claim before io.save(path, _, _) { path == shop.description(file_name.trim_suffix(".job")) }
-
-  // Someone may well be editing a held job, and its description mustn't wait for them.
-  job = read_job(shop, "hold", file_name, known, writers) catch Unfinished(_) {
-    Job.unclear("it's being edited")
+  claim before io.save(path, _, _) {
+    path == files.shop.description(file_name.trim_suffix(".job"))
   }
 
+  // Someone may well be editing a held job, and its description mustn't wait for them.
+  job = files.read(:hold, file_name) catch Unfinished(_) { Job.unclear("it's being edited") }
+
   reason = job?.reason_to_hold(reasons) else return
-  note = shop.description(file_name.trim_suffix(".job"))
+  note = files.shop.description(file_name.trim_suffix(".job"))
   so_far = io.read(note) catch io.Error { reason: :missing, .. } { [] }
 
   // An earlier try may have written this notice, or as much as there was of it then.
@@ -125,60 +102,15 @@ fn update_note(
   report.say("{file_name} is already held, and its description was updated")
 }
 
-pub fn list_jobs(folder: Path) -> List<io.Entry> {
-  claim if succeeds {
-    any io.list(listed) returned entries {
-      listed == folder and every entry in entries {
-        result.has(entry) == (entry.name.ends_with(".job") and not entry.name.starts_with("."))
-      }
-    }
-  }
-
-  io.list(folder).filter(entry => folders.stem(entry.name, ".job") is not none)
-}
-
-pub data Unfinished {}
-
-pub fn read_job(
-  shop: Folders,
-  folder: Str,
-  file_name: Str,
-  known: KnownNames,
-  writers: Writers,
-) -> Job? {
-  claim if succeeds {
-    last Folders.read_finished(_, folder, file_name, _) returned reading and match reading {
-      :complete(bytes) => result == jobs.parse(bytes, known)
-      :unreadable(_) => result is some(:unclear(_))
-      :missing => result is none
-      :unfinished => false
-    }
-  }
-
-  match shop.read_finished(folder, file_name, writers) {
-    :complete(bytes) => jobs.parse(bytes, known)
-    :unreadable(why) => Job.unclear("it can't be read ({why})")
-    :missing => none
-    :unfinished => fail Unfinished {}
-  }
-}
-
-fn hold_if_affected(
-  shop: Folders,
-  file_name: Str,
-  reasons: Map<Text, Text>,
-  known: KnownNames,
-  writers: Writers,
-  notice: Int,
-) {
+fn hold_if_affected(files: JobFiles, file_name: Str, reasons: Map<Text, Text>, notice: Int) {
   claim if succeeds { is_dealt_with(file_name, reasons) }
   claim before hold(_, held, description, _) {
     held == file_name and last Job.reason_to_hold returned some(given) and given == description
   }
 
-  job = read_job(shop, "queue", file_name, known, writers) else return
+  job = files.read(:queue, file_name) else return
   reason = job.reason_to_hold(reasons) else return
-  hold(shop, file_name, reason, notice)
+  hold(files.shop, file_name, reason, notice)
 }
 
 // The description is saved first, so that a held job has one even after a crash. If it can't be,

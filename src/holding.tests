@@ -1,5 +1,7 @@
 import sim
 import system { FakeDisk }
+import ./jobs { KnownNames }
+import ./writers { Writers }
 
 fn disk_with_jobs() -> FakeDisk {
   var disk = FakeDisk.new()
@@ -12,11 +14,16 @@ fn disk_with_jobs() -> FakeDisk {
 with Fs, Disk, FileInfo, FileControl = disk_with_jobs()
 
 const lid_changed: Map<Text, Text> = Map.of_pairs([("lid", "lid changed\n")])
-const known = KnownNames.new(["lid", "base"])
 
-fn hold_lids() -> List<Text> {
-  hold_jobs(Folders.new("shop"), lid_changed, known, Writers.new(), 1)
+fn job_files() -> JobFiles {
+  JobFiles {
+    shop: Folders.new("shop"),
+    known: KnownNames.new(["lid", "base"]),
+    writers: Writers.new(),
+  }
 }
+
+fn hold_lids() -> List<Text> { hold_jobs(job_files(), lid_changed, 1) }
 
 fn files_in(folder: Str) -> Text { io.list_names("shop/{folder}").join(" ") }
 
@@ -66,10 +73,10 @@ test "a full disk delays the description, but not the hold" {
   Fs.free_bytes = 0
   expect hold_lids() == []
   expect files_in("hold") == "a.job c.job"
-  expect update_held(Folders.new("shop"), lid_changed, known, Writers.new(), 1).size == 2
+  expect update_held(job_files(), lid_changed, 1).size == 2
 
   Fs.free_bytes = 1_000_000
-  expect update_held(Folders.new("shop"), lid_changed, known, Writers.new(), 1) == []
+  expect update_held(job_files(), lid_changed, 1) == []
   expect io.read_text("shop/hold/a.txt").ends_with("\n\nlid changed\n")
 }
 
@@ -77,7 +84,7 @@ test "a held job that's being edited still gains the description of a change" {
   _ = hold_lids()
   file = io.open_to_write("shop/hold/c.job")
   base_changed = Map<Text, Text>.of_pairs([("base", "base changed\n")])
-  expect update_held(Folders.new("shop"), base_changed, known, Writers.new(), 2) == []
+  expect update_held(job_files(), base_changed, 2) == []
   expect io.read_text("shop/hold/c.txt").ends_with("because it's being edited.\nbase changed\n")
   file.close()
 }

@@ -1,8 +1,17 @@
 import system { FakeDisk }
+import ./folders { Folders }
+import ./jobs { KnownNames }
+import ./writers { Writers }
 
 with Fs, Disk, FileInfo, FileControl = FakeDisk.new()
 
 test "a missing hold folder is empty" {
   Fs.files["shop/queue/a.job"] = "cut 1 lid\n".bytes
-  expect find(Folders.new("shop"), KnownNames.new(["lid"]), Writers.new()).keys() == ["lid"]
+  files = JobFiles {
+    shop: Folders.new("shop"),
+    known: KnownNames.new(["lid"]),
+    writers: Writers.new(),
+  }
+
+  expect find(files).keys() == ["lid"]
 }

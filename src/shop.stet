@@ -7,6 +7,7 @@ import ./catalog { Catalog, Event, Export, Version }
 import ./folders { Folders }
 import ./formats { Format }
 import ./holding
+import ./job_files { JobFiles }
 import ./jobs { KnownNames }
 import ./needed_parts
 import ./report
@@ -69,7 +70,7 @@ pub fn Shop.check(edit self) -> Outcome {
   claim never uses holding.hold except [Shop.hold_pending]
   claim never uses Catalog.forget_finished
   claim result is :unfinished or @catalog.pending.is_empty()
-  claim before UnknownParts.warn(_, _, _, _) { Shop.hold_pending called and Shop.save called }
+  claim before UnknownParts.warn(_, _) { Shop.hold_pending called and Shop.save called }
 
   // Nothing else writes, so no job is lost or overwritten.
   claim never uses files except [files.read, io.sync, holding.hold, holding.update_note, Shop.save]
@@ -84,7 +85,7 @@ pub fn Shop.check(edit self) -> Outcome {
   @warnings = warnings
 
   // This reads the whole queue, so it has to come after the holds.
-  @unknown_parts.warn(@folders, KnownNames.new(@catalog.all_names()), @writers)
+  @unknown_parts.warn(@job_files())
 
   if not troubles.obstacles.is_empty() { return :unfinished }
   if troubles.faults.is_empty() { :clean } else { :faulty_exports }
@@ -104,7 +105,7 @@ pub fn Shop.forget(edit self) -> Outcome {
   unexported = @catalog.finished(@catalog.with_possible(exported))
   if unexported.is_empty() { return outcome }
 
-  needed = needed_parts.find(@folders, KnownNames.new(@catalog.all_names()), @writers) catch e {
+  needed = needed_parts.find(@job_files()) catch e {
     (why, result) = match e {
       needed_parts.Unclear(cause) => (cause.why, outcome)
       io.Error(cause) => (cause.unquoted(), Outcome.unfinished)
@@ -221,6 +222,10 @@ fn announce(event: Event) {
   }
 }
 
+fn Shop.job_files(self) -> JobFiles {
+  JobFiles { shop: @folders, known: KnownNames.new(@catalog.all_names()), writers: @writers }
+}
+
 fn Shop.hold_pending(edit self, edit troubles: Troubles) {
   claim before Catalog.clear_pending(_) {
     (last holding.hold_jobs returned left and left.is_empty())
@@ -228,15 +233,15 @@ fn Shop.hold_pending(edit self, edit troubles: Troubles) {
   }
 
   claim never uses holding.hold except [holding.hold_jobs]
-  claim before holding.hold_jobs(_, reasons, _, _, _) { identical(reasons, (old @catalog).pending) }
+  claim before holding.hold_jobs(_, reasons, _) { identical(reasons, (old @catalog).pending) }
 
   if @catalog.pending.is_empty() { return }
 
-  known = KnownNames.new(@catalog.all_names())
+  files = @job_files()
 
   // The queue comes first, since its jobs could be cut at any moment.
-  obstacles = holding.hold_jobs(@folders, @catalog.pending, known, @writers, @catalog.notice)
-    + holding.update_held(@folders, @catalog.pending, known, @writers, @catalog.notice)
+  obstacles = holding.hold_jobs(files, @catalog.pending, @catalog.notice)
+    + holding.update_held(files, @catalog.pending, @catalog.notice)
   if not obstacles.is_empty() { return troubles.obstacles.append(obstacles) }
 
   @catalog.clear_pending()
