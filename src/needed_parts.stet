@@ -17,23 +17,17 @@ spec fn is_covered(folder: JobFolder, file_name: Text, used: Set<Text>) -> Bool 
   }
 }
 
+// Each job in the last listing of the folder is covered, and no job was read after that listing.
+spec fn is_all_covered(files: JobFiles, folder: JobFolder, used: Set<Text>) -> Bool {
+  (last JobFiles.list(files, folder) returned listed
+      and every entry in listed { is_covered(folder, entry.name, used) })
+    and after JobFiles.read returned _ { JobFiles.list(files, folder) called }
+}
+
 // Returns the names that the queued and held jobs use.
 pub fn find(files: JobFiles) -> Set<Text> {
-  claim if succeeds {
-    any JobFiles.list(listing, folder) returned listed {
-      identical(listing, files)
-        and folder is :queue
-        and every entry in listed { is_covered(:queue, entry.name, result) }
-    }
-  }
-
-  claim if succeeds {
-    any JobFiles.list(listing, folder) returned listed {
-      identical(listing, files)
-        and folder is :hold
-        and every entry in listed { is_covered(:hold, entry.name, result) }
-    }
-  }
+  claim if succeeds { is_all_covered(files, :queue, result) }
+  claim if succeeds { is_all_covered(files, :hold, result) }
 
   (queued, held) = (files.list(:queue), files.list(:hold))
   used = parts_in(files, :queue, queued).union(parts_in(files, :hold, held))
