@@ -891,7 +891,7 @@ test "a part may be rolled back to a name that it only may have had" {
 test "a possible name is kept with its part, and forgotten with it" {
   var catalog = after_copying_back()
   _ = catalog.see([])
-  expect catalog.finished(catalog.with_possible(Set.of([each("a", "b")]))).is_empty()
+  expect catalog.forget_but([each("a", "b")]) == []
   expect catalog.forget_but([]) == ["a", "b", "first"]
   expect catalog.encode() == Catalog.new().encode()
 }
@@ -1029,6 +1029,11 @@ fn exported_in(folder: Folder) -> List<Text> {
   [0, 1, 2, 3].filter(i => folder[i] is not :absent).map(i => "{i}")
 }
 
+// Returns the parts that have any of these names. Each part is given by all of its own.
+fn sharing(parts: [List<Text>], used: [Text]) -> List<List<Text>> {
+  parts.filter(names => names.any(name => used.has(name)))
+}
+
 type Clearings = List<(Folder, Bool)> where it.size <= 6
 
 test "forgetting leaves just the parts that may be exported, and no trace of the others" (
@@ -1041,7 +1046,15 @@ test "forgetting leaves just the parts that may be exported, and no trace of the
 
     (before, exported) = (catalog, exported_in(folder))
     parts = before.all_names().map(part => before.names.all_for(part))
-    in_use = parts.filter(names => names.any(name => exported.has(name)))
+    var used = copy exported
+    for part, possible in before.possible.by_part {
+      tied = [copy part] + possible.keys()
+      if sharing(parts, exported).any(names => names.any(name => tied.has(name))) {
+        used.extend(tied)
+      }
+    }
+
+    in_use = sharing(parts, used)
     forgotten = catalog.forget_but(exported)
     expect forgotten
       == before.all_names().filter(name => not in_use.any(names => names.has(name))).sorted()

@@ -102,7 +102,7 @@ pub fn Shop.forget(edit self) -> Outcome {
 
   outcome = @check()
   exported = @exported else return outcome
-  unexported = @catalog.finished(@catalog.with_possible(exported))
+  unexported = @catalog.unused(exported)
   if unexported.is_empty() { return outcome }
 
   needed = needed_parts.find(@job_files()) catch e {
@@ -115,7 +115,7 @@ pub fn Shop.forget(edit self) -> Outcome {
     return result
   }
 
-  forgotten = @catalog.forget_finished(@catalog.with_possible(exported.union(needed)))
+  forgotten = @catalog.forget_finished(exported.union(needed))
   for name in in_byte_order(unexported.difference(forgotten)) {
     report.warn("kept {name}, since a job may still need it")
   }
