@@ -124,6 +124,17 @@ test "an ARC that goes all the way round is a circle" {
   expect drawn("0 ARC, 10 1, 20 2, 40 3, {angles}") == drawn(circle)
 }
 
+test "an ARC of no turns or of several is only a circle if its ends meet, but for noise" {
+  arc = "0 ARC, 10 1, 20 2, 40 3"
+  for angles in ["50 0, 51 -360", "50 0, 51 720", "50 30.1, 51 750.1", "50 0, 51 720.0000005"] {
+    expect drawn("{arc}, {angles}") == drawn(circle)
+  }
+
+  for angles in ["50 0, 51 0.0000005", "50 0, 51 -359.9999995", "50 0, 51 720.00001"] {
+    expect drawn("{arc}, {angles}").holes == []
+  }
+}
+
 // Angles are in millionths of a degree, and lengths in thousandths of a millimeter.
 type Angle = Int where -720_000_000 <= it <= 720_000_000
 type Excess = Int where 0 <= it <= 1000
