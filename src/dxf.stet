@@ -147,24 +147,36 @@ fn add_cut(edit drawn: Drawing, entity: Entity, units: Units) {
   }
 }
 
-// Rounding can leave a whole turn a little over: single precision makes it 360.00001 degrees.
-const max_overshoot = 0.001
-const angle_noise = 1e-9  // from subtracting decimal angles as floats
-
 // An ARC goes counterclockwise in its own plane, from one angle to another, in degrees.
 fn add_arc(edit drawn: Drawing, entity: Record, plane: Plane) {
   circle = plane.circle(entity)
   (start, end) = (entity.required(50).number(), entity.required(51).number())
   sweep = (end.floor_mod(360.0) - start.floor_mod(360.0)).floor_mod(360.0)
-
-  is_one_turn = -angle_noise <= end - start - 360.0 <= max_overshoot + angle_noise
-  if is_one_turn or sweep == 0.0 or (end - start > 180.0 and sweep < 1e-6) {
-    return drawn.holes.push(circle)
-  }
+  if is_whole_circle(end - start, sweep) { return drawn.holes.push(circle) }
 
   first = (if plane.is_flipped { 180.0 - end } else { start }).floor_mod(360.0)
   radius = circle.diameter.ceil_div(2)
   drawn.arcs.push(Arc.around(circle.center, radius, first.to_radians(), sweep.to_radians()))
+}
+
+// Rounding can leave a whole turn a little over: single precision makes it 360.00001 degrees.
+const max_overshoot = 0.001
+const angle_noise = 1e-9  // from subtracting decimal angles as floats
+
+// After two turns or more, a sweep that's less than this is taken for noise in the angles.
+const min_leftover = 1e-6
+
+// `span` is how far an ARC's end angle is past its start, and `sweep` is what's left of that
+// without its whole turns.
+fn is_whole_circle(span: F64, sweep: F64) -> Bool {
+  overshoot = span - 360.0
+  if overshoot < -angle_noise {
+    sweep == 0.0  // It's short of a turn, so the tiniest sweep is a real sliver.
+  } else if overshoot <= max_overshoot + angle_noise {
+    true
+  } else {
+    sweep < min_leftover
+  }
 }
 
 // Gives an LWPOLYLINE's vertices the form of a POLYLINE's. Each begins with its x.
