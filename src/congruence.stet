@@ -2,7 +2,7 @@
 import ./geometry { Bounds, Hole, Line, Point }
 import ./placement { Placement, unmoved }
 import ./stretches { comes_near, steps }
-import ./tracing { carries, is_in_line, is_on }
+import ./tracing { carries, is_on }
 
 pub spec fn placed_x(there: Placement, point: Point) -> Int {
   there.shift.x + match there.turn {

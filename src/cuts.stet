@@ -161,6 +161,13 @@ pub spec fn Cuts.are_straight_like(self, other: Cuts) -> Bool {
   @arcs.is_empty() and other.arcs.is_empty()
 }
 
+// Returns the placement by which to judge these cuts at that turn, or none if the sizes differ.
+pub inline fn Cuts.laid_on(self, other: Cuts, turn: Turn) -> Placement? {
+  if not (@arcs.is_empty() and other.arcs.is_empty()) { return @laid_on_with_arcs(other, turn) }
+  if not turn.bounds(@bounds).is_size_of(other.bounds) { return none }
+  Placement.centering(turn, @bounds, other.bounds)
+}
+
 // Returns true if these cuts, turned and centered on the others, coincide with them.
 pub fn Cuts.fits(self, other: Cuts, turn: Turn) -> Bool {
   claim every copying: Placement {

@@ -7,13 +7,7 @@ part of cuts
 // A line and an arc that come this close to a side both reach it.
 const reaching_margin = 500
 
-// Returns the placement by which to judge these cuts at that turn, or none if the sizes differ.
-pub inline fn Cuts.laid_on(self, other: Cuts, turn: Turn) -> Placement? {
-  if not (@arcs.is_empty() and other.arcs.is_empty()) { return @laid_on_with_arcs(other, turn) }
-  if not turn.bounds(@bounds).is_size_of(other.bounds) { return none }
-  Placement.centering(turn, @bounds, other.bounds)
-}
-
+// This is `laid_on` for when either part has arcs.
 fn Cuts.laid_on_with_arcs(self, other: Cuts, turn: Turn) -> Placement? {
   claim if result is some(there) { there.turn == turn }
 
@@ -43,7 +37,7 @@ data Gap { width: Int, is_faceted: Bool }
 fn Cuts.gap(self, other: Cuts, there: Placement, side: Point) -> Gap {
   back = there.inverse()
   own_side = back.turn.apply(side)
-  width = reach(other.bounds, side) - reach(@bounds, own_side) - along(there.shift, side)
+  width = extent(other.bounds, side) - extent(@bounds, own_side) - along(there.shift, side)
   if @shortfall(other, there, own_side) is some(short) {
     Gap { width: width - short, is_faceted: true }
   } else if other.shortfall(self, back, side) is some(short) {
@@ -60,7 +54,7 @@ fn Cuts.shortfall(self, round: Cuts, there: Placement, own_side: Point) -> Int? 
   if @reaches(@arc_bounds, own_side) or round.reaches(round.line_bounds, side) { return none }
 
   corner = there.point(@outermost_corner(own_side))
-  limit = reach(round.bounds, side)
+  limit = extent(round.bounds, side)
 
   // An arc whose circle goes on beyond the side has ended in a corner, which facets keep.
   on_arc = try round.arcs_around(corner.bounds().widened(tolerance))
@@ -72,7 +66,7 @@ fn Cuts.shortfall(self, round: Cuts, there: Placement, own_side: Point) -> Int? 
 }
 
 fn Cuts.reaches(self, some_cuts: Bounds?, side: Point) -> Bool {
-  some_cuts is some(bounds) and reach(bounds, side) >= reach(@bounds, side) - reaching_margin
+  some_cuts is some(bounds) and extent(bounds, side) >= extent(@bounds, side) - reaching_margin
 }
 
 fn Cuts.outermost_corner(self, side: Point) -> Point {
@@ -94,6 +88,7 @@ fn Cuts.outermost_corner(self, side: Point) -> Point {
 
 fn along(point: Point, side: Point) -> Int { point.x * side.x + point.y * side.y }
 
-fn reach(bounds: Bounds, side: Point) -> Int {
+// Returns how far the bounds go in the direction of a side.
+fn extent(bounds: Bounds, side: Point) -> Int {
   max(along(bounds.low, side), along(bounds.high, side))
 }
