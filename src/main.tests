@@ -13,10 +13,10 @@ import ./samples {
 
 fn on_machine(scene: fn()) { scenarios.run(main, autostart: false, scene) }
 
-fn compared(before: Str, after: Str) -> CommandResult {
-  write_file("before", before)
-  write_file("after", after)
-  run_command("compare before after")
+fn compared(before: Str, after: Str, ending: Str = "") -> CommandResult {
+  write_file("before{ending}", before)
+  write_file("after{ending}", after)
+  run_command("compare before{ending} after{ending}")
 }
 
 test "compare exits with 0 for the same part and 1 for a changed one" with scenarios {
@@ -39,10 +39,16 @@ test "compare exits with 2 for a file that it can't use" with scenarios {
   })
 }
 
-const drilled = "{plate}hole 20 10 6\n"
+fn lid_with_hole_at(x: Int) -> Text { "{plate}hole {x} 10 6\n" }
 
 fn export(name: Str, text: Str) { write_file("shop/exports/{name}.part", text) }
+fn unexport(name: Str) { remove_file("shop/exports/{name}.part") }
 fn enqueue(name: Str, part: Str) { write_file("shop/queue/{name}.job", "cut 1 {part}\n") }
+
+// The file stays open until the result is closed or dropped.
+fn start_writing(folder: Str, file_name: Str) -> io.File {
+  main_host().run_function(() => io.open_to_write("shop/{folder}/{file_name}"))
+}
 
 fn files_in(folder: Str) -> Text {
   main_host().run_function(() => io.list_names("shop/{folder}").join(" "))
@@ -62,7 +68,7 @@ fn in_shop(scene: fn()) {
 test "of a whole assembly that's exported again, only the changed part's jobs are held"
     with scenarios {
   in_shop(() => {
-    export("lid", drilled)
+    export("lid", lid_with_hole_at(20))
     export("bracket", mirrored_bracket)
     expect run_command("check shop") == CommandResult {
       stdout: """
@@ -83,7 +89,7 @@ test "of a whole assembly that's exported again, only the changed part's jobs ar
 
 test "a job that's released or queued after the change stays in the queue" with scenarios {
   in_shop(() => {
-    export("lid", drilled)
+    export("lid", lid_with_hole_at(20))
     _ = run_command("check shop")
     remove_file("shop/hold/a.job")
     for job in ["a", "d"] { enqueue(job, "lid") }
@@ -107,9 +113,9 @@ test "an open outline is refused, and the good one stays" with scenarios {
 
 test "an export that can't be read yet isn't taken for a part that has gone" with scenarios {
   in_shop(() => {
-    export("cover", drilled)
+    export("cover", lid_with_hole_at(20))
     if each(false, true) {
-      file = main_host().run_function(() => io.open_to_write("shop/exports/lid.part"))
+      file = start_writing("exports", "lid.part")
       expect run_command("check shop") == CommandResult {
         exit_code: 2,
         stdout: "cover is new\n",
@@ -118,7 +124,7 @@ test "an export that can't be read yet isn't taken for a part that has gone" wit
 
       file.close()
     } else {
-      remove_file("shop/exports/lid.part")
+      unexport("lid")
       write_file("shop/exports/lid.part/stray", "")
       expect run_command("check shop") == CommandResult {
         exit_code: 1,
@@ -151,7 +157,7 @@ fn expect_lids_held() {
 
 test "whatever fails, the next run holds the rest of the jobs for good" with scenarios {
   in_shop(() => {
-    export("lid", drilled)
+    export("lid", lid_with_hole_at(20))
     simulate(() => { _ = run_command("check shop") })
     expect run_command("check shop").exit_code == 0
     power_loss()
@@ -163,7 +169,7 @@ test "whatever fails, the next run holds the rest of the jobs for good" with sce
 test "of two runs at once, one does the work and the other refuses or finds it done"
     with scenarios {
   in_shop(() => {
-    export("lid", drilled)
+    export("lid", lid_with_hole_at(20))
     (first, second) = tasks.all(() => run_command("check shop"), () => run_command("check shop"))
     expect (first.stdout + second.stdout).count("held ") == 2
     for result in [first, second] {
@@ -176,7 +182,7 @@ test "of two runs at once, one does the work and the other refuses or finds it d
 
 test "a job that's renamed at any moment of a run is still held" with scenarios {
   in_shop(() => {
-    export("lid", drilled)
+    export("lid", lid_with_hole_at(20))
     operation = each(1..=150)
     (_, renamed) = sim.pause_at_file_operation(
       operation,
@@ -207,7 +213,7 @@ fn start_watching() -> HostProcess {
 test "the watcher holds jobs within seconds, and says everything once" with scenarios {
   in_shop(() => {
     process = start_watching()
-    export("lid", drilled)
+    export("lid", lid_with_hole_at(20))
     export("bracket", mirrored_bracket)
     export("draft", "line 0 0 1 1")
     wait(2s)
@@ -224,7 +230,7 @@ test "the watcher holds jobs within seconds, and says everything once" with scen
 test "a stream of exports doesn't put off a hold for ever" with scenarios {
   in_shop(() => {
     _process = start_watching()
-    export("lid", drilled)
+    export("lid", lid_with_hole_at(20))
     for round in 0..24 {
       export("bracket", "{bracket}# {round}")
       wait(500ms)
@@ -237,7 +243,7 @@ test "a stream of exports doesn't put off a hold for ever" with scenarios {
 test "the watcher tries again until the disk has room" with scenarios {
   in_shop(() => {
     process = start_watching()
-    export("lid", drilled)
+    export("lid", lid_with_hole_at(20))
     scenarios.set_disk_fault(:full)
     wait(10s)
     expect files_in("hold") == "a.job c.job"
@@ -250,9 +256,9 @@ test "the watcher tries again until the disk has room" with scenarios {
 
 test "a held job's description gains each later change, once" with scenarios {
   in_shop(() => {
-    export("lid", drilled)
+    export("lid", lid_with_hole_at(20))
     _ = run_command("check shop")
-    export("lid", "{drilled}marked")
+    export("lid", "{lid_with_hole_at(20)}marked")
     simulate(() => { _ = run_command("check shop") })
     expect run_command("check shop").exit_code == 0
 
@@ -286,11 +292,7 @@ test "a held job's description has just the changes that were announced" (revisi
     for revision in revisions {
       outline = if revision.is_mirrored { mirrored_bracket } else { bracket }
       export("lid", "marked\n{outline}{if revision.is_drilled { "hole 0 0 3" } else { "" }}")
-      _writer = if revision.is_blocked {
-        some(main_host().run_function(() => io.open_to_write("shop/queue/b.job")))
-      } else {
-        none
-      }
+      _writer = if revision.is_blocked { some(start_writing("queue", "b.job")) } else { none }
 
       announced.append(bullets_in(run_command("check shop").stdout))
       expect bullets_in(read_file("shop/hold/a.txt") else "") == announced
@@ -304,12 +306,12 @@ fn bullets_in(text: Str) -> List<Text> {
 
 test "a job that uses a part's old name is held when the renamed part changes" with scenarios {
   in_shop(() => {
-    remove_file("shop/exports/lid.part")
+    unexport("lid")
     export("cover", plate)
     expect run_command("check shop").stdout == "cover is new\nlid was renamed to cover\n"
     expect files_in("hold") == ""
 
-    export("cover", drilled)
+    export("cover", lid_with_hole_at(20))
     expect run_command("check shop").exit_code == 0
     expect_lids_held()
   })
@@ -317,16 +319,16 @@ test "a job that uses a part's old name is held when the renamed part changes" w
 
 test "a part that's renamed and changed is held even if its new export is late" with scenarios {
   in_shop(() => {
-    remove_file("shop/exports/lid.part")
+    unexport("lid")
     if each(false, true) {
-      export("cover", drilled)
-      file = main_host().run_function(() => io.open_to_write("shop/exports/cover.part"))
+      export("cover", lid_with_hole_at(20))
+      file = start_writing("exports", "cover.part")
       expect run_command("check shop").exit_code == 2
       file.close()
     } else {
       export("cover", "line 0 0 100 0")
       expect run_command("check shop").exit_code == 1
-      export("cover", drilled)
+      export("cover", lid_with_hole_at(20))
     }
 
     expect run_command("check shop").exit_code == 0
@@ -336,8 +338,6 @@ test "a part that's renamed and changed is held even if its new export is late" 
 
 const base = polygon("0 0, 70 0, 70 70, 0 70")
 const wide_lid = polygon("0 0, 110 0, 110 50, 0 50") + "hole 20 10 6\n"
-
-fn lid_with_hole_at(x: Int) -> Text { "{plate}hole {x} 10 6\n" }
 
 fn expect_check_to_print(lines: [Str]) {
   expect run_command("check shop") == CommandResult { stdout: lines.join("\n") + "\n" }
@@ -455,7 +455,7 @@ test "the watcher holds a revised part's jobs, however long the exporter pauses"
     export("lid-A", lid_with_hole_at(20))
     enqueue("monday", "lid-A")
     process = start_watching()
-    remove_file("shop/exports/lid-A.part")
+    unexport("lid-A")
     wait(pause)
     export("lid-B", lid_with_hole_at(25))
     wait(2s)
@@ -573,7 +573,7 @@ test "a name with a # counts from its first good export, and even after a rename
   in_shop(() => {
     enqueue("d", "lid #2")
     export("lid #2", "line 0 0 5 5")
-    export("lid", drilled)
+    export("lid", lid_with_hole_at(20))
     expect run_command("check shop").stdout.contains("held d.job")
 
     enqueue("e", "lid #2")
@@ -581,7 +581,7 @@ test "a name with a # counts from its first good export, and even after a rename
     export("lid", plate)
     expect run_command("check shop").exit_code == 0 and files_in("queue") == "b.job e.job"
 
-    remove_file("shop/exports/lid #2.part")
+    unexport("lid #2")
     export("cover", "{base}hole 35 35 6\n")
     expect run_command("check shop").exit_code == 0 and files_in("queue") == "b.job"
   })
@@ -675,7 +675,7 @@ test "a job is held just when the part that's meant changes, whatever follows it
     _ = run_command("check shop")
     for changed in parts {
       for job, name in written { enqueue("{job}", name) }
-      export(changed, drilled)
+      export(changed, lid_with_hole_at(20))
       expect run_command("check shop").exit_code == 0
       for job, name in written {
         is_held = read_file("shop/queue/{job}.job") is none
@@ -723,7 +723,7 @@ test "the watcher warns of an unknown part once, and again if it's mended and co
     expect process.stderr() == unknown("d", "Lid")
 
     // Nothing has become untrue just because the job is open for a while.
-    file = main_host().run_function(() => io.open_to_write("shop/queue/d.job"))
+    file = start_writing("queue", "d.job")
     wait(2m)
     file.close()
     wait(2m)
@@ -773,11 +773,11 @@ test "a job that stays has a warning for each unknown part, and that changes not
 
     export("old rib", wide_lid)
     _ = run_command("check shop")
-    for name in ["base", "old rib"] { remove_file("shop/exports/{name}.part") }
+    for name in ["base", "old rib"] { unexport(name) }
     export("rib", wide_lid)
     export("draft", "line 0 0 5 5")
     _ = run_command("check shop")
-    remove_file("shop/exports/draft.part")
+    unexport("draft")
     if is_changed { export("bracket", "marked\n{bracket}") }
 
     var warnings = "", obstacles = "", writers = List<io.File>(), staying = List<Text>()
@@ -786,7 +786,7 @@ test "a job that stays has a warning for each unknown part, and that changes not
       write_file("shop/queue/{i}.job", if job.state is :unclear { "{lines}cut\n" } else { lines })
       is_unclear = job.state is :unclear or job.cuts.is_empty()
       if job.state is :being_written {
-        writers.push(main_host().run_function(() => io.open_to_write("shop/queue/{i}.job")))
+        writers.push(start_writing("queue", "{i}.job"))
         if is_changed { obstacles.add("partwatch: {i}.job is still being written\n") }
       } else if is_changed and (is_unclear or job.cuts.any(cut => cut.0 is :changed)) {
         continue
@@ -825,7 +825,7 @@ test "compare goes by a file's ending, and reads a DXF in any code page" with sc
       write_file(name, concat(["0\nSECTION\n2\nENTITIES\n", note, dxf_lid, "0\nENDSEC\n0\nEOF"]))
     }
 
-    write_file("lid.part", drilled)
+    write_file("lid.part", lid_with_hole_at(20))
     expect run_command("compare lid.part lid.DXF") == CommandResult { stdout: "same\n" }
     expect run_command("compare lid.part lid.txt").exit_code == 2
 
@@ -843,11 +843,11 @@ fn export_dxf(file_name: Str, entities: Str) {
 }
 
 test "a DXF is judged by the .part file in an earlier catalog" with scenarios {
-  after_revision(drilled, "present", () => {
+  after_revision(lid_with_hole_at(20), "present", () => {
     write_file("shop/queue/monday.job", "cut 4 lid-B.dxf\n")
     enqueue("tuesday", "base")
     export_dxf("lid-B.dxf", dxf_lid)
-    remove_file("shop/exports/base.part")
+    unexport("base")
     export_dxf("base.DXF", dxf_rectangle(70, 70) + dxf_circle(18, 15, 4))
     export_dxf(".base.dxf", "")
     expect_check_to_print([
@@ -876,8 +876,11 @@ test "while a name has two exports, both are refused" with scenarios {
   in_shop(() => {
     saved = read_file("shop/catalog.json")
     other = each("lid.part", "lid.dxf")
-    remove_file("shop/exports/lid.part")
-    write_file("shop/exports/{other}", if other == "lid.part" { drilled } else { dxf_of(dxf_lid) })
+    unexport("lid")
+    write_file(
+      "shop/exports/{other}",
+      if other == "lid.part" { lid_with_hole_at(20) } else { dxf_of(dxf_lid) },
+    )
     export_dxf("lid.DXF", dxf_lid)
     expect run_command("check shop") == CommandResult {
       exit_code: 1,
@@ -901,7 +904,7 @@ test "a DXF that's cut short or has a cut that we can't read never replaces a go
 
   in_shop(() => {
     saved = read_file("shop/catalog.json")
-    remove_file("shop/exports/lid.part")
+    unexport("lid")
     write_file("shop/exports/lid.dxf", text)
     result = run_command("check shop")
     expect result.exit_code == 1 and result.stdout == ""
@@ -916,7 +919,7 @@ test "the watcher reads an export again when only its ending is put right" with 
     _process = start_watching()
     export("lid", dxf_of(dxf_lid))
     wait(2s)
-    remove_file("shop/exports/lid.part")
+    unexport("lid")
     export_dxf("lid.dxf", dxf_lid)
     wait(2s)
     expect_lids_held()
@@ -935,7 +938,7 @@ test "a faceted disc is found under a later name as a DXF, although that's a lit
     expect_check_to_print(["disc is new"])
     export_dxf("blank.dxf", dxf_circle(0, 0, 50))
     expect_check_to_print(["blank is new"])
-    remove_file("shop/exports/disc.part")
+    unexport("disc")
     expect_check_to_print(["disc was renamed to blank"])
   })
 }
@@ -953,28 +956,18 @@ test "a DXF in inches, with its hole in two arcs, is the same as its .part file"
   })
 }
 
-fn compared_dxf(before: Str, after: Str) -> CommandResult {
-  write_file("before.dxf", dxf_of(before))
-  write_file("after.dxf", dxf_of(after))
-  run_command("compare before.dxf after.dxf")
-}
-
 test "a hole that's an ARC of a hair over a whole turn is compared as a hole" with scenarios {
   outline = dxf_rectangle(100, 50)
+  before = dxf_of(outline + groups("0 ARC, 8 0, 10 20, 20 10, 40 1.5, 50 0, 51 360.00001"))
+  after = dxf_of(outline + groups("0 ARC, 8 0, 10 25, 20 10, 40 1.5, 50 0, 51 360.00001"))
+  lid_with_arc = dxf_of(outline + groups("0 ARC, 8 0, 10 20, 20 10, 40 3, 50 90, 51 450.0009"))
   on_machine(() => {
-    expect compared_dxf(
-      outline + groups("0 ARC, 8 0, 10 20, 20 10, 40 1.5, 50 0, 51 360.00001"),
-      outline + groups("0 ARC, 8 0, 10 25, 20 10, 40 1.5, 50 0, 51 360.00001"),
-    )
-      == CommandResult {
-        exit_code: 1,
-        stdout: "changed\n- the 3 mm hole at (20, 10) moved to (25, 10)\n",
-      }
+    expect compared(before, after, ".dxf") == CommandResult {
+      exit_code: 1,
+      stdout: "changed\n- the 3 mm hole at (20, 10) moved to (25, 10)\n",
+    }
 
-    expect compared_dxf(
-      dxf_lid,
-      outline + groups("0 ARC, 8 0, 10 20, 20 10, 40 3, 50 90, 51 450.0009"),
-    ) == CommandResult { stdout: "same\n" }
+    expect compared(dxf_of(dxf_lid), lid_with_arc, ".dxf") == CommandResult { stdout: "same\n" }
   })
 }
 
@@ -994,9 +987,10 @@ test "an etched part with a round corner and a slot may be redrawn, but not mirr
     0 LINE, 8 marking, 10 170, 20 60, 11 170, 21 70
     """)
   flip = groups("210 0, 220 0, 230 -1")
+  original = dxf_of(outer + slot + etching)
   on_machine(() => {
-    expect compared_dxf(outer + slot + etching, redrawn) == CommandResult { stdout: "same\n" }
-    expect compared_dxf(outer + slot + etching, outer + flip + slot + flip + etching)
+    expect compared(original, dxf_of(redrawn), ".dxf") == CommandResult { stdout: "same\n" }
+    expect compared(original, dxf_of(outer + flip + slot + flip + etching), ".dxf")
       == CommandResult {
         exit_code: 1,
         stdout: "changed\n- it's a mirror image, so the marked face would be on the wrong side\n",
@@ -1006,7 +1000,7 @@ test "an etched part with a round corner and a slot may be redrawn, but not mirr
 
 test "a DXF's new slot holds its jobs, while another part's spline is refused" with scenarios {
   in_shop(() => {
-    for name in ["lid", "bracket"] { remove_file("shop/exports/{name}.part") }
+    for name in ["lid", "bracket"] { unexport(name) }
     export_dxf(
       "lid.dxf",
       dxf_rectangle(100, 50) + bulging_polygon("50 26, 80 26 1, 80 34, 50 34 1"),
@@ -1049,8 +1043,6 @@ fn forgot(names: [Str]) -> Text { names.map(name => "forgot {name}\n").join("") 
 fn gone(name: Str) -> Text {
   "{name} is gone from the exports, and its jobs stay in the queue\n"
 }
-
-fn unexport(name: Str) { remove_file("shop/exports/{name}.part") }
 
 fn tray_with_hole_at(x: Int) -> Text { polygon("0 0, 200 0, 200 80, 0 80") + "hole {x} 10 6\n" }
 
@@ -1122,7 +1114,7 @@ test "forget keeps a name that a part may have been copied to and back from" wit
 
 // A shop with a lid, whose base went in an earlier pass and whose tray has just gone.
 fn after_order(scene: fn()) {
-  in_use: List<(Str, Text)> = [("lid", drilled), ("tray", tray_with_hole_at(20))]
+  in_use: List<(Str, Text)> = [("lid", lid_with_hole_at(20)), ("tray", tray_with_hole_at(20))]
   after_passes([in_use + [("base", base)], in_use], () => {
     unexport("tray")
     enqueue("monday", "lid")
@@ -1161,9 +1153,9 @@ test "a part that's still exported keeps its old names, and a finished one loses
     with scenarios {
   tray = tray_with_hole_at(20)
   passes: List<List<(Str, Text)>> = [
-    [("lid-A", drilled), ("tray-A", tray)],
-    [("lid-B", drilled), ("tray-B", tray)],
-    [("lid-B", drilled)],
+    [("lid-A", lid_with_hole_at(20)), ("tray-A", tray)],
+    [("lid-B", lid_with_hole_at(20)), ("tray-B", tray)],
+    [("lid-B", lid_with_hole_at(20))],
   ]
 
   after_passes(passes, () => {
@@ -1175,32 +1167,38 @@ test "a part that's still exported keeps its old names, and a finished one loses
 }
 
 test "a rename that forget's own pass finds keeps the old name" with scenarios {
-  after_passes([[("lid-A", drilled)]], () => {
+  after_passes([[("lid-A", lid_with_hole_at(20))]], () => {
     unexport("lid-A")
-    export("lid-B", drilled)
+    export("lid-B", lid_with_hole_at(20))
     expect run_command("forget shop")
       == CommandResult { stdout: "lid-B is new\nlid-A was renamed to lid-B\n" }
   })
 }
 
 test "an export that's refused or half written keeps its part from being forgotten" with scenarios {
-  after_passes([[("lid", drilled), ("tray", tray_with_hole_at(20))], [("lid", drilled)]], () => {
-    stdout = forgot(["tray"])
-    export("lid", "line 0 0 100 0")
-    if each(false, true) {
-      file = main_host().run_function(() => io.open_to_write("shop/exports/lid.part"))
-      stderr = "partwatch: lid.part is still being written\n"
-      expect run_command("forget shop") == CommandResult { exit_code: 2, stdout, stderr }
-      file.close()
-    } else {
-      stderr = "partwatch: refused lid.part: the outline doesn't close at (0, 0)\n"
-      expect run_command("forget shop") == CommandResult { exit_code: 1, stdout, stderr }
-    }
+  after_passes(
+    [
+      [("lid", lid_with_hole_at(20)), ("tray", tray_with_hole_at(20))],
+      [("lid", lid_with_hole_at(20))],
+    ],
+    () => {
+      stdout = forgot(["tray"])
+      export("lid", "line 0 0 100 0")
+      if each(false, true) {
+        file = start_writing("exports", "lid.part")
+        stderr = "partwatch: lid.part is still being written\n"
+        expect run_command("forget shop") == CommandResult { exit_code: 2, stdout, stderr }
+        file.close()
+      } else {
+        stderr = "partwatch: refused lid.part: the outline doesn't close at (0, 0)\n"
+        expect run_command("forget shop") == CommandResult { exit_code: 1, stdout, stderr }
+      }
 
-    export("lid", lid_with_hole_at(25))
-    enqueue("monday", "lid")
-    expect run_command("check shop") == CommandResult { stdout: lid_revised }
-  })
+      export("lid", lid_with_hole_at(25))
+      enqueue("monday", "lid")
+      expect run_command("check shop") == CommandResult { stdout: lid_revised }
+    },
+  )
 }
 
 test "forgotten names are printed in byte order" with scenarios {
@@ -1240,22 +1238,25 @@ fn kept(names: [Str]) -> Text {
 test "a part that a queued job uses isn't forgotten, so its revision still holds the job"
     with scenarios {
   (used, revised) = (each("lid-A", "lid-B.dxf # rush"), each("lid-A", "lid-B", "lid-C"))
-  after_passes([[("lid-A", drilled), ("base", base)], [("lid-B", drilled)], []], () => {
-    enqueue("monday", used)
-    expect run_command("forget shop")
-      == CommandResult { stdout: forgot(["base"]), stderr: kept(["lid-A", "lid-B"]) }
+  after_passes(
+    [[("lid-A", lid_with_hole_at(20)), ("base", base)], [("lid-B", lid_with_hole_at(20))], []],
+    () => {
+      enqueue("monday", used)
+      expect run_command("forget shop")
+        == CommandResult { stdout: forgot(["base"]), stderr: kept(["lid-A", "lid-B"]) }
 
-    export(revised, lid_with_hole_at(25))
-    expect run_command("check shop").stdout.ends_with("held monday.job: see hold/monday.txt\n")
+      export(revised, lid_with_hole_at(25))
+      expect run_command("check shop").stdout.ends_with("held monday.job: see hold/monday.txt\n")
 
-    // The job keeps it until it has left the hold folder too.
-    unexport(revised)
-    names = Set.of(["lid-A", "lid-B", revised]).keys()
-    expect run_command("forget shop")
-      == CommandResult { stdout: gone(revised), stderr: kept(names) }
-    remove_file("shop/hold/monday.job")
-    expect run_command("forget shop") == CommandResult { stdout: forgot(names) }
-  })
+      // The job keeps it until it has left the hold folder too.
+      unexport(revised)
+      names = Set.of(["lid-A", "lid-B", revised]).keys()
+      expect run_command("forget shop")
+        == CommandResult { stdout: gone(revised), stderr: kept(names) }
+      remove_file("shop/hold/monday.job")
+      expect run_command("forget shop") == CommandResult { stdout: forgot(names) }
+    },
+  )
 }
 
 test "a job that forget holds keeps its other parts, so it's told of their changes" with scenarios {
@@ -1287,7 +1288,7 @@ test "nothing is forgotten while a queued job's parts can't be told" with scenar
     }
 
     enqueue("friday", "lid")
-    file = main_host().run_function(() => io.open_to_write("shop/queue/friday.job"))
+    file = start_writing("queue", "friday.job")
     expect run_command("forget shop") == CommandResult {
       stderr: "partwatch: nothing was forgotten: friday.job is still being written\n",
     }
@@ -1378,8 +1379,7 @@ test "a job keeps the same parts in either folder, and a description keeps none"
         :for_base => write_file(path, "cut 1 base.dxf # rush\n")
         :unclear => write_file(path, "cut some tray\n")
         :unreadable => write_file("{path}/stray", "")
-        :being_written =>
-          writers.push(main_host().run_function(() => io.open_to_write("shop/{folder}/{i}.job")))
+        :being_written => writers.push(start_writing(folder, "{i}.job"))
       }
     }
 
@@ -1400,28 +1400,34 @@ test "a job keeps the same parts in either folder, and a description keeps none"
 
 test "whatever fails, forget leaves a catalog that opens and has all that's still needed"
     with scenarios {
-  after_passes([[("lid-A", drilled), ("base", base), ("rib", bracket)], [("lid", drilled)]], () => {
-    enqueue("monday", "lid-A")
-    enqueue("tuesday", "rib")
-    var first = CommandResult { exit_code: 2 }
-    simulate(() => { first = run_command("forget shop") })
+  after_passes(
+    [
+      [("lid-A", lid_with_hole_at(20)), ("base", base), ("rib", bracket)],
+      [("lid", lid_with_hole_at(20))],
+    ],
+    () => {
+      enqueue("monday", "lid-A")
+      enqueue("tuesday", "rib")
+      var first = CommandResult { exit_code: 2 }
+      simulate(() => { first = run_command("forget shop") })
 
-    // What it has said is true for good.
-    power_loss()
-    second = run_command("forget shop")
-    expect second.exit_code == 0 and second.stderr == kept(["rib"])
-    if first.exit_code == 0 or first.stdout != "" { expect second.stdout == "" }
-    expect read_file("shop/catalog.json") is some(saved) and not saved.contains("base")
+      // What it has said is true for good.
+      power_loss()
+      second = run_command("forget shop")
+      expect second.exit_code == 0 and second.stderr == kept(["rib"])
+      if first.exit_code == 0 or first.stdout != "" { expect second.stdout == "" }
+      expect read_file("shop/catalog.json") is some(saved) and not saved.contains("base")
 
-    export("lid", lid_with_hole_at(25))
-    export("rib", "marked\n{bracket}")
-    expect run_command("check shop").exit_code == 0 and files_in("queue") == ""
-  })
+      export("lid", lid_with_hole_at(25))
+      export("rib", "marked\n{bracket}")
+      expect run_command("check shop").exit_code == 0 and files_in("queue") == ""
+    },
+  )
 }
 
 test "whatever fails as forget's pass follows a rename, the old name is kept" with scenarios {
-  after_passes([[("lid-A", drilled), ("base", base)], []], () => {
-    export("lid-B", drilled)
+  after_passes([[("lid-A", lid_with_hole_at(20)), ("base", base)], []], () => {
+    export("lid-B", lid_with_hole_at(20))
     simulate(() => { _ = run_command("forget shop") })
     expect run_command("forget shop").exit_code == 0
     expect read_file("shop/catalog.json") is some(saved) and not saved.contains("base")
@@ -1435,7 +1441,7 @@ test "whatever fails as forget's pass follows a rename, the old name is kept" wi
 test "a part isn't forgotten while its new name's export is still being written" with scenarios {
   after_order(() => {
     export("tray-B", tray_with_hole_at(20))
-    file = main_host().run_function(() => io.open_to_write("shop/exports/tray-B.part"))
+    file = start_writing("exports", "tray-B.part")
     expect run_command("forget shop") == CommandResult {
       exit_code: 2,
       stdout: gone("tray"),
@@ -1524,7 +1530,10 @@ fn write_catalog(parts: [Text], turns: Str = `{}`, possible: Str = `{}`) {
 }
 
 fn write_catalog_of_lid_and_tray() {
-  write_catalog([saved_part("lid", drilled, "present"), saved_part("tray", plain_tray, "present")])
+  write_catalog([
+    saved_part("lid", lid_with_hole_at(20), "present"),
+    saved_part("tray", plain_tray, "present"),
+  ])
 }
 
 test "an unclear job is held too, a held name is numbered, and a second export is refused"
@@ -1553,7 +1562,10 @@ test "an unclear job is held too, a held name is numbered, and a second export i
 test "a saved catalog remembers that a hand went before its twin did" with scenarios {
   on_machine(() => {
     write_catalog(
-      [saved_part("left", drilled, "gone"), saved_part("right", lid_with_hole_at(80), "gone")],
+      [
+        saved_part("left", lid_with_hole_at(20), "gone"),
+        saved_part("right", lid_with_hole_at(80), "gone"),
+      ],
       turns: `{"left":1,"right":2}`,
     )
     export("right", lid_with_hole_at(80))
@@ -1575,14 +1587,14 @@ test "a possible name in a saved catalog outlasts forget, and its job is held" w
   on_machine(() => {
     write_catalog(
       [
-        saved_part("A", drilled, "present", comeback: 3),
+        saved_part("A", lid_with_hole_at(20), "present", comeback: 3),
         saved_part("tray", plain_tray, "gone"),
-        saved_part("B", drilled, "gone", arrival: 2),
+        saved_part("B", lid_with_hole_at(20), "gone", arrival: 2),
       ],
       turns: `{"tray":1,"B":2}`,
       possible: `{"A":["B"]}`,
     )
-    export("A", drilled)
+    export("A", lid_with_hole_at(20))
     expect run_command("forget shop") == CommandResult { stdout: forgot(["tray"]) }
 
     export("A", lid_with_hole_at(25))
@@ -1598,7 +1610,7 @@ test "a possible name in a saved catalog outlasts forget, and its job is held" w
 test "nothing is forgotten while a held job's parts can't be told" with scenarios {
   on_machine(() => {
     write_catalog_of_lid_and_tray()
-    export("lid", drilled)
+    export("lid", lid_with_hole_at(20))
     write_file("shop/hold/friday.job", "cut some tray\n")
     expect run_command("forget shop") == CommandResult {
       stdout: gone("tray"),
