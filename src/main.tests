@@ -441,14 +441,6 @@ test "an old name that comes back beside the newer one is its own part" with sce
   })
 }
 
-const lid_a_revised: List<Str> = [
-  "lid-B is new",
-  "lid-A was renamed to lid-B",
-  "lid-B changed:",
-  "- the 6 mm hole at (20, 10) moved to (25, 10)",
-  "held monday.job: see hold/monday.txt",
-]
-
 test "the watcher holds a revised part's jobs, however long the exporter pauses" with scenarios {
   pause = each(2s, 1h)
   on_machine(() => {
@@ -459,8 +451,15 @@ test "the watcher holds a revised part's jobs, however long the exporter pauses"
     wait(pause)
     export("lid-B", lid_with_hole_at(25))
     wait(2s)
-    expect process.stdout().lines()[2..]
-      == ["lid-A is gone from the exports, and its jobs stay in the queue"] + lid_a_revised
+    expect process.stdout().lines()[2..] == [
+      "lid-A is gone from the exports, and its jobs stay in the queue",
+      "lid-B is new",
+      "lid-A was renamed to lid-B",
+      "lid-B changed:",
+      "- the 6 mm hole at (20, 10) moved to (25, 10)",
+      "held monday.job: see hold/monday.txt",
+    ]
+
     expect read_file("shop/hold/monday.txt") is some(note)
       and note.ends_with(
         "\n\nlid-A, now called lid-B, changed:\n- the 6 mm hole at (20, 10) moved to (25, 10)\n"
@@ -489,7 +488,13 @@ test "a part that went in an earlier run is followed to its revision" with scena
   after_lid_went(() => {
     export("lid-B", lid_with_hole_at(25))
     enqueue("tuesday", "lid-B")
-    expect_check_to_print(lid_a_revised)
+    expect_check_to_print([
+      "lid-B is new",
+      "lid-A was renamed to lid-B",
+      "lid-B changed:",
+      "- the 6 mm hole at (20, 10) moved to (25, 10)",
+      "held monday.job: see hold/monday.txt",
+    ])
 
     export("lid-B", lid_with_hole_at(30))
     enqueue("wednesday", "lid-A")
@@ -510,7 +515,13 @@ test "a part that's gone goes on waiting while other parts arrive" with scenario
     expect_check_to_print(["base is new"])
 
     export("lid-B", lid_with_hole_at(25))
-    expect_check_to_print(lid_a_revised)
+    expect_check_to_print([
+      "lid-B is new",
+      "lid-A was renamed to lid-B",
+      "lid-B changed:",
+      "- the 6 mm hole at (20, 10) moved to (25, 10)",
+      "held monday.job: see hold/monday.txt",
+    ])
   })
 }
 
@@ -868,7 +879,13 @@ test "a DXF is judged by the .part file in an earlier catalog" with scenarios {
 test "a part is followed through a rename into the other format" with scenarios {
   after_lid_went(() => {
     export_dxf("lid-B.dxf", dxf_rectangle(100, 50) + dxf_circle(25, 10, 3))
-    expect_check_to_print(lid_a_revised)
+    expect_check_to_print([
+      "lid-B is new",
+      "lid-A was renamed to lid-B",
+      "lid-B changed:",
+      "- the 6 mm hole at (20, 10) moved to (25, 10)",
+      "held monday.job: see hold/monday.txt",
+    ])
   })
 }
 
@@ -1034,7 +1051,11 @@ test "a revision with notes that point to its moved hole holds its jobs" with sc
     expect_check_to_print(["lid is new"])
 
     export_dxf("lid.dxf", dxf_rectangle(100, 50) + dxf_circle(25, 10, 3) + leader + other_notes)
-    expect run_command("check shop") == CommandResult { stdout: lid_revised }
+    expect_check_to_print([
+      "lid changed:",
+      "- the 6 mm hole at (20, 10) moved to (25, 10)",
+      "held monday.job: see hold/monday.txt",
+    ])
   })
 }
 
@@ -1085,7 +1106,11 @@ test "a hand's revision holds its job after its twin was deleted and exported ag
     expect run_command("check shop") == CommandResult { stdout: gone("left") }
     export("left-B", lid_with_hole_at(25))
     expect_check_to_print([
-      lid_a_revised.join("\n").replace("lid-A", "left").replace("lid", "left"),
+      "left-B is new",
+      "left was renamed to left-B",
+      "left-B changed:",
+      "- the 6 mm hole at (20, 10) moved to (25, 10)",
+      "held monday.job: see hold/monday.txt",
     ])
   })
 }
@@ -1096,7 +1121,11 @@ test "a part is followed to its copy after both were deleted and exported again"
     unexport("A")
     expect_check_to_print(["A was renamed to B"])
     export("B", lid_with_hole_at(25))
-    expect run_command("check shop") == CommandResult { stdout: lid_revised.replace("lid", "B") }
+    expect_check_to_print([
+      "B changed:",
+      "- the 6 mm hole at (20, 10) moved to (25, 10)",
+      "held monday.job: see hold/monday.txt",
+    ])
   })
 }
 
@@ -1108,7 +1137,12 @@ test "forget keeps a name that a part may have been copied to and back from" wit
     expect run_command("forget shop")
       == CommandResult { stdout: gone("A"), stderr: kept(["A", "B"]) }
     export("A", lid_with_hole_at(25))
-    expect run_command("check shop").stdout == "A is back\n" + lid_revised.replace("lid", "A")
+    expect_check_to_print([
+      "A is back",
+      "A changed:",
+      "- the 6 mm hole at (20, 10) moved to (25, 10)",
+      "held monday.job: see hold/monday.txt",
+    ])
   })
 }
 
@@ -1121,13 +1155,6 @@ fn after_order(scene: fn()) {
     scene()
   })
 }
-
-const lid_revised = """
-  lid changed:
-  - the 6 mm hole at (20, 10) moved to (25, 10)
-  held monday.job: see hold/monday.txt
-
-  """
 
 test "a forgotten name is as if it had never been exported" with scenarios {
   after_order(() => {
@@ -1145,7 +1172,15 @@ test "a forgotten name is as if it had never been exported" with scenarios {
       == CommandResult { stdout: "cover is new\ntray is new\n", stderr }
 
     export("lid", lid_with_hole_at(25))
-    expect run_command("forget shop") == CommandResult { stdout: lid_revised, stderr }
+    expect run_command("forget shop") == CommandResult {
+      stdout: """
+        lid changed:
+        - the 6 mm hole at (20, 10) moved to (25, 10)
+        held monday.job: see hold/monday.txt
+
+        """,
+      stderr,
+    }
   })
 }
 
@@ -1162,7 +1197,11 @@ test "a part that's still exported keeps its old names, and a finished one loses
     expect run_command("forget shop") == CommandResult { stdout: forgot(["tray-A", "tray-B"]) }
     export("lid-B", lid_with_hole_at(25))
     enqueue("monday", "lid-A")
-    expect run_command("check shop").stdout == lid_revised.replace("lid", "lid-B")
+    expect_check_to_print([
+      "lid-B changed:",
+      "- the 6 mm hole at (20, 10) moved to (25, 10)",
+      "held monday.job: see hold/monday.txt",
+    ])
   })
 }
 
@@ -1176,29 +1215,28 @@ test "a rename that forget's own pass finds keeps the old name" with scenarios {
 }
 
 test "an export that's refused or half written keeps its part from being forgotten" with scenarios {
-  after_passes(
-    [
-      [("lid", lid_with_hole_at(20)), ("tray", tray_with_hole_at(20))],
-      [("lid", lid_with_hole_at(20))],
-    ],
-    () => {
-      stdout = forgot(["tray"])
-      export("lid", "line 0 0 100 0")
-      if each(false, true) {
-        file = start_writing("exports", "lid.part")
-        stderr = "partwatch: lid.part is still being written\n"
-        expect run_command("forget shop") == CommandResult { exit_code: 2, stdout, stderr }
-        file.close()
-      } else {
-        stderr = "partwatch: refused lid.part: the outline doesn't close at (0, 0)\n"
-        expect run_command("forget shop") == CommandResult { exit_code: 1, stdout, stderr }
-      }
+  lid = lid_with_hole_at(20)
+  after_passes([[("lid", lid), ("tray", tray_with_hole_at(20))], [("lid", lid)]], () => {
+    stdout = forgot(["tray"])
+    export("lid", "line 0 0 100 0")
+    if each(false, true) {
+      file = start_writing("exports", "lid.part")
+      stderr = "partwatch: lid.part is still being written\n"
+      expect run_command("forget shop") == CommandResult { exit_code: 2, stdout, stderr }
+      file.close()
+    } else {
+      stderr = "partwatch: refused lid.part: the outline doesn't close at (0, 0)\n"
+      expect run_command("forget shop") == CommandResult { exit_code: 1, stdout, stderr }
+    }
 
-      export("lid", lid_with_hole_at(25))
-      enqueue("monday", "lid")
-      expect run_command("check shop") == CommandResult { stdout: lid_revised }
-    },
-  )
+    export("lid", lid_with_hole_at(25))
+    enqueue("monday", "lid")
+    expect_check_to_print([
+      "lid changed:",
+      "- the 6 mm hole at (20, 10) moved to (25, 10)",
+      "held monday.job: see hold/monday.txt",
+    ])
+  })
 }
 
 test "forgotten names are printed in byte order" with scenarios {
@@ -1238,25 +1276,23 @@ fn kept(names: [Str]) -> Text {
 test "a part that a queued job uses isn't forgotten, so its revision still holds the job"
     with scenarios {
   (used, revised) = (each("lid-A", "lid-B.dxf # rush"), each("lid-A", "lid-B", "lid-C"))
-  after_passes(
-    [[("lid-A", lid_with_hole_at(20)), ("base", base)], [("lid-B", lid_with_hole_at(20))], []],
-    () => {
-      enqueue("monday", used)
-      expect run_command("forget shop")
-        == CommandResult { stdout: forgot(["base"]), stderr: kept(["lid-A", "lid-B"]) }
+  lid = lid_with_hole_at(20)
+  after_passes([[("lid-A", lid), ("base", base)], [("lid-B", lid)], []], () => {
+    enqueue("monday", used)
+    expect run_command("forget shop")
+      == CommandResult { stdout: forgot(["base"]), stderr: kept(["lid-A", "lid-B"]) }
 
-      export(revised, lid_with_hole_at(25))
-      expect run_command("check shop").stdout.ends_with("held monday.job: see hold/monday.txt\n")
+    export(revised, lid_with_hole_at(25))
+    expect run_command("check shop").stdout.ends_with("held monday.job: see hold/monday.txt\n")
 
-      // The job keeps it until it has left the hold folder too.
-      unexport(revised)
-      names = Set.of(["lid-A", "lid-B", revised]).keys()
-      expect run_command("forget shop")
-        == CommandResult { stdout: gone(revised), stderr: kept(names) }
-      remove_file("shop/hold/monday.job")
-      expect run_command("forget shop") == CommandResult { stdout: forgot(names) }
-    },
-  )
+    // The job keeps it until it has left the hold folder too.
+    unexport(revised)
+    names = Set.of(["lid-A", "lid-B", revised]).keys()
+    expect run_command("forget shop")
+      == CommandResult { stdout: gone(revised), stderr: kept(names) }
+    remove_file("shop/hold/monday.job")
+    expect run_command("forget shop") == CommandResult { stdout: forgot(names) }
+  })
 }
 
 test "a job that forget holds keeps its other parts, so it's told of their changes" with scenarios {
@@ -1264,9 +1300,17 @@ test "a job that forget holds keeps its other parts, so it's told of their chang
     write_file("shop/queue/monday.job", "cut 1 lid\ncut 1 tray\n")
     write_file("shop/hold/friday.txt", "cut 1 base\n")
     export("lid", lid_with_hole_at(25))
-    result = run_command("forget shop")
-    expect result.stdout == lid_revised.replace("held", gone("tray") + "held") + forgot(["base"])
-    expect result.stderr == kept(["tray"]) and result.exit_code == 0
+    expect run_command("forget shop") == CommandResult {
+      stdout: """
+        lid changed:
+        - the 6 mm hole at (20, 10) moved to (25, 10)
+        tray is gone from the exports, and its jobs stay in the queue
+        held monday.job: see hold/monday.txt
+        forgot base
+
+        """,
+      stderr: kept(["tray"]),
+    }
 
     export("tray", tray_with_hole_at(25))
     expect_check_to_print([
@@ -1400,29 +1444,24 @@ test "a job keeps the same parts in either folder, and a description keeps none"
 
 test "whatever fails, forget leaves a catalog that opens and has all that's still needed"
     with scenarios {
-  after_passes(
-    [
-      [("lid-A", lid_with_hole_at(20)), ("base", base), ("rib", bracket)],
-      [("lid", lid_with_hole_at(20))],
-    ],
-    () => {
-      enqueue("monday", "lid-A")
-      enqueue("tuesday", "rib")
-      var first = CommandResult { exit_code: 2 }
-      simulate(() => { first = run_command("forget shop") })
+  lid = lid_with_hole_at(20)
+  after_passes([[("lid-A", lid), ("base", base), ("rib", bracket)], [("lid", lid)]], () => {
+    enqueue("monday", "lid-A")
+    enqueue("tuesday", "rib")
+    var first = CommandResult { exit_code: 2 }
+    simulate(() => { first = run_command("forget shop") })
 
-      // What it has said is true for good.
-      power_loss()
-      second = run_command("forget shop")
-      expect second.exit_code == 0 and second.stderr == kept(["rib"])
-      if first.exit_code == 0 or first.stdout != "" { expect second.stdout == "" }
-      expect read_file("shop/catalog.json") is some(saved) and not saved.contains("base")
+    // What it has said is true for good.
+    power_loss()
+    second = run_command("forget shop")
+    expect second.exit_code == 0 and second.stderr == kept(["rib"])
+    if first.exit_code == 0 or first.stdout != "" { expect second.stdout == "" }
+    expect read_file("shop/catalog.json") is some(saved) and not saved.contains("base")
 
-      export("lid", lid_with_hole_at(25))
-      export("rib", "marked\n{bracket}")
-      expect run_command("check shop").exit_code == 0 and files_in("queue") == ""
-    },
-  )
+    export("lid", lid_with_hole_at(25))
+    export("rib", "marked\n{bracket}")
+    expect run_command("check shop").exit_code == 0 and files_in("queue") == ""
+  })
 }
 
 test "whatever fails as forget's pass follows a rename, the old name is kept" with scenarios {
