@@ -1,17 +1,121 @@
 // These tests run the real main on a simulated machine.
 import io
-import json
 import sim
 import tasks
 import server/scenarios {
-  CommandResult, main_host, power_loss, HostProcess, start_command, wait, read_file, remove_file,
-  run_command, write_file,
+  CommandResult, HostProcess, main_host, power_loss, read_file, remove_file, run_command,
+  start_command, wait, write_file,
 }
 import ./samples {
-  bracket, bulging_polygon, dxf_of, groups, mirrored_bracket, plate, polygon, section,
+  base, bracket, bulging_polygon, dxf_circle, dxf_lid, dxf_of, dxf_rectangle, groups,
+  lid_with_hole_at, mirrored_bracket, plain_tray, plate, polygon, section, tray_with_hole_at,
+  wide_lid,
+}
+import ./scenes/saved_catalogs {
+  after_lid_went, after_revision, saved_part, write_catalog, write_catalog_of_lid_and_tray,
 }
 
-fn on_machine(scene: fn()) { scenarios.run(main, autostart: false, scene) }
+// Setting a scene.
+
+pub fn on_machine(scene: fn()) { scenarios.run(main, autostart: false, scene) }
+
+// A shop that knows a lid and a bracket, with two jobs for the lid and one for the bracket.
+pub fn in_shop(scene: fn()) {
+  on_machine(() => {
+    export("lid", plate)
+    export("bracket", bracket)
+    for (job, part) in [("a", "lid"), ("b", "bracket"), ("c", "lid")] { enqueue(job, part) }
+    expect run_command("check shop") == CommandResult { stdout: "bracket is new\nlid is new\n" }
+    scene()
+  })
+}
+
+// Makes a pass for each list of exports, and leaves those of the last in place.
+pub fn after_passes(passes: [List<(Str, Text)>], scene: fn()) {
+  on_machine(() => {
+    for i, files in passes {
+      if i > 0 {
+        for (name, _) in passes[i - 1] { unexport(name) }
+      }
+
+      for (name, text) in files { export(name, text) }
+      expect run_command("check shop").exit_code == 0
+    }
+
+    scene()
+  })
+}
+
+// A shop with a lid, whose base went in an earlier pass and whose tray has just gone.
+pub fn after_order(scene: fn()) {
+  in_use: List<(Str, Text)> = [("lid", lid_with_hole_at(20)), ("tray", tray_with_hole_at(20))]
+  after_passes([in_use + [("base", base)], in_use], () => {
+    unexport("tray")
+    enqueue("monday", "lid")
+    scene()
+  })
+}
+
+// What people do in the shop.
+
+pub fn export(name: Str, text: Str) { write_file("shop/exports/{name}.part", text) }
+
+pub fn export_dxf(file_name: Str, entities: Str) {
+  write_file("shop/exports/{file_name}", dxf_of(entities))
+}
+
+pub fn unexport(name: Str) { remove_file("shop/exports/{name}.part") }
+pub fn enqueue(name: Str, part: Str) { write_file("shop/queue/{name}.job", "cut 1 {part}\n") }
+
+pub fn enqueue_lines(jobs: [(Str, Str)]) {
+  for (job, line) in jobs { write_file("shop/queue/{job}.job", "{line}\n") }
+}
+
+// The file stays open until the result is closed or dropped.
+pub fn start_writing(folder: Str, file_name: Str) -> io.File {
+  main_host().run_function(() => io.open_to_write("shop/{folder}/{file_name}"))
+}
+
+pub fn start_watching() -> HostProcess {
+  process = start_command("watch shop")
+  wait(1s)
+  expect process.stdout().ends_with("watching shop\n")
+  process
+}
+
+// Looking at the result.
+
+pub fn files_in(folder: Str) -> Text {
+  main_host().run_function(() => io.list_names("shop/{folder}").join(" "))
+}
+
+pub fn expect_check_to_print(lines: [Str]) {
+  expect run_command("check shop") == CommandResult { stdout: lines.join("\n") + "\n" }
+}
+
+pub fn expect_lids_held() {
+  expect files_in("queue") == "b.job"
+  for job in ["a", "c"] {
+    expect read_file("shop/hold/{job}.job") == "cut 1 lid\n"
+    expect read_file("shop/hold/{job}.txt") is some(note) and note.contains("6 mm hole was added")
+  }
+}
+
+// Lines that the program prints.
+
+pub fn gone(name: Str) -> Text {
+  "{name} is gone from the exports, and its jobs stay in the queue\n"
+}
+
+pub fn forgot(names: [Str]) -> Text { names.map(name => "forgot {name}\n").join("") }
+
+pub fn kept(names: [Str]) -> Text {
+  names.map(name => "partwatch: kept {name}, since a job may still need it\n").join("")
+}
+
+pub fn unknown(job: Str, name: Str) -> Text {
+  "partwatch: {job}.job names an unknown part: {name}\n"
+}
 
 fn compared(before: Str, after: Str, ending: Str = "") -> CommandResult {
   write_file("before{ending}", before)
@@ -36,32 +140,6 @@ test "compare exits with 2 for a file that it can't use" with scenarios {
 
     expect run_command("compare before absent")
       == CommandResult { exit_code: 2, stderr: "partwatch: absent: no such file or folder\n" }
-  })
-}
-
-fn lid_with_hole_at(x: Int) -> Text { "{plate}hole {x} 10 6\n" }
-
-fn export(name: Str, text: Str) { write_file("shop/exports/{name}.part", text) }
-fn unexport(name: Str) { remove_file("shop/exports/{name}.part") }
-fn enqueue(name: Str, part: Str) { write_file("shop/queue/{name}.job", "cut 1 {part}\n") }
-
-// The file stays open until the result is closed or dropped.
-fn start_writing(folder: Str, file_name: Str) -> io.File {
-  main_host().run_function(() => io.open_to_write("shop/{folder}/{file_name}"))
-}
-
-fn files_in(folder: Str) -> Text {
-  main_host().run_function(() => io.list_names("shop/{folder}").join(" "))
-}
-
-// A shop that knows a lid and a bracket, with two jobs for the lid and one for the bracket.
-fn in_shop(scene: fn()) {
-  on_machine(() => {
-    export("lid", plate)
-    export("bracket", bracket)
-    for (job, part) in [("a", "lid"), ("b", "bracket"), ("c", "lid")] { enqueue(job, part) }
-    expect run_command("check shop") == CommandResult { stdout: "bracket is new\nlid is new\n" }
-    scene()
   })
 }
 
@@ -147,14 +225,6 @@ test "a damaged catalog or a missing shop stops the program" with scenarios {
   })
 }
 
-fn expect_lids_held() {
-  expect files_in("queue") == "b.job"
-  for job in ["a", "c"] {
-    expect read_file("shop/hold/{job}.job") == "cut 1 lid\n"
-    expect read_file("shop/hold/{job}.txt") is some(note) and note.contains("6 mm hole was added")
-  }
-}
-
 test "whatever fails, the next run holds the rest of the jobs for good" with scenarios {
   in_shop(() => {
     export("lid", lid_with_hole_at(20))
@@ -201,13 +271,6 @@ test "a job that's renamed at any moment of a run is still held" with scenarios 
     expect files_in("queue") == "b.job"
     expect files_in("hold") is "a.job a.txt c.job c.txt" | "0-urgent.job 0-urgent.txt a.job a.txt"
   })
-}
-
-fn start_watching() -> HostProcess {
-  process = start_command("watch shop")
-  wait(1s)
-  expect process.stdout().ends_with("watching shop\n")
-  process
 }
 
 test "the watcher holds jobs within seconds, and says everything once" with scenarios {
@@ -336,39 +399,6 @@ test "a part that's renamed and changed is held even if its new export is late" 
   })
 }
 
-const base = polygon("0 0, 70 0, 70 70, 0 70")
-const wide_lid = polygon("0 0, 110 0, 110 50, 0 50") + "hole 20 10 6\n"
-
-fn expect_check_to_print(lines: [Str]) {
-  expect run_command("check shop") == CommandResult { stdout: lines.join("\n") + "\n" }
-}
-
-// A shop whose lid-A, with its hole at (20, 10), has become lid-B, for which a job is queued. The
-// catalog is spelled out, since those that are already in shops have to keep working.
-fn after_revision(lid_b: Str, presence: Str, scene: fn()) {
-  on_machine(() => {
-    write_file(
-      "shop/catalog.json",
-      [
-        `{"parts":{"base":{"export":`,
-        json.encode(base),
-        `,"name":{"arrival":1,"presence":"present","former_names":[]}},`,
-        `"lid-A":{"export":`,
-        json.encode(lid_with_hole_at(20)),
-        `,"name":{"arrival":1,"presence":"renamed","former_names":[]}},`,
-        `"lid-B":{"export":`,
-        json.encode(lid_b),
-        `,"name":{"arrival":2,"presence":"`,
-        presence,
-        `","former_names":["lid-A"]}}},"pending":{}}`,
-      ].join(""),
-    )
-    export("base", base)
-    enqueue("monday", "lid-B")
-    scene()
-  })
-}
-
 test "a revision that's rolled back holds the jobs of its newer name" with scenarios {
   after_revision(lid_with_hole_at(25), "present", () => {
     enqueue("tuesday", "base")
@@ -467,23 +497,6 @@ test "the watcher holds a revised part's jobs, however long the exporter pauses"
   })
 }
 
-// A shop whose lid-A, with its hole at (20, 10), went in an earlier run and has a job in the queue.
-fn after_lid_went(scene: fn()) {
-  on_machine(() => {
-    write_file(
-      "shop/catalog.json",
-      [
-        `{"parts":{"lid-A":{"export":`,
-        json.encode(lid_with_hole_at(20)),
-        `,"name":{"arrival":1,"presence":"gone","former_names":[]}}},`,
-        `"pending":{},"notice":1,"waiting":[]}`,
-      ].join(""),
-    )
-    enqueue("monday", "lid-A")
-    scene()
-  })
-}
-
 test "a part that went in an earlier run is followed to its revision" with scenarios {
   after_lid_went(() => {
     export("lid-B", lid_with_hole_at(25))
@@ -536,10 +549,6 @@ test "a part that's found unchanged isn't tied to a new one of its outline" with
       expect_check_to_print(["lid-B is new", "shim is new", "lid-A was renamed to lid-B"])
     }
   })
-}
-
-fn enqueue_lines(jobs: [(Str, Str)]) {
-  for (job, line) in jobs { write_file("shop/queue/{job}.job", "{line}\n") }
 }
 
 test "a comment may follow a part's name, and a name may have a # in it" with scenarios {
@@ -696,8 +705,6 @@ test "a job is held just when the part that's meant changes, whatever follows it
   })
 }
 
-fn unknown(job: Str, name: Str) -> Text { "partwatch: {job}.job names an unknown part: {name}\n" }
-
 test "each check warns of the unknown parts in the jobs that it leaves in the queue"
     with scenarios {
   on_machine(() => {
@@ -818,17 +825,6 @@ test "a job that stays has a warning for each unknown part, and that changes not
   })
 }
 
-fn dxf_rectangle(width: Int, height: Int) -> Text {
-  corners = "10 0, 20 0, 10 {width}, 20 0, 10 {width}, 20 {height}, 10 0, 20 {height}"
-  groups("0 LWPOLYLINE, 8 0, 90 4, 70 1, {corners}")
-}
-
-fn dxf_circle(x: Int, y: Int, radius: Int) -> Text {
-  groups("0 CIRCLE, 8 0, 10 {x}, 20 {y}, 40 {radius}")
-}
-
-const dxf_lid = dxf_rectangle(100, 50) + dxf_circle(20, 10, 3)
-
 test "compare goes by a file's ending, and reads a DXF in any code page" with scenarios {
   on_machine(() => {
     note = concat(["0\nTEXT\n8\nMa", [0xdf], "e\n1\n", [0x83, 0x5c, 0x85, 0xe9], "\n"])
@@ -847,10 +843,6 @@ test "compare goes by a file's ending, and reads a DXF in any code page" with sc
         + "only LINE, ARC, CIRCLE, LWPOLYLINE and POLYLINE are cut\n",
     }
   })
-}
-
-fn export_dxf(file_name: Str, entities: Str) {
-  write_file("shop/exports/{file_name}", dxf_of(entities))
 }
 
 test "a DXF is judged by the .part file in an earlier catalog" with scenarios {
@@ -1059,30 +1051,6 @@ test "a revision with notes that point to its moved hole holds its jobs" with sc
   })
 }
 
-fn forgot(names: [Str]) -> Text { names.map(name => "forgot {name}\n").join("") }
-
-fn gone(name: Str) -> Text {
-  "{name} is gone from the exports, and its jobs stay in the queue\n"
-}
-
-fn tray_with_hole_at(x: Int) -> Text { polygon("0 0, 200 0, 200 80, 0 80") + "hole {x} 10 6\n" }
-
-// Makes a pass for each list of exports, and leaves those of the last in place.
-fn after_passes(passes: [List<(Str, Text)>], scene: fn()) {
-  on_machine(() => {
-    for i, files in passes {
-      if i > 0 {
-        for (name, _) in passes[i - 1] { unexport(name) }
-      }
-
-      for (name, text) in files { export(name, text) }
-      expect run_command("check shop").exit_code == 0
-    }
-
-    scene()
-  })
-}
-
 // Each pass is given by the names that are exported: the lid, or its mirror image if it's "right".
 fn after_hands(passes: [Str], scene: fn()) {
   folders = passes.map(names => {
@@ -1143,16 +1111,6 @@ test "forget keeps a name that a part may have been copied to and back from" wit
       "- the 6 mm hole at (20, 10) moved to (25, 10)",
       "held monday.job: see hold/monday.txt",
     ])
-  })
-}
-
-// A shop with a lid, whose base went in an earlier pass and whose tray has just gone.
-fn after_order(scene: fn()) {
-  in_use: List<(Str, Text)> = [("lid", lid_with_hole_at(20)), ("tray", tray_with_hole_at(20))]
-  after_passes([in_use + [("base", base)], in_use], () => {
-    unexport("tray")
-    enqueue("monday", "lid")
-    scene()
   })
 }
 
@@ -1267,10 +1225,6 @@ test "the watcher forgets nothing, and forget won't run beside it" with scenario
       and saved.contains("base")
       and saved.contains("tray")
   })
-}
-
-fn kept(names: [Str]) -> Text {
-  names.map(name => "partwatch: kept {name}, since a job may still need it\n").join("")
 }
 
 test "a part that a queued job uses isn't forgotten, so its revision still holds the job"
@@ -1532,47 +1486,6 @@ test "compare lists a new mark, a moved cutout and a replaced hole together" wit
         """,
     }
   })
-}
-
-const plain_tray = polygon("0 0, 200 0, 200 80, 0 80")
-
-// A part's entry in a catalog that has comebacks, absences and possible names. It's spelled out,
-// since the catalogs that are already in shops have to keep working.
-fn saved_part(name: Str, text: Str, presence: Str, arrival: Int = 1, comeback: Int = 0) -> Text {
-  [
-    json.encode(name),
-    `:{"export":`,
-    json.encode(text),
-    `,"format":"part","name":{"arrival":`,
-    json.encode(arrival),
-    `,"comeback":`,
-    json.encode(comeback),
-    `,"presence":`,
-    json.encode(presence),
-    `,"former_names":[]}}`,
-  ].join("")
-}
-
-fn write_catalog(parts: [Text], turns: Str = `{}`, possible: Str = `{}`) {
-  write_file(
-    "shop/catalog.json",
-    [
-      `{"parts":{`,
-      parts.join(","),
-      `},"pending":{},"notice":1,"waiting":[],"absences":{"turns":`,
-      turns,
-      `,"loans":[]},"possible":{"by_part":`,
-      possible,
-      `}}`,
-    ].join(""),
-  )
-}
-
-fn write_catalog_of_lid_and_tray() {
-  write_catalog([
-    saved_part("lid", lid_with_hole_at(20), "present"),
-    saved_part("tray", plain_tray, "present"),
-  ])
 }
 
 test "an unclear job is held too, a held name is numbered, and a second export is refused"

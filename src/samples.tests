@@ -16,6 +16,15 @@ pub const bracket = polygon("0 0, 80 0, 80 20, 20 20, 20 50, 0 50") + "hole 70 1
 pub const mirrored_bracket =
   polygon("0 0, -80 0, -80 20, -20 20, -20 50, 0 50") + "hole -70 10 6\nhole -10 40 6\n"
 
+pub const base = polygon("0 0, 70 0, 70 70, 0 70")
+pub const wide_lid = polygon("0 0, 110 0, 110 50, 0 50") + "hole 20 10 6\n"
+
+pub const plain_tray = polygon("0 0, 200 0, 200 80, 0 80")
+
+pub fn lid_with_hole_at(x: Int) -> Text { "{plate}hole {x} 10 6\n" }
+
+pub fn tray_with_hole_at(x: Int) -> Text { "{plain_tray}hole {x} 10 6\n" }
+
 // Returns the lines of DXF groups that are written as in "0 CIRCLE, 10 5, 20 5, 40 1.5".
 pub fn groups(written: Str) -> Text {
   var text = ""
@@ -44,3 +53,14 @@ pub fn bulging_polygon(corners: Str) -> Text {
 }
 
 pub const dxf_plate = bulging_polygon("0 0, 100 0, 100 50, 0 50")
+
+pub fn dxf_rectangle(width: Int, height: Int) -> Text {
+  corners = "10 0, 20 0, 10 {width}, 20 0, 10 {width}, 20 {height}, 10 0, 20 {height}"
+  groups("0 LWPOLYLINE, 8 0, 90 4, 70 1, {corners}")
+}
+
+pub fn dxf_circle(x: Int, y: Int, radius: Int) -> Text {
+  groups("0 CIRCLE, 8 0, 10 {x}, 20 {y}, 40 {radius}")
+}
+
+pub const dxf_lid = dxf_rectangle(100, 50) + dxf_circle(20, 10, 3)
