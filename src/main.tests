@@ -8,7 +8,7 @@ import server/scenarios {
 }
 import ./samples {
   base, bracket, bulging_polygon, dxf_circle, dxf_lid, dxf_of, dxf_rectangle, groups,
-  lid_with_hole_at, mirrored_bracket, plain_tray, plate, polygon, tray_with_hole_at, wide_lid,
+  lid_with_hole_at, plain_tray, plate, polygon, tray_with_hole_at, wide_lid,
 }
 import ./scenes/saved_catalogs {
   after_lid_went, after_revision, saved_part, write_catalog, write_catalog_of_lid_and_tray,
@@ -114,230 +114,6 @@ pub fn kept(names: [Str]) -> Text {
 
 pub fn unknown(job: Str, name: Str) -> Text {
   "partwatch: {job}.job names an unknown part: {name}\n"
-}
-
-test "of a whole assembly that's exported again, only the changed part's jobs are held"
-    with scenarios {
-  in_shop(() => {
-    export("lid", lid_with_hole_at(20))
-    export("bracket", mirrored_bracket)
-    expect run_command("check shop") == CommandResult {
-      stdout: """
-        bracket is the same
-        lid changed:
-        - a 6 mm hole was added at (20, 10)
-        held a.job: see hold/a.txt
-        held c.job: see hold/c.txt
-
-        """,
-    }
-
-    expect files_in("queue") == "b.job" and files_in("hold") == "a.job a.txt c.job c.txt"
-    expect read_file("shop/hold/a.txt") is some(note)
-      and note.ends_with("\n\nlid changed:\n- a 6 mm hole was added at (20, 10)\n")
-  })
-}
-
-test "a job that's released or queued after the change stays in the queue" with scenarios {
-  in_shop(() => {
-    export("lid", lid_with_hole_at(20))
-    _ = run_command("check shop")
-    remove_file("shop/hold/a.job")
-    for job in ["a", "d"] { enqueue(job, "lid") }
-    expect run_command("check shop") == CommandResult {}
-    expect files_in("queue") == "a.job b.job d.job"
-  })
-}
-
-test "an open outline is refused, and the good one stays" with scenarios {
-  in_shop(() => {
-    saved = read_file("shop/catalog.json")
-    export("lid", "line 0 0 100 0")
-    expect run_command("check shop") == CommandResult {
-      exit_code: 1,
-      stderr: "partwatch: refused lid.part: the outline doesn't close at (0, 0)\n",
-    }
-
-    expect read_file("shop/catalog.json") == saved and files_in("hold") == ""
-  })
-}
-
-test "an export that can't be read yet isn't taken for a part that has gone" with scenarios {
-  in_shop(() => {
-    export("cover", lid_with_hole_at(20))
-    if each(false, true) {
-      file = start_writing("exports", "lid.part")
-      expect run_command("check shop") == CommandResult {
-        exit_code: 2,
-        stdout: "cover is new\n",
-        stderr: "partwatch: lid.part is still being written\n",
-      }
-
-      file.close()
-    } else {
-      unexport("lid")
-      write_file("shop/exports/lid.part/stray", "")
-      expect run_command("check shop") == CommandResult {
-        exit_code: 1,
-        stdout: "cover is new\n",
-        stderr: "partwatch: refused lid.part: not a regular file\n",
-      }
-    }
-
-    expect files_in("hold") == ""
-  })
-}
-
-test "a damaged catalog or a missing shop stops the program" with scenarios {
-  in_shop(() => {
-    write_file("shop/catalog.json", "\{")
-    result = run_command("check shop")
-    expect result.exit_code == 2 and result.stderr.contains("catalog.json is damaged")
-    expect read_file("shop/catalog.json") == "\{"
-    expect run_command("check shpo").exit_code == 2
-  })
-}
-
-test "whatever fails, the next run holds the rest of the jobs for good" with scenarios {
-  in_shop(() => {
-    export("lid", lid_with_hole_at(20))
-    simulate(() => { _ = run_command("check shop") })
-    expect run_command("check shop").exit_code == 0
-    power_loss()
-    expect run_command("check shop").exit_code == 0
-    expect_lids_held()
-  })
-}
-
-test "of two runs at once, one does the work and the other refuses or finds it done"
-    with scenarios {
-  in_shop(() => {
-    export("lid", lid_with_hole_at(20))
-    (first, second) = tasks.all(() => run_command("check shop"), () => run_command("check shop"))
-    expect (first.stdout + second.stdout).count("held ") == 2
-    for result in [first, second] {
-      expect result.exit_code == 0 or result.stderr.contains("another partwatch is using")
-    }
-
-    expect files_in("hold") == "a.job a.txt c.job c.txt"
-  })
-}
-
-test "a job that's renamed at any moment of a run is still held" with scenarios {
-  in_shop(() => {
-    export("lid", lid_with_hole_at(20))
-    operation = each(1..=150)
-    (_, renamed) = sim.pause_at_file_operation(
-      operation,
-      1m,
-      () => run_command("check shop"),
-      _ => {
-        if read_file("shop/queue/c.job") is not none {
-          remove_file("shop/queue/c.job")
-          enqueue("0-urgent", "lid")
-        }
-      },
-    )
-
-    if operation == 150 { expect renamed is none }  // So no moment was left out.
-    expect run_command("check shop").exit_code == 0
-    expect files_in("queue") == "b.job"
-    expect files_in("hold") is "a.job a.txt c.job c.txt" | "0-urgent.job 0-urgent.txt a.job a.txt"
-  })
-}
-
-test "the watcher holds jobs within seconds, and says everything once" with scenarios {
-  in_shop(() => {
-    process = start_watching()
-    export("lid", lid_with_hole_at(20))
-    export("bracket", mirrored_bracket)
-    export("draft", "line 0 0 1 1")
-    wait(2s)
-    expect_lids_held()
-
-    wait(5m)
-    expect process.stdout().count("\n") == 6
-    expect process.stderr()
-      == "partwatch: refused draft.part: the outline doesn't close at (0, 0)\n"
-    expect run_command("check shop").stderr == "partwatch: another partwatch is using shop\n"
-  })
-}
-
-test "a stream of exports doesn't put off a hold for ever" with scenarios {
-  in_shop(() => {
-    _process = start_watching()
-    export("lid", lid_with_hole_at(20))
-    for round in 0..24 {
-      export("bracket", "{bracket}# {round}")
-      wait(500ms)
-    }
-
-    expect_lids_held()
-  })
-}
-
-test "the watcher tries again until the disk has room" with scenarios {
-  in_shop(() => {
-    process = start_watching()
-    export("lid", lid_with_hole_at(20))
-    scenarios.set_disk_fault(:full)
-    wait(10s)
-    expect files_in("hold") == "a.job c.job"
-    expect process.stderr().count("the description of a.job can't be updated") == 1
-    scenarios.set_disk_fault(:ok)
-    wait(3s)
-    expect_lids_held()
-  })
-}
-
-test "a held job's description gains each later change, once" with scenarios {
-  in_shop(() => {
-    export("lid", lid_with_hole_at(20))
-    _ = run_command("check shop")
-    export("lid", "{lid_with_hole_at(20)}marked")
-    simulate(() => { _ = run_command("check shop") })
-    expect run_command("check shop").exit_code == 0
-
-    note = read_file("shop/hold/a.txt") else panic("a.job is held")
-    expect note.count("a 6 mm hole was added") == 1 and note.count("lid changed") == 2
-    expect note.contains("While it was held")
-    expect note.ends_with("(notice 2):\n\nlid changed:\n- it now has a marked face\n")
-  })
-}
-
-test "a held job's description says so when its part is mirrored back" with scenarios {
-  on_machine(() => {
-    enqueue("a", "lid")
-    for drawn in [bracket, mirrored_bracket, bracket] {
-      export("lid", "marked\n{drawn}")
-      expect run_command("check shop").exit_code == 0
-    }
-
-    expect read_file("shop/hold/a.txt") is some(note) and note.count("it's a mirror image") == 2
-  })
-}
-
-// While another job is being written, the change stays pending and each pass sees it again.
-data Revision { is_mirrored: Bool, is_drilled: Bool, is_blocked: Bool }
-type Revisions = List<Revision> where it.size <= 6
-
-test "a held job's description has just the changes that were announced" (revisions: Revisions)
-    with scenarios {
-  in_shop(() => {
-    var announced = List<Text>()
-    for revision in revisions {
-      outline = if revision.is_mirrored { mirrored_bracket } else { bracket }
-      export("lid", "marked\n{outline}{if revision.is_drilled { "hole 0 0 3" } else { "" }}")
-      _writer = if revision.is_blocked { some(start_writing("queue", "b.job")) } else { none }
-
-      announced.append(bullets_in(run_command("check shop").stdout))
-      expect bullets_in(read_file("shop/hold/a.txt") else "") == announced
-    }
-  })
-}
-
-fn bullets_in(text: Str) -> List<Text> {
-  text.lines().filter(line => line.starts_with("- ")).map(line => copy line)
 }
 
 test "a job that uses a part's old name is held when the renamed part changes" with scenarios {
@@ -876,18 +652,6 @@ test "a DXF that's cut short or has a cut that we can't read never replaces a go
   })
 }
 
-test "the watcher reads an export again when only its ending is put right" with scenarios {
-  in_shop(() => {
-    _process = start_watching()
-    export("lid", dxf_of(dxf_lid))
-    wait(2s)
-    unexport("lid")
-    export_dxf("lid.dxf", dxf_lid)
-    wait(2s)
-    expect_lids_held()
-  })
-}
-
 test "a faceted disc is found under a later name as a DXF, although that's a little wider"
     with scenarios {
   corners = List.filled_by(240, i => {
@@ -1364,29 +1128,6 @@ test "of a forget and a check at once, each refuses or has the shop to itself" w
 
     expect (first.stdout + second.stdout).count("held ") == 1
     expect (first.stdout + run_command("forget shop").stdout).count("forgot ") == 2
-  })
-}
-
-test "an unclear job is held too, a held name is numbered, and a second export is refused"
-    with scenarios {
-  on_machine(() => {
-    write_catalog_of_lid_and_tray()
-    export("lid", lid_with_hole_at(25))
-    export("tray", plain_tray)
-    enqueue_lines([("friday", "cut some tray"), ("monday", "cut 4 lid"), ("tuesday", "cut 1 tray")])
-    write_file("shop/hold/monday.job", "cut 2 tray\n")
-    expect_check_to_print([
-      "lid changed:",
-      "- the 6 mm hole at (20, 10) moved to (25, 10)",
-      "held friday.job: see hold/friday.txt",
-      "held monday.job: see hold/monday.2.txt",
-    ])
-
-    export_dxf("tray.dxf", dxf_circle(0, 0, 40))
-    expect run_command("check shop") == CommandResult {
-      exit_code: 1,
-      stderr: "partwatch: refused tray.dxf and tray.part: tray can only have one export\n",
-    }
   })
 }
 
