@@ -1,4 +1,4 @@
-// Catalogs that are spelled out as each version of the program wrote them, since those that are
+// Catalogs that are spelled out just as the program once wrote them, since those that are
 // already in shops have to keep working. Never bring one up to date.
 import json
 import server/scenarios { write_file }

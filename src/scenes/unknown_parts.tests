@@ -2,8 +2,8 @@
 import io
 import server/scenarios { CommandResult, remove_file, run_command, wait, write_file }
 import ../main {
-  enqueue, enqueue_lines, export, files_in, gone, in_shop, on_machine, start_watching,
-  start_writing, unexport, unknown,
+  enqueue, enqueue_lines, export, files_in, in_shop, on_machine, start_watching, start_writing,
+  unexport, unknown,
 }
 import ../samples { base, bracket, lid_with_hole_at, plate, wide_lid }
 
