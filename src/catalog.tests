@@ -1,10 +1,21 @@
 import random
-import ./samples { bracket, mirrored_bracket, plate }
+import ./samples { bracket, broken, mirrored_bracket, plate, polygon }
+
+const new_bracket = "{bracket}hole 40 10 3"
+const hole_added: List<Text> = ["a 3 mm hole was added at (40, 10)"]
+const hole_removed: List<Text> = ["the 3 mm hole at (40, 10) was removed"]
+
+// Folders with a left and a right hand, which have one shape.
+const twins: List<(Text, Text)> = [("left", bracket), ("right", mirrored_bracket)]
+const left_only: List<(Text, Text)> = [("left", bracket)]
+const right_only: List<(Text, Text)> = [("right", mirrored_bracket)]
+const left_revised: List<(Text, Text)> = [("left 2", new_bracket), ("right", mirrored_bracket)]
+const right_renamed: List<(Text, Text)> = [("left", bracket), ("right 2", mirrored_bracket)]
 
 data Review { events: List<Event>, reasons: Map<Text, Text> }
 
 // Reviews a folder that has just these exports, and goes on as if after a restart.
-fn Catalog.see(edit self, files: [(Str, Str)]) -> Review {
+fn Catalog.see(edit self, files: [(Text, Text)]) -> Review {
   var exports = Map<Text, Export>()
   for (name, text) in files {
     exports[name] = Export.good(Version.read(text)) catch _ { Export.unusable }
@@ -17,12 +28,35 @@ fn Catalog.see(edit self, files: [(Str, Str)]) -> Review {
   review
 }
 
+// A catalog that has seen these passes.
+fn after(passes: [List<(Text, Text)>]) -> Catalog {
+  var catalog = Catalog.new()
+  for files in passes { _ = catalog.see(files) }
+  catalog
+}
+
+// Either a was only away, or it was copied to b and back.
+fn after_copying_back() -> Catalog {
+  a: (Text, Text) = ("a", bracket)
+  b: (Text, Text) = ("b", bracket)
+  var catalog = after([[("first", bracket)], [a], [a, b], [b], [a, b]])
+  expect catalog.see([a]).events == [:renamed("b", "a")]
+  catalog
+}
+
+// Goes on as if after a restart.
+fn Catalog.forget_but(edit self, in_use: [Text]) -> List<Text> {
+  forgotten = @forget_finished(Set.of(in_use))
+  self = Catalog.decode(@encode())
+  forgotten.keys().sorted()
+}
+
 test "only the part that really differs is a reason to hold a job" {
   var catalog = Catalog.new()
   expect catalog.see([("a", bracket), ("b", plate)]).events == [:added("a"), :added("b")]
 
   drilled = "{plate}hole 9 9 3"
-  files: [(Str, Str)] = [("a", mirrored_bracket), ("b", drilled)]
+  files: [(Text, Text)] = [("a", mirrored_bracket), ("b", drilled)]
   review = catalog.see(files)
   expect review.events == [:same("a"), :changed("b", ["a 3 mm hole was added at (9, 9)"])]
   expect review.reasons.entry_list().map(entry => (entry.key, entry.value))
@@ -33,7 +67,7 @@ test "only the part that really differs is a reason to hold a job" {
 test "an open outline doesn't replace a good one" {
   var catalog = Catalog.new()
   _ = catalog.see([("a", plate)])
-  expect catalog.see([("a", "line 0 0 5 5")]).events == []
+  expect catalog.see([("a", broken)]).events == []
   expect catalog.see([("a", plate)]).events == []
   _ = catalog.see([("a", "")])
   expect catalog.see([("a", bracket)]).reasons.keys() == ["a"]
@@ -53,7 +87,7 @@ test "a damaged catalog isn't taken for an empty one" {
 }
 
 test "a catalog whose count of arrivals can't go on is damaged" {
-  saved = knowing([("a", plate)]).encode().replace(`"arrival":1`, `"arrival":9223372036854775807`)
+  saved = after([[("a", plate)]]).encode().replace(`"arrival":1`, `"arrival":9223372036854775807`)
   expect Catalog.decode(saved) fails Damaged { .. }
 }
 
@@ -67,16 +101,8 @@ test "changes pile up while their jobs can't be held, even if the part changes b
     == "a changed:\n- it now has a marked face\na changed:\n- it no longer has a marked face\n"
 }
 
-const new_bracket = "{bracket}hole 40 10 3"
-
-fn knowing(files: [(Str, Str)]) -> Catalog {
-  var catalog = Catalog.new()
-  _ = catalog.see(files)
-  catalog
-}
-
 test "a renamed part holds nothing, until it changes" {
-  var catalog = knowing([("a", bracket)])
+  var catalog = after([[("a", bracket)]])
   expect catalog.see([("b", mirrored_bracket)])
     == Review { events: [:added("b"), :renamed("a", "b")], reasons: Map() }
   expect catalog.see([("c", bracket)]).events == [:added("c"), :renamed("b", "c")]
@@ -87,7 +113,7 @@ test "a renamed part holds nothing, until it changes" {
 }
 
 test "the old name may go before the new one comes, or after" {
-  var catalog = knowing([("a", bracket)])
+  var catalog = after([[("a", bracket)]])
   if each(false, true) {
     expect catalog.see([]).events == [:gone("a")]
     expect catalog.see([("b", bracket)]).events == [:added("b"), :renamed("a", "b")]
@@ -99,13 +125,13 @@ test "the old name may go before the new one comes, or after" {
 }
 
 test "a copy that came first is found when the old name goes, even turned and a little larger" {
-  turned = samples.polygon("0 0, 50.005 0, 50.005 100.005, 0 100.005")
+  turned = polygon("0 0, 50.005 0, 50.005 100.005, 0 100.005")
   var catalog = after([[("a", plate)], [("a", plate), ("b", turned)]])
   expect catalog.see([("b", turned)]).events == [:renamed("a", "b")]
 }
 
 test "a draft that's moved over its part's export is followed there" {
-  var catalog = knowing([("a", bracket), ("draft", new_bracket)])
+  var catalog = after([[("a", bracket), ("draft", new_bracket)]])
   review = catalog.see([("a", new_bracket)])
   expect review.events == [:changed("a", hole_added), :renamed("draft", "a")]
   expect review.reasons.keys() == ["a"]
@@ -113,33 +139,23 @@ test "a draft that's moved over its part's export is followed there" {
 }
 
 test "parts that have always had the same shape are separate parts" {
-  var catalog = knowing([("a", bracket), ("b", bracket)])
+  var catalog = after([[("a", bracket), ("b", bracket)]])
   expect catalog.see([("b", bracket)]).events == [:gone("a")]
   expect catalog.see([("b", new_bracket)]).reasons.keys() == ["b"]
 }
 
 test "a name that comes back is its own part again" {
-  var catalog = knowing([("a", bracket)])
+  var catalog = after([[("a", bracket)]])
   _ = catalog.see([("b", bracket)])
   expect catalog.see([("a", bracket), ("b", new_bracket)]).reasons.keys() == ["b"]
 }
 
 test "a part may be renamed back" {
-  var catalog = knowing([("a", bracket)])
+  var catalog = after([[("a", bracket)]])
   _ = catalog.see([("b", bracket)])
   expect catalog.see([("a", bracket)]).events == [:back("a"), :renamed("b", "a")]
   expect catalog.see([("a", new_bracket)]).reasons.keys().sorted() == ["a", "b"]
 }
-
-// A catalog that has seen these passes.
-fn after(passes: [List<(Str, Str)>]) -> Catalog {
-  var catalog = Catalog.new()
-  for files in passes { _ = catalog.see(files) }
-  catalog
-}
-
-const hole_added: List<Text> = ["a 3 mm hole was added at (40, 10)"]
-const hole_removed: List<Text> = ["the 3 mm hole at (40, 10) was removed"]
 
 test "a part that's renamed back and drawn differently is only renamed" {
   var catalog = after([[("a", new_bracket)], [("b", bracket)]])
@@ -155,16 +171,16 @@ test "changes within the tolerance can't add up across a rename back" {
 
 test "a rename back waits for a good export" {
   var catalog = after([[("a", bracket)], [("b", new_bracket)]])
-  expect catalog.see([("a", "line 0 0 5 5")]) == Review { events: [:gone("b")], reasons: Map() }
+  expect catalog.see([("a", broken)]) == Review { events: [:gone("b")], reasons: Map() }
   expect catalog.see([("a", bracket)]).events
     == [:back("a"), :renamed("b", "a"), :changed("a", hole_removed)]
 }
 
 test "a refused export under an old name doesn't part it from the newer one" {
-  var catalog = after([[("a", bracket)], [("b", bracket)], [("a", "line 0 0 5 5"), ("b", bracket)]])
-  files = each<List<(Str, Str)>>(
+  var catalog = after([[("a", bracket)], [("b", bracket)], [("a", broken), ("b", bracket)]])
+  files = each<List<(Text, Text)>>(
     [("b", new_bracket)],
-    [("a", "line 0 0 5 5"), ("b", new_bracket)],
+    [("a", broken), ("b", new_bracket)],
     [("a", new_bracket)],
   )
 
@@ -174,7 +190,7 @@ test "a refused export under an old name doesn't part it from the newer one" {
 test "an old name is its own part if the part is found unchanged under yet another" {
   var catalog = after([[("a", bracket)], [("b", new_bracket)]])
   _ = catalog.see(
-    each<List<(Str, Str)>>(
+    each<List<(Text, Text)>>(
       [],
       [("b", new_bracket)],
       [("c", new_bracket)],
@@ -255,19 +271,19 @@ test "if two of a part's names come back, a difference in either holds the jobs 
 }
 
 test "a part that comes back changed is compared with its last good version" {
-  var catalog = knowing([("a", bracket)])
+  var catalog = after([[("a", bracket)]])
   _ = catalog.see([])
   expect catalog.see([("a", new_bracket)]).reasons.keys() == ["a"]
 }
 
 test "if two parts could be the renamed one, a change to either holds its jobs" {
-  var catalog = knowing([("a", bracket)])
+  var catalog = after([[("a", bracket)]])
   _ = catalog.see([("b", bracket), ("c", bracket)])
   expect catalog.see([("b", bracket), ("c", new_bracket)]).reasons.keys().sorted() == ["a", "c"]
 }
 
 test "a part that's renamed and changed at once has its old name's jobs held" {
-  var catalog = knowing([("a", bracket), ("lid", plate)])
+  var catalog = after([[("a", bracket), ("lid", plate)]])
   review = catalog.see([("b", new_bracket)])
   expect review.events == [
     :added("b"),
@@ -278,8 +294,6 @@ test "a part that's renamed and changed at once has its old name's jobs held" {
   expect review.reasons.keys() == ["a"]
   expect catalog.see([("b", bracket)]).reasons.keys().sorted() == ["a", "b"]
 }
-
-const broken = "line 0 0 5 5"
 
 test "a part that's gone is tied to the next new one of its outline, and to no later one" {
   var catalog = after([[("a", bracket)], [("b", broken)]])
@@ -341,33 +355,30 @@ test "a part goes on waiting when a twin comes back, since it may not be that" {
 }
 
 test "a marked part that's renamed and mirrored has changed" {
-  var catalog = knowing([("left", "marked\n{bracket}")])
+  var catalog = after([[("left", "marked\n{bracket}")]])
   reasons = catalog.see([("right", "marked\n{mirrored_bracket}")]).reasons
   expect reasons["left"].starts_with("left, now called right, changed:\n- it's a mirror image")
 }
 
 test "an exact match is preferred to a part that only shares the outline" {
-  var catalog = knowing([("a", bracket)])
+  var catalog = after([[("a", bracket)]])
   expect catalog.see([("b", new_bracket), ("c", bracket)]).reasons.is_empty()
 }
 
 test "if two changed parts could have replaced one, both are named" {
-  var catalog = knowing([("a", plate)])
+  var catalog = after([[("a", plate)]])
   reasons = catalog.see([("b", "{plate}hole 9 9 3"), ("c", "{plate}hole 9 9 4")]).reasons
   expect reasons["a"].ends_with("- it may instead have become c, which differs too\n")
 }
 
 test "if twins are renamed and only one keeps its shape, the jobs of both are held" {
-  var catalog = knowing([("left", bracket), ("right", mirrored_bracket)])
+  var catalog = after([[("left", bracket), ("right", mirrored_bracket)]])
   expect catalog.see([("left 2", bracket), ("right 2", new_bracket)]).reasons.keys()
     == ["left", "right"]
 }
 
-const twins: List<(Str, Str)> = [("left", bracket), ("right", mirrored_bracket)]
-const right_renamed: List<(Str, Str)> = [("left", bracket), ("right 2", mirrored_bracket)]
-
 test "a part that's renamed and changed isn't taken for a twin that arrived after it" {
-  var catalog = after([each<List<(Str, Str)>>([("left", bracket)], twins), right_renamed])
+  var catalog = after([each<List<(Text, Text)>>([("left", bracket)], twins), right_renamed])
   expect catalog.see([("left 2", new_bracket), ("right 2", mirrored_bracket)]).reasons.keys()
     == ["left"]
 }
@@ -379,7 +390,7 @@ test "a part that's renamed and changed isn't taken for a twin that's back in th
 }
 
 test "a part that's changed to match its twin is held when both are renamed" {
-  var catalog = knowing([("left", bracket), ("right", new_bracket)])
+  var catalog = after([[("left", bracket), ("right", new_bracket)]])
   expect catalog.see([("left 2", new_bracket), ("right 2", new_bracket)]).reasons.keys() == ["left"]
 }
 
@@ -454,7 +465,7 @@ data RealPart {
 
 fn RealPart.drawing(self, x: Int) -> Text {
   right = x + if @design.is_wide { 110 } else { 100 }
-  outline = samples.polygon("{x} 0, {right} 0, {right} {@height}, {x} {@height}")
+  outline = polygon("{x} 0, {right} 0, {right} {@height}, {x} {@height}")
   if @design.is_drilled { "{outline}hole {x + 20} 10 6\n" } else { outline }
 }
 
@@ -464,7 +475,7 @@ fn RealPart.act(edit self, action: Action) -> Text? {
   match action {
     :leave => {}
     :remove => @file = none
-    :spoil(label) => @file = ("{@height}{label}", "line 0 0 5 5")
+    :spoil(label) => @file = ("{@height}{label}", broken)
     :export(label, design, is_moved) => {
       name = "{@height}{label}"
 
@@ -497,7 +508,7 @@ test "just a real change holds a part's jobs, under all the names that it has ha
     }
 
     files = parts.filter_map(part => part.file)
-    reasons = catalog.see(files.map(file => (file.0[..], file.1[..]))).reasons
+    reasons = catalog.see(files).reasons
     expect reasons.keys().sorted() == expected.keys().sorted()
     for name, description in expected { expect reasons[name].cut('\n').1 == description }
   }
@@ -517,7 +528,7 @@ test "an old name that's exported beside the newer one only answers for its own 
   for action in start + history + [Action.export(last_label, part.design, false)] {
     _ = part.act(action)
     left_with[part.name] = part.design
-    _ = catalog.see([part.file].filter_map(file => file).map(file => (file.0[..], file.1[..])))
+    _ = catalog.see([part.file].filter_map(file => file))
   }
 
   old_name = part.names.keys().first_where(name => name != part.name) else panic("it had two")
@@ -602,7 +613,7 @@ test "a change to a left or a right hand holds its jobs, and renaming them holds
     }
 
     files = hands.flat_map(hand => hand.exports(is_marked))
-    reasons = catalog.see(files.map(file => (file.0[..], file.1[..]))).reasons
+    reasons = catalog.see(files).reasons
     expect affected.filter(name => not reasons.has(name)) == []
     if affected.is_empty() { expect reasons.keys() == [] }
   }
@@ -618,12 +629,12 @@ fn Catalog.see_folder(edit self, folder: Folder) -> Review {
   for i, file in folder {
     match file {
       :absent => {}
-      :refused => files.push(("{i}", "line 0 0 5 5"))
+      :refused => files.push(("{i}", broken))
       :good(place) => files.push(("{i}", "{plate}hole {place} 10 6"))
     }
   }
 
-  @see(files.map(file => (file.0[..], file.1[..])))
+  @see(files)
 }
 
 test "refused exports under new or former names change nothing in the catalog" (history: Folders) {
@@ -791,7 +802,9 @@ fn drift(edit rng: random.Rng, start: Folder, count: Int) -> List<Folder> {
   })
 }
 
-test "nor does it in a shop of twins that changes a file or two at a time" (seed: u64) {
+test "an interruption loses no later hold among twins that change a file or two at a time" (
+  seed: u64,
+) {
   var rng = random.new(seed)
   for _ in 0..20 {
     history = drift(edit rng, [:absent; 4], 6)
@@ -806,10 +819,6 @@ test "nor does it in a shop of twins that changes a file or two at a time" (seed
   }
 }
 
-const left_only: List<(Str, Str)> = [("left", bracket)]
-const right_only: List<(Str, Str)> = [("right", mirrored_bracket)]
-const left_revised: List<(Str, Str)> = [("left 2", new_bracket), ("right", mirrored_bracket)]
-
 test "a part that had already gone isn't taken for a twin that goes and comes back" {
   var catalog = after([twins, right_only, []])
   expect catalog.see(right_only).events == [:back("right")]
@@ -817,7 +826,7 @@ test "a part that had already gone isn't taken for a twin that goes and comes ba
 }
 
 test "a part that goes with its twin, or after it, is still taken for it when just that returns" {
-  var catalog = after([twins, each<List<(Str, Str)>>([], left_only), []])
+  var catalog = after([twins, each<List<(Text, Text)>>([], left_only), []])
   expect catalog.see(right_only).events == [:back("right"), :renamed("left", "right")]
   expect catalog.see(left_revised).events == [:added("left 2")]
 }
@@ -861,15 +870,6 @@ test "an absent part may be edited out of the catalog, but its turn has to be in
   expect catalog.see(twins).events == [:added("right")]
 }
 
-// Either a was only away, or it was copied to b and back.
-fn after_copying_back() -> Catalog {
-  a: (Str, Str) = ("a", bracket)
-  b: (Str, Str) = ("b", bracket)
-  var catalog = after([[("first", bracket)], [a], [a, b], [b], [a, b]])
-  expect catalog.see([a]).events == [:renamed("b", "a")]
-  catalog
-}
-
 test "a part that may have been copied back is followed there, and still looks for its revision" {
   var catalog = after_copying_back()
   if each(false, true) {
@@ -907,7 +907,7 @@ type Move =
 test "however a part is moved or copied among its names, a change holds the jobs of them all" (
   moves: List<Move>,
 ) {
-  var catalog = knowing([("a", "{plate}hole 20 10 6")]), name = "a", names = Set<Text>.of(["a"])
+  var catalog = after([[("a", "{plate}hole 20 10 6")]]), name = "a", names = Set<Text>.of(["a"])
   var place = 20
   for move in moves {
     was = place
@@ -943,9 +943,7 @@ test "a description grows no faster than the assembly, however that's renamed an
   var catalog = Catalog.new()
   for (label, row) in reissues {
     files = List.filled_by(count, i => ("{label}{i}", "{plate}hole {10 + i} {row} 2"))
-    for _, reason in catalog.see(files.map(file => (file.0[..], file.1[..]))).reasons {
-      expect reason.count("changed:") <= 2 * count
-    }
+    for _, reason in catalog.see(files).reasons { expect reason.count("changed:") <= 2 * count }
   }
 }
 
@@ -961,7 +959,7 @@ test "past 10,000 bytes, a description only grows by a few lists of the panels" 
     files =
       List.filled_by(count, i => { ("{label}{i.zero_pad(199)}", "{plate}hole {10 + i} {row} 2") })
 
-    for _, reason in catalog.see(files.map(file => (file.0[..], file.1[..]))).reasons {
+    for _, reason in catalog.see(files).reasons {
       expect reason.size <= 10_000 + 2 * 200 * (count + 2)
     }
   }
@@ -982,13 +980,6 @@ test "a description that's cut short says so, and still gains the changes of a l
   expect catalog.pending["a7"].ends_with("- the 2 mm hole at (69, 12) moved to (69, 13)\n")
 }
 
-// Goes on as if after a restart.
-fn Catalog.forget_but(edit self, in_use: [Text]) -> List<Text> {
-  forgotten = @forget_finished(Set.of(in_use))
-  self = Catalog.decode(@encode())
-  forgotten.keys().sorted()
-}
-
 test "a finished part is forgotten with its old names, and one in use keeps its own" {
   var catalog = after([[("a", plate), ("x", bracket)], [("b", plate), ("y", bracket)]])
   _ = catalog.see([("y", bracket)])
@@ -1005,19 +996,19 @@ test "a name that two parts have had stays while either is in use" {
 
 test "a part that may be on its way back to an old name keeps its last version" {
   drilled = "{plate}hole 9 9 3"
-  var catalog = after([[("a", plate)], [("b", plate)], [("c", drilled)], [("a", "line 0 0 5 5")]])
+  var catalog = after([[("a", plate)], [("b", plate)], [("c", drilled)], [("a", broken)]])
   expect catalog.forget_but(["a"]) == []
   expect catalog.see([("a", plate)]).reasons.keys().sorted() == ["a", "b", "c"]
 }
 
 test "a forgotten part no longer waits for a new name's good export" {
-  var catalog = after([[("a", plate)], [("b", "line 0 0 5 5")]])
+  var catalog = after([[("a", plate)], [("b", broken)]])
   expect catalog.forget_but(["b"]) == ["a"]
   expect catalog.encode() == Catalog.new().encode()
 }
 
 test "a part isn't forgotten while its change is pending" {
-  var catalog = knowing([("a", plate), ("x", bracket)])
+  var catalog = after([[("a", plate), ("x", bracket)]])
   _ = catalog.review(Map.of_pairs([("b", Export.good(Version.read("{plate}hole 9 9 3")))]))
   _ = catalog.review(Map())
   expect catalog.forget_but([]) == ["x"]
@@ -1081,7 +1072,7 @@ test "forgetting never loses the hold of a job that was queued, or of a part tha
     names = part.names.keys()
     is_changed = part.act(action) is not none
     files = [part.file].filter_map(file => file)
-    reasons = catalog.see(files.map(file => (file.0[..], file.1[..]))).reasons
+    reasons = catalog.see(files).reasons
     expect reasons.keys().sorted() == if is_changed { names.sorted() } else { [] }
     if not forgets { continue }
 

@@ -10,6 +10,9 @@ pub fn polygon(corners: Str) -> Text {
 
 pub const plate = polygon("0 0, 100 0, 100 50, 0 50")
 
+// An outline that doesn't close, so its export is refused.
+pub const broken = "line 0 0 5 5"
+
 // An L with unequal legs, which no turn lays on its mirror image.
 pub const bracket = polygon("0 0, 80 0, 80 20, 20 20, 20 50, 0 50") + "hole 70 10 6\nhole 10 40 6\n"
 

@@ -6,7 +6,7 @@ import ../main {
   gone, kept, start_watching, start_writing, unexport, unknown,
 }
 import ../samples {
-  base, bracket, dxf_circle, dxf_rectangle, lid_with_hole_at, plate, tray_with_hole_at,
+  base, bracket, broken, dxf_circle, dxf_rectangle, lid_with_hole_at, plate, tray_with_hole_at,
 }
 
 test "a forgotten name is as if it had never been exported" with scenarios {
@@ -116,7 +116,7 @@ test "a part isn't forgotten while its new name's export is still being written"
 
 test "a refused export under a new name doesn't keep the finished parts" with scenarios {
   after_order(() => {
-    export("draft", "line 0 0 5 5")
+    export("draft", broken)
     result = run_command("forget shop")
     expect result.exit_code == 1 and result.stdout == gone("tray") + forgot(["base", "tray"])
     expect read_file("shop/catalog.json") is some(saved) and not saved.contains("tray")

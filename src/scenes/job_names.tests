@@ -3,7 +3,7 @@ import server/scenarios { read_file, run_command, write_file }
 import ../main {
   enqueue, enqueue_lines, expect_check_to_print, export, files_in, in_shop, on_machine, unexport,
 }
-import ../samples { base, lid_with_hole_at, plate, polygon, tray_with_hole_at }
+import ../samples { base, broken, lid_with_hole_at, plate, polygon, tray_with_hole_at }
 
 // Names and cut lines are made of the same few pieces, so that they often overlap.
 table Piece | text: Str {
@@ -82,7 +82,7 @@ test "a comment may follow a part's name, and a name may have a # in it" with sc
 test "a name with a # counts from its first good export, and even after a rename" with scenarios {
   in_shop(() => {
     enqueue("d", "lid #2")
-    export("lid #2", "line 0 0 5 5")
+    export("lid #2", broken)
     export("lid", lid_with_hole_at(20))
     expect run_command("check shop").stdout.contains("held d.job")
 

@@ -5,7 +5,7 @@ import ../main {
   enqueue, enqueue_lines, export, files_in, in_shop, on_machine, start_watching, start_writing,
   unexport, unknown,
 }
-import ../samples { base, bracket, lid_with_hole_at, plate, wide_lid }
+import ../samples { base, bracket, broken, lid_with_hole_at, plate, wide_lid }
 
 // A part of each kind, by how far it has come in the shop below.
 table Named | name: Str  | is_known: Bool {
@@ -95,7 +95,7 @@ test "a job that stays has a warning for each unknown part, and that changes not
     _ = run_command("check shop")
     for name in ["base", "old rib"] { unexport(name) }
     export("rib", wide_lid)
-    export("draft", "line 0 0 5 5")
+    export("draft", broken)
     _ = run_command("check shop")
     unexport("draft")
     if is_changed { export("bracket", "marked\n{bracket}") }
