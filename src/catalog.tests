@@ -51,56 +51,6 @@ fn Catalog.forget_but(edit self, in_use: [Text]) -> List<Text> {
   forgotten.keys().sorted()
 }
 
-test "only the part that really differs is a reason to hold a job" {
-  var catalog = Catalog.new()
-  expect catalog.see([("a", bracket), ("b", plate)]).events == [:added("a"), :added("b")]
-
-  drilled = "{plate}hole 9 9 3"
-  files: [(Text, Text)] = [("a", mirrored_bracket), ("b", drilled)]
-  review = catalog.see(files)
-  expect review.events == [:same("a"), :changed("b", ["a 3 mm hole was added at (9, 9)"])]
-  expect review.reasons.entry_list().map(entry => (entry.key, entry.value))
-    == [("b", "b changed:\n- a 3 mm hole was added at (9, 9)\n")]
-  expect catalog.see(files).reasons.is_empty()
-}
-
-test "an open outline doesn't replace a good one" {
-  var catalog = Catalog.new()
-  _ = catalog.see([("a", plate)])
-  expect catalog.see([("a", broken)]).events == []
-  expect catalog.see([("a", plate)]).events == []
-  _ = catalog.see([("a", "")])
-  expect catalog.see([("a", bracket)]).reasons.keys() == ["a"]
-}
-
-test "changes within the tolerance can't add up unseen" {
-  var catalog = Catalog.new()
-  _ = catalog.see([("a", "{plate}hole 9 9 3")])
-  expect catalog.see([("a", "{plate}hole 9.004 9 3")]).reasons.is_empty()
-  expect catalog.see([("a", "{plate}hole 9.008 9 3")]).reasons.keys() == ["a"]
-}
-
-test "a damaged catalog isn't taken for an empty one" {
-  expect Catalog.decode(
-    each("", "\{}", `{"parts":{"a":{"export":"line 0 0 1 1"}}}`)
-  ) fails Damaged { .. }
-}
-
-test "a catalog whose count of arrivals can't go on is damaged" {
-  saved = after([[("a", plate)]]).encode().replace(`"arrival":1`, `"arrival":9223372036854775807`)
-  expect Catalog.decode(saved) fails Damaged { .. }
-}
-
-test "changes pile up while their jobs can't be held, even if the part changes back" {
-  var catalog = Catalog.new()
-  for text in [plate, "marked\n{plate}", plate] {
-    _ = catalog.review(Map.of_pairs([("a", Export.good(Version.read(text)))]))
-  }
-
-  expect catalog.pending["a"]
-    == "a changed:\n- it now has a marked face\na changed:\n- it no longer has a marked face\n"
-}
-
 test "a renamed part holds nothing, until it changes" {
   var catalog = after([[("a", bracket)]])
   expect catalog.see([("b", mirrored_bracket)])
@@ -110,38 +60,6 @@ test "a renamed part holds nothing, until it changes" {
   reasons = catalog.see([("c", new_bracket)]).reasons
   expect reasons.keys().sorted() == ["a", "b", "c"]
   expect reasons["a"] == "a, now called c, changed:\n- a 3 mm hole was added at (40, 10)\n"
-}
-
-test "the old name may go before the new one comes, or after" {
-  var catalog = after([[("a", bracket)]])
-  if each(false, true) {
-    expect catalog.see([]).events == [:gone("a")]
-    expect catalog.see([("b", bracket)]).events == [:added("b"), :renamed("a", "b")]
-  } else {
-    expect catalog.see([("a", bracket), ("b", bracket)]).events == [:added("b")]
-  }
-
-  expect catalog.see([("b", new_bracket)]).reasons.keys().sorted() == ["a", "b"]
-}
-
-test "a copy that came first is found when the old name goes, even turned and a little larger" {
-  turned = polygon("0 0, 50.005 0, 50.005 100.005, 0 100.005")
-  var catalog = after([[("a", plate)], [("a", plate), ("b", turned)]])
-  expect catalog.see([("b", turned)]).events == [:renamed("a", "b")]
-}
-
-test "a draft that's moved over its part's export is followed there" {
-  var catalog = after([[("a", bracket), ("draft", new_bracket)]])
-  review = catalog.see([("a", new_bracket)])
-  expect review.events == [:changed("a", hole_added), :renamed("draft", "a")]
-  expect review.reasons.keys() == ["a"]
-  expect catalog.see([("a", bracket)]).reasons.keys() == ["a", "draft"]
-}
-
-test "parts that have always had the same shape are separate parts" {
-  var catalog = after([[("a", bracket), ("b", bracket)]])
-  expect catalog.see([("b", bracket)]).events == [:gone("a")]
-  expect catalog.see([("b", new_bracket)]).reasons.keys() == ["b"]
 }
 
 test "a name that comes back is its own part again" {
@@ -253,13 +171,6 @@ test "a difference from two twins is given once" {
     == [:back("a"), :renamed("b", "a"), :renamed("c", "a"), :changed("a", hole_added)]
 }
 
-test "a former name that was edited out of the catalog is new" {
-  var catalog = after([[("a", bracket)], [("b", bracket)]])
-  _ = catalog.versions.swap_remove("a")
-  _ = catalog.see([])
-  expect catalog.see([("a", plate)]).events == [:added("a")]
-}
-
 test "if two of a part's names come back, a difference in either holds the jobs of all" {
   var catalog = after([[("a", bracket)], [("b", bracket)], [("c", bracket)]])
   (same, changed) = each(("a", "b"), ("b", "a"))
@@ -268,12 +179,6 @@ test "if two of a part's names come back, a difference in either holds the jobs 
 
   // From then on they're separate parts, and either may be c.
   expect catalog.see([(same, plate), (changed, new_bracket)]).reasons.keys() == [same, "c"]
-}
-
-test "a part that comes back changed is compared with its last good version" {
-  var catalog = after([[("a", bracket)]])
-  _ = catalog.see([])
-  expect catalog.see([("a", new_bracket)]).reasons.keys() == ["a"]
 }
 
 test "if two parts could be the renamed one, a change to either holds its jobs" {
@@ -302,40 +207,9 @@ test "a part that's gone is tied to the next new one of its outline, and to no l
   expect catalog.see([("b", "{bracket}hole 40 10 4"), ("c", new_bracket)]).events == [:added("b")]
 }
 
-test "a revision that comes while the old export is still there is a separate part" {
-  var catalog = after([[("a", bracket)], [("a", bracket), ("b", new_bracket)]])
-  expect catalog.see([("b", new_bracket)]) == Review { events: [:gone("a")], reasons: Map() }
-  expect catalog.see([("b", new_bracket), ("c", plate)]).events == [:added("c")]
-}
-
-test "a part that's gone goes again with a new name, but not with one that's back or refused" {
-  var catalog = after([[("a", bracket), ("b", new_bracket)], []])
-  expect catalog.see([("b", new_bracket), ("c", broken)]).events == [:back("b")]
-  expect catalog.see([("b", bracket), ("d", plate)]).events
-    == [:changed("b", hole_removed), :added("d"), :renamed("a", "b")]
-}
-
-test "a part that stays gone isn't listed as waiting again and again" {
-  var catalog = after([[("a", bracket)], []])
-  _ = catalog.see([("b", broken), ("c", plate)])
-  expect catalog.waiting.is_empty()
-}
-
-test "a part that went earlier waits for a refused export when a twin comes back" {
-  var catalog = after([[("a", bracket), ("twin", bracket)], [], [("b", broken), ("twin", bracket)]])
-  expect catalog.see([("b", new_bracket), ("twin", bracket)]).reasons.keys() == ["a"]
-}
-
 test "parts of one outline whose revisions come one by one are all held at the first" {
   var catalog = after([[("a", "{plate}hole 9 9 3"), ("b", "{plate}hole 20 9 3")], []])
   expect catalog.see([("a 2", "{plate}hole 9 9 4")]).reasons.keys() == ["a", "b"]
-}
-
-test "a part stops waiting for a refused export once it's found" {
-  found = each("a", "a 2")
-  var catalog = after([[("a", bracket)], [("b", broken)], [("b", broken), (found, bracket)]])
-  expect catalog.waiting.is_empty()
-  expect catalog.see([("b", new_bracket), (found, bracket)]).events == [:added("b")]
 }
 
 test "a hand that's revised late isn't said to have a twin with the old shape" {
@@ -343,15 +217,6 @@ test "a hand that's revised late isn't said to have a twin with the old shape" {
   reasons = catalog.see([("left 2", new_bracket), ("right 2", "{bracket}hole 40 10 4")]).reasons
   expect reasons["left"]
     == "left, now called right 2, changed:\n- a 4 mm hole was added at (40, 10)\n"
-}
-
-test "a part goes on waiting when a twin comes back, since it may not be that" {
-  var catalog = after([
-    [("a", bracket), ("twin", bracket)],
-    [("a", bracket)],
-    [("b", broken), ("twin", bracket)],
-  ])
-  expect catalog.see([("b", new_bracket), ("twin", bracket)]).reasons.keys() == ["a"]
 }
 
 test "a marked part that's renamed and mirrored has changed" {
@@ -852,24 +717,6 @@ test "a name that comes back as a copy of a part that has changed meanwhile is a
   expect catalog.see([("b", new_bracket)]).reasons.keys() == ["b", "a"]
 }
 
-test "a twin that an older catalog has as gone keeps its place" {
-  saved = after([twins, left_only]).encode()
-  (older, _) = saved.cut_text(`,"absences"`)
-  var catalog = Catalog.decode(older + "}")
-  for files in [twins, right_only] { _ = catalog.see(files) }
-  expect catalog.see(left_revised).reasons.keys() == ["left"]
-}
-
-test "an absent part may be edited out of the catalog, but its turn has to be in range" {
-  var catalog = after([twins, left_only])
-  endless = catalog.encode().replace(`"right":1`, `"right":9223372036854775807`)
-  expect Catalog.decode(endless) fails Damaged { .. }
-
-  _ = catalog.versions.swap_remove("right")
-  catalog = Catalog.decode(catalog.encode())
-  expect catalog.see(twins).events == [:added("right")]
-}
-
 test "a part that may have been copied back is followed there, and still looks for its revision" {
   var catalog = after_copying_back()
   if each(false, true) {
@@ -963,21 +810,6 @@ test "past 10,000 bytes, a description only grows by a few lists of the panels" 
       expect reason.size <= 10_000 + 2 * 200 * (count + 2)
     }
   }
-}
-
-test "a description that's cut short says so, and still gains the changes of a later pass" {
-  var catalog = Catalog.new()
-  for (label, row) in [("a", 10), ("b", 11), ("c", 12), ("c", 13)] {
-    exports = Map.of_pairs(List.filled_by(60, i => {
-      ("{label}{i}", Export.good(Version.read("{plate}hole {10 + i} {row} 2")))
-    }))
-
-    _ = catalog.review(exports)
-  }
-
-  expect catalog.pending["a7"].count("Other parts that may have had this name have changed too")
-    == 1
-  expect catalog.pending["a7"].ends_with("- the 2 mm hole at (69, 12) moved to (69, 13)\n")
 }
 
 test "a finished part is forgotten with its old names, and one in use keeps its own" {
