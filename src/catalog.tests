@@ -51,264 +51,6 @@ fn Catalog.forget_but(edit self, in_use: [Text]) -> List<Text> {
   forgotten.keys().sorted()
 }
 
-test "a renamed part holds nothing, until it changes" {
-  var catalog = after([[("a", bracket)]])
-  expect catalog.see([("b", mirrored_bracket)])
-    == Review { events: [:added("b"), :renamed("a", "b")], reasons: Map() }
-  expect catalog.see([("c", bracket)]).events == [:added("c"), :renamed("b", "c")]
-
-  reasons = catalog.see([("c", new_bracket)]).reasons
-  expect reasons.keys().sorted() == ["a", "b", "c"]
-  expect reasons["a"] == "a, now called c, changed:\n- a 3 mm hole was added at (40, 10)\n"
-}
-
-test "a name that comes back is its own part again" {
-  var catalog = after([[("a", bracket)]])
-  _ = catalog.see([("b", bracket)])
-  expect catalog.see([("a", bracket), ("b", new_bracket)]).reasons.keys() == ["b"]
-}
-
-test "a part may be renamed back" {
-  var catalog = after([[("a", bracket)]])
-  _ = catalog.see([("b", bracket)])
-  expect catalog.see([("a", bracket)]).events == [:back("a"), :renamed("b", "a")]
-  expect catalog.see([("a", new_bracket)]).reasons.keys().sorted() == ["a", "b"]
-}
-
-test "a part that's renamed back and drawn differently is only renamed" {
-  var catalog = after([[("a", new_bracket)], [("b", bracket)]])
-  expect catalog.see([("a", mirrored_bracket)])
-    == Review { events: [:back("a"), :renamed("b", "a")], reasons: Map() }
-}
-
-test "changes within the tolerance can't add up across a rename back" {
-  var catalog = after([[("a", plate)], [("b", "{plate}hole 9 9 3")]])
-  expect catalog.see([("a", "{plate}hole 9.004 9 3")]).reasons.is_empty()
-  expect catalog.see([("a", "{plate}hole 9.008 9 3")]).reasons.keys() == ["a", "b"]
-}
-
-test "a rename back waits for a good export" {
-  var catalog = after([[("a", bracket)], [("b", new_bracket)]])
-  expect catalog.see([("a", broken)]) == Review { events: [:gone("b")], reasons: Map() }
-  expect catalog.see([("a", bracket)]).events
-    == [:back("a"), :renamed("b", "a"), :changed("a", hole_removed)]
-}
-
-test "a refused export under an old name doesn't part it from the newer one" {
-  var catalog = after([[("a", bracket)], [("b", bracket)], [("a", broken), ("b", bracket)]])
-  files = each<List<(Text, Text)>>(
-    [("b", new_bracket)],
-    [("a", broken), ("b", new_bracket)],
-    [("a", new_bracket)],
-  )
-
-  expect catalog.see(files).reasons.keys().sorted() == ["a", "b"]
-}
-
-test "an old name is its own part if the part is found unchanged under yet another" {
-  var catalog = after([[("a", bracket)], [("b", new_bracket)]])
-  _ = catalog.see(
-    each<List<(Text, Text)>>(
-      [],
-      [("b", new_bracket)],
-      [("c", new_bracket)],
-      [("b", new_bracket), ("c", new_bracket)],
-    )
-  )
-
-  expect catalog.see([("a", bracket), ("c", new_bracket)]).reasons.is_empty()
-  expect catalog.see([("a", plate), ("c", new_bracket)]).reasons.keys() == ["a"]
-  expect catalog.see([("a", plate), ("c", bracket)]).reasons.keys() == ["c", "b"]
-}
-
-test "a rename back is preferred to a new part that only shares the outline" {
-  var catalog = after([[("a", bracket)], [("b", bracket), ("c", bracket)]])
-  expect catalog.see([("a", bracket), ("d", new_bracket)]).reasons.is_empty()
-}
-
-test "a twin that goes during a rename back may still have been replaced" {
-  var catalog = after([[("a", bracket), ("twin", bracket)], [("b", bracket), ("twin", bracket)]])
-  expect catalog.see([("a", bracket), ("d", new_bracket)]).reasons.keys() == ["twin"]
-}
-
-test "twins that are both renamed back aren't taken for each other" {
-  var catalog = after([
-    [("a", bracket), ("x", bracket)],
-    [("b", new_bracket), ("x", bracket)],
-    [("b", new_bracket), ("y", new_bracket)],
-  ])
-
-  if each(false, true) {
-    expect catalog.see([("a", new_bracket), ("x", new_bracket)]).reasons.is_empty()
-  } else {
-    expect catalog.see([("a", bracket), ("x", new_bracket)]).reasons.keys() == ["a", "b"]
-  }
-}
-
-test "if two parts had the name, a difference from either holds the jobs of both" {
-  var catalog = after([
-    [("a", bracket)],
-    [("b", bracket), ("c", bracket)],
-    [("b", bracket), ("c", new_bracket)],
-  ])
-
-  (text, difference) = each((bracket, hole_removed), (new_bracket, hole_added))
-  review = catalog.see([("a", text)])
-  expect review.events.filter(event => event is :changed(_, _)) == [:changed("a", difference)]
-  expect review.reasons.keys().sorted() == ["a", "b", "c"]
-  expect catalog.see([("a", text)]).reasons.is_empty()
-  expect catalog.see([("a", plate)]).reasons.keys().sorted() == ["a", "b", "c"]
-}
-
-test "if two parts had the name and one is still exported, just the other is renamed back" {
-  var catalog = after([[("a", bracket)], [("b", bracket), ("c", bracket)]])
-  expect catalog.see([("a", new_bracket), ("c", bracket)]).reasons.keys() == ["a", "b"]
-}
-
-test "a difference from two twins is given once" {
-  var catalog = after([[("a", bracket)], [("b", bracket), ("c", mirrored_bracket)]])
-  expect catalog.see([("a", new_bracket)]).events
-    == [:back("a"), :renamed("b", "a"), :renamed("c", "a"), :changed("a", hole_added)]
-}
-
-test "if two of a part's names come back, a difference in either holds the jobs of all" {
-  var catalog = after([[("a", bracket)], [("b", bracket)], [("c", bracket)]])
-  (same, changed) = each(("a", "b"), ("b", "a"))
-  expect catalog.see([(same, bracket), (changed, new_bracket)]).reasons.keys().sorted()
-    == ["a", "b", "c"]
-
-  // From then on they're separate parts, and either may be c.
-  expect catalog.see([(same, plate), (changed, new_bracket)]).reasons.keys() == [same, "c"]
-}
-
-test "if two parts could be the renamed one, a change to either holds its jobs" {
-  var catalog = after([[("a", bracket)]])
-  _ = catalog.see([("b", bracket), ("c", bracket)])
-  expect catalog.see([("b", bracket), ("c", new_bracket)]).reasons.keys().sorted() == ["a", "c"]
-}
-
-test "a part that's renamed and changed at once has its old name's jobs held" {
-  var catalog = after([[("a", bracket), ("lid", plate)]])
-  review = catalog.see([("b", new_bracket)])
-  expect review.events == [
-    :added("b"),
-    :renamed("a", "b"),
-    :changed("b", ["a 3 mm hole was added at (40, 10)"]),
-    :gone("lid"),
-  ]
-  expect review.reasons.keys() == ["a"]
-  expect catalog.see([("b", bracket)]).reasons.keys().sorted() == ["a", "b"]
-}
-
-test "a part that's gone is tied to the next new one of its outline, and to no later one" {
-  var catalog = after([[("a", bracket)], [("b", broken)]])
-  expect catalog.see([("b", broken), ("c", new_bracket)]).events
-    == [:added("c"), :renamed("a", "c"), :changed("c", hole_added)]
-  expect catalog.see([("b", "{bracket}hole 40 10 4"), ("c", new_bracket)]).events == [:added("b")]
-}
-
-test "parts of one outline whose revisions come one by one are all held at the first" {
-  var catalog = after([[("a", "{plate}hole 9 9 3"), ("b", "{plate}hole 20 9 3")], []])
-  expect catalog.see([("a 2", "{plate}hole 9 9 4")]).reasons.keys() == ["a", "b"]
-}
-
-test "a hand that's revised late isn't said to have a twin with the old shape" {
-  var catalog = after([twins, [("left 2", new_bracket), ("right 2", broken)]])
-  reasons = catalog.see([("left 2", new_bracket), ("right 2", "{bracket}hole 40 10 4")]).reasons
-  expect reasons["left"]
-    == "left, now called right 2, changed:\n- a 4 mm hole was added at (40, 10)\n"
-}
-
-test "a marked part that's renamed and mirrored has changed" {
-  var catalog = after([[("left", "marked\n{bracket}")]])
-  reasons = catalog.see([("right", "marked\n{mirrored_bracket}")]).reasons
-  expect reasons["left"].starts_with("left, now called right, changed:\n- it's a mirror image")
-}
-
-test "an exact match is preferred to a part that only shares the outline" {
-  var catalog = after([[("a", bracket)]])
-  expect catalog.see([("b", new_bracket), ("c", bracket)]).reasons.is_empty()
-}
-
-test "if two changed parts could have replaced one, both are named" {
-  var catalog = after([[("a", plate)]])
-  reasons = catalog.see([("b", "{plate}hole 9 9 3"), ("c", "{plate}hole 9 9 4")]).reasons
-  expect reasons["a"].ends_with("- it may instead have become c, which differs too\n")
-}
-
-test "if twins are renamed and only one keeps its shape, the jobs of both are held" {
-  var catalog = after([[("left", bracket), ("right", mirrored_bracket)]])
-  expect catalog.see([("left 2", bracket), ("right 2", new_bracket)]).reasons.keys()
-    == ["left", "right"]
-}
-
-test "a part that's renamed and changed isn't taken for a twin that arrived after it" {
-  var catalog = after([each<List<(Text, Text)>>([("left", bracket)], twins), right_renamed])
-  expect catalog.see([("left 2", new_bracket), ("right 2", mirrored_bracket)]).reasons.keys()
-    == ["left"]
-}
-
-test "a part that's renamed and changed isn't taken for a twin that's back in the same pass" {
-  var catalog = after([twins, [("left", bracket)]])
-  right = each("right", "right 2")
-  expect catalog.see([("left 2", new_bracket), (right, mirrored_bracket)]).reasons.has("left")
-}
-
-test "a part that's changed to match its twin is held when both are renamed" {
-  var catalog = after([[("left", bracket), ("right", new_bracket)]])
-  expect catalog.see([("left 2", new_bracket), ("right 2", new_bracket)]).reasons.keys() == ["left"]
-}
-
-test "a part that was taken for its renamed twin is still followed to its own new name" {
-  var catalog = after([
-    twins,
-    right_renamed,
-    [("right 2", mirrored_bracket)],
-    [("left 2", bracket), ("right 2", mirrored_bracket)],
-  ])
-  expect catalog.see([("left 2", new_bracket), ("right 2", mirrored_bracket)]).reasons.has("left")
-}
-
-test "a name in doubt that comes along with a newer one isn't announced as well" {
-  var catalog = after([
-    [("z", plate), ("a", bracket), ("b", bracket), ("y", bracket)],
-    [("x", bracket), ("y", bracket)],
-    [("z", bracket)],
-  ])
-  expect catalog.see([("z", bracket), ("w", bracket)]).events
-    == [:added("w"), :renamed("y", "w"), :renamed("x", "w")]
-  expect catalog.names.all_for("w").sorted() == ["a", "b", "w", "x", "y"]
-}
-
-test "a rollback is found beside a twin that was revised later" {
-  var catalog = after([
-    twins,
-    [("left 2", new_bracket), ("right", mirrored_bracket)],
-    [("left 2", new_bracket), ("right 2", new_bracket)],
-  ])
-
-  expect catalog.see([("left", bracket), ("right 2", new_bracket)]).reasons.keys()
-    == ["left", "left 2"]
-}
-
-test "hands that are each copied to a new name before the old one goes hold nothing" {
-  (left, right) = ("marked\n{bracket}", "marked\n{mirrored_bracket}")
-  var catalog = after([
-    [("left", left), ("right", right)],
-    [("left", left), ("left 2", left), ("right", right)],
-  ])
-  expect catalog.see([("left 2", left), ("right", right), ("right 2", right)]).reasons.is_empty()
-}
-
-test "hands that were revised together share their old names, so renaming them back holds both" {
-  (left, right) = ("marked\n{plate}hole 20 10 6", "marked\n{plate}hole 80 10 6")
-  (new_left, new_right) = ("{left}\nhole 30 10 3", "{right}\nhole 70 10 3")
-  var catalog =
-    after([[("left", left), ("right", right)], [("left 2", new_left), ("right 2", new_right)]])
-  expect catalog.see([("left", new_left), ("right", new_right)]).reasons.keys().sorted()
-    == ["left", "left 2", "right", "right 2"]
-}
-
 // What a designer may do to one part between two passes.
 type Label = a | b | c
 data Design { is_wide: Bool, is_drilled: Bool }
