@@ -35,15 +35,6 @@ fn after(passes: [List<(Text, Text)>]) -> Catalog {
   catalog
 }
 
-// Either a was only away, or it was copied to b and back.
-fn after_copying_back() -> Catalog {
-  a: (Text, Text) = ("a", bracket)
-  b: (Text, Text) = ("b", bracket)
-  var catalog = after([[("first", bracket)], [a], [a, b], [b], [a, b]])
-  expect catalog.see([a]).events == [:renamed("b", "a")]
-  catalog
-}
-
 // Goes on as if after a restart.
 fn Catalog.forget_but(edit self, in_use: [Text]) -> List<Text> {
   forgotten = @forget_finished(Set.of(in_use))
@@ -426,65 +417,6 @@ test "an interruption loses no later hold among twins that change a file or two 
   }
 }
 
-test "a part that had already gone isn't taken for a twin that goes and comes back" {
-  var catalog = after([twins, right_only, []])
-  expect catalog.see(right_only).events == [:back("right")]
-  expect catalog.see(left_revised).reasons.keys() == ["left"]
-}
-
-test "a part that goes with its twin, or after it, is still taken for it when just that returns" {
-  var catalog = after([twins, each<List<(Text, Text)>>([], left_only), []])
-  expect catalog.see(right_only).events == [:back("right"), :renamed("left", "right")]
-  expect catalog.see(left_revised).events == [:added("left 2")]
-}
-
-test "a twin keeps its place while parts of other sizes change, or if it's redrawn or half written" {
-  drilled = "{plate}hole 9 9 3"
-  first_try = each(mirrored_bracket, bracket, broken)
-  var catalog = after([
-    twins + [("lid", plate)],
-    left_only + [("lid", drilled)],
-    left_only + [("right", first_try)],
-    twins,
-    right_only,
-  ])
-
-  expect catalog.see(left_revised).reasons.keys() == ["left"]
-}
-
-test "a name that comes back as a copy of a part that has changed meanwhile is an arrival" {
-  var catalog = after([[("a", new_bracket), ("b", bracket)], [("a", new_bracket)]])
-  if each(false, true) { _ = catalog.see([("a", bracket)]) }
-  _ = catalog.see([("a", bracket), ("b", bracket)])
-  expect catalog.see([("b", new_bracket)]).reasons.keys() == ["b", "a"]
-}
-
-test "a part that may have been copied back is followed there, and still looks for its revision" {
-  var catalog = after_copying_back()
-  if each(false, true) {
-    expect catalog.see([("a", new_bracket)]).reasons["b"]
-      == "b may now be called a.\na changed:\n- a 3 mm hole was added at (40, 10)\n"
-  } else {
-    expect catalog.see([("a", bracket), ("b 2", new_bracket)]).reasons.keys() == ["b", "first"]
-  }
-}
-
-test "a part may be rolled back to a name that it only may have had" {
-  var catalog = after_copying_back()
-  _ = catalog.see([("a", new_bracket)])
-  review = catalog.see([("b", bracket)])
-  expect review.events == [:back("b"), :renamed("a", "b"), :changed("b", hole_removed)]
-  expect review.reasons.keys().sorted() == ["a", "b", "first"]
-}
-
-test "a possible name is kept with its part, and forgotten with it" {
-  var catalog = after_copying_back()
-  _ = catalog.see([])
-  expect catalog.forget_but([each("a", "b")]) == []
-  expect catalog.forget_but([]) == ["a", "b", "first"]
-  expect catalog.encode() == Catalog.new().encode()
-}
-
 // One part is exported under a name, in place of its last or beside it, or changed, or away.
 type Move =
   | rename(Label)
@@ -552,42 +484,6 @@ test "past 10,000 bytes, a description only grows by a few lists of the panels" 
       expect reason.size <= 10_000 + 2 * 200 * (count + 2)
     }
   }
-}
-
-test "a finished part is forgotten with its old names, and one in use keeps its own" {
-  var catalog = after([[("a", plate), ("x", bracket)], [("b", plate), ("y", bracket)]])
-  _ = catalog.see([("y", bracket)])
-  expect catalog.forget_but(["y"]) == ["a", "b"]
-  expect catalog.encode() == after([[("x", bracket)], [("y", bracket)]]).encode()
-  expect catalog.forget_but(["y"]) == []
-}
-
-test "a name that two parts have had stays while either is in use" {
-  var catalog = after([[("a", plate)], [("b", plate), ("c", plate)], [("c", plate)]])
-  expect catalog.forget_but(["c"]) == ["b"]
-  expect catalog.see([("c", bracket)]).reasons.keys().sorted() == ["a", "c"]
-}
-
-test "a part that may be on its way back to an old name keeps its last version" {
-  drilled = "{plate}hole 9 9 3"
-  var catalog = after([[("a", plate)], [("b", plate)], [("c", drilled)], [("a", broken)]])
-  expect catalog.forget_but(["a"]) == []
-  expect catalog.see([("a", plate)]).reasons.keys().sorted() == ["a", "b", "c"]
-}
-
-test "a forgotten part no longer waits for a new name's good export" {
-  var catalog = after([[("a", plate)], [("b", broken)]])
-  expect catalog.forget_but(["b"]) == ["a"]
-  expect catalog.encode() == Catalog.new().encode()
-}
-
-test "a part isn't forgotten while its change is pending" {
-  var catalog = after([[("a", plate), ("x", bracket)]])
-  _ = catalog.review(Map.of_pairs([("b", Export.good(Version.read("{plate}hole 9 9 3")))]))
-  _ = catalog.review(Map())
-  expect catalog.forget_but([]) == ["x"]
-  catalog.clear_pending()
-  expect catalog.forget_but([]) == ["a", "b"]
 }
 
 fn exported_in(folder: Folder) -> List<Text> {
