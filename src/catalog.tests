@@ -1,5 +1,14 @@
+// The constants and helpers that all of the catalog's tests share, and then its generated tests,
+// whose models are in models/. The examples are in catalog/, beside the code that they try.
 import random
-import ./samples { bracket, broken, mirrored_bracket, plate, polygon }
+import ./models/choices { HolePlace, Label }
+import ./models/export_folders {
+  Clearings, Delay, File, Folder, Folders, Interruption, Other, drift, exported_in, files_of,
+}
+import ./models/hands { Hand, HandAction, HandHistory, passes_for_other }
+import ./models/panels { FacadeCount, PanelCount, Reissues }
+import ./models/real_parts { Action, Design, History, Move, Orders, RealPart, Revisions }
+import ./samples { bracket, mirrored_bracket, plate }
 
 const new_bracket = "{bracket}hole 40 10 3"
 const hole_added: List<Text> = ["a 3 mm hole was added at (40, 10)"]
@@ -28,6 +37,8 @@ fn Catalog.see(edit self, files: [(Text, Text)]) -> Review {
   review
 }
 
+fn Catalog.see_folder(edit self, folder: Folder) -> Review { @see(files_of(folder)) }
+
 // A catalog that has seen these passes.
 fn after(passes: [List<(Text, Text)>]) -> Catalog {
   var catalog = Catalog.new()
@@ -42,54 +53,38 @@ fn Catalog.forget_but(edit self, in_use: [Text]) -> List<Text> {
   forgotten.keys().sorted()
 }
 
-// What a designer may do to one part between two passes.
-type Label = a | b | c
-data Design { is_wide: Bool, is_drilled: Bool }
-
-type Action =
-  | leave
-  | remove
-  | spoil(Label)                           // replace its export with one that's refused
-  | export(Label, Design, is_moved: Bool)  // replace its export with a good one
-
-// A part as its designer knows it, who can tell it from the others whatever it's called.
-data RealPart {
-  height: Int,  // No two parts have the same, so they can't be taken for each other.
-  design: Design = Design { is_wide: false, is_drilled: false },
-  names: Set<Text> = Set(),  // all that it has had a good export under
-  name: Text = "",           // the latest of those
-  file: (Text, Text)? = none,
-}
-
-fn RealPart.drawing(self, x: Int) -> Text {
-  right = x + if @design.is_wide { 110 } else { 100 }
-  outline = polygon("{x} 0, {right} 0, {right} {@height}, {x} {@height}")
-  if @design.is_drilled { "{outline}hole {x + 20} 10 6\n" } else { outline }
-}
-
-// Returns the description that the jobs of the part's earlier names have to be held with, if any.
-fn RealPart.act(edit self, action: Action) -> Text? {
-  before = Shape.read(@drawing(0))
-  match action {
-    :leave => {}
-    :remove => @file = none
-    :spoil(label) => @file = ("{@height}{label}", broken)
-    :export(label, design, is_moved) => {
-      name = "{@height}{label}"
-
-      // Under a name that it's never had, a part can only be known by its outline.
-      if @names.has(name) or design.is_wide == @design.is_wide { @design = design }
-
-      text = @drawing(if is_moved { 7 } else { 0 })
-      (@name, @file) = (name, (name, text))
-      @names.add(name)
-      sentences = differences.describe(before, Shape.read(text))
-      if not sentences.is_empty() { return differences.bullets(sentences) }
+// Deletes good exports and exports them again, unchanged, until the folder is as it was.
+fn Catalog.interrupt(edit self, folder: Folder, interruption: Interruption) {
+  for is_away in interruption {
+    var files = copy folder
+    for i, file in folder {
+      if is_away[i] and file is :good(_) { files[i] = :absent }
     }
+
+    expect @see_folder(files).reasons.is_empty()
   }
 
-  none
+  expect @see_folder(folder).reasons.is_empty()
 }
+
+fn expect_no_lost_hold(history: [Folder], interruption: Interruption, future: [Folder]) {
+  var steady = Catalog.new()
+  for folder in history { _ = steady.see_folder(folder) }
+
+  var interrupted = copy steady
+  interrupted.interrupt(history.last() else return, interruption)
+  for folder in future {
+    held = interrupted.see_folder(folder).reasons
+    expect steady.see_folder(folder).reasons.keys().filter(name => not held.has(name)) == []
+  }
+}
+
+// Returns the parts that have any of these names. Each part is given by all of its own.
+fn sharing(parts: [List<Text>], used: [Text]) -> List<List<Text>> {
+  parts.filter(names => names.any(name => used.has(name)))
+}
+
+// Parts that their designer can tell apart.
 
 test "just a real change holds a part's jobs, under all the names that it has had" (
   passes: List<(Action, Action)>,
@@ -111,9 +106,6 @@ test "just a real change holds a part's jobs, under all the names that it has ha
     for name, description in expected { expect reasons[name].cut('\n').1 == description }
   }
 }
-
-type History = List<Action> where it.size <= 6
-type Revisions = List<(Design, Design)> where it.size <= 4
 
 test "an old name that's exported beside the newer one only answers for its own changes" (
   history: History,
@@ -144,52 +136,53 @@ test "an old name that's exported beside the newer one only answers for its own 
   }
 }
 
-// A left and a right hand have one outline. Without a marked face, they can have one shape too.
-data Hand {
-  side: Text,
-  hole_at: Int = 20,       // how far it is from this hand's end of the plate
-  names: List<Text> = [],  // all that it has had, with the latest last
-  files: List<Text> = [],  // the names that it's exported under
-}
+test "however a part is moved or copied among its names, a change holds the jobs of them all" (
+  moves: List<Move>,
+) {
+  var catalog = after([[("a", "{plate}hole 20 10 6")]]), name = "a", names = Set<Text>.of(["a"])
+  var place = 20
+  for move in moves {
+    was = place
+    match move {
+      :rename(label) => name = label.name
+      :duplicate(label) => {
+        text = "{plate}hole {place} 10 6"
+        _ = catalog.see([(name, text), (label.name, text)])
+        name = label.name
+      }
+      :revise(new_place) => place = new_place
+      :roll_back(label, new_place) => if names.has(label.name) {
+        (name, place) = (label.name, new_place)
+      }
+      :pause => _ = catalog.see([])
+    }
 
-type HolePlace = Int where 20 <= it <= 22
-
-type HandAction =
-  | leave
-  | revise(HolePlace)  // export it under the same name
-  | rename(HolePlace)  // export it under a new name, in place of the last
-  | duplicate          // export it under a new name, beside the last
-
-type HandHistory = List<(HandAction, HandAction)> where it.size <= 8
-
-fn Hand.act(edit self, action: HandAction) {
-  new_name = "{@side} {@names.size}"
-  match (action, @files.size) {
-    (:revise(place), _) => (@hole_at, @files) = (place, [@names[@names.size - 1]])
-    (:rename(place), 0 | 1) => (@hole_at, @files) = (place, [new_name])
-    (:duplicate, 1) => @files.push(new_name)
-    else => {}
+    names.add(name)
+    reasons = catalog.see([(name, "{plate}hole {place} 10 6")]).reasons
+    if place != was { expect reasons.keys().sorted() == names.keys().sorted() }
   }
-
-  if @files.has(new_name) { @names.push(new_name) }
 }
 
-fn Hand.exports(self, is_marked: Bool) -> List<(Text, Text)> {
-  x = if @side == "left" { @hole_at } else { 100 - @hole_at }
-  @files.map(name => (copy name, "{plate}hole {x} 10 6\n{if is_marked { "marked" } else { "" }}"))
+test "forgetting never loses the hold of a job that was queued, or of a part that's exported" (
+  orders: Orders,
+) {
+  var catalog = Catalog.new(), part = RealPart { height: 50 }
+  for (action, label, forgets) in orders {
+    names = part.names.keys()
+    is_changed = part.act(action) is not none
+    files = [part.file].filter_map(file => file)
+    reasons = catalog.see(files).reasons
+    expect reasons.keys().sorted() == if is_changed { names.sorted() } else { [] }
+    if not forgets { continue }
+
+    in_use = files.map(file => copy file.0) + [label].filter_map(used => used.map(it => "50{it}"))
+    is_finished = not in_use.any(name => part.names.has(name))
+    expect catalog.forget_but(in_use) == if is_finished { part.names.keys().sorted() } else { [] }
+    if is_finished { part.names = Set() }
+  }
 }
 
-// Returns true if a hand's new name has just the shape that the other left behind with its own last
-// name, so that nobody could tell which is which. Each hand is given before and after the pass.
-fn passes_for_other(hand: (Hand, Hand), other: (Hand, Hand)) -> Bool {
-  ((was, now), (other_was, other_now)) = (hand, other)
-  is_left_behind = other_now.names != other_was.names and other_now.hole_at != other_was.hole_at
-  is_only_renamed = now.hole_at == was.hole_at and now.files.size == was.files.size
-  is_left_behind
-    and now.names != was.names
-    and now.hole_at == other_was.hole_at
-    and not is_only_renamed
-}
+// A left and a right hand.
 
 test "a change to a left or a right hand holds its jobs, and renaming them holds none" (
   is_marked: Bool,
@@ -217,23 +210,7 @@ test "a change to a left or a right hand holds its jobs, and renaming them holds
   }
 }
 
-// Any folder of a few names, whose parts all have one outline. Each file is given by its hole.
-type File = absent | refused | good(HolePlace)
-type Folder = [File; 4]
-type Folders = List<Folder> where it.size <= 5
-
-fn Catalog.see_folder(edit self, folder: Folder) -> Review {
-  var files = List<(Text, Text)>()
-  for i, file in folder {
-    match file {
-      :absent => {}
-      :refused => files.push(("{i}", broken))
-      :good(place) => files.push(("{i}", "{plate}hole {place} 10 6"))
-    }
-  }
-
-  @see(files)
-}
+// Any folder of parts that have one outline.
 
 test "refused exports under new or former names change nothing in the catalog" (history: Folders) {
   var catalog = Catalog.new()
@@ -283,8 +260,6 @@ test "a new name leads to the same lines and holds, whether the old exports go w
   expect paused.names == catalog.names
 }
 
-type Delay = Int where 0 <= it <= 2
-
 test "new exports that are refused at first hold all the jobs that they would have at once" (
   history: Folders,
   folder: Folder,
@@ -328,8 +303,6 @@ test "new exports that are refused at first hold all the jobs that they would ha
   expect missed.filter(name => not excused.has(name)) == []
 }
 
-type Other = Int where 1 <= it <= 3
-
 test "an export that's moved to any other name takes its jobs along" (
   history: Folders,
   folder: Folder,
@@ -353,51 +326,12 @@ test "an export that's moved to any other name takes its jobs along" (
   expect names.filter(name => not reasons.has(name)) == []
 }
 
-// Which of a folder's good exports are away in each of some passes.
-type Interruption = List<[Bool; 4]> where it.size <= 4
-
-// Deletes good exports and exports them again, unchanged, until the folder is as it was.
-fn Catalog.interrupt(edit self, folder: Folder, interruption: Interruption) {
-  for is_away in interruption {
-    var files = copy folder
-    for i, file in folder {
-      if is_away[i] and file is :good(_) { files[i] = :absent }
-    }
-
-    expect @see_folder(files).reasons.is_empty()
-  }
-
-  expect @see_folder(folder).reasons.is_empty()
-}
-
-fn expect_no_lost_hold(history: [Folder], interruption: Interruption, future: [Folder]) {
-  var steady = Catalog.new()
-  for folder in history { _ = steady.see_folder(folder) }
-
-  var interrupted = copy steady
-  interrupted.interrupt(history.last() else return, interruption)
-  for folder in future {
-    held = interrupted.see_folder(folder).reasons
-    expect steady.see_folder(folder).reasons.keys().filter(name => not held.has(name)) == []
-  }
-}
-
 test "deleting exports and exporting them again unchanged never loses a later hold" (
   history: Folders,
   interruption: Interruption,
   future: Folders,
 ) {
   expect_no_lost_hold(history, interruption, future)
-}
-
-// Returns folders that each differ a little from the last, and are mostly of twins.
-fn drift(edit rng: random.Rng, start: Folder, count: Int) -> List<Folder> {
-  files: [File; 7] = [:absent, :absent, :good(20), :good(20), :good(20), :good(21), :refused]
-  var folder = copy start
-  List.filled_by(count, _ => {
-    for _ in 0..=rng.below(2) { folder[rng.below(4)] = files[rng.below(files.size)] }
-    folder
-  })
 }
 
 test "an interruption loses no later hold among twins that change a file or two at a time" (
@@ -416,86 +350,6 @@ test "an interruption loses no later hold among twins that change a file or two 
     expect_no_lost_hold(history, interruption, drift(edit rng, history[5], 6))
   }
 }
-
-// One part is exported under a name, in place of its last or beside it, or changed, or away.
-type Move =
-  | rename(Label)
-  | duplicate(Label)
-  | revise(HolePlace)
-  | roll_back(Label, HolePlace)
-  | pause
-
-test "however a part is moved or copied among its names, a change holds the jobs of them all" (
-  moves: List<Move>,
-) {
-  var catalog = after([[("a", "{plate}hole 20 10 6")]]), name = "a", names = Set<Text>.of(["a"])
-  var place = 20
-  for move in moves {
-    was = place
-    match move {
-      :rename(label) => name = label.name
-      :duplicate(label) => {
-        text = "{plate}hole {place} 10 6"
-        _ = catalog.see([(name, text), (label.name, text)])
-        name = label.name
-      }
-      :revise(new_place) => place = new_place
-      :roll_back(label, new_place) => if names.has(label.name) {
-        (name, place) = (label.name, new_place)
-      }
-      :pause => _ = catalog.see([])
-    }
-
-    names.add(name)
-    reasons = catalog.see([(name, "{plate}hole {place} 10 6")]).reasons
-    if place != was { expect reasons.keys().sorted() == names.keys().sorted() }
-  }
-}
-
-// Each panel has the same outline, and a hole of its own in the given row.
-type PanelCount = Int where 1 <= it <= 8
-type Row = Int where 10 <= it <= 12
-type Reissues = List<(Label, Row)> where it.size <= 4
-
-test "a description grows no faster than the assembly, however that's renamed and changed" (
-  count: PanelCount,
-  reissues: Reissues,
-) {
-  var catalog = Catalog.new()
-  for (label, row) in reissues {
-    files = List.filled_by(count, i => ("{label}{i}", "{plate}hole {10 + i} {row} 2"))
-    for _, reason in catalog.see(files).reasons { expect reason.count("changed:") <= 2 * count }
-  }
-}
-
-type FacadeCount = Int where 1 <= it <= 24
-
-test "past 10,000 bytes, a description only grows by a few lists of the panels" (
-  count: FacadeCount,
-  reissues: Reissues,
-) {
-  var catalog = Catalog.new()
-  start: Reissues = [(:a, 10), (:b, 11)]
-  for (label, row) in start + reissues {
-    files =
-      List.filled_by(count, i => { ("{label}{i.zero_pad(199)}", "{plate}hole {10 + i} {row} 2") })
-
-    for _, reason in catalog.see(files).reasons {
-      expect reason.size <= 10_000 + 2 * 200 * (count + 2)
-    }
-  }
-}
-
-fn exported_in(folder: Folder) -> List<Text> {
-  [0, 1, 2, 3].filter(i => folder[i] is not :absent).map(i => "{i}")
-}
-
-// Returns the parts that have any of these names. Each part is given by all of its own.
-fn sharing(parts: [List<Text>], used: [Text]) -> List<List<Text>> {
-  parts.filter(names => names.any(name => used.has(name)))
-}
-
-type Clearings = List<(Folder, Bool)> where it.size <= 6
 
 test "forgetting leaves just the parts that may be exported, and no trace of the others" (
   history: Clearings,
@@ -530,25 +384,31 @@ test "forgetting leaves just the parts that may be exported, and no trace of the
   }
 }
 
-// What happens to a part before a pass, the name that a queued job has for it, and whether the pass
-// is forget's.
-type Orders = List<(Action, Label?, Bool)> where it.size <= 8
+// An assembly of panels.
 
-test "forgetting never loses the hold of a job that was queued, or of a part that's exported" (
-  orders: Orders,
+test "a description grows no faster than the assembly, however that's renamed and changed" (
+  count: PanelCount,
+  reissues: Reissues,
 ) {
-  var catalog = Catalog.new(), part = RealPart { height: 50 }
-  for (action, label, forgets) in orders {
-    names = part.names.keys()
-    is_changed = part.act(action) is not none
-    files = [part.file].filter_map(file => file)
-    reasons = catalog.see(files).reasons
-    expect reasons.keys().sorted() == if is_changed { names.sorted() } else { [] }
-    if not forgets { continue }
+  var catalog = Catalog.new()
+  for (label, row) in reissues {
+    files = List.filled_by(count, i => ("{label}{i}", "{plate}hole {10 + i} {row} 2"))
+    for _, reason in catalog.see(files).reasons { expect reason.count("changed:") <= 2 * count }
+  }
+}
 
-    in_use = files.map(file => copy file.0) + [label].filter_map(used => used.map(it => "50{it}"))
-    is_finished = not in_use.any(name => part.names.has(name))
-    expect catalog.forget_but(in_use) == if is_finished { part.names.keys().sorted() } else { [] }
-    if is_finished { part.names = Set() }
+test "past 10,000 bytes, a description only grows by a few lists of the panels" (
+  count: FacadeCount,
+  reissues: Reissues,
+) {
+  var catalog = Catalog.new()
+  start: Reissues = [(:a, 10), (:b, 11)]
+  for (label, row) in start + reissues {
+    files =
+      List.filled_by(count, i => { ("{label}{i.zero_pad(199)}", "{plate}hole {10 + i} {row} 2") })
+
+    for _, reason in catalog.see(files).reasons {
+      expect reason.size <= 10_000 + 2 * 200 * (count + 2)
+    }
   }
 }
