@@ -249,7 +249,7 @@ test "a new name leads to the same lines and holds, whether the old exports go w
     if file is :absent and goes_early[i] { files[i] = :absent }
   }
 
-  // A part that's taken for a later twin as it goes has been found, which is a limit in NOTES.md.
+  // A part that's taken for a later twin as it goes has been found, which is a limit in README.md.
   var paused = copy catalog
   gone = paused.see_folder(files).events
   if gone.any(event => event is :renamed(_, _)) { return }
