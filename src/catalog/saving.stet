@@ -43,21 +43,23 @@ pub fn Catalog.encode(self) -> Text {
 pub fn Catalog.decode(bytes: [u8]) -> Catalog {
   saved = json.decode_saved<SavedCatalog>(bytes) catch e { fail Damaged { reason: "{e}" } }
   var catalog = Catalog {
-    names: Names.new(Map.of_pairs(saved.parts.map((name, part) => (copy name, copy part.name)))),
     pending: saved.pending,
     notice: saved.notice,
     waiting: saved.waiting,
     possible: saved.possible,
   }
 
+  var entries = Map<Text, Name>()
   for name, part in saved.parts {
     if Size.of(part.name.arrival) is none { fail Damaged { reason: "{name}: no such arrival" } }
 
+    entries[name] = part.name
     catalog.versions[name] = Version.read(part.export, part.format) catch e {
       fail Damaged { reason: "{name}: {e.reason}" }
     }
   }
 
+  catalog.names = Names.new(entries)
   gone = catalog.names.unaccounted_for()
   catalog.absences = saved.absences else Absences { turns: Map.of(gone, name => (copy name, 1)) }
   for name, turn in catalog.absences.turns {
